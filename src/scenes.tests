@@ -1,0 +1,19 @@
+// What the tests of the routes share. They run the real server on a simulated network, disk and
+// clock.
+import server/scenarios { TestClient, anonymous, as_user }
+
+pub const chief_settings: List<Text> = ["CHIEF_NAME=chief", "CHIEF_PASSWORD=chief password"]
+
+// Two roles are graded, and the third isn't. The butt may miss one step, unless it's the first.
+pub const ladder = `
+  {"name":"Ladder raise","run_minutes":5,"rest_minutes":10,"tries":2,"roles":[
+    {"name":"butt","allowed_misses":1,"checklist":[
+      {"text":"Checks overhead","is_critical":true},{"text":"Heels"},{"text":"Calls commands"}]},
+    {"name":"tip","checklist":[{"text":"Locks the pawls"}]},
+    {"name":"spotter"}]}
+  `
+
+pub fn log_in(name: Str) -> TestClient {
+  as_user(name)
+    .with_login(anonymous().post("/login", "name={name}&password={name}+password", :form))
+}

@@ -1,0 +1,43 @@
+// What is examined: a station, the roles in its crew, and the checklist for each graded role.
+import json { Json }
+import unicode
+
+pub const max_crew_size = 6
+
+pub type Name = Text
+  where it.size <= 100, "is too long", not unicode.trim(it).is_empty(), "can't be blank"
+
+pub type RunMinutes = Int where 1 <= it <= 1_440
+pub type RestMinutes = Int where 0 <= it <= 1_440
+pub type Tries = Int where 1 <= it <= 5
+pub type StepText = Text where 1 <= it.size <= 200
+pub type Checklist = List<Step> where it.size <= 40, "can have at most 40 steps"
+
+// Missing a critical step fails the attempt, however well the rest went.
+pub data Step { text: StepText, is_critical: Bool = false }
+
+// A role with no checklist has to be filled, but isn't graded.
+pub data Role { name: Name, checklist: Checklist = [], allowed_misses: Size = 0 }
+  where allowed_misses == 0 or allowed_misses < checklist.size,
+    "must allow fewer misses than it has steps"
+
+pub fn Role.is_graded(self) -> Bool { not @checklist.is_empty() }
+
+pub type Roles = List<Role>
+  where 1 <= it.size <= max_crew_size, "must have 1 to 6 roles",
+    it.any(role => role.is_graded()), "must have a role with a checklist",
+    has_distinct_names(it), "must have different names"
+
+fn has_distinct_names(roles: [Role]) -> Bool {
+  Set.of(roles.map(role => unicode.name_key(role.name))).size == roles.size
+}
+
+pub data Station {
+  name: Name,
+  run_minutes: RunMinutes,  // how long one crew is expected to take
+  rest_minutes: RestMinutes,
+  tries: Tries,  // for each graded role, counting the first
+  roles: Roles,
+}
+
+pub Station is Json

@@ -1,0 +1,43 @@
+// The routes by which the chief sets up stations.
+import error
+import format
+import json { Json }
+import server/http { Created, Reply, Request, Response, SignedIn, Staff }
+import server/verbs { Verbs }
+import ./state { database }
+import ./station { Station }
+
+pub fn add_routes(edit router: http.Router<Text>) {
+  router.read("GET /stations", list)
+
+  // Six full checklists don't fit in the usual limit on a body.
+  router.with(http.Options { max_body: 1 << 20 }, group => {
+    // allow(mass-assignment): The chief sets every field of a station.
+    group.write("POST /stations", add)
+  })
+}
+
+data StationView is Json { id: Text, station: format.Flat<Station> }
+data StationList is Json { stations: List<StationView> }
+
+fn view(id: Str, station: Station) -> StationView {
+  StationView { id, station: format.Flat(station) }
+}
+
+fn list(_: SignedIn<Text>, request: Request) -> StationList {
+  database.read(request, state => {
+    StationList { stations: state.stations.all().map(row => view(row.key(), row.value())) }
+  })
+}
+
+fn add(chief: Staff<Text>, request: Request, station: Station) -> Response {
+  database.write(request, chief, (state, tx) => {
+    id = tx.new_id()
+    if state.stations.has_conflict(id, station) {
+      fail error.conflict("another station has that name", code: "taken")
+    }
+
+    state.stations.insert(id, station)
+    Created(view(id, station)).respond()
+  })
+}
