@@ -1,5 +1,5 @@
 import server/scenarios { anonymous, kill, start }
-import ./scenes { chief_settings, ladder, log_in }
+import ./scenes { add_evaluator, chief_settings, evaluator, ladder, log_in }
 
 fn with_server(scene: fn()) { scenarios.run(main, settings: chief_settings, scene) }
 
@@ -41,5 +41,42 @@ test "an exam has at most 30 stations" with scenarios {
       reply = chief.post("/stations", ladder.replace("raise", "{i}"))
       expect reply.status() == if i <= 30 { 201 } else { 409 }
     }
+  })
+}
+
+test "an evaluator can read the stations, but can't set up the exam" with scenarios {
+  with_server(() => {
+    ruiz = evaluator(log_in("chief"), "ruiz")
+    expect ruiz.get("/stations").status() == 200
+    expect ruiz.post("/stations", ladder).status() == 403
+    expect ruiz.post("/evaluators", `{"name":"twin","password":"twin password"}`).status() == 403
+  })
+}
+
+test "the chief can shut an evaluator out, and let them back in" with scenarios {
+  with_server(() => {
+    chief = log_in("chief")
+    id = add_evaluator(chief, "ruiz")
+    ruiz = log_in("ruiz")
+    expect chief.put("/evaluators/{id}/access", `{"is_enabled":false}`).status() == 200
+    expect ruiz.get("/stations").status() == 401
+    expect chief.get("/evaluators").contains(`"is_enabled":false`)
+
+    expect chief.put("/evaluators/{id}/access", `{"is_enabled":true}`).status() == 200
+    expect log_in("ruiz").get("/stations").status() == 200
+    expect chief.put("/evaluators/nobody/access", `{"is_enabled":true}`).status() == 404
+  })
+}
+
+test "an evaluator changes their password, and the chief can reset it" with scenarios {
+  with_server(() => {
+    chief = log_in("chief")
+    id = add_evaluator(chief, "ruiz")
+    change = `{"old_password":"ruiz password","password":"one of my own"}`
+    expect log_in("ruiz").put("/me/password", change).status() == 200
+    expect anonymous().post("/login", "name=ruiz&password=ruiz+password", :form).status() == 401
+
+    expect chief.put("/evaluators/{id}/password", `{"password":"ruiz password"}`).status() == 204
+    expect log_in("ruiz").get("/stations").status() == 200
   })
 }

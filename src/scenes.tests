@@ -1,5 +1,6 @@
 // What the tests of the routes share. They run the real server on a simulated network, disk and
 // clock.
+import json
 import server/scenarios { TestClient, anonymous, as_user }
 
 pub const chief_settings: List<Text> = ["CHIEF_NAME=chief", "CHIEF_PASSWORD=chief password"]
@@ -16,4 +17,15 @@ pub const ladder = `
 pub fn log_in(name: Str) -> TestClient {
   as_user(name)
     .with_login(anonymous().post("/login", "name={name}&password={name}+password", :form))
+}
+
+// Adds an evaluator, and returns their id.
+pub fn add_evaluator(chief: TestClient, name: Str) -> Text {
+  body = json.object().put("name", name).put("password", "{name} password").finish()
+  chief.post("/evaluators", body).text_at("id")
+}
+
+pub fn evaluator(chief: TestClient, name: Str) -> TestClient {
+  _ = add_evaluator(chief, name)
+  log_in(name)
 }
