@@ -10,12 +10,14 @@ import server/http
 import server/members
 import server/saved_state
 import ./accounts
+import ./roster
 import ./state { chief_role, database }
 import ./stations
 
 fn add_routes(edit router: http.Router<Text>) {
   accounts.add_routes(edit router)
   stations.add_routes(edit router)
+  roster.add_routes(edit router)
   router.health("/healthz", () => true)
 }
 

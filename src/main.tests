@@ -1,5 +1,5 @@
 import server/scenarios { anonymous, kill, start }
-import ./scenes { add_evaluator, chief_settings, evaluator, ladder, log_in }
+import ./scenes { add_evaluator, chief_settings, enroll, evaluator, ladder, log_in }
 
 fn with_server(scene: fn()) { scenarios.run(main, settings: chief_settings, scene) }
 
@@ -78,5 +78,18 @@ test "an evaluator changes their password, and the chief can reset it" with scen
 
     expect chief.put("/evaluators/{id}/password", `{"password":"ruiz password"}`).status() == 204
     expect log_in("ruiz").get("/stations").status() == 200
+  })
+}
+
+test "the chief enrolls a trainee, and marks them away" with scenarios {
+  with_server(() => {
+    chief = log_in("chief")
+    ann = enroll(chief, "Ann")
+    expect chief.post("/trainees", `{"name":" ann"}`).text_at("error") == "taken"
+    expect chief.get("/trainees").json_at("trainees.0.is_present") == "true"
+
+    expect chief.put("/trainees/{ann}/presence", `{"is_present":false}`).status() == 200
+    expect chief.get("/trainees").json_at("trainees.0.is_present") == "false"
+    expect chief.put("/trainees/nobody/presence", `{"is_present":false}`).status() == 404
   })
 }

@@ -29,3 +29,8 @@ pub fn evaluator(chief: TestClient, name: Str) -> TestClient {
   _ = add_evaluator(chief, name)
   log_in(name)
 }
+
+// Adds a trainee, and returns their id.
+pub fn enroll(chief: TestClient, name: Str) -> Text {
+  chief.post("/trainees", json.object().put("name", name).finish()).text_at("id")
+}
