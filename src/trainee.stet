@@ -62,6 +62,9 @@ pub fn Trainee.current_turn(self) -> Turn? {
   if last.ending is none { last } else { none }
 }
 
+// When their latest rest ends. That's none before their first turn, and while they're in a crew.
+pub fn Trainee.rest_ends(self) -> Moment? { (try @turns.last()).rest_ends() }
+
 pub fn Trainee.is_ready(self, now: Moment) -> Bool {
   @is_present and @turns.all(turn => turn.rest_ends() is some(end) and end <= now)
 }
@@ -69,6 +72,8 @@ pub fn Trainee.is_ready(self, now: Moment) -> Bool {
 pub fn Trainee.has_passed(self, skill: Skill) -> Bool {
   @turns.any(turn => turn.skill == skill and turn.is_pass())
 }
+
+pub fn Trainee.pass_count(self) -> Int { @turns.count(turn => turn.is_pass()) }
 
 pub fn Trainee.tries_used(self, skill: Skill) -> Int {
   @turns.count(turn => turn.skill == skill and (turn.is_pass() or turn.is_failure()))

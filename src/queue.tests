@@ -1,0 +1,80 @@
+import ./grading { Verdict }
+import ./station { Role, Step }
+
+const butt = 0
+const tip = 1
+
+// The third role isn't graded.
+fn lane(evaluator: Str, station_id: Str = "ladder") -> Lane {
+  roles = ["butt", "tip"].map(name => Role { name, checklist: [Step { text: "Lifts" }] })
+  station = Station {
+    name: "Ladder raise",
+    run_minutes: 5,
+    rest_minutes: 10,
+    tries: 2,
+    roles: roles + [Role { name: "spotter" }],
+  }
+
+  Lane { station_id, station, evaluator }
+}
+
+fn state_with(names: [Str]) -> State {
+  var state = State {}
+  for name in names { state.trainees.insert(name, Trainee(name)) }
+  state
+}
+
+// Has Ruiz assess them, in a turn that begins and ends in that hour.
+fn assess(edit state: State, id: Str, role: Size, verdict: Verdict, hour: Int, at: Str = "ladder") {
+  (ruiz, now) = (lane("ruiz", at), Moment.epoch() + 1h * hour)
+  expect state.trainees.update(id, trainee => {
+    trainee.call("crew", "ruiz", ruiz.skill(role), ruiz.station, now)
+    trainee.finish(:graded(verdict), 2, now)
+  })
+}
+
+fn crew_for(state: State, evaluator: Str) -> List<Text>? {
+  queue = ready_queue(state, Moment.epoch() + 24h)
+  pick_crew(queue, lane(evaluator)).map(places => places.map(place => queue[place].id))
+}
+
+test "the day's first crew borrows an untested trainee for the ungraded role" {
+  expect crew_for(state_with(["a", "b", "c", "d"]), "ruiz") == ["a", "b", "c"]
+  expect crew_for(state_with(["a", "b"]), "ruiz") is none
+}
+
+test "whoever has waited longest is assessed first" {
+  var state = state_with(["a", "b", "c", "d"])
+  for (id, hour) in [("a", 3), ("b", 2), ("c", 1)] { assess(edit state, id, butt, :voided, hour) }
+  expect crew_for(state, "ruiz") == ["d", "c", "b"]
+}
+
+test "assessing two trainees beats assessing one" {
+  var state = state_with(["a", "b", "c"])
+  assess(edit state, "a", butt, :passed, 1)
+  assess(edit state, "b", tip, :passed, 2)
+  assess(edit state, "c", butt, :passed, 3)
+  expect crew_for(state, "ruiz") == ["b", "a", "c"]
+}
+
+test "the helper is someone who has passed the station, and has the least left to do" {
+  var state = state_with(["a", "b", "c", "d", "e"])
+  for id in ["d", "e"] {
+    for role in [butt, tip] { assess(edit state, id, role, :passed, role) }
+  }
+
+  expect crew_for(state, "ruiz") == ["a", "b", "d"]
+  assess(edit state, "e", butt, :passed, 5, at: "hose")
+  expect crew_for(state, "ruiz") == ["a", "b", "e"]
+}
+
+test "a crew of helpers alone is never called, and a retest waits for another evaluator" {
+  var state = state_with(["a", "b", "c"])
+  for id in ["a", "b", "c"] {
+    assess(edit state, id, butt, :passed, 1)
+    assess(edit state, id, tip, if id == "a" { :failed } else { :passed }, 2)
+  }
+
+  expect crew_for(state, "ruiz") is none
+  expect crew_for(state, "shaw") == ["b", "a", "c"]
+}
