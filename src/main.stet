@@ -10,6 +10,7 @@ import server/http
 import server/members
 import server/saved_state
 import ./accounts
+import ./crews
 import ./roster
 import ./state { chief_role, database }
 import ./stations
@@ -18,6 +19,7 @@ fn add_routes(edit router: http.Router<Text>) {
   accounts.add_routes(edit router)
   stations.add_routes(edit router)
   roster.add_routes(edit router)
+  crews.add_routes(edit router)
   router.health("/healthz", () => true)
 }
 

@@ -1,5 +1,8 @@
+import tasks
 import server/scenarios { anonymous, kill, start }
-import ./scenes { add_evaluator, chief_settings, enroll, evaluator, ladder, log_in }
+import ./scenes {
+  add_evaluator, chief_settings, enroll, evaluator, ladder, log_in, seats, set_up_ladder,
+}
 
 fn with_server(scene: fn()) { scenarios.run(main, settings: chief_settings, scene) }
 
@@ -91,5 +94,49 @@ test "the chief enrolls a trainee, and marks them away" with scenarios {
     expect chief.put("/trainees/{ann}/presence", `{"is_present":false}`).status() == 200
     expect chief.get("/trainees").json_at("trainees.0.is_present") == "false"
     expect chief.put("/trainees/nobody/presence", `{"is_present":false}`).status() == 404
+  })
+}
+
+test "an evaluator gets one crew at a time, which only they and the chief can see" with scenarios {
+  with_server(() => {
+    chief = log_in("chief")
+    (ruiz, shaw) = (evaluator(chief, "ruiz"), evaluator(chief, "shaw"))
+    next = set_up_ladder(chief, ["Ann", "Bo", "Cy", "Di"])
+    called = ruiz.post(next, "")
+    expect called.status() == 201 and seats(called) == ["Ann assessed", "Bo assessed", "Cy helper"]
+    expect called.text_at("crew.seats.1.checklist.0.text") == "Locks the pawls"
+    expect ruiz.post(next, "").text_at("error") == "crew_out"
+    expect shaw.post(next, "").json_at("crew") == "null"
+    expect shaw.post("/stations/nowhere/crews", "").status() == 404
+
+    crew = "/crews/{called.text_at("crew.id")}"
+    expect [ruiz, chief, shaw].map(client => client.get(crew).status()) == [200, 200, 404]
+    expect [ruiz, chief, shaw].map(client => client.get("/crews").int_at("crews.size")) == [1, 1, 0]
+  })
+}
+
+test "a trainee who is away isn't called" with scenarios {
+  with_server(() => {
+    chief = log_in("chief")
+    _ = chief.put("/trainees/{enroll(chief, "Ann")}/presence", `{"is_present":false}`)
+    next = set_up_ladder(chief, ["Bo", "Cy", "Di"])
+    expect seats(chief.post(next, "")) == ["Bo assessed", "Cy assessed", "Di helper"]
+  })
+}
+
+test "evaluators who ask at the same moment never get the same trainee" with scenarios {
+  with_server(() => {
+    chief = log_in("chief")
+    evaluators = [chief, evaluator(chief, "ruiz"), evaluator(chief, "shaw")]
+    next = set_up_ladder(chief, ["Ann", "Bo", "Cy", "Di", "Ed", "Flo", "Gus"])
+    hose =
+      "/stations/{chief.post("/stations", ladder.replace("Ladder", "Hose")).text_at("id")}/crews"
+    replies = simulate(only: [], () => {
+      tasks.map_index(3, i => evaluators[i].post(if i == 0 { hose } else { next }, ""))
+    })
+
+    expect replies.map(reply => reply.status()).sorted() == [200, 201, 201]
+    called = replies.filter(reply => reply.status() == 201).flat_map(seats)
+    expect Set.of(called.map(seat => copy seat.cut(' ').0)).size == 6
   })
 }

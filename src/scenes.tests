@@ -1,7 +1,7 @@
 // What the tests of the routes share. They run the real server on a simulated network, disk and
 // clock.
 import json
-import server/scenarios { TestClient, anonymous, as_user }
+import server/scenarios { Reply, TestClient, anonymous, as_user }
 
 pub const chief_settings: List<Text> = ["CHIEF_NAME=chief", "CHIEF_PASSWORD=chief password"]
 
@@ -33,4 +33,17 @@ pub fn evaluator(chief: TestClient, name: Str) -> TestClient {
 // Adds a trainee, and returns their id.
 pub fn enroll(chief: TestClient, name: Str) -> Text {
   chief.post("/trainees", json.object().put("name", name).finish()).text_at("id")
+}
+
+// Adds the ladder station and these trainees, and returns the path at which to ask for a crew.
+pub fn set_up_ladder(chief: TestClient, trainees: [Str]) -> Text {
+  for name in trainees { _ = enroll(chief, name) }
+  "/stations/{chief.post("/stations", ladder).text_at("id")}/crews"
+}
+
+// Each seat of the crew in this reply, as in "Ann assessed".
+pub fn seats(reply: Reply) -> List<Text> {
+  List<Text>.filled_by(Size(reply.int_at("crew.seats.size")), i => {
+    "{reply.text_at("crew.seats.{i}.trainee.name")} {reply.text_at("crew.seats.{i}.duty")}"
+  })
 }

@@ -2,6 +2,7 @@
 import unicode
 import server/saved_state { Tx }
 import server/store
+import ./crew { Crew }
 import ./station { Station }
 import ./trainee { Trainee }
 
@@ -26,9 +27,22 @@ pub TraineeIndexes is store.Indexes<Text, Trainee> {
   }
 }
 
+pub data CrewIndexes { out_with_evaluator: store.Index<Text>, out_with_trainee: store.Index<Text> }
+
+// The store refuses any change that would put an evaluator or a trainee in two crews at once.
+pub CrewIndexes is store.Indexes<Text, Crew> {
+  fn add_keys(edit self, _id: Text, crew: Crew) {
+    if crew.is_out() {
+      @out_with_evaluator.add_unique(crew.evaluator)
+      for trainee in crew.trainees { @out_with_trainee.add_unique(trainee) }
+    }
+  }
+}
+
 pub type State {
   pub stations: store.Table<Text, Station, store.InMemory, StationIndexes> = store.Table(),
   pub trainees: store.Table<Text, Trainee, store.InMemory, TraineeIndexes> = store.Table(),
+  pub crews: store.Table<Text, Crew, store.InMemory, CrewIndexes> = store.Table(),
 }
 
 pub State is store.Tables
@@ -39,10 +53,14 @@ pub State is saved_state.Stored {
   keeps_members = true
 
   fn rules(before: State, after: State, edit tx: Tx) {
-    State { stations, trainees } = after  // A new table won't compile until it's listed here.
+    // A new table won't compile until it's listed here.
+    State { stations, trainees, crews } = after
 
     by_chief = stations.all_changes(before.stations, (_, _, _) => tx.role >= chief_role)
     tx.guard_rule("only the chief sets up stations", by_chief)
+
+    own_crews = crews.all_new_values(before.crews, crew => crew.evaluator, id => id == tx.user_id)
+    tx.guard_rule("evaluators call their own crews", own_crews)
 
     tx.guard_rule(
       "there are at most 30 stations",

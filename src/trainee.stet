@@ -100,8 +100,8 @@ pub fn Trainee.call(
   station: Station,
   now: Moment,
 ) {
-  require skill.role < station.roles.size
-  require @is_ready(now), @duty_in(skill, station, evaluator) is not none
+  proved require skill.role < station.roles.size
+  proved require @is_ready(now), @duty_in(skill, station, evaluator) is not none
 
   claim @turns.size == (old @turns).size + 1 and @turns[..@turns.size - 1] == old @turns
   claim @current_turn() is some(turn)

@@ -1,0 +1,101 @@
+// The routes that evaluators use.
+import error
+import json { Json }
+import server/http { Created, Reply, Request, Response, SignedIn }
+import server/verbs { Verbs }
+import ./crew { Crew }
+import ./exam
+import ./state { chief_role, database, State }
+import ./station { Step }
+import ./trainee { Duty }
+
+pub fn add_routes(edit router: http.Router<Text>) {
+  router.write("POST /stations/:id/crews", next_crew)
+  router.read("GET /crews", list)
+  router.read("GET /crews/:id", show)
+}
+
+data Named { id: Text, name: Text }
+
+data SeatView {
+  role: Text,
+  trainee: Named,
+  duty: Duty,
+  checklist: List<Step>?,  // only for those who are assessed
+}
+
+data CrewView is Json {
+  id: Text,
+  station: Named,
+  evaluator: Named,
+  status: Text,
+  called_at: Moment,
+  seats: List<SeatView>,
+}
+
+fn view(state: State, id: Str) -> CrewView {
+  crew = state.crews.get(id) else panic("the caller has found this crew")
+  station = state.stations.get(crew.station) else panic("a crew's station is kept")
+  var seats = List<SeatView>()
+  for position, role in station.roles {
+    trainee_id = crew.trainees[position]
+    trainee = state.trainees.get(trainee_id) else panic("a crew's trainees are kept")
+    turn = trainee.turns.last_where(each => each.crew == id) else panic("each has a turn in it")
+    seats.push(SeatView {
+      role: role.name,
+      trainee: Named { id: trainee_id, name: trainee.name },
+      duty: turn.duty,
+      checklist: if turn.duty is :assessed { role.checklist } else { none },
+    })
+  }
+
+  CrewView {
+    id,
+    station: Named { id: crew.station, name: station.name },
+    evaluator: Named { id: crew.evaluator, name: crew.evaluator_name },
+    status: crew.status.name,
+    called_at: crew.called_at,
+    seats,
+  }
+}
+
+// Evaluators see only their own crews, so that a retest isn't colored by an earlier checklist.
+fn may_see(caller: SignedIn<Text>, crew: Crew) -> Bool {
+  caller.role >= chief_role or caller.id == crew.evaluator
+}
+
+fn check_may_see(state: State, caller: SignedIn<Text>, id: Str) {
+  if not may_see(caller, error.found(state.crews.get(id))) { fail error.not_found() }
+}
+
+data NextCrew { crew: CrewView? }
+NextCrew is Json { writes_null = true }
+
+fn next_crew(caller: SignedIn<Text>, request: Request, id: Str) -> Response {
+  database.write(request, caller, (state, tx) => {
+    evaluator = tx.members.get(tx.user_id) else panic("the caller is a member")
+    match exam.call_crew(edit state, edit tx, id, evaluator.name) {
+      some(crew_id) => Created(NextCrew { crew: view(state, crew_id) }).respond()
+      none => http.json_of(200, NextCrew { crew: none })
+    }
+  })
+}
+
+data CrewList is Json { crews: List<CrewView> }
+
+// Lists the crews that are out.
+fn list(caller: SignedIn<Text>, request: Request) -> CrewList {
+  database.read(request, state => {
+    out = state.crews.all_by(it => it.out_with_evaluator).to_list()
+    CrewList {
+      crews: out.filter(((_, crew)) => may_see(caller, crew)).map(((id, _)) => view(state, id)),
+    }
+  })
+}
+
+fn show(caller: SignedIn<Text>, request: Request, id: Str) -> CrewView {
+  database.read(request, state => {
+    check_may_see(state, caller, id)
+    view(state, id)
+  })
+}
