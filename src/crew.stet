@@ -1,6 +1,11 @@
 // A crew that an evaluator has called. What each trainee did in it is in their own record.
+import ./grading { Mark }
+import ./station { Name }
 
-pub type Status = out
+// The checklist that was reported for one role. `partner` is the role whose mistake spoiled a step.
+pub data Sheet { role: Name, marks: List<Mark>, partner: Name? = none }
+
+pub type Status = out | reported(List<Sheet>) | called_off
 
 pub data Crew {
   station: Text,
@@ -12,3 +17,8 @@ pub data Crew {
 }
 
 pub fn Crew.is_out(self) -> Bool { @status is :out }
+
+pub fn Crew.sheet_for(self, role: Str) -> Sheet? {
+  :reported(sheets) = @status else return none
+  sheets.first_where(sheet => sheet.role == role)
+}

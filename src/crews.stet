@@ -3,16 +3,19 @@ import error
 import json { Json }
 import server/http { Created, Reply, Request, Response, SignedIn }
 import server/verbs { Verbs }
-import ./crew { Crew }
+import ./crew { Crew, Sheet }
 import ./exam
+import ./grading { Mark }
 import ./state { chief_role, database, State }
-import ./station { Step }
-import ./trainee { Duty }
+import ./station { Name, Step }
+import ./trainee { Duty, Outcome }
 
 pub fn add_routes(edit router: http.Router<Text>) {
   router.write("POST /stations/:id/crews", next_crew)
   router.read("GET /crews", list)
   router.read("GET /crews/:id", show)
+  router.write("POST /crews/:id/report", report)
+  router.write("POST /crews/:id/call-off", call_off)
 }
 
 data Named { id: Text, name: Text }
@@ -22,6 +25,10 @@ data SeatView {
   trainee: Named,
   duty: Duty,
   checklist: List<Step>?,  // only for those who are assessed
+  marks: List<Mark>?,
+  partner: Name?,
+  outcome: Outcome?,
+  rest_ends: Moment?,
 }
 
 data CrewView is Json {
@@ -35,17 +42,20 @@ data CrewView is Json {
 
 fn view(state: State, id: Str) -> CrewView {
   crew = state.crews.get(id) else panic("the caller has found this crew")
-  station = state.stations.get(crew.station) else panic("a crew's station is kept")
+  station = state.station_of(crew)
   var seats = List<SeatView>()
   for position, role in station.roles {
-    trainee_id = crew.trainees[position]
-    trainee = state.trainees.get(trainee_id) else panic("a crew's trainees are kept")
-    turn = trainee.turns.last_where(each => each.crew == id) else panic("each has a turn in it")
+    trainee = state.trainee_in(crew, position)
+    (turn, sheet) = (trainee.turn_in(id), crew.sheet_for(role.name))
     seats.push(SeatView {
       role: role.name,
-      trainee: Named { id: trainee_id, name: trainee.name },
+      trainee: Named { id: crew.trainees[position], name: trainee.name },
       duty: turn.duty,
       checklist: if turn.duty is :assessed { role.checklist } else { none },
+      marks: sheet?.marks,
+      partner: sheet?.partner,
+      outcome: turn.ending?.outcome,
+      rest_ends: turn.rest_ends(),
     })
   }
 
@@ -53,7 +63,11 @@ fn view(state: State, id: Str) -> CrewView {
     id,
     station: Named { id: crew.station, name: station.name },
     evaluator: Named { id: crew.evaluator, name: crew.evaluator_name },
-    status: crew.status.name,
+    status: match crew.status {
+      :out => "out"
+      :reported(_) => "reported"
+      :called_off => "called_off"
+    },
     called_at: crew.called_at,
     seats,
   }
@@ -97,5 +111,25 @@ fn show(caller: SignedIn<Text>, request: Request, id: Str) -> CrewView {
   database.read(request, state => {
     check_may_see(state, caller, id)
     view(state, id)
+  })
+}
+
+data SentChecklist { role: Name, marks: List<Mark>, partner: Name? }
+data Report is Json { checklists: List<SentChecklist> }
+
+fn report(caller: SignedIn<Text>, request: Request, id: Str, sent: Report) -> Response {
+  sheets = sent.checklists.map(it => Sheet { role: it.role, marks: it.marks, partner: it.partner })
+  database.write(request, caller, (state, tx) => {
+    check_may_see(state, caller, id)
+    exam.report(edit state, tx, id, sheets)
+    http.json_of(200, view(state, id))
+  })
+}
+
+fn call_off(caller: SignedIn<Text>, request: Request, id: Str) -> Response {
+  database.write(request, caller, (state, tx) => {
+    check_may_see(state, caller, id)
+    exam.call_off(edit state, tx, id)
+    http.json_of(200, view(state, id))
   })
 }

@@ -1,9 +1,12 @@
 // The changes that run the exam.
 import error
 import server/saved_state { Tx }
-import ./crew { Crew }
+import ./crew { Crew, Sheet }
+import ./grading
 import ./queue { Lane }
-import ./state { State }
+import ./state { chief_role, State }
+import ./station { Role, Station }
+import ./trainee { Duty, Finish }
 
 // Calls the best crew for the evaluator who is making this change, and returns its id.
 pub fn call_crew(edit state: State, edit tx: Tx, station_id: Str, evaluator_name: Str) -> Text? {
@@ -32,4 +35,81 @@ pub fn call_crew(edit state: State, edit tx: Tx, station_id: Str, evaluator_name
 
   state.crews.insert(id, crew)
   id
+}
+
+// Grades the crew's checklists, and sends everyone in it to rest.
+pub fn report(edit state: State, tx: Tx, id: Str, sheets: [Sheet]) {
+  crew = crew_still_out(state, id)
+  if crew.evaluator != tx.user_id {
+    fail error.forbidden("only the evaluator who called a crew reports on it", code: "not_yours")
+  }
+
+  station = state.station_of(crew)
+  var finishes = List<Finish>()
+  for position, role in station.roles {
+    duty = state.trainee_in(crew, position).turn_in(id).duty
+    finishes.push(finish_for(station, role, duty, sheets))
+  }
+
+  error.check(
+    sheets.size == finishes.count(finish => finish is :graded(_)),
+    "send one checklist for each assessed role, and no others",
+    code: "extra_checklist",
+  )
+
+  release(edit state, crew, finishes, tx.now)
+  state.crews.put(id, Crew { ..crew, status: :reported(sheets) })
+}
+
+// Ends a crew with no results. Its trainees still rest, since they may have begun the work.
+pub fn call_off(edit state: State, tx: Tx, id: Str) {
+  crew = crew_still_out(state, id)
+  if crew.evaluator != tx.user_id and tx.role < chief_role { fail error.forbidden() }
+
+  release(edit state, crew, List<Finish>.filled(crew.trainees.size, :called_off), tx.now)
+  state.crews.put(id, Crew { ..crew, status: :called_off })
+}
+
+fn crew_still_out(state: State, id: Str) -> Crew {
+  crew = error.found(state.crews.get(id))
+  if not crew.is_out() {
+    fail error.conflict("that crew has already ended", code: "crew_ended")
+  }
+
+  crew
+}
+
+fn finish_for(station: Station, role: Role, duty: Duty, sheets: [Sheet]) -> Finish {
+  if duty is :helper { return :helped }
+
+  sheet = sheets.first_where(each => each.role == role.name)
+    else fail error.bad_request("an assessed role has no checklist", code: "missing_checklist")
+  if sheet.marks.size != role.checklist.size {
+    fail error.bad_request("a checklist needs one mark for each step", code: "wrong_mark_count")
+  }
+
+  error.check(
+    (sheet.partner is not none) == sheet.marks.has(:spoiled),
+    "name a partner if a step was spoiled, and only then",
+    code: "bad_partner",
+  )
+
+  if sheet.partner is some(partner) {
+    error.check(
+      partner != role.name and station.roles.any(other => other.name == partner),
+      "the partner has to be another role in the crew",
+      code: "bad_partner",
+    )
+  }
+
+  :graded(grading.grade(role, sheet.marks))
+}
+
+fn release(edit state: State, crew: Crew, finishes: [Finish], now: Moment) {
+  tries = state.station_of(crew).tries
+  for position, finish in finishes {
+    var trainee = state.trainee_in(crew, position)
+    trainee.finish(finish, tries, now)
+    state.trainees.put(crew.trainees[position], trainee)
+  }
 }

@@ -1,7 +1,8 @@
 import tasks
-import server/scenarios { anonymous, kill, start }
+import server/scenarios { anonymous, kill, start, wait }
 import ./scenes {
-  add_evaluator, chief_settings, enroll, evaluator, ladder, log_in, seats, set_up_ladder,
+  add_evaluator, butt_fails, butt_passes, chief_settings, enroll, evaluator, ladder, log_in,
+  outcomes, report, seats, set_up_ladder, tip_is_spoiled, tip_passes,
 }
 
 fn with_server(scene: fn()) { scenarios.run(main, settings: chief_settings, scene) }
@@ -138,5 +139,77 @@ test "evaluators who ask at the same moment never get the same trainee" with sce
     expect replies.map(reply => reply.status()).sorted() == [200, 201, 201]
     called = replies.filter(reply => reply.status() == 201).flat_map(seats)
     expect Set.of(called.map(seat => copy seat.cut(' ').0)).size == 6
+  })
+}
+
+test "a crew rests, rotates, and has its retest with another evaluator" with scenarios {
+  with_server(() => {
+    chief = log_in("chief")
+    (ruiz, shaw) = (evaluator(chief, "ruiz"), evaluator(chief, "shaw"))
+    next = set_up_ladder(chief, ["Ann", "Bo", "Cy"])
+    first = ruiz.post(next, "")
+    wait(5m)
+    reported = report(ruiz, first, [butt_fails, tip_is_spoiled])
+    expect outcomes(reported) == ["retest", "voided", "helped"]
+    expect reported.text_at("seats.1.partner") == "butt"
+
+    wait(10m - 5s)
+    expect shaw.post(next, "").json_at("crew") == "null"
+    wait(5s)
+    second = ruiz.post(next, "")
+    expect seats(second) == ["Bo assessed", "Ann assessed", "Cy helper"]
+    expect outcomes(report(ruiz, second, [butt_passes, tip_passes]))
+      == ["passed", "passed", "helped"]
+
+    wait(10m)
+    third = shaw.post(next, "")
+    expect seats(third) == ["Ann assessed", "Bo assessed", "Cy helper"]
+    expect outcomes(report(shaw, third, [tip_passes, butt_fails]))
+      == ["out_of_tries", "passed", "helped"]
+  })
+}
+
+test "a report has to fit the crew, comes from its evaluator, and is final" with scenarios {
+  with_server(() => {
+    chief = log_in("chief")
+    (ruiz, shaw) = (evaluator(chief, "ruiz"), evaluator(chief, "shaw"))
+    called = ruiz.post(set_up_ladder(chief, ["Ann", "Bo", "Cy"]), "")
+    for (tip, code) in [
+      (butt_passes, "missing_checklist"),
+      (`{"role":"tip","marks":[]}`, "wrong_mark_count"),
+      (`{"role":"tip","marks":["spoiled"]}`, "bad_partner"),
+      (`{"role":"tip","marks":["spoiled"],"partner":"tip"}`, "bad_partner"),
+      (`{"role":"tip","marks":["spoiled"],"partner":"wind"}`, "bad_partner"),
+      (`{"role":"tip","marks":["missed"],"partner":"butt"}`, "bad_partner"),
+    ] {
+      expect report(ruiz, called, [butt_passes, tip]).text_at("error") == code
+    }
+
+    for extra in [tip_passes, `{"role":"spotter","marks":[]}`] {
+      expect report(ruiz, called, [butt_passes, tip_passes, extra]).text_at("error")
+        == "extra_checklist"
+    }
+
+    expect [shaw, chief, ruiz, ruiz].map(
+      by => report(by, called, [butt_passes, tip_passes]).status()
+    ) == [404, 403, 200, 409]
+  })
+}
+
+test "a crew that's called off rests, and then tries again" with scenarios {
+  with_server(() => {
+    chief = log_in("chief")
+    (ruiz, shaw) = (evaluator(chief, "ruiz"), evaluator(chief, "shaw"))
+    next = set_up_ladder(chief, ["Ann", "Bo", "Cy"])
+    for by in [chief, ruiz, ruiz] {
+      called = ruiz.post(next, "")
+      expect seats(called) == ["Ann assessed", "Bo assessed", "Cy helper"]
+      path = "/crews/{called.text_at("crew.id")}/call-off"
+      expect shaw.post(path, "").status() == 404
+      expect outcomes(by.post(path, "")) == ["called_off", "called_off", "called_off"]
+      expect report(ruiz, called, [butt_passes, tip_passes]).text_at("error") == "crew_ended"
+      expect ruiz.post(next, "").json_at("crew") == "null"
+      wait(10m)
+    }
   })
 }

@@ -47,3 +47,18 @@ pub fn seats(reply: Reply) -> List<Text> {
     "{reply.text_at("crew.seats.{i}.trainee.name")} {reply.text_at("crew.seats.{i}.duty")}"
   })
 }
+
+pub const butt_passes = `{"role":"butt","marks":["done","missed","done"]}`
+pub const butt_fails = `{"role":"butt","marks":["missed","done","done"]}`
+pub const tip_passes = `{"role":"tip","marks":["done"]}`
+pub const tip_is_spoiled = `{"role":"tip","marks":["spoiled"],"partner":"butt"}`
+
+// Reports these checklists for the crew in `called`.
+pub fn report(client: TestClient, called: Reply, checklists: [Str]) -> Reply {
+  body = "\{\"checklists\":[{checklists.join(",")}]}"
+  client.post("/crews/{called.text_at("crew.id")}/report", body)
+}
+
+pub fn outcomes(reply: Reply) -> List<Text> {
+  List<Text>.filled_by(Size(reply.int_at("seats.size")), i => reply.text_at("seats.{i}.outcome"))
+}

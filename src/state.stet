@@ -47,6 +47,14 @@ pub type State {
 
 pub State is store.Tables
 
+pub fn State.station_of(self, crew: Crew) -> Station {
+  @stations.get(crew.station) else panic("a crew's station is kept")
+}
+
+pub fn State.trainee_in(self, crew: Crew, role: Int) -> Trainee {
+  @trainees.get(crew.trainees[role]) else panic("a crew's trainees are kept")
+}
+
 pub const database = saved_state.Database<State>.new()
 
 pub State is saved_state.Stored {

@@ -62,6 +62,10 @@ pub fn Trainee.current_turn(self) -> Turn? {
   if last.ending is none { last } else { none }
 }
 
+pub fn Trainee.turn_in(self, crew: Str) -> Turn {
+  @turns.last_where(turn => turn.crew == crew) else panic("a crew's trainees have a turn in it")
+}
+
 // When their latest rest ends. That's none before their first turn, and while they're in a crew.
 pub fn Trainee.rest_ends(self) -> Moment? { (try @turns.last()).rest_ends() }
 
