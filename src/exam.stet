@@ -20,6 +20,8 @@ pub fn call_crew(edit state: State, edit tx: Tx, station_id: Str, evaluator_name
   places = try queue.pick_crew(ready, lane)
   id = tx.new_id()
   for role, place in places {
+    invariant state.keeps_turns_of(old state)
+
     var trainee = ready[place].trainee
     trainee.call(id, lane.evaluator, lane.skill(role), lane.station, tx.now)
     state.trainees.put(ready[place].id, trainee)
@@ -108,6 +110,8 @@ fn finish_for(station: Station, role: Role, duty: Duty, sheets: [Sheet]) -> Fini
 fn release(edit state: State, crew: Crew, finishes: [Finish], now: Moment) {
   tries = state.station_of(crew).tries
   for position, finish in finishes {
+    invariant state.keeps_turns_of(old state)
+
     var trainee = state.trainee_in(crew, position)
     trainee.finish(finish, tries, now)
     state.trainees.put(crew.trainees[position], trainee)

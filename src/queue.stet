@@ -14,7 +14,9 @@ pub data Candidate { id: Text, trainee: Trainee }
 // Those who can be called, beginning with whoever has waited longest. Trainees who haven't had a
 // turn come first, in the order that they were enrolled.
 pub fn ready_queue(state: State, now: Moment) -> List<Candidate> {
-  claim every candidate in result { candidate.trainee.is_ready(now) }
+  claim every candidate in result {
+    candidate.trainee.is_ready(now) and state.trainees.row(candidate.id) == candidate.trainee
+  }
 
   var queue = List<Candidate>()
   for (id, trainee) in state.trainees.all().to_list() {

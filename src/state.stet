@@ -55,6 +55,19 @@ pub fn State.trainee_in(self, crew: Crew, role: Int) -> Trainee {
   @trainees.get(crew.trainees[role]) else panic("a crew's trainees are kept")
 }
 
+fn State.current_crew_of(self, trainee: Str) -> Text? {
+  @trainees.get(trainee)?.current_turn()?.crew
+}
+
+// Every trainee who was there before still is, with the turns that they had ended.
+pub spec fn State.keeps_turns_of(self, before: State) -> Bool {
+  every id: Text {
+    if before.trainees.row(id) is some(was) {
+      @trainees.row(id) is some(now) and now.keeps_turns_of(was)
+    }
+  }
+}
+
 pub const database = saved_state.Database<State>.new()
 
 pub State is saved_state.Stored {
@@ -69,6 +82,34 @@ pub State is saved_state.Stored {
 
     own_crews = crews.all_new_values(before.crews, crew => crew.evaluator, id => id == tx.user_id)
     tx.guard_rule("evaluators call their own crews", own_crews)
+
+    is_final = crews.all_changes(before.crews, (_, old_crew, new_crew) => {
+      was = old_crew else return true
+      now = new_crew else return false
+      was.is_out()
+        and now == Crew { ..was, status: now.status }
+        and (now.status is not :reported(_) or was.evaluator == tx.user_id)
+    })
+
+    kept_final = tx.keeps_rule("a crew ends once, and only its evaluator reports on it", is_final)
+    proved require kept_final
+
+    // A Trainee's own claims would mean little if a record could be swapped for a blank one.
+    keeps_turns = trainees.all_changes(before.trainees, (_, old_trainee, new_trainee) => {
+      was = old_trainee else return true
+      now = new_trainee else return was.turns.is_empty()
+      now.keeps_turns_of(was)
+    })
+
+    kept_turns = tx.keeps_rule("a turn that has ended is never changed or lost", keeps_turns)
+    proved require kept_turns
+
+    turns_match = crews.all_changes(before.crews, (id, _, new_crew) => {
+      crew = new_crew else return true
+      crew.trainees.all(each => (after.current_crew_of(each) == id) == crew.is_out())
+    })
+
+    tx.guard_rule("a crew's trainees are busy for as long as it's out", turns_match)
 
     tx.guard_rule(
       "there are at most 30 stations",

@@ -66,6 +66,11 @@ pub fn Trainee.turn_in(self, crew: Str) -> Turn {
   @turns.last_where(turn => turn.crew == crew) else panic("a crew's trainees have a turn in it")
 }
 
+pub fn Trainee.keeps_turns_of(self, was: Trainee) -> Bool {
+  @turns.size >= was.turns.size
+    and every i, turn in was.turns { turn.ending is none or @turns[i] == turn }
+}
+
 // When their latest rest ends. That's none before their first turn, and while they're in a crew.
 pub fn Trainee.rest_ends(self) -> Moment? { (try @turns.last()).rest_ends() }
 

@@ -1,0 +1,76 @@
+// These tests break the rules in `State.rules` on purpose. The routes never do, so nothing else
+// would notice if a rule were weakened.
+import ./crew { Sheet }
+import ./exam
+import ./station { Role, Step }
+
+fn knots() -> Station {
+  roles = [Role { name: "tier", checklist: [Step { text: "Ties a bowline" }] }]
+  Station { name: "Knots", run_minutes: 5, rest_minutes: 0, tries: 2, roles }
+}
+
+fn passing() -> List<Sheet> { [Sheet { role: "tier", marks: [:done] }] }
+
+// Ann is out with Ruiz. Also returns the crew's id.
+fn with_crew_out() -> (State, Text) {
+  var state = State {}, tx = saved_state.fake_tx("ruiz", Moment.epoch())
+  state.stations.insert("knots", knots())
+  state.trainees.insert("ann", Trainee("Ann"))
+  id = exam.call_crew(edit state, edit tx, "knots", "Ruiz") else panic("Ann is ready")
+  (state, id)
+}
+
+fn report_as_ruiz(edit state: State, id: Str) {
+  exam.report(edit state, saved_state.fake_tx("ruiz", Moment.epoch()), id, passing())
+}
+
+// Returns the name or the message of the rule that this edit breaks.
+fn broken_rule<E>(before: State, user: Str, change: fn(edit State) fails E) -> Text? {
+  var after = copy before, tx = saved_state.fake_tx(user, Moment.epoch())
+  change(edit after)
+  saved_state.run_rules(before, after, edit tx)
+  (tx.broken_rule?.text()).map(line => copy Str(line))
+}
+
+test "an evaluator can't add a station" {
+  expect broken_rule(State {}, "ruiz", state => state.stations.insert("knots", knots()))
+    == "only the chief sets up stations"
+}
+
+test "only a crew's evaluator reports on it, and only once" {
+  (out, id) = with_crew_out()
+  rule = "a crew ends once, and only its evaluator reports on it"
+  expect broken_rule(out, "ruiz", state => report_as_ruiz(edit state, id)) is none
+  expect broken_rule(out, "shaw", state => report_as_ruiz(edit state, id)) == rule
+
+  var ended = copy out
+  report_as_ruiz(edit ended, id)
+  expect broken_rule(ended, "ruiz", state => state.crews.remove(id)) == rule
+  expect broken_rule(ended, "ruiz", state => {
+    _ = state.crews.update(id, crew => crew.status = :called_off)
+  }) == rule
+}
+
+test "a trainee's turns can't be wiped" {
+  (out, id) = with_crew_out()
+  var ended = copy out
+  report_as_ruiz(edit ended, id)
+  rule = "a turn that has ended is never changed or lost"
+  expect broken_rule(ended, "ruiz", state => state.trainees.put("ann", Trainee("Ann"))) == rule
+  expect broken_rule(ended, "ruiz", state => state.trainees.remove("ann")) == rule
+}
+
+test "a crew can't end and leave its trainees busy" {
+  (out, id) = with_crew_out()
+  expect broken_rule(out, "ruiz", state => {
+    _ = state.crews.update(id, crew => crew.status = :called_off)
+  }) == "a crew's trainees are busy for as long as it's out"
+}
+
+test "a second crew can't have the same trainee or the same evaluator" {
+  (out, id) = with_crew_out()
+  crew = out.crews.get(id) else panic("it was just called")
+  expect out.crews.has_conflict("second", Crew { ..crew, evaluator: "shaw" })
+  expect out.crews.has_conflict("second", Crew { ..crew, trainees: ["bo"] })
+  expect not out.crews.has_conflict("second", Crew { ..crew, evaluator: "shaw", trainees: ["bo"] })
+}
