@@ -6,6 +6,8 @@ import server/verbs { Verbs }
 import ./crew { Crew, Sheet }
 import ./exam
 import ./grading { Mark }
+import ./outlook { Outlook }
+import ./queue { Lane }
 import ./state { chief_role, database, State }
 import ./station { Name, Step }
 import ./trainee { Duty, Outcome }
@@ -82,16 +84,20 @@ fn check_may_see(state: State, caller: SignedIn<Text>, id: Str) {
   if not may_see(caller, error.found(state.crews.get(id))) { fail error.not_found() }
 }
 
-data NextCrew { crew: CrewView? }
-NextCrew is Json { writes_null = true }
+data Called is Json { crew: CrewView }
+data NoCrew is Json { reason: Outlook, ready_at: Moment? }
 
 fn next_crew(caller: SignedIn<Text>, request: Request, id: Str) -> Response {
   database.write(request, caller, (state, tx) => {
     evaluator = tx.members.get(tx.user_id) else panic("the caller is a member")
-    match exam.call_crew(edit state, edit tx, id, evaluator.name) {
-      some(crew_id) => Created(NextCrew { crew: view(state, crew_id) }).respond()
-      none => http.json_of(200, NextCrew { crew: none })
+    if exam.call_crew(edit state, edit tx, id, evaluator.name) is some(crew_id) {
+      return Created(Called { crew: view(state, crew_id) }).respond()
     }
+
+    station = error.found(state.stations.get(id))
+    lane = Lane { station_id: id, station, evaluator: tx.user_id }
+    forecast = outlook.forecast(state.trainees.all().values(), lane, tx.now)
+    http.json_of(200, NoCrew { reason: forecast.outlook, ready_at: forecast.ready_at })
   })
 }
 

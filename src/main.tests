@@ -107,7 +107,7 @@ test "an evaluator gets one crew at a time, which only they and the chief can se
     expect called.status() == 201 and seats(called) == ["Ann assessed", "Bo assessed", "Cy helper"]
     expect called.text_at("crew.seats.1.checklist.0.text") == "Locks the pawls"
     expect ruiz.post(next, "").text_at("error") == "crew_out"
-    expect shaw.post(next, "").json_at("crew") == "null"
+    expect shaw.post(next, "").text_at("reason") == "waiting"
     expect shaw.post("/stations/nowhere/crews", "").status() == 404
 
     crew = "/crews/{called.text_at("crew.id")}"
@@ -154,10 +154,10 @@ test "a crew rests, rotates, and has its retest with another evaluator" with sce
     expect reported.text_at("seats.1.partner") == "butt"
 
     wait(10m - 5s)
-    expect shaw.post(next, "").json_at("crew") == "null"
+    expect shaw.post(next, "").text_at("reason") == "waiting"
     wait(5s)
     second = ruiz.post(next, "")
-    expect seats(second) == ["Bo assessed", "Ann assessed", "Cy helper"]
+    expect seats(second) == ["Bo assessed", "Cy assessed", "Ann helper"]
     expect outcomes(report(ruiz, second, [butt_passes, tip_passes]))
       == ["passed", "passed", "helped"]
 
@@ -208,8 +208,33 @@ test "a crew that's called off rests, and then tries again" with scenarios {
       expect shaw.post(path, "").status() == 404
       expect outcomes(by.post(path, "")) == ["called_off", "called_off", "called_off"]
       expect report(ruiz, called, [butt_passes, tip_passes]).text_at("error") == "crew_ended"
-      expect ruiz.post(next, "").json_at("crew") == "null"
+      expect ruiz.post(next, "").text_at("reason") == "waiting"
       wait(10m)
     }
+  })
+}
+
+test "an evaluator who gets no crew is told why, and when to come back" with scenarios {
+  with_server(() => {
+    chief = log_in("chief")
+    (ruiz, shaw) = (evaluator(chief, "ruiz"), evaluator(chief, "shaw"))
+    next = set_up_ladder(chief, ["Ann", "Bo"])
+    expect ruiz.post(next, "").text_at("reason") == "short_handed"
+
+    _ = enroll(chief, "Cy")
+    first = ruiz.post(next, "")
+    expect shaw.post(next, "").body == `{"reason":"waiting"}`
+    rest_ends = report(ruiz, first, [butt_passes, tip_passes]).text_at("seats.0.rest_ends")
+    expect shaw.post(next, "").text_at("ready_at") == rest_ends
+
+    for butt in [butt_passes, butt_fails] {
+      wait(10m)
+      expect report(ruiz, ruiz.post(next, ""), [butt, tip_passes]).status() == 200
+    }
+
+    expect ruiz.post(next, "").text_at("reason") == "needs_other_evaluator"
+    wait(10m)
+    expect report(shaw, shaw.post(next, ""), [butt_passes]).status() == 200
+    expect ruiz.post(next, "").text_at("reason") == "finished"
   })
 }

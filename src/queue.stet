@@ -12,7 +12,8 @@ pub fn Lane.skill(self, role: Size) -> Skill { Skill { station: @station_id, rol
 pub data Candidate { id: Text, trainee: Trainee }
 
 // Those who can be called, beginning with whoever has waited longest. Trainees who haven't had a
-// turn come first, in the order that they were enrolled.
+// turn come first, in the order that they were enrolled. Crewmates end their rest together,
+// and then whoever has been graded least goes first, so that a helper isn't borrowed every time.
 pub fn ready_queue(state: State, now: Moment) -> List<Candidate> {
   claim every candidate in result {
     candidate.trainee.is_ready(now) and state.trainees.row(candidate.id) == candidate.trainee
@@ -23,7 +24,7 @@ pub fn ready_queue(state: State, now: Moment) -> List<Candidate> {
     if trainee.is_ready(now) { queue.push(Candidate { id, trainee }) }
   }
 
-  queue.sort_by(candidate => candidate.trainee.rest_ends() else Moment.epoch())
+  queue.sort_by(it => (it.trainee.rest_ends() else Moment.epoch(), it.trainee.graded_count()))
   queue
 }
 
@@ -39,15 +40,16 @@ pub fn pick_crew(queue: [Candidate], lane: Lane) -> List<Size>? {
   }
 
   offers = List<Offer>.filled_by(queue.size, place => offer(queue[place].trainee, place, lane))
-  places = try lineup.cheapest(offers, lane.station.roles.size)
-  for role, place in places {
-    if queue[place].trainee.duty_in(lane.skill(role), lane.station, lane.evaluator) == :assessed {
-      return places
-    }
-  }
-
-  none
+  best_crew(offers, lane)
 }
+
+// If even the cheapest lineup is all helpers, then so is every other.
+pub fn best_crew(offers: [Offer], lane: Lane) -> List<Size>? {
+  places = try lineup.cheapest(offers, lane.station.roles.size)
+  if (any role, place in places { is_assessed(offers[place][role]) }) { places } else { none }
+}
+
+pub fn is_assessed(cost: Cost?) -> Bool { cost is some(parts) and parts[0] == 0 }
 
 // The costs say which crew is best. In order of weight, it:
 // 1. has the fewest helpers, and so assesses the most trainees
@@ -55,7 +57,7 @@ pub fn pick_crew(queue: [Candidate], lane: Lane) -> List<Size>? {
 // 3. borrows helpers who have passed the whole station
 // 4. borrows those who have passed the most, since other stations will miss them least
 // 5. borrows those who have rested longest
-fn offer(trainee: Trainee, place: Int, lane: Lane) -> Offer {
+pub fn offer(trainee: Trainee, place: Int, lane: Lane) -> Offer {
   claim result.size == lane.station.roles.size
   claim every role, cost in result {
     (cost is none) == (trainee.duty_in(lane.skill(role), lane.station, lane.evaluator) is none)

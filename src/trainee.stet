@@ -84,6 +84,10 @@ pub fn Trainee.has_passed(self, skill: Skill) -> Bool {
 
 pub fn Trainee.pass_count(self) -> Int { @turns.count(turn => turn.is_pass()) }
 
+pub fn Trainee.graded_count(self) -> Int {
+  @turns.count(turn => turn.is_pass() or turn.is_failure())
+}
+
 pub fn Trainee.tries_used(self, skill: Skill) -> Int {
   @turns.count(turn => turn.skill == skill and (turn.is_pass() or turn.is_failure()))
 }
@@ -92,13 +96,20 @@ pub fn Trainee.was_failed_by(self, evaluator: Str, skill: Skill) -> Bool {
   @turns.any(turn => turn.skill == skill and turn.is_failure() and turn.evaluator == evaluator)
 }
 
+pub fn Trainee.needs(self, skill: Skill, station: Station) -> Bool {
+  require skill.role < station.roles.size
+
+  station.roles[skill.role].is_graded()
+    and not @has_passed(skill)
+    and @tries_used(skill) < station.tries
+}
+
 // What they would do in this role for this evaluator, or none if they may not fill it.
 pub fn Trainee.duty_in(self, skill: Skill, station: Station, evaluator: Str) -> Duty? {
   require skill.role < station.roles.size
 
   if not station.roles[skill.role].is_graded() or @has_passed(skill) { return :helper }
-  if @tries_used(skill) >= station.tries or @was_failed_by(evaluator, skill) { return none }
-  :assessed
+  if @needs(skill, station) and not @was_failed_by(evaluator, skill) { :assessed } else { none }
 }
 
 pub fn Trainee.call(

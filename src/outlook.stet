@@ -1,0 +1,53 @@
+// Says whether an evaluator can get a crew, and if not, what they're waiting for.
+import ./lineup { Offer }
+import ./queue { Lane }
+import ./trainee { Trainee }
+
+// In order, from the most hopeful to the least.
+pub type Outlook =
+  | ready
+  | waiting                // for trainees who are resting or in other crews
+  | short_handed           // Even with everyone who is present, the roles couldn't be filled.
+  | needs_other_evaluator  // All that's left for those present is retests of this evaluator's.
+  | finished               // Nobody needs this station any more.
+
+// `ready_at` is when rest alone will end the wait, unless someone else calls those trainees first.
+pub data Forecast { outlook: Outlook, ready_at: Moment? = none }
+
+// `ready_at` is none for someone who is in a crew.
+data Prospect { offer: Offer, ready_at: Moment? }
+
+pub fn forecast(trainees: [Trainee], lane: Lane, now: Moment) -> Forecast {
+  if not trainees.any(trainee => needs_station(trainee, lane)) {
+    return Forecast { outlook: :finished }
+  }
+
+  var present = List<Prospect>(), is_needed_here = false
+  for trainee in trainees {
+    if not trainee.is_present { continue }
+    is_needed_here = is_needed_here or needs_station(trainee, lane)
+    ready_at = if trainee.turns.is_empty() { some(now) } else { trainee.rest_ends() }
+    present.push(Prospect { offer: queue.offer(trainee, 0, lane), ready_at })
+  }
+
+  offers = present.map(prospect => prospect.offer)
+  if is_needed_here and not offers.any(offer => offer.any(queue.is_assessed)) {
+    return Forecast { outlook: :needs_other_evaluator }
+  }
+
+  if queue.best_crew(offers, lane) is none { return Forecast { outlook: :short_handed } }
+  if can_form_by(present, lane, now) { return Forecast { outlook: :ready } }
+
+  times = present.filter_map(prospect => prospect.ready_at).sorted()
+  first = times.partition_point(time => not can_form_by(present, lane, time))
+  Forecast { outlook: :waiting, ready_at: times.get(first) }
+}
+
+fn needs_station(trainee: Trainee, lane: Lane) -> Bool {
+  any role in 0..lane.station.roles.size { trainee.needs(lane.skill(role), lane.station) }
+}
+
+fn can_form_by(present: [Prospect], lane: Lane, time: Moment) -> Bool {
+  rested = present.filter(prospect => prospect.ready_at is some(ready_at) and ready_at <= time)
+  queue.best_crew(rested.map(prospect => prospect.offer), lane) is not none
+}
