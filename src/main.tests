@@ -238,3 +238,41 @@ test "an evaluator who gets no crew is told why, and when to come back" with sce
     expect ruiz.post(next, "").text_at("reason") == "finished"
   })
 }
+
+test "the chief sees each trainee's remaining skills, and their turns" with scenarios {
+  with_server(() => {
+    chief = log_in("chief")
+    (ruiz, shaw) = (evaluator(chief, "ruiz"), evaluator(chief, "shaw"))
+    ann = "/trainees/{enroll(chief, "Ann")}"
+    expect chief.get(ann).text_at("standing") == "in_progress"  // There's nothing to pass yet.
+
+    next = set_up_ladder(chief, ["Bo", "Cy"])
+    first = ruiz.post(next, "")
+    expect chief.get(ann).text_at("activity") == "in_crew"
+    _ = report(ruiz, first, [butt_fails, tip_passes])
+    listed = chief.get("/trainees")
+    expect listed.text_at("trainees.0.activity") == "resting"
+    expect listed.json_at("trainees.0.remaining.0")
+      == `{"station":"Ladder raise","role":"butt","tries_left":1,"is_retest":true}`
+    expect [0, 1, 2].map(i => listed.int_at("trainees.{i}.remaining.size")) == [2, 1, 2]
+
+    for butt in [butt_passes, butt_fails] {
+      wait(10m)
+      expect report(shaw, shaw.post(next, ""), [butt, tip_passes]).status() == 200
+    }
+
+    // Ann passes her retest, and Bo fails his.
+    for (by, butt) in [(shaw, butt_passes), (ruiz, butt_fails)] {
+      wait(10m)
+      expect report(by, by.post(next, ""), [butt]).status() == 200
+    }
+
+    expect chief.get("/trainees").text_at("trainees.1.standing") == "failed"
+    expect chief.get("/trainees").text_at("trainees.1.out_of_tries.0.role") == "butt"
+    record = chief.get(ann)
+    expect record.text_at("standing") == "passed" and record.int_at("remaining.size") == 0
+    expect record.text_at("turns.0.evaluator") == "ruiz"
+    expect record.text_at("turns.0.outcome") == "retest"
+    expect ruiz.get(ann).status() == 403
+  })
+}

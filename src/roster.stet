@@ -1,28 +1,71 @@
-// The routes by which the chief keeps the roster.
+// The routes by which the chief keeps the roster, and follows each trainee's progress.
 import error
+import format
 import json { Json }
 import server/http { Created, Reply, Request, Response, Staff }
 import server/verbs { Verbs }
-import ./state { database }
+import ./progress { Progress }
+import ./state { database, State }
 import ./station { Name }
-import ./trainee { Trainee }
+import ./trainee { Duty, Outcome, Trainee, Turn }
 
 pub fn add_routes(edit router: http.Router<Text>) {
   router.read("GET /trainees", list)
+  router.read("GET /trainees/:id", show)
   router.write("POST /trainees", add)
   router.write("PUT /trainees/:id/presence", set_presence)
 }
 
-data TraineeView is Json { id: Text, name: Text, is_present: Bool }
-data Roster is Json { trainees: List<TraineeView> }
+data Roster is Json { trainees: List<Progress> }
 
-fn view(id: Str, trainee: Trainee) -> TraineeView {
-  TraineeView { id, name: trainee.name, is_present: trainee.is_present }
+fn view(state: State, id: Str, trainee: Trainee, now: Moment) -> Progress {
+  progress.of(id, trainee, state.stations.all().to_list(), now)
 }
 
 fn list(_: Staff<Text>, request: Request) -> Roster {
+  now = Clock.now()
   database.read(request, state => {
-    Roster { trainees: state.trainees.all().map(row => view(row.key(), row.value())) }
+    stations = state.stations.all().to_list()
+    Roster {
+      trainees: state.trainees.all().map(row => progress.of(row.key(), row.value(), stations, now)),
+    }
+  })
+}
+
+data TurnView {
+  crew: Text,
+  station: Text,
+  role: Text,
+  evaluator: Text,
+  duty: Duty,
+  called_at: Moment,
+  outcome: Outcome?,
+}
+
+data Record is Json { progress: format.Flat<Progress>, turns: List<TurnView> }
+
+fn turn_view(state: State, turn: Turn) -> TurnView {
+  crew = state.crews.get(turn.crew) else panic("a turn's crew is kept")
+  station = state.station_of(crew)
+  TurnView {
+    crew: turn.crew,
+    station: station.name,
+    role: station.roles[turn.skill.role].name,
+    evaluator: crew.evaluator_name,
+    duty: turn.duty,
+    called_at: turn.called_at,
+    outcome: turn.ending?.outcome,
+  }
+}
+
+fn show(_: Staff<Text>, request: Request, id: Str) -> Record {
+  now = Clock.now()
+  database.read(request, state => {
+    trainee = error.found(state.trainees.get(id))
+    Record {
+      progress: format.Flat(view(state, id, trainee, now)),
+      turns: trainee.turns.map(turn => turn_view(state, turn)),
+    }
   })
 }
 
@@ -37,17 +80,17 @@ fn add(chief: Staff<Text>, request: Request, sent: NewTrainee) -> Response {
     }
 
     state.trainees.insert(id, trainee)
-    Created(view(id, trainee)).respond()
+    Created(view(state, id, trainee, tx.now)).respond()
   })
 }
 
 data Presence is Json { is_present: Bool }
 
 fn set_presence(chief: Staff<Text>, request: Request, id: Str, sent: Presence) -> Response {
-  database.write(request, chief, (state, _) => {
+  database.write(request, chief, (state, tx) => {
     var trainee = error.found(state.trainees.get(id))
     trainee.is_present = sent.is_present
     state.trainees.put(id, trainee)
-    http.json_of(200, view(id, trainee))
+    http.json_of(200, view(state, id, trainee, tx.now))
   })
 }
