@@ -4,17 +4,18 @@ import server/saved_state { Tx }
 import ./crew { Crew, Sheet }
 import ./grading
 import ./queue { Lane }
-import ./state { chief_role, State }
+import ./state { chief_role, Post, State }
 import ./station { Role, Station }
 import ./trainee { Duty, Finish }
 
 // Calls the best crew for the evaluator who is making this change, and returns its id.
 pub fn call_crew(edit state: State, edit tx: Tx, station_id: Str, evaluator_name: Str) -> Text? {
   station = error.found(state.stations.get(station_id))
-  if state.crews.count_by(it => it.out_with_evaluator, tx.user_id) > 0 {
+  if state.has_crew_out(tx.user_id) {
     fail error.conflict("your last crew is still out", code: "crew_out")
   }
 
+  state.posts.put(tx.user_id, Post { station: station_id, evaluator_name, last_seen: tx.now })
   lane = Lane { station_id, station, evaluator: tx.user_id }
   ready = queue.ready_queue(state, tx.now)
   places = try queue.pick_crew(ready, lane)
@@ -59,7 +60,7 @@ pub fn report(edit state: State, tx: Tx, id: Str, sheets: [Sheet]) {
     code: "extra_checklist",
   )
 
-  release(edit state, crew, finishes, tx.now)
+  release(edit state, tx, crew, finishes)
   state.crews.put(id, Crew { ..crew, status: :reported(sheets) })
 }
 
@@ -68,7 +69,7 @@ pub fn call_off(edit state: State, tx: Tx, id: Str) {
   crew = crew_still_out(state, id)
   if crew.evaluator != tx.user_id and tx.role < chief_role { fail error.forbidden() }
 
-  release(edit state, crew, List<Finish>.filled(crew.trainees.size, :called_off), tx.now)
+  release(edit state, tx, crew, List<Finish>.filled(crew.trainees.size, :called_off))
   state.crews.put(id, Crew { ..crew, status: :called_off })
 }
 
@@ -107,13 +108,17 @@ fn finish_for(station: Station, role: Role, duty: Duty, sheets: [Sheet]) -> Fini
   :graded(grading.grade(role, sheet.marks))
 }
 
-fn release(edit state: State, crew: Crew, finishes: [Finish], now: Moment) {
+fn release(edit state: State, tx: Tx, crew: Crew, finishes: [Finish]) {
+  if tx.user_id == crew.evaluator {
+    _ = state.posts.update(crew.evaluator, post => post.last_seen = tx.now)
+  }
+
   tries = state.station_of(crew).tries
   for position, finish in finishes {
     invariant state.keeps_turns_of(old state)
 
     var trainee = state.trainee_in(crew, position)
-    trainee.finish(finish, tries, now)
+    trainee.finish(finish, tries, tx.now)
     state.trainees.put(crew.trainees[position], trainee)
   }
 }

@@ -1,5 +1,5 @@
 import tasks
-import server/scenarios { anonymous, kill, start, wait }
+import server/scenarios { TestClient, anonymous, kill, start, wait }
 import ./scenes {
   add_evaluator, butt_fails, butt_passes, chief_settings, enroll, evaluator, ladder, log_in,
   outcomes, report, seats, set_up_ladder, tip_is_spoiled, tip_passes,
@@ -274,5 +274,62 @@ test "the chief sees each trainee's remaining skills, and their turns" with scen
     expect record.text_at("turns.0.evaluator") == "ruiz"
     expect record.text_at("turns.0.outcome") == "retest"
     expect ruiz.get(ann).status() == 403
+  })
+}
+
+// Each station's line of the chief's list, with a ! if it's holding up the day.
+fn holdup_lines(chief: TestClient) -> List<Text> {
+  reply = chief.get("/holdups")
+  List<Text>.filled_by(Size(reply.int_at("stations.size")), i => {
+    (name, pace) = (reply.text_at("stations.{i}.name"), reply.text_at("stations.{i}.pace"))
+    flag = if reply.json_at("stations.{i}.is_holding_up") == "true" { "!" } else { "" }
+    "{name}{flag} {pace} {reply.int_at("stations.{i}.minutes_left")}"
+  })
+}
+
+test "the day is held up by the slowest station, and by any that has no evaluator" with scenarios {
+  with_server(() => {
+    chief = log_in("chief")
+    (ruiz, shaw) = (evaluator(chief, "ruiz"), evaluator(chief, "shaw"))
+    next = set_up_ladder(chief, ["Ann", "Bo", "Cy", "Di", "Ed", "Flo", "Gus", "Hal", "Ida"])
+    slow = ladder.replace("Ladder raise", "Hose").replace(`"run_minutes":5`, `"run_minutes":20`)
+    hose = "/stations/{chief.post("/stations", slow).text_at("id")}/crews"
+    _ = ruiz.post(hose, "")
+    expect holdup_lines(chief) == ["Ladder raise! no_evaluator 45", "Hose! running 180"]
+
+    at_ladder = shaw.post(next, "")
+    expect holdup_lines(chief) == ["Hose! running 180", "Ladder raise running 45"]
+    _ = chief.post(hose, "")
+    expect holdup_lines(chief) == ["Hose! running 100", "Ladder raise running 45"]
+
+    wait(1h)
+    _ = report(shaw, at_ladder, [butt_passes, tip_passes])
+    expect holdup_lines(chief) == ["Hose! running 100", "Ladder raise waiting 40"]
+    wait(30m)
+    expect holdup_lines(chief) == ["Ladder raise! no_evaluator 40", "Hose! running 100"]
+  })
+}
+
+test "the chief sees a station that's stuck on a retest, or short of trainees" with scenarios {
+  with_server(() => {
+    chief = log_in("chief")
+    ruiz = evaluator(chief, "ruiz")
+    ann = "/trainees/{enroll(chief, "Ann")}/presence"
+    next = set_up_ladder(chief, ["Bo", "Cy"])
+    for butt in [butt_passes, butt_passes, butt_fails] {
+      expect report(ruiz, ruiz.post(next, ""), [butt, tip_passes]).status() == 200
+      wait(10m)
+    }
+
+    expect holdup_lines(chief) == ["Ladder raise! needs_other_evaluator 5"]
+    expect chief.get("/holdups").int_at("stations.0.blocked_retests") == 1
+
+    _ = chief.put(ann, `{"is_present":false}`)
+    _ = chief.post(next, "")
+    expect holdup_lines(chief) == ["Ladder raise! short_handed 5"]
+
+    _ = chief.put(ann, `{"is_present":true}`)
+    expect report(chief, chief.post(next, ""), [butt_passes]).status() == 200
+    expect holdup_lines(chief) == ["Ladder raise finished 0"]
   })
 }

@@ -39,13 +39,21 @@ pub CrewIndexes is store.Indexes<Text, Crew> {
   }
 }
 
+// The station at which an evaluator last asked for a crew, and when they last asked or reported.
+pub data Post { station: Text, evaluator_name: Text, last_seen: Moment }
+
 pub type State {
   pub stations: store.Table<Text, Station, store.InMemory, StationIndexes> = store.Table(),
   pub trainees: store.Table<Text, Trainee, store.InMemory, TraineeIndexes> = store.Table(),
   pub crews: store.Table<Text, Crew, store.InMemory, CrewIndexes> = store.Table(),
+  pub posts: store.Table<Text, Post> = store.Table(),  // by evaluator
 }
 
 pub State is store.Tables
+
+pub fn State.has_crew_out(self, evaluator: Str) -> Bool {
+  @crews.count_by(it => it.out_with_evaluator, evaluator) > 0
+}
 
 pub fn State.station_of(self, crew: Crew) -> Station {
   @stations.get(crew.station) else panic("a crew's station is kept")
@@ -75,7 +83,7 @@ pub State is saved_state.Stored {
 
   fn rules(before: State, after: State, edit tx: Tx) {
     // A new table won't compile until it's listed here.
-    State { stations, trainees, crews } = after
+    State { stations, trainees, crews, posts: _ } = after
 
     by_chief = stations.all_changes(before.stations, (_, _, _) => tx.role >= chief_role)
     tx.guard_rule("only the chief sets up stations", by_chief)

@@ -1,14 +1,16 @@
-// The routes by which the chief sets up stations.
+// The routes by which the chief sets up stations, and sees which of them are holding up the day.
 import error
 import format
 import json { Json }
 import server/http { Created, Reply, Request, Response, SignedIn, Staff }
 import server/verbs { Verbs }
+import ./holdups { Holdup }
 import ./state { database }
 import ./station { Station }
 
 pub fn add_routes(edit router: http.Router<Text>) {
   router.read("GET /stations", list)
+  router.read("GET /holdups", list_holdups)
 
   // Six full checklists don't fit in the usual limit on a body.
   router.with(http.Options { max_body: 1 << 20 }, group => {
@@ -40,4 +42,11 @@ fn add(chief: Staff<Text>, request: Request, station: Station) -> Response {
     state.stations.insert(id, station)
     Created(view(id, station)).respond()
   })
+}
+
+data HoldupList is Json { stations: List<Holdup> }
+
+fn list_holdups(_: Staff<Text>, request: Request) -> HoldupList {
+  now = Clock.now()
+  database.read(request, state => HoldupList { stations: holdups.list(state, now) })
 }

@@ -1,0 +1,132 @@
+// What the chief sees of each station: how much is left to do there, and what's in the way.
+import json { Json }
+import ./outlook { Outlook }
+import ./queue { Lane }
+import ./state { State }
+import ./station { Station }
+import ./trainee { Skill, Trainee }
+
+// An evaluator with no crew out counts as being at their last station for this long.
+const presence = 30m
+
+// A stalled station won't move until the chief sends it someone.
+pub table Pace          | is_stalled: Bool {
+  finished              | false
+  running               | false
+  waiting               | false
+  no_evaluator          | true
+  short_handed          | true
+  needs_other_evaluator | true
+}
+
+// Apart from `trainees_away`, these count only the trainees who are present.
+pub data Holdup {
+  id: Text,
+  name: Text,
+  is_holding_up: Bool,
+  pace: Pace,
+  evaluators: List<Text>,
+  trainees_left: Int,
+  trainees_away: Int,
+  blocked_retests: Int,  // those that none of its evaluators may take
+  crews_left: Int,
+  minutes_left: Int,
+}
+
+pub Holdup is Json
+
+// Lists the stalled stations first, and then those with the most time left. The day is held up by
+// the stalled ones, and by whichever would finish last.
+pub fn list(state: State, now: Moment) -> List<Holdup> {
+  present = state.trainees.all().values().filter(trainee => trainee.is_present)
+  away = state.trainees.all().values().filter(trainee => not trainee.is_present)
+  var holdups = state.stations.all().map(row => {
+    measure(row.key(), row.value(), staff_at(state, row.key(), now), present, away, now)
+  })
+
+  longest = holdups.map(holdup => holdup.minutes_left).max()
+  for edit holdup in holdups {
+    is_last = holdup.minutes_left > 0 and holdup.minutes_left == longest
+    holdup.is_holding_up = holdup.pace.is_stalled or is_last
+  }
+
+  holdups.sort_by(holdup => (not holdup.pace.is_stalled, -holdup.minutes_left))
+  holdups
+}
+
+data Evaluator { id: Text, name: Text, has_crew: Bool }
+
+fn staff_at(state: State, station_id: Str, now: Moment) -> List<Evaluator> {
+  var staff = List<Evaluator>()
+  for (id, post) in state.posts.all().to_list() {
+    has_crew = state.has_crew_out(id)
+    if post.station == station_id and (has_crew or now < post.last_seen + presence) {
+      staff.push(Evaluator { id, name: post.evaluator_name, has_crew })
+    }
+  }
+
+  staff
+}
+
+fn measure(
+  id: Str,
+  station: Station,
+  staff: [Evaluator],
+  present: [Trainee],
+  away: [Trainee],
+  now: Moment,
+) -> Holdup {
+  skills = List<Skill>.filled_by(station.roles.size, role => Skill { station: id, role })
+  roles_left = present.map(trainee => skills.count(skill => trainee.needs(skill, station)))
+  blocked_retests = present.sum(trainee => skills.count(skill => {
+    not staff.is_empty()
+      and trainee.needs(skill, station)
+      and staff.all(evaluator => trainee.was_failed_by(evaluator.id, skill))
+  }))
+
+  // A crew assesses one trainee in each role, and each trainee in one role.
+  longest_line = skills.map(skill => present.count(it => it.needs(skill, station))).max() else 0
+  most_roles = roles_left.max() else 0
+  crews_left = max(longest_line, most_roles)
+  Holdup {
+    id,
+    name: station.name,
+    is_holding_up: false,
+    pace: if crews_left == 0 { :finished } else { pace(id, station, staff, present, now) },
+    evaluators: staff.map(evaluator => evaluator.name),
+    trainees_left: roles_left.count(count => count > 0),
+    trainees_away: away.count(trainee => skills.any(skill => trainee.needs(skill, station))),
+    blocked_retests,
+    crews_left,
+    minutes_left: minutes_left(station, crews_left, most_roles, staff.size),
+  }
+}
+
+// A best case, in which everyone passes and no other station wants them. It's set by the crews that
+// each evaluator has to see, or by one trainee's runs and rests. An unstaffed station is reckoned
+// as if it had one evaluator.
+fn minutes_left(station: Station, crews: Int, most_roles: Int, evaluators: Int) -> Int {
+  if crews == 0 { return 0 }
+
+  for_evaluators = crews.ceil_div(max(evaluators, 1)) * station.run_minutes
+  for_one_trainee = most_roles * station.run_minutes + (most_roles - 1) * station.rest_minutes
+  max(for_evaluators, for_one_trainee)
+}
+
+fn pace(id: Str, station: Station, staff: [Evaluator], present: [Trainee], now: Moment) -> Pace {
+  if staff.any(evaluator => evaluator.has_crew) { return :running }
+
+  outlooks = staff.map(evaluator => {
+    lane = Lane { station_id: id, station: copy station, evaluator: evaluator.id }
+    outlook.forecast(present, lane, now).outlook
+  })
+
+  best = outlooks.min_by(each => Int(each)) else return :no_evaluator
+  match best {
+    :ready => :running
+    :waiting => :waiting
+    :short_handed => :short_handed
+    :needs_other_evaluator => :needs_other_evaluator
+    :finished => :finished
+  }
+}
