@@ -333,3 +333,17 @@ test "the chief sees a station that's stuck on a retest, or short of trainees" w
     expect holdup_lines(chief) == ["Ladder raise finished 0"]
   })
 }
+
+test "a station or a trainee can be removed until they've been in a crew" with scenarios {
+  with_server(() => {
+    chief = log_in("chief")
+    ann = "/trainees/{enroll(chief, "Ann")}"
+    next = set_up_ladder(chief, ["Bo", "Cy"])
+    typo = "/trainees/{enroll(chief, "Anm")}"
+    spare = "/stations/{chief.post("/stations", ladder.replace("raise", "rase")).text_at("id")}"
+    _ = chief.post(next, "")
+    expect [typo, typo, ann].map(path => chief.delete(path).status()) == [204, 404, 409]
+    expect [spare, spare].map(path => chief.delete(path).status()) == [204, 404]
+    expect chief.delete(next.trim_suffix("/crews")).status() == 409
+  })
+}

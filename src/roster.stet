@@ -14,6 +14,7 @@ pub fn add_routes(edit router: http.Router<Text>) {
   router.read("GET /trainees/:id", show)
   router.write("POST /trainees", add)
   router.write("PUT /trainees/:id/presence", set_presence)
+  router.write("DELETE /trainees/:id", remove)
 }
 
 data Roster is Json { trainees: List<Progress> }
@@ -92,5 +93,16 @@ fn set_presence(chief: Staff<Text>, request: Request, id: Str, sent: Presence) -
     trainee.is_present = sent.is_present
     state.trainees.put(id, trainee)
     http.json_of(200, view(state, id, trainee, tx.now))
+  })
+}
+
+fn remove(chief: Staff<Text>, request: Request, id: Str) -> Response {
+  database.write(request, chief, (state, _) => {
+    if not error.found(state.trainees.get(id)).turns.is_empty() {
+      fail error.conflict("they have had a turn, so mark them away instead", code: "in_use")
+    }
+
+    state.trainees.remove(id)
+    http.empty(204)
   })
 }

@@ -27,11 +27,16 @@ pub TraineeIndexes is store.Indexes<Text, Trainee> {
   }
 }
 
-pub data CrewIndexes { out_with_evaluator: store.Index<Text>, out_with_trainee: store.Index<Text> }
+pub data CrewIndexes {
+  station: store.Index<Text>,
+  out_with_evaluator: store.Index<Text>,
+  out_with_trainee: store.Index<Text>,
+}
 
 // The store refuses any change that would put an evaluator or a trainee in two crews at once.
 pub CrewIndexes is store.Indexes<Text, Crew> {
   fn add_keys(edit self, _id: Text, crew: Crew) {
+    @station.add(crew.station)
     if crew.is_out() {
       @out_with_evaluator.add_unique(crew.evaluator)
       for trainee in crew.trainees { @out_with_trainee.add_unique(trainee) }
@@ -50,6 +55,8 @@ pub type State {
 }
 
 pub State is store.Tables
+
+pub fn State.is_station_used(self, id: Str) -> Bool { @crews.count_by(it => it.station, id) > 0 }
 
 pub fn State.has_crew_out(self, evaluator: Str) -> Bool {
   @crews.count_by(it => it.out_with_evaluator, evaluator) > 0
@@ -87,6 +94,10 @@ pub State is saved_state.Stored {
 
     by_chief = stations.all_changes(before.stations, (_, _, _) => tx.role >= chief_role)
     tx.guard_rule("only the chief sets up stations", by_chief)
+
+    // Turns refer to a station's roles by position, and were graded by its checklists.
+    is_fixed = stations.all_changes(before.stations, (id, _, _) => not before.is_station_used(id))
+    tx.guard_rule("a station stays as it is once it has had a crew", is_fixed)
 
     own_crews = crews.all_new_values(before.crews, crew => crew.evaluator, id => id == tx.user_id)
     tx.guard_rule("evaluators call their own crews", own_crews)

@@ -26,7 +26,8 @@ fn report_as_ruiz(edit state: State, id: Str) {
 
 // Returns the name or the message of the rule that this edit breaks.
 fn broken_rule<E>(before: State, user: Str, change: fn(edit State) fails E) -> Text? {
-  var after = copy before, tx = saved_state.fake_tx(user, Moment.epoch())
+  role = if user == "chief" { chief_role } else { 0 }
+  var after = copy before, tx = saved_state.fake_tx(user, Moment.epoch(), role)
   change(edit after)
   saved_state.run_rules(before, after, edit tx)
   (tx.broken_rule?.text()).map(line => copy Str(line))
@@ -73,4 +74,13 @@ test "a second crew can't have the same trainee or the same evaluator" {
   expect out.crews.has_conflict("second", Crew { ..crew, evaluator: "shaw" })
   expect out.crews.has_conflict("second", Crew { ..crew, trainees: ["bo"] })
   expect not out.crews.has_conflict("second", Crew { ..crew, evaluator: "shaw", trainees: ["bo"] })
+}
+
+test "not even the chief can change a station that has had a crew" {
+  (out, _) = with_crew_out()
+  rule = "a station stays as it is once it has had a crew"
+  expect broken_rule(out, "chief", state => state.stations.remove("knots")) == rule
+  expect broken_rule(out, "chief", state => {
+    state.stations.put("knots", Station { ..knots(), tries: 1 })
+  }) == rule
 }

@@ -11,6 +11,7 @@ import ./station { Station }
 pub fn add_routes(edit router: http.Router<Text>) {
   router.read("GET /stations", list)
   router.read("GET /holdups", list_holdups)
+  router.write("DELETE /stations/:id", remove)
 
   // Six full checklists don't fit in the usual limit on a body.
   router.with(http.Options { max_body: 1 << 20 }, group => {
@@ -41,6 +42,16 @@ fn add(chief: Staff<Text>, request: Request, station: Station) -> Response {
 
     state.stations.insert(id, station)
     Created(view(id, station)).respond()
+  })
+}
+
+fn remove(chief: Staff<Text>, request: Request, id: Str) -> Response {
+  database.write(request, chief, (state, _) => {
+    if not state.stations.has(id) { fail error.not_found() }
+    if state.is_station_used(id) { fail error.conflict("it has had a crew", code: "in_use") }
+
+    state.stations.remove(id)
+    http.empty(204)
   })
 }
 
