@@ -1,4 +1,6 @@
 import tasks
+import server/access_test { Customer }
+import server/request_search
 import server/scenarios { TestClient, anonymous, kill, start, wait }
 import ./scenes {
   add_evaluator, butt_fails, butt_passes, chief_settings, enroll, evaluator, ladder, log_in,
@@ -346,4 +348,89 @@ test "a station or a trainee can be removed until they've been in a crew" with s
     expect [spare, spare].map(path => chief.delete(path).status()) == [204, 404]
     expect chief.delete(next.trim_suffix("/crews")).status() == 409
   })
+}
+
+test "when a report and a call-off race, just one of them ends the crew" with scenarios {
+  with_server(() => {
+    chief = log_in("chief")
+    ruiz = evaluator(chief, "ruiz")
+    called = ruiz.post(set_up_ladder(chief, ["Ann", "Bo", "Cy"]), "")
+    statuses = simulate(only: [], () => tasks.map_index(2, i => {
+      if i == 0 {
+        return report(ruiz, called, [butt_fails, tip_passes]).status()
+      }
+
+      chief.post("/crews/{called.text_at("crew.id")}/call-off", "").status()
+    }))
+
+    expect statuses.sorted() == [200, 409]
+    tries_left = chief.get("/trainees").int_at("trainees.0.remaining.0.tries_left")
+    expect tries_left == if statuses[0] == 200 { 1 } else { 2 }
+  })
+}
+
+// This runs many times, with a crash, a power loss or a bad disk at each write in turn.
+test "whatever fails, a retry calls one crew, and its report uses one try" with scenarios {
+  set_time_limit(120s)
+  with_server(() => {
+    chief = log_in("chief")
+    next = set_up_ladder(chief, ["Ann", "Bo", "Cy", "Di", "Ed", "Flo"])
+    asker = chief.with_header("idempotency-key", "ask")
+    reporter = chief.with_header("idempotency-key", "report")
+    first = simulate(() => {
+      reply = asker.post(next, "")
+      if reply.end is :status(201) { _ = report(reporter, reply, [butt_fails, tip_passes]) }
+      reply
+    })
+
+    called = asker.post(next, "")
+    if first.end is :status(201) { expect called.body == first.body }
+    expect outcomes(report(reporter, called, [butt_fails, tip_passes]))
+      == ["retest", "passed", "helped"]
+
+    listed = chief.get("/trainees")
+    expect listed.int_at("trainees.0.remaining.0.tries_left") == 1
+    expect listed.text_at("trainees.3.activity") == "ready"
+  })
+}
+
+// To the next two tests, an evaluator is a customer and the chief is staff. They find each route by
+// themselves, and start from the requests that are sent here.
+fn set_up_evaluator(name: Str) -> Customer {
+  chief = log_in("chief")
+  (person, spare_id) = (evaluator(chief, name), add_evaluator(chief, "{name}-spare"))
+  _ = chief.put("/evaluators/{spare_id}/password", `{"password":"a new password"}`)
+  _ = chief.put("/evaluators/{spare_id}/access", `{"is_enabled":false}`)
+
+  station = chief.post("/stations", ladder.replace("raise", "{spare_id}")).text_at("id")
+  for i in 0..9 { _ = enroll(chief, "Trainee {spare_id} {i}") }
+  next = "/stations/{station}/crews"
+  _ = report(person, person.post(next, ""), [butt_fails, tip_is_spoiled])
+  _ = person.post("/crews/{person.post(next, "").text_at("crew.id")}/call-off", "")
+  _ = person.post(next, "")
+  Customer {
+    people: [person],
+    staff: [chief],
+    staff_only: [
+      "/evaluators/*",
+      "/trainees/*",
+      "/holdups",
+      "POST /stations",
+      "DELETE /stations/:id",
+    ],
+  }
+}
+
+test "each route keeps evaluators apart, and out of the chief's business" with scenarios {
+  set_time_limit(5m)
+  access_test.run(with_server, set_up_evaluator, [
+    :shared_reply("GET /stations"),
+    :shared_input("POST /stations/:id/crews", "id"),
+    :shared_table("trainees"),
+  ])
+}
+
+test "no sequence of requests breaks a rule" (seed: request_search.Seed) with scenarios {
+  set_time_limit(5m)
+  request_search.run(with_server, seed, set_up_evaluator)
 }
