@@ -1,4 +1,5 @@
-// Runs the built server on real sockets and files.
+// Runs the built server on real sockets and files, with as many trainees and stations as it allows,
+// each as large as it allows. One station is examined to the end, and then the server is killed.
 import exec
 import json { Json }
 import settings
@@ -7,6 +8,36 @@ import web
 data Login is Json { name: Text, password: Text }
 data Session is Json { token: Text }
 
+data NewTrainee is Json { name: Text }
+data Step { text: Text }
+data Role { name: Text, checklist: List<Step> }
+
+data NewStation is Json {
+  name: Text,
+  run_minutes: Int = 5,
+  rest_minutes: Int = 0,
+  tries: Int = 5,
+  roles: List<Role>,
+}
+
+data Saved is Json { id: Text }
+
+data Seat { role: Text, duty: Text }
+data Crew { id: Text, seats: List<Seat> }
+data NextCrew is Json { crew: Crew?, reason: Text? }
+data Checklist { role: Text, marks: List<Text> }
+data Report is Json { checklists: List<Checklist> }
+
+data Skill { role: Text }
+data Trainee { remaining: List<Skill> }
+data Roster is Json { trainees: List<Trainee> }
+data Holdup { pace: Text }
+data Holdups is Json { stations: List<Holdup> }
+
+const trainee_count = 300
+const station_count = 30
+const role_count = 6
+const step_count = 40
 const password = "a long password"
 
 // Starts the server, and waits until it says that it's ready.
@@ -35,8 +66,60 @@ fn log_in(name: Str) -> web.Client {
   api
 }
 
+fn longest_name(number: Int) -> Text { number.zero_pad(100) }
+
+// Returns the stations' ids.
+fn set_up(chief: web.Client) -> List<Text> {
+  for i in 0..trainee_count {
+    _ = chief.post_json<Saved>("/trainees", json.encode(NewTrainee { name: longest_name(i) }))
+  }
+
+  checklist = List.filled(step_count, Step { text: "a".repeat(200) })
+  roles =
+    List<Role>.filled_by(role_count, i => Role { name: longest_name(i), checklist: copy checklist })
+  List<Text>.filled_by(station_count, i => {
+    station = NewStation { name: longest_name(i), roles: copy roles }
+    chief.post_json<Saved>("/stations", json.encode(station)).id
+  })
+}
+
+// Passes everyone, and returns how many crews that took.
+fn examine(evaluator: web.Client, station: Str) -> Int {
+  var crews = 0
+  loop {
+    next = evaluator.post_json<NextCrew>("/stations/{station}/crews", "\{}")
+    if next.reason == "finished" { return crews }
+
+    crew = next.crew else panic("there's no crew, though the station isn't finished")
+    checklists = crew.seats.filter(seat => seat.duty == "assessed").map(seat => {
+      Checklist { role: seat.role, marks: List<Text>.filled(step_count, "done") }
+    })
+
+    _ = evaluator.post_json<Saved>("/crews/{crew.id}/report", json.encode(Report { checklists }))
+    crews += 1
+  }
+}
+
 fn main() {
+  var server = start()
+  chief = log_in("chief")
+  stations = set_up(chief)
+
+  // Every seat of every crew can be an assessment, so no more crews are needed than trainees.
+  crews = examine(chief, stations[0])
+  if crews != trainee_count { panic("the station took {crews} crews") }
+
+  _ = exec.stop(server, :kill, 0s)
   server = start()
-  _ = log_in("chief").get("/stations")
+  trainees = chief.get_json<Roster>("/trainees").trainees
+  left = (station_count - 1) * role_count
+  if trainees.count(trainee => trainee.remaining.size == left) != trainee_count {
+    panic("a result is lost")
+  }
+
+  if chief.get_json<Holdups>("/holdups").stations.last()?.pace != "finished" {
+    panic("the finished station isn't listed last")
+  }
+
   if exec.stop(server, :term, 10s) is not :exited(0) { panic("the server didn't stop cleanly") }
 }
