@@ -15,3 +15,16 @@
 5. A trainee is assessed only in a role that they still need and have a try left for, and helps in a graded role only after passing it.
 6. An evaluator isn't turned away while a crew could be formed for them.
 7. A result comes only from the evaluator who called the crew, and is never changed or lost.
+
+## Other rules
+- The best crew is the one that assesses the most trainees. Among those, it takes whoever has waited longest since their rest ended, and then whoever has been graded least. An evaluator isn't kept waiting for a fuller crew.
+- Helpers who have passed the whole station are borrowed first, then those with the most passes, and then those who have rested longest.
+- Rest is set by the station, and runs from the report. It applies to helpers too, and after a call-off, since the work may have begun.
+- A crew stays out until it's reported or called off, even if its evaluator is disabled or one of its trainees is marked away.
+- Everyone has to pass every graded role of every station, including one that's added later. A trainee who is out of tries in one role has failed, but is still tested in the others.
+- A station can't be edited. A station or a trainee can be removed only until their first crew.
+- No two trainees, stations or roles of one station share a name, whatever its case. Trainees have no accounts.
+- An evaluator's account is disabled and never removed. The chief sets its first password and can reset it, and so could sign in as that evaluator.
+- An evaluator counts as being at the station where they last asked, while their crew is out and for 30 minutes after they last asked or reported.
+- A station holds up the day if it would finish last, or if it has no evaluator, is short-handed or needs another evaluator. Only trainees who are present count toward that.
+- `minutes_left` is a best case, in which everyone passes and no other station wants them. It and the reasons for a wait go by the results that have been reported so far.

@@ -1,3 +1,80 @@
 # Skills Day Stations
 
-An HTTP service that runs the queue for a fire academy's practical exam. SPEC.md describes it.
+An HTTP service that runs the queue for a fire academy's practical exam. Evaluators ask for their next crew, and it fills the roles from who still needs what. Their checklists become passes, retests or voided attempts. The chief sees what each trainee has left, and which stations are holding up the day.
+
+## Running it
+
+    stet build
+    CHIEF_NAME=chief CHIEF_PASSWORD='a long password' tmp/main
+
+It listens on `HOST` and `PORT` (127.0.0.1:8080), and keeps its data in the folder `DATA` (data). The chief's account is made at the first start.
+
+This logs in, sets up a station and three trainees, calls a crew and reports on it. The chief may evaluate too.
+
+    api() { curl -s "127.0.0.1:8080$1" -H "Authorization: Bearer $TOKEN" ${2:+--json} ${2:+"$2"}; }
+    first() { grep -o "\"$1\":\"[^\"]*" | head -1 | cut -d'"' -f4; }
+
+    TOKEN=$(curl -s 127.0.0.1:8080/login --json '{"name":"chief","password":"a long password"}' | first token)
+    for name in Ann Bo Cy; do api /trainees "{\"name\":\"$name\"}"; done
+    STATION=$(api /stations '{"name":"Ladder raise","run_minutes":5,"rest_minutes":10,"tries":2,"roles":[
+      {"name":"butt","allowed_misses":1,"checklist":[{"text":"Checks overhead","is_critical":true},{"text":"Calls commands"}]},
+      {"name":"tip","checklist":[{"text":"Locks the pawls"}]},
+      {"name":"spotter"}]}' | first id)
+
+    CREW=$(api /stations/$STATION/crews '{}' | first id)
+    api /crews/$CREW/report '{"checklists":[
+      {"role":"butt","marks":["missed","done"]},
+      {"role":"tip","marks":["spoiled"],"partner":"butt"}]}'
+    api /trainees
+    api /holdups
+
+Ann gets a `retest`, Bo's attempt is `voided`, and Cy `helped`. All three then rest for ten minutes.
+
+## Routes
+
+Bodies are JSON, and an error is `{"error": code, "message": text}`. Send an `idempotency-key` header to make a write safe to repeat.
+
+| For evaluators and the chief | |
+|-|-|
+| `POST /login`, `POST /logout` | `{name, password}` gets a bearer `token` |
+| `PUT /me/password` | `{old_password, password}` |
+| `GET /stations` | The stations, with their checklists |
+| `POST /stations/:id/crews` | 201 with your next `crew`, or 200 with the `reason` that there's none. 409 if your last crew is still out |
+| `GET /crews`, `GET /crews/:id` | The crews that are out, or any one crew. Evaluators see only their own |
+| `POST /crews/:id/report` | `{checklists: [{role, marks, partner}]}`, with one for each assessed role. Only the crew's own evaluator may send it |
+| `POST /crews/:id/call-off` | Ends a crew with no results. The chief may do this to any crew |
+
+| For the chief | |
+|-|-|
+| `POST /evaluators`, `GET /evaluators` | `{name, password}` |
+| `PUT /evaluators/:id/password`, `PUT /evaluators/:id/access` | `{password}`, `{is_enabled}` |
+| `POST /stations`, `DELETE /stations/:id` | As above. A role with no `checklist` isn't graded, and `tries` counts the first |
+| `POST /trainees`, `DELETE /trainees/:id` | `{name}` |
+| `PUT /trainees/:id/presence` | `{is_present}` |
+| `GET /trainees`, `GET /trainees/:id` | Each trainee's `activity`, `standing` and `remaining` skills. The second adds their `turns` |
+| `GET /holdups` | The stations, worst first, with `is_holding_up`, `pace`, `minutes_left` and `blocked_retests` |
+
+**Marks.** Each step is `done`, `missed`, or `spoiled` by the role that `partner` names. A checklist passes if every critical step is done, and at most `allowed_misses` others aren't. It fails if the `missed` steps alone would fail it, and otherwise it's voided. A failure's outcome is `retest`, or on the last try `out_of_tries`.
+
+**Reasons.** `waiting` is for trainees who are resting or in other crews, and comes with `ready_at` if rest alone will end it. `short_handed` means that those present can't fill the roles, `needs_other_evaluator` that only retests of your own failures are left, and `finished` that nobody needs the station. A station's `pace` is one of those, or `running` or `no_evaluator`.
+
+**Limits.** An exam has up to 300 trainees, 200 accounts and 30 stations. A station has up to 6 roles, 40 steps for each, and 5 tries.
+
+## What's proved, and what isn't
+
+**Proved:**
+- In a trainee's record, no turn begins until every earlier turn has ended and its rest is over. So nobody is called early, or to two stations at once.
+- An evaluator who has failed a trainee in a role never assesses them in it again.
+- Ending a turn uses a try only if the trainee was assessed and passed or failed, and only in that role. Helping, a voided attempt and a call-off use none.
+- A crew is chosen from trainees who are present and rested, with a different one in each role. Each is assessed only in a role that they haven't passed and have a try left for, and helps in a graded role only after passing it.
+- A checklist is passed, failed or voided just as "Marks" says.
+- No route changes or loses a turn that has ended. A crew ends once, and only its own evaluator reports on it.
+
+These take the server's clock and its store on trust. That the routes hand these rules the right station, evaluator, time and checklist is only tested.
+
+**Checked on every write:** no trainee or evaluator is in two crews that are out, a crew's trainees are busy for as long as it's out, and a station doesn't change once it has had a crew.
+
+**Only tested:**
+- That a crew is found whenever one exists, that it assesses as many as possible, and that `ready_at` and the remaining skills are right. Random days are compared with a model that tries every crew.
+- Who goes first, which helper is borrowed, and the list of holdups.
+- Who may use each route, requests that race, and retries after a crash or a disk fault.
