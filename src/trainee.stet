@@ -71,8 +71,12 @@ pub fn Trainee.keeps_turns_of(self, was: Trainee) -> Bool {
     and every i, turn in was.turns { turn.ending is none or @turns[i] == turn }
 }
 
-// When their latest rest ends. That's none before their first turn, and while they're in a crew.
-pub fn Trainee.rest_ends(self) -> Moment? { (try @turns.last()).rest_ends() }
+// When their rest ends. That's none before their first turn, and while they're in a crew. The last
+// turn's rest may not be the last to end, if the clock was set back during that turn.
+pub fn Trainee.rest_ends(self) -> Moment? {
+  if @current_turn() is not none { return none }
+  @turns.filter_map(turn => turn.rest_ends()).max()
+}
 
 pub fn Trainee.is_ready(self, now: Moment) -> Bool {
   @is_present and @turns.all(turn => turn.rest_ends() is some(end) and end <= now)

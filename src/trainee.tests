@@ -62,3 +62,13 @@ test "someone who has passed a role helps in it, even for the evaluator who once
   expect ann.take_turn("ruiz", tip(), :helped) == :helped
   expect ann.has_passed(tip()) and ann.tries_used(tip()) == 2
 }
+
+test "the time shown for a rest is when it really ends, even if the clock was set back" {
+  var ann = Trainee("Ann")
+  start = Moment.epoch()
+  _ = ann.take_turn("ruiz", spotter(), :helped)
+  ann.call("crew", "ruiz", spotter(), ladder(), start + 1h)
+  ann.finish(:helped, 3, start - 1h)
+  expect ann.rest_ends() == start + 15m
+  expect not ann.is_ready(start + 14m) and ann.is_ready(start + 15m)
+}
