@@ -127,6 +127,7 @@ pub fn Trainee.call(
   proved require skill.role < station.roles.size
   proved require @is_ready(now), @duty_in(skill, station, evaluator) is not none
 
+  claim @is_present
   claim @turns.size == (old @turns).size + 1 and @turns[..@turns.size - 1] == old @turns
   claim @current_turn() is some(turn)
     and (turn.crew, turn.evaluator, turn.skill) == (crew, evaluator, skill)
@@ -159,10 +160,12 @@ pub fn Trainee.finish(edit self, how: Finish, tries: Tries, now: Moment) {
 
   claim @turns.size == (old @turns).size
   claim @turns[..@turns.size - 1] == (old @turns)[..@turns.size - 1]
-  claim @turns.last()?.ending?.at == now
+  spec current = (old @turns)[(old @turns).size - 1]
+  claim @turns.last() is some(ended)
+    and ended.ending?.at == now
+    and ended == Turn { ..current, ending: ended.ending }
 
   // A try is used by a pass or a failure, in the role that was assessed, and by nothing else.
-  spec current = (old @turns)[(old @turns).size - 1]
   spec uses_try = current.duty is :assessed and how is :graded(:passed | :failed)
   claim every skill: Skill {
     @tries_used(skill) - (old self).tries_used(skill)
