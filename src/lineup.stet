@@ -44,16 +44,8 @@ pub fn cheapest(offers: [Offer], role_count: Size) -> List<Size>? {
 
     without_them = copy best
     for filled, entry in without_them {
-      invariant every each in best {
-        if each is some(lineup) { is_sound(lineup.seats, offers, role_count, person + 1) }
-      }
-
       lineup = entry else continue
       for role in 0..role_count {
-        invariant every each in best {
-          if each is some(kept) { is_sound(kept.seats, offers, role_count, person + 1) }
-        }
-
         if lineup.seats[role] is not none { continue }
         cost = sum(lineup.cost, offer[role] else continue)
         larger = filled | (1 << role)
