@@ -178,6 +178,19 @@ pub fn Trainee.finish(edit self, how: Finish, tries: Tries, now: Moment) {
       == ((old self).has_passed(skill) or (skill == current.skill and how is :graded(:passed)))
   }
 
+  // A failure is a retest for as long as a try is left, and no other turn is called a failure.
+  claim @turns.last()?.ending?.outcome is some(saved) and match how {
+    :graded(:passed) => saved is :passed
+    :graded(:failed) => if @tries_used(current.skill) < tries {
+      saved is :retest
+    } else {
+      saved is :out_of_tries
+    }
+    :graded(:voided) => saved is :voided
+    :helped => saved is :helped
+    :called_off => saved is :called_off
+  }
+
   last = @turns.size - 1
   is_last_try = @tries_used(@turns[last].skill) + 1 >= tries
   outcome: Outcome = match how {
