@@ -74,7 +74,7 @@ fn State.current_crew_of(self, trainee: Str) -> Text? {
   @trainees.get(trainee)?.current_turn()?.crew
 }
 
-// Every trainee who was there before still is, with the turns that they had ended.
+// Every trainee who was there before still is, with the turns that they had.
 pub spec fn State.keeps_turns_of(self, before: State) -> Bool {
   every id: Text {
     if before.trainees.row(id) is some(was) {
@@ -120,7 +120,7 @@ pub State is saved_state.Stored {
       now.keeps_turns_of(was)
     })
 
-    kept_turns = tx.keeps_rule("a turn that has ended is never changed or lost", keeps_turns)
+    kept_turns = tx.keeps_rule("a turn is never lost, and changes only by ending", keeps_turns)
     proved require kept_turns
 
     turns_match = crews.all_changes(before.crews, (id, _, new_crew) => {

@@ -3,6 +3,7 @@
 import ./crew { Sheet }
 import ./exam
 import ./station { Role, Step }
+import ./trainee { Skill }
 
 fn knots() -> Station {
   roles = [Role { name: "tier", checklist: [Step { text: "Ties a bowline" }] }]
@@ -56,9 +57,48 @@ test "a trainee's turns can't be wiped" {
   (out, id) = with_crew_out()
   var ended = copy out
   report_as_ruiz(edit ended, id)
-  rule = "a turn that has ended is never changed or lost"
+  rule = "a turn is never lost, and changes only by ending"
   expect broken_rule(ended, "ruiz", state => state.trainees.put("ann", Trainee("Ann"))) == rule
   expect broken_rule(ended, "ruiz", state => state.trainees.remove("ann")) == rule
+}
+
+// A record for Ann with one turn, which is still open. The defaults are those of a fair call.
+fn ann_called(
+  crew: Str,
+  evaluator: Str = "ruiz",
+  station_id: Str = "knots",
+  station: Station = knots(),
+  at: Moment = Moment.epoch(),
+) -> Trainee {
+  var ann = Trainee("Ann")
+  ann.call(crew, evaluator, Skill { station: station_id, role: 0 }, station, at)
+  ann
+}
+
+// With this in place of `knots`, Ann would be called as a helper.
+fn ungraded_first() -> Station {
+  Station { ..knots(), roles: [Role { name: "holder" }, knots().roles[0]] }
+}
+
+// Records that each differ in one way from a fair call of Ann to this crew.
+fn unfair_calls(crew: Str) -> List<Trainee> {
+  [
+    ann_called("another crew"),
+    ann_called(crew, evaluator: "shaw"),
+    ann_called(crew, station_id: "hose"),
+    ann_called(crew, station: Station { ..knots(), rest_minutes: 1 }),
+    ann_called(crew, station: ungraded_first()),
+    ann_called(crew, at: Moment.epoch() + 1ms),
+  ]
+}
+
+test "a turn that's still open can't be changed or dropped" {
+  (out, id) = with_crew_out()
+  expect broken_rule(out, "ruiz", state => state.trainees.put("ann", ann_called(id))) is none
+  for ann in unfair_calls(id) + [Trainee("Ann")] {
+    expect broken_rule(out, "ruiz", state => state.trainees.put("ann", ann))
+      == "a turn is never lost, and changes only by ending"
+  }
 }
 
 test "a crew can't end and leave its trainees busy" {

@@ -66,9 +66,11 @@ pub fn Trainee.turn_in(self, crew: Str) -> Turn {
   @turns.last_where(turn => turn.crew == crew) else panic("a crew's trainees have a turn in it")
 }
 
+// All that can happen to a turn is that it ends, once.
 pub fn Trainee.keeps_turns_of(self, was: Trainee) -> Bool {
-  @turns.size >= was.turns.size
-    and every i, turn in was.turns { turn.ending is none or @turns[i] == turn }
+  @turns.size >= was.turns.size and every i, turn in was.turns {
+    @turns[i] == Turn { ..turn, ending: turn.ending else @turns[i].ending }
+  }
 }
 
 // When their rest ends. That's none before their first turn, and while they're in a crew. The last
