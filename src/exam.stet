@@ -21,7 +21,16 @@ pub fn call_crew(edit state: State, edit tx: Tx, station_id: Str, evaluator_name
   places = try queue.pick_crew(ready, lane)
   id = tx.new_id()
   for role, place in places {
-    invariant state.keeps_turns_of(old state)
+    invariant every i in 0..role {
+      (chosen, skill) = (ready[places[i]], lane.skill(i))
+      state.trainees.row(chosen.id) is some(called)
+        and called.is_called_from(chosen.trainee, id, tx.user_id, skill, lane.station, tx.now)
+    }
+
+    invariant every other: Text {
+      identical(state.trainees.row(other), (old state).trainees.row(other))
+        or any i in 0..role { ready[places[i]].id == other }
+    }
 
     var trainee = ready[place].trainee
     trainee.call(id, lane.evaluator, lane.skill(role), lane.station, tx.now)

@@ -19,8 +19,16 @@ pub fn ready_queue(state: State, now: Moment) -> List<Candidate> {
     candidate.trainee.is_ready(now) and state.trainees.row(candidate.id) == candidate.trainee
   }
 
+  claim result.all_distinct(candidate => candidate.id)
+
   var queue = List<Candidate>()
-  for (id, trainee) in state.trainees.all().to_list() {
+  rows = state.trainees.all().to_list()
+  for done, (id, trainee) in rows {
+    invariant queue.all_distinct(candidate => candidate.id)
+    invariant every candidate in queue {
+      every i in done..rows.size { rows[i].0 != candidate.id }
+    }
+
     if trainee.is_ready(now) { queue.push(Candidate { id, trainee }) }
   }
 

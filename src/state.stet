@@ -5,6 +5,7 @@ import server/store
 import ./crew { Crew }
 import ./station { Station }
 import ./trainee { Trainee }
+import ./turn_rules { Change }
 
 pub const chief_role = 1
 
@@ -122,6 +123,17 @@ pub State is saved_state.Stored {
 
     kept_turns = tx.keeps_rule("a turn is never lost, and changes only by ending", keeps_turns)
     proved require kept_turns
+
+    change = Change { before, after, user: tx.user_id, now: tx.now }
+    begin_fairly = trainees.all_changes(before.trainees, (id, old_trainee, new_trainee) => {
+      now = new_trainee else return true
+      was = old_trainee else return now.turns.is_empty()
+      change.begins_fairly(id, was, now)
+    })
+
+    kept_begin =
+      tx.keeps_rule("a turn begins as a seat in a crew that's being called", begin_fairly)
+    proved require kept_begin
 
     turns_match = crews.all_changes(before.crews, (id, _, new_crew) => {
       crew = new_crew else return true

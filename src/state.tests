@@ -12,11 +12,16 @@ fn knots() -> Station {
 
 fn passing() -> List<Sheet> { [Sheet { role: "tier", marks: [:done] }] }
 
-// Ann is out with Ruiz. Also returns the crew's id.
-fn with_crew_out() -> (State, Text) {
-  var state = State {}, tx = saved_state.fake_tx("ruiz", Moment.epoch())
+fn with_ann_ready() -> State {
+  var state = State {}
   state.stations.insert("knots", knots())
   state.trainees.insert("ann", Trainee("Ann"))
+  state
+}
+
+// Ann is out with Ruiz. Also returns the crew's id.
+fn with_crew_out() -> (State, Text) {
+  var state = with_ann_ready(), tx = saved_state.fake_tx("ruiz", Moment.epoch())
   id = exam.call_crew(edit state, edit tx, "knots", "Ruiz") else panic("Ann is ready")
   (state, id)
 }
@@ -99,6 +104,62 @@ test "a turn that's still open can't be changed or dropped" {
     expect broken_rule(out, "ruiz", state => state.trainees.put("ann", ann))
       == "a turn is never lost, and changes only by ending"
   }
+}
+
+// Ruiz's crew of Ann alone, as a fair call would save it.
+fn anns_crew() -> Crew {
+  Crew {
+    station: "knots",
+    evaluator: "ruiz",
+    evaluator_name: "Ruiz",
+    called_at: Moment.epoch(),
+    trainees: ["ann"],
+  }
+}
+
+fn broken_by_call(before: State, ann: Trainee, crew: Crew = anns_crew()) -> Text? {
+  broken_rule(before, "ruiz", state => {
+    state.trainees.put("ann", ann)
+    state.crews.insert("crew", crew)
+  })
+}
+
+const begin_rule = "a turn begins as a seat in a crew that's being called"
+
+test "a new turn has its crew's evaluator and station, that station's rest, and the time" {
+  expect broken_by_call(with_ann_ready(), ann_called("crew")) is none
+  for ann in unfair_calls("crew") { expect broken_by_call(with_ann_ready(), ann) == begin_rule }
+  for crew in [
+    Crew { ..anns_crew(), trainees: ["bo"] },
+    Crew { ..anns_crew(), called_at: Moment.epoch() + 1ms },
+    Crew { ..anns_crew(), status: :called_off },
+  ] {
+    expect broken_by_call(with_ann_ready(), ann_called("crew"), crew) == begin_rule
+  }
+}
+
+test "a turn can't come with its result, or with a trainee who is being enrolled" {
+  var passed = ann_called("crew")
+  passed.finish(:graded(:passed), 2, Moment.epoch())
+  expect broken_by_call(with_ann_ready(), passed) == begin_rule
+
+  var unenrolled = with_ann_ready()
+  unenrolled.trainees.remove("ann")
+  expect broken_by_call(unenrolled, ann_called("crew")) == begin_rule
+}
+
+test "nobody gets a turn while they're away, or a try that the station doesn't allow" {
+  var away = with_ann_ready()
+  expect away.trainees.update("ann", ann => ann.is_present = false)
+  expect broken_by_call(away, ann_called("crew")) == begin_rule
+
+  var failed = with_ann_ready(), ann = ann_called("first", evaluator: "shaw")
+  ann.finish(:graded(:failed), 2, Moment.epoch())
+  failed.trainees.put("ann", ann)
+  ann.call("crew", "ruiz", Skill { station: "knots", role: 0 }, knots(), Moment.epoch())
+  expect broken_by_call(failed, ann) is none
+  failed.stations.put("knots", Station { ..knots(), tries: 1 })
+  expect broken_by_call(failed, ann) == begin_rule
 }
 
 test "a crew can't end and leave its trainees busy" {

@@ -118,6 +118,26 @@ pub fn Trainee.duty_in(self, skill: Skill, station: Station, evaluator: Str) -> 
   if @needs(skill, station) and not @was_failed_by(evaluator, skill) { :assessed } else { none }
 }
 
+// Whether this is `was` with one more turn, which has just begun.
+pub spec fn Trainee.is_called_from(
+  self,
+  was: Trainee,
+  crew: Str,
+  evaluator: Str,
+  skill: Skill,
+  station: Station,
+  now: Moment,
+) -> Bool {
+  @turns.size == was.turns.size + 1
+    and @turns[..was.turns.size] == was.turns
+    and @turns.last() is some(turn)
+    and (turn.crew, turn.evaluator, turn.skill) == (crew, evaluator, skill)
+    and (turn.called_at, turn.rest_minutes) == (now, station.rest_minutes)
+    and turn.ending is none
+    and skill.role < station.roles.size
+    and was.duty_in(skill, station, evaluator) == turn.duty
+}
+
 pub fn Trainee.call(
   edit self,
   crew: Str,
@@ -130,10 +150,7 @@ pub fn Trainee.call(
   proved require @is_ready(now), @duty_in(skill, station, evaluator) is not none
 
   claim @is_present
-  claim @turns.size == (old @turns).size + 1 and @turns[..@turns.size - 1] == old @turns
-  claim @current_turn() is some(turn)
-    and (turn.crew, turn.evaluator, turn.skill) == (crew, evaluator, skill)
-    and (turn.called_at, turn.rest_minutes) == (now, station.rest_minutes)
+  claim @is_called_from(old self, crew, evaluator, skill, station, now)
 
   // They're assessed only in a graded role that they haven't passed and have a try left for, and
   // they help in a graded role only once they've passed it.
