@@ -124,7 +124,19 @@ fn release(edit state: State, tx: Tx, crew: Crew, finishes: [Finish]) {
 
   tries = state.station_of(crew).tries
   for position, finish in finishes {
-    invariant state.keeps_turns_of(old state)
+    invariant position <= crew.trainees.size and state.keeps_turns_of(old state)
+    invariant if crew.trainees.all_distinct(each => each) {
+      every i in 0..position {
+        (old state).trainees.row(crew.trainees[i]) is some(was)
+          and state.trainees.row(crew.trainees[i]) is some(ended)
+          and ended.is_finished_from(was, finishes[i], tries, tx.now)
+      }
+    }
+
+    invariant every other: Text {
+      identical(state.trainees.row(other), (old state).trainees.row(other))
+        or any i in 0..position { crew.trainees[i] == other }
+    }
 
     var trainee = state.trainee_in(crew, position)
     trainee.finish(finish, tries, tx.now)

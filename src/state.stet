@@ -37,6 +37,10 @@ pub data CrewIndexes {
 // The store refuses any change that would put an evaluator or a trainee in two crews at once.
 pub CrewIndexes is store.Indexes<Text, Crew> {
   fn add_keys(edit self, _id: Text, crew: Crew) {
+    claim every id: Text {
+      @station.has(id) == ((old @station).has(id) or id == crew.station)
+    }
+
     @station.add(crew.station)
     if crew.is_out() {
       @out_with_evaluator.add_unique(crew.evaluator)
@@ -84,6 +88,36 @@ pub spec fn State.keeps_turns_of(self, before: State) -> Bool {
   }
 }
 
+// A crew that's out has a trainee in each of its station's roles, whose open turn is that seat.
+spec fn State.fills_every_seat(self) -> Bool {
+  every id: Text {
+    if @crews.row(id) is some(crew) and crew.is_out() {
+      @stations.row(crew.station) is some(station)
+        and crew.trainees.size == station.roles.size
+        and every role, trainee in crew.trainees {
+          @trainees.row(trainee)?.current_turn() is some(turn)
+            and (turn.crew, turn.skill.station, turn.skill.role) == (id, crew.station, role)
+        }
+    }
+  }
+}
+
+// Nobody is kept busy by a crew that has ended, or that they aren't in.
+spec fn State.strands_nobody(self) -> Bool {
+  every id: Text {
+    if @trainees.row(id)?.current_turn() is some(turn) {
+      @crews.row(turn.crew) is some(crew)
+        and crew.is_out()
+        and crew.trainees.get(turn.skill.role) == id
+    }
+  }
+}
+
+// This holds of a new exam, and `rules` has every change prove that it still does.
+spec fn State.is_valid(self) -> Bool { @fills_every_seat() and @strands_nobody() }
+
+pub proof fn new_state_is_valid() { claim State {}.is_valid() }
+
 pub const database = saved_state.Database<State>.new()
 
 pub State is saved_state.Stored {
@@ -101,7 +135,8 @@ pub State is saved_state.Stored {
     tx.guard_rule("a station stays as it is once it has had a crew", is_fixed)
 
     own_crews = crews.all_new_values(before.crews, crew => crew.evaluator, id => id == tx.user_id)
-    tx.guard_rule("evaluators call their own crews", own_crews)
+    kept_own = tx.keeps_rule("evaluators call their own crews", own_crews)
+    proved require kept_own
 
     is_final = crews.all_changes(before.crews, (_, old_crew, new_crew) => {
       was = old_crew else return true
@@ -135,12 +170,19 @@ pub State is saved_state.Stored {
       tx.keeps_rule("a turn begins as a seat in a crew that's being called", begin_fairly)
     proved require kept_begin
 
+    // Either side can break this rule, so both are looked at.
     turns_match = crews.all_changes(before.crews, (id, _, new_crew) => {
       crew = new_crew else return true
       crew.trainees.all(each => (after.current_crew_of(each) == id) == crew.is_out())
     })
 
-    tx.guard_rule("a crew's trainees are busy for as long as it's out", turns_match)
+    crews_match = trainees.all_changes(before.trainees, (id, old_trainee, _) => {
+      crew_id = old_trainee?.current_turn()?.crew else return true
+      crew = crews.get(crew_id) else return false
+      (after.current_crew_of(id) == crew_id) == crew.is_out()
+    })
+
+    tx.guard_rule("a crew's trainees are busy for as long as it's out", turns_match and crews_match)
 
     tx.guard_rule(
       "there are at most 30 stations",
@@ -153,5 +195,11 @@ pub State is saved_state.Stored {
       trainees.size() <= max_trainees,
       message: "An exam can have at most 300 trainees.",
     )
+
+    // Only the tests that break a rule on purpose skip these, as package.stet makes sure.
+    if not tx.skips_proof {
+      proved require if before.is_valid() { after.is_valid() }
+      proved require if before.is_valid() { turns_match and crews_match }
+    }
   }
 }

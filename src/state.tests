@@ -169,6 +169,13 @@ test "a crew can't end and leave its trainees busy" {
   }) == "a crew's trainees are busy for as long as it's out"
 }
 
+test "a trainee can't be sent to rest while their crew is out" {
+  (out, _) = with_crew_out()
+  expect broken_rule(out, "ruiz", state => {
+    _ = state.trainees.update("ann", ann => ann.finish(:called_off, 2, Moment.epoch()))
+  }) == "a crew's trainees are busy for as long as it's out"
+}
+
 test "a second crew can't have the same trainee or the same evaluator" {
   (out, id) = with_crew_out()
   crew = out.crews.get(id) else panic("it was just called")

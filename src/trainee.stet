@@ -172,19 +172,41 @@ pub fn Trainee.call(
 // helped, or because the crew was called off.
 pub type Finish = graded(Verdict) | helped | called_off
 
+// Whether this is `was` with its open turn ended, and its other turns as they were. A failure is a
+// retest for as long as a try is left, and no other turn is called a failure.
+pub spec fn Trainee.is_finished_from(
+  self,
+  was: Trainee,
+  how: Finish,
+  tries: Int,
+  now: Moment,
+) -> Bool {
+  current = was.current_turn() else return false
+  last = was.turns.size - 1
+  @turns.size == was.turns.size
+    and @turns[..last] == was.turns[..last]
+    and @turns[last].ending is some(ending)
+    and @turns[last] == Turn { ..current, ending }
+    and ending.at == now
+    and match how {
+      :graded(:passed) => ending.outcome is :passed
+      :graded(:failed) if was.tries_used(current.skill) + 1 < tries => ending.outcome is :retest
+      :graded(:failed) => ending.outcome is :out_of_tries
+      :graded(:voided) => ending.outcome is :voided
+      :helped => ending.outcome is :helped
+      :called_off => ending.outcome is :called_off
+    }
+}
+
 // Ends the current turn, which starts the rest.
 pub fn Trainee.finish(edit self, how: Finish, tries: Tries, now: Moment) {
   require @current_turn() is some(turn)
     and (how is :called_off or (how is :graded(_)) == (turn.duty is :assessed))
 
-  claim @turns.size == (old @turns).size
-  claim @turns[..@turns.size - 1] == (old @turns)[..@turns.size - 1]
-  spec current = (old @turns)[(old @turns).size - 1]
-  claim @turns.last() is some(ended)
-    and ended.ending?.at == now
-    and ended == Turn { ..current, ending: ended.ending }
+  claim @is_finished_from(old self, how, tries, now)
 
   // A try is used by a pass or a failure, in the role that was assessed, and by nothing else.
+  spec current = (old @turns)[(old @turns).size - 1]
   spec uses_try = current.duty is :assessed and how is :graded(:passed | :failed)
   claim every skill: Skill {
     @tries_used(skill) - (old self).tries_used(skill)
@@ -195,19 +217,6 @@ pub fn Trainee.finish(edit self, how: Finish, tries: Tries, now: Moment) {
   claim every skill: Skill {
     @has_passed(skill)
       == ((old self).has_passed(skill) or (skill == current.skill and how is :graded(:passed)))
-  }
-
-  // A failure is a retest for as long as a try is left, and no other turn is called a failure.
-  claim @turns.last()?.ending?.outcome is some(saved) and match how {
-    :graded(:passed) => saved is :passed
-    :graded(:failed) => if @tries_used(current.skill) < tries {
-      saved is :retest
-    } else {
-      saved is :out_of_tries
-    }
-    :graded(:voided) => saved is :voided
-    :helped => saved is :helped
-    :called_off => saved is :called_off
   }
 
   last = @turns.size - 1
