@@ -59,6 +59,10 @@ pub fn report(edit state: State, tx: Tx, id: Str, sheets: [Sheet]) {
   station = state.station_of(crew)
   var finishes = List<Finish>()
   for position, role in station.roles {
+    invariant finishes.size == position and every i, finish in finishes {
+      is_earned(finish, station.roles[i], state.trainee_in(crew, i).turn_in(id).duty, sheets)
+    }
+
     duty = state.trainee_in(crew, position).turn_in(id).duty
     finishes.push(finish_for(station, role, duty, sheets))
   }
@@ -91,7 +95,17 @@ fn crew_still_out(state: State, id: Str) -> Crew {
   crew
 }
 
+spec fn is_earned(finish: Finish, role: Role, duty: Duty, sheets: [Sheet]) -> Bool {
+  if duty is :helper { return finish is :helped }
+
+  sheets.first_where(each => each.role == role.name) is some(sheet)
+    and sheet.marks.size == role.checklist.size
+    and finish == :graded(grading.grade(role, sheet.marks))
+}
+
 fn finish_for(station: Station, role: Role, duty: Duty, sheets: [Sheet]) -> Finish {
+  claim if succeeds { is_earned(result, role, duty, sheets) }
+
   if duty is :helper { return :helped }
 
   sheet = sheets.first_where(each => each.role == role.name)

@@ -184,6 +184,13 @@ pub State is saved_state.Stored {
 
     tx.guard_rule("a crew's trainees are busy for as long as it's out", turns_match and crews_match)
 
+    end_fairly = trainees.all_changes(before.trainees, (_, old_trainee, new_trainee) => {
+      (some(was), some(now)) = (old_trainee, new_trainee) else return true
+      change.ends_fairly(was, now)
+    })
+
+    tx.guard_rule("a turn ends when it's reported, with the outcome that it earned", end_fairly)
+
     tx.guard_rule(
       "there are at most 30 stations",
       stations.size() <= max_stations,
@@ -200,6 +207,7 @@ pub State is saved_state.Stored {
     if not tx.skips_proof {
       proved require if before.is_valid() { after.is_valid() }
       proved require if before.is_valid() { turns_match and crews_match }
+      proved require if before.is_valid() { end_fairly }
     }
   }
 }

@@ -1,9 +1,10 @@
 // These tests break the rules in `State.rules` on purpose. The routes never do, so nothing else
 // would notice if a rule were weakened.
-import ./crew { Sheet }
+import ./crew { Sheet, Status }
 import ./exam
-import ./station { Role, Step }
-import ./trainee { Skill }
+import ./grading { Mark }
+import ./station { Role, Step, Tries }
+import ./trainee { Finish, Skill }
 
 fn knots() -> Station {
   roles = [Role { name: "tier", checklist: [Step { text: "Ties a bowline" }] }]
@@ -174,6 +175,46 @@ test "a trainee can't be sent to rest while their crew is out" {
   expect broken_rule(out, "ruiz", state => {
     _ = state.trainees.update("ann", ann => ann.finish(:called_off, 2, Moment.epoch()))
   }) == "a crew's trainees are busy for as long as it's out"
+}
+
+// Ends Ann's crew with this status, and her turn in this way, whether or not the two agree.
+fn broken_by_end(
+  status: Status,
+  how: Finish,
+  tries: Tries = 2,
+  at: Moment = Moment.epoch(),
+) -> Text? {
+  (out, id) = with_crew_out()
+  broken_rule(out, "ruiz", state => {
+    _ = state.crews.update(id, crew => crew.status = status)
+    _ = state.trainees.update("ann", ann => ann.finish(how, tries, at))
+  })
+}
+
+fn reported(marks: List<Mark>, role: Str = "tier") -> Status { :reported([Sheet { role, marks }]) }
+
+const end_rule = "a turn ends when it's reported, with the outcome that it earned"
+
+test "a turn can end only with the outcome that its crew's report earns" {
+  fair: List<(Status, Finish)> = [
+    (reported([:done]), :graded(:passed)),
+    (reported([:missed]), :graded(:failed)),
+    (reported([:spoiled]), :graded(:voided)),
+    (:called_off, :called_off),
+  ]
+
+  for (status, earned) in fair {
+    for (_, how) in fair {
+      expect broken_by_end(status, how) == if how == earned { none } else { some(end_rule) }
+    }
+  }
+}
+
+test "a turn can't end with the wrong checklist, number of tries or time" {
+  expect broken_by_end(reported([:done], role: "holder"), :graded(:passed)) == end_rule
+  expect broken_by_end(reported([]), :graded(:passed)) == end_rule
+  expect broken_by_end(reported([:missed]), :graded(:failed), tries: 1) == end_rule
+  expect broken_by_end(:called_off, :called_off, at: Moment.epoch() - 1ms) == end_rule
 }
 
 test "a second crew can't have the same trainee or the same evaluator" {
