@@ -10,31 +10,47 @@ import ./trainee { Duty, Finish }
 
 // Calls the best crew for the evaluator who is making this change, and returns its id.
 pub fn call_crew(edit state: State, edit tx: Tx, station_id: Str, evaluator_name: Str) -> Text? {
+  claim fails
+    == ((old state).stations.row(station_id) is none or (old state).has_crew_out((old tx).user_id))
+
+  // The evaluator isn't turned away while a crew could be formed, and no crew would assess more.
+  claim if succeeds and (old state).stations.row(station_id) is some(asked) {
+    at = Lane { station_id, station: asked, evaluator: (old tx).user_id }
+    every rival: List<Text> {
+      if at.could_call(rival, old state, (old tx).now) and at.assessed_count(rival, old state) > 0 {
+        result is some(called)
+          and state.crews.row(called) is some(saved)
+          and saved.is_out()
+          and at.assessed_count(saved.trainees, old state) >= at.assessed_count(rival, old state)
+      }
+    }
+  }
+
   station = error.found(state.stations.get(station_id))
   if state.has_crew_out(tx.user_id) {
     fail error.conflict("your last crew is still out", code: "crew_out")
   }
 
-  state.posts.put(tx.user_id, Post { station: station_id, evaluator_name, last_seen: tx.now })
   lane = Lane { station_id, station, evaluator: tx.user_id }
-  ready = queue.ready_queue(state, tx.now)
-  places = try queue.pick_crew(ready, lane)
+  chosen = queue.next_crew(state, lane, tx.now)
+  state.posts.put(tx.user_id, Post { station: station_id, evaluator_name, last_seen: tx.now })
+  trainees = try chosen
   id = tx.new_id()
-  for role, place in places {
+  for role, trainee_id in trainees {
     invariant every i in 0..role {
-      (chosen, skill) = (ready[places[i]], lane.skill(i))
-      state.trainees.row(chosen.id) is some(called)
-        and called.is_called_from(chosen.trainee, id, tx.user_id, skill, lane.station, tx.now)
+      (old state).trainees.row(trainees[i]) is some(was)
+        and state.trainees.row(trainees[i]) is some(called)
+        and called.is_called_from(was, id, tx.user_id, lane.skill(i), lane.station, tx.now)
     }
 
     invariant every other: Text {
       identical(state.trainees.row(other), (old state).trainees.row(other))
-        or any i in 0..role { ready[places[i]].id == other }
+        or any i in 0..role { trainees[i] == other }
     }
 
-    var trainee = ready[place].trainee
+    var trainee = state.trainees.get(trainee_id) else panic("the queue holds stored trainees")
     trainee.call(id, lane.evaluator, lane.skill(role), lane.station, tx.now)
-    state.trainees.put(ready[place].id, trainee)
+    state.trainees.put(trainee_id, trainee)
   }
 
   crew = Crew {
@@ -42,7 +58,7 @@ pub fn call_crew(edit state: State, edit tx: Tx, station_id: Str, evaluator_name
     evaluator: tx.user_id,
     evaluator_name,
     called_at: tx.now,
-    trainees: places.map(place => ready[place].id),
+    trainees,
   }
 
   state.crews.insert(id, crew)

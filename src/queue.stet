@@ -1,25 +1,81 @@
 // Chooses an evaluator's next crew.
+part proofs/queue
+
 import ./lineup { Cost, Offer }
 import ./state { State }
 import ./station { Station }
-import ./trainee { Skill, Trainee }
+import ./trainee { Duty, Skill, Trainee }
 
 // An evaluator at a station, who wants a crew.
 pub data Lane { station_id: Text, station: Station, evaluator: Text }
 
 pub fn Lane.skill(self, role: Size) -> Skill { Skill { station: @station_id, role } }
 
-pub data Candidate { id: Text, trainee: Trainee }
+data Candidate { id: Text, trainee: Trainee }
+
+spec fn Lane.duty_of(self, trainee: Trainee?, role: Int) -> Duty? {
+  if not (0 <= role < @station.roles.size) { return none }
+  (try trainee).duty_in(@skill(role), @station, @evaluator)
+}
+
+// Each role goes to a different trainee, who is ready and may fill it.
+pub spec fn Lane.could_call(self, ids: [Text], state: State, now: Moment) -> Bool {
+  ids.size == @station.roles.size and every role, id in ids {
+    state.trainees.row(id) is some(trainee)
+      and trainee.is_ready(now)
+      and @duty_of(trainee, role) is not none
+      and every other in 0..role { ids[other] != id }
+  }
+}
+
+pub spec fn Lane.assessed_count(self, ids: [Text], state: State) -> Int {
+  range_list(0, ids.size).count(role => {
+    ids.get(role) is some(id) and @duty_of(state.trainees.row(id), role) is some(:assessed)
+  })
+}
+
+// Returns each role's trainee. Returns none if there's no way to fill the roles in which somebody
+// is assessed.
+pub fn next_crew(state: State, lane: Lane, now: Moment) -> List<Text>? {
+  claim if result is some(ids) {
+    lane.could_call(ids, state, now) and lane.assessed_count(ids, state) > 0
+  }
+
+  // If any crew could assess someone then one is found, and no other would assess more.
+  claim every rival: List<Text> {
+    if lane.could_call(rival, state, now) {
+      lane.assessed_count(rival, state)
+        <= if result is some(ids) { lane.assessed_count(ids, state) } else { 0 }
+    }
+  }
+
+  queue = ready_queue(state, now)
+  offers = List<Offer>.filled_by(queue.size, place => offer(queue[place].trainee, place, lane))
+  proof every_crew_is_a_lineup(state, queue, offers, lane, now)
+  places = try best_crew(offers, lane)
+  ids = places.map(place => queue[place].id)
+  proof counts_agree(ids, places, state, queue, offers, lane, now)
+  ids
+}
+
+// `queue` has everyone who is ready, once each, and nobody else.
+spec fn lists_the_ready(queue: [Candidate], state: State, now: Moment) -> Bool {
+  queue.all_distinct(candidate => candidate.id)
+    and (every candidate in queue {
+      candidate.trainee.is_ready(now) and state.trainees.row(candidate.id) == candidate.trainee
+    })
+    and every id: Text {
+      if state.trainees.row(id) is some(trainee) and trainee.is_ready(now) {
+        any candidate in queue { candidate.id == id }
+      }
+    }
+}
 
 // Those who can be called, beginning with whoever has waited longest. Trainees who haven't had a
 // turn come first, in the order that they were enrolled. Crewmates end their rest together,
 // and then whoever has been graded least goes first, so that a helper isn't borrowed every time.
-pub fn ready_queue(state: State, now: Moment) -> List<Candidate> {
-  claim every candidate in result {
-    candidate.trainee.is_ready(now) and state.trainees.row(candidate.id) == candidate.trainee
-  }
-
-  claim result.all_distinct(candidate => candidate.id)
+fn ready_queue(state: State, now: Moment) -> List<Candidate> {
+  claim lists_the_ready(result, state, now)
 
   var queue = List<Candidate>()
   rows = state.trainees.all().to_list()
@@ -29,6 +85,12 @@ pub fn ready_queue(state: State, now: Moment) -> List<Candidate> {
       every i in done..rows.size { rows[i].0 != candidate.id }
     }
 
+    invariant every i in 0..done {
+      if rows[i].1.is_ready(now) {
+        any candidate in queue { candidate.id == rows[i].0 }
+      }
+    }
+
     if trainee.is_ready(now) { queue.push(Candidate { id, trainee }) }
   }
 
@@ -36,28 +98,45 @@ pub fn ready_queue(state: State, now: Moment) -> List<Candidate> {
   queue
 }
 
-// Returns each role's trainee, as a position in `queue`. Returns none if there's no way to fill
-// the roles in which somebody is assessed.
-pub fn pick_crew(queue: [Candidate], lane: Lane) -> List<Size>? {
-  claim if result is some(places) {
-    places.size == lane.station.roles.size and every role, place in places {
-      place < queue.size
-        and queue[place].trainee.duty_in(lane.skill(role), lane.station, lane.evaluator) is not none
-        and every other in 0..role { places[other] != place }
+// The first part of each cost is 1 for a helper, and otherwise 0.
+spec fn counts_helpers(offers: [Offer]) -> Bool {
+  every offer in offers {
+    every cost in offer {
+      if cost is some(parts) { 0 <= parts[0] <= 1 }
     }
   }
-
-  offers = List<Offer>.filled_by(queue.size, place => offer(queue[place].trainee, place, lane))
-  best_crew(offers, lane)
 }
 
 // If even the cheapest lineup is all helpers, then so is every other.
 pub fn best_crew(offers: [Offer], lane: Lane) -> List<Size>? {
+  spec size = lane.station.roles.size
+  claim if result is some(places) { lineup.is_lineup(places, offers, size) }
+  claim if counts_helpers(offers) {
+    (if result is some(places) { lineup.main_total(places, offers) < size })
+      and every rival: List<Size> {
+        if lineup.is_lineup(rival, offers, size) {
+          lineup.main_total(rival, offers)
+            >= if result is some(places) { lineup.main_total(places, offers) } else { size }
+        }
+      }
+  }
+
   places = try lineup.cheapest(offers, lane.station.roles.size)
+  proof assesses_unless_all_help(places, offers)
   if (any role, place in places { is_assessed(offers[place][role]) }) { places } else { none }
 }
 
 pub fn is_assessed(cost: Cost?) -> Bool { cost is some(parts) and parts[0] == 0 }
+
+spec fn is_offer_of(offer: [Cost?], trainee: Trainee, lane: Lane) -> Bool {
+  offer.size == lane.station.roles.size and every role, cost in offer {
+    match lane.duty_of(trainee, role) {
+      none => cost is none
+      some(:assessed) => cost is some(parts) and parts[0] == 0
+      some(:helper) => cost is some(parts) and parts[0] == 1
+    }
+  }
+}
 
 // The costs say which crew is best. In order of weight, it:
 // 1. has the fewest helpers, and so assesses the most trainees
@@ -66,10 +145,7 @@ pub fn is_assessed(cost: Cost?) -> Bool { cost is some(parts) and parts[0] == 0 
 // 4. borrows those who have passed the most, since other stations will miss them least
 // 5. borrows those who have rested longest
 pub fn offer(trainee: Trainee, place: Int, lane: Lane) -> Offer {
-  claim result.size == lane.station.roles.size
-  claim every role, cost in result {
-    (cost is none) == (trainee.duty_in(lane.skill(role), lane.station, lane.evaluator) is none)
-  }
+  claim is_offer_of(result, trainee, lane)
 
   has_passed_station = every role, each in lane.station.roles {
     not each.is_graded() or trainee.has_passed(lane.skill(role))

@@ -34,8 +34,7 @@ fn assess(edit state: State, id: Str, role: Size, verdict: Verdict, hour: Int, a
 }
 
 fn crew_for(state: State, evaluator: Str) -> List<Text>? {
-  queue = ready_queue(state, Moment.epoch() + 24h)
-  pick_crew(queue, lane(evaluator)).map(places => places.map(place => queue[place].id))
+  next_crew(state, lane(evaluator), Moment.epoch() + 24h)
 }
 
 test "the day's first crew borrows an untested trainee for the ungraded role" {

@@ -81,6 +81,11 @@ pub fn Trainee.rest_ends(self) -> Moment? {
 }
 
 pub fn Trainee.is_ready(self, now: Moment) -> Bool {
+  claim result
+    == (@is_present and every turn in @turns {
+      turn.ending is some(ending) and ending.at + 1m * turn.rest_minutes <= now
+    })
+
   @is_present and @turns.all(turn => turn.rest_ends() is some(end) and end <= now)
 }
 
@@ -113,6 +118,17 @@ pub fn Trainee.needs(self, skill: Skill, station: Station) -> Bool {
 // What they would do in this role for this evaluator, or none if they may not fill it.
 pub fn Trainee.duty_in(self, skill: Skill, station: Station, evaluator: Str) -> Duty? {
   require skill.role < station.roles.size
+
+  // Nobody is kept from a role unless they're out of tries, or this evaluator failed them in it.
+  spec has_to_pass = station.roles[skill.role].checklist.size > 0 and not @has_passed(skill)
+  spec is_own_retest = any turn in @turns {
+    (turn.skill, turn.evaluator) == (skill, evaluator)
+      and turn.ending?.outcome is some(:retest | :out_of_tries)
+  }
+
+  claim (result is some(:helper)) == not has_to_pass
+  claim (result is some(:assessed))
+    == (has_to_pass and @tries_used(skill) < station.tries and not is_own_retest)
 
   if not station.roles[skill.role].is_graded() or @has_passed(skill) { return :helper }
   if @needs(skill, station) and not @was_failed_by(evaluator, skill) { :assessed } else { none }
