@@ -10,8 +10,11 @@ import ./trainee { Duty, Finish }
 
 // Calls the best crew for the evaluator who is making this change, and returns its id.
 pub fn call_crew(edit state: State, edit tx: Tx, station_id: Str, evaluator_name: Str) -> Text? {
-  claim fails
-    == ((old state).stations.row(station_id) is none or (old state).has_crew_out((old tx).user_id))
+  spec is_busy = any id: Text {
+    (old state).crews.row(id) is some(crew) and crew.is_out() and crew.evaluator == (old tx).user_id
+  }
+
+  claim fails == ((old state).stations.row(station_id) is none or is_busy)
 
   // The evaluator isn't turned away while a crew could be formed, and no crew would assess more.
   claim if succeeds and (old state).stations.row(station_id) is some(asked) {
@@ -65,8 +68,45 @@ pub fn call_crew(edit state: State, edit tx: Tx, station_id: Str, evaluator_name
   id
 }
 
+spec fn is_assessed(state: State, id: Str, crew: Crew, role: Int) -> Bool {
+  trainee_id = crew.trainees.get(role) else return false
+  trainee = state.trainees.row(trainee_id) else return false
+  trainee.turns.last_where(turn => turn.crew == id)?.duty is some(:assessed)
+}
+
+// The role's checklist has a mark for each step, and names a partner just if a step was spoiled.
+spec fn has_proper_sheet(sheets: [Sheet], station: Station, role: Role) -> Bool {
+  sheets.first_where(each => each.role == role.name) is some(sheet)
+    and sheet.marks.size == role.checklist.size
+    and match sheet.partner {
+      none => not sheet.marks.has(:spoiled)
+      some(partner) => sheet.marks.has(:spoiled)
+        and partner != role.name
+        and any other in station.roles { other.name == partner }
+    }
+}
+
+// There's a proper checklist for each assessed role, and there are no others.
+spec fn is_proper_report(sheets: [Sheet], state: State, id: Str, crew: Crew) -> Bool {
+  station = state.stations.row(crew.station) else return false
+  sheets.size == range_list(0, station.roles.size).count(i => is_assessed(state, id, crew, i))
+    and every i, role in station.roles {
+      if is_assessed(state, id, crew, i) { has_proper_sheet(sheets, station, role) }
+    }
+}
+
 // Grades the crew's checklists, and sends everyone in it to rest.
 pub fn report(edit state: State, tx: Tx, id: Str, sheets: [Sheet]) {
+  // A report is taken if it's proper and comes from the crew's evaluator, and is saved as it came.
+  claim succeeds
+    == ((old state).crews.row(id) is some(was)
+      and was.is_out()
+      and was.evaluator == tx.user_id
+      and is_proper_report(sheets, old state, id, was))
+  claim if succeeds {
+    state.crews.row(id)?.status is some(:reported(saved)) and saved == sheets
+  }
+
   crew = crew_still_out(state, id)
   if crew.evaluator != tx.user_id {
     fail error.forbidden("only the evaluator who called a crew reports on it", code: "not_yours")
@@ -78,6 +118,13 @@ pub fn report(edit state: State, tx: Tx, id: Str, sheets: [Sheet]) {
     invariant finishes.size == position and every i, finish in finishes {
       is_earned(finish, station.roles[i], state.trainee_in(crew, i).turn_in(id).duty, sheets)
     }
+
+    invariant every i in 0..position {
+      if is_assessed(state, id, crew, i) { has_proper_sheet(sheets, station, station.roles[i]) }
+    }
+
+    invariant finishes.count(finish => finish is :graded(_))
+      == range_list(0, position).count(i => is_assessed(state, id, crew, i))
 
     duty = state.trainee_in(crew, position).turn_in(id).duty
     finishes.push(finish_for(station, role, duty, sheets))
@@ -95,6 +142,12 @@ pub fn report(edit state: State, tx: Tx, id: Str, sheets: [Sheet]) {
 
 // Ends a crew with no results. Its trainees still rest, since they may have begun the work.
 pub fn call_off(edit state: State, tx: Tx, id: Str) {
+  claim succeeds
+    == ((old state).crews.row(id) is some(was)
+      and was.is_out()
+      and (was.evaluator == tx.user_id or tx.role >= chief_role))
+  claim if succeeds { state.crews.row(id)?.status is some(:called_off) }
+
   crew = crew_still_out(state, id)
   if crew.evaluator != tx.user_id and tx.role < chief_role { fail error.forbidden() }
 
@@ -120,6 +173,7 @@ spec fn is_earned(finish: Finish, role: Role, duty: Duty, sheets: [Sheet]) -> Bo
 }
 
 fn finish_for(station: Station, role: Role, duty: Duty, sheets: [Sheet]) -> Finish {
+  claim succeeds == (duty is :helper or has_proper_sheet(sheets, station, role))
   claim if succeeds { is_earned(result, role, duty, sheets) }
 
   if duty is :helper { return :helped }

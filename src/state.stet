@@ -41,6 +41,11 @@ pub CrewIndexes is store.Indexes<Text, Crew> {
       @station.has(id) == ((old @station).has(id) or id == crew.station)
     }
 
+    claim every id: Text {
+      @out_with_evaluator.has(id)
+        == ((old @out_with_evaluator).has(id) or (crew.is_out() and id == crew.evaluator))
+    }
+
     @station.add(crew.station)
     if crew.is_out() {
       @out_with_evaluator.add_unique(crew.evaluator)
