@@ -7,20 +7,31 @@ import ./outlook
 import ./progress
 import ./station { Step }
 
-const names: List<Text> = ["a", "b", "c", "d", "e"]
+const all_names: List<Text> = ["a", "b", "c", "d", "e", "f", "g"]
 const evaluators: List<Text> = ["ruiz", "shaw", "tate"]
 
-// The roles are named by their positions, and those that are graded come first.
-data Plan { id: Text, size: Size, graded: Int, rest_minutes: Int, tries: Int }
+// A station. Its roles are named by their positions, and `graded` says which of them are graded.
+data Plan { id: Text, graded: List<Bool>, run_minutes: Int = 5, rest_minutes: Int, tries: Int }
 
-const plans: List<Plan> = [
-  Plan { id: "ladder", size: 3, graded: 2, rest_minutes: 10, tries: 2 },
-  Plan { id: "hose", size: 2, graded: 2, rest_minutes: 3, tries: 3 },
-]
+fn Plan.size(self) -> Size { @graded.size }
+
+fn random_plan(id: Str, size: Size, edit rng: random.Rng) -> Plan {
+  var graded = List<Bool>.filled_by(size, _ => rng.below(3) > 0)
+  graded[rng.below(size)] = true
+  Plan {
+    id,
+    graded,
+    run_minutes: 1 + rng.below(9),
+    rest_minutes: 3 * rng.below(4),
+    tries: 1 + rng.below(5),
+  }
+}
 
 data ModelCrew { id: Text, plan: Plan, members: List<Text> }
 
 type Model {
+  names: List<Text>,  // in the order that they were enrolled
+  plans: List<Plan>,
   out: Map<Text, ModelCrew> = Map(),  // by evaluator
   away: Set<Text> = Set(),
   rest_ends: Map<Text, Moment> = Map(),
@@ -33,45 +44,56 @@ fn Model.tries_left(self, name: Text, plan: Plan, role: Int) -> Int {
 }
 
 fn Model.is_helper(self, name: Text, plan: Plan, role: Int) -> Bool {
-  role >= plan.graded or @passes.has((name, plan.id, role))
+  not plan.graded[role] or @passes.has((name, plan.id, role))
 }
 
-// How many this crew would assess, or none if it may not be called.
-fn Model.score(self, crew: [Text], plan: Plan, evaluator: Text, now: Moment) -> Int? {
-  if Set.of(crew).size != plan.size { return none }
+fn Model.may_fill(self, name: Text, plan: Plan, role: Int, evaluator: Text) -> Bool {
+  @is_helper(name, plan, role)
+    or (@tries_left(name, plan, role) > 0 and not @failures.has(((name, plan.id, role), evaluator)))
+}
 
-  var assessed = 0
+fn Model.present(self) -> List<Text> { @names.filter(name => not @away.has(name)) }
+
+fn Model.ready(self, now: Moment) -> List<Text> {
+  @present().filter(name => {
+    not @out.any((_, crew) => crew.members.has(name)) and (@rest_ends.get(name) else now) <= now
+  })
+}
+
+fn Model.assessed_in(self, crew: [Text], plan: Plan) -> List<Text> {
+  var assessed = List<Text>()
   for role, name in crew {
-    if @away.has(name) or @out.any((_, other) => other.members.has(name)) { return none }
-    if @rest_ends.get(name) is some(end) and now < end { return none }
-    if @is_helper(name, plan, role) { continue }
-    if @tries_left(name, plan, role) == 0 { return none }
-    if @failures.has(((name, plan.id, role), evaluator)) { return none }
-    assessed += 1
+    if not @is_helper(name, plan, role) { assessed.push(name) }
   }
 
   assessed
 }
 
-fn Model.best_score(self, plan: Plan, evaluator: Text, now: Moment) -> Int {
+// Every crew that could be made of these trainees, and would assess one of them.
+fn Model.crews_of(self, names: [Text], plan: Plan, evaluator: Text) -> List<List<Text>> {
   var crews: List<List<Text>> = [[]]
-  for _ in 0..plan.size {
-    crews = crews.flat_map(crew => names.map(name => crew + [name]))
+  for role in 0..plan.size() {
+    fit = names.filter(name => @may_fill(name, plan, role, evaluator))
+    crews = crews.flat_map(crew => fit.filter(name => not crew.has(name)).map(it => crew + [it]))
   }
 
-  crews.filter_map(crew => @score(crew, plan, evaluator, now)).max() else 0
+  crews.filter(crew => not @assessed_in(crew, plan).is_empty())
 }
 
-fn new_state() -> State {
+fn Model.has_crew_at(self, time: Moment, plan: Plan, evaluator: Text) -> Bool {
+  not @crews_of(@ready(time), plan, evaluator).is_empty()
+}
+
+fn new_state(model: Model) -> State {
   var state = State {}
-  for name in names { state.trainees.insert(name, trainee.Trainee(name)) }
-  for plan in plans {
-    roles = List<Role>.filled_by(plan.size, role => {
-      Role { name: "{role}", checklist: if role < plan.graded { [Step { text: "a" }] } else { [] } }
+  for name in model.names { state.trainees.insert(name, trainee.Trainee(name)) }
+  for plan in model.plans {
+    roles = List<Role>.filled_by(plan.size(), role => {
+      Role { name: "{role}", checklist: if plan.graded[role] { [Step { text: "a" }] } else { [] } }
     })
 
-    Plan { id, rest_minutes, tries, .. } = plan
-    state.stations.insert(id, Station { name: id, run_minutes: 5, rest_minutes, tries, roles })
+    Plan { id, run_minutes, rest_minutes, tries, .. } = plan
+    state.stations.insert(id, Station { name: id, run_minutes, rest_minutes, tries, roles })
   }
 
   state
@@ -79,23 +101,25 @@ fn new_state() -> State {
 
 fn ask(edit state: State, edit model: Model, edit tx: Tx, plan: Plan) {
   (evaluator, now) = (copy tx.user_id, tx.now)
-  best = model.best_score(plan, evaluator, now)
+  crews = model.crews_of(model.ready(now), plan, evaluator)
   if call_crew(edit state, edit tx, plan.id, evaluator) is some(id) {
     members = error.found(state.crews.get(id)).trainees
-    expect best > 0 and model.score(members, plan, evaluator, now) == best
+    expect crews.has(members)
+    expect model.assessed_in(members, plan).size
+      == crews.map(crew => model.assessed_in(crew, plan).size).max()
     model.out[evaluator] = ModelCrew { id, plan, members }
     return
   }
 
-  expect best == 0
+  expect crews.is_empty()
   lane = Lane { station_id: plan.id, station: error.found(state.stations.get(plan.id)), evaluator }
   forecast = outlook.forecast(state.trainees.all().values(), lane, now)
   expect forecast.outlook != :ready
   if forecast.ready_at is some(time) {
-    expect model.best_score(plan, evaluator, time) > 0
-    expect model.best_score(plan, evaluator, time - 1ms) == 0
+    expect model.has_crew_at(time, plan, evaluator)
+    expect not model.has_crew_at(time - 1ms, plan, evaluator)
   } else {
-    expect model.best_score(plan, evaluator, now + 24h) == 0
+    expect not model.has_crew_at(now + 24h, plan, evaluator)
   }
 }
 
@@ -107,8 +131,9 @@ fn end_crew(edit state: State, edit model: Model, tx: Tx, edit rng: random.Rng) 
   var sheets = List<Sheet>()
   for role, name in crew.members {
     if model.is_helper(name, crew.plan, role) { continue }
-    mark = Mark.all[rng.below(3)]
-    partner: Text? = if mark is :spoiled { "{1 - role}" } else { none }
+    size = crew.plan.size()
+    mark = Mark.all[rng.below(if size > 1 { 3 } else { 2 })]  // It takes a partner to spoil a step.
+    partner: Text? = if mark is :spoiled { "{(role + 1) % size}" } else { none }
     sheets.push(Sheet { role: "{role}", marks: [mark], partner })
     if mark is :done { model.passes.add((name, crew.plan.id, role)) }
     if mark is :missed {
@@ -123,8 +148,8 @@ fn compare_remaining(state: State, model: Model, now: Moment) {
   stations = state.stations.all().to_list()
   for (name, record) in state.trainees.all().to_list() {
     var expected = List<(Text, Text, Int)>()
-    for plan in plans {
-      for role in 0..plan.graded {
+    for plan in model.plans {
+      for role in 0..plan.size() {
         left = model.tries_left(name, plan, role)
         if left > 0 and not model.is_helper(name, plan, role) {
           expected.push((plan.id, "{role}", left))
@@ -138,9 +163,8 @@ fn compare_remaining(state: State, model: Model, now: Moment) {
   }
 }
 
-test "a random day agrees with a plain model of the spec" (seed: u64) {
-  set_time_limit(120s)
-  var state = new_state(), model = Model {}, rng = random.new(seed), now = Moment.epoch()
+fn play_day(take model: Model, edit rng: random.Rng) {
+  var state = new_state(model), now = Moment.epoch()
   for step in 0..150 {
     now += 1m * rng.below(4)
     before = copy state
@@ -150,17 +174,47 @@ test "a random day agrees with a plain model of the spec" (seed: u64) {
     for _ in 0..step { _ = tx.new_id() }
 
     if rng.below(10) == 0 {
-      (name, is_present) = (names[rng.below(5)], rng.below(4) > 0)
+      (name, is_present) = (copy model.names[rng.below(model.names.size)], rng.below(4) > 0)
       expect state.trainees.update(name, record => record.is_present = is_present)
       if is_present { _ = model.away.swap_remove(name) } else { model.away.add(name) }
     } else if model.out.has(tx.user_id) {
       end_crew(edit state, edit model, tx, edit rng)
       compare_remaining(state, model, now)
     } else {
-      ask(edit state, edit model, edit tx, plans[rng.below(2)])
+      plan = copy model.plans[rng.below(model.plans.size)]
+      ask(edit state, edit model, edit tx, plan)
     }
 
     saved_state.run_rules(before, state, edit tx)
     expect tx.broken_rule is none
   }
+}
+
+test "a random day agrees with a plain model of the spec" (seed: u64) {
+  set_time_limit(120s)
+  plans: List<Plan> = [
+    Plan { id: "ladder", graded: [true, true, false], rest_minutes: 10, tries: 2 },
+    Plan { id: "hose", graded: [true, true], rest_minutes: 3, tries: 3 },
+  ]
+
+  var rng = random.new(seed)
+  play_day(Model { names: all_names[..5], plans }, edit rng)
+}
+
+// The class may be one short of the first station's crew.
+fn play_random_stations(size: Size, seed: u64) {
+  var rng = random.new(seed)
+  names = all_names.first_items(Size(max(1, size - 1 + rng.below(5))))
+  plans: List<Plan> = [
+    random_plan("first", size, edit rng),
+    random_plan("second", Size(1 + rng.below(3)), edit rng),
+    random_plan("third", Size(1 + rng.below(6)), edit rng),
+  ]
+
+  play_day(Model { names, plans }, edit rng)
+}
+
+test "so does a day at stations of any size, with any of their roles graded" (seed: u64) {
+  set_time_limit(120s)
+  for size in 1..=6 { play_random_stations(size, seed +% u64(size)) }
 }
