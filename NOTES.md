@@ -17,7 +17,7 @@
 7. A result comes only from the evaluator who called the crew, and is never changed or lost.
 
 ## Other rules
-- The best crew is the one that assesses the most trainees. Among those, it takes whoever has waited longest since their rest ended, and then whoever has been graded least. An evaluator isn't kept waiting for a fuller crew.
+- The best crew is the one that assesses the most trainees. Among those, it takes whoever has waited longest since their rest ended, and then whoever has been graded least. If those at the front can't go together, it takes the ones whose places in that queue add up to the least. An evaluator isn't kept waiting for a fuller crew.
 - Helpers who have passed the whole station are borrowed first, then those with the most passes, and then those who have rested longest.
 - Rest is set by the station, and runs from the report. It applies to helpers too, and after a call-off, since the work may have begun.
 - A crew stays out until it's reported or called off, even if its evaluator is disabled or one of its trainees is marked away.

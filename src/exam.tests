@@ -3,7 +3,7 @@
 import random
 import server/saved_state
 import ./grading { Mark }
-import ./outlook
+import ./outlook { Outlook }
 import ./progress
 import ./station { Step }
 
@@ -84,6 +84,57 @@ fn Model.has_crew_at(self, time: Moment, plan: Plan, evaluator: Text) -> Bool {
   not @crews_of(@ready(time), plan, evaluator).is_empty()
 }
 
+fn Model.pass_count(self, name: Text) -> Int { @passes.count(skill => skill.0 == name) }
+
+// The roles that they have yet to pass, and have a try left for.
+fn Model.roles_left(self, name: Text, plan: Plan) -> List<Int> {
+  List<Int>.filled_by(plan.size(), role => role).filter(role => {
+    not @is_helper(name, plan, role) and @tries_left(name, plan, role) > 0
+  })
+}
+
+// Those who are ready, beginning with whoever has waited longest.
+fn Model.queue(self, now: Moment) -> List<Text> {
+  @ready(now).sorted_by(name => {
+    graded = @pass_count(name) + @failures.count(((skill, _)) => skill.0 == name)
+    (@rest_ends.has(name), @rest_ends.get(name) else now, graded)
+  })
+}
+
+// The crew with the highest rank is the one to call, as NOTES.md has it.
+fn Model.rank(self, crew: [Text], plan: Plan, queue: [Text]) -> List<Int> {
+  assessed = @assessed_in(crew, plan)
+  helpers = crew.filter(name => not assessed.has(name))
+  [
+    assessed.size,
+    -total_place(assessed, queue),
+    helpers.count(name => every role in 0..plan.size() { @is_helper(name, plan, role) }),
+    helpers.sum(name => @pass_count(name)),
+    -total_place(helpers, queue),
+  ]
+}
+
+fn total_place(names: [Text], queue: [Text]) -> Int {
+  names.sum(name => queue.find(name) else panic("a crew comes from the queue"))
+}
+
+// Whether this evaluator can have a crew, or else the reason that README.md gives.
+fn Model.outlook(self, plan: Plan, evaluator: Text, now: Moment) -> Outlook {
+  if @has_crew_at(now, plan, evaluator) { return :ready }
+  if not @crews_of(@present(), plan, evaluator).is_empty() { return :waiting }
+  if @names.all(name => @roles_left(name, plan).is_empty()) { return :finished }
+
+  are_own_retests = @present().flat_map(name => {
+    @roles_left(name, plan).map(role => @failures.has(((name, plan.id, role), evaluator)))
+  })
+
+  if are_own_retests.is_empty() or are_own_retests.has(false) {
+    :short_handed
+  } else {
+    :needs_other_evaluator
+  }
+}
+
 fn new_state(model: Model) -> State {
   var state = State {}
   for name in model.names { state.trainees.insert(name, trainee.Trainee(name)) }
@@ -105,8 +156,8 @@ fn ask(edit state: State, edit model: Model, edit tx: Tx, plan: Plan) {
   if call_crew(edit state, edit tx, plan.id, evaluator) is some(id) {
     members = error.found(state.crews.get(id)).trainees
     expect crews.has(members)
-    expect model.assessed_in(members, plan).size
-      == crews.map(crew => model.assessed_in(crew, plan).size).max()
+    line = model.queue(now)
+    expect model.rank(members, plan, line) == crews.map(crew => model.rank(crew, plan, line)).max()
     model.out[evaluator] = ModelCrew { id, plan, members }
     return
   }
@@ -114,7 +165,7 @@ fn ask(edit state: State, edit model: Model, edit tx: Tx, plan: Plan) {
   expect crews.is_empty()
   lane = Lane { station_id: plan.id, station: error.found(state.stations.get(plan.id)), evaluator }
   forecast = outlook.forecast(state.trainees.all().values(), lane, now)
-  expect forecast.outlook != :ready
+  expect forecast.outlook == model.outlook(plan, evaluator, now)
   if forecast.ready_at is some(time) {
     expect model.has_crew_at(time, plan, evaluator)
     expect not model.has_crew_at(time - 1ms, plan, evaluator)
@@ -149,11 +200,8 @@ fn compare_remaining(state: State, model: Model, now: Moment) {
   for (name, record) in state.trainees.all().to_list() {
     var expected = List<(Text, Text, Int)>()
     for plan in model.plans {
-      for role in 0..plan.size() {
-        left = model.tries_left(name, plan, role)
-        if left > 0 and not model.is_helper(name, plan, role) {
-          expected.push((plan.id, "{role}", left))
-        }
+      for role in model.roles_left(name, plan) {
+        expected.push((plan.id, "{role}", model.tries_left(name, plan, role)))
       }
     }
 

@@ -94,7 +94,11 @@ fn ready_queue(state: State, now: Moment) -> List<Candidate> {
     if trainee.is_ready(now) { queue.push(Candidate { id, trainee }) }
   }
 
-  queue.sort_by(it => (it.trainee.rest_ends() else Moment.epoch(), it.trainee.graded_count()))
+  queue.sort_by(it => {
+    rest_ends = it.trainee.rest_ends()
+    (rest_ends is not none, rest_ends else now, it.trainee.graded_count())
+  })
+
   queue
 }
 

@@ -48,6 +48,12 @@ test "whoever has waited longest is assessed first" {
   expect crew_for(state, "ruiz") == ["d", "c", "b"]
 }
 
+test "someone who hasn't had a turn goes first, whatever the clock said at the others' turns" {
+  var state = state_with(["a", "b", "c", "d"])
+  assess(edit state, "a", butt, :voided, -1)  // an hour before 1970
+  expect crew_for(state, "ruiz") == ["b", "c", "d"]
+}
+
 test "assessing two trainees beats assessing one" {
   var state = state_with(["a", "b", "c"])
   assess(edit state, "a", butt, :passed, 1)
@@ -76,4 +82,32 @@ test "a crew of helpers alone is never called, and a retest waits for another ev
 
   expect crew_for(state, "ruiz") is none
   expect crew_for(state, "shaw") == ["b", "a", "c"]
+}
+
+// Only "a" and "e" can be assessed together, or else "b" and "c", since each needs the other pair's
+// help. A record has a letter for each role that they've passed (P), or that Ruiz has failed (F).
+test "if the first in the queue can only go with the last, the least total of places wins" {
+  roles = ["0", "1", "2", "3"].map(name => Role { name, checklist: [Step { text: "Lifts" }] })
+  station = Station { name: "Carry", run_minutes: 5, rest_minutes: 0, tries: 2, roles }
+  ruiz = Lane { station_id: "carry", station, evaluator: "ruiz" }
+  var state = State {}
+  for hour, (id, record) in [
+    ("a", ".FPF"),
+    ("b", "F.PF"),
+    ("c", ".FFP"),
+    ("d", "FFFF"),
+    ("e", "F.FP"),
+  ] {
+    var trainee = Trainee(id)
+    now = Moment.epoch() + 1h * hour
+    for role, result in record.bytes {
+      if result == '.' { continue }
+      trainee.call("crew", "ruiz", ruiz.skill(role), ruiz.station, now)
+      trainee.finish(:graded(if result == 'P' { :passed } else { :failed }), 2, now)
+    }
+
+    state.trainees.insert(id, trainee)
+  }
+
+  expect next_crew(state, ruiz, Moment.epoch() + 24h) == ["c", "b", "a", "e"]
 }
