@@ -58,6 +58,8 @@ Bodies are JSON, and an error is `{"error": code, "message": text}`. Send an `id
 
 **Reasons.** `waiting` is for trainees who are resting or in other crews, and comes with `ready_at` if rest alone will end it. `short_handed` means that those present can't fill the roles, `needs_other_evaluator` that only retests of your own failures are left, and `finished` that nobody needs the station. A station's `pace` is one of those, or `running` or `no_evaluator`.
 
+**Holdups.** Of those who still need a station, `trainees_left` are present and `trainees_away` aren't. `crews_left` is the longest line for one role, or the most roles that one trainee has left if that's more. `blocked_retests` are those that none of the station's `evaluators` may take.
+
 **Limits.** An exam has up to 300 trainees, 200 accounts and 30 stations. A station has up to 6 roles, 40 steps for each, and 5 tries.
 
 ## What's proved, and what isn't

@@ -3,6 +3,7 @@
 import random
 import server/saved_state
 import ./grading { Mark }
+import ./holdups { Holdup, Pace }
 import ./outlook { Outlook }
 import ./progress
 import ./station { Step }
@@ -32,7 +33,8 @@ data ModelCrew { id: Text, plan: Plan, members: List<Text> }
 type Model {
   names: List<Text>,  // in the order that they were enrolled
   plans: List<Plan>,
-  out: Map<Text, ModelCrew> = Map(),  // by evaluator
+  out: Map<Text, ModelCrew> = Map(),             // by evaluator
+  last_seen: Map<Text, (Text, Moment)> = Map(),  // each evaluator's station, and when
   away: Set<Text> = Set(),
   rest_ends: Map<Text, Moment> = Map(),
   passes: Set<(Text, Text, Int)> = Set(),          // trainee, station and role
@@ -135,6 +137,67 @@ fn Model.outlook(self, plan: Plan, evaluator: Text, now: Moment) -> Outlook {
   }
 }
 
+fn Model.staff_at(self, plan: Plan, now: Moment) -> List<Text> {
+  evaluators.filter(evaluator => {
+    @out.get(evaluator)?.plan.id == plan.id
+      or (@last_seen.get(evaluator) is some((id, time)) and id == plan.id and now - time < 30m)
+  })
+}
+
+fn Model.pace(self, plan: Plan, now: Moment) -> Pace {
+  if @present().all(name => @roles_left(name, plan).is_empty()) { return :finished }
+  if @out.any((_, crew) => crew.plan.id == plan.id) { return :running }
+
+  outlooks = @staff_at(plan, now).map(evaluator => @outlook(plan, evaluator, now))
+  if outlooks.is_empty() { return :no_evaluator }
+  if outlooks.has(:ready) { return :running }
+  if outlooks.has(:waiting) { return :waiting }
+  if outlooks.has(:short_handed) { :short_handed } else { :needs_other_evaluator }
+}
+
+// This leaves `is_holding_up` to `holdups`, since it depends on the other stations.
+fn Model.holdup(self, plan: Plan, now: Moment) -> Holdup {
+  staff = @staff_at(plan, now)
+  needs = @present().flat_map(name => @roles_left(name, plan).map(role => (copy name, role)))
+  most_of_one_trainee = needs.map(need => needs.count(it => it.0 == need.0)).max() else 0
+  most_in_one_role = needs.map(need => needs.count(it => it.1 == need.1)).max() else 0
+  crews_left = max(most_of_one_trainee, most_in_one_role)
+
+  var rounds = 0
+  while rounds * max(staff.size, 1) < crews_left { rounds += 1 }
+  runs_and_rests = most_of_one_trainee * (plan.run_minutes + plan.rest_minutes) - plan.rest_minutes
+  Holdup {
+    id: plan.id,
+    name: plan.id,
+    is_holding_up: false,
+    pace: @pace(plan, now),
+    evaluators: staff,
+    trainees_left: Set.of(needs.map(need => need.0)).size,
+    trainees_away: @away.count(name => not @roles_left(name, plan).is_empty()),
+    blocked_retests: needs.count(((name, role)) => {
+      staff.size > 0 and not staff.any(evaluator => @may_fill(name, plan, role, evaluator))
+    }),
+    crews_left,
+    minutes_left: max(rounds * plan.run_minutes, runs_and_rests),
+  }
+}
+
+// Worst first, and by id where they tie.
+fn Model.holdups(self, now: Moment) -> List<Holdup> {
+  all = @plans.map(plan => @holdup(plan, now)).sorted_by(it => (-it.minutes_left, it.id[..]))
+  var stalled = List<Holdup>(), others = List<Holdup>()
+  for holdup in all {
+    if holdup.pace is :no_evaluator | :short_handed | :needs_other_evaluator {
+      stalled.push(Holdup { ..holdup, is_holding_up: true })
+    } else {
+      is_last = holdup.pace is not :finished and holdup.minutes_left == all[0].minutes_left
+      others.push(Holdup { ..holdup, is_holding_up: is_last })
+    }
+  }
+
+  stalled + others
+}
+
 fn new_state(model: Model) -> State {
   var state = State {}
   for name in model.names { state.trainees.insert(name, trainee.Trainee(name)) }
@@ -152,6 +215,7 @@ fn new_state(model: Model) -> State {
 
 fn ask(edit state: State, edit model: Model, edit tx: Tx, plan: Plan) {
   (evaluator, now) = (copy tx.user_id, tx.now)
+  model.last_seen[evaluator] = (plan.id, now)
   crews = model.crews_of(model.ready(now), plan, evaluator)
   if call_crew(edit state, edit tx, plan.id, evaluator) is some(id) {
     members = error.found(state.crews.get(id)).trainees
@@ -177,7 +241,12 @@ fn ask(edit state: State, edit model: Model, edit tx: Tx, plan: Plan) {
 fn end_crew(edit state: State, edit model: Model, tx: Tx, edit rng: random.Rng) {
   crew = model.out.swap_remove(tx.user_id) else panic("this evaluator has a crew out")
   for name in crew.members { model.rest_ends[name] = tx.now + 1m * crew.plan.rest_minutes }
-  if rng.below(8) == 0 { return call_off(edit state, tx, crew.id) }
+  if rng.below(16) == 0 {
+    return call_off(edit state, saved_state.fake_tx("chief", tx.now, chief_role), crew.id)
+  }
+
+  model.last_seen[tx.user_id] = (crew.plan.id, tx.now)
+  if rng.below(16) == 0 { return call_off(edit state, tx, crew.id) }
 
   var sheets = List<Sheet>()
   for role, name in crew.members {
@@ -214,7 +283,7 @@ fn compare_remaining(state: State, model: Model, now: Moment) {
 fn play_day(take model: Model, edit rng: random.Rng) {
   var state = new_state(model), now = Moment.epoch()
   for step in 0..150 {
-    now += 1m * rng.below(4)
+    now += 1m * rng.below(if rng.below(20) == 0 { 40 } else { 4 })  // Now and then, there's a lull.
     before = copy state
     var tx = saved_state.fake_tx(evaluators[rng.below(3)], now)
 
@@ -235,6 +304,7 @@ fn play_day(take model: Model, edit rng: random.Rng) {
 
     saved_state.run_rules(before, state, edit tx)
     expect tx.broken_rule is none
+    expect holdups.list(state, now) == model.holdups(now)
   }
 }
 

@@ -336,6 +336,40 @@ test "the chief sees a station that's stuck on a retest, or short of trainees" w
   })
 }
 
+// The first station's `trainees_left`, `trainees_away` and `crews_left`.
+fn counts_left(chief: TestClient) -> List<Int> {
+  reply = chief.get("/holdups")
+  ["trainees_left", "trainees_away", "crews_left"].map(name => reply.int_at("stations.0.{name}"))
+}
+
+test "the chief sees how many trainees and crews a station has left" with scenarios {
+  with_server(() => {
+    chief = log_in("chief")
+    paths = ["Ann", "Bo", "Cy", "Di"].map(name => "/trainees/{enroll(chief, name)}/presence")
+    next = set_up_ladder(chief, [])
+    expect counts_left(chief) == [4, 0, 4]
+    _ = chief.put(paths[3], `{"is_present":false}`)
+    expect counts_left(chief) == [3, 1, 3]
+
+    // A crew that's out still counts. Ann and Bo then pass one role each, and Cy helps.
+    called = chief.post(next, "")
+    expect counts_left(chief) == [3, 1, 3]
+    _ = report(chief, called, [butt_passes, tip_passes])
+    expect counts_left(chief) == [3, 1, 2]
+
+    for _ in 0..2 {
+      wait(10m)
+      _ = report(chief, chief.post(next, ""), [butt_passes, tip_passes])
+    }
+
+    // Ann has finished, so it doesn't count that she's away. Di needs a crew for each role.
+    _ = chief.put(paths[0], `{"is_present":false}`)
+    expect counts_left(chief) == [0, 1, 0]
+    _ = chief.put(paths[3], `{"is_present":true}`)
+    expect counts_left(chief) == [1, 0, 2]
+  })
+}
+
 test "a station or a trainee can be removed until they've been in a crew" with scenarios {
   with_server(() => {
     chief = log_in("chief")
