@@ -3,14 +3,14 @@ import error
 import json { Json }
 import server/http { Created, Reply, Request, Response, SignedIn }
 import server/verbs { Verbs }
-import ./crew { Crew, Sheet }
+import ./crew { Crew, Sheet, Status }
 import ./exam
 import ./grading { Mark }
 import ./outlook { Outlook }
 import ./queue { Lane }
 import ./state { chief_role, database, State }
-import ./station { Name, Step }
-import ./trainee { Duty, Outcome }
+import ./station { Name, Station, Step }
+import ./trainee { Duty, Outcome, Trainee }
 
 pub fn add_routes(edit router: http.Router<Text>) {
   router.write("POST /stations/:id/crews", next_crew)
@@ -44,10 +44,18 @@ data CrewView is Json {
 
 fn view(state: State, id: Str) -> CrewView {
   crew = state.crews.get(id) else panic("the caller has found this crew")
-  station = state.station_of(crew)
+  trainees = crew.trainees.map(each => {
+    state.trainees.get(each) else panic("a crew's trainees are kept")
+  })
+
+  render(id, crew, state.station_of(crew), trainees)
+}
+
+// This isn't given the State, so that it can't show anything of another crew's.
+fn render(id: Str, crew: Crew, station: Station, trainees: [Trainee]) -> CrewView {
   var seats = List<SeatView>()
   for position, role in station.roles {
-    trainee = state.trainee_in(crew, position)
+    trainee = trainees[position]
     (turn, sheet) = (trainee.turn_in(id), crew.sheet_for(role.name))
     seats.push(SeatView {
       role: role.name,
@@ -114,10 +122,38 @@ fn list(caller: SignedIn<Text>, request: Request) -> CrewList {
 }
 
 fn show(caller: SignedIn<Text>, request: Request, id: Str) -> CrewView {
-  database.read(request, state => {
-    check_may_see(state, caller, id)
-    view(state, id)
-  })
+  database.read(request, state => view_for(state, caller, id))
+}
+
+fn view_for(state: State, caller: SignedIn<Text>, id: Str) -> CrewView {
+  check_may_see(state, caller, id)
+  view(state, id)
+}
+
+type Answer = shown(CrewView) | refused(error.Error)
+
+fn answer(state: State, caller: SignedIn<Text>, id: Str) -> Answer {
+  :shown(view_for(state, caller, id) catch failure { return :refused(failure) })
+}
+
+// Nothing calls this. It proves that whichever crew an evaluator asks for, neither the reply nor
+// the refusal depends on what was reported for someone else's.
+pub fn keeps_checklists_secret(
+  edit state: State,
+  caller: SignedIn<Text>,
+  asked_id: Str,
+  id: Str,
+  other_status: Status,
+) -> ProofOnly<Bool> fails nothing {
+  claim result
+
+  crew = state.crews.get(id) else return proof_only(true)
+  if caller.role >= chief_role or caller.id == crew.evaluator { return proof_only(true) }
+
+  before = answer(state, caller, asked_id)
+  state.crews.put(id, Crew { ..crew, status: other_status })
+  after = answer(state, caller, asked_id)
+  proof_only(identical(before, after))
 }
 
 data SentChecklist { role: Name, marks: List<Mark>, partner: Name? }

@@ -2,6 +2,7 @@ import tasks
 import server/access_test { Customer }
 import server/request_search
 import server/scenarios { TestClient, anonymous, kill, start, wait }
+import server/two_worlds
 import ./scenes {
   add_evaluator, butt_fails, butt_passes, chief_settings, enroll, evaluator, ladder, log_in,
   outcomes, report, seats, set_up_ladder, tip_is_spoiled, tip_passes,
@@ -115,6 +116,33 @@ test "an evaluator gets one crew at a time, which only they and the chief can se
     crew = "/crews/{called.text_at("crew.id")}"
     expect [ruiz, chief, shaw].map(client => client.get(crew).status()) == [200, 200, 404]
     expect [ruiz, chief, shaw].map(client => client.get("/crews").int_at("crews.size")) == [1, 1, 0]
+  })
+}
+
+// Ann fails in both worlds. That she needs a retest can't be hidden from whoever gives it.
+test "the evaluator of a retest can't tell which steps were missed before" with scenarios {
+  set_time_limit(5m)
+  two_worlds.run(with_server, worlds => {
+    chief = log_in("chief")
+    (ruiz, shaw) = (evaluator(chief, "ruiz"), evaluator(chief, "shaw"))
+    next = set_up_ladder(chief, ["Ann", "Bo", "Cy"])
+    called = ruiz.post(next, "")
+    other_misses = `{"role":"butt","marks":["spoiled","missed","missed"],"partner":"tip"}`
+    _ = worlds.secretly_either(
+      owner: ruiz,
+      outsiders: [shaw, anonymous()],
+      () => report(ruiz, called, [butt_fails, tip_passes]),
+      () => report(ruiz, called, [other_misses, tip_passes]),
+    )
+
+    // The others have their first tries at the butt before Ann has her second.
+    for _ in 0..2 {
+      wait(10m)
+      _ = report(shaw, shaw.post(next, ""), [butt_passes, tip_passes])
+    }
+
+    wait(10m)
+    expect seats(shaw.post(next, ""))[0] == "Ann assessed"
   })
 }
 
