@@ -5,7 +5,7 @@ import server/saved_state
 import ./grading { Mark }
 import ./holdups { Holdup, Pace }
 import ./outlook { Outlook }
-import ./progress
+import ./progress { Activity, Standing }
 import ./station { Step }
 
 const all_names: List<Text> = ["a", "b", "c", "d", "e", "f", "g"]
@@ -264,20 +264,50 @@ fn end_crew(edit state: State, edit model: Model, tx: Tx, edit rng: random.Rng) 
   report(edit state, tx, crew.id, sheets)
 }
 
-fn compare_remaining(state: State, model: Model, now: Moment) {
+fn compare_progress(state: State, model: Model, now: Moment) {
   stations = state.stations.all().to_list()
   for (name, record) in state.trainees.all().to_list() {
-    var expected = List<(Text, Text, Int)>()
+    var remaining = List<(Text, Text, Int, Bool)>(), used_up = List<(Text, Text)>()
     for plan in model.plans {
-      for role in model.roles_left(name, plan) {
-        expected.push((plan.id, "{role}", model.tries_left(name, plan, role)))
+      for role in 0..plan.size() {
+        if model.is_helper(name, plan, role) { continue }
+        left = model.tries_left(name, plan, role)
+        is_retest = model.failures.any(((skill, _)) => skill == (name, plan.id, role))
+        if left > 0 {
+          remaining.push((plan.id, "{role}", left, is_retest))
+        } else {
+          used_up.push((plan.id, "{role}"))
+        }
       }
     }
 
-    shown = progress.of(name, record, stations, now).remaining
-    expect shown.map(it => (Text(it.station), Text(it.role), it.tries_left)).sorted()
-      == expected.sorted()
+    shown = progress.of(name, record, stations, now)
+    expect shown.remaining
+        .map(it => (Text(it.station), Text(it.role), it.tries_left, it.is_retest))
+        .sorted()
+      == remaining.sorted()
+    expect shown.out_of_tries.map(it => (Text(it.station), Text(it.role))).sorted()
+      == used_up.sorted()
+    expect shown.standing == standing(remaining.size, used_up.size)
+
+    crew = model.out.values().first_where(it => it.members.has(name))?.id
+    rest_ends = if model.rest_ends.get(name) is some(end) and now < end { some(end) } else { none }
+    expect (shown.crew, shown.rest_ends) == (crew, rest_ends)
+    expect shown.activity == activity(crew is not none, model.away.has(name), rest_ends is not none)
   }
+}
+
+table standing(remaining: Int, used_up: Int) -> Standing {
+  0 | 0 => :passed
+  _ | 0 => :in_progress
+  _ | _ => :failed
+}
+
+table activity(is_in_crew: Bool, is_away: Bool, is_resting: Bool) -> Activity {
+  true | _    | _    => :in_crew
+  _    | true | _    => :away
+  _    | _    | true => :resting
+  _    | _    | _    => :ready
 }
 
 fn play_day(take model: Model, edit rng: random.Rng) {
@@ -296,7 +326,6 @@ fn play_day(take model: Model, edit rng: random.Rng) {
       if is_present { _ = model.away.swap_remove(name) } else { model.away.add(name) }
     } else if model.out.has(tx.user_id) {
       end_crew(edit state, edit model, tx, edit rng)
-      compare_remaining(state, model, now)
     } else {
       plan = copy model.plans[rng.below(model.plans.size)]
       ask(edit state, edit model, edit tx, plan)
@@ -304,6 +333,7 @@ fn play_day(take model: Model, edit rng: random.Rng) {
 
     saved_state.run_rules(before, state, edit tx)
     expect tx.broken_rule is none
+    compare_progress(state, model, now)
     expect holdups.list(state, now) == model.holdups(now)
   }
 }

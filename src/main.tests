@@ -1,7 +1,7 @@
 import tasks
 import server/access_test { Customer }
 import server/request_search
-import server/scenarios { TestClient, anonymous, kill, start, wait }
+import server/scenarios { TestClient, anonymous, kill, power_loss, start, wait }
 import server/two_worlds
 import ./scenes {
   add_evaluator, butt_fails, butt_passes, chief_settings, enroll, evaluator, ladder, log_in,
@@ -196,6 +196,40 @@ test "a crew rests, rotates, and has its retest with another evaluator" with sce
     expect seats(third) == ["Ann assessed", "Bo assessed", "Cy helper"]
     expect outcomes(report(shaw, third, [tip_passes, butt_fails]))
       == ["out_of_tries", "passed", "helped"]
+  })
+}
+
+test "a crew, a rest and a failure still count after a power loss" with scenarios {
+  with_server(() => {
+    chief = log_in("chief")
+    (ruiz, shaw) = (evaluator(chief, "ruiz"), evaluator(chief, "shaw"))
+    ann = "/trainees/{enroll(chief, "Ann")}"
+    next = set_up_ladder(chief, ["Bo", "Cy"])
+    called = ruiz.post(next, "")
+    power_loss()
+    start([])
+    expect shaw.post(next, "").body == `{"reason":"waiting"}`
+    expect ruiz.post(next, "").text_at("error") == "crew_out"
+
+    reported = report(ruiz, called, [butt_fails, tip_passes])
+    expect reported.json_at("seats.0.marks") == `["missed","done","done"]`
+    expect reported.text_at("status") == "reported" and reported.text_at("evaluator.name") == "ruiz"
+    power_loss()
+    start([])
+    expect ruiz.get("/crews/{called.text_at("crew.id")}").body == reported.body
+    expect shaw.post(next, "").text_at("ready_at") == reported.text_at("seats.0.rest_ends")
+
+    for _ in 0..2 {
+      wait(10m)
+      _ = report(ruiz, ruiz.post(next, ""), [butt_passes, tip_passes])
+    }
+
+    wait(10m)
+    expect ruiz.post(next, "").text_at("reason") == "needs_other_evaluator"
+    record = chief.get(ann)
+    expect [0, 1, 2].map(i => {
+      ["role", "duty", "outcome"].map(field => record.text_at("turns.{i}.{field}")).join(" ")
+    }) == ["butt assessed retest", "tip assessed passed", "spotter helper helped"]
   })
 }
 

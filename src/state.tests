@@ -139,6 +139,12 @@ test "a new turn has its crew's evaluator and station, that station's rest, and 
   }
 }
 
+test "nobody calls a crew in another evaluator's name" {
+  crew = Crew { ..anns_crew(), evaluator: "shaw" }
+  expect broken_by_call(with_ann_ready(), ann_called("crew", evaluator: "shaw"), crew)
+    == "evaluators call their own crews"
+}
+
 test "a turn can't come with its result, or with a trainee who is being enrolled" {
   var passed = ann_called("crew")
   passed.finish(:graded(:passed), 2, Moment.epoch())
@@ -232,4 +238,13 @@ test "not even the chief can change a station that has had a crew" {
   expect broken_rule(out, "chief", state => {
     state.stations.put("knots", Station { ..knots(), tries: 1 })
   }) == rule
+}
+
+test "an exam has at most 300 trainees" {
+  var state = State {}
+  for i in 1..=301 {
+    expect broken_rule(state, "chief", next => next.trainees.insert("{i}", Trainee("{i}")))
+      == if i <= 300 { none } else { some("An exam can have at most 300 trainees.") }
+    state.trainees.insert("{i}", Trainee("{i}"))
+  }
 }
