@@ -155,6 +155,17 @@ test "a turn can't come with its result, or with a trainee who is being enrolled
   expect broken_by_call(unenrolled, ann_called("crew")) == begin_rule
 }
 
+test "nobody joins a crew after it was called, or is assessed in a role that isn't graded" {
+  var called = with_ann_ready()
+  called.crews.insert("crew", anns_crew())
+  expect broken_rule(called, "ruiz", state => state.trainees.put("ann", ann_called("crew")))
+    == begin_rule
+
+  var ungraded = with_ann_ready()
+  ungraded.stations.put("knots", ungraded_first())
+  expect broken_by_call(ungraded, ann_called("crew")) == begin_rule
+}
+
 test "nobody gets a turn while they're away, or a try that the station doesn't allow" {
   var away = with_ann_ready()
   expect away.trainees.update("ann", ann => ann.is_present = false)
