@@ -48,6 +48,7 @@ pub fn cheapest(offers: [Offer], role_count: Size) -> List<Size>? {
   best[0] = Lineup { cost: [0; 5], seats: List<Size?>.filled(role_count, none) }
   proof starts_well(best, offers, role_count)
   for person in 0..offers.size {
+    // Each entry is a way to fill its roles from the people so far, and no other way beats it.
     invariant are_real(best, offers, role_count, person)
     invariant are_unbeaten(best, offers, role_count, person)
 
@@ -75,11 +76,6 @@ fn with_person(best: [Lineup?], offers: [Offer], role_count: Size, person: Size)
   offer = offers[person]
   var next: List<Lineup?> = copy best
   for filled, entry in best {
-    invariant are_real(next, offers, role_count, person + 1), is_no_worse(next, best)
-    invariant every done in 0..filled {
-      every role in 0..role_count { has_tried(next, best, offers, person, done, role) }
-    }
-
     lineup = entry else continue
     for role in 0..role_count {
       invariant are_real(next, offers, role_count, person + 1), is_no_worse(next, best)

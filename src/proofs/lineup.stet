@@ -130,11 +130,6 @@ proof fn seat_adds_its_cost(fewer: [Size?], more: [Size?], offers: [Offer], role
   )
 }
 
-proof fn empty_seats_are_free(seats: [Size?], offers: [Offer]) {
-  require every seat in seats { seat is none }
-  claim seats_total(seats, offers) == 0
-}
-
 proof fn totals_agree(people: [Size], seats: [Size?], offers: [Offer]) {
   require people.size == seats.size, every role, person in people { seats[role] == person }
   claim main_total(people, offers) == seats_total(seats, offers)
@@ -149,8 +144,6 @@ proof fn starts_well(best: [Lineup?], offers: [Offer], role_count: Int) {
     and every seat in empty.seats { seat is none }
   claim are_real(best, offers, role_count, 0), are_unbeaten(best, offers, role_count, 0)
 
-  first_and_last_sets(0, role_count)
-  if best[0] is some(empty) { empty_seats_are_free(empty.seats, offers) }
   prove every filled in 0..best.size {
     every seats: List<Size?> {
       if fills(seats, filled, offers, role_count, 0) {
@@ -159,7 +152,6 @@ proof fn starts_well(best: [Lineup?], offers: [Offer], role_count: Int) {
     }
   } by {
     first_and_last_sets(filled, role_count)
-    empty_seats_are_free(seats, offers)
   }
 }
 
@@ -213,10 +205,6 @@ proof fn ends_well(best: [Lineup?], offers: [Offer], role_count: Int) {
     }
   } by {
     seats = rival.map(person => some(person))
-    first_and_last_sets(0, role_count)
     totals_agree(rival, seats, offers)
-    prove fills(seats, best.size - 1, offers, role_count, offers.size)
   }
-
-  first_and_last_sets(0, role_count)
 }

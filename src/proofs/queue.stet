@@ -49,8 +49,6 @@ proof fn every_crew_is_a_lineup(
     }
   } by {
     places = ids.map(id => queue.find_where(candidate => candidate.id == id) else 0)
-    prove every role, place in places { place < queue.size and ids[role] == queue[place].id }
-    prove lineup.is_lineup(places, offers, ids.size)
     counts_agree(ids, places, state, queue, offers, lane, now)
   }
 }
