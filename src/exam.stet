@@ -16,6 +16,17 @@ pub fn call_crew(edit state: State, edit tx: Tx, station_id: Str, evaluator_name
 
   claim fails == ((old state).stations.row(station_id) is none or is_busy)
 
+  // The crew is at the station that was asked for, and assesses somebody.
+  claim if succeeds and result is some(called) {
+    state.crews.row(called) is some(saved)
+      and saved.station == station_id
+      and (old state).stations.row(station_id) is some(asked)
+      and Lane { station_id, station: asked, evaluator: (old tx).user_id }.assessed_count(
+        saved.trainees,
+        old state,
+      ) > 0
+  }
+
   // The evaluator isn't turned away while a crew could be formed, and no crew would assess more.
   claim if succeeds and (old state).stations.row(station_id) is some(asked) {
     at = Lane { station_id, station: asked, evaluator: (old tx).user_id }

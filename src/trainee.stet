@@ -55,7 +55,14 @@ pub type Trainee {
 
 pub Trainee is store.Row
 
-pub fn Trainee.new(name: Name) -> Trainee { Trainee { name } }
+pub fn Trainee.new(name: Name) -> Trainee {
+  // With the claims of `call` and `finish`, this fixes what `tries_used` and `has_passed` mean.
+  claim every skill: Skill {
+    result.tries_used(skill) == 0 and not result.has_passed(skill)
+  }
+
+  Trainee { name }
+}
 
 pub fn Trainee.current_turn(self) -> Turn? {
   last = try @turns.last()
@@ -167,6 +174,11 @@ pub fn Trainee.call(
 
   claim @is_present
   claim @is_called_from(old self, crew, evaluator, skill, station, now)
+  claim @current_turn() == @turns.last()
+  claim every each: Skill {
+    @tries_used(each) == (old self).tries_used(each)
+      and @has_passed(each) == (old self).has_passed(each)
+  }
 
   // They're assessed only in a graded role that they haven't passed and have a try left for, and
   // they help in a graded role only once they've passed it.
