@@ -15,6 +15,8 @@
 5. A trainee is assessed only in a role that they still need and have a try left for, and helps in a graded role only after passing it.
 6. An evaluator isn't turned away while a crew could be formed for them.
 7. A result comes only from the evaluator who called the crew, and is never changed or lost.
+8. A turn has its crew's evaluator and station and that station's rest. It lasts just as long as the crew is out, and ends with the outcome that its checklist earns.
+9. An evaluator never sees the marks on another evaluator's checklist, unless they're the chief.
 
 ## Other rules
 - The best crew is the one that assesses the most trainees. Among those, it takes whoever has waited longest since their rest ended, and then whoever has been graded least. If those at the front can't go together, it takes the ones whose places in that queue add up to the least. An evaluator isn't kept waiting for a fuller crew.

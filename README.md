@@ -64,19 +64,29 @@ Bodies are JSON, and an error is `{"error": code, "message": text}`. Send an `id
 
 ## What's proved, and what isn't
 
-**Proved:**
-- In a trainee's record, no turn begins until every earlier turn has ended and its rest is over. So nobody is called early, or to two stations at once.
+**Proved of every write,** including those of routes that are added later:
+- No turn begins until all of that trainee's earlier turns have ended and their rest is over. So nobody is called early, or to two stations at once.
 - An evaluator who has failed a trainee in a role never assesses them in it again.
-- Ending a turn uses a try only if the trainee was assessed and passed or failed, and only in that role. Helping, a voided attempt and a call-off use none.
-- A crew is chosen from trainees who are present and rested, with a different one in each role. Each is assessed only in a role that they haven't passed and have a try left for, and helps in a graded role only after passing it.
-- A checklist is passed, failed or voided just as "Marks" says.
-- No route changes or loses a turn that has ended. A crew ends once, and only its own evaluator reports on it.
+- A turn begins as a seat in a crew that's being called, for a trainee who is present. It has that crew's evaluator and station, that station's rest, and the time of the request.
+- A trainee is assessed only in a graded role that they haven't passed and have a try left for, and helps in a graded role only after passing it.
+- A trainee is busy for just as long as their crew is out.
+- A turn ends at the time of the report or the call-off, with the outcome that it earned. A checklist is passed, failed or voided just as "Marks" says, and a failure is `out_of_tries` only on the station's last try, and always then.
+- A try is used only by a pass or a failure, and only in the role that was assessed. Helping, a voided attempt and a call-off use none.
+- A turn is never lost, and changes only by ending. A crew ends once, and only its own evaluator reports on it.
 
-These take the server's clock and its store on trust. That the routes hand these rules the right station, evaluator, time and checklist is only tested.
+**Proved of the functions that the routes call:**
+- An evaluator with no crew out gets one at the station they ask for whenever a crew there could assess somebody, and no other crew would assess more.
+- A report is taken, and saved as it came, exactly when the crew is out, it's from the crew's evaluator, and it has one proper checklist for each assessed role. A call-off is taken exactly when the crew is out and it's from that evaluator or the chief.
+- What an evaluator gets from `GET /crews/:id`, even a refusal, doesn't depend on what was reported for someone else's crew. The duties in their own crews do show which roles those trainees have passed.
 
-**Checked on every write:** no trainee or evaluator is in two crews that are out, a crew's trainees are busy for as long as it's out, and a station doesn't change once it has had a crew.
+**Where the proofs stop:**
+- They take the server's clock, its sign-in and its store on trust. They cover calls that end, and don't rule out a panic, which fails that request and saves nothing.
+- That trainees are busy while their crew is out, and that turns end as they should, are proved for data that began as an empty exam and was written under these rules. On any other data they're still checked on every write.
+- That a route passes on the request's station, crew and checklists, and that its reply shows what was saved, is only tested.
+
+**Checked on every write, and not proved:** no evaluator has two crews out, a station doesn't change once it has had a crew, only the chief sets up stations, names are unique, and the limits on trainees and stations hold.
 
 **Only tested:**
-- That a crew is found whenever one exists, that it assesses as many as possible, and that `ready_at` and the remaining skills are right. Random days are compared with a model that tries every crew.
-- Who goes first, which helper is borrowed, and the list of holdups.
+- Who goes first, which helper is borrowed, the `reason` for no crew and its `ready_at`, each trainee's progress, and the holdups. Random days at stations of one to six roles are compared with a model that tries every crew.
+- That no other route shows an evaluator the marks on someone else's checklist.
 - Who may use each route, requests that race, and retries after a crash or a disk fault.
