@@ -303,6 +303,23 @@ test "an evaluator who gets no crew is told why, and when to come back" with sce
   })
 }
 
+test "a station that any other evaluator could run isn't called short-handed" with scenarios {
+  with_server(() => {
+    chief = log_in("chief")
+    (ruiz, shaw) = (evaluator(chief, "ruiz"), evaluator(chief, "shaw"))
+    next = set_up_ladder(chief, ["Ann", "Bo", "Cy"])
+    for _ in 0..3 {
+      expect report(ruiz, ruiz.post(next, ""), [butt_fails, tip_is_spoiled]).status() == 200
+      wait(10m)
+    }
+
+    // Ruiz could assess any of them at the tip, but none of them may take the butt for Ruiz.
+    expect ruiz.post(next, "").text_at("reason") == "needs_other_evaluator"
+    expect chief.get("/holdups").text_at("stations.0.pace") == "needs_other_evaluator"
+    expect shaw.post(next, "").status() == 201
+  })
+}
+
 test "the chief sees each trainee's remaining skills, and their turns" with scenarios {
   with_server(() => {
     chief = log_in("chief")
