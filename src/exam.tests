@@ -213,6 +213,18 @@ fn new_state(model: Model) -> State {
   state
 }
 
+// Whether those who are present would make a crew for this evaluator, once they're back and rested.
+// This asks the program itself, so that it doesn't share the model's reading of the reasons.
+fn gets_crew_later(state: State, model: Model, plan: Plan, by: Str, now: Moment) -> Bool {
+  var later = copy state
+  for _, crew in model.out {
+    call_off(edit later, saved_state.fake_tx("chief", now, chief_role), crew.id)
+  }
+
+  var tx = saved_state.fake_tx(by, now + 48h + 1ms)  // Its ids can't be those of the day's crews.
+  call_crew(edit later, edit tx, plan.id, by) is not none
+}
+
 fn ask(edit state: State, edit model: Model, edit tx: Tx, plan: Plan) {
   (evaluator, now) = (copy tx.user_id, tx.now)
   model.last_seen[evaluator] = (plan.id, now)
@@ -230,6 +242,13 @@ fn ask(edit state: State, edit model: Model, edit tx: Tx, plan: Plan) {
   lane = Lane { station_id: plan.id, station: error.found(state.stations.get(plan.id)), evaluator }
   forecast = outlook.forecast(state.trainees.all().values(), lane, now)
   expect forecast.outlook == model.outlook(plan, evaluator, now)
+
+  // A reason has to point to what would help: time, another evaluator, or else more trainees.
+  expect gets_crew_later(state, model, plan, evaluator, now) == (forecast.outlook is :waiting)
+  if gets_crew_later(state, model, plan, "a newcomer", now) {
+    expect forecast.outlook is :waiting | :needs_other_evaluator
+  }
+
   if forecast.ready_at is some(time) {
     expect model.has_crew_at(time, plan, evaluator)
     expect not model.has_crew_at(time - 1ms, plan, evaluator)
