@@ -125,6 +125,7 @@ fn Model.outlook(self, plan: Plan, evaluator: Text, now: Moment) -> Outlook {
   if @has_crew_at(now, plan, evaluator) { return :ready }
   if not @crews_of(@present(), plan, evaluator).is_empty() { return :waiting }
   if @names.all(name => @roles_left(name, plan).is_empty()) { return :finished }
+  if not @crews_of(@present(), plan, "a newcomer").is_empty() { return :needs_other_evaluator }
 
   are_own_retests = @present().flat_map(name => {
     @roles_left(name, plan).map(role => @failures.has(((name, plan.id, role), evaluator)))

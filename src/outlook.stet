@@ -7,8 +7,8 @@ import ./trainee { Trainee }
 pub type Outlook =
   | ready
   | waiting                // for trainees who are resting or in other crews
-  | short_handed           // Even with everyone who is present, the roles couldn't be filled.
-  | needs_other_evaluator  // All that's left for those present is retests of this evaluator's.
+  | short_handed           // No evaluator could make a crew of those who are present.
+  | needs_other_evaluator  // Retests of this evaluator's are all that's left, or block every crew.
   | finished               // Nobody needs this station any more.
 
 // `ready_at` is when rest alone will end the wait, unless someone else calls those trainees first.
@@ -35,7 +35,11 @@ pub fn forecast(trainees: [Trainee], lane: Lane, now: Moment) -> Forecast {
     return Forecast { outlook: :needs_other_evaluator }
   }
 
-  if queue.best_crew(offers, lane) is none { return Forecast { outlook: :short_handed } }
+  if queue.best_crew(offers, lane) is none {
+    could_help = would_suit_newcomer(trainees, lane)
+    return Forecast { outlook: if could_help { :needs_other_evaluator } else { :short_handed } }
+  }
+
   if can_form_by(present, lane, now) { return Forecast { outlook: :ready } }
 
   times = present.filter_map(prospect => prospect.ready_at).sorted()
@@ -45,6 +49,13 @@ pub fn forecast(trainees: [Trainee], lane: Lane, now: Moment) -> Forecast {
 
 fn needs_station(trainee: Trainee, lane: Lane) -> Bool {
   any role in 0..lane.station.roles.size { trainee.needs(lane.skill(role), lane.station) }
+}
+
+// Whether those who are present would make a crew for an evaluator who has failed nobody.
+fn would_suit_newcomer(trainees: [Trainee], lane: Lane) -> Bool {
+  newcomer = Lane { ..lane, evaluator: "" }  // No account has this id.
+  present = trainees.filter(trainee => trainee.is_present)
+  queue.best_crew(present.map(trainee => queue.offer(trainee, 0, newcomer)), newcomer) is not none
 }
 
 fn can_form_by(present: [Prospect], lane: Lane, time: Moment) -> Bool {
