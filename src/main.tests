@@ -415,6 +415,24 @@ test "the chief sees a station that's stuck on a retest, or short of trainees" w
   })
 }
 
+test "an evaluator who has been disabled doesn't keep a station running" with scenarios {
+  with_server(() => {
+    chief = log_in("chief")
+    access = "/evaluators/{add_evaluator(chief, "ruiz")}/access"
+    called = log_in("ruiz").post(set_up_ladder(chief, ["Ann", "Bo", "Cy"]), "")
+    _ = chief.put(access, `{"is_enabled":false}`)
+    expect holdup_lines(chief) == ["Ladder raise! stranded_crew 20"]
+
+    _ = chief.put(access, `{"is_enabled":true}`)
+    expect holdup_lines(chief) == ["Ladder raise! running 20"]
+
+    _ = chief.put(access, `{"is_enabled":false}`)
+    _ = chief.post("/crews/{called.text_at("crew.id")}/call-off", "")
+    expect holdup_lines(chief) == ["Ladder raise! no_evaluator 20"]
+    expect chief.get("/holdups").json_at("stations.0.evaluators") == "[]"
+  })
+}
+
 // The first station's `trainees_left`, `trainees_away` and `crews_left`.
 fn counts_left(chief: TestClient) -> List<Int> {
   reply = chief.get("/holdups")
