@@ -57,6 +57,10 @@ fn list(_: Staff<Text>) -> EvaluatorList {
   EvaluatorList { evaluators: database.members().list().items.map(view) }
 }
 
+pub fn disabled_ids() -> Set<Text> {
+  Set.of(database.members().list().items.filter(it => it.disabled).map(it => copy it.id))
+}
+
 data NewEvaluator is Json { name: Text, password: Text }
 
 fn add(chief: Staff<Text>, request: Request, sent: NewEvaluator) -> Response {

@@ -35,6 +35,7 @@ type Model {
   plans: List<Plan>,
   out: Map<Text, ModelCrew> = Map(),             // by evaluator
   last_seen: Map<Text, (Text, Moment)> = Map(),  // each evaluator's station, and when
+  disabled: Set<Text> = Set(),
   away: Set<Text> = Set(),
   rest_ends: Map<Text, Moment> = Map(),
   passes: Set<(Text, Text, Int)> = Set(),          // trainee, station and role
@@ -139,13 +140,14 @@ fn Model.outlook(self, plan: Plan, evaluator: Text, now: Moment) -> Outlook {
 }
 
 fn Model.staff_at(self, plan: Plan, now: Moment) -> List<Text> {
-  evaluators.filter(evaluator => {
+  evaluators.filter(evaluator => not @disabled.has(evaluator)).filter(evaluator => {
     @out.get(evaluator)?.plan.id == plan.id
       or (@last_seen.get(evaluator) is some((id, time)) and id == plan.id and now - time < 30m)
   })
 }
 
 fn Model.pace(self, plan: Plan, now: Moment) -> Pace {
+  if @out.any((by, crew) => crew.plan.id == plan.id and @disabled.has(by)) { return :stranded_crew }
   if @present().all(name => @roles_left(name, plan).is_empty()) { return :finished }
   if @out.any((_, crew) => crew.plan.id == plan.id) { return :running }
 
@@ -188,7 +190,7 @@ fn Model.holdups(self, now: Moment) -> List<Holdup> {
   all = @plans.map(plan => @holdup(plan, now)).sorted_by(it => (-it.minutes_left, it.id[..]))
   var stalled = List<Holdup>(), others = List<Holdup>()
   for holdup in all {
-    if holdup.pace is :no_evaluator | :short_handed | :needs_other_evaluator {
+    if holdup.pace is :stranded_crew | :no_evaluator | :short_handed | :needs_other_evaluator {
       stalled.push(Holdup { ..holdup, is_holding_up: true })
     } else {
       is_last = holdup.pace is not :finished and holdup.minutes_left == all[0].minutes_left
@@ -261,7 +263,7 @@ fn ask(edit state: State, edit model: Model, edit tx: Tx, plan: Plan) {
 fn end_crew(edit state: State, edit model: Model, tx: Tx, edit rng: random.Rng) {
   crew = model.out.swap_remove(tx.user_id) else panic("this evaluator has a crew out")
   for name in crew.members { model.rest_ends[name] = tx.now + 1m * crew.plan.rest_minutes }
-  if rng.below(16) == 0 {
+  if model.disabled.has(tx.user_id) or rng.below(16) == 0 {
     return call_off(edit state, saved_state.fake_tx("chief", tx.now, chief_role), crew.id)
   }
 
@@ -344,9 +346,11 @@ fn play_day(take model: Model, edit rng: random.Rng) {
       (name, is_present) = (copy model.names[rng.below(model.names.size)], rng.below(4) > 0)
       expect state.trainees.update(name, record => record.is_present = is_present)
       if is_present { _ = model.away.swap_remove(name) } else { model.away.add(name) }
+    } else if rng.below(if model.disabled.has(tx.user_id) { 2 } else { 25 }) == 0 {
+      if not model.disabled.swap_remove(tx.user_id) { model.disabled.add(tx.user_id) }
     } else if model.out.has(tx.user_id) {
       end_crew(edit state, edit model, tx, edit rng)
-    } else {
+    } else if not model.disabled.has(tx.user_id) {
       plan = copy model.plans[rng.below(model.plans.size)]
       ask(edit state, edit model, edit tx, plan)
     }
@@ -354,7 +358,7 @@ fn play_day(take model: Model, edit rng: random.Rng) {
     saved_state.run_rules(before, state, edit tx)
     expect tx.broken_rule is none
     compare_progress(state, model, now)
-    expect holdups.list(state, now) == model.holdups(now)
+    expect holdups.list(state, model.disabled, now) == model.holdups(now)
   }
 }
 

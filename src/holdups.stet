@@ -14,6 +14,7 @@ pub table Pace          | is_stalled: Bool {
   finished              | false
   running               | false
   waiting               | false
+  stranded_crew         | true
   no_evaluator          | true
   short_handed          | true
   needs_other_evaluator | true
@@ -37,7 +38,7 @@ pub Holdup is Json
 
 // Lists the stalled stations first, and then those with the most time left. The day is held up by
 // the stalled ones, and by whichever would finish last.
-pub fn list(state: State, now: Moment) -> List<Holdup> {
+pub fn list(state: State, _disabled: Set<Text>, now: Moment) -> List<Holdup> {
   present = state.trainees.all().values().filter(trainee => trainee.is_present)
   away = state.trainees.all().values().filter(trainee => not trainee.is_present)
   var holdups = state.stations.all().map(row => {

@@ -4,6 +4,7 @@ import format
 import json { Json }
 import server/http { Created, Reply, Request, Response, SignedIn, Staff }
 import server/verbs { Verbs }
+import ./accounts
 import ./holdups { Holdup }
 import ./state { database }
 import ./station { Station }
@@ -59,5 +60,6 @@ data HoldupList is Json { stations: List<Holdup> }
 
 fn list_holdups(_: Staff<Text>, request: Request) -> HoldupList {
   now = Clock.now()
-  database.read(request, state => HoldupList { stations: holdups.list(state, now) })
+  disabled = accounts.disabled_ids()
+  database.read(request, state => HoldupList { stations: holdups.list(state, disabled, now) })
 }
