@@ -9,7 +9,7 @@ import ./trainee { Skill, Trainee }
 // An evaluator with no crew out counts as being at their last station for this long.
 const presence = 30m
 
-// A stalled station won't move until the chief sends it someone.
+// A stalled station won't finish until the chief steps in.
 pub table Pace          | is_stalled: Bool {
   finished              | false
   running               | false
@@ -37,12 +37,21 @@ pub data Holdup {
 pub Holdup is Json
 
 // Lists the stalled stations first, and then those with the most time left. The day is held up by
-// the stalled ones, and by whichever would finish last.
-pub fn list(state: State, _disabled: Set<Text>, now: Moment) -> List<Holdup> {
+// the stalled ones, and by whichever would finish last. `disabled` has the ids of the evaluators
+// who can't sign in.
+pub fn list(state: State, disabled: Set<Text>, now: Moment) -> List<Holdup> {
   present = state.trainees.all().values().filter(trainee => trainee.is_present)
   away = state.trainees.all().values().filter(trainee => not trainee.is_present)
+
+  // Nobody can report on these, so their trainees are stuck until the chief calls them off.
+  out = state.crews.all_by(it => it.out_with_evaluator).values()
+  stranded = out.filter(crew => disabled.has(crew.evaluator))
+
   var holdups = state.stations.all().map(row => {
-    measure(row.key(), row.value(), staff_at(state, row.key(), now), present, away, now)
+    staff = staff_at(state, row.key(), now).filter(evaluator => not disabled.has(evaluator.id))
+    var holdup = measure(row.key(), row.value(), staff, present, away, now)
+    if stranded.any(crew => crew.station == row.key()) { holdup.pace = :stranded_crew }
+    holdup
   })
 
   longest = holdups.map(holdup => holdup.minutes_left).max()
