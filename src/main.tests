@@ -391,6 +391,21 @@ test "the day is held up by the slowest station, and by any that has no evaluato
   })
 }
 
+// Six trainees make two crews, so the ladder takes three rounds, with an hour's rest between them.
+test "the slowest station can be one whose crews keep waiting for rested trainees" with scenarios {
+  with_server(() => {
+    chief = log_in("chief")
+    for name in ["Ann", "Bo", "Cy", "Di", "Ed", "Flo"] { _ = enroll(chief, name) }
+    heavy = ladder.replace(`"rest_minutes":10`, `"rest_minutes":60`)
+    slow = ladder.replace("Ladder raise", "Hose").replace(`"run_minutes":5`, `"run_minutes":15`)
+    for (by, station) in [(evaluator(chief, "ruiz"), heavy), (evaluator(chief, "shaw"), slow)] {
+      _ = by.post("/stations/{chief.post("/stations", station).text_at("id")}/crews", "")
+    }
+
+    expect holdup_lines(chief) == ["Ladder raise! running 135", "Hose running 90"]
+  })
+}
+
 test "the chief sees a station that's stuck on a retest, or short of trainees" with scenarios {
   with_server(() => {
     chief = log_in("chief")
