@@ -390,3 +390,50 @@ test "so does a day at stations of any size, with any of their roles graded" (se
   set_time_limit(120s)
   for size in 1..=6 { play_random_stations(size, seed +% u64(size)) }
 }
+
+// Examines one station to its end, with everyone passing and each crew taking just its run time.
+// Returns the `minutes_left` that the chief saw at the start, and the minutes that it took.
+fn play_best_case(plan: Plan, class_size: Size, staff: [Text]) -> (Int, Int) {
+  names = List<Text>.filled_by(class_size, i => "{i}")
+  var state = new_state(Model { names, plans: [copy plan] }), out = List<(Text, Text, Int)>()
+  var estimate = 0, minute = 0
+  loop {
+    now = Moment.epoch() + 1m * minute
+    for (by, id, _) in out.filter(crew => crew.2 == minute) {
+      report(edit state, saved_state.fake_tx(by, now), id, passing_sheets(state, id))
+    }
+
+    out.retain(crew => crew.2 > minute)
+    for i, by in staff {
+      if state.has_crew_out(by) { continue }
+      var tx = saved_state.fake_tx(by, now + 1ms * i)  // so that its ids are its own
+      id = call_crew(edit state, edit tx, plan.id, by) else continue
+      out.push((by, id, minute + plan.run_minutes))
+    }
+
+    left = holdups.list(state, Set<Text>(), now)[0].minutes_left
+    if left == 0 { return (estimate, minute) }
+    if minute == 0 { estimate = left }
+    minute += 1
+  }
+}
+
+fn passing_sheets(state: State, id: Str) -> List<Sheet> {
+  crew = error.found(state.crews.get(id))
+  roles = List<Int>.filled_by(crew.trainees.size, role => role)
+  roles
+    .filter(role => state.trainee_in(crew, role).turn_in(id).duty is :assessed)
+    .map(role => Sheet { role: "{role}", marks: [:done] })
+}
+
+// It can't be exact, since who is rested isn't always who is needed.
+test "a best case takes at least its `minutes_left`, and under twice that" (seed: u64) {
+  set_time_limit(120s)
+  var rng = random.new(seed)
+  for size in 1..=6 {
+    plan = Plan { ..random_plan("only", size, edit rng), rest_minutes: 5 * rng.below(7) }
+    staff = evaluators.first_items(1 + rng.below(3))
+    (estimate, minutes) = play_best_case(plan, size + rng.below(10), staff)
+    expect estimate <= minutes < 2 * estimate
+  }
+}
