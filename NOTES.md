@@ -29,4 +29,4 @@
 - An evaluator's account is disabled and never removed. The chief sets its first password and can reset it, and so could sign in as that evaluator.
 - An evaluator counts as being at the station where they last asked, while their crew is out and for 30 minutes after they last asked, reported or called off a crew of their own. A disabled evaluator doesn't count.
 - A station holds up the day if it would finish last, or if it has no evaluator, is short-handed or needs another evaluator. Only trainees who are present count toward that. It also does while it has a stranded crew.
-- `minutes_left` is a best case, in which everyone passes and no other station wants them. It and the reasons for a wait go by the results that have been reported so far.
+- `minutes_left` is a best case, in which everyone passes and no other station wants them. It allows for the rests between crews, helpers' too, but not for a rest that's under way or the time that a crew has already been out. It and the reasons for a wait go by the results that have been reported so far.

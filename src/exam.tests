@@ -168,7 +168,11 @@ fn Model.holdup(self, plan: Plan, now: Moment) -> Holdup {
 
   var rounds = 0
   while rounds * max(staff.size, 1) < crews_left { rounds += 1 }
-  runs_and_rests = most_of_one_trainee * (plan.run_minutes + plan.rest_minutes) - plan.rest_minutes
+
+  // Nobody is in two crews of one wave, and there's a rest before the next.
+  var waves = most_of_one_trainee
+  while waves * max(@present().size / plan.size(), 1) < crews_left { waves += 1 }
+  runs_and_rests = waves * (plan.run_minutes + plan.rest_minutes) - plan.rest_minutes
   Holdup {
     id: plan.id,
     name: plan.id,

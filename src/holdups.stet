@@ -108,19 +108,27 @@ fn measure(
     trainees_away: away.count(trainee => skills.any(skill => trainee.needs(skill, station))),
     blocked_retests,
     crews_left,
-    minutes_left: minutes_left(station, crews_left, most_roles, staff.size),
+    minutes_left: minutes_left(station, crews_left, most_roles, staff.size, present.size),
   }
 }
 
 // A best case, in which everyone passes and no other station wants them. It's set by the crews that
-// each evaluator has to see, or by one trainee's runs and rests. An unstaffed station is reckoned
-// as if it had one evaluator.
-fn minutes_left(station: Station, crews: Int, most_roles: Int, evaluators: Int) -> Int {
+// each evaluator has to see, or by the rounds that the trainees need, with a rest between each two.
+// A station is reckoned as if it had at least one evaluator, and enough trainees for one crew.
+fn minutes_left(
+  station: Station,
+  crews: Int,
+  most_roles: Int,
+  evaluators: Int,
+  present: Int,
+) -> Int {
   if crews == 0 { return 0 }
 
   for_evaluators = crews.ceil_div(max(evaluators, 1)) * station.run_minutes
-  for_one_trainee = most_roles * station.run_minutes + (most_roles - 1) * station.rest_minutes
-  max(for_evaluators, for_one_trainee)
+  crews_at_once = max(present / station.roles.size, 1)
+  rounds = max(most_roles, crews.ceil_div(crews_at_once))
+  for_trainees = rounds * station.run_minutes + (rounds - 1) * station.rest_minutes
+  max(for_evaluators, for_trainees)
 }
 
 fn pace(id: Str, station: Station, staff: [Evaluator], present: [Trainee], now: Moment) -> Pace {

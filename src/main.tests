@@ -436,14 +436,14 @@ test "an evaluator who has been disabled doesn't keep a station running" with sc
     access = "/evaluators/{add_evaluator(chief, "ruiz")}/access"
     called = log_in("ruiz").post(set_up_ladder(chief, ["Ann", "Bo", "Cy"]), "")
     _ = chief.put(access, `{"is_enabled":false}`)
-    expect holdup_lines(chief) == ["Ladder raise! stranded_crew 20"]
+    expect holdup_lines(chief) == ["Ladder raise! stranded_crew 35"]
 
     _ = chief.put(access, `{"is_enabled":true}`)
-    expect holdup_lines(chief) == ["Ladder raise! running 20"]
+    expect holdup_lines(chief) == ["Ladder raise! running 35"]
 
     _ = chief.put(access, `{"is_enabled":false}`)
     _ = chief.post("/crews/{called.text_at("crew.id")}/call-off", "")
-    expect holdup_lines(chief) == ["Ladder raise! no_evaluator 20"]
+    expect holdup_lines(chief) == ["Ladder raise! no_evaluator 35"]
     expect chief.get("/holdups").json_at("stations.0.evaluators") == "[]"
   })
 }
