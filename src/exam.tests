@@ -441,3 +441,69 @@ test "a best case takes at least its `minutes_left`, and under twice that" (seed
     expect estimate <= minutes < 2 * estimate
   }
 }
+
+// Ends the crew with nobody graded: its evaluator or the chief calls it off, or every step is
+// spoiled.
+fn waste(edit state: State, tx: Tx, id: Str, way: Int) {
+  if way == 0 { return call_off(edit state, tx, id) }
+  if way == 1 {
+    return call_off(edit state, saved_state.fake_tx("chief", tx.now, chief_role), id)
+  }
+
+  sheets = passing_sheets(state, id).map(sheet => {
+    Sheet {
+      role: sheet.role,
+      marks: [:spoiled],
+      partner: if sheet.role == "0" { "1" } else { "0" },
+    }
+  })
+
+  report(edit state, tx, id, sheets)
+}
+
+test "however crews are wasted, records grow slowly, and the evaluator isn't shut out" (seed: u64) {
+  set_time_limit(120s)
+  var rng = random.new(seed)
+  plans = ["first", "second"].map(id => {
+    Plan { ..random_plan(id, Size(2 + rng.below(5)), edit rng), rest_minutes: 0 }
+  })
+
+  var state = new_state(Model { names: all_names, plans }), calls = List<Moment>()
+  for step in 0..480 {  // two hours
+    var tx = saved_state.fake_tx("ruiz", Moment.epoch() + 15s * step)
+    called = call_crew(
+      edit state,
+      edit tx,
+      plans[rng.below(2)].id,
+      "ruiz",
+    ) catch error.Error { status: 429, .. } {
+      continue
+    }
+
+    waste(edit state, tx, called else panic("everyone is rested"), rng.below(3))
+    calls.push(tx.now)
+  }
+
+  expect state.trainees.all().values().all(record => record.turns.size <= 100 + 12)
+  expect calls.last() is some(last) and last >= Moment.epoch() + 110m
+}
+
+test "an evaluator who sees a full class each day, a crew a minute, can waste one in four" {
+  set_time_limit(120s)
+  names = List<Text>.filled_by(300, i => "{i}")
+  plans = ["monday", "tuesday"].map(id => Plan { id, graded: [true], rest_minutes: 0, tries: 1 })
+  var state = new_state(Model { names, plans })
+  for day, plan in plans {
+    for crew in 1..400 {
+      var tx = saved_state.fake_tx("ruiz", Moment.epoch() + 24h * day + 1m * crew)
+      id = call_crew(edit state, edit tx, plan.id, "ruiz") else panic("somebody still needs it")
+      if crew % 4 == 0 {
+        call_off(edit state, tx, id)
+      } else {
+        report(edit state, tx, id, passing_sheets(state, id))
+      }
+    }
+  }
+
+  expect state.trainees.all().values().all(record => record.pass_count() == 2)
+}
