@@ -13,7 +13,7 @@
 3. A retest always goes to a different evaluator.
 4. A helper's turn or a voided attempt never uses up one of a trainee's tries.
 5. A trainee is assessed only in a role that they still need and have a try left for, and helps in a graded role only after passing it.
-6. An evaluator isn't turned away while a crew could be formed for them.
+6. An evaluator isn't turned away while a crew could be formed for them, except to pause after wasting too many.
 7. A result comes only from the evaluator who called the crew, and is never changed or lost.
 8. A turn has its crew's evaluator and station and that station's rest. It lasts just as long as the crew is out, and ends with the outcome that its checklist earns.
 9. An evaluator never sees the marks on another evaluator's checklist, unless they're the chief.

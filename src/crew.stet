@@ -18,6 +18,15 @@ pub data Crew {
 
 pub fn Crew.is_out(self) -> Bool { @status is :out }
 
+// Any crew that ends without using a try is one of these, so nothing else limits their number.
+pub fn Crew.is_wasted(self) -> Bool {
+  match @status {
+    :out => false
+    :reported(sheets) => sheets.all(sheet => sheet.marks.has(:spoiled))
+    :called_off => true
+  }
+}
+
 pub fn Crew.sheet_for(self, role: Str) -> Sheet? {
   :reported(sheets) = @status else return none
   sheets.first_where(sheet => sheet.role == role)

@@ -14,7 +14,8 @@ pub fn call_crew(edit state: State, edit tx: Tx, station_id: Str, evaluator_name
     (old state).crews.row(id) is some(crew) and crew.is_out() and crew.evaluator == (old tx).user_id
   }
 
-  claim fails == ((old state).stations.row(station_id) is none or is_busy)
+  spec must_pause = (old state).must_pause((old tx).user_id, (old tx).now)
+  claim fails == ((old state).stations.row(station_id) is none or is_busy or must_pause)
 
   // The crew is at the station that was asked for, and assesses somebody.
   claim if succeeds and result is some(called) {
@@ -43,6 +44,14 @@ pub fn call_crew(edit state: State, edit tx: Tx, station_id: Str, evaluator_name
   station = error.found(state.stations.get(station_id))
   if state.has_crew_out(tx.user_id) {
     fail error.conflict("your last crew is still out", code: "crew_out")
+  }
+
+  if state.must_pause(tx.user_id, tx.now) {
+    fail error.new(
+      429,
+      "too many of your crews were called off or spoiled",
+      code: "too_many_wasted",
+    )
   }
 
   lane = Lane { station_id, station, evaluator: tx.user_id }
