@@ -74,7 +74,7 @@ Bodies are JSON, and an error is `{"error": code, "message": text}`. Send an `id
 - A trainee is busy for just as long as their crew is out.
 - A turn ends at the time of the report or the call-off, with the outcome that it earned. A checklist is passed, failed or voided just as "Marks" says, and a failure is `out_of_tries` only on the station's last try, and always then.
 - A try is used only by a pass or a failure, and only in the role that was assessed. Helping, a voided attempt and a call-off use none.
-- A turn is never lost, and changes only by ending. A crew ends once, and only its own evaluator reports on it.
+- A turn is never lost, and changes only by ending. A crew is out when it's first saved and ends once, and only its own evaluator reports on it.
 - No crew is called for an evaluator who has to pause.
 
 **Proved of the functions that the routes call:**

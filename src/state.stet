@@ -209,6 +209,14 @@ pub State is saved_state.Stored {
       tx.keeps_rule("a turn begins as a seat in a crew that's being called", begin_fairly)
     proved require kept_begin
 
+    // Otherwise a report could be saved that none of the rules about turns had looked at.
+    begin_out = crews.all_changes(before.crews, (_, old_crew, new_crew) => {
+      old_crew is not none or new_crew?.status is some(:out)
+    })
+
+    kept_out = tx.keeps_rule("a new crew is out", begin_out)
+    proved require kept_out
+
     // Either side can break this rule, so both are looked at.
     turns_match = crews.all_changes(before.crews, (id, _, new_crew) => {
       crew = new_crew else return true

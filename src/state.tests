@@ -189,6 +189,14 @@ test "nobody gets a turn while they're away, or a try that the station doesn't a
   expect broken_by_call(failed, ann) == begin_rule
 }
 
+test "a crew that was never called can't be saved, with a report or without" {
+  for status in [reported([:done]), :called_off] {
+    crew = Crew { ..anns_crew(), status }
+    expect broken_rule(with_ann_ready(), "ruiz", state => state.crews.insert("crew", crew))
+      == "a new crew is out"
+  }
+}
+
 test "a crew can't end and leave its trainees busy" {
   (out, id) = with_crew_out()
   expect broken_rule(out, "ruiz", state => {
