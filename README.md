@@ -75,6 +75,7 @@ Bodies are JSON, and an error is `{"error": code, "message": text}`. Send an `id
 - A turn ends at the time of the report or the call-off, with the outcome that it earned. A checklist is passed, failed or voided just as "Marks" says, and a failure is `out_of_tries` only on the station's last try, and always then.
 - A try is used only by a pass or a failure, and only in the role that was assessed. Helping, a voided attempt and a call-off use none.
 - A turn is never lost, and changes only by ending. A crew is out when it's first saved and ends once, and only its own evaluator reports on it.
+- A station that has had a crew is never changed or removed.
 - No crew is called for an evaluator who has to pause.
 
 **Proved of the functions that the routes call:**
@@ -87,7 +88,7 @@ Bodies are JSON, and an error is `{"error": code, "message": text}`. Send an `id
 - That trainees are busy while their crew is out, and that turns end as they should, are proved for data that began as an empty exam and was written under these rules. On any other data they're still checked on every write.
 - That a route passes on the request's station, crew and checklists, and that its reply shows what was saved, is only tested.
 
-**Checked on every write, and not proved:** no evaluator has two crews out, a station doesn't change once it has had a crew, only the chief sets up stations, names are unique, and the limits on trainees and stations hold.
+**Checked on every write, and not proved:** no evaluator has two crews out, only the chief sets up stations, names are unique, and the limits on trainees and stations hold.
 
 **Only tested:**
 - Who goes first, which helper is borrowed, the `reason` for no crew and its `ready_at`, each trainee's progress, and the holdups. Random days at stations of one to six roles are compared with a model that tries every crew.

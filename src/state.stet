@@ -75,7 +75,11 @@ pub type State {
 
 pub State is store.Tables
 
-pub fn State.is_station_used(self, id: Str) -> Bool { @crews.count_by(it => it.station, id) > 0 }
+pub fn State.is_station_used(self, id: Str) -> Bool {
+  claim result == any crew: Text { @crews.row(crew)?.station == id }
+
+  @crews.count_by(it => it.station, id) > 0
+}
 
 pub fn State.has_crew_out(self, evaluator: Str) -> Bool {
   @crews.count_by(it => it.out_with_evaluator, evaluator) > 0
@@ -163,8 +167,12 @@ pub State is saved_state.Stored {
     tx.guard_rule("only the chief sets up stations", by_chief)
 
     // Turns refer to a station's roles by position, and were graded by its checklists.
-    is_fixed = stations.all_changes(before.stations, (id, _, _) => not before.is_station_used(id))
-    tx.guard_rule("a station stays as it is once it has had a crew", is_fixed)
+    is_fixed = stations.all_changes(before.stations, (id, old_station, _) => {
+      old_station is none or not before.is_station_used(id)
+    })
+
+    kept_fixed = tx.keeps_rule("a station stays as it is once it has had a crew", is_fixed)
+    proved require kept_fixed
 
     own_crews = crews.all_new_values(before.crews, crew => crew.evaluator, id => id == tx.user_id)
     kept_own = tx.keeps_rule("evaluators call their own crews", own_crews)
