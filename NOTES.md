@@ -5,6 +5,9 @@
 - **Different from which evaluator?** A retest goes to someone who has never failed that trainee in that role, so a third try needs a third evaluator. A voided attempt isn't a failure, and may be repeated with the same evaluator.
 - **What if both the trainee and a partner made mistakes?** A trainee whose own misses fail the checklist has used a try, whatever the partner did. The partner isn't penalized by the other's checklist.
 - **Can a report be corrected or appealed?** The spec doesn't say, so a report is final.
+- **What if nobody passes a role?** Once everyone present is out of tries in a role that none of them passed, nobody may fill it. The station stays `short_handed`, and its other roles can't be assessed. Letting a failed trainee or an instructor stand in would end that, but the spec's helpers have passed.
+- **When is a crew overdue?** The spec doesn't say, so a station is `running` for as long as a crew is out, even if its evaluator has walked off. `GET /crews` shows when each was called. It could stall after some multiple of its run time instead.
+- **Should a long rest count as being unstaffed?** An evaluator who is told to come back in over 30 minutes, and doesn't ask meanwhile, leaves the station showing `no_evaluator`. They could count until their `ready_at` instead.
 - **Is there more than one exam?** One data folder holds one class's exam, which may run over several days.
 
 ## Rules that must always hold
@@ -23,10 +26,11 @@
 - Helpers who have passed the whole station are borrowed first, then those with the most passes, and then those who have rested longest.
 - Rest is set by the station, and runs from the report. It applies to helpers too, and after a call-off, since the work may have begun.
 - A crew stays out until it's reported or called off, even if its evaluator is disabled or one of its trainees is marked away.
-- Everyone has to pass every graded role of every station, including one that's added later. A trainee who is out of tries in one role has failed, but is still tested in the others.
+- Everyone has to pass every graded role of every station, including one that's added later. A trainee who is out of tries in one role has failed, but is still tested in the others, as long as someone may fill that role.
 - A station can't be edited. A station or a trainee can be removed only until their first crew.
-- No two trainees, stations or roles of one station share a name, whatever its case. Trainees have no accounts.
+- No two trainees, stations or roles of one station share a name, whatever its case. Names that differ only in inner spaces or invisible characters count as different. Trainees have no accounts.
 - An evaluator's account is disabled and never removed. The chief sets its first password and can reset it, and so could sign in as that evaluator.
+- A chief can't be disabled, or have their password reset. Starting the server with a new `CHIEF_NAME` adds a second chief, who counts as a different evaluator at a retest.
 - An evaluator counts as being at the station where they last asked, while their crew is out and for 30 minutes after they last asked, reported or called off a crew of their own. A disabled evaluator doesn't count.
 - A station holds up the day if it would finish last, or if it has no evaluator, is short-handed or needs another evaluator. Only trainees who are present count toward that. It also does while it has a stranded crew.
 - `minutes_left` is a best case, in which everyone passes and no other station wants them. It allows for the rests between crews, helpers' too, but not for a rest that's under way or the time that a crew has already been out. It and the reasons for a wait go by the results that have been reported so far.

@@ -91,7 +91,7 @@ Bodies are JSON, and an error is `{"error": code, "message": text}`. Send an `id
 **Checked on every write, and not proved:** no evaluator has two crews out, only the chief sets up stations, names are unique, and the limits on trainees and stations hold.
 
 **Only tested:**
-- Who goes first, which helper is borrowed, the `reason` for no crew and its `ready_at`, each trainee's progress, and the holdups. Random days at stations of one to six roles are compared with a model that tries every crew.
-- Which crews count as wasted, and that it takes 100 of them to cause a pause.
+- Who goes first, which helper is borrowed, the `reason` for no crew and its `ready_at`, each trainee's progress, and the holdups. Random days at stations of one to six roles are compared with a model that tries every crew, and `minutes_left` with best cases that are played to their end.
+- Which crews count as wasted, and that a pause comes with the 100th and not before.
 - That no other route shows an evaluator the marks on someone else's checklist.
 - Who may use each route, requests that race, and retries after a crash or a disk fault.

@@ -18,7 +18,7 @@ pub data Crew {
 
 pub fn Crew.is_out(self) -> Bool { @status is :out }
 
-// Any crew that ends without using a try is one of these, so nothing else limits their number.
+// This covers every crew that ends without using a try, whose number the tries don't limit.
 pub fn Crew.is_wasted(self) -> Bool {
   match @status {
     :out => false

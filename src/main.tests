@@ -594,6 +594,8 @@ fn set_up_evaluator(name: Str) -> Customer {
   }
 }
 
+// Its note that GET /crews shows nothing comes from its own report and call-off, which end the open
+// crew. It still fails if that route lists another evaluator's.
 test "each route keeps evaluators apart, and out of the chief's business" with scenarios {
   set_time_limit(5m)
   access_test.run(with_server, set_up_evaluator, [
