@@ -4,8 +4,9 @@ import server/request_search
 import server/scenarios { TestClient, anonymous, kill, power_loss, start, wait }
 import server/two_worlds
 import ./scenes {
-  add_evaluator, butt_fails, butt_passes, chief_settings, enroll, evaluator, ladder, log_in,
-  outcomes, report, seats, set_up_ladder, tip_is_spoiled, tip_passes,
+  add_evaluator, add_station, butt_fails, butt_passes, call_off, chief_settings, short_ladder,
+  enroll, evaluator, ladder, log_in, outcomes, report, seats, set_up_ladder, tip_is_spoiled,
+  tip_passes,
 }
 
 fn with_server(scene: fn()) { scenarios.run(main, settings: chief_settings, scene) }
@@ -302,6 +303,30 @@ test "a client that keeps calling off its crews is slowed down, even after a cra
     for _ in 0..2 {
       expect report(ruiz, ruiz.post(next, ""), [butt_passes, tip_passes]).status() == 200
     }
+  })
+}
+
+test "an evaluator gets a crew however many were called off or spoiled before it" with scenarios {
+  set_time_limit(120s)
+  with_server(() => {
+    chief = log_in("chief")
+    ruiz = evaluator(chief, "ruiz")
+    for name in ["Ann", "Bo", "Cy"] { _ = enroll(chief, name) }
+    next = add_station(chief, short_ladder("Ladder", rest_minutes: 0))
+    butt_is_spoiled = `{"role":"butt","marks":["spoiled"],"partner":"tip"}`
+    for i in 0..150 {
+      called = ruiz.post(next, "")
+      expect called.status() == 201
+      ended = match i {
+        0..=49 => call_off(ruiz, called)
+        50..=99 => call_off(chief, called)
+        else => report(ruiz, called, [butt_is_spoiled, tip_is_spoiled])
+      }
+
+      expect ended.status() == 200
+    }
+
+    expect ruiz.post(next, "").status() == 201
   })
 }
 

@@ -2,6 +2,7 @@
 // clock.
 import json
 import server/scenarios { Reply, TestClient, anonymous, as_user }
+import ./station { Role, Roles, Station, Step }
 
 pub const chief_settings: List<Text> = ["CHIEF_NAME=chief", "CHIEF_PASSWORD=chief password"]
 
@@ -38,7 +39,24 @@ pub fn enroll(chief: TestClient, name: Str) -> Text {
 // Adds the ladder station and these trainees, and returns the path at which to ask for a crew.
 pub fn set_up_ladder(chief: TestClient, trainees: [Str]) -> Text {
   for name in trainees { _ = enroll(chief, name) }
-  "/stations/{chief.post("/stations", ladder).text_at("id")}/crews"
+  add_station(chief, ladder)
+}
+
+// The ladder as the owner's cases have it, in which each graded role has one critical step.
+pub fn short_ladder(name: Str, rest_minutes: Int) -> Text {
+  checklist = [Step { text: "Lifts", is_critical: true }]
+  roles: Roles = [
+    Role { name: "butt", checklist },
+    Role { name: "tip", checklist },
+    Role { name: "spotter" },
+  ]
+
+  json.encode(Station { name, run_minutes: 5, rest_minutes, tries: 2, roles })
+}
+
+// Adds a station, and returns the path at which to ask for a crew.
+pub fn add_station(chief: TestClient, station: Str) -> Text {
+  "/stations/{chief.post("/stations", station).text_at("id")}/crews"
 }
 
 // Each seat of the crew in this reply, as in "Ann assessed".
@@ -57,6 +75,10 @@ pub const tip_is_spoiled = `{"role":"tip","marks":["spoiled"],"partner":"butt"}`
 pub fn report(client: TestClient, called: Reply, checklists: [Str]) -> Reply {
   body = "\{\"checklists\":[{checklists.join(",")}]}"
   client.post("/crews/{called.text_at("crew.id")}/report", body)
+}
+
+pub fn call_off(client: TestClient, called: Reply) -> Reply {
+  client.post("/crews/{called.text_at("crew.id")}/call-off", "")
 }
 
 pub fn outcomes(reply: Reply) -> List<Text> {
