@@ -14,8 +14,7 @@ pub fn call_crew(edit state: State, edit tx: Tx, station_id: Str, evaluator_name
     (old state).crews.row(id) is some(crew) and crew.is_out() and crew.evaluator == (old tx).user_id
   }
 
-  spec must_pause = (old state).must_pause((old tx).user_id, (old tx).now)
-  claim fails == ((old state).stations.row(station_id) is none or is_busy or must_pause)
+  claim fails == ((old state).stations.row(station_id) is none or is_busy)
 
   // The crew is at the station that was asked for, and assesses somebody.
   claim if succeeds and result is some(called) {
