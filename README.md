@@ -39,7 +39,7 @@ Bodies are JSON, and an error is `{"error": code, "message": text}`. Send an `id
 | `POST /login`, `POST /logout` | `{name, password}` gets a bearer `token` |
 | `PUT /me/password` | `{old_password, password}` |
 | `GET /stations` | The stations, with their checklists |
-| `POST /stations/:id/crews` | 201 with your next `crew`, or 200 with the `reason` that there's none. 409 if your last crew is still out, and 429 during a pause |
+| `POST /stations/:id/crews` | 201 with your next `crew`, or 200 with the `reason` that there's none. 409 if your last crew is still out |
 | `GET /crews`, `GET /crews/:id` | The crews that are out, or any one crew. Evaluators see only their own |
 | `POST /crews/:id/report` | `{checklists: [{role, marks, partner}]}`, with one for each assessed role. Only the crew's own evaluator may send it |
 | `POST /crews/:id/call-off` | Ends a crew with no results. The chief may do this to any crew |
@@ -62,8 +62,6 @@ Bodies are JSON, and an error is `{"error": code, "message": text}`. Send an `id
 
 **Limits.** An exam has up to 300 trainees, 200 accounts and 30 stations. A station has up to 6 roles, 40 steps for each, and 5 tries.
 
-**Pauses.** A crew is wasted if it's called off, or if every checklist has a spoiled step. An evaluator who has wasted 100 in the last 24 hours gets no crew until ten minutes after they called the last of those. That keeps a looping client from filling the records.
-
 ## What's proved, and what isn't
 
 **Proved of every write,** including those of routes that are added later:
@@ -76,10 +74,9 @@ Bodies are JSON, and an error is `{"error": code, "message": text}`. Send an `id
 - A try is used only by a pass or a failure, and only in the role that was assessed. Helping, a voided attempt and a call-off use none.
 - A turn is never lost, and changes only by ending. A crew is out when it's first saved and ends once, and only its own evaluator reports on it.
 - A station that has had a crew is never changed or removed.
-- No crew is called for an evaluator who has to pause.
 
 **Proved of the functions that the routes call:**
-- An evaluator with no crew out gets one at the station they ask for whenever a crew there could assess somebody, and no other crew would assess more. The one exception is a pause, which can only come in the ten minutes after they called a crew that was wasted.
+- An evaluator with no crew out gets one at the station they ask for whenever a crew there could assess somebody, and no other crew would assess more.
 - A report is taken, and saved as it came, exactly when the crew is out, it's from the crew's evaluator, and it has one proper checklist for each assessed role. A call-off is taken exactly when the crew is out and it's from that evaluator or the chief.
 - What an evaluator gets from `GET /crews/:id`, even a refusal, doesn't depend on what was reported for someone else's crew. The duties in their own crews do show which roles those trainees have passed.
 
@@ -92,6 +89,5 @@ Bodies are JSON, and an error is `{"error": code, "message": text}`. Send an `id
 
 **Only tested:**
 - Who goes first, which helper is borrowed, the `reason` for no crew and its `ready_at`, each trainee's progress, and the holdups. Random days at stations of one to six roles are compared with a model that tries every crew, and `minutes_left` with best cases that are played to their end.
-- Which crews count as wasted, and that a pause comes with the 100th and not before.
 - That no other route shows an evaluator the marks on someone else's checklist.
 - Who may use each route, requests that race, and retries after a crash or a disk fault.

@@ -18,15 +18,6 @@ pub data Crew {
 
 pub fn Crew.is_out(self) -> Bool { @status is :out }
 
-// This covers every crew that ends without using a try, whose number the tries don't limit.
-pub fn Crew.is_wasted(self) -> Bool {
-  match @status {
-    :out => false
-    :reported(sheets) => sheets.all(sheet => sheet.marks.has(:spoiled))
-    :called_off => true
-  }
-}
-
 pub fn Crew.sheet_for(self, role: Str) -> Sheet? {
   :reported(sheets) = @status else return none
   sheets.first_where(sheet => sheet.role == role)

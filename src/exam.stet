@@ -45,14 +45,6 @@ pub fn call_crew(edit state: State, edit tx: Tx, station_id: Str, evaluator_name
     fail error.conflict("your last crew is still out", code: "crew_out")
   }
 
-  if state.must_pause(tx.user_id, tx.now) {
-    fail error.new(
-      429,
-      "too many of your crews were called off or spoiled",
-      code: "too_many_wasted",
-    )
-  }
-
   lane = Lane { station_id, station, evaluator: tx.user_id }
   chosen = queue.next_crew(state, lane, tx.now)
   state.posts.put(tx.user_id, Post { station: station_id, evaluator_name, last_seen: tx.now })

@@ -461,49 +461,21 @@ fn waste(edit state: State, tx: Tx, id: Str, way: Int) {
   report(edit state, tx, id, sheets)
 }
 
-test "however crews are wasted, records grow slowly, and the evaluator isn't shut out" (seed: u64) {
+test "however crews are wasted, the evaluator gets the next, and no turn is lost" (seed: u64) {
   set_time_limit(120s)
   var rng = random.new(seed)
   plans = ["first", "second"].map(id => {
     Plan { ..random_plan(id, Size(2 + rng.below(5)), edit rng), rest_minutes: 0 }
   })
 
-  var state = new_state(Model { names: all_names, plans }), calls = List<Moment>()
+  var state = new_state(Model { names: all_names, plans }), seats = 0
   for step in 0..480 {  // two hours
     var tx = saved_state.fake_tx("ruiz", Moment.epoch() + 15s * step)
-    called = call_crew(
-      edit state,
-      edit tx,
-      plans[rng.below(2)].id,
-      "ruiz",
-    ) catch error.Error { status: 429, .. } {
-      continue
-    }
-
-    waste(edit state, tx, called else panic("everyone is rested"), rng.below(3))
-    calls.push(tx.now)
+    plan = plans[rng.below(2)]
+    id = call_crew(edit state, edit tx, plan.id, "ruiz") else panic("everyone is rested")
+    waste(edit state, tx, id, rng.below(3))
+    seats += plan.size()
   }
 
-  expect state.trainees.all().values().all(record => record.turns.size <= 100 + 12)
-  expect calls.last() is some(last) and last >= Moment.epoch() + 110m
-}
-
-test "an evaluator who sees a full class each day, a crew a minute, can waste one in four" {
-  set_time_limit(120s)
-  names = List<Text>.filled_by(300, i => "{i}")
-  plans = ["monday", "tuesday"].map(id => Plan { id, graded: [true], rest_minutes: 0, tries: 1 })
-  var state = new_state(Model { names, plans })
-  for day, plan in plans {
-    for crew in 1..400 {
-      var tx = saved_state.fake_tx("ruiz", Moment.epoch() + 24h * day + 1m * crew)
-      id = call_crew(edit state, edit tx, plan.id, "ruiz") else panic("somebody still needs it")
-      if crew % 4 == 0 {
-        call_off(edit state, tx, id)
-      } else {
-        report(edit state, tx, id, passing_sheets(state, id))
-      }
-    }
-  }
-
-  expect state.trainees.all().values().all(record => record.pass_count() == 2)
+  expect state.trainees.all().values().sum(record => record.turns.size) == seats
 }

@@ -279,33 +279,6 @@ test "a crew that's called off rests, and then tries again" with scenarios {
   })
 }
 
-test "a client that keeps calling off its crews is slowed down, even after a crash" with scenarios {
-  set_time_limit(120s)
-  with_server(() => {
-    chief = log_in("chief")
-    (ruiz, shaw) = (evaluator(chief, "ruiz"), evaluator(chief, "shaw"))
-    for name in ["Ann", "Bo", "Cy"] { _ = enroll(chief, name) }
-    no_rest = ladder.replace(`"rest_minutes":10`, `"rest_minutes":0`)
-    next = "/stations/{chief.post("/stations", no_rest).text_at("id")}/crews"
-    for _ in 0..100 {
-      expect ruiz.post("/crews/{ruiz.post(next, "").text_at("crew.id")}/call-off", "").status()
-        == 200
-    }
-
-    kill()
-    start([])
-    refused = ruiz.post(next, "")
-    expect refused.status() == 429 and refused.text_at("error") == "too_many_wasted"
-    expect report(shaw, shaw.post(next, ""), [butt_passes, tip_passes]).status() == 200
-
-    // After the pause, crews that are graded come as fast as ever.
-    wait(10m)
-    for _ in 0..2 {
-      expect report(ruiz, ruiz.post(next, ""), [butt_passes, tip_passes]).status() == 200
-    }
-  })
-}
-
 test "an evaluator gets a crew however many were called off or spoiled before it" with scenarios {
   set_time_limit(120s)
   with_server(() => {

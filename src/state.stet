@@ -11,8 +11,6 @@ pub const chief_role = 1
 
 const max_stations = 30
 const max_trainees = 300
-const max_wasted_a_day = 100
-const pause = 10m
 
 pub data StationIndexes { name: store.Index<Text> }
 
@@ -34,7 +32,6 @@ pub data CrewIndexes {
   station: store.Index<Text>,
   out_with_evaluator: store.Index<Text>,
   out_with_trainee: store.Index<Text>,
-  wasted_by: store.Index<Text>,
 }
 
 // The store refuses any change that would put an evaluator or a trainee in two crews at once.
@@ -49,13 +46,7 @@ pub CrewIndexes is store.Indexes<Text, Crew> {
         == ((old @out_with_evaluator).has(id) or (crew.is_out() and id == crew.evaluator))
     }
 
-    claim every id: Text {
-      @wasted_by.has(id)
-        == ((old @wasted_by).has(id) or (crew.is_wasted() and id == crew.evaluator))
-    }
-
     @station.add(crew.station)
-    if crew.is_wasted() { @wasted_by.add(crew.evaluator) }
     if crew.is_out() {
       @out_with_evaluator.add_unique(crew.evaluator)
       for trainee in crew.trainees { @out_with_trainee.add_unique(trainee) }
@@ -83,24 +74,6 @@ pub fn State.is_station_used(self, id: Str) -> Bool {
 
 pub fn State.has_crew_out(self, evaluator: Str) -> Bool {
   @crews.count_by(it => it.out_with_evaluator, evaluator) > 0
-}
-
-// Turns are kept for good, and a long record slows every write. So an evaluator who has wasted more
-// crews than a real day could, as a looping client does, has to pause after each further one.
-pub fn State.must_pause(self, evaluator: Str, now: Moment) -> Bool {
-  // Nobody is kept waiting unless they called a crew in the last ten minutes, and it was wasted.
-  claim if result {
-    any id: Text {
-      @crews.row(id) is some(crew)
-        and crew.evaluator == evaluator
-        and crew.is_wasted()
-        and now - 10m < crew.called_at <= now
-    }
-  }
-
-  wasted = @crews.all_with_key(it => it.wasted_by, evaluator).values()
-  wasted.any(crew => now - pause < crew.called_at <= now)
-    and wasted.count(crew => now - 24h < crew.called_at <= now) >= max_wasted_a_day
 }
 
 pub fn State.station_of(self, crew: Crew) -> Station {
@@ -177,13 +150,6 @@ pub State is saved_state.Stored {
     own_crews = crews.all_new_values(before.crews, crew => crew.evaluator, id => id == tx.user_id)
     kept_own = tx.keeps_rule("evaluators call their own crews", own_crews)
     proved require kept_own
-
-    has_paused = crews.all_changes(before.crews, (_, old_crew, _) => {
-      old_crew is not none or not before.must_pause(tx.user_id, tx.now)
-    })
-
-    kept_pause = tx.keeps_rule("an evaluator who wastes too many crews has to pause", has_paused)
-    proved require kept_pause
 
     is_final = crews.all_changes(before.crews, (_, old_crew, new_crew) => {
       was = old_crew else return true

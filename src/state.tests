@@ -145,15 +145,6 @@ test "nobody calls a crew in another evaluator's name" {
     == "evaluators call their own crews"
 }
 
-test "no crew is called for an evaluator who has to pause" {
-  var state = with_ann_ready()
-  for i in 1..=100 {
-    state.crews.insert("{i}", Crew { ..anns_crew(), status: :called_off })
-    expect broken_by_call(state, ann_called("crew"))
-      == if i < 100 { none } else { some("an evaluator who wastes too many crews has to pause") }
-  }
-}
-
 test "a turn can't come with its result, or with a trainee who is being enrolled" {
   var passed = ann_called("crew")
   passed.finish(:graded(:passed), 2, Moment.epoch())

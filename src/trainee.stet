@@ -33,7 +33,7 @@ pub type Trainee {
   pub readonly turns: List<Turn> = [],  // oldest first
 }
   // Nobody is called while they're in another crew, or before any earlier rest has ended.
-  // allow(slow-guard): Only our own store is read, and tries and `must_pause` limit turns.
+  // allow(slow-guard): Only our own store is read.
   claim every j, later in @turns {
     every i in 0..j {
       @turns[i].ending is some(ending)
