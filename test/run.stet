@@ -2,11 +2,8 @@
 // each as large as it allows. One station is examined to the end, and then the server is killed.
 import exec
 import json { Json }
-import settings
 import web
-
-data Login is Json { name: Text, password: Text }
-data Session is Json { token: Text }
+import ./support/server { log_in, start }
 
 data NewTrainee is Json { name: Text }
 data Step { text: Text }
@@ -38,33 +35,6 @@ const trainee_count = 300
 const station_count = 30
 const role_count = 6
 const step_count = 40
-const password = "a long password"
-
-// Starts the server, and waits until it says that it's ready.
-fn start() -> exec.Child {
-  program = settings.program("PROGRAM") else panic("PROGRAM isn't set")
-  options = exec.Start {
-    output: :pipe,
-    error: :inherit,
-    env: [
-      exec.Variable { name: "CHIEF_NAME", value: "chief" },
-      exec.Variable { name: "CHIEF_PASSWORD", value: password },
-    ],
-    overrides: exec.any_environment(),
-  }
-
-  :started(server) = exec.start(program, options) else panic("the server didn't start")
-  if Exec.stream(server, :output)?.next() is none { panic("the server didn't start") }
-  server
-}
-
-fn log_in(name: Str) -> web.Client {
-  url = settings.url("URL") else panic("URL isn't set")
-  var api = web.Client { site: web.site(url) }
-  token = api.post_json<Session>("/login", json.encode(Login { name, password })).token
-  api.auth = web.bearer_from_secret(copy token, url)
-  api
-}
 
 fn longest_name(number: Int) -> Text { number.zero_pad(100) }
 
@@ -101,7 +71,7 @@ fn examine(evaluator: web.Client, station: Str) -> Int {
 }
 
 fn main() {
-  var server = start()
+  var running = start()
   chief = log_in("chief")
   stations = set_up(chief)
 
@@ -109,8 +79,8 @@ fn main() {
   crews = examine(chief, stations[0])
   if crews != trainee_count { panic("the station took {crews} crews") }
 
-  _ = exec.stop(server, :kill, 0s)
-  server = start()
+  _ = exec.stop(running, :kill, 0s)
+  running = start()
   trainees = chief.get_json<Roster>("/trainees").trainees
   left = (station_count - 1) * role_count
   if trainees.count(trainee => trainee.remaining.size == left) != trainee_count {
@@ -121,5 +91,5 @@ fn main() {
     panic("the finished station isn't listed last")
   }
 
-  if exec.stop(server, :term, 10s) is not :exited(0) { panic("the server didn't stop cleanly") }
+  if exec.stop(running, :term, 10s) is not :exited(0) { panic("the server didn't stop cleanly") }
 }
