@@ -1,7 +1,8 @@
+import random
 import tasks
 import server/access_test { Customer }
 import server/request_search
-import server/scenarios { TestClient, anonymous, kill, power_loss, start, wait }
+import server/scenarios { Reply, TestClient, anonymous, kill, power_loss, start, stored_rows, wait }
 import server/two_worlds
 import ./scenes {
   add_evaluator, add_station, butt_fails, butt_passes, call_off, chief_settings, short_ladder,
@@ -300,6 +301,44 @@ test "an evaluator gets a crew however many were called off or spoiled before it
     }
 
     expect ruiz.post(next, "").status() == 201
+  })
+}
+
+// Calls off the crew, or reports each of its checklists with a random mark.
+fn end_somehow(chief: TestClient, by: TestClient, called: Reply, edit rng: random.Rng) -> Reply {
+  if rng.below(4) == 0 {
+    return call_off(if rng.below(2) == 0 { chief } else { by }, called)
+  }
+
+  var checklists = List<Text>()
+  for i, role in ["butt", "tip"] {
+    if called.text_at("crew.seats.{i}.duty") == "helper" { continue }
+    marks = [`["done"]`, `["missed"]`, `["spoiled"],"partner":"spotter"`][rng.below(3)]
+    checklists.push(`{"role":"` + role + `","marks":` + marks + "}")
+  }
+
+  report(by, called, checklists.map(checklist => checklist[..]))
+}
+
+// A change writes the whole of each row that it touches, so no row may grow with a record.
+test "however crews end, the last one writes no more than the first" (seed: u64) with scenarios {
+  set_time_limit(120s)
+  with_server(() => {
+    chief = log_in("chief")
+    evaluators = [evaluator(chief, "ruiz"), evaluator(chief, "shaw")]
+    for name in ["Ann", "Bo", "Cy"] { _ = enroll(chief, name) }
+    var rng = random.new(seed), sizes = List<Int>()
+    for i in 0..30 {
+      next = add_station(chief, short_ladder("Ladder {i}", rest_minutes: 0))
+      by = evaluators[rng.below(2)]
+      before = Set.of(stored_rows().map(row => (copy row.key, copy row.value)))
+      expect end_somehow(chief, by, by.post(next, ""), edit rng).status() == 200
+      written = stored_rows().filter(row => not before.has((copy row.key, copy row.value)))
+      sizes.push(written.sum(row => row.key.size + row.value.size))
+    }
+
+    // Checklists make some crews a little larger than others.
+    expect sizes.all(size => 0 < size < sizes[0] * 3 / 2)
   })
 }
 
