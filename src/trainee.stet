@@ -6,6 +6,7 @@ import ./station { Name, RestMinutes, Station, Tries }
 
 // One role at one station, by the station's id and the role's position.
 pub data Skill { station: Text, role: Size }
+pub Skill is Ordered
 
 pub type Duty = assessed | helper
 pub type Outcome = passed | retest | out_of_tries | voided | helped | called_off

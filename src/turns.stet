@@ -1,0 +1,279 @@
+// Every turn that a trainee has taken in a crew. Their rest, their tries and what they still need
+// are all worked out from those turns, so none of them can get out of step.
+//
+// A record can be any length. So each turn is a row of its own, and everything but a trainee's full
+// history is looked up in an index.
+import server/store
+import ./station { RestMinutes, Station, Tries }
+import ./trainee { Duty, Ending, Finish, Outcome, Skill }
+
+pub data Turn {
+  evaluator: Text,
+  skill: Skill,
+  duty: Duty,
+  called_at: Moment,
+  rest_minutes: RestMinutes,
+  ending: Ending? = none,  // none while the crew is out
+}
+
+pub fn Turn.rest_ends(self) -> Moment? { (try @ending).at + 1m * @rest_minutes }
+
+// Each key begins with the trainee's id.
+pub data TurnIndexes {
+  open: store.Index<Text>,
+  rest_end: store.Index<(Text, Moment)>,
+  pass: store.Index<(Text, Skill)>,
+  failure: store.Index<(Text, Skill)>,
+}
+
+pub TurnIndexes is store.Indexes<(Text, Text), Turn> {
+  fn add_keys(edit self, key: (Text, Text), turn: Turn) {
+    (trainee, _) = key
+    if turn.rest_ends() is some(end) {
+      @rest_end.add((trainee, end))
+    } else {
+      @open.add_unique(trainee)
+    }
+
+    if turn.ending?.outcome is some(:passed) { @pass.add((trainee, turn.skill)) }
+    if turn.ending?.outcome is some(:retest | :out_of_tries) { @failure.add((trainee, turn.skill)) }
+  }
+}
+
+// A row's key is the ids of its trainee and its crew. Ids sort by age, even if the clock is set
+// back.
+pub type Turns {
+  pub readonly rows: store.Table<(Text, Text), Turn, store.InMemory, TurnIndexes> = store.Table(),
+}
+
+pub Turns is store.Tables
+
+// Each of their turns with its crew's id, oldest first.
+pub fn Turns.history(self, trainee: Str) -> List<(Text, Turn)> {
+  @rows.all().under(trainee).map(row => (row.key().1, row.value()))
+}
+
+pub fn Turns.has_any(self, trainee: Str) -> Bool {
+  claim result == any crew: Text { @rows.row((trainee, crew)) is not none }
+
+  @rows.count_under(trainee) > 0
+}
+
+pub fn Turns.turn_in(self, trainee: Str, crew: Str) -> Turn {
+  @rows.get((trainee, crew)) else panic("a crew's trainees have a turn in it")
+}
+
+pub fn Turns.current_crew(self, trainee: Str) -> Text? {
+  ((_, crew), _) = try @rows.find(it => it.open, trainee)
+  crew
+}
+
+pub fn Turns.is_busy(self, trainee: Str) -> Bool { @rows.count_by(it => it.open, trainee) > 0 }
+
+// When the last of their rests ends, or none if no turn of theirs has ended. That may not be the
+// last turn's rest, if the clock was set back during that turn.
+pub fn Turns.rest_ends(self, trainee: Str) -> Moment? {
+  claim every crew: Text {
+    if @rows.row((trainee, crew))?.rest_ends() is some(end) { result is some(last) and end <= last }
+  }
+
+  claim if result is some(last) {
+    any crew: Text { @rows.row((trainee, crew))?.rest_ends() == last }
+  }
+
+  latest = @rows.all_by(it => it.rest_end).under(trainee).reversed().limit(1).values()
+  latest.first()?.rest_ends()
+}
+
+pub fn Turns.is_rested(self, trainee: Str, now: Moment) -> Bool {
+  claim result == every crew: Text {
+    if @rows.row((trainee, crew)) is some(turn) {
+      turn.ending is some(ending) and ending.at + 1m * turn.rest_minutes <= now
+    }
+  }
+
+  not @is_busy(trainee) and (@rest_ends(trainee) else now) <= now
+}
+
+pub fn Turns.has_passed(self, trainee: Str, skill: Skill) -> Bool {
+  claim result == any crew: Text {
+    @rows.row((trainee, crew)) is some(turn)
+      and turn.skill == skill
+      and turn.ending?.outcome is some(:passed)
+  }
+
+  @rows.count_by(it => it.pass, (trainee, skill)) > 0
+}
+
+pub fn Turns.pass_count(self, trainee: Str) -> Int {
+  @rows.all_by(it => it.pass).under(trainee).count()
+}
+
+pub fn Turns.graded_count(self, trainee: Str) -> Int {
+  @pass_count(trainee) + @rows.all_by(it => it.failure).under(trainee).count()
+}
+
+pub fn Turns.tries_used(self, trainee: Str, skill: Skill) -> Int {
+  // With the claims of `call` and `finish`, this fixes what the count means.
+  claim if not @has_any(trainee) { result == 0 }
+
+  @rows.count_by(it => it.pass, (trainee, skill))
+    + @rows.count_by(it => it.failure, (trainee, skill))
+}
+
+pub fn Turns.was_failed_by(self, trainee: Str, evaluator: Str, skill: Skill) -> Bool {
+  claim result == any crew: Text {
+    @rows.row((trainee, crew)) is some(turn)
+      and (turn.skill, turn.evaluator) == (skill, evaluator)
+      and turn.ending?.outcome is some(:retest | :out_of_tries)
+  }
+
+  failures = @rows.all_with_key(it => it.failure, (trainee, skill)).values()
+  failures.any(turn => turn.evaluator == evaluator)
+}
+
+pub fn Turns.needs(self, trainee: Str, skill: Skill, station: Station) -> Bool {
+  require skill.role < station.roles.size
+
+  station.roles[skill.role].is_graded()
+    and not @has_passed(trainee, skill)
+    and @tries_used(trainee, skill) < station.tries
+}
+
+// What they would do in this role for this evaluator, or none if they may not fill it.
+pub fn Turns.duty_in(self, trainee: Str, skill: Skill, station: Station, evaluator: Str) -> Duty? {
+  require skill.role < station.roles.size
+
+  // Nobody is kept from a role unless they're out of tries, or this evaluator failed them in it.
+  spec has_to_pass =
+    station.roles[skill.role].checklist.size > 0 and not @has_passed(trainee, skill)
+  spec is_own_retest = @was_failed_by(trainee, evaluator, skill)
+  claim (result is some(:helper)) == not has_to_pass
+  claim (result is some(:assessed))
+    == (has_to_pass and @tries_used(trainee, skill) < station.tries and not is_own_retest)
+
+  if not station.roles[skill.role].is_graded() or @has_passed(trainee, skill) { return :helper }
+  if @tries_used(trainee, skill) >= station.tries { return none }
+  if @was_failed_by(trainee, evaluator, skill) { none } else { :assessed }
+}
+
+// Whether the trainee has a turn in this crew that has just begun, and didn't in `was`.
+pub spec fn Turns.is_called_from(
+  self,
+  was: Turns,
+  trainee: Str,
+  crew: Str,
+  evaluator: Str,
+  skill: Skill,
+  station: Station,
+  now: Moment,
+) -> Bool {
+  was.rows.row((trainee, crew)) is none
+    and @rows.row((trainee, crew)) is some(turn)
+    and (turn.evaluator, turn.skill) == (evaluator, skill)
+    and (turn.called_at, turn.rest_minutes) == (now, station.rest_minutes)
+    and turn.ending is none
+    and skill.role < station.roles.size
+    and was.duty_in(trainee, skill, station, evaluator) == turn.duty
+}
+
+pub fn Turns.call(
+  edit self,
+  trainee: Str,
+  crew: Str,
+  evaluator: Str,
+  skill: Skill,
+  station: Station,
+  now: Moment,
+) {
+  proved require skill.role < station.roles.size
+  proved require @is_rested(trainee, now), @duty_in(trainee, skill, station, evaluator) is not none
+
+  claim @is_called_from(old self, trainee, crew, evaluator, skill, station, now)
+  claim @rows.differs_only_at(old @rows, (trainee, crew))
+  claim every id: Text, each: Skill {
+    @tries_used(id, each) == (old self).tries_used(id, each)
+      and @has_passed(id, each) == (old self).has_passed(id, each)
+  }
+
+  // They're assessed only in a graded role that they haven't passed and have a try left for, and
+  // they help in a graded role only once they've passed it.
+  claim if @rows.row((trainee, crew)) is some(turn) {
+    match turn.duty {
+      :assessed => station.roles[skill.role].checklist.size > 0
+        and not (old self).has_passed(trainee, skill)
+        and (old self).tries_used(trainee, skill) < station.tries
+      :helper =>
+        station.roles[skill.role].checklist.size == 0 or (old self).has_passed(trainee, skill)
+    }
+  }
+
+  duty = @duty_in(trainee, skill, station, evaluator) else panic("the caller has checked the duty")
+  rest_minutes = station.rest_minutes
+  @rows.insert((trainee, crew), Turn { evaluator, skill, duty, called_at: now, rest_minutes })
+}
+
+// Whether the trainee's turn in this crew was open in `was`, and has just ended. A failure is a
+// retest for as long as a try is left, and no other turn is called a failure.
+pub spec fn Turns.is_finished_from(
+  self,
+  was: Turns,
+  trainee: Str,
+  crew: Str,
+  how: Finish,
+  tries: Int,
+  now: Moment,
+) -> Bool {
+  was.rows.row((trainee, crew)) is some(open)
+    and open.ending is none
+    and @rows.row((trainee, crew)) is some(ended)
+    and ended.ending is some(ending)
+    and ended == Turn { ..open, ending }
+    and ending.at == now
+    and match how {
+      :graded(:passed) => ending.outcome is :passed
+      :graded(:failed) if was.tries_used(trainee, open.skill) + 1 < tries =>
+        ending.outcome is :retest
+      :graded(:failed) => ending.outcome is :out_of_tries
+      :graded(:voided) => ending.outcome is :voided
+      :helped => ending.outcome is :helped
+      :called_off => ending.outcome is :called_off
+    }
+}
+
+// Ends their turn in this crew, which starts the rest.
+pub fn Turns.finish(edit self, trainee: Str, crew: Str, how: Finish, tries: Tries, now: Moment) {
+  require @rows.get((trainee, crew)) is some(open)
+    and open.ending is none
+    and (how is :called_off or (how is :graded(_)) == (open.duty is :assessed))
+
+  claim @is_finished_from(old self, trainee, crew, how, tries, now)
+  claim @rows.differs_only_at(old @rows, (trainee, crew))
+
+  // A try is used by a pass or a failure, in the role that was assessed, and by nothing else.
+  spec current = (old self).turn_in(trainee, crew)
+  spec uses_try = current.duty is :assessed and how is :graded(:passed | :failed)
+  claim every id: Text, skill: Skill {
+    @tries_used(id, skill) - (old self).tries_used(id, skill)
+      == if uses_try and id == trainee and skill == current.skill { 1 } else { 0 }
+  }
+
+  // Only a passing checklist passes a role, and a pass is never lost.
+  claim every id: Text, skill: Skill {
+    @has_passed(id, skill)
+      == ((old self).has_passed(id, skill)
+        or (id == trainee and skill == current.skill and how is :graded(:passed)))
+  }
+
+  turn = @turn_in(trainee, crew)
+  is_last_try = @tries_used(trainee, turn.skill) + 1 >= tries
+  outcome: Outcome = match how {
+    :graded(:passed) => :passed
+    :graded(:failed) => if is_last_try { :out_of_tries } else { :retest }
+    :graded(:voided) => :voided
+    :helped => :helped
+    :called_off => :called_off
+  }
+
+  @rows.put((trainee, crew), Turn { ..turn, ending: Ending { at: now, outcome } })
+}
