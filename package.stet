@@ -8,3 +8,4 @@ limits src/main.stet
   may edit ($DATA or data) including $MORE_DATA
   // The rules in src/state.stet are proved of every change.
   nobody may use saved_state.Tx.skip_proof
+  only src/upgrade may use src/turns.Turns.restore

@@ -10,7 +10,8 @@ import ./outlook { Outlook }
 import ./queue { Lane }
 import ./state { chief_role, database, State }
 import ./station { Name, Station, Step }
-import ./trainee { Duty, Outcome, Trainee }
+import ./trainee { Trainee }
+import ./turns { Duty, Outcome, Turn }
 
 pub fn add_routes(edit router: http.Router<Text>) {
   router.write("POST /stations/:id/crews", next_crew)
@@ -45,18 +46,19 @@ data CrewView is Json {
 fn view(state: State, id: Str) -> CrewView {
   crew = state.crews.get(id) else panic("the caller has found this crew")
   trainees = crew.trainees.map(each => {
-    state.trainees.get(each) else panic("a crew's trainees are kept")
+    state.roster.get(each) else panic("a crew's trainees are kept")
   })
 
-  render(id, crew, state.station_of(crew), trainees)
+  turns = crew.trainees.map(each => state.turns.turn_in(each, id))
+  render(id, crew, state.station_of(crew), trainees, turns)
 }
 
 // This isn't given the State, so that it can't show anything of another crew's.
-fn render(id: Str, crew: Crew, station: Station, trainees: [Trainee]) -> CrewView {
+fn render(id: Str, crew: Crew, station: Station, trainees: [Trainee], turns: [Turn]) -> CrewView {
   var seats = List<SeatView>()
   for position, role in station.roles {
     trainee = trainees[position]
-    (turn, sheet) = (trainee.turn_in(id), crew.sheet_for(role.name))
+    (turn, sheet) = (turns[position], crew.sheet_for(role.name))
     seats.push(SeatView {
       role: role.name,
       trainee: Named { id: crew.trainees[position], name: trainee.name },
@@ -104,7 +106,7 @@ fn next_crew(caller: SignedIn<Text>, request: Request, id: Str) -> Response {
 
     station = error.found(state.stations.get(id))
     lane = Lane { station_id: id, station, evaluator: tx.user_id }
-    forecast = outlook.forecast(state.trainees.all().values(), lane, tx.now)
+    forecast = outlook.forecast(state, lane, tx.now)
     http.json_of(200, NoCrew { reason: forecast.outlook, ready_at: forecast.ready_at })
   })
 }

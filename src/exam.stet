@@ -6,7 +6,7 @@ import ./grading
 import ./queue { Lane }
 import ./state { chief_role, Post, State }
 import ./station { Role, Station }
-import ./trainee { Duty, Finish }
+import ./turns { Duty, Finish }
 
 // Calls the best crew for the evaluator who is making this change, and returns its id.
 pub fn call_crew(edit state: State, edit tx: Tx, station_id: Str, evaluator_name: Str) -> Text? {
@@ -52,19 +52,23 @@ pub fn call_crew(edit state: State, edit tx: Tx, station_id: Str, evaluator_name
   id = tx.new_id()
   for role, trainee_id in trainees {
     invariant every i in 0..role {
-      (old state).trainees.row(trainees[i]) is some(was)
-        and state.trainees.row(trainees[i]) is some(called)
-        and called.is_called_from(was, id, tx.user_id, lane.skill(i), lane.station, tx.now)
+      state.turns.is_called_from(
+        (old state).turns,
+        trainees[i],
+        id,
+        tx.user_id,
+        lane.skill(i),
+        lane.station,
+        tx.now,
+      )
     }
 
-    invariant every other: Text {
-      identical(state.trainees.row(other), (old state).trainees.row(other))
-        or any i in 0..role { trainees[i] == other }
+    invariant every other: Text, each: Text {
+      identical(state.turns.rows.row((other, each)), (old state).turns.rows.row((other, each)))
+        or (each == id and any i in 0..role { trainees[i] == other })
     }
 
-    var trainee = state.trainees.get(trainee_id) else panic("the queue holds stored trainees")
-    trainee.call(id, lane.evaluator, lane.skill(role), lane.station, tx.now)
-    state.trainees.put(trainee_id, trainee)
+    state.turns.call(trainee_id, id, lane.evaluator, lane.skill(role), lane.station, tx.now)
   }
 
   crew = Crew {
@@ -80,9 +84,8 @@ pub fn call_crew(edit state: State, edit tx: Tx, station_id: Str, evaluator_name
 }
 
 spec fn is_assessed(state: State, id: Str, crew: Crew, role: Int) -> Bool {
-  trainee_id = crew.trainees.get(role) else return false
-  trainee = state.trainees.row(trainee_id) else return false
-  trainee.turns.last_where(turn => turn.crew == id)?.duty is some(:assessed)
+  trainee = crew.trainees.get(role) else return false
+  state.turns.rows.row((trainee, id))?.duty is some(:assessed)
 }
 
 // The role's checklist has a mark for each step, and names a partner just if a step was spoiled.
@@ -127,7 +130,7 @@ pub fn report(edit state: State, tx: Tx, id: Str, sheets: [Sheet]) {
   var finishes = List<Finish>()
   for position, role in station.roles {
     invariant finishes.size == position and every i, finish in finishes {
-      is_earned(finish, station.roles[i], state.trainee_in(crew, i).turn_in(id).duty, sheets)
+      is_earned(finish, station.roles[i], state.turns.turn_in(crew.trainees[i], id).duty, sheets)
     }
 
     invariant every i in 0..position {
@@ -137,7 +140,7 @@ pub fn report(edit state: State, tx: Tx, id: Str, sheets: [Sheet]) {
     invariant finishes.count(finish => finish is :graded(_))
       == range_list(0, position).count(i => is_assessed(state, id, crew, i))
 
-    duty = state.trainee_in(crew, position).turn_in(id).duty
+    duty = state.turns.turn_in(crew.trainees[position], id).duty
     finishes.push(finish_for(station, role, duty, sheets))
   }
 
@@ -147,7 +150,7 @@ pub fn report(edit state: State, tx: Tx, id: Str, sheets: [Sheet]) {
     code: "extra_checklist",
   )
 
-  release(edit state, tx, crew, finishes)
+  release(edit state, tx, id, crew, finishes)
   state.crews.put(id, Crew { ..crew, status: :reported(sheets) })
 }
 
@@ -162,7 +165,7 @@ pub fn call_off(edit state: State, tx: Tx, id: Str) {
   crew = crew_still_out(state, id)
   if crew.evaluator != tx.user_id and tx.role < chief_role { fail error.forbidden() }
 
-  release(edit state, tx, crew, List<Finish>.filled(crew.trainees.size, :called_off))
+  release(edit state, tx, id, crew, List<Finish>.filled(crew.trainees.size, :called_off))
   state.crews.put(id, Crew { ..crew, status: :called_off })
 }
 
@@ -212,29 +215,30 @@ fn finish_for(station: Station, role: Role, duty: Duty, sheets: [Sheet]) -> Fini
   :graded(grading.grade(role, sheet.marks))
 }
 
-fn release(edit state: State, tx: Tx, crew: Crew, finishes: [Finish]) {
+fn release(edit state: State, tx: Tx, id: Str, crew: Crew, finishes: [Finish]) {
   if tx.user_id == crew.evaluator {
     _ = state.posts.update(crew.evaluator, post => post.last_seen = tx.now)
   }
 
   tries = state.station_of(crew).tries
   for position, finish in finishes {
-    invariant position <= crew.trainees.size and state.keeps_turns_of(old state)
-    invariant if crew.trainees.all_distinct(each => each) {
-      every i in 0..position {
-        (old state).trainees.row(crew.trainees[i]) is some(was)
-          and state.trainees.row(crew.trainees[i]) is some(ended)
-          and ended.is_finished_from(was, finishes[i], tries, tx.now)
-      }
+    invariant position <= crew.trainees.size
+    invariant every i in 0..position {
+      state.turns.is_finished_from(
+        (old state).turns,
+        crew.trainees[i],
+        id,
+        finishes[i],
+        tries,
+        tx.now,
+      )
     }
 
-    invariant every other: Text {
-      identical(state.trainees.row(other), (old state).trainees.row(other))
-        or any i in 0..position { crew.trainees[i] == other }
+    invariant every other: Text, each: Text {
+      identical(state.turns.rows.row((other, each)), (old state).turns.rows.row((other, each)))
+        or (each == id and any i in 0..position { crew.trainees[i] == other })
     }
 
-    var trainee = state.trainee_in(crew, position)
-    trainee.finish(finish, tries, tx.now)
-    state.trainees.put(crew.trainees[position], trainee)
+    state.turns.finish(crew.trainees[position], id, finish, tries, tx.now)
   }
 }

@@ -7,6 +7,7 @@ import ./holdups { Holdup, Pace }
 import ./outlook { Outlook }
 import ./progress { Activity, Standing }
 import ./station { Step }
+import ./trainee { Trainee }
 
 const all_names: List<Text> = ["a", "b", "c", "d", "e", "f", "g"]
 const evaluators: List<Text> = ["ruiz", "shaw", "tate"]
@@ -207,7 +208,7 @@ fn Model.holdups(self, now: Moment) -> List<Holdup> {
 
 fn new_state(model: Model) -> State {
   var state = State {}
-  for name in model.names { state.trainees.insert(name, trainee.Trainee(name)) }
+  for name in model.names { state.roster.insert(name, Trainee { name }) }
   for plan in model.plans {
     roles = List<Role>.filled_by(plan.size(), role => {
       Role { name: "{role}", checklist: if plan.graded[role] { [Step { text: "a" }] } else { [] } }
@@ -247,7 +248,7 @@ fn ask(edit state: State, edit model: Model, edit tx: Tx, plan: Plan) {
 
   expect crews.is_empty()
   lane = Lane { station_id: plan.id, station: error.found(state.stations.get(plan.id)), evaluator }
-  forecast = outlook.forecast(state.trainees.all().values(), lane, now)
+  forecast = outlook.forecast(state, lane, now)
   expect forecast.outlook == model.outlook(plan, evaluator, now)
 
   // A reason has to point to what would help: time, another evaluator, or else more trainees.
@@ -292,7 +293,7 @@ fn end_crew(edit state: State, edit model: Model, tx: Tx, edit rng: random.Rng) 
 
 fn compare_progress(state: State, model: Model, now: Moment) {
   stations = state.stations.all().to_list()
-  for (name, record) in state.trainees.all().to_list() {
+  for (name, record) in state.roster.all().to_list() {
     var remaining = List<(Text, Text, Int, Bool)>(), used_up = List<(Text, Text)>()
     for plan in model.plans {
       for role in 0..plan.size() {
@@ -307,7 +308,7 @@ fn compare_progress(state: State, model: Model, now: Moment) {
       }
     }
 
-    shown = progress.of(name, record, stations, now)
+    shown = progress.of(name, record, state.turns, stations, now)
     expect shown.remaining
         .map(it => (Text(it.station), Text(it.role), it.tries_left, it.is_retest))
         .sorted()
@@ -348,7 +349,7 @@ fn play_day(take model: Model, edit rng: random.Rng) {
 
     if rng.below(10) == 0 {
       (name, is_present) = (copy model.names[rng.below(model.names.size)], rng.below(4) > 0)
-      expect state.trainees.update(name, record => record.is_present = is_present)
+      expect state.roster.update(name, record => record.is_present = is_present)
       if is_present { _ = model.away.swap_remove(name) } else { model.away.add(name) }
     } else if rng.below(if model.disabled.has(tx.user_id) { 2 } else { 25 }) == 0 {
       if not model.disabled.swap_remove(tx.user_id) { model.disabled.add(tx.user_id) }
@@ -426,7 +427,7 @@ fn passing_sheets(state: State, id: Str) -> List<Sheet> {
   crew = error.found(state.crews.get(id))
   roles = List<Int>.filled_by(crew.trainees.size, role => role)
   roles
-    .filter(role => state.trainee_in(crew, role).turn_in(id).duty is :assessed)
+    .filter(role => state.turns.turn_in(crew.trainees[role], id).duty is :assessed)
     .map(role => Sheet { role: "{role}", marks: [:done] })
 }
 
@@ -477,5 +478,5 @@ test "however crews are wasted, the evaluator gets the next, and no turn is lost
     seats += plan.size()
   }
 
-  expect state.trainees.all().values().sum(record => record.turns.size) == seats
+  expect all_names.sum(name => state.turns.history(name).size) == seats
 }

@@ -4,7 +4,7 @@ import ./outlook { Outlook }
 import ./queue { Lane }
 import ./state { State }
 import ./station { Station }
-import ./trainee { Skill, Trainee }
+import ./turns { Skill }
 
 // An evaluator with no crew out counts as being at their last station for this long.
 const presence = 30m
@@ -40,8 +40,7 @@ pub Holdup is Json
 // the stalled ones, and by whichever would finish last. `disabled` has the ids of the evaluators
 // who can't sign in.
 pub fn list(state: State, disabled: Set<Text>, now: Moment) -> List<Holdup> {
-  present = state.trainees.all().values().filter(trainee => trainee.is_present)
-  away = state.trainees.all().values().filter(trainee => not trainee.is_present)
+  (present, away) = (state.ids_of(is_present: true), state.ids_of(is_present: false))
 
   // Nobody can report on these, so their trainees are stuck until the chief calls them off.
   out = state.crews.all_by(it => it.out_with_evaluator).values()
@@ -49,7 +48,7 @@ pub fn list(state: State, disabled: Set<Text>, now: Moment) -> List<Holdup> {
 
   var holdups = state.stations.all().map(row => {
     staff = staff_at(state, row.key(), now).filter(evaluator => not disabled.has(evaluator.id))
-    var holdup = measure(row.key(), row.value(), staff, present, away, now)
+    var holdup = measure(state, row.key(), row.value(), staff, present, away, now)
     if stranded.any(crew => crew.station == row.key()) { holdup.pace = :stranded_crew }
     holdup
   })
@@ -79,33 +78,39 @@ fn staff_at(state: State, station_id: Str, now: Moment) -> List<Evaluator> {
 }
 
 fn measure(
+  state: State,
   id: Str,
   station: Station,
   staff: [Evaluator],
-  present: [Trainee],
-  away: [Trainee],
+  present: [Text],
+  away: [Text],
   now: Moment,
 ) -> Holdup {
+  turns = state.turns
   skills = List<Skill>.filled_by(station.roles.size, role => Skill { station: id, role })
-  roles_left = present.map(trainee => skills.count(skill => trainee.needs(skill, station)))
-  blocked_retests = present.sum(trainee => skills.count(skill => {
-    not staff.is_empty()
-      and trainee.needs(skill, station)
-      and staff.all(evaluator => trainee.was_failed_by(evaluator.id, skill))
-  }))
+  needs = present.map(trainee => skills.map(skill => turns.needs(trainee, skill, station)))
+  roles_left = needs.map(row => row.count(is_needed => is_needed))
+  var blocked_retests = 0
+  for place, trainee in present {
+    blocked_retests += skills.count(skill => {
+      not staff.is_empty()
+        and needs[place][skill.role]
+        and staff.all(evaluator => turns.was_failed_by(trainee, evaluator.id, skill))
+    })
+  }
 
   // A crew assesses one trainee in each role, and each trainee in one role.
-  longest_line = skills.map(skill => present.count(it => it.needs(skill, station))).max() else 0
+  longest_line = skills.map(skill => needs.count(row => row[skill.role])).max() else 0
   most_roles = roles_left.max() else 0
   crews_left = max(longest_line, most_roles)
   Holdup {
     id,
     name: station.name,
     is_holding_up: false,
-    pace: if crews_left == 0 { :finished } else { pace(id, station, staff, present, now) },
+    pace: if crews_left == 0 { :finished } else { pace(state, id, station, staff, now) },
     evaluators: staff.map(evaluator => evaluator.name),
     trainees_left: roles_left.count(count => count > 0),
-    trainees_away: away.count(trainee => skills.any(skill => trainee.needs(skill, station))),
+    trainees_away: away.count(trainee => skills.any(skill => turns.needs(trainee, skill, station))),
     blocked_retests,
     crews_left,
     minutes_left: minutes_left(station, crews_left, most_roles, staff.size, present.size),
@@ -131,13 +136,15 @@ fn minutes_left(
   max(for_evaluators, for_trainees)
 }
 
-fn pace(id: Str, station: Station, staff: [Evaluator], present: [Trainee], now: Moment) -> Pace {
+fn pace(state: State, id: Str, station: Station, staff: [Evaluator], now: Moment) -> Pace {
   if staff.any(evaluator => evaluator.has_crew) { return :running }
 
-  outlooks = staff.map(evaluator => {
+  var outlooks = List<Outlook>()
+  for evaluator in staff {
     lane = Lane { station_id: id, station: copy station, evaluator: evaluator.id }
-    outlook.forecast(present, lane, now).outlook
-  })
+    outlooks.push(outlook.forecast(state, lane, now).outlook)
+    if outlooks.has(:ready) { break }  // Forecasts are slow, and none can be better.
+  }
 
   best = outlooks.min_by(each => Int(each)) else return :no_evaluator
   match best {

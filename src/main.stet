@@ -14,6 +14,7 @@ import ./crews
 import ./roster
 import ./state { chief_role, database }
 import ./stations
+import ./upgrade
 
 fn add_routes(edit router: http.Router<Text>) {
   accounts.add_routes(edit router)
@@ -36,6 +37,7 @@ fn main() {
   // Check the settings first, since opening the data may upgrade it, and that can't be undone.
   http_config.validate(host)
   with saved_state.Store = database.open(saved_state.Options { members: accounts.options }) {
+    upgrade.run()
     members.add_admin_from_env("CHIEF_NAME", "CHIEF_PASSWORD", database, role: chief_role)
     cores.each(config.core_count(port), _ => {
       http.serve(

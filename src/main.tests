@@ -638,7 +638,7 @@ test "each route keeps evaluators apart, and out of the chief's business" with s
   access_test.run(with_server, set_up_evaluator, [
     :shared_reply("GET /stations"),
     :shared_input("POST /stations/:id/crews", "id"),
-    :shared_table("trainees"),
+    :shared_table("roster"),
   ])
 }
 

@@ -1,7 +1,8 @@
 // Says whether an evaluator can get a crew, and if not, what they're waiting for.
 import ./lineup { Offer }
 import ./queue { Lane }
-import ./trainee { Trainee }
+import ./state { State }
+import ./turns { Turns }
 
 // In order, from the most hopeful to the least.
 pub type Outlook =
@@ -17,17 +18,18 @@ pub data Forecast { outlook: Outlook, ready_at: Moment? = none }
 // `ready_at` is none for someone who is in a crew.
 data Prospect { offer: Offer, ready_at: Moment? }
 
-pub fn forecast(trainees: [Trainee], lane: Lane, now: Moment) -> Forecast {
-  if not trainees.any(trainee => needs_station(trainee, lane)) {
+pub fn forecast(state: State, lane: Lane, now: Moment) -> Forecast {
+  (trainees, turns) = (state.roster.all().to_list(), state.turns)
+  if not trainees.any(((id, _)) => needs_station(turns, id, lane)) {
     return Forecast { outlook: :finished }
   }
 
   var present = List<Prospect>(), is_needed_here = false
-  for trainee in trainees {
+  for (id, trainee) in trainees {
     if not trainee.is_present { continue }
-    is_needed_here = is_needed_here or needs_station(trainee, lane)
-    ready_at = if trainee.turns.is_empty() { some(now) } else { trainee.rest_ends() }
-    present.push(Prospect { offer: queue.offer(trainee, 0, lane), ready_at })
+    is_needed_here = is_needed_here or needs_station(turns, id, lane)
+    ready_at = if turns.is_busy(id) { none } else { some(turns.rest_ends(id) else now) }
+    present.push(Prospect { offer: queue.offer(turns, id, 0, lane), ready_at })
   }
 
   offers = present.map(prospect => prospect.offer)
@@ -36,7 +38,7 @@ pub fn forecast(trainees: [Trainee], lane: Lane, now: Moment) -> Forecast {
   }
 
   if queue.best_crew(offers, lane) is none {
-    could_help = would_suit_newcomer(trainees, lane)
+    could_help = would_suit_newcomer(state, lane)
     return Forecast { outlook: if could_help { :needs_other_evaluator } else { :short_handed } }
   }
 
@@ -47,15 +49,15 @@ pub fn forecast(trainees: [Trainee], lane: Lane, now: Moment) -> Forecast {
   Forecast { outlook: :waiting, ready_at: times.get(first) }
 }
 
-fn needs_station(trainee: Trainee, lane: Lane) -> Bool {
-  any role in 0..lane.station.roles.size { trainee.needs(lane.skill(role), lane.station) }
+fn needs_station(turns: Turns, trainee: Str, lane: Lane) -> Bool {
+  any role in 0..lane.station.roles.size { turns.needs(trainee, lane.skill(role), lane.station) }
 }
 
 // Whether those who are present would make a crew for an evaluator who has failed nobody.
-fn would_suit_newcomer(trainees: [Trainee], lane: Lane) -> Bool {
+fn would_suit_newcomer(state: State, lane: Lane) -> Bool {
   newcomer = Lane { ..lane, evaluator: "" }  // No account has this id.
-  present = trainees.filter(trainee => trainee.is_present)
-  queue.best_crew(present.map(trainee => queue.offer(trainee, 0, newcomer)), newcomer) is not none
+  offers = state.ids_of(is_present: true).map(id => queue.offer(state.turns, id, 0, newcomer))
+  queue.best_crew(offers, newcomer) is not none
 }
 
 fn can_form_by(present: [Prospect], lane: Lane, time: Moment) -> Bool {

@@ -1,7 +1,8 @@
 // What the chief sees of each trainee: where they are, and which skills they have left.
 import json { Json }
 import ./station { Station }
-import ./trainee { Skill, Trainee }
+import ./trainee { Trainee }
+import ./turns { Skill, Turns }
 
 pub type Activity = in_crew | away | resting | ready
 
@@ -24,14 +25,20 @@ pub data Progress {
 
 pub Progress is Json
 
-pub fn of(id: Str, trainee: Trainee, stations: [(Text, Station)], now: Moment) -> Progress {
+pub fn of(
+  id: Str,
+  trainee: Trainee,
+  turns: Turns,
+  stations: [(Text, Station)],
+  now: Moment,
+) -> Progress {
   var remaining = List<SkillView>(), out_of_tries = List<SkillView>()
   for (station_id, station) in stations {
     for position, role in station.roles {
       skill = Skill { station: station_id, role: position }
-      if not role.is_graded() or trainee.has_passed(skill) { continue }
+      if not role.is_graded() or turns.has_passed(id, skill) { continue }
 
-      tries_left = station.tries - trainee.tries_used(skill)
+      tries_left = station.tries - turns.tries_used(id, skill)
       is_retest = 0 < tries_left < station.tries
       view = SkillView { station: station.name, role: role.name, tries_left, is_retest }
       if tries_left > 0 { remaining.push(view) } else { out_of_tries.push(view) }
@@ -40,7 +47,7 @@ pub fn of(id: Str, trainee: Trainee, stations: [(Text, Station)], now: Moment) -
 
   standing: Standing = if not out_of_tries.is_empty() {
     :failed
-  } else if remaining.is_empty() and trainee.pass_count() > 0 {
+  } else if remaining.is_empty() and turns.pass_count(id) > 0 {
     :passed
   } else {
     :in_progress
@@ -50,17 +57,21 @@ pub fn of(id: Str, trainee: Trainee, stations: [(Text, Station)], now: Moment) -
     id,
     name: trainee.name,
     is_present: trainee.is_present,
-    activity: activity(trainee, now),
-    crew: trainee.current_turn()?.crew,
-    rest_ends: if trainee.rest_ends() is some(end) and now < end { end } else { none },
+    activity: activity(id, trainee, turns, now),
+    crew: turns.current_crew(id),
+    rest_ends: if not turns.is_busy(id) and turns.rest_ends(id) is some(end) and now < end {
+      end
+    } else {
+      none
+    },
     standing,
     remaining,
     out_of_tries,
   }
 }
 
-fn activity(trainee: Trainee, now: Moment) -> Activity {
-  if trainee.current_turn() is not none { return :in_crew }
+fn activity(id: Str, trainee: Trainee, turns: Turns, now: Moment) -> Activity {
+  if turns.is_busy(id) { return :in_crew }
   if not trainee.is_present { return :away }
-  if trainee.is_ready(now) { :ready } else { :resting }
+  if turns.is_rested(id, now) { :ready } else { :resting }
 }

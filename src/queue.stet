@@ -4,33 +4,32 @@ part proofs/queue
 import ./lineup { Cost, Offer }
 import ./state { State }
 import ./station { Station }
-import ./trainee { Duty, Skill, Trainee }
+import ./turns { Duty, Skill, Turns }
 
 // An evaluator at a station, who wants a crew.
 pub data Lane { station_id: Text, station: Station, evaluator: Text }
 
 pub fn Lane.skill(self, role: Size) -> Skill { Skill { station: @station_id, role } }
 
-data Candidate { id: Text, trainee: Trainee }
+data Candidate { id: Text, rest_ends: Moment?, graded_count: Int }
 
-spec fn Lane.duty_of(self, trainee: Trainee?, role: Int) -> Duty? {
+spec fn Lane.duty_of(self, turns: Turns, trainee: Str, role: Int) -> Duty? {
   if not (0 <= role < @station.roles.size) { return none }
-  (try trainee).duty_in(@skill(role), @station, @evaluator)
+  turns.duty_in(trainee, @skill(role), @station, @evaluator)
 }
 
 // Each role goes to a different trainee, who is ready and may fill it.
 pub spec fn Lane.could_call(self, ids: [Text], state: State, now: Moment) -> Bool {
   ids.size == @station.roles.size and every role, id in ids {
-    state.trainees.row(id) is some(trainee)
-      and trainee.is_ready(now)
-      and @duty_of(trainee, role) is not none
+    state.is_ready(id, now)
+      and @duty_of(state.turns, id, role) is not none
       and every other in 0..role { ids[other] != id }
   }
 }
 
 pub spec fn Lane.assessed_count(self, ids: [Text], state: State) -> Int {
   range_list(0, ids.size).count(role => {
-    ids.get(role) is some(id) and @duty_of(state.trainees.row(id), role) is some(:assessed)
+    ids.get(role) is some(id) and @duty_of(state.turns, id, role) is some(:assessed)
   })
 }
 
@@ -50,7 +49,8 @@ pub fn next_crew(state: State, lane: Lane, now: Moment) -> List<Text>? {
   }
 
   queue = ready_queue(state, now)
-  offers = List<Offer>.filled_by(queue.size, place => offer(queue[place].trainee, place, lane))
+  offers =
+    List<Offer>.filled_by(queue.size, place => offer(state.turns, queue[place].id, place, lane))
   proof every_crew_is_a_lineup(state, queue, offers, lane, now)
   places = try best_crew(offers, lane)
   ids = places.map(place => queue[place].id)
@@ -61,11 +61,9 @@ pub fn next_crew(state: State, lane: Lane, now: Moment) -> List<Text>? {
 // `queue` has everyone who is ready, once each, and nobody else.
 spec fn lists_the_ready(queue: [Candidate], state: State, now: Moment) -> Bool {
   queue.all_distinct(candidate => candidate.id)
-    and (every candidate in queue {
-      candidate.trainee.is_ready(now) and state.trainees.row(candidate.id) == candidate.trainee
-    })
+    and (every candidate in queue { state.is_ready(candidate.id, now) })
     and every id: Text {
-      if state.trainees.row(id) is some(trainee) and trainee.is_ready(now) {
+      if state.is_ready(id, now) {
         any candidate in queue { candidate.id == id }
       }
     }
@@ -78,27 +76,26 @@ fn ready_queue(state: State, now: Moment) -> List<Candidate> {
   claim lists_the_ready(result, state, now)
 
   var queue = List<Candidate>()
-  rows = state.trainees.all().to_list()
-  for done, (id, trainee) in rows {
+  ids = state.roster.all().keys()
+  for done, id in ids {
     invariant queue.all_distinct(candidate => candidate.id)
     invariant every candidate in queue {
-      every i in done..rows.size { rows[i].0 != candidate.id }
+      every i in done..ids.size { ids[i] != candidate.id }
     }
 
     invariant every i in 0..done {
-      if rows[i].1.is_ready(now) {
-        any candidate in queue { candidate.id == rows[i].0 }
+      if state.is_ready(ids[i], now) {
+        any candidate in queue { candidate.id == ids[i] }
       }
     }
 
-    if trainee.is_ready(now) { queue.push(Candidate { id, trainee }) }
+    if state.is_ready(id, now) {
+      (rest_ends, graded_count) = (state.turns.rest_ends(id), state.turns.graded_count(id))
+      queue.push(Candidate { id, rest_ends, graded_count })
+    }
   }
 
-  queue.sort_by(it => {
-    rest_ends = it.trainee.rest_ends()
-    (rest_ends is not none, rest_ends else now, it.trainee.graded_count())
-  })
-
+  queue.sort_by(it => (it.rest_ends is not none, it.rest_ends else now, it.graded_count))
   queue
 }
 
@@ -132,9 +129,9 @@ pub fn best_crew(offers: [Offer], lane: Lane) -> List<Size>? {
 
 pub fn is_assessed(cost: Cost?) -> Bool { cost is some(parts) and parts[0] == 0 }
 
-spec fn is_offer_of(offer: [Cost?], trainee: Trainee, lane: Lane) -> Bool {
+spec fn is_offer_of(offer: [Cost?], turns: Turns, trainee: Str, lane: Lane) -> Bool {
   offer.size == lane.station.roles.size and every role, cost in offer {
-    match lane.duty_of(trainee, role) {
+    match lane.duty_of(turns, trainee, role) {
       none => cost is none
       some(:assessed) => cost is some(parts) and parts[0] == 0
       some(:helper) => cost is some(parts) and parts[0] == 1
@@ -148,17 +145,23 @@ spec fn is_offer_of(offer: [Cost?], trainee: Trainee, lane: Lane) -> Bool {
 // 3. borrows helpers who have passed the whole station
 // 4. borrows those who have passed the most, since other stations will miss them least
 // 5. borrows those who have rested longest
-pub fn offer(trainee: Trainee, place: Int, lane: Lane) -> Offer {
-  claim is_offer_of(result, trainee, lane)
+pub fn offer(turns: Turns, trainee: Str, place: Int, lane: Lane) -> Offer {
+  claim is_offer_of(result, turns, trainee, lane)
 
   has_passed_station = every role, each in lane.station.roles {
-    not each.is_graded() or trainee.has_passed(lane.skill(role))
+    not each.is_graded() or turns.has_passed(trainee, lane.skill(role))
   }
 
   as_assessed: Cost = [0, place, 0, 0, 0]
-  as_helper: Cost = [1, 0, if has_passed_station { 0 } else { 1 }, -trainee.pass_count(), place]
+  as_helper: Cost = [
+    1,
+    0,
+    if has_passed_station { 0 } else { 1 },
+    -turns.pass_count(trainee),
+    place,
+  ]
   List<Cost?>.filled_by(lane.station.roles.size, role => {
-    match try trainee.duty_in(lane.skill(role), lane.station, lane.evaluator) {
+    match try turns.duty_in(trainee, lane.skill(role), lane.station, lane.evaluator) {
       :assessed => as_assessed
       :helper => as_helper
     }

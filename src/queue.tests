@@ -1,5 +1,6 @@
 import ./grading { Verdict }
 import ./station { Role, Step }
+import ./trainee { Trainee }
 
 const butt = 0
 const tip = 1
@@ -20,17 +21,15 @@ fn lane(evaluator: Str, station_id: Str = "ladder") -> Lane {
 
 fn state_with(names: [Str]) -> State {
   var state = State {}
-  for name in names { state.trainees.insert(name, Trainee(name)) }
+  for name in names { state.roster.insert(name, Trainee { name }) }
   state
 }
 
 // Has Ruiz assess them, in a turn that begins and ends in that hour.
 fn assess(edit state: State, id: Str, role: Size, verdict: Verdict, hour: Int, at: Str = "ladder") {
   (ruiz, now) = (lane("ruiz", at), Moment.epoch() + 1h * hour)
-  expect state.trainees.update(id, trainee => {
-    trainee.call("crew", "ruiz", ruiz.skill(role), ruiz.station, now)
-    trainee.finish(:graded(verdict), 2, now)
-  })
+  state.turns.call(id, "{hour}", "ruiz", ruiz.skill(role), ruiz.station, now)
+  state.turns.finish(id, "{hour}", :graded(verdict), 2, now)
 }
 
 fn crew_for(state: State, evaluator: Str) -> List<Text>? {
@@ -98,15 +97,20 @@ test "if the first in the queue can only go with the last, the least total of pl
     ("d", "FFFF"),
     ("e", "F.FP"),
   ] {
-    var trainee = Trainee(id)
     now = Moment.epoch() + 1h * hour
     for role, result in record.bytes {
       if result == '.' { continue }
-      trainee.call("crew", "ruiz", ruiz.skill(role), ruiz.station, now)
-      trainee.finish(:graded(if result == 'P' { :passed } else { :failed }), 2, now)
+      state.turns.call(id, "{role}", "ruiz", ruiz.skill(role), ruiz.station, now)
+      state.turns.finish(
+        id,
+        "{role}",
+        :graded(if result == 'P' { :passed } else { :failed }),
+        2,
+        now,
+      )
     }
 
-    state.trainees.insert(id, trainee)
+    state.roster.insert(id, Trainee { name: id })
   }
 
   expect next_crew(state, ruiz, Moment.epoch() + 24h) == ["c", "b", "a", "e"]

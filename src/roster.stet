@@ -7,7 +7,8 @@ import server/verbs { Verbs }
 import ./progress { Progress }
 import ./state { database, State }
 import ./station { Name }
-import ./trainee { Duty, Outcome, Trainee, Turn }
+import ./trainee { Trainee }
+import ./turns { Duty, Outcome, Turn }
 
 pub fn add_routes(edit router: http.Router<Text>) {
   router.read("GET /trainees", list)
@@ -20,7 +21,7 @@ pub fn add_routes(edit router: http.Router<Text>) {
 data Roster is Json { trainees: List<Progress> }
 
 fn view(state: State, id: Str, trainee: Trainee, now: Moment) -> Progress {
-  progress.of(id, trainee, state.stations.all().to_list(), now)
+  progress.of(id, trainee, state.turns, state.stations.all().to_list(), now)
 }
 
 fn list(_: Staff<Text>, request: Request) -> Roster {
@@ -28,7 +29,8 @@ fn list(_: Staff<Text>, request: Request) -> Roster {
   database.read(request, state => {
     stations = state.stations.all().to_list()
     Roster {
-      trainees: state.trainees.all().map(row => progress.of(row.key(), row.value(), stations, now)),
+      trainees: state.roster.all()
+        .map(row => progress.of(row.key(), row.value(), state.turns, stations, now)),
     }
   })
 }
@@ -45,11 +47,11 @@ data TurnView {
 
 data Record is Json { progress: format.Flat<Progress>, turns: List<TurnView> }
 
-fn turn_view(state: State, turn: Turn) -> TurnView {
-  crew = state.crews.get(turn.crew) else panic("a turn's crew is kept")
+fn turn_view(state: State, crew_id: Str, turn: Turn) -> TurnView {
+  crew = state.crews.get(crew_id) else panic("a turn's crew is kept")
   station = state.station_of(crew)
   TurnView {
-    crew: turn.crew,
+    crew: crew_id,
     station: station.name,
     role: station.roles[turn.skill.role].name,
     evaluator: crew.evaluator_name,
@@ -62,10 +64,10 @@ fn turn_view(state: State, turn: Turn) -> TurnView {
 fn show(_: Staff<Text>, request: Request, id: Str) -> Record {
   now = Clock.now()
   database.read(request, state => {
-    trainee = error.found(state.trainees.get(id))
+    trainee = error.found(state.roster.get(id))
     Record {
       progress: format.Flat(view(state, id, trainee, now)),
-      turns: trainee.turns.map(turn => turn_view(state, turn)),
+      turns: state.turns.history(id).map(((crew, turn)) => turn_view(state, crew, turn)),
     }
   })
 }
@@ -75,12 +77,12 @@ data NewTrainee is Json { name: Name }
 // Crews are called by name, so no two trainees may share one.
 fn add(chief: Staff<Text>, request: Request, sent: NewTrainee) -> Response {
   database.write(request, chief, (state, tx) => {
-    (id, trainee) = (tx.new_id(), Trainee(sent.name))
-    if state.trainees.has_conflict(id, trainee) {
+    (id, trainee) = (tx.new_id(), Trainee { name: sent.name })
+    if state.roster.has_conflict(id, trainee) {
       fail error.conflict("another trainee has that name", code: "taken")
     }
 
-    state.trainees.insert(id, trainee)
+    state.roster.insert(id, trainee)
     Created(view(state, id, trainee, tx.now)).respond()
   })
 }
@@ -89,20 +91,21 @@ data Presence is Json { is_present: Bool }
 
 fn set_presence(chief: Staff<Text>, request: Request, id: Str, sent: Presence) -> Response {
   database.write(request, chief, (state, tx) => {
-    var trainee = error.found(state.trainees.get(id))
+    var trainee = error.found(state.roster.get(id))
     trainee.is_present = sent.is_present
-    state.trainees.put(id, trainee)
+    state.roster.put(id, trainee)
     http.json_of(200, view(state, id, trainee, tx.now))
   })
 }
 
 fn remove(chief: Staff<Text>, request: Request, id: Str) -> Response {
   database.write(request, chief, (state, _) => {
-    if not error.found(state.trainees.get(id)).turns.is_empty() {
+    if not state.roster.has(id) { fail error.not_found() }
+    if state.turns.has_any(id) {
       fail error.conflict("they have had a turn, so mark them away instead", code: "in_use")
     }
 
-    state.trainees.remove(id)
+    state.roster.remove(id)
     http.empty(204)
   })
 }

@@ -6,6 +6,8 @@ import ./crew { Crew }
 import ./station { Station }
 import ./trainee { Trainee }
 import ./turn_rules { Change }
+import ./turns { Turn, Turns }
+import ./upgrade { OldRecord }
 
 pub const chief_role = 1
 
@@ -59,12 +61,14 @@ pub data Post { station: Text, evaluator_name: Text, last_seen: Moment }
 
 pub type State {
   pub stations: store.Table<Text, Station, store.InMemory, StationIndexes> = store.Table(),
-  pub trainees: store.Table<Text, Trainee, store.InMemory, TraineeIndexes> = store.Table(),
+  pub roster: store.Table<Text, Trainee, store.InMemory, TraineeIndexes> = store.Table(),
+  pub turns: Turns = Turns(),
   pub crews: store.Table<Text, Crew, store.InMemory, CrewIndexes> = store.Table(),
-  pub posts: store.Table<Text, Post> = store.Table(),  // by evaluator
+  pub posts: store.Table<Text, Post> = store.Table(),             // by evaluator
+  pub old_records: store.Table<Text, OldRecord> = store.Table(),  // empty once the server is up
 }
 
-pub State is store.Tables
+pub State is store.Tables { old_records as "trainees" }
 
 pub fn State.is_station_used(self, id: Str) -> Bool {
   claim result == any crew: Text { @crews.row(crew)?.station == id }
@@ -80,21 +84,21 @@ pub fn State.station_of(self, crew: Crew) -> Station {
   @stations.get(crew.station) else panic("a crew's station is kept")
 }
 
-pub fn State.trainee_in(self, crew: Crew, role: Int) -> Trainee {
-  @trainees.get(crew.trainees[role]) else panic("a crew's trainees are kept")
+// The trainees who are present, or else those who are away.
+pub fn State.ids_of(self, is_present: Bool) -> List<Text> {
+  rows = @roster.all().to_list()
+  rows.filter(((_, trainee)) => trainee.is_present == is_present).map(((id, _)) => copy id)
 }
 
-fn State.current_crew_of(self, trainee: Str) -> Text? {
-  @trainees.get(trainee)?.current_turn()?.crew
+pub fn State.is_ready(self, trainee: Str, now: Moment) -> Bool {
+  claim result
+    == (@roster.row(trainee) is some(row) and row.is_present and @turns.is_rested(trainee, now))
+
+  @roster.get(trainee)?.is_present == true and @turns.is_rested(trainee, now)
 }
 
-// Every trainee who was there before still is, with the turns that they had.
-pub spec fn State.keeps_turns_of(self, before: State) -> Bool {
-  every id: Text {
-    if before.trainees.row(id) is some(was) {
-      @trainees.row(id) is some(now) and now.keeps_turns_of(was)
-    }
-  }
+fn State.is_seated(self, trainee: Str, crew: Str) -> Bool {
+  @turns.rows.get((trainee, crew)) is some(turn) and turn.ending is none
 }
 
 // A crew that's out has a trainee in each of its station's roles, whose open turn is that seat.
@@ -104,8 +108,9 @@ spec fn State.fills_every_seat(self) -> Bool {
       @stations.row(crew.station) is some(station)
         and crew.trainees.size == station.roles.size
         and every role, trainee in crew.trainees {
-          @trainees.row(trainee)?.current_turn() is some(turn)
-            and (turn.crew, turn.skill.station, turn.skill.role) == (id, crew.station, role)
+          @turns.rows.row((trainee, id)) is some(turn)
+            and turn.ending is none
+            and (turn.skill.station, turn.skill.role) == (crew.station, role)
         }
     }
   }
@@ -113,17 +118,19 @@ spec fn State.fills_every_seat(self) -> Bool {
 
 // Nobody is kept busy by a crew that has ended, or that they aren't in.
 spec fn State.strands_nobody(self) -> Bool {
-  every id: Text {
-    if @trainees.row(id)?.current_turn() is some(turn) {
-      @crews.row(turn.crew) is some(crew)
+  every trainee: Text, id: Text {
+    if @turns.rows.row((trainee, id)) is some(turn) and turn.ending is none {
+      @crews.row(id) is some(crew)
         and crew.is_out()
-        and crew.trainees.get(turn.skill.role) == id
+        and crew.trainees.get(turn.skill.role) == trainee
     }
   }
 }
 
 // This holds of a new exam, and `rules` has every change prove that it still does.
-spec fn State.is_valid(self) -> Bool { @fills_every_seat() and @strands_nobody() }
+spec fn State.is_valid(self) -> Bool {
+  @fills_every_seat() and @strands_nobody() and every id: Text { @old_records.row(id) is none }
+}
 
 pub proof fn new_state_is_valid() { claim State {}.is_valid() }
 
@@ -134,7 +141,7 @@ pub State is saved_state.Stored {
 
   fn rules(before: State, after: State, edit tx: Tx) {
     // A new table won't compile until it's listed here.
-    State { stations, trainees, crews, posts: _ } = after
+    State { stations, roster, turns, crews, posts: _, old_records } = after
 
     by_chief = stations.all_changes(before.stations, (_, _, _) => tx.role >= chief_role)
     tx.guard_rule("only the chief sets up stations", by_chief)
@@ -162,21 +169,34 @@ pub State is saved_state.Stored {
     kept_final = tx.keeps_rule("a crew ends once, and only its evaluator reports on it", is_final)
     proved require kept_final
 
-    // A Trainee's own claims would mean little if a record could be swapped for a blank one.
-    keeps_turns = trainees.all_changes(before.trainees, (_, old_trainee, new_trainee) => {
-      was = old_trainee else return true
-      now = new_trainee else return was.turns.is_empty()
-      now.keeps_turns_of(was)
+    keeps_turns = turns.rows.all_changes(before.turns.rows, (_, old_turn, new_turn) => {
+      was = old_turn else return true
+      now = new_turn else return false
+      now == Turn { ..was, ending: was.ending else now.ending }
     })
 
-    kept_turns = tx.keeps_rule("a turn is never lost, and changes only by ending", keeps_turns)
+    keeps_trainees = roster.all_changes(before.roster, (id, _, new_trainee) => {
+      new_trainee is not none or not turns.has_any(id)
+    })
+
+    kept_turns = tx.keeps_rule(
+      "a turn is never lost, and changes only by ending",
+      keeps_turns and keeps_trainees,
+    )
+
     proved require kept_turns
 
     change = Change { before, after, user: tx.user_id, now: tx.now }
-    begin_fairly = trainees.all_changes(before.trainees, (id, old_trainee, new_trainee) => {
-      now = new_trainee else return true
-      was = old_trainee else return now.turns.is_empty()
-      change.begins_fairly(id, was, now)
+    moves_whole = old_records.all_changes(before.old_records, (id, was, now) => {
+      now is none and was is some(record) and change.moves_whole(id, record)
+    })
+
+    kept_whole = tx.keeps_rule("an old record is moved whole, or left as it is", moves_whole)
+    proved require kept_whole
+
+    begin_fairly = turns.rows.all_changes(before.turns.rows, ((trainee, crew), was, now) => {
+      (none, some(turn)) = (was, now) else return true
+      change.moves(trainee) or change.begins_fairly(trainee, crew, turn)
     })
 
     kept_begin =
@@ -194,20 +214,18 @@ pub State is saved_state.Stored {
     // Either side can break this rule, so both are looked at.
     turns_match = crews.all_changes(before.crews, (id, _, new_crew) => {
       crew = new_crew else return true
-      crew.trainees.all(each => (after.current_crew_of(each) == id) == crew.is_out())
+      crew.trainees.all(each => after.is_seated(each, id) == crew.is_out())
     })
 
-    crews_match = trainees.all_changes(before.trainees, (id, old_trainee, _) => {
-      crew_id = old_trainee?.current_turn()?.crew else return true
-      crew = crews.get(crew_id) else return false
-      (after.current_crew_of(id) == crew_id) == crew.is_out()
+    crews_match = turns.rows.all_changes(before.turns.rows, ((trainee, id), old_turn, _) => {
+      old_turn is none or crews.get(id)?.is_out() == after.is_seated(trainee, id)
     })
 
     tx.guard_rule("a crew's trainees are busy for as long as it's out", turns_match and crews_match)
 
-    end_fairly = trainees.all_changes(before.trainees, (_, old_trainee, new_trainee) => {
-      (some(was), some(now)) = (old_trainee, new_trainee) else return true
-      change.ends_fairly(was, now)
+    end_fairly = turns.rows.all_changes(before.turns.rows, ((trainee, crew), was, now) => {
+      (some(_), some(turn)) = (was, now) else return true
+      change.ends_fairly(trainee, crew, turn)
     })
 
     tx.guard_rule("a turn ends when it's reported, with the outcome that it earned", end_fairly)
@@ -220,12 +238,13 @@ pub State is saved_state.Stored {
 
     tx.guard_rule(
       "there are at most 300 trainees",
-      trainees.size() <= max_trainees,
+      roster.size() <= max_trainees,
       message: "An exam can have at most 300 trainees.",
     )
 
     // Only the tests that break a rule on purpose skip these, as package.stet makes sure.
     if not tx.skips_proof {
+      proved require change.calls_only_the_rested(), change.retests_with_others()
       proved require if before.is_valid() { after.is_valid() }
       proved require if before.is_valid() { turns_match and crews_match }
       proved require if before.is_valid() { end_fairly }

@@ -4,7 +4,8 @@ import ./crew { Sheet, Status }
 import ./exam
 import ./grading { Mark }
 import ./station { Role, Step, Tries }
-import ./trainee { Finish, Skill }
+import ./turns { Ending, Finish, Skill, tamper, Turn }
+import ./upgrade { OldTurn }
 
 fn knots() -> Station {
   roles = [Role { name: "tier", checklist: [Step { text: "Ties a bowline" }] }]
@@ -16,7 +17,7 @@ fn passing() -> List<Sheet> { [Sheet { role: "tier", marks: [:done] }] }
 fn with_ann_ready() -> State {
   var state = State {}
   state.stations.insert("knots", knots())
-  state.trainees.insert("ann", Trainee("Ann"))
+  state.roster.insert("ann", Trainee { name: "Ann" })
   state
 }
 
@@ -64,21 +65,21 @@ test "a trainee's turns can't be wiped" {
   var ended = copy out
   report_as_ruiz(edit ended, id)
   rule = "a turn is never lost, and changes only by ending"
-  expect broken_rule(ended, "ruiz", state => state.trainees.put("ann", Trainee("Ann"))) == rule
-  expect broken_rule(ended, "ruiz", state => state.trainees.remove("ann")) == rule
+  expect broken_rule(ended, "ruiz", state => tamper(edit state.turns, "ann", id, none)) == rule
+  expect broken_rule(ended, "ruiz", state => tamper(edit state.turns, "ann", id, anns_turn()))
+    == rule
+  expect broken_rule(ended, "ruiz", state => state.roster.remove("ann")) == rule
 }
 
-// A record for Ann with one turn, which is still open. The defaults are those of a fair call.
-fn ann_called(
-  crew: Str,
-  evaluator: Str = "ruiz",
-  station_id: Str = "knots",
-  station: Station = knots(),
-  at: Moment = Moment.epoch(),
-) -> Trainee {
-  var ann = Trainee("Ann")
-  ann.call(crew, evaluator, Skill { station: station_id, role: 0 }, station, at)
-  ann
+// Ann's turn, as a fair call by Ruiz would save it.
+fn anns_turn() -> Turn {
+  Turn {
+    evaluator: "ruiz",
+    skill: Skill { station: "knots", role: 0 },
+    duty: :assessed,
+    called_at: Moment.epoch(),
+    rest_minutes: 0,
+  }
 }
 
 // With this in place of `knots`, Ann would be called as a helper.
@@ -86,25 +87,30 @@ fn ungraded_first() -> Station {
   Station { ..knots(), roles: [Role { name: "holder" }, knots().roles[0]] }
 }
 
-// Records that each differ in one way from a fair call of Ann to this crew.
-fn unfair_calls(crew: Str) -> List<Trainee> {
+// Each differs from `anns_turn` in one way.
+fn unfair_turns() -> List<Turn> {
   [
-    ann_called("another crew"),
-    ann_called(crew, evaluator: "shaw"),
-    ann_called(crew, station_id: "hose"),
-    ann_called(crew, station: Station { ..knots(), rest_minutes: 1 }),
-    ann_called(crew, station: ungraded_first()),
-    ann_called(crew, at: Moment.epoch() + 1ms),
+    Turn { ..anns_turn(), evaluator: "shaw" },
+    Turn { ..anns_turn(), skill: Skill { station: "hose", role: 0 } },
+    Turn { ..anns_turn(), rest_minutes: 1 },
+    Turn { ..anns_turn(), duty: :helper },
+    Turn { ..anns_turn(), called_at: Moment.epoch() + 1ms },
   ]
 }
 
-test "a turn that's still open can't be changed or dropped" {
+test "a turn that's still open can't be changed, dropped or moved to another crew" {
   (out, id) = with_crew_out()
-  expect broken_rule(out, "ruiz", state => state.trainees.put("ann", ann_called(id))) is none
-  for ann in unfair_calls(id) + [Trainee("Ann")] {
-    expect broken_rule(out, "ruiz", state => state.trainees.put("ann", ann))
-      == "a turn is never lost, and changes only by ending"
+  rule = "a turn is never lost, and changes only by ending"
+  expect broken_rule(out, "ruiz", state => tamper(edit state.turns, "ann", id, anns_turn())) is none
+  for turn in unfair_turns() {
+    expect broken_rule(out, "ruiz", state => tamper(edit state.turns, "ann", id, turn)) == rule
   }
+
+  expect broken_rule(out, "ruiz", state => tamper(edit state.turns, "ann", id, none)) == rule
+  expect broken_rule(out, "ruiz", state => {
+    tamper(edit state.turns, "ann", id, none)
+    tamper(edit state.turns, "ann", "another crew", anns_turn())
+  }) == rule
 }
 
 // Ruiz's crew of Ann alone, as a fair call would save it.
@@ -118,9 +124,9 @@ fn anns_crew() -> Crew {
   }
 }
 
-fn broken_by_call(before: State, ann: Trainee, crew: Crew = anns_crew()) -> Text? {
+fn broken_by_call(before: State, turn: Turn = anns_turn(), crew: Crew = anns_crew()) -> Text? {
   broken_rule(before, "ruiz", state => {
-    state.trainees.put("ann", ann)
+    tamper(edit state.turns, "ann", "crew", turn)
     state.crews.insert("crew", crew)
   })
 }
@@ -128,56 +134,78 @@ fn broken_by_call(before: State, ann: Trainee, crew: Crew = anns_crew()) -> Text
 const begin_rule = "a turn begins as a seat in a crew that's being called"
 
 test "a new turn has its crew's evaluator and station, that station's rest, and the time" {
-  expect broken_by_call(with_ann_ready(), ann_called("crew")) is none
-  for ann in unfair_calls("crew") { expect broken_by_call(with_ann_ready(), ann) == begin_rule }
+  expect broken_by_call(with_ann_ready()) is none
+  for turn in unfair_turns() { expect broken_by_call(with_ann_ready(), turn) == begin_rule }
+  expect broken_rule(with_ann_ready(), "ruiz", state => {
+    tamper(edit state.turns, "ann", "another crew", anns_turn())
+    state.crews.insert("crew", anns_crew())
+  }) == begin_rule
+
   for crew in [
     Crew { ..anns_crew(), trainees: ["bo"] },
     Crew { ..anns_crew(), called_at: Moment.epoch() + 1ms },
     Crew { ..anns_crew(), status: :called_off },
   ] {
-    expect broken_by_call(with_ann_ready(), ann_called("crew"), crew) == begin_rule
+    expect broken_by_call(with_ann_ready(), crew: crew) == begin_rule
   }
 }
 
 test "nobody calls a crew in another evaluator's name" {
   crew = Crew { ..anns_crew(), evaluator: "shaw" }
-  expect broken_by_call(with_ann_ready(), ann_called("crew", evaluator: "shaw"), crew)
+  expect broken_by_call(with_ann_ready(), Turn { ..anns_turn(), evaluator: "shaw" }, crew)
     == "evaluators call their own crews"
 }
 
 test "a turn can't come with its result, or with a trainee who is being enrolled" {
-  var passed = ann_called("crew")
-  passed.finish(:graded(:passed), 2, Moment.epoch())
+  passed = Turn { ..anns_turn(), ending: Ending { at: Moment.epoch(), outcome: :passed } }
   expect broken_by_call(with_ann_ready(), passed) == begin_rule
 
   var unenrolled = with_ann_ready()
-  unenrolled.trainees.remove("ann")
-  expect broken_by_call(unenrolled, ann_called("crew")) == begin_rule
+  unenrolled.roster.remove("ann")
+  expect broken_rule(unenrolled, "ruiz", state => {
+    state.roster.insert("ann", Trainee { name: "Ann" })
+    tamper(edit state.turns, "ann", "crew", anns_turn())
+    state.crews.insert("crew", anns_crew())
+  }) == begin_rule
 }
 
 test "nobody joins a crew after it was called, or is assessed in a role that isn't graded" {
   var called = with_ann_ready()
   called.crews.insert("crew", anns_crew())
-  expect broken_rule(called, "ruiz", state => state.trainees.put("ann", ann_called("crew")))
+  expect broken_rule(called, "ruiz", state => tamper(edit state.turns, "ann", "crew", anns_turn()))
     == begin_rule
 
   var ungraded = with_ann_ready()
   ungraded.stations.put("knots", ungraded_first())
-  expect broken_by_call(ungraded, ann_called("crew")) == begin_rule
+  expect broken_by_call(ungraded) == begin_rule
+}
+
+fn anns_failure(by: Str) -> Turn {
+  Turn { ..anns_turn(), evaluator: by, ending: Ending { at: Moment.epoch(), outcome: :retest } }
 }
 
 test "nobody gets a turn while they're away, or a try that the station doesn't allow" {
   var away = with_ann_ready()
-  expect away.trainees.update("ann", ann => ann.is_present = false)
-  expect broken_by_call(away, ann_called("crew")) == begin_rule
+  expect away.roster.update("ann", ann => ann.is_present = false)
+  expect broken_by_call(away) == begin_rule
 
-  var failed = with_ann_ready(), ann = ann_called("first", evaluator: "shaw")
-  ann.finish(:graded(:failed), 2, Moment.epoch())
-  failed.trainees.put("ann", ann)
-  ann.call("crew", "ruiz", Skill { station: "knots", role: 0 }, knots(), Moment.epoch())
-  expect broken_by_call(failed, ann) is none
+  var failed = with_ann_ready()
+  tamper(edit failed.turns, "ann", "first", anns_failure(by: "shaw"))
+  expect broken_by_call(failed) is none
   failed.stations.put("knots", Station { ..knots(), tries: 1 })
-  expect broken_by_call(failed, ann) == begin_rule
+  expect broken_by_call(failed) == begin_rule
+}
+
+test "nobody is called from a crew or a rest, or retested by the evaluator who failed them" {
+  for earlier in [
+    Turn { ..anns_turn(), evaluator: "shaw" },
+    Turn { ..anns_failure(by: "shaw"), rest_minutes: 1 },
+    anns_failure(by: "ruiz"),
+  ] {
+    var state = with_ann_ready()
+    tamper(edit state.turns, "ann", "first", earlier)
+    expect broken_by_call(state) == begin_rule
+  }
 }
 
 test "a crew that was never called can't be saved, with a report or without" {
@@ -196,9 +224,9 @@ test "a crew can't end and leave its trainees busy" {
 }
 
 test "a trainee can't be sent to rest while their crew is out" {
-  (out, _) = with_crew_out()
+  (out, id) = with_crew_out()
   expect broken_rule(out, "ruiz", state => {
-    _ = state.trainees.update("ann", ann => ann.finish(:called_off, 2, Moment.epoch()))
+    state.turns.finish("ann", id, :called_off, 2, Moment.epoch())
   }) == "a crew's trainees are busy for as long as it's out"
 }
 
@@ -212,7 +240,7 @@ fn broken_by_end(
   (out, id) = with_crew_out()
   broken_rule(out, "ruiz", state => {
     _ = state.crews.update(id, crew => crew.status = status)
-    _ = state.trainees.update("ann", ann => ann.finish(how, tries, at))
+    state.turns.finish("ann", id, how, tries, at)
   })
 }
 
@@ -242,6 +270,34 @@ test "a turn can't end with the wrong checklist, number of tries or time" {
   expect broken_by_end(:called_off, :called_off, at: Moment.epoch() - 1ms) == end_rule
 }
 
+// Ann is away, and has yet to be moved from an earlier release's data. Ruiz has failed her.
+fn with_old_record() -> State {
+  Turn { evaluator, skill, duty, called_at, rest_minutes, ending } = anns_failure(by: "ruiz")
+  turns = [OldTurn { crew: "first", evaluator, skill, duty, called_at, rest_minutes, ending }]
+  var state = State {}
+  state.old_records.insert("ann", OldRecord { name: "Ann", is_present: false, turns })
+  state
+}
+
+// Moves Ann's old record, and makes this edit in the same change.
+fn broken_by_move(also: fn(edit State)) -> Text? {
+  broken_rule(with_old_record(), "", state => {
+    upgrade.move_record(edit state, "ann")
+    also(edit state)
+  })
+}
+
+test "an old record can't be dropped, or gain, lose or change anything as it's moved" {
+  rule = "an old record is moved whole, or left as it is"
+  expect broken_by_move(_ => {}) is none
+  expect broken_rule(with_old_record(), "", state => state.old_records.remove("ann")) == rule
+  expect broken_by_move(state => state.roster.put("ann", Trainee { name: "Ann" })) == rule
+  expect broken_by_move(state => tamper(edit state.turns, "ann", "second", anns_turn())) == rule
+  for turn in [none, some(anns_turn()), some(anns_failure(by: "shaw"))] {
+    expect broken_by_move(state => tamper(edit state.turns, "ann", "first", turn)) == rule
+  }
+}
+
 test "a second crew can't have the same trainee or the same evaluator" {
   (out, id) = with_crew_out()
   crew = out.crews.get(id) else panic("it was just called")
@@ -262,8 +318,8 @@ test "not even the chief can change a station that has had a crew" {
 test "an exam has at most 300 trainees" {
   var state = State {}
   for i in 1..=301 {
-    expect broken_rule(state, "chief", next => next.trainees.insert("{i}", Trainee("{i}")))
+    expect broken_rule(state, "chief", next => next.roster.insert("{i}", Trainee { name: "{i}" }))
       == if i <= 300 { none } else { some("An exam can have at most 300 trainees.") }
-    state.trainees.insert("{i}", Trainee("{i}"))
+    state.roster.insert("{i}", Trainee { name: "{i}" })
   }
 }

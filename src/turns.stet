@@ -4,8 +4,16 @@
 // A record can be any length. So each turn is a row of its own, and everything but a trainee's full
 // history is looked up in an index.
 import server/store
+import ./grading { Verdict }
 import ./station { RestMinutes, Station, Tries }
-import ./trainee { Duty, Ending, Finish, Outcome, Skill }
+
+// One role at one station, by the station's id and the role's position.
+pub data Skill { station: Text, role: Size }
+pub Skill is Ordered
+
+pub type Duty = assessed | helper
+pub type Outcome = passed | retest | out_of_tries | voided | helped | called_off
+pub data Ending { at: Moment, outcome: Outcome }
 
 pub data Turn {
   evaluator: Text,
@@ -23,7 +31,7 @@ pub data TurnIndexes {
   open: store.Index<Text>,
   rest_end: store.Index<(Text, Moment)>,
   pass: store.Index<(Text, Skill)>,
-  failure: store.Index<(Text, Skill)>,
+  graded: store.Index<(Text, Skill)>,
 }
 
 pub TurnIndexes is store.Indexes<(Text, Text), Turn> {
@@ -36,7 +44,9 @@ pub TurnIndexes is store.Indexes<(Text, Text), Turn> {
     }
 
     if turn.ending?.outcome is some(:passed) { @pass.add((trainee, turn.skill)) }
-    if turn.ending?.outcome is some(:retest | :out_of_tries) { @failure.add((trainee, turn.skill)) }
+    if turn.ending?.outcome is some(:passed | :retest | :out_of_tries) {
+      @graded.add((trainee, turn.skill))
+    }
   }
 }
 
@@ -47,6 +57,8 @@ pub type Turns {
 }
 
 pub Turns is store.Tables
+
+pub fn Turns.new() -> Turns { Turns {} }
 
 // Each of their turns with its crew's id, oldest first.
 pub fn Turns.history(self, trainee: Str) -> List<(Text, Turn)> {
@@ -110,15 +122,14 @@ pub fn Turns.pass_count(self, trainee: Str) -> Int {
 }
 
 pub fn Turns.graded_count(self, trainee: Str) -> Int {
-  @pass_count(trainee) + @rows.all_by(it => it.failure).under(trainee).count()
+  @rows.all_by(it => it.graded).under(trainee).count()
 }
 
 pub fn Turns.tries_used(self, trainee: Str, skill: Skill) -> Int {
   // With the claims of `call` and `finish`, this fixes what the count means.
   claim if not @has_any(trainee) { result == 0 }
 
-  @rows.count_by(it => it.pass, (trainee, skill))
-    + @rows.count_by(it => it.failure, (trainee, skill))
+  @rows.count_by(it => it.graded, (trainee, skill))
 }
 
 pub fn Turns.was_failed_by(self, trainee: Str, evaluator: Str, skill: Skill) -> Bool {
@@ -128,8 +139,8 @@ pub fn Turns.was_failed_by(self, trainee: Str, evaluator: Str, skill: Skill) -> 
       and turn.ending?.outcome is some(:retest | :out_of_tries)
   }
 
-  failures = @rows.all_with_key(it => it.failure, (trainee, skill)).values()
-  failures.any(turn => turn.evaluator == evaluator)
+  attempts = @rows.all_with_key(it => it.graded, (trainee, skill)).values()
+  attempts.any(turn => turn.evaluator == evaluator and turn.ending?.outcome is not some(:passed))
 }
 
 pub fn Turns.needs(self, trainee: Str, skill: Skill, station: Station) -> Bool {
@@ -153,8 +164,13 @@ pub fn Turns.duty_in(self, trainee: Str, skill: Skill, station: Station, evaluat
     == (has_to_pass and @tries_used(trainee, skill) < station.tries and not is_own_retest)
 
   if not station.roles[skill.role].is_graded() or @has_passed(trainee, skill) { return :helper }
-  if @tries_used(trainee, skill) >= station.tries { return none }
-  if @was_failed_by(trainee, evaluator, skill) { none } else { :assessed }
+  used = @tries_used(trainee, skill)
+  if used == 0 { return :assessed }
+  if used < station.tries and not @was_failed_by(trainee, evaluator, skill) {
+    :assessed
+  } else {
+    none
+  }
 }
 
 // Whether the trainee has a turn in this crew that has just begun, and didn't in `was`.
@@ -212,6 +228,10 @@ pub fn Turns.call(
   rest_minutes = station.rest_minutes
   @rows.insert((trainee, crew), Turn { evaluator, skill, duty, called_at: now, rest_minutes })
 }
+
+// How a turn ends: with a verdict on the trainee's checklist, or with none because they only
+// helped, or because the crew was called off.
+pub type Finish = graded(Verdict) | helped | called_off
 
 // Whether the trainee's turn in this crew was open in `was`, and has just ended. A failure is a
 // retest for as long as a try is left, and no other turn is called a failure.
@@ -276,4 +296,9 @@ pub fn Turns.finish(edit self, trainee: Str, crew: Str, how: Finish, tries: Trie
   }
 
   @rows.put((trainee, crew), Turn { ..turn, ending: Ending { at: now, outcome } })
+}
+
+// Adds a turn that an earlier release saved. package.stet lets only the upgrade call this.
+pub fn Turns.restore(edit self, trainee: Str, crew: Str, turn: Turn) {
+  @rows.insert((trainee, crew), turn)
 }

@@ -2,9 +2,9 @@
 // lineup, whose main cost is its number of helpers.
 part of queue
 
-spec fn are_offers_of(offers: [Offer], queue: [Candidate], lane: Lane) -> Bool {
+spec fn are_offers_of(offers: [Offer], turns: Turns, queue: [Candidate], lane: Lane) -> Bool {
   offers.size == queue.size
-    and every place, offer in offers { is_offer_of(offer, queue[place].trainee, lane) }
+    and every place, offer in offers { is_offer_of(offer, turns, queue[place].id, lane) }
 }
 
 proof fn assesses_unless_all_help(places: [Size], offers: [Offer]) {
@@ -24,7 +24,7 @@ proof fn counts_agree(
   lane: Lane,
   now: Moment,
 ) {
-  require lists_the_ready(queue, state, now), are_offers_of(offers, queue, lane)
+  require lists_the_ready(queue, state, now), are_offers_of(offers, state.turns, queue, lane)
   require lineup.is_lineup(places, offers, lane.station.roles.size)
   require ids.size == places.size, every role, place in places { ids[role] == queue[place].id }
   claim lane.could_call(ids, state, now)
@@ -38,7 +38,7 @@ proof fn every_crew_is_a_lineup(
   lane: Lane,
   now: Moment,
 ) {
-  require lists_the_ready(queue, state, now), are_offers_of(offers, queue, lane)
+  require lists_the_ready(queue, state, now), are_offers_of(offers, state.turns, queue, lane)
   claim counts_helpers(offers)
   claim every ids: List<Text> {
     if lane.could_call(ids, state, now) {

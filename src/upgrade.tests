@@ -1,0 +1,63 @@
+// test/old_data is a data folder from the last release that kept turns in a trainee's row, as a
+// scene left it. At a station with no rest, Ruiz failed Ann at the butt and called off 100 crews,
+// after which that release refused him. Shaw then called Di, Ed and Flo, who are still out.
+import server/scenarios {
+  TestClient, anonymous, becomes_true, kill, move_clock, start, stored_rows,
+}
+import ./main
+import ./scenes { chief_settings, log_in, outcomes, seats }
+
+const old_data: [(Str, [u8])] = embed "../test/old_data/"
+
+// The scene begins a minute after that data was written, and before the server has been started.
+fn with_old_data(scene: fn()) {
+  scenarios.run(main.main, autostart: false, settings: chief_settings, () => {
+    for (name, bytes) in old_data { scenarios.write_file("data/{name}", bytes) }
+    move_clock(1m)
+    scene()
+  })
+}
+
+fn record_of(chief: TestClient, place: Int) -> scenarios.Reply {
+  chief.get("/trainees/{chief.get("/trainees").text_at("trainees.{place}.id")}")
+}
+
+test "old data keeps its turns, tries, retests and open crews" with scenarios {
+  with_old_data(() => {
+    start([])
+    (chief, ruiz, shaw) = (log_in("chief"), log_in("ruiz"), log_in("shaw"))
+    ann = record_of(chief, 0)
+    expect ann.int_at("turns.size") == 101 and ann.text_at("turns.0.outcome") == "retest"
+    expect every i in 1..=100 { ann.text_at("turns.{i}.outcome") == "called_off" }
+    expect ann.json_at("remaining.0")
+      == `{"station":"Ladder","role":"butt","tries_left":1,"is_retest":true}`
+
+    called = ruiz.post("/stations/{chief.get("/stations").text_at("stations.0.id")}/crews", "")
+    expect called.status() == 201
+    expect seats(called) == ["Cy assessed", "Ann assessed", "Bo helper"]
+
+    expect record_of(chief, 3).text_at("activity") == "in_crew"
+    passes = `{"checklists":[{"role":"butt","marks":["done"]},{"role":"tip","marks":["done"]}]}`
+    reported = shaw.post("/crews/{shaw.get("/crews").text_at("crews.0.id")}/report", passes)
+    expect outcomes(reported) == ["passed", "passed", "helped"]
+
+    kill()
+    start([])
+    expect record_of(chief, 0).int_at("turns.size") == 102
+  })
+}
+
+// This runs many times, with a crash, a power loss or a bad disk at each write in turn.
+test "whatever fails during the upgrade, no turn is lost" with scenarios {
+  set_time_limit(120s)
+  with_old_data(() => {
+    simulate(() => start([]))
+
+    // A start whose tasks are resumed late may not be listening yet.
+    expect becomes_true(10s, () => anonymous().get("/healthz").end is :status(200))
+    chief = log_in("chief")
+    expect [0, 1, 2, 3, 4, 5].map(place => record_of(chief, place).int_at("turns.size"))
+      == [101, 101, 101, 1, 1, 1]
+    expect stored_rows("trainees").is_empty()
+  })
+}
