@@ -6,7 +6,7 @@ import ./grading
 import ./queue { Lane }
 import ./state { chief_role, Post, State }
 import ./station { Role, Station }
-import ./turns { Duty, Finish }
+import ./turns { Duty, Finish, Skill }
 
 // Calls the best crew for the evaluator who is making this change, and returns its id.
 pub fn call_crew(edit state: State, edit tx: Tx, station_id: Str, evaluator_name: Str) -> Text? {
@@ -68,6 +68,25 @@ pub fn call_crew(edit state: State, edit tx: Tx, station_id: Str, evaluator_name
         or (each == id and any i in 0..role { trainees[i] == other })
     }
 
+    invariant every other: Text, skill: Skill {
+      state.turns.tries_on_record(other, skill) == (old state).turns.tries_on_record(other, skill)
+    }
+
+    spec skill = lane.skill(role)
+    prove (old state).turns.is_rested_on_record(trainee_id, tx.now)
+    prove every each: Text {
+      identical(
+        state.turns.rows.row((trainee_id, each)),
+        (old state).turns.rows.row((trainee_id, each)),
+      )
+    }
+
+    prove state.turns.has_pass_on_record(trainee_id, skill)
+      == (old state).turns.has_pass_on_record(trainee_id, skill)
+    prove state.turns.has_failure_on_record(trainee_id, tx.user_id, skill)
+      == (old state).turns.has_failure_on_record(trainee_id, tx.user_id, skill)
+    prove state.turns.duty_on_record(trainee_id, skill, lane.station, tx.user_id)
+      == (old state).turns.duty_on_record(trainee_id, skill, lane.station, tx.user_id)
     state.turns.call(trainee_id, id, lane.evaluator, lane.skill(role), lane.station, tx.now)
   }
 
@@ -237,6 +256,11 @@ fn release(edit state: State, tx: Tx, id: Str, crew: Crew, finishes: [Finish]) {
     invariant every other: Text, each: Text {
       identical(state.turns.rows.row((other, each)), (old state).turns.rows.row((other, each)))
         or (each == id and any i in 0..position { crew.trainees[i] == other })
+    }
+
+    invariant every other: Text, skill: Skill {
+      state.turns.tries_on_record(other, skill) == (old state).turns.tries_on_record(other, skill)
+        or any i in 0..position { crew.trainees[i] == other }
     }
 
     state.turns.finish(crew.trainees[position], id, finish, tries, tx.now)

@@ -15,13 +15,13 @@ data Candidate { id: Text, rest_ends: Moment?, graded_count: Int }
 
 spec fn Lane.duty_of(self, turns: Turns, trainee: Str, role: Int) -> Duty? {
   if not (0 <= role < @station.roles.size) { return none }
-  turns.duty_in(trainee, @skill(role), @station, @evaluator)
+  turns.duty_on_record(trainee, @skill(role), @station, @evaluator)
 }
 
 // Each role goes to a different trainee, who is ready and may fill it.
 pub spec fn Lane.could_call(self, ids: [Text], state: State, now: Moment) -> Bool {
   ids.size == @station.roles.size and every role, id in ids {
-    state.is_ready(id, now)
+    state.is_ready_on_record(id, now)
       and @duty_of(state.turns, id, role) is not none
       and every other in 0..role { ids[other] != id }
   }
@@ -61,9 +61,9 @@ pub fn next_crew(state: State, lane: Lane, now: Moment) -> List<Text>? {
 // `queue` has everyone who is ready, once each, and nobody else.
 spec fn lists_the_ready(queue: [Candidate], state: State, now: Moment) -> Bool {
   queue.all_distinct(candidate => candidate.id)
-    and (every candidate in queue { state.is_ready(candidate.id, now) })
+    and (every candidate in queue { state.is_ready_on_record(candidate.id, now) })
     and every id: Text {
-      if state.is_ready(id, now) {
+      if state.is_ready_on_record(id, now) {
         any candidate in queue { candidate.id == id }
       }
     }
@@ -84,7 +84,7 @@ fn ready_queue(state: State, now: Moment) -> List<Candidate> {
     }
 
     invariant every i in 0..done {
-      if state.is_ready(ids[i], now) {
+      if state.is_ready_on_record(ids[i], now) {
         any candidate in queue { candidate.id == ids[i] }
       }
     }

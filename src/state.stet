@@ -90,9 +90,12 @@ pub fn State.ids_of(self, is_present: Bool) -> List<Text> {
   rows.filter(((_, trainee)) => trainee.is_present == is_present).map(((id, _)) => copy id)
 }
 
+pub spec fn State.is_ready_on_record(self, trainee: Str, now: Moment) -> Bool {
+  @roster.row(trainee) is some(row) and row.is_present and @turns.is_rested_on_record(trainee, now)
+}
+
 pub fn State.is_ready(self, trainee: Str, now: Moment) -> Bool {
-  claim result
-    == (@roster.row(trainee) is some(row) and row.is_present and @turns.is_rested(trainee, now))
+  claim result == @is_ready_on_record(trainee, now)
 
   @roster.get(trainee)?.is_present == true and @turns.is_rested(trainee, now)
 }

@@ -2,10 +2,13 @@
 // are all worked out from those turns, so none of them can get out of step.
 //
 // A record can be any length. So each turn is a row of its own, and everything but a trainee's full
-// history is looked up in an index.
+// history is looked up in an index. The functions that end in `on_record` are for claims, and say
+// what those lookups have to find.
 import server/store
 import ./grading { Verdict }
 import ./station { RestMinutes, Station, Tries }
+
+const max_count = 1 << 50  // The store's counts stop here.
 
 // One role at one station, by the station's id and the role's position.
 pub data Skill { station: Text, role: Size }
@@ -97,22 +100,31 @@ pub fn Turns.rest_ends(self, trainee: Str) -> Moment? {
   latest.first()?.rest_ends()
 }
 
-pub fn Turns.is_rested(self, trainee: Str, now: Moment) -> Bool {
-  claim result == every crew: Text {
+// Every turn of theirs has ended, and so has its rest.
+pub spec fn Turns.is_rested_on_record(self, trainee: Str, now: Moment) -> Bool {
+  every crew: Text {
     if @rows.row((trainee, crew)) is some(turn) {
       turn.ending is some(ending) and ending.at + 1m * turn.rest_minutes <= now
     }
   }
+}
+
+pub fn Turns.is_rested(self, trainee: Str, now: Moment) -> Bool {
+  claim result == @is_rested_on_record(trainee, now)
 
   not @is_busy(trainee) and (@rest_ends(trainee) else now) <= now
 }
 
-pub fn Turns.has_passed(self, trainee: Str, skill: Skill) -> Bool {
-  claim result == any crew: Text {
+pub spec fn Turns.has_pass_on_record(self, trainee: Str, skill: Skill) -> Bool {
+  any crew: Text {
     @rows.row((trainee, crew)) is some(turn)
       and turn.skill == skill
       and turn.ending?.outcome is some(:passed)
   }
+}
+
+pub fn Turns.has_passed(self, trainee: Str, skill: Skill) -> Bool {
+  claim result == @has_pass_on_record(trainee, skill)
 
   @rows.count_by(it => it.pass, (trainee, skill)) > 0
 }
@@ -125,19 +137,30 @@ pub fn Turns.graded_count(self, trainee: Str) -> Int {
   @rows.all_by(it => it.graded).under(trainee).count()
 }
 
+// How many of their turns in this role were passed or failed.
+pub spec fn Turns.tries_on_record(self, trainee: Str, skill: Skill) -> Int {
+  @rows.rows_with(it => it.graded, (trainee, skill)).size()
+}
+
 pub fn Turns.tries_used(self, trainee: Str, skill: Skill) -> Int {
-  // With the claims of `call` and `finish`, this fixes what the count means.
-  claim if not @has_any(trainee) { result == 0 }
+  claim result == min(@tries_on_record(trainee, skill), max_count)
+
+  // With the claims of `call`, `finish` and `end`, this fixes what the count means.
+  claim if (every crew: Text { @rows.row((trainee, crew)) is none }) { result == 0 }
 
   @rows.count_by(it => it.graded, (trainee, skill))
 }
 
-pub fn Turns.was_failed_by(self, trainee: Str, evaluator: Str, skill: Skill) -> Bool {
-  claim result == any crew: Text {
+pub spec fn Turns.has_failure_on_record(self, trainee: Str, evaluator: Str, skill: Skill) -> Bool {
+  any crew: Text {
     @rows.row((trainee, crew)) is some(turn)
       and (turn.skill, turn.evaluator) == (skill, evaluator)
       and turn.ending?.outcome is some(:retest | :out_of_tries)
   }
+}
+
+pub fn Turns.was_failed_by(self, trainee: Str, evaluator: Str, skill: Skill) -> Bool {
+  claim result == @has_failure_on_record(trainee, evaluator, skill)
 
   attempts = @rows.all_with_key(it => it.graded, (trainee, skill)).values()
   attempts.any(turn => turn.evaluator == evaluator and turn.ending?.outcome is not some(:passed))
@@ -151,17 +174,24 @@ pub fn Turns.needs(self, trainee: Str, skill: Skill, station: Station) -> Bool {
     and @tries_used(trainee, skill) < station.tries
 }
 
+// Nobody is kept from a role unless they're out of tries, or this evaluator failed them in it.
+pub spec fn Turns.duty_on_record(
+  self,
+  trainee: Str,
+  skill: Skill,
+  station: Station,
+  evaluator: Str,
+) -> Duty? {
+  role = try station.roles.get(skill.role)
+  if role.checklist.size == 0 or @has_pass_on_record(trainee, skill) { return :helper }
+  if @tries_on_record(trainee, skill) >= station.tries { return none }
+  if @has_failure_on_record(trainee, evaluator, skill) { none } else { :assessed }
+}
+
 // What they would do in this role for this evaluator, or none if they may not fill it.
 pub fn Turns.duty_in(self, trainee: Str, skill: Skill, station: Station, evaluator: Str) -> Duty? {
   require skill.role < station.roles.size
-
-  // Nobody is kept from a role unless they're out of tries, or this evaluator failed them in it.
-  spec has_to_pass =
-    station.roles[skill.role].checklist.size > 0 and not @has_passed(trainee, skill)
-  spec is_own_retest = @was_failed_by(trainee, evaluator, skill)
-  claim (result is some(:helper)) == not has_to_pass
-  claim (result is some(:assessed))
-    == (has_to_pass and @tries_used(trainee, skill) < station.tries and not is_own_retest)
+  claim result == @duty_on_record(trainee, skill, station, evaluator)
 
   if not station.roles[skill.role].is_graded() or @has_passed(trainee, skill) { return :helper }
   used = @tries_used(trainee, skill)
@@ -189,8 +219,7 @@ pub spec fn Turns.is_called_from(
     and (turn.evaluator, turn.skill) == (evaluator, skill)
     and (turn.called_at, turn.rest_minutes) == (now, station.rest_minutes)
     and turn.ending is none
-    and skill.role < station.roles.size
-    and was.duty_in(trainee, skill, station, evaluator) == turn.duty
+    and was.duty_on_record(trainee, skill, station, evaluator) == turn.duty
 }
 
 pub fn Turns.call(
@@ -202,14 +231,14 @@ pub fn Turns.call(
   station: Station,
   now: Moment,
 ) {
-  proved require skill.role < station.roles.size
-  proved require @is_rested(trainee, now), @duty_in(trainee, skill, station, evaluator) is not none
+  proved require @is_rested_on_record(trainee, now)
+  proved require @duty_on_record(trainee, skill, station, evaluator) is not none
 
   claim @is_called_from(old self, trainee, crew, evaluator, skill, station, now)
   claim @rows.differs_only_at(old @rows, (trainee, crew))
   claim every id: Text, each: Skill {
-    @tries_used(id, each) == (old self).tries_used(id, each)
-      and @has_passed(id, each) == (old self).has_passed(id, each)
+    @tries_on_record(id, each) == (old self).tries_on_record(id, each)
+      and @has_pass_on_record(id, each) == (old self).has_pass_on_record(id, each)
   }
 
   // They're assessed only in a graded role that they haven't passed and have a try left for, and
@@ -217,10 +246,10 @@ pub fn Turns.call(
   claim if @rows.row((trainee, crew)) is some(turn) {
     match turn.duty {
       :assessed => station.roles[skill.role].checklist.size > 0
-        and not (old self).has_passed(trainee, skill)
-        and (old self).tries_used(trainee, skill) < station.tries
-      :helper =>
-        station.roles[skill.role].checklist.size == 0 or (old self).has_passed(trainee, skill)
+        and not (old self).has_pass_on_record(trainee, skill)
+        and (old self).tries_on_record(trainee, skill) < station.tries
+      :helper => station.roles[skill.role].checklist.size == 0
+        or (old self).has_pass_on_record(trainee, skill)
     }
   }
 
@@ -252,7 +281,7 @@ pub spec fn Turns.is_finished_from(
     and ending.at == now
     and match how {
       :graded(:passed) => ending.outcome is :passed
-      :graded(:failed) if was.tries_used(trainee, open.skill) + 1 < tries =>
+      :graded(:failed) if was.tries_on_record(trainee, open.skill) + 1 < tries =>
         ending.outcome is :retest
       :graded(:failed) => ending.outcome is :out_of_tries
       :graded(:voided) => ending.outcome is :voided
@@ -270,18 +299,19 @@ pub fn Turns.finish(edit self, trainee: Str, crew: Str, how: Finish, tries: Trie
   claim @is_finished_from(old self, trainee, crew, how, tries, now)
   claim @rows.differs_only_at(old @rows, (trainee, crew))
 
-  // A try is used by a pass or a failure, in the role that was assessed, and by nothing else.
+  // A try is used by nothing but a pass or a failure, and only in the role that was assessed.
   spec current = (old self).turn_in(trainee, crew)
   spec uses_try = current.duty is :assessed and how is :graded(:passed | :failed)
   claim every id: Text, skill: Skill {
-    @tries_used(id, skill) - (old self).tries_used(id, skill)
-      == if uses_try and id == trainee and skill == current.skill { 1 } else { 0 }
+    if not (uses_try and id == trainee and skill == current.skill) {
+      @tries_on_record(id, skill) == (old self).tries_on_record(id, skill)
+    }
   }
 
   // Only a passing checklist passes a role, and a pass is never lost.
   claim every id: Text, skill: Skill {
-    @has_passed(id, skill)
-      == ((old self).has_passed(id, skill)
+    @has_pass_on_record(id, skill)
+      == ((old self).has_pass_on_record(id, skill)
         or (id == trainee and skill == current.skill and how is :graded(:passed)))
   }
 
@@ -295,7 +325,23 @@ pub fn Turns.finish(edit self, trainee: Str, crew: Str, how: Finish, tries: Trie
     :called_off => :called_off
   }
 
-  @rows.put((trainee, crew), Turn { ..turn, ending: Ending { at: now, outcome } })
+  @end(trainee, crew, turn, Ending { at: now, outcome })
+}
+
+fn Turns.end(edit self, trainee: Str, crew: Str, turn: Turn, ending: Ending) {
+  proved require @rows.row((trainee, crew)) == turn, turn.ending is none
+
+  // Each pass or failure uses just one try.
+  spec added = if ending.outcome is :passed | :retest | :out_of_tries { 1 } else { 0 }
+  claim @tries_used(trainee, turn.skill)
+    == min((old self).tries_used(trainee, turn.skill) + added, max_count)
+  claim every id: Text, skill: Skill {
+    if added == 0 or id != trainee or skill != turn.skill {
+      @tries_on_record(id, skill) == (old self).tries_on_record(id, skill)
+    }
+  }
+
+  @rows.put((trainee, crew), Turn { ..turn, ending })
 }
 
 // Adds a turn that an earlier release saved. package.stet lets only the upgrade call this.

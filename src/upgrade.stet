@@ -16,6 +16,11 @@ pub data OldTurn {
   ending: Ending? = none,
 }
 
+fn OldTurn.turn(self) -> Turn {
+  OldTurn { evaluator, skill, duty, called_at, rest_minutes, ending, .. } = self
+  Turn { evaluator, skill, duty, called_at, rest_minutes, ending }
+}
+
 pub data OldRecord { name: Name, is_present: Bool = true, turns: List<OldTurn> = [] }
 
 // Each record is a change of its own, so that none is too large, and a crash loses nothing.
@@ -27,9 +32,19 @@ pub fn run() {
 
 pub fn move_record(edit state: State, id: Str) {
   record = state.old_records.get(id) else panic("each record is moved once")
-  for each in record.turns {
-    OldTurn { crew, evaluator, skill, duty, called_at, rest_minutes, ending } = each
-    state.turns.restore(id, crew, Turn { evaluator, skill, duty, called_at, rest_minutes, ending })
+  for done, each in record.turns {
+    invariant state.turns.rows.count_in(:under(id))
+      == (old state).turns.rows.count_in(:under(id)) + done
+    invariant every i in 0..done {
+      state.turns.rows.row((id, record.turns[i].crew)) == record.turns[i].turn()
+    }
+
+    invariant every trainee: Text, crew: Text {
+      identical(state.turns.rows.row((trainee, crew)), (old state).turns.rows.row((trainee, crew)))
+        or (trainee == id and (old state).turns.rows.row((trainee, crew)) is none)
+    }
+
+    state.turns.restore(id, each.crew, each.turn())
   }
 
   state.roster.insert(id, Trainee { name: record.name, is_present: record.is_present })
