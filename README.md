@@ -40,7 +40,7 @@ Bodies are JSON, and an error is `{"error": code, "message": text}`. Send an `id
 | `PUT /me/password` | `{old_password, password}` |
 | `GET /stations` | The stations, with their checklists |
 | `POST /stations/:id/crews` | 201 with your next `crew`, or 200 with the `reason` that there's none. 409 if your last crew is still out |
-| `GET /crews`, `GET /crews/:id` | The crews that are out, or any one crew. Evaluators see only their own |
+| `GET /crews`, `GET /crews/:id` | The crews that are out, or any one crew. One that's out has an `overdue_at`. Evaluators see only their own |
 | `POST /crews/:id/report` | `{checklists: [{role, marks, partner}]}`, with one for each assessed role. Only the crew's own evaluator may send it |
 | `POST /crews/:id/call-off` | Ends a crew with no results. The chief may do this to any crew |
 
@@ -56,7 +56,7 @@ Bodies are JSON, and an error is `{"error": code, "message": text}`. Send an `id
 
 **Marks.** Each step is `done`, `missed`, or `spoiled` by the role that `partner` names. A checklist passes if every critical step is done, and at most `allowed_misses` others aren't. It fails if the `missed` steps alone would fail it, and otherwise it's voided. A failure's outcome is `retest`, or on the last try `out_of_tries`.
 
-**Reasons.** `waiting` is for trainees who are resting or in other crews, and comes with `ready_at` if rest alone will end it. `needs_other_evaluator` means that retests of your own failures are all that's left, or are what keeps a crew from forming. `short_handed` means that no evaluator could make a crew of those present, as when all who need the station are away, and `finished` that nobody needs it. A station's `pace` is one of those, or `running`, `no_evaluator` or `stranded_crew`, which is for a crew whose evaluator has been disabled and that the chief has to call off. The pace is `finished` once nobody present needs the station.
+**Reasons.** `waiting` is for trainees who are resting or in other crews, and comes with `ready_at` if rest alone will end it. `needs_other_evaluator` means that retests of your own failures are all that's left, or are what keeps a crew from forming. `short_handed` means that no evaluator could make a crew of those present, as when all who need the station are away, and `finished` that nobody needs it. A station's `pace` is one of those, or `running` or `no_evaluator`, and is `finished` once nobody present needs the station. Two others come before all of those. `stranded_crew` is for a crew whose evaluator has been disabled, and that the chief has to call off. Failing that, `overdue_crew` is for one that has reached its `overdue_at`.
 
 **Holdups.** Of those who still need a station, `trainees_left` are present and `trainees_away` aren't. `crews_left` is the longest line for one role, or the most roles that one trainee has left if that's more. `blocked_retests` are those that none of the station's `evaluators` may take.
 

@@ -40,6 +40,7 @@ data CrewView is Json {
   evaluator: Named,
   status: Text,
   called_at: Moment,
+  overdue_at: Moment?,  // only while it's out
   seats: List<SeatView>,
 }
 
@@ -81,6 +82,7 @@ fn render(id: Str, crew: Crew, station: Station, trainees: [Trainee], turns: [Tu
       :called_off => "called_off"
     },
     called_at: crew.called_at,
+    overdue_at: crew.overdue_at(station),
     seats,
   }
 }

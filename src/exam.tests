@@ -29,7 +29,7 @@ fn random_plan(id: Str, size: Size, edit rng: random.Rng) -> Plan {
   }
 }
 
-data ModelCrew { id: Text, plan: Plan, members: List<Text> }
+data ModelCrew { id: Text, plan: Plan, members: List<Text>, called_at: Moment }
 
 type Model {
   names: List<Text>,  // in the order that they were enrolled
@@ -149,6 +149,12 @@ fn Model.staff_at(self, plan: Plan, now: Moment) -> List<Text> {
 
 fn Model.pace(self, plan: Plan, now: Moment) -> Pace {
   if @out.any((by, crew) => crew.plan.id == plan.id and @disabled.has(by)) { return :stranded_crew }
+
+  allowed = 1m * plan.run_minutes + 1m * plan.run_minutes + 5m
+  if @out.any((_, crew) => crew.plan.id == plan.id and now - crew.called_at >= allowed) {
+    return :overdue_crew
+  }
+
   if @present().all(name => @roles_left(name, plan).is_empty()) { return :finished }
   if @out.any((_, crew) => crew.plan.id == plan.id) { return :running }
 
@@ -195,7 +201,7 @@ fn Model.holdups(self, now: Moment) -> List<Holdup> {
   all = @plans.map(plan => @holdup(plan, now)).sorted_by(it => (-it.minutes_left, it.id[..]))
   var stalled = List<Holdup>(), others = List<Holdup>()
   for holdup in all {
-    if holdup.pace is :stranded_crew | :no_evaluator | :short_handed | :needs_other_evaluator {
+    if holdup.pace is not :finished | :running | :waiting {
       stalled.push(Holdup { ..holdup, is_holding_up: true })
     } else {
       is_last = holdup.pace is not :finished and holdup.minutes_left == all[0].minutes_left
@@ -242,7 +248,7 @@ fn ask(edit state: State, edit model: Model, edit tx: Tx, plan: Plan) {
     expect crews.has(members)
     line = model.queue(now)
     expect model.rank(members, plan, line) == crews.map(crew => model.rank(crew, plan, line)).max()
-    model.out[evaluator] = ModelCrew { id, plan, members }
+    model.out[evaluator] = ModelCrew { id, plan, members, called_at: now }
     return
   }
 

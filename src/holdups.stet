@@ -15,6 +15,7 @@ pub table Pace          | is_stalled: Bool {
   running               | false
   waiting               | false
   stranded_crew         | true
+  overdue_crew          | true
   no_evaluator          | true
   short_handed          | true
   needs_other_evaluator | true
@@ -40,27 +41,75 @@ pub Holdup is Json
 // the stalled ones, and by whichever would finish last. `disabled` has the ids of the evaluators
 // who can't sign in.
 pub fn list(state: State, disabled: Set<Text>, now: Moment) -> List<Holdup> {
-  (present, away) = (state.ids_of(is_present: true), state.ids_of(is_present: false))
-
-  // Nobody can report on these, so their trainees are stuck until the chief calls them off.
-  out = state.crews.all_by(it => it.out_with_evaluator).values()
-  stranded = out.filter(crew => disabled.has(crew.evaluator))
-
-  var holdups = state.stations.all().map(row => {
-    staff = staff_at(state, row.key(), now).filter(evaluator => not disabled.has(evaluator.id))
-    var holdup = measure(state, row.key(), row.value(), staff, present, away, now)
-    if stranded.any(crew => crew.station == row.key()) { holdup.pace = :stranded_crew }
-    holdup
-  })
-
-  longest = holdups.map(holdup => holdup.minutes_left).max()
-  for edit holdup in holdups {
-    is_last = holdup.minutes_left > 0 and holdup.minutes_left == longest
-    holdup.is_holding_up = holdup.pace.is_stalled or is_last
+  // A station with an overdue crew is always shown as holding up the day.
+  claim every id: Text {
+    if state.stations.row(id) is some(station) and has_overdue_crew(state, id, station, now) {
+      any holdup in result {
+        holdup.id == id and holdup.is_holding_up and holdup.pace is :overdue_crew | :stranded_crew
+      }
+    }
   }
 
-  holdups.sort_by(holdup => (not holdup.pace.is_stalled, -holdup.minutes_left))
-  holdups
+  (present, away) = (state.ids_of(is_present: true), state.ids_of(is_present: false))
+
+  stations = state.stations.all().to_list()
+  var holdups = List<Holdup>()
+  for done, (id, station) in stations {
+    invariant holdups.size == done and every i in 0..done {
+      holdups[i].id == stations[i].0
+        and if has_overdue_crew(state, stations[i].0, stations[i].1, now) {
+          holdups[i].pace is :overdue_crew | :stranded_crew
+        }
+    }
+
+    staff = staff_at(state, id, now).filter(evaluator => not disabled.has(evaluator.id))
+    var holdup = measure(state, id, station, staff, present, away, now)
+    if stuck_crew(state, id, station, disabled, now) is some(stuck) { holdup.pace = stuck }
+    holdups.push(holdup)
+  }
+
+  ranked(holdups)
+}
+
+spec fn has_overdue_crew(state: State, station_id: Str, station: Station, now: Moment) -> Bool {
+  any id: Text {
+    state.crews.row(id) is some(crew)
+      and crew.is_out()
+      and crew.station == station_id
+      and now - crew.called_at >= 2m * station.run_minutes + 5m
+  }
+}
+
+fn ranked(holdups: [Holdup]) -> List<Holdup> {
+  claim every was in holdups {
+    any holdup in result {
+      (holdup.id, holdup.pace) == (was.id, was.pace)
+        and if was.pace.is_stalled { holdup.is_holding_up }
+    }
+  }
+
+  longest = holdups.map(holdup => holdup.minutes_left).max()
+  marked = holdups.map(holdup => {
+    is_last = holdup.minutes_left > 0 and holdup.minutes_left == longest
+    Holdup { ..holdup, is_holding_up: holdup.pace.is_stalled or is_last }
+  })
+
+  marked.sorted_by(holdup => (not holdup.pace.is_stalled, -holdup.minutes_left))
+}
+
+// The station's pace if a crew there is tying up its trainees, whatever else is going on.
+fn stuck_crew(state: State, id: Str, station: Station, disabled: Set<Text>, now: Moment) -> Pace? {
+  claim if has_overdue_crew(state, id, station, now) {
+    result is some(:overdue_crew | :stranded_crew)
+  }
+
+  out = state.crews.all_with_key(it => it.out_at_station, id).values()
+
+  // Nobody can report on such a crew, so the chief has to call it off.
+  if out.any(crew => disabled.has(crew.evaluator)) { return :stranded_crew }
+
+  is_overdue = out.any(crew => crew.overdue_at(station) is some(time) and time <= now)
+  if is_overdue { :overdue_crew } else { none }
 }
 
 data Evaluator { id: Text, name: Text, has_crew: Bool }
@@ -86,6 +135,8 @@ fn measure(
   away: [Text],
   now: Moment,
 ) -> Holdup {
+  claim result.id == id
+
   turns = state.turns
   skills = List<Skill>.filled_by(station.roles.size, role => Skill { station: id, role })
   needs = present.map(trainee => skills.map(skill => turns.needs(trainee, skill, station)))

@@ -1,8 +1,11 @@
 import random
 import tasks
+import time
 import server/access_test { Customer }
 import server/request_search
-import server/scenarios { Reply, TestClient, anonymous, kill, power_loss, start, stored_rows, wait }
+import server/scenarios {
+  Reply, TestClient, anonymous, checkpoint, kill, power_loss, start, stored_rows, wait,
+}
 import server/two_worlds
 import ./scenes {
   add_evaluator, add_station, butt_fails, butt_passes, call_off, chief_settings, short_ladder,
@@ -449,9 +452,9 @@ test "the day is held up by the slowest station, and by any that has no evaluato
 
     wait(1h)
     _ = report(shaw, at_ladder, [butt_passes, tip_passes])
-    expect holdup_lines(chief) == ["Hose! running 100", "Ladder raise waiting 40"]
+    expect holdup_lines(chief) == ["Hose! overdue_crew 100", "Ladder raise waiting 40"]
     wait(30m)
-    expect holdup_lines(chief) == ["Ladder raise! no_evaluator 40", "Hose! running 100"]
+    expect holdup_lines(chief) == ["Hose! overdue_crew 100", "Ladder raise! no_evaluator 40"]
   })
 }
 
@@ -509,6 +512,74 @@ test "an evaluator who has been disabled doesn't keep a station running" with sc
     _ = chief.post("/crews/{called.text_at("crew.id")}/call-off", "")
     expect holdup_lines(chief) == ["Ladder raise! no_evaluator 35"]
     expect chief.get("/holdups").json_at("stations.0.evaluators") == "[]"
+  })
+}
+
+const both_pass: [Str] = [`{"role":"butt","marks":["done"]}`, tip_passes]
+
+// The server's time, by a field of its reply.
+fn time_at(reply: Reply, path: Str) -> Moment {
+  time.parse(reply.text_at(path)) else panic("that isn't a time")
+}
+
+fn wait_until(moment: Moment) { wait(moment - Moment.from_ms(checkpoint().at)) }
+
+test "an overdue crew holds up the day, and can still be reported" with scenarios {
+  with_server(() => {
+    chief = log_in("chief")
+    ruiz = evaluator(chief, "ruiz")
+    for name in ["Ann", "Bo", "Cy"] { _ = enroll(chief, name) }
+    called = ruiz.post(add_station(chief, short_ladder("Ladder", rest_minutes: 10)), "")
+    (nine, crew) = (time_at(called, "crew.called_at"), "/crews/{called.text_at("crew.id")}")
+    expect time_at(called, "crew.overdue_at") == nine + 15m
+
+    wait_until(nine + 15m - 1s)
+    expect holdup_lines(chief) == ["Ladder! running 35"]
+    wait_until(nine + 15m)
+    expect holdup_lines(chief) == ["Ladder! overdue_crew 35"]
+    expect time_at(chief.get(crew), "overdue_at") == nine + 15m
+    expect time_at(chief.get("/crews"), "crews.0.overdue_at") == nine + 15m
+
+    wait_until(nine + 40m)
+    roster = chief.get("/trainees")
+    expect [0, 1, 2].all(i => roster.text_at("trainees.{i}.activity") == "in_crew")
+    reported = report(ruiz, called, both_pass)
+    expect outcomes(reported) == ["passed", "passed", "helped"]
+    expect not reported.contains("overdue_at") and not chief.get(crew).contains("overdue_at")
+    expect nine + 50m <= time_at(reported, "seats.0.rest_ends") < nine + 50m + 1s
+    expect holdup_lines(chief) == ["Ladder! waiting 20"]
+  })
+}
+
+test "one overdue crew stalls a station, and only a stranded crew comes first" with scenarios {
+  with_server(() => {
+    chief = log_in("chief")
+    access = "/evaluators/{add_evaluator(chief, "ruiz")}/access"
+    (ruiz, shaw) = (log_in("ruiz"), evaluator(chief, "shaw"))
+    for name in ["Ann", "Bo", "Cy", "Di", "Ed", "Flo"] { _ = enroll(chief, name) }
+    next = add_station(chief, short_ladder("Ladder", rest_minutes: 10))
+    called = ruiz.post(next, "")
+    wait(10m)
+    expect shaw.post(next, "").status() == 201
+    wait(6m)
+    expect holdup_lines(chief) == ["Ladder! overdue_crew 35"]
+
+    _ = chief.put(access, `{"is_enabled":false}`)
+    expect holdup_lines(chief) == ["Ladder! stranded_crew 35"]
+    expect not call_off(chief, called).contains("overdue_at")
+    expect holdup_lines(chief) == ["Ladder! running 35"]
+  })
+}
+
+test "an overdue crew holds up the day even if everyone has been marked away" with scenarios {
+  with_server(() => {
+    chief = log_in("chief")
+    paths = ["Ann", "Bo", "Cy"].map(name => "/trainees/{enroll(chief, name)}/presence")
+    _ = chief.post(set_up_ladder(chief, []), "")
+    for path in paths { _ = chief.put(path, `{"is_present":false}`) }
+    expect holdup_lines(chief) == ["Ladder raise finished 0"]
+    wait(15m)
+    expect holdup_lines(chief) == ["Ladder raise! overdue_crew 0"]
   })
 }
 

@@ -32,6 +32,7 @@ pub TraineeIndexes is store.Indexes<Text, Trainee> {
 
 pub data CrewIndexes {
   station: store.Index<Text>,
+  out_at_station: store.Index<Text>,
   out_with_evaluator: store.Index<Text>,
   out_with_trainee: store.Index<Text>,
 }
@@ -44,12 +45,18 @@ pub CrewIndexes is store.Indexes<Text, Crew> {
     }
 
     claim every id: Text {
+      @out_at_station.has(id)
+        == ((old @out_at_station).has(id) or (crew.is_out() and id == crew.station))
+    }
+
+    claim every id: Text {
       @out_with_evaluator.has(id)
         == ((old @out_with_evaluator).has(id) or (crew.is_out() and id == crew.evaluator))
     }
 
     @station.add(crew.station)
     if crew.is_out() {
+      @out_at_station.add(crew.station)
       @out_with_evaluator.add_unique(crew.evaluator)
       for trainee in crew.trainees { @out_with_trainee.add_unique(trainee) }
     }
