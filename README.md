@@ -58,7 +58,7 @@ Bodies are JSON, and an error is `{"error": code, "message": text}`. Send an `id
 
 **Reasons.** `waiting` is for trainees who are resting or in other crews, and comes with `ready_at` if rest alone will end it. `needs_other_evaluator` means that retests of your own failures are all that's left, or are what keeps a crew from forming. `short_handed` means that no evaluator could make a crew of those present, as when all who need the station are away, and `finished` that nobody needs it. A station's `pace` is one of those, or `running` or `no_evaluator`, and is `finished` once nobody present needs the station. Two others come before all of those. `stranded_crew` is for a crew whose evaluator has been disabled, and that the chief has to call off. Failing that, `overdue_crew` is for one that has reached its `overdue_at`.
 
-**Holdups.** Of those who still need a station, `trainees_left` are present and `trainees_away` aren't. `crews_left` is the longest line for one role, or the most roles that one trainee has left if that's more. `blocked_retests` are those that none of the station's `evaluators` may take.
+**Holdups.** Of those who still need a station, `trainees_left` are present and `trainees_away` aren't. `crews_left` is the longest line for one role, or the most roles that one trainee has left if that's more. `blocked_retests` are those that none of the station's `evaluators` may take. An evaluator who was given a `ready_at` is listed until at least five minutes after it.
 
 **Limits.** An exam has up to 300 trainees, 200 accounts and 30 stations. A station has up to 6 roles, 40 steps for each, and 5 tries.
 

@@ -106,9 +106,7 @@ fn next_crew(caller: SignedIn<Text>, request: Request, id: Str) -> Response {
       return Created(Called { crew: view(state, crew_id) }).respond()
     }
 
-    station = error.found(state.stations.get(id))
-    lane = Lane { station_id: id, station, evaluator: tx.user_id }
-    forecast = outlook.forecast(state, lane, tx.now)
+    forecast = exam.put_off(edit state, tx, id)
     http.json_of(200, NoCrew { reason: forecast.outlook, ready_at: forecast.ready_at })
   })
 }

@@ -3,6 +3,7 @@ import error
 import server/saved_state { Tx }
 import ./crew { Crew, Sheet }
 import ./grading
+import ./outlook { Forecast }
 import ./queue { Lane }
 import ./state { chief_role, Post, State }
 import ./station { Role, Station }
@@ -100,6 +101,14 @@ pub fn call_crew(edit state: State, edit tx: Tx, station_id: Str, evaluator_name
 
   state.crews.insert(id, crew)
   id
+}
+
+// Says why `call_crew` has just found no crew for the evaluator, and saves when they're due back.
+pub fn put_off(edit state: State, tx: Tx, station_id: Str) -> Forecast {
+  station = error.found(state.stations.get(station_id))
+  forecast = outlook.forecast(state, Lane { station_id, station, evaluator: tx.user_id }, tx.now)
+  _ = state.posts.update(tx.user_id, post => post.ready_at = forecast.ready_at)
+  forecast
 }
 
 spec fn is_assessed(state: State, id: Str, crew: Crew, role: Int) -> Bool {

@@ -34,8 +34,9 @@ data ModelCrew { id: Text, plan: Plan, members: List<Text>, called_at: Moment }
 type Model {
   names: List<Text>,  // in the order that they were enrolled
   plans: List<Plan>,
-  out: Map<Text, ModelCrew> = Map(),             // by evaluator
+  out: Map<Text, ModelCrew> = Map(),  // by evaluator
   last_seen: Map<Text, (Text, Moment)> = Map(),  // each evaluator's station, and when
+  told: Map<Text, (Text, Moment)> = Map(),  // the station and `ready_at` of their latest answer
   disabled: Set<Text> = Set(),
   away: Set<Text> = Set(),
   rest_ends: Map<Text, Moment> = Map(),
@@ -144,6 +145,7 @@ fn Model.staff_at(self, plan: Plan, now: Moment) -> List<Text> {
   evaluators.filter(evaluator => not @disabled.has(evaluator)).filter(evaluator => {
     @out.get(evaluator)?.plan.id == plan.id
       or (@last_seen.get(evaluator) is some((id, time)) and id == plan.id and now - time < 30m)
+      or (@told.get(evaluator) is some((at, ready_at)) and at == plan.id and now - ready_at < 5m)
   })
 }
 
@@ -242,6 +244,7 @@ fn gets_crew_later(state: State, model: Model, plan: Plan, by: Str, now: Moment)
 fn ask(edit state: State, edit model: Model, edit tx: Tx, plan: Plan) {
   (evaluator, now) = (copy tx.user_id, tx.now)
   model.last_seen[evaluator] = (plan.id, now)
+  _ = model.told.swap_remove(evaluator)
   crews = model.crews_of(model.ready(now), plan, evaluator)
   if call_crew(edit state, edit tx, plan.id, evaluator) is some(id) {
     members = error.found(state.crews.get(id)).trainees
@@ -253,8 +256,7 @@ fn ask(edit state: State, edit model: Model, edit tx: Tx, plan: Plan) {
   }
 
   expect crews.is_empty()
-  lane = Lane { station_id: plan.id, station: error.found(state.stations.get(plan.id)), evaluator }
-  forecast = outlook.forecast(state, lane, now)
+  forecast = put_off(edit state, tx, plan.id)
   expect forecast.outlook == model.outlook(plan, evaluator, now)
 
   // A reason has to point to what would help: time, another evaluator, or else more trainees.
@@ -264,6 +266,7 @@ fn ask(edit state: State, edit model: Model, edit tx: Tx, plan: Plan) {
   }
 
   if forecast.ready_at is some(time) {
+    model.told[evaluator] = (plan.id, time)
     expect model.has_crew_at(time, plan, evaluator)
     expect not model.has_crew_at(time - 1ms, plan, evaluator)
   } else {
@@ -382,6 +385,17 @@ test "a random day agrees with a plain model of the spec" (seed: u64) {
 
   var rng = random.new(seed)
   play_day(Model { names: all_names[..5], plans }, edit rng)
+}
+
+test "so does a day with rests that are longer than an evaluator's 30 minutes" (seed: u64) {
+  set_time_limit(120s)
+  plans: List<Plan> = [
+    Plan { id: "ladder", graded: [true, true, false], rest_minutes: 45, tries: 2 },
+    Plan { id: "hose", graded: [true, true], rest_minutes: 90, tries: 3 },
+  ]
+
+  var rng = random.new(seed)
+  play_day(Model { names: all_names[..4], plans }, edit rng)
 }
 
 // The class may be one short of the first station's crew.

@@ -9,6 +9,9 @@ import ./turns { Skill }
 // An evaluator with no crew out counts as being at their last station for this long.
 const presence = 30m
 
+// One who was told when to come back also counts until this long after that.
+const grace = 5m
+
 // A stalled station won't finish until the chief steps in.
 pub table Pace          | is_stalled: Bool {
   finished              | false
@@ -118,7 +121,8 @@ fn staff_at(state: State, station_id: Str, now: Moment) -> List<Evaluator> {
   var staff = List<Evaluator>()
   for (id, post) in state.posts.all().to_list() {
     has_crew = state.has_crew_out(id)
-    if post.station == station_id and (has_crew or now < post.last_seen + presence) {
+    is_expected = post.ready_at is some(time) and now < time + grace
+    if post.station == station_id and (has_crew or is_expected or now < post.last_seen + presence) {
       staff.push(Evaluator { id, name: post.evaluator_name, has_crew })
     }
   }

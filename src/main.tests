@@ -583,6 +583,77 @@ test "an overdue crew holds up the day even if everyone has been marked away" wi
   })
 }
 
+// Each station's pace and evaluators, in the order of the stations' names.
+fn staffing(chief: TestClient) -> List<Text> {
+  reply = chief.get("/holdups")
+  List<Text>
+    .filled_by(Size(reply.int_at("stations.size")), i => {
+      (name, pace) = (reply.text_at("stations.{i}.name"), reply.text_at("stations.{i}.pace"))
+      "{name} {pace} {reply.json_at("stations.{i}.evaluators")}"
+    })
+    .sorted()
+}
+
+// Ruiz reports two passes at 9:05 and asks again at 9:06. Returns the `ready_at` that he's given.
+fn ask_during_rest(chief: TestClient, ruiz: TestClient, rest_minutes: Int) -> Moment {
+  for name in ["Ann", "Bo", "Cy"] { _ = enroll(chief, name) }
+  next = add_station(chief, short_ladder("Ladder", rest_minutes))
+  called = ruiz.post(next, "")
+  wait(5m)
+  rest_ends = time_at(report(ruiz, called, both_pass), "seats.0.rest_ends")
+  wait(1m)
+  answer = ruiz.post(next, "")
+  expect answer.text_at("reason") == "waiting" and time_at(answer, "ready_at") == rest_ends
+  rest_ends
+}
+
+test "an evaluator who waits out a long rest stays listed, even after a restart" with scenarios {
+  with_server(() => {
+    chief = log_in("chief")
+    ready_at = ask_during_rest(chief, evaluator(chief, "ruiz"), rest_minutes: 45)
+    kill()
+    start([])
+    wait_until(ready_at - 10m)
+    expect staffing(chief) == [`Ladder waiting ["ruiz"]`]
+    wait_until(ready_at + 4m)
+    expect staffing(chief) == [`Ladder running ["ruiz"]`]
+    wait_until(ready_at + 5m)
+    expect staffing(chief) == ["Ladder no_evaluator []"]
+  })
+}
+
+test "an evaluator waits only where they last asked, and not once disabled" with scenarios {
+  with_server(() => {
+    chief = log_in("chief")
+    access = "/evaluators/{add_evaluator(chief, "ruiz")}/access"
+    ruiz = log_in("ruiz")
+    ready_at = ask_during_rest(chief, ruiz, rest_minutes: 45)
+    wait(4m)
+    _ = ruiz.post(add_station(chief, short_ladder("Hose", rest_minutes: 45)), "")
+    expect staffing(chief) == [`Hose waiting ["ruiz"]`, "Ladder no_evaluator []"]
+
+    wait_until(ready_at + 4m)
+    unstaffed: List<Text> = ["Hose no_evaluator []", "Ladder no_evaluator []"]
+    _ = chief.put(access, `{"is_enabled":false}`)
+    expect staffing(chief) == unstaffed
+    _ = chief.put(access, `{"is_enabled":true}`)
+    expect staffing(chief) == [`Hose running ["ruiz"]`, "Ladder no_evaluator []"]
+    wait_until(ready_at + 5m)
+    expect staffing(chief) == unstaffed
+  })
+}
+
+test "a short rest doesn't cut an evaluator's 30 minutes short" with scenarios {
+  with_server(() => {
+    chief = log_in("chief")
+    _ = ask_during_rest(chief, evaluator(chief, "ruiz"), rest_minutes: 10)
+    wait(29m)
+    expect staffing(chief) == [`Ladder running ["ruiz"]`]
+    wait(1m)
+    expect staffing(chief) == ["Ladder no_evaluator []"]
+  })
+}
+
 // The first station's `trainees_left`, `trainees_away` and `crews_left`.
 fn counts_left(chief: TestClient) -> List<Int> {
   reply = chief.get("/holdups")

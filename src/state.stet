@@ -64,7 +64,12 @@ pub CrewIndexes is store.Indexes<Text, Crew> {
 }
 
 // The station at which an evaluator last asked for a crew, and when they last asked or reported.
-pub data Post { station: Text, evaluator_name: Text, last_seen: Moment }
+pub data Post {
+  station: Text,
+  evaluator_name: Text,
+  last_seen: Moment,
+  ready_at: Moment? = none,  // when they were told to come back, if their latest answer said
+}
 
 pub type State {
   pub stations: store.Table<Text, Station, store.InMemory, StationIndexes> = store.Table(),
