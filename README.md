@@ -9,6 +9,8 @@ An HTTP service that runs the queue for a fire academy's practical exam. Evaluat
 
 It listens on `HOST` and `PORT` (127.0.0.1:8080), and keeps its data in the folder `DATA` (data). The chief's account is made at the first start.
 
+Data from a release that kept turns in each trainee's row is upgraded as the server starts. That release won't open it afterward, so copy the folder first if you may need to go back.
+
 This logs in, sets up a station and three trainees, calls a crew and reports on it. The chief may evaluate too.
 
     api() { curl -s "127.0.0.1:8080$1" -H "Authorization: Bearer $TOKEN" ${2:+--json} ${2:+"$2"}; }
@@ -73,21 +75,27 @@ Bodies are JSON, and an error is `{"error": code, "message": text}`. Send an `id
 - A turn ends at the time of the report or the call-off, with the outcome that it earned. A checklist is passed, failed or voided just as "Marks" says, and a failure is `out_of_tries` only on the station's last try, and always then.
 - A try is used only by a pass or a failure, and only in the role that was assessed. Helping, a voided attempt and a call-off use none.
 - A turn is never lost, and changes only by ending. A crew is out when it's first saved and ends once, and only its own evaluator reports on it.
+- The upgrade moves each old record whole, with every turn as it was and none added.
 - A station that has had a crew is never changed or removed.
 
 **Proved of the functions that the routes call:**
 - An evaluator with no crew out gets one at the station they ask for whenever a crew there could assess somebody, and no other crew would assess more.
 - A report is taken, and saved as it came, exactly when the crew is out, it's from the crew's evaluator, and it has one proper checklist for each assessed role. A call-off is taken exactly when the crew is out and it's from that evaluator or the chief.
+- A station with an overdue crew is listed in the holdups as holding up the day, with the pace `overdue_crew` or `stranded_crew`.
 - What an evaluator gets from `GET /crews/:id`, even a refusal, doesn't depend on what was reported for someone else's crew. The duties in their own crews do show which roles those trainees have passed.
 
 **Where the proofs stop:**
 - They take the server's clock, its sign-in and its store on trust. They cover calls that end, and don't rule out a panic, which fails that request and saves nothing.
-- That trainees are busy while their crew is out, and that turns end as they should, are proved for data that began as an empty exam and was written under these rules. On any other data they're still checked on every write.
+- That trainees are busy while their crew is out, and that turns end as they should, are proved for data that began as an empty exam and was written under these rules. On any other data they're still checked on every write. Upgraded data counts as other data, since no proof spans two releases, and its old turns are copied without being judged again.
+- The server library can refuse a request before these rules see it, as when the disk or memory is full, or a caller has sent 100,000 idempotency keys in a day.
 - That a route passes on the request's station, crew and checklists, and that its reply shows what was saved, is only tested.
 
 **Checked on every write, and not proved:** no evaluator has two crews out, only the chief sets up stations, names are unique, and the limits on trainees and stations hold.
 
 **Only tested:**
-- Who goes first, which helper is borrowed, the `reason` for no crew and its `ready_at`, each trainee's progress, and the holdups. Random days at stations of one to six roles are compared with a model that tries every crew, and `minutes_left` with best cases that are played to their end.
+- Who goes first, which helper is borrowed, the `reason` for no crew and its `ready_at`, each trainee's progress, and the rest of the holdups, including who counts as being at a station. Random days at stations of one to six roles are compared with a model that tries every crew, and `minutes_left` with best cases that are played to their end.
+- The `overdue_at` that's shown, and that a station isn't called overdue too early.
+- That the data grows only in proportion to the crews, and that a trainee's `turns` are listed oldest first. A script calls off 3,000 crews in the built server.
+- That old data opens, and that an upgrade which is cut short carries on at the next start.
 - That no other route shows an evaluator the marks on someone else's checklist.
 - Who may use each route, requests that race, and retries after a crash or a disk fault.
