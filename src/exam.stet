@@ -73,6 +73,7 @@ pub fn call_crew(edit state: State, edit tx: Tx, station_id: Str, evaluator_name
       state.turns.tries_on_record(other, skill) == (old state).turns.tries_on_record(other, skill)
     }
 
+    // The seats so far went to others, so this trainee's record is still as the queue saw it.
     spec skill = lane.skill(role)
     prove (old state).turns.is_rested_on_record(trainee_id, tx.now)
     prove every each: Text {
