@@ -1,7 +1,7 @@
 # Notes
 
 ## Open questions
-- **Does a refused request end the wait for a long rest?** An evaluator stays at a station until five minutes after the `ready_at` of their latest request. A request that gets an error, as for a station that doesn't exist, saves nothing, so it isn't counted as their latest.
+- **Is `{"stations": null}` a way to ask anywhere?** The ticket gives only `{}` and a list. It gets 400, since some clients write an empty list as null, and its evaluator would be sent to a station that they aren't certified for.
 
 ## Rules that must always hold
 1. Nobody is called before their required rest has ended, however long their record is.
@@ -9,12 +9,14 @@
 3. A retest always goes to a different evaluator.
 4. A helper's turn or a voided attempt never uses up one of a trainee's tries.
 5. A trainee is assessed only in a role that they still need and have a try left for, and helps in a graded role only after passing it.
-6. An evaluator is never turned away while a crew could be formed for them.
+6. An evaluator is never turned away while a crew could be formed for them at a station that they asked at and that has room.
 7. A result comes only from the evaluator who called the crew, and is never changed or lost.
 8. A turn has its crew's evaluator and station and that station's rest. It lasts just as long as the crew is out, and ends with the outcome that its checklist earns.
 9. An evaluator never sees the marks on another evaluator's checklist, unless they're the chief.
 10. No turn is ever lost, and the data grows only in proportion to the crews that have been called, however they end.
 11. A station with an overdue crew is always shown as holding up the day.
+12. No crew is ever called to a station that has no room for it.
+13. Every rule on rest, tries and retests holds however a crew was asked for.
 
 ## Other rules
 - One data folder holds one class's exam, which may run over several days.
@@ -24,14 +26,17 @@
 - A report is final, and can't be corrected or appealed.
 - The best crew is the one that assesses the most trainees. Among those, it takes whoever has waited longest since their rest ended, and then whoever has been graded least. If those at the front can't go together, it takes the ones whose places in that queue add up to the least. An evaluator isn't kept waiting for a fuller crew.
 - Helpers who have passed the whole station are borrowed first, then those with the most passes, and then those who have rested longest.
+- An evaluator who asks at several stations gets one of the crews that asking at each would give. A crew with any retest comes first, then the fewest helpers in graded roles, then the station of their last crew however it ended, then the most `minutes_left` just before the request, and then the station that was set up first.
+- Every crew that's out takes room at its station, even an overdue or a stranded one. Lowering `max_crews` ends no crew.
 - Rest is set by the station, and runs from the report. It applies to helpers too, and after a call-off, since the work may have begun.
 - A crew stays out until it's reported or called off, even if it's overdue, its evaluator is disabled or one of its trainees is marked away.
 - A crew is overdue once it has been out for twice its station's `run_minutes` plus five minutes.
 - Everyone has to pass every graded role of every station, including one that's added later. A trainee who is out of tries in one role has failed, but is still tested in the others, as long as someone may fill that role.
-- A station can't be edited. A station or a trainee can be removed only until their first crew.
+- Only a station's `max_crews` can be changed. A station or a trainee can be removed only until their first crew.
 - No two trainees, stations or roles of one station share a name, whatever its case. Names that differ only in inner spaces or invisible characters count as different. Trainees have no accounts.
 - An evaluator's account is disabled and never removed. The chief sets its first password and can reset it, and so could sign in as that evaluator.
 - A chief can't be disabled, or have their password reset. Starting the server with a new `CHIEF_NAME` adds a second chief, who counts as a different evaluator at a retest.
-- An evaluator counts as being at the station where they last asked, while their crew is out and for 30 minutes after they last asked, reported or called off a crew of their own. If their latest answer had a `ready_at`, they also count until five minutes after that. A disabled evaluator doesn't count.
-- A station holds up the day if it would finish last, or if it has no evaluator, is short-handed or needs another evaluator. Only trainees who are present count toward that. It also does while it has a stranded or an overdue crew, even if nobody who needs it is present.
-- `minutes_left` is a best case, in which everyone passes and no other station wants them. It allows for the rests between crews, helpers' too, but not for a rest that's under way or the time that a crew has already been out. It and the reasons for a wait go by the results that have been reported so far.
+- A request that gets an error changes nothing, and isn't an evaluator's latest.
+- An evaluator counts as being at the station where they last got a crew, or, if their latest request got none, at every station that it asked at. That lasts while their crew is out and for 30 minutes after they last asked, reported or called off a crew of their own. If their latest answer had a `ready_at` of its own, they also count until five minutes after that. A disabled evaluator doesn't count.
+- A station holds up the day if it would finish last, or if it's closed, has no evaluator, is short-handed or needs another evaluator. Only trainees who are present count toward that. It also does while it has a stranded or an overdue crew, even if nobody who needs it is present.
+- `minutes_left` is a best case, in which everyone passes and no other station wants them. It counts no more evaluators than `max_crews`, but at least one. It allows for the rests between crews, helpers' too, but not for a rest that's under way or the time that a crew has already been out. It and the reasons for a wait go by the results that have been reported so far.
