@@ -8,12 +8,9 @@ import server/scenarios {
 }
 import server/two_worlds
 import ./scenes {
-  add_evaluator, add_station, butt_fails, butt_passes, call_off, chief_settings, short_ladder,
-  enroll, evaluator, ladder, log_in, outcomes, report, seats, set_up_ladder, tip_is_spoiled,
-  tip_passes,
+  add_evaluator, add_station, butt_fails, butt_passes, call_off, short_ladder, enroll, evaluator,
+  ladder, log_in, outcomes, report, seats, set_up_ladder, tip_is_spoiled, tip_passes, with_server,
 }
-
-fn with_server(scene: fn()) { scenarios.run(main, settings: chief_settings, scene) }
 
 test "the chief adds a station, which survives a crash" with scenarios {
   with_server(() => {
@@ -755,6 +752,7 @@ fn set_up_evaluator(name: Str) -> Customer {
   _ = chief.put("/evaluators/{spare_id}/access", `{"is_enabled":false}`)
 
   station = chief.post("/stations", ladder.replace("raise", "{spare_id}")).text_at("id")
+  _ = chief.put("/stations/{station}/capacity", `{"max_crews":2}`)
   for i in 0..9 { _ = enroll(chief, "Trainee {spare_id} {i}") }
   next = "/stations/{station}/crews"
   _ = report(person, person.post(next, ""), [butt_fails, tip_is_spoiled])
@@ -768,6 +766,7 @@ fn set_up_evaluator(name: Str) -> Customer {
       "/trainees/*",
       "/holdups",
       "POST /stations",
+      "PUT /stations/:id/capacity",
       "DELETE /stations/:id",
     ],
   }

@@ -2,9 +2,12 @@
 // clock.
 import json
 import server/scenarios { Reply, TestClient, anonymous, as_user }
-import ./station { Role, Roles, Station, Step }
+import ./main
+import ./station { MaxCrews, Role, Roles, Station, Step }
 
 pub const chief_settings: List<Text> = ["CHIEF_NAME=chief", "CHIEF_PASSWORD=chief password"]
+
+pub fn with_server(scene: fn()) { scenarios.run(main.main, settings: chief_settings, scene) }
 
 // Two roles are graded, and the third isn't. The butt may miss one step, unless it's the first.
 pub const ladder = `
@@ -42,16 +45,73 @@ pub fn set_up_ladder(chief: TestClient, trainees: [Str]) -> Text {
   add_station(chief, ladder)
 }
 
-// The ladder as the owner's cases have it, in which each graded role has one critical step.
-pub fn short_ladder(name: Str, rest_minutes: Int) -> Text {
-  checklist = [Step { text: "Lifts", is_critical: true }]
-  roles: Roles = [
-    Role { name: "butt", checklist },
-    Role { name: "tip", checklist },
-    Role { name: "spotter" },
-  ]
+// In the owner's cases, each graded role has one critical step.
+fn graded(name: Str) -> Role {
+  Role { name, checklist: [Step { text: "Lifts", is_critical: true }] }
+}
 
-  json.encode(Station { name, run_minutes: 5, rest_minutes, tries: 2, roles })
+pub fn ladder_station(rest_minutes: Int = 0) -> Station {
+  roles: Roles = [graded("butt"), graded("tip"), Role { name: "spotter" }]
+  Station { name: "Ladder", run_minutes: 5, rest_minutes, tries: 2, roles }
+}
+
+pub fn knots_station(run_minutes: Int = 4, max_crews: MaxCrews? = none) -> Station {
+  Station {
+    name: "Knots",
+    run_minutes,
+    rest_minutes: 0,
+    tries: 2,
+    roles: [graded("tier")],
+    max_crews,
+  }
+}
+
+pub fn hose_station(max_crews: MaxCrews? = none) -> Station {
+  roles: Roles = [graded("nozzle"), graded("backup")]
+  Station { name: "Hose", run_minutes: 8, rest_minutes: 0, tries: 2, roles, max_crews }
+}
+
+pub fn short_ladder(name: Str, rest_minutes: Int) -> Text {
+  json.encode(Station { ..ladder_station(rest_minutes), name })
+}
+
+// The people in the owner's cases, and the ids of their stations.
+pub data Day {
+  chief: TestClient,
+  ruiz: TestClient,
+  shaw: TestClient,
+  ladder: Text,
+  knots: Text,
+  hose: Text,
+}
+
+// The trainees are Ann, Bo, Cy and Di.
+pub fn set_up_day(
+  first: Station = ladder_station(),
+  second: Station = knots_station(),
+  third: Station = hose_station(),
+  away: [Str] = [],
+) -> Day {
+  chief = log_in("chief")
+  for name in ["Ann", "Bo", "Cy", "Di"] {
+    id = enroll(chief, name)
+    if away.has(name) {
+      _ = chief.put("/trainees/{id}/presence", `{"is_present":false}`)
+    }
+  }
+
+  ids = [first, second, third].map(it => chief.post("/stations", json.encode(it)).text_at("id"))
+  (ruiz, shaw) = (evaluator(chief, "ruiz"), evaluator(chief, "shaw"))
+  Day { chief, ruiz, shaw, ladder: ids[0], knots: ids[1], hose: ids[2] }
+}
+
+// `max_crews` is JSON.
+pub fn set_limit(client: TestClient, station: Str, max_crews: Str) -> Reply {
+  client.put("/stations/{station}/capacity", "\{\"max_crews\":{max_crews}}")
+}
+
+pub fn ask_at(client: TestClient, station: Str) -> Reply {
+  client.post("/stations/{station}/crews", "")
 }
 
 // Adds a station, and returns the path at which to ask for a crew.

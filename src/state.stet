@@ -162,11 +162,14 @@ pub State is saved_state.Stored {
     tx.guard_rule("only the chief sets up stations", by_chief)
 
     // Turns refer to a station's roles by position, and were graded by its checklists.
-    is_fixed = stations.all_changes(before.stations, (id, old_station, _) => {
-      old_station is none or not before.is_station_used(id)
+    is_fixed = stations.all_changes(before.stations, (id, old_station, new_station) => {
+      was = old_station else return true
+      now = new_station else return not before.is_station_used(id)
+      now == Station { ..was, max_crews: now.max_crews }
     })
 
-    kept_fixed = tx.keeps_rule("a station stays as it is once it has had a crew", is_fixed)
+    kept_fixed =
+      tx.keeps_rule("a station changes only its limit, and stays once it has had a crew", is_fixed)
     proved require kept_fixed
 
     own_crews = crews.all_new_values(before.crews, crew => crew.evaluator, id => id == tx.user_id)

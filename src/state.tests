@@ -306,13 +306,23 @@ test "a second crew can't have the same trainee or the same evaluator" {
   expect not out.crews.has_conflict("second", Crew { ..crew, evaluator: "shaw", trainees: ["bo"] })
 }
 
-test "not even the chief can change a station that has had a crew" {
+test "not even the chief can remove a station that has had a crew, or change more than its limit" {
   (out, _) = with_crew_out()
-  rule = "a station stays as it is once it has had a crew"
+  rule = "a station changes only its limit, and stays once it has had a crew"
   expect broken_rule(out, "chief", state => state.stations.remove("knots")) == rule
-  expect broken_rule(out, "chief", state => {
-    state.stations.put("knots", Station { ..knots(), tries: 1 })
-  }) == rule
+  for before in [out, with_ann_ready()] {
+    expect broken_rule(before, "chief", state => {
+      state.stations.put("knots", Station { ..knots(), tries: 1 })
+    }) == rule
+  }
+}
+
+test "only the chief changes a station's limit, even while a crew is out" {
+  (out, _) = with_crew_out()
+  closed = Station { ..knots(), max_crews: 0 }
+  expect broken_rule(out, "chief", state => state.stations.put("knots", closed)) is none
+  expect broken_rule(out, "ruiz", state => state.stations.put("knots", closed))
+    == "only the chief sets up stations"
 }
 
 test "an exam has at most 300 trainees" {

@@ -10,6 +10,7 @@ pub type Name = Text
 pub type RunMinutes = Int where 1 <= it <= 1_440
 pub type RestMinutes = Int where 0 <= it <= 1_440
 pub type Tries = Int where 1 <= it <= 5
+pub type MaxCrews = Int where 0 <= it <= 20
 pub type StepText = Text where 1 <= it.size <= 200
 pub type Checklist = List<Step> where it.size <= 40, "can have at most 40 steps"
 
@@ -38,6 +39,7 @@ pub data Station {
   rest_minutes: RestMinutes,
   tries: Tries,  // for each graded role, counting the first
   roles: Roles,
+  max_crews: MaxCrews? = none,  // how many crews it has room for at once, if there's a limit
 }
 
 pub Station is Json

@@ -7,11 +7,12 @@ import server/verbs { Verbs }
 import ./accounts
 import ./holdups { Holdup }
 import ./state { database }
-import ./station { Station }
+import ./station { MaxCrews, Station }
 
 pub fn add_routes(edit router: http.Router<Text>) {
   router.read("GET /stations", list)
   router.read("GET /holdups", list_holdups)
+  router.write("PUT /stations/:id/capacity", set_capacity)
   router.write("DELETE /stations/:id", remove)
 
   // Six full checklists don't fit in the usual limit on a body.
@@ -43,6 +44,18 @@ fn add(chief: Staff<Text>, request: Request, station: Station) -> Response {
 
     state.stations.insert(id, station)
     Created(view(id, station)).respond()
+  })
+}
+
+// The field has to be sent, so that only a null lifts the limit.
+data Capacity is Json { max_crews: MaxCrews?? }
+
+fn set_capacity(chief: Staff<Text>, request: Request, id: Str, sent: Capacity) -> Response {
+  max_crews = error.check_field("max_crews", sent.max_crews, "is needed")
+  database.write(request, chief, (state, _) => {
+    station = Station { ..error.found(state.stations.get(id)), max_crews }
+    state.stations.put(id, station)
+    http.json_of(200, view(id, station))
   })
 }
 
