@@ -28,8 +28,11 @@ pub fn call_crew(edit state: State, edit tx: Tx, station_id: Str, evaluator_name
       ) > 0
   }
 
-  // The evaluator isn't turned away while a crew could be formed, and no crew would assess more.
-  claim if succeeds and (old state).stations.row(station_id) is some(asked) {
+  // At a station with room, the evaluator isn't turned away while a crew could be formed, and no
+  // crew would assess more.
+  claim if succeeds
+      and (old state).stations.row(station_id) is some(asked)
+      and (old state).has_room_on_record(station_id, asked) {
     at = Lane { station_id, station: asked, evaluator: (old tx).user_id }
     every rival: List<Text> {
       if at.could_call(rival, old state, (old tx).now) and at.assessed_count(rival, old state) > 0 {
@@ -47,7 +50,12 @@ pub fn call_crew(edit state: State, edit tx: Tx, station_id: Str, evaluator_name
   }
 
   lane = Lane { station_id, station, evaluator: tx.user_id }
-  chosen = queue.next_crew(state, lane, tx.now)
+  chosen = if state.has_room(station_id, station) {
+    queue.next_crew(state, lane, tx.now)
+  } else {
+    none
+  }
+
   state.posts.put(tx.user_id, Post { station: station_id, evaluator_name, last_seen: tx.now })
   trainees = try chosen
   id = tx.new_id()

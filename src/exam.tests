@@ -6,7 +6,7 @@ import ./grading { Mark }
 import ./holdups { Holdup, Pace }
 import ./outlook { Outlook }
 import ./progress { Activity, Standing }
-import ./station { Step }
+import ./station { MaxCrews, Step }
 import ./trainee { Trainee }
 
 const all_names: List<Text> = ["a", "b", "c", "d", "e", "f", "g"]
@@ -38,6 +38,7 @@ type Model {
   last_seen: Map<Text, (Text, Moment)> = Map(),  // each evaluator's station, and when
   told: Map<Text, (Text, Moment)> = Map(),  // the station and `ready_at` of their latest answer
   disabled: Set<Text> = Set(),
+  limits: Map<Text, MaxCrews> = Map(),  // by station
   away: Set<Text> = Set(),
   rest_ends: Map<Text, Moment> = Map(),
   passes: Set<(Text, Text, Int)> = Set(),          // trainee, station and role
@@ -123,8 +124,20 @@ fn total_place(names: [Text], queue: [Text]) -> Int {
   names.sum(name => queue.find(name) else panic("a crew comes from the queue"))
 }
 
+fn Model.has_room(self, plan: Plan) -> Bool {
+  limit = @limits.get(plan.id) else return true
+  @out.count((_, crew) => crew.plan.id == plan.id) < limit
+}
+
 // Whether this evaluator can have a crew, or else the reason that README.md gives.
 fn Model.outlook(self, plan: Plan, evaluator: Text, now: Moment) -> Outlook {
+  unlimited = @outlook_with_room(plan, evaluator, now)
+  if @has_room(plan) or unlimited is :finished { return unlimited }
+  if @limits.get(plan.id) == 0 { return :closed }
+  if unlimited is :short_handed | :needs_other_evaluator { unlimited } else { :full }
+}
+
+fn Model.outlook_with_room(self, plan: Plan, evaluator: Text, now: Moment) -> Outlook {
   if @has_crew_at(now, plan, evaluator) { return :ready }
   if not @crews_of(@present(), plan, evaluator).is_empty() { return :waiting }
   if @names.all(name => @roles_left(name, plan).is_empty()) { return :finished }
@@ -158,6 +171,7 @@ fn Model.pace(self, plan: Plan, now: Moment) -> Pace {
   }
 
   if @present().all(name => @roles_left(name, plan).is_empty()) { return :finished }
+  if @limits.get(plan.id) == 0 { return :closed }
   if @out.any((_, crew) => crew.plan.id == plan.id) { return :running }
 
   outlooks = @staff_at(plan, now).map(evaluator => @outlook(plan, evaluator, now))
@@ -175,8 +189,9 @@ fn Model.holdup(self, plan: Plan, now: Moment) -> Holdup {
   most_in_one_role = needs.map(need => needs.count(it => it.1 == need.1)).max() else 0
   crews_left = max(most_of_one_trainee, most_in_one_role)
 
+  counted = staff.first_items(@limits.get(plan.id) else staff.size)
   var rounds = 0
-  while rounds * max(staff.size, 1) < crews_left { rounds += 1 }
+  while rounds * max(counted.size, 1) < crews_left { rounds += 1 }
 
   // Nobody is in two crews of one wave, and there's a rest before the next.
   var waves = most_of_one_trainee
@@ -187,6 +202,7 @@ fn Model.holdup(self, plan: Plan, now: Moment) -> Holdup {
     name: plan.id,
     is_holding_up: false,
     pace: @pace(plan, now),
+    max_crews: @limits.get(plan.id),
     evaluators: staff,
     trainees_left: Set.of(needs.map(need => need.0)).size,
     trainees_away: @away.count(name => not @roles_left(name, plan).is_empty()),
@@ -245,7 +261,8 @@ fn ask(edit state: State, edit model: Model, edit tx: Tx, plan: Plan) {
   (evaluator, now) = (copy tx.user_id, tx.now)
   model.last_seen[evaluator] = (plan.id, now)
   _ = model.told.swap_remove(evaluator)
-  crews = model.crews_of(model.ready(now), plan, evaluator)
+  callable = if model.has_room(plan) { model.ready(now) } else { [] }
+  crews = model.crews_of(callable, plan, evaluator)
   if call_crew(edit state, edit tx, plan.id, evaluator) is some(id) {
     members = error.found(state.crews.get(id)).trainees
     expect crews.has(members)
@@ -260,12 +277,15 @@ fn ask(edit state: State, edit model: Model, edit tx: Tx, plan: Plan) {
   expect forecast.outlook == model.outlook(plan, evaluator, now)
 
   // A reason has to point to what would help: time, another evaluator, or else more trainees.
-  expect gets_crew_later(state, model, plan, evaluator, now) == (forecast.outlook is :waiting)
+  expect gets_crew_later(state, model, plan, evaluator, now)
+    == (forecast.outlook is :waiting | :full)
   if gets_crew_later(state, model, plan, "a newcomer", now) {
-    expect forecast.outlook is :waiting | :needs_other_evaluator
+    expect forecast.outlook is :waiting | :full | :needs_other_evaluator
   }
 
-  if forecast.ready_at is some(time) {
+  if not model.has_room(plan) {
+    expect forecast.ready_at is none
+  } else if forecast.ready_at is some(time) {
     model.told[evaluator] = (plan.id, time)
     expect model.has_crew_at(time, plan, evaluator)
     expect not model.has_crew_at(time - 1ms, plan, evaluator)
@@ -298,6 +318,14 @@ fn end_crew(edit state: State, edit model: Model, tx: Tx, edit rng: random.Rng) 
   }
 
   report(edit state, tx, crew.id, sheets)
+}
+
+fn change_limit(edit state: State, edit model: Model, edit rng: random.Rng) {
+  id = copy model.plans[rng.below(model.plans.size)].id
+  limits: [MaxCrews?; 6] = [none, none, 0, 1, 1, 2]
+  limit = limits[rng.below(6)]
+  expect state.stations.update(id, station => station.max_crews = limit)
+  if limit is some(most) { model.limits[id] = most } else { _ = model.limits.swap_remove(id) }
 }
 
 fn compare_progress(state: State, model: Model, now: Moment) {
@@ -362,6 +390,9 @@ fn play_day(take model: Model, edit rng: random.Rng) {
       if is_present { _ = model.away.swap_remove(name) } else { model.away.add(name) }
     } else if rng.below(if model.disabled.has(tx.user_id) { 2 } else { 25 }) == 0 {
       if not model.disabled.swap_remove(tx.user_id) { model.disabled.add(tx.user_id) }
+    } else if rng.below(15) == 0 {
+      tx = saved_state.fake_tx("chief", now, chief_role)
+      change_limit(edit state, edit model, edit rng)
     } else if model.out.has(tx.user_id) {
       end_crew(edit state, edit model, tx, edit rng)
     } else if not model.disabled.has(tx.user_id) {

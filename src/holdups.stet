@@ -3,7 +3,7 @@ import json { Json }
 import ./outlook { Outlook }
 import ./queue { Lane }
 import ./state { State }
-import ./station { Station }
+import ./station { MaxCrews, Station }
 import ./turns { Skill }
 
 // An evaluator with no crew out counts as being at their last station for this long.
@@ -19,6 +19,7 @@ pub table Pace          | is_stalled: Bool {
   waiting               | false
   stranded_crew         | true
   overdue_crew          | true
+  closed                | true
   no_evaluator          | true
   short_handed          | true
   needs_other_evaluator | true
@@ -30,6 +31,7 @@ pub data Holdup {
   name: Text,
   is_holding_up: Bool,
   pace: Pace,
+  max_crews: MaxCrews?,
   evaluators: List<Text>,
   trainees_left: Int,
   trainees_away: Int,
@@ -163,6 +165,7 @@ fn measure(
     name: station.name,
     is_holding_up: false,
     pace: if crews_left == 0 { :finished } else { pace(state, id, station, staff, now) },
+    max_crews: station.max_crews,
     evaluators: staff.map(evaluator => evaluator.name),
     trainees_left: roles_left.count(count => count > 0),
     trainees_away: away.count(trainee => skills.any(skill => turns.needs(trainee, skill, station))),
@@ -184,7 +187,8 @@ fn minutes_left(
 ) -> Int {
   if crews == 0 { return 0 }
 
-  for_evaluators = crews.ceil_div(max(evaluators, 1)) * station.run_minutes
+  working = min(evaluators, station.max_crews else evaluators)
+  for_evaluators = crews.ceil_div(max(working, 1)) * station.run_minutes
   crews_at_once = max(present / station.roles.size, 1)
   rounds = max(most_roles, crews.ceil_div(crews_at_once))
   for_trainees = rounds * station.run_minutes + (rounds - 1) * station.rest_minutes
@@ -192,6 +196,7 @@ fn minutes_left(
 }
 
 fn pace(state: State, id: Str, station: Station, staff: [Evaluator], now: Moment) -> Pace {
+  if station.is_closed() { return :closed }
   if staff.any(evaluator => evaluator.has_crew) { return :running }
 
   var outlooks = List<Outlook>()
@@ -203,8 +208,9 @@ fn pace(state: State, id: Str, station: Station, staff: [Evaluator], now: Moment
 
   best = outlooks.min_by(each => Int(each)) else return :no_evaluator
   match best {
-    :ready => :running
+    :ready | :full => :running
     :waiting => :waiting
+    :closed => :closed
     :short_handed => :short_handed
     :needs_other_evaluator => :needs_other_evaluator
     :finished => :finished

@@ -10,6 +10,7 @@ import server/two_worlds
 import ./scenes {
   add_evaluator, add_station, butt_fails, butt_passes, call_off, short_ladder, enroll, evaluator,
   ladder, log_in, outcomes, report, seats, set_up_ladder, tip_is_spoiled, tip_passes, with_server,
+  holdup_lines, staffing,
 }
 
 test "the chief adds a station, which survives a crash" with scenarios {
@@ -422,16 +423,6 @@ test "the chief sees each trainee's remaining skills, and their turns" with scen
   })
 }
 
-// Each station's line of the chief's list, with a ! if it's holding up the day.
-fn holdup_lines(chief: TestClient) -> List<Text> {
-  reply = chief.get("/holdups")
-  List<Text>.filled_by(Size(reply.int_at("stations.size")), i => {
-    (name, pace) = (reply.text_at("stations.{i}.name"), reply.text_at("stations.{i}.pace"))
-    flag = if reply.json_at("stations.{i}.is_holding_up") == "true" { "!" } else { "" }
-    "{name}{flag} {pace} {reply.int_at("stations.{i}.minutes_left")}"
-  })
-}
-
 test "the day is held up by the slowest station, and by any that has no evaluator" with scenarios {
   with_server(() => {
     chief = log_in("chief")
@@ -578,17 +569,6 @@ test "an overdue crew holds up the day even if everyone has been marked away" wi
     wait(15m)
     expect holdup_lines(chief) == ["Ladder raise! overdue_crew 0"]
   })
-}
-
-// Each station's pace and evaluators, in the order of the stations' names.
-fn staffing(chief: TestClient) -> List<Text> {
-  reply = chief.get("/holdups")
-  List<Text>
-    .filled_by(Size(reply.int_at("stations.size")), i => {
-      (name, pace) = (reply.text_at("stations.{i}.name"), reply.text_at("stations.{i}.pace"))
-      "{name} {pace} {reply.json_at("stations.{i}.evaluators")}"
-    })
-    .sorted()
 }
 
 // Ruiz reports two passes at 9:05 and asks again at 9:06. Returns the `ready_at` that he's given.

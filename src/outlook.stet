@@ -8,6 +8,8 @@ import ./turns { Turns }
 pub type Outlook =
   | ready
   | waiting                // for trainees who are resting or in other crews
+  | full                   // There's no room until a crew there ends.
+  | closed                 // Its limit is 0.
   | short_handed           // No evaluator could make a crew of those who are present.
   | needs_other_evaluator  // Retests of this evaluator's are all that's left, or block every crew.
   | finished               // Nobody needs this station any more.
@@ -23,6 +25,8 @@ pub fn forecast(state: State, lane: Lane, now: Moment) -> Forecast {
   if not trainees.any(((id, _)) => needs_station(turns, id, lane)) {
     return Forecast { outlook: :finished }
   }
+
+  if lane.station.is_closed() { return Forecast { outlook: :closed } }
 
   var present = List<Prospect>(), is_needed_here = false
   for (id, trainee) in trainees {
@@ -42,6 +46,7 @@ pub fn forecast(state: State, lane: Lane, now: Moment) -> Forecast {
     return Forecast { outlook: if could_help { :needs_other_evaluator } else { :short_handed } }
   }
 
+  if not state.has_room(lane.station_id, lane.station) { return Forecast { outlook: :full } }
   if can_form_by(present, lane, now) { return Forecast { outlook: :ready } }
 
   times = present.filter_map(prospect => prospect.ready_at).sorted()

@@ -144,3 +144,37 @@ pub fn call_off(client: TestClient, called: Reply) -> Reply {
 pub fn outcomes(reply: Reply) -> List<Text> {
   List<Text>.filled_by(Size(reply.int_at("seats.size")), i => reply.text_at("seats.{i}.outcome"))
 }
+
+// Reports this mark for each assessed role of the crew in `called`.
+pub fn mark_all(client: TestClient, called: Reply, mark: Str) {
+  var checklists = List<Text>()
+  for i, seat in seats(called) {
+    role = called.text_at("crew.seats.{i}.role")
+    if seat.ends_with("assessed") {
+      checklists.push(`{"role":"` + role + `","marks":["` + mark + `"]}`)
+    }
+  }
+
+  expect report(client, called, checklists.map(checklist => checklist[..])).status() == 200
+}
+
+// Each station's line of the chief's list, with a ! if it's holding up the day.
+pub fn holdup_lines(chief: TestClient) -> List<Text> {
+  reply = chief.get("/holdups")
+  List<Text>.filled_by(Size(reply.int_at("stations.size")), i => {
+    (name, pace) = (reply.text_at("stations.{i}.name"), reply.text_at("stations.{i}.pace"))
+    flag = if reply.json_at("stations.{i}.is_holding_up") == "true" { "!" } else { "" }
+    "{name}{flag} {pace} {reply.int_at("stations.{i}.minutes_left")}"
+  })
+}
+
+// Each station's pace and evaluators, in the order of the stations' names.
+pub fn staffing(chief: TestClient) -> List<Text> {
+  reply = chief.get("/holdups")
+  List<Text>
+    .filled_by(Size(reply.int_at("stations.size")), i => {
+      (name, pace) = (reply.text_at("stations.{i}.name"), reply.text_at("stations.{i}.pace"))
+      "{name} {pace} {reply.json_at("stations.{i}.evaluators")}"
+    })
+    .sorted()
+}

@@ -92,6 +92,19 @@ pub fn State.has_crew_out(self, evaluator: Str) -> Bool {
   @crews.count_by(it => it.out_with_evaluator, evaluator) > 0
 }
 
+// It has no limit, or fewer crews are out there than that.
+pub spec fn State.has_room_on_record(self, id: Str, station: Station) -> Bool {
+  limit = station.max_crews else return true
+  @crews.rows_with(it => it.out_at_station, id).size() < limit
+}
+
+pub fn State.has_room(self, id: Str, station: Station) -> Bool {
+  claim result == @has_room_on_record(id, station)
+
+  limit = station.max_crews else return true
+  @crews.count_by(it => it.out_at_station, id) < limit
+}
+
 pub fn State.station_of(self, crew: Crew) -> Station {
   @stations.get(crew.station) else panic("a crew's station is kept")
 }
@@ -228,6 +241,19 @@ pub State is saved_state.Stored {
 
     kept_out = tx.keeps_rule("a new crew is out", begin_out)
     proved require kept_out
+
+    // A lower limit ends no crew, so this looks only at the stations that have just been sent one.
+    fit = crews.all_new_values(
+      before.crews,
+      crew => crew.station,
+      id => {
+        limit = stations.get(id)?.max_crews else return true
+        crews.count_by(it => it.out_at_station, id) <= limit
+      },
+    )
+
+    kept_room = tx.keeps_rule("a crew is called only to a station that has room for it", fit)
+    proved require kept_room
 
     // Either side can break this rule, so both are looked at.
     turns_match = crews.all_changes(before.crews, (id, _, new_crew) => {

@@ -208,6 +208,24 @@ test "nobody is called from a crew or a rest, or retested by the evaluator who f
   }
 }
 
+test "no crew is called to a station that's closed or full" {
+  var state = with_ann_ready()
+  state.crews.insert("first", Crew { ..anns_crew(), evaluator: "shaw", trainees: ["bo"] })
+  state.crews.insert("ended", Crew { ..anns_crew(), status: :called_off })
+  state.crews.insert("far", Crew {
+    ..anns_crew(),
+    station: "hose",
+    evaluator: "tate",
+    trainees: ["cy"],
+  })
+
+  rule = "a crew is called only to a station that has room for it"
+  for limit in 0..=2 {
+    state.stations.put("knots", Station { ..knots(), max_crews: limit })
+    expect broken_by_call(state) == if limit == 2 { none } else { some(rule) }
+  }
+}
+
 test "a crew that was never called can't be saved, with a report or without" {
   for status in [reported([:done]), :called_off] {
     crew = Crew { ..anns_crew(), status }

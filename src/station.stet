@@ -43,3 +43,5 @@ pub data Station {
 }
 
 pub Station is Json
+
+pub fn Station.is_closed(self) -> Bool { @max_crews == 0 }

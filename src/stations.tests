@@ -1,6 +1,10 @@
 // The room at a station.
-import server/scenarios { kill, start }
-import ./scenes { Day, ask_at, knots_station, ladder, set_limit, set_up_day, with_server }
+import tasks
+import server/scenarios { kill, start, wait }
+import ./scenes {
+  Day, ask_at, holdup_lines, hose_station, mark_all, seats, staffing, knots_station, ladder,
+  set_limit, set_up_day, with_server,
+}
 
 test "a limit is given at setup, changed at any time, and outlasts a restart" with scenarios {
   with_server(() => {
@@ -38,5 +42,64 @@ test "only the chief sets a limit, which is 0 to 20, and nothing else can be set
     }
 
     expect chief.get("/stations").int_at("stations.1.max_crews") == 1
+  })
+}
+
+test "every crew that's out takes room, and a lower limit ends none" with scenarios {
+  with_server(() => {
+    Day { chief, ruiz, shaw, knots, .. } = set_up_day(second: knots_station(max_crews: 1))
+    askers = [ruiz, shaw]
+    replies = simulate(only: [], () => tasks.map_index(2, i => ask_at(askers[i], knots)))
+    (won, lost) = if replies[0].status() == 201 { (0, 1) } else { (1, 0) }
+    expect seats(replies[won]) == ["Ann assessed"]
+    expect replies[lost].status() == 200 and replies[lost].body == `{"reason":"full"}`
+    expect staffing(chief)[1] == `Knots running ["ruiz","shaw"]`
+    expect holdup_lines(chief)[2] == "Knots running 16"
+    expect chief.get("/holdups").int_at("stations.2.max_crews") == 1
+
+    _ = set_limit(chief, knots, "2")
+    expect holdup_lines(chief)[2] == "Knots running 8"
+    second = ask_at(askers[lost], knots)
+    expect seats(second) == ["Bo assessed"]
+
+    _ = set_limit(chief, knots, "0")
+    expect chief.get("/crews").int_at("crews.size") == 2
+    expect holdup_lines(chief)[2] == "Knots! closed 16"
+
+    _ = set_limit(chief, knots, "1")
+    mark_all(ruiz, if won == 0 { replies[0] } else { second }, "done")
+    expect ask_at(ruiz, knots).body == `{"reason":"full"}`
+    mark_all(shaw, if won == 0 { second } else { replies[1] }, "done")
+    expect seats(ask_at(ruiz, knots)) == ["Cy assessed"]
+  })
+}
+
+test "a station without room gives the first reason that fits" with scenarios {
+  with_server(() => {
+    day = set_up_day(second: knots_station(max_crews: 1), away: ["Cy", "Di"])
+    Day { chief, ruiz, shaw, knots, .. } = day
+    expect ask_at(ruiz, day.ladder).body == `{"reason":"short_handed"}`
+    _ = set_limit(chief, day.ladder, "0")
+    expect ask_at(ruiz, day.ladder).body == `{"reason":"closed"}`
+
+    for _ in 0..2 { mark_all(ruiz, ask_at(ruiz, knots), "missed") }
+    _ = ask_at(shaw, knots)
+    expect ask_at(ruiz, knots).body == `{"reason":"needs_other_evaluator"}`
+    expect ask_at(chief, knots).body == `{"reason":"full"}`
+  })
+}
+
+test "an overdue or a stranded crew still takes room, and is shown before `closed`" with scenarios {
+  with_server(() => {
+    Day { chief, ruiz, shaw, hose, .. } = set_up_day(third: hose_station(max_crews: 1))
+    access = "/evaluators/{ask_at(ruiz, hose).text_at("crew.evaluator.id")}/access"
+    wait(21m)
+    for (is_enabled, pace) in [(true, "overdue_crew"), (false, "stranded_crew")] {
+      _ = chief.put(access, "\{\"is_enabled\":{is_enabled}}")
+      expect ask_at(shaw, hose).body == `{"reason":"full"}`
+      _ = set_limit(chief, hose, "0")
+      expect holdup_lines(chief)[0] == "Hose! {pace} 32"
+      _ = set_limit(chief, hose, "1")
+    }
   })
 }
