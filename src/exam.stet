@@ -56,7 +56,7 @@ pub fn call_crew(edit state: State, edit tx: Tx, station_id: Str, evaluator_name
     none
   }
 
-  state.posts.put(tx.user_id, Post { station: station_id, evaluator_name, last_seen: tx.now })
+  state.posts.put(tx.user_id, Post { stations: [station_id], evaluator_name, last_seen: tx.now })
   trainees = try chosen
   id = tx.new_id()
   for role, trainee_id in trainees {

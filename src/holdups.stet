@@ -6,7 +6,7 @@ import ./state { State }
 import ./station { MaxCrews, Station }
 import ./turns { Skill }
 
-// An evaluator with no crew out counts as being at their last station for this long.
+// An evaluator with no crew out counts as being at their last stations for this long.
 const presence = 30m
 
 // One who was told when to come back also counts until this long after that.
@@ -124,7 +124,8 @@ fn staff_at(state: State, station_id: Str, now: Moment) -> List<Evaluator> {
   for (id, post) in state.posts.all().to_list() {
     has_crew = state.has_crew_out(id)
     is_expected = post.ready_at is some(time) and now < time + grace
-    if post.station == station_id and (has_crew or is_expected or now < post.last_seen + presence) {
+    if post.stations.has(station_id)
+        and (has_crew or is_expected or now < post.last_seen + presence) {
       staff.push(Evaluator { id, name: post.evaluator_name, has_crew })
     }
   }

@@ -63,13 +63,25 @@ pub CrewIndexes is store.Indexes<Text, Crew> {
   }
 }
 
-// The station at which an evaluator last asked for a crew, and when they last asked or reported.
+// The stations at which an evaluator counts as being, and when they last asked or reported.
 pub data Post {
-  station: Text,
+  stations: List<Text>,
   evaluator_name: Text,
   last_seen: Moment,
   ready_at: Moment? = none,  // when they were told to come back, if their latest answer said
 }
+
+pub Post is store.Row {
+  version = 2
+  fn upgrade(take old: PostV1) -> Post {
+    PostV1 { station, evaluator_name, last_seen, ready_at } = take old
+    Post { stations: [station], evaluator_name, last_seen, ready_at }
+  }
+}
+
+// A Post from the releases in which an evaluator was always at just one station.
+data PostV1 { station: Text, evaluator_name: Text, last_seen: Moment, ready_at: Moment? = none }
+pub PostV1 is store.Row
 
 pub type State {
   pub stations: store.Table<Text, Station, store.InMemory, StationIndexes> = store.Table(),

@@ -5,14 +5,18 @@ import server/scenarios {
   TestClient, anonymous, becomes_true, kill, move_clock, start, stored_rows,
 }
 import ./main
-import ./scenes { chief_settings, log_in, outcomes, seats }
+import ./scenes { chief_settings, log_in, outcomes, seats, staffing }
 
 const old_data: [(Str, [u8])] = embed "../test/old_data/"
 
+// This is from the last release that had no limits. At the owner's three stations, Ruiz has passed
+// Ann at Knots.
+const data_before_limits: [(Str, [u8])] = embed "../test/data_before_limits/"
+
 // The scene begins a minute after that data was written, and before the server has been started.
-fn with_old_data(scene: fn()) {
+fn with_old_data(files: [(Str, [u8])], scene: fn()) {
   scenarios.run(main.main, autostart: false, settings: chief_settings, () => {
-    for (name, bytes) in old_data { scenarios.write_file("data/{name}", bytes) }
+    for (name, bytes) in files { scenarios.write_file("data/{name}", bytes) }
     move_clock(1m)
     scene()
   })
@@ -23,7 +27,7 @@ fn record_of(chief: TestClient, place: Int) -> scenarios.Reply {
 }
 
 test "old data keeps its turns, tries, retests and open crews" with scenarios {
-  with_old_data(() => {
+  with_old_data(old_data, () => {
     start([])
     (chief, ruiz, shaw) = (log_in("chief"), log_in("ruiz"), log_in("shaw"))
     ann = record_of(chief, 0)
@@ -50,7 +54,7 @@ test "old data keeps its turns, tries, retests and open crews" with scenarios {
 // This runs many times, with a crash, a power loss or a bad disk at each write in turn.
 test "whatever fails during the upgrade, no turn is lost" with scenarios {
   set_time_limit(120s)
-  with_old_data(() => {
+  with_old_data(old_data, () => {
     simulate(() => start([]))
 
     // A start whose tasks are resumed late may not be listening yet.
@@ -59,5 +63,16 @@ test "whatever fails during the upgrade, no turn is lost" with scenarios {
     expect [0, 1, 2, 3, 4, 5].map(place => record_of(chief, place).int_at("turns.size"))
       == [101, 101, 101, 1, 1, 1]
     expect stored_rows("trainees").is_empty()
+  })
+}
+
+test "data from before there were limits has none, and keeps Ruiz at his station" with scenarios {
+  with_old_data(data_before_limits, () => {
+    start([])
+    chief = log_in("chief")
+    stations = chief.get("/stations")
+    expect stations.int_at("stations.size") == 3 and not stations.contains("max_crews")
+    expect staffing(chief)
+      == ["Hose no_evaluator []", `Knots running ["ruiz"]`, "Ladder no_evaluator []"]
   })
 }
