@@ -57,8 +57,8 @@ fn list(_: Staff<Text>) -> EvaluatorList {
   EvaluatorList { evaluators: database.members().list().items.map(view) }
 }
 
-pub fn disabled_ids() -> Set<Text> {
-  Set.of(database.members().list().items.filter(it => it.disabled).map(it => copy it.id))
+pub fn disabled_ids(everyone: members.Members) -> Set<Text> {
+  Set.of(everyone.list().items.filter(it => it.disabled).map(it => copy it.id))
 }
 
 data NewEvaluator is Json { name: Text, password: Text }

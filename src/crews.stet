@@ -3,7 +3,9 @@ import error
 import json { Json }
 import server/http { Created, Reply, Request, Response, SignedIn }
 import server/verbs { Verbs }
+import ./accounts
 import ./crew { Crew, Sheet, Status }
+import ./dispatch
 import ./exam
 import ./grading { Mark }
 import ./outlook { Outlook }
@@ -15,6 +17,7 @@ import ./turns { Duty, Outcome, Turn }
 
 pub fn add_routes(edit router: http.Router<Text>) {
   router.write("POST /stations/:id/crews", next_crew)
+  router.write("POST /crews", next_crew_anywhere)
   router.read("GET /crews", list)
   router.read("GET /crews/:id", show)
   router.write("POST /crews/:id/report", report)
@@ -108,6 +111,39 @@ fn next_crew(caller: SignedIn<Text>, request: Request, id: Str) -> Response {
 
     forecast = exam.put_off(edit state, tx, id)
     http.json_of(200, NoCrew { reason: forecast.outlook, ready_at: forecast.ready_at })
+  })
+}
+
+type StationIds = List<Text> where not it.is_empty(), "can't be empty"
+
+// A null is refused, since some clients write an empty list that way.
+data Asked { stations: StationIds? }
+Asked is Json { null_is_none = false }
+
+data NoCrewAt { id: Text, name: Text, reason: Outlook, ready_at: Moment? }
+data NoCrewAnywhere is Json { reason: Outlook, ready_at: Moment?, stations: List<NoCrewAt> }
+
+fn next_crew_anywhere(caller: SignedIn<Text>, request: Request, sent: Asked) -> Response {
+  database.write(request, caller, (state, tx) => {
+    name = (tx.members.get(tx.user_id) else panic("the caller is a member")).name
+    asked: List<Text> = sent.stations else state.stations.all().keys()
+    disabled = accounts.disabled_ids(tx.members)
+    if dispatch.call_crew(edit state, edit tx, asked, name, disabled) is some(crew_id) {
+      return Created(Called { crew: view(state, crew_id) }).respond()
+    }
+
+    wait = dispatch.put_off(edit state, tx, asked, name)
+    stations = wait.stations.map(it => {
+      NoCrewAt {
+        id: it.id,
+        name: it.name,
+        reason: it.forecast.outlook,
+        ready_at: it.forecast.ready_at,
+      }
+    })
+
+    (reason, ready_at) = (wait.overall.outlook, wait.overall.ready_at)
+    http.json_of(200, NoCrewAnywhere { reason, ready_at, stations })
   })
 }
 

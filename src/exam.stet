@@ -45,17 +45,10 @@ pub fn call_crew(edit state: State, edit tx: Tx, station_id: Str, evaluator_name
   }
 
   station = error.found(state.stations.get(station_id))
-  if state.has_crew_out(tx.user_id) {
-    fail error.conflict("your last crew is still out", code: "crew_out")
-  }
+  check_has_no_crew(state, tx.user_id)
 
   lane = Lane { station_id, station, evaluator: tx.user_id }
-  chosen = if state.has_room(station_id, station) {
-    queue.next_crew(state, lane, tx.now)
-  } else {
-    none
-  }
-
+  chosen = crew_on_offer(state, lane, tx.now)
   state.posts.put(tx.user_id, Post { stations: [station_id], evaluator_name, last_seen: tx.now })
   trainees = try chosen
   id = tx.new_id()
@@ -110,6 +103,21 @@ pub fn call_crew(edit state: State, edit tx: Tx, station_id: Str, evaluator_name
 
   state.crews.insert(id, crew)
   id
+}
+
+pub fn check_has_no_crew(state: State, evaluator: Str) {
+  if state.has_crew_out(evaluator) {
+    fail error.conflict("your last crew is still out", code: "crew_out")
+  }
+}
+
+// The trainees that `call_crew` would call now.
+pub fn crew_on_offer(state: State, lane: Lane, now: Moment) -> List<Text>? {
+  if state.has_room(lane.station_id, lane.station) {
+    queue.next_crew(state, lane, now)
+  } else {
+    none
+  }
 }
 
 // Says why `call_crew` has just found no crew for the evaluator, and saves when they're due back.

@@ -4,7 +4,7 @@ import ./outlook { Outlook }
 import ./queue { Lane }
 import ./state { State }
 import ./station { MaxCrews, Station }
-import ./turns { Skill }
+import ./turns { Skill, Turns }
 
 // An evaluator with no crew out counts as being at their last stations for this long.
 const presence = 30m
@@ -67,7 +67,7 @@ pub fn list(state: State, disabled: Set<Text>, now: Moment) -> List<Holdup> {
         }
     }
 
-    staff = staff_at(state, id, now).filter(evaluator => not disabled.has(evaluator.id))
+    staff = staff_at(state, id, disabled, now)
     var holdup = measure(state, id, station, staff, present, away, now)
     if stuck_crew(state, id, station, disabled, now) is some(stuck) { holdup.pace = stuck }
     holdups.push(holdup)
@@ -119,18 +119,50 @@ fn stuck_crew(state: State, id: Str, station: Station, disabled: Set<Text>, now:
 
 data Evaluator { id: Text, name: Text, has_crew: Bool }
 
-fn staff_at(state: State, station_id: Str, now: Moment) -> List<Evaluator> {
+fn staff_at(state: State, station_id: Str, disabled: Set<Text>, now: Moment) -> List<Evaluator> {
   var staff = List<Evaluator>()
   for (id, post) in state.posts.all().to_list() {
+    if disabled.has(id) or not post.stations.has(station_id) { continue }
     has_crew = state.has_crew_out(id)
     is_expected = post.ready_at is some(time) and now < time + grace
-    if post.stations.has(station_id)
-        and (has_crew or is_expected or now < post.last_seen + presence) {
+    if has_crew or is_expected or now < post.last_seen + presence {
       staff.push(Evaluator { id, name: post.evaluator_name, has_crew })
     }
   }
 
   staff
+}
+
+// The work that's left at a station. `needs` has a row for each trainee, and a column for each
+// role.
+data Backlog { needs: List<List<Bool>>, trainees: Int, crews: Int, most_roles: Int }
+
+fn backlog(turns: Turns, id: Str, station: Station, present: [Text]) -> Backlog {
+  skills = skills_of(id, station)
+  needs = present.map(trainee => skills.map(skill => turns.needs(trainee, skill, station)))
+  roles_left = needs.map(row => row.count(is_needed => is_needed))
+
+  // A crew assesses one trainee in each role, and each trainee in one role.
+  longest_line = skills.map(skill => needs.count(row => row[skill.role])).max() else 0
+  most_roles = roles_left.max() else 0
+  trainees = roles_left.count(count => count > 0)
+  Backlog { needs, trainees, crews: max(longest_line, most_roles), most_roles }
+}
+
+fn skills_of(id: Str, station: Station) -> List<Skill> {
+  List<Skill>.filled_by(station.roles.size, role => Skill { station: id, role })
+}
+
+// The `minutes_left` that `list` would show for this station, without the work of finding its pace.
+pub fn minutes_left_at(
+  state: State,
+  id: Str,
+  station: Station,
+  disabled: Set<Text>,
+  now: Moment,
+) -> Int {
+  left = backlog(state.turns, id, station, state.ids_of(is_present: true))
+  minutes_left(station, left, staff_at(state, id, disabled, now).size)
 }
 
 fn measure(
@@ -145,47 +177,36 @@ fn measure(
   claim result.id == id
 
   turns = state.turns
-  skills = List<Skill>.filled_by(station.roles.size, role => Skill { station: id, role })
-  needs = present.map(trainee => skills.map(skill => turns.needs(trainee, skill, station)))
-  roles_left = needs.map(row => row.count(is_needed => is_needed))
+  (skills, left) = (skills_of(id, station), backlog(turns, id, station, present))
   var blocked_retests = 0
   for place, trainee in present {
     blocked_retests += skills.count(skill => {
       not staff.is_empty()
-        and needs[place][skill.role]
+        and left.needs[place][skill.role]
         and staff.all(evaluator => turns.was_failed_by(trainee, evaluator.id, skill))
     })
   }
 
-  // A crew assesses one trainee in each role, and each trainee in one role.
-  longest_line = skills.map(skill => needs.count(row => row[skill.role])).max() else 0
-  most_roles = roles_left.max() else 0
-  crews_left = max(longest_line, most_roles)
   Holdup {
     id,
     name: station.name,
     is_holding_up: false,
-    pace: if crews_left == 0 { :finished } else { pace(state, id, station, staff, now) },
+    pace: if left.crews == 0 { :finished } else { pace(state, id, station, staff, now) },
     max_crews: station.max_crews,
     evaluators: staff.map(evaluator => evaluator.name),
-    trainees_left: roles_left.count(count => count > 0),
+    trainees_left: left.trainees,
     trainees_away: away.count(trainee => skills.any(skill => turns.needs(trainee, skill, station))),
     blocked_retests,
-    crews_left,
-    minutes_left: minutes_left(station, crews_left, most_roles, staff.size, present.size),
+    crews_left: left.crews,
+    minutes_left: minutes_left(station, left, staff.size),
   }
 }
 
 // A best case, in which everyone passes and no other station wants them. It's set by the crews that
 // each evaluator has to see, or by the rounds that the trainees need, with a rest between each two.
 // A station is reckoned as if it had at least one evaluator, and enough trainees for one crew.
-fn minutes_left(
-  station: Station,
-  crews: Int,
-  most_roles: Int,
-  evaluators: Int,
-  present: Int,
-) -> Int {
+fn minutes_left(station: Station, left: Backlog, evaluators: Int) -> Int {
+  (crews, most_roles, present) = (left.crews, left.most_roles, left.needs.size)
   if crews == 0 { return 0 }
 
   working = min(evaluators, station.max_crews else evaluators)

@@ -1,16 +1,13 @@
 import random
 import tasks
-import time
 import server/access_test { Customer }
 import server/request_search
-import server/scenarios {
-  Reply, TestClient, anonymous, checkpoint, kill, power_loss, start, stored_rows, wait,
-}
+import server/scenarios { Reply, TestClient, anonymous, kill, power_loss, start, stored_rows, wait }
 import server/two_worlds
 import ./scenes {
-  add_evaluator, add_station, butt_fails, butt_passes, call_off, short_ladder, enroll, evaluator,
-  ladder, log_in, outcomes, report, seats, set_up_ladder, tip_is_spoiled, tip_passes, with_server,
-  holdup_lines, staffing,
+  add_evaluator, add_station, ask_among, butt_fails, butt_passes, call_off, short_ladder, enroll,
+  evaluator, ladder, log_in, outcomes, report, seats, set_up_ladder, tip_is_spoiled, tip_passes,
+  with_server, holdup_lines, staffing, time_at, wait_until,
 }
 
 test "the chief adds a station, which survives a crash" with scenarios {
@@ -505,13 +502,6 @@ test "an evaluator who has been disabled doesn't keep a station running" with sc
 
 const both_pass: [Str] = [`{"role":"butt","marks":["done"]}`, tip_passes]
 
-// The server's time, by a field of its reply.
-fn time_at(reply: Reply, path: Str) -> Moment {
-  time.parse(reply.text_at(path)) else panic("that isn't a time")
-}
-
-fn wait_until(moment: Moment) { wait(moment - Moment.from_ms(checkpoint().at)) }
-
 test "an overdue crew holds up the day, and can still be reported" with scenarios {
   with_server(() => {
     chief = log_in("chief")
@@ -737,7 +727,7 @@ fn set_up_evaluator(name: Str) -> Customer {
   next = "/stations/{station}/crews"
   _ = report(person, person.post(next, ""), [butt_fails, tip_is_spoiled])
   _ = person.post("/crews/{person.post(next, "").text_at("crew.id")}/call-off", "")
-  _ = person.post(next, "")
+  _ = ask_among(person, [station])
   Customer {
     people: [person],
     staff: [chief],
@@ -759,6 +749,7 @@ test "each route keeps evaluators apart, and out of the chief's business" with s
   access_test.run(with_server, set_up_evaluator, [
     :shared_reply("GET /stations"),
     :shared_input("POST /stations/:id/crews", "id"),
+    :shared("POST /crews"),  // It takes and lists stations, which are every evaluator's.
     :shared_table("roster"),
   ])
 }

@@ -1,7 +1,8 @@
 // What the tests of the routes share. They run the real server on a simulated network, disk and
 // clock.
 import json
-import server/scenarios { Reply, TestClient, anonymous, as_user }
+import time
+import server/scenarios { Reply, TestClient, anonymous, as_user, checkpoint, wait }
 import ./main
 import ./station { MaxCrews, Role, Roles, Station, Step }
 
@@ -131,6 +132,19 @@ pub const butt_fails = `{"role":"butt","marks":["missed","done","done"]}`
 pub const tip_passes = `{"role":"tip","marks":["done"]}`
 pub const tip_is_spoiled = `{"role":"tip","marks":["spoiled"],"partner":"butt"}`
 
+pub fn ask_anywhere(client: TestClient) -> Reply { client.post("/crews", `{}`) }
+
+pub fn ask_among(client: TestClient, stations: [Text]) -> Reply {
+  client.post("/crews", json.object().put("stations", copy stations).finish())
+}
+
+// The crew in this reply, as in "Hose: Ann, Bo".
+pub fn sent_to(reply: Reply) -> Text {
+  expect reply.status() == 201
+  names = seats(reply).map(seat => copy seat.cut(' ').0)
+  "{reply.text_at("crew.station.name")}: {names.join(", ")}"
+}
+
 // Reports these checklists for the crew in `called`.
 pub fn report(client: TestClient, called: Reply, checklists: [Str]) -> Reply {
   body = "\{\"checklists\":[{checklists.join(",")}]}"
@@ -178,3 +192,10 @@ pub fn staffing(chief: TestClient) -> List<Text> {
     })
     .sorted()
 }
+
+// The server's time, by a field of its reply.
+pub fn time_at(reply: Reply, path: Str) -> Moment {
+  time.parse(reply.text_at(path)) else panic("that isn't a time")
+}
+
+pub fn wait_until(moment: Moment) { wait(moment - Moment.from_ms(checkpoint().at)) }

@@ -32,6 +32,7 @@ pub TraineeIndexes is store.Indexes<Text, Trainee> {
 
 pub data CrewIndexes {
   station: store.Index<Text>,
+  evaluator: store.Index<Text>,
   out_at_station: store.Index<Text>,
   out_with_evaluator: store.Index<Text>,
   out_with_trainee: store.Index<Text>,
@@ -55,6 +56,7 @@ pub CrewIndexes is store.Indexes<Text, Crew> {
     }
 
     @station.add(crew.station)
+    @evaluator.add(crew.evaluator)
     if crew.is_out() {
       @out_at_station.add(crew.station)
       @out_with_evaluator.add_unique(crew.evaluator)
@@ -102,6 +104,11 @@ pub fn State.is_station_used(self, id: Str) -> Bool {
 
 pub fn State.has_crew_out(self, evaluator: Str) -> Bool {
   @crews.count_by(it => it.out_with_evaluator, evaluator) > 0
+}
+
+// The station of the evaluator's last crew, however that ended. Crews' ids sort by age.
+pub fn State.last_station(self, evaluator: Str) -> Text? {
+  @crews.all_with_key(it => it.evaluator, evaluator).reversed().limit(1).values().first()?.station
 }
 
 // It has no limit, or fewer crews are out there than that.

@@ -73,6 +73,6 @@ data HoldupList is Json { stations: List<Holdup> }
 
 fn list_holdups(_: Staff<Text>, request: Request) -> HoldupList {
   now = Clock.now()
-  disabled = accounts.disabled_ids()
+  disabled = accounts.disabled_ids(database.members())
   database.read(request, state => HoldupList { stations: holdups.list(state, disabled, now) })
 }

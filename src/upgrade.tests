@@ -5,7 +5,9 @@ import server/scenarios {
   TestClient, anonymous, becomes_true, kill, move_clock, start, stored_rows,
 }
 import ./main
-import ./scenes { chief_settings, log_in, outcomes, seats, staffing }
+import ./scenes {
+  ask_among, ask_anywhere, chief_settings, log_in, sent_to, set_limit, outcomes, seats, staffing,
+}
 
 const old_data: [(Str, [u8])] = embed "../test/old_data/"
 
@@ -69,10 +71,23 @@ test "whatever fails during the upgrade, no turn is lost" with scenarios {
 test "data from before there were limits has none, and keeps Ruiz at his station" with scenarios {
   with_old_data(data_before_limits, () => {
     start([])
-    chief = log_in("chief")
+    (chief, ruiz) = (log_in("chief"), log_in("ruiz"))
     stations = chief.get("/stations")
     expect stations.int_at("stations.size") == 3 and not stations.contains("max_crews")
+
+    hose = stations.text_at("stations.2.id")
+    expect ask_among(ruiz, []).status() == 400
+    expect ruiz.post("/crews", `{"stations":null}`).status() == 400
+    expect ask_among(ruiz, [hose, "nowhere"]).status() == 404
     expect staffing(chief)
       == ["Hose no_evaluator []", `Knots running ["ruiz"]`, "Ladder no_evaluator []"]
+
+    expect sent_to(ask_anywhere(ruiz)) == "Knots: Bo"
+    again = ask_anywhere(ruiz)
+    expect again.status() == 409 and again.text_at("error") == "crew_out"
+
+    expect set_limit(ruiz, hose, "1").status() == 403
+    expect ["-1", "21"].all(limit => set_limit(chief, hose, limit).status() == 400)
+    expect set_limit(chief, "nowhere", "1").status() == 404
   })
 }

@@ -1,0 +1,148 @@
+// Asking at several stations. The random days in exam.tests do so too.
+import server/scenarios { Reply, kill, start, wait }
+import ./scenes {
+  Day, ask_among, ask_anywhere, ask_at, call_off, holdup_lines, hose_station, knots_station,
+  ladder_station, log_in, mark_all, report, seats, sent_to, set_limit, set_up_day, staffing,
+  time_at, wait_until, with_server,
+}
+
+test "an evaluator is sent to the station with the most time left" with scenarios {
+  with_server(() => {
+    Day { chief, ruiz, shaw, .. } = set_up_day()
+    expect holdup_lines(chief)
+      == ["Hose! no_evaluator 32", "Ladder! no_evaluator 20", "Knots! no_evaluator 16"]
+    expect sent_to(ask_anywhere(ruiz)) == "Hose: Ann, Bo"
+    expect sent_to(ask_anywhere(shaw)) == "Hose: Cy, Di"
+  })
+}
+
+test "nobody is sent to a station that's full" with scenarios {
+  with_server(() => {
+    Day { ruiz, shaw, .. } = set_up_day(third: hose_station(max_crews: 1))
+    expect sent_to(ask_anywhere(ruiz)) == "Hose: Ann, Bo"
+    expect sent_to(ask_anywhere(shaw)) == "Knots: Cy"
+  })
+}
+
+test "a tie goes to the station that was set up first" with scenarios {
+  with_server(() => {
+    day = set_up_day(second: knots_station(run_minutes: 8))
+    expect sent_to(ask_anywhere(day.ruiz)) == "Knots: Ann"
+    expect sent_to(ask_among(day.shaw, [day.hose, day.knots])) == "Knots: Bo"
+  })
+}
+
+test "an evaluator stays where their last crew was, if they still ask there" with scenarios {
+  with_server(() => {
+    Day { chief, ruiz, ladder, knots, hose, .. } = set_up_day()
+    mark_all(ruiz, ask_at(ruiz, knots), "done")
+    kill()
+    start([])
+    called = ask_anywhere(ruiz)
+    expect sent_to(called) == "Knots: Bo"
+
+    _ = call_off(chief, called)
+    expect sent_to(ask_among(ruiz, [ladder, hose, ladder])) == "Hose: Cy, Di"
+    expect staffing(chief)
+      == [`Hose running ["ruiz"]`, "Knots no_evaluator []", "Ladder no_evaluator []"]
+  })
+}
+
+test "a retest comes first, but only once it's in the crew that a station would give"
+    with scenarios {
+  is_shaw_early = each(true, false)
+  with_server(() => {
+    Day { ruiz, shaw, knots, .. } = set_up_day()
+    mark_all(ruiz, ask_at(ruiz, knots), "missed")
+    if is_shaw_early {
+      expect sent_to(ask_anywhere(shaw)) == "Hose: Bo, Cy"
+      return
+    }
+
+    for _ in 0..3 { mark_all(ruiz, ask_at(ruiz, knots), "done") }
+    called = ask_anywhere(ruiz)
+    expect sent_to(called) == "Hose: Ann, Bo"
+    mark_all(ruiz, called, "done")
+    expect sent_to(ask_anywhere(shaw)) == "Knots: Ann"
+  })
+}
+
+test "an evaluator moves on when the next crew would need a helper in a graded role"
+    with scenarios {
+  is_knots_asked = each(true, false)
+  with_server(() => {
+    Day { ruiz, ladder, hose, .. } = set_up_day(away: ["Cy", "Di"])
+    backup_is_spoiled = `{"role":"backup","marks":["spoiled"],"partner":"nozzle"}`
+    _ = report(ruiz, ask_at(ruiz, hose), [`{"role":"nozzle","marks":["done"]}`, backup_is_spoiled])
+    swapped = ask_anywhere(ruiz)
+    expect sent_to(swapped) == "Hose: Bo, Ann"
+    mark_all(ruiz, swapped, "done")
+
+    if is_knots_asked {
+      expect ask_anywhere(ruiz).text_at("crew.station.name") == "Knots"
+    } else {
+      called = ask_among(ruiz, [hose, ladder])
+      expect sent_to(called) == "Hose: Ann, Bo" and seats(called) == ["Ann helper", "Bo assessed"]
+    }
+  })
+}
+
+// The answer's own reason, and then each station's.
+fn reasons(reply: Reply) -> List<Text> {
+  expect reply.status() == 200
+  [reply.text_at("reason")] + List<Text>.filled_by(Size(reply.int_at("stations.size")), i => {
+    "{reply.text_at("stations.{i}.name")} {reply.text_at("stations.{i}.reason")}"
+  })
+}
+
+test "an evaluator who gets no crew waits at every station that they asked at" with scenarios {
+  with_server(() => {
+    day = set_up_day(ladder_station(rest_minutes: 10), third: hose_station(max_crews: 0), away: [
+      "Di",
+    ])
+    Day { chief, ruiz, .. } = day
+    called = ask_at(ruiz, day.ladder)
+    nine = time_at(called, "crew.called_at")
+    wait(5m)
+    mark_all(ruiz, called, "done")
+    wait(1m)
+    answer = ask_anywhere(ruiz)
+    expect reasons(answer) == ["waiting", "Ladder waiting", "Knots waiting", "Hose closed"]
+    ready_at = time_at(answer, "ready_at")
+    expect nine + 15m <= ready_at < nine + 15m + 1s
+    expect [0, 1].all(i => time_at(answer, "stations.{i}.ready_at") == ready_at)
+    expect answer.json_at("stations.2")
+      == `{"id":"` + day.hose + `","name":"Hose","reason":"closed"}`
+
+    kill()
+    start([])
+    expect staffing(chief)
+      == [`Hose closed ["ruiz"]`, `Knots waiting ["ruiz"]`, `Ladder waiting ["ruiz"]`]
+    expect holdup_lines(chief)[0] == "Hose! closed 24"
+
+    wait_until(ready_at)
+    expect ask_anywhere(ruiz).text_at("crew.station.name") == "Ladder"
+    expect staffing(chief) == ["Hose closed []", "Knots no_evaluator []", `Ladder running ["ruiz"]`]
+  })
+}
+
+test "a closed station that nobody needs is finished, and another can be reopened" with scenarios {
+  with_server(() => {
+    Day { chief, ruiz, ladder, knots, hose, .. } = set_up_day()
+    for _ in 0..4 { mark_all(ruiz, ask_at(ruiz, knots), "done") }
+    for station in [ladder, knots, hose] { _ = set_limit(chief, station, "0") }
+    expect holdup_lines(chief) == ["Hose! closed 32", "Ladder! closed 20", "Knots finished 0"]
+    expect reasons(ask_anywhere(ruiz))
+      == ["closed", "Ladder closed", "Knots finished", "Hose closed"]
+    expect reasons(ask_among(ruiz, [knots])) == ["finished", "Knots finished"]
+
+    expect not set_limit(chief, ladder, "null").contains("max_crews")
+    expect ask_anywhere(ruiz).text_at("crew.station.name") == "Ladder"
+  })
+}
+
+test "an exam with no stations is finished" with scenarios {
+  with_server(() => {
+    expect ask_anywhere(log_in("chief")).body == `{"reason":"finished","stations":[]}`
+  })
+}
