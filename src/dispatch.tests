@@ -1,4 +1,5 @@
 // Asking at several stations. The random days in exam.tests do so too.
+import tasks
 import server/scenarios { Reply, kill, start, wait }
 import ./scenes {
   Day, ask_among, ask_anywhere, ask_at, call_off, holdup_lines, hose_station, knots_station,
@@ -144,5 +145,55 @@ test "a closed station that nobody needs is finished, and another can be reopene
 test "an exam with no stations is finished" with scenarios {
   with_server(() => {
     expect ask_anywhere(log_in("chief")).body == `{"reason":"finished","stations":[]}`
+  })
+}
+
+test "evaluators who ask at the same moment never overfill a station, or share a trainee"
+    with scenarios {
+  with_server(() => {
+    day = set_up_day(second: knots_station(max_crews: 1), third: hose_station(max_crews: 1))
+    askers = [day.ruiz, day.shaw, day.chief]
+    replies = simulate(only: [], () => {
+      tasks.map_index(3, i => ask_among(askers[i], [day.knots, day.hose]))
+    })
+
+    expect replies.filter(reply => reply.status() == 201).map(sent_to).sorted()
+      == ["Hose: Ann, Bo", "Knots: Cy"]
+    expect replies.filter(reply => reply.status() == 200).map(reasons)
+      == [["full", "Knots full", "Hose full"]]
+  })
+}
+
+test "a long wait goes by the answer's `ready_at`, and a refused request doesn't end it"
+    with scenarios {
+  with_server(() => {
+    day = set_up_day(ladder_station(rest_minutes: 45), third: hose_station(max_crews: 0), away: [
+      "Di",
+    ])
+    Day { chief, ruiz, knots, hose, .. } = day
+    mark_all(ruiz, ask_at(ruiz, day.ladder), "done")
+    ready_at = time_at(ask_among(ruiz, [hose, knots]), "ready_at")
+    expect ask_at(ruiz, "nowhere").status() == 404 and ask_among(ruiz, ["nowhere"]).status() == 404
+
+    wait_until(ready_at + 4m)
+    expect staffing(chief)
+      == [`Hose closed ["ruiz"]`, `Knots running ["ruiz"]`, "Ladder no_evaluator []"]
+    wait_until(ready_at + 5m)
+    expect staffing(chief) == ["Hose closed []", "Knots no_evaluator []", "Ladder no_evaluator []"]
+  })
+}
+
+// With Shaw counted there, Hose has 16 minutes left to Ladder's 20.
+test "an evaluator who has been disabled doesn't shorten a station's time left" with scenarios {
+  is_shaw_enabled = each(true, false)
+  with_server(() => {
+    Day { chief, ruiz, shaw, hose, .. } = set_up_day()
+    _ = call_off(chief, ask_at(chief, hose))
+    called = ask_at(shaw, hose)
+    _ = call_off(shaw, called)
+    access = "/evaluators/{called.text_at("crew.evaluator.id")}/access"
+    _ = chief.put(access, "\{\"is_enabled\":{is_shaw_enabled}}")
+    expect ask_anywhere(ruiz).text_at("crew.station.name")
+      == if is_shaw_enabled { "Ladder" } else { "Hose" }
   })
 }

@@ -2,6 +2,7 @@
 // none of the program's rules, and finds the best crew by trying every one.
 import random
 import server/saved_state
+import ./dispatch
 import ./grading { Mark }
 import ./holdups { Holdup, Pace }
 import ./outlook { Outlook }
@@ -34,9 +35,10 @@ data ModelCrew { id: Text, plan: Plan, members: List<Text>, called_at: Moment }
 type Model {
   names: List<Text>,  // in the order that they were enrolled
   plans: List<Plan>,
-  out: Map<Text, ModelCrew> = Map(),  // by evaluator
-  last_seen: Map<Text, (Text, Moment)> = Map(),  // each evaluator's station, and when
-  told: Map<Text, (Text, Moment)> = Map(),  // the station and `ready_at` of their latest answer
+  out: Map<Text, ModelCrew> = Map(),                   // by evaluator
+  last_seen: Map<Text, (List<Text>, Moment)> = Map(),  // each evaluator's stations, and when
+  told: Map<Text, Moment> = Map(),                     // the `ready_at` of their latest answer
+  last_crew: Map<Text, Text> = Map(),                  // the station of their last crew
   disabled: Set<Text> = Set(),
   limits: Map<Text, MaxCrews> = Map(),  // by station
   away: Set<Text> = Set(),
@@ -156,9 +158,11 @@ fn Model.outlook_with_room(self, plan: Plan, evaluator: Text, now: Moment) -> Ou
 
 fn Model.staff_at(self, plan: Plan, now: Moment) -> List<Text> {
   evaluators.filter(evaluator => not @disabled.has(evaluator)).filter(evaluator => {
-    @out.get(evaluator)?.plan.id == plan.id
-      or (@last_seen.get(evaluator) is some((id, time)) and id == plan.id and now - time < 30m)
-      or (@told.get(evaluator) is some((at, ready_at)) and at == plan.id and now - ready_at < 5m)
+    if @out.get(evaluator) is some(crew) { return crew.plan.id == plan.id }
+
+    (ids, time) = @last_seen.get(evaluator) else return false
+    ids.has(plan.id)
+      and (now - time < 30m or (@told.get(evaluator) is some(ready_at) and now - ready_at < 5m))
   })
 }
 
@@ -259,7 +263,7 @@ fn gets_crew_later(state: State, model: Model, plan: Plan, by: Str, now: Moment)
 
 fn ask(edit state: State, edit model: Model, edit tx: Tx, plan: Plan) {
   (evaluator, now) = (copy tx.user_id, tx.now)
-  model.last_seen[evaluator] = (plan.id, now)
+  model.last_seen[evaluator] = ([plan.id], now)
   _ = model.told.swap_remove(evaluator)
   callable = if model.has_room(plan) { model.ready(now) } else { [] }
   crews = model.crews_of(callable, plan, evaluator)
@@ -269,6 +273,7 @@ fn ask(edit state: State, edit model: Model, edit tx: Tx, plan: Plan) {
     line = model.queue(now)
     expect model.rank(members, plan, line) == crews.map(crew => model.rank(crew, plan, line)).max()
     model.out[evaluator] = ModelCrew { id, plan, members, called_at: now }
+    model.last_crew[evaluator] = plan.id
     return
   }
 
@@ -286,12 +291,75 @@ fn ask(edit state: State, edit model: Model, edit tx: Tx, plan: Plan) {
   if not model.has_room(plan) {
     expect forecast.ready_at is none
   } else if forecast.ready_at is some(time) {
-    model.told[evaluator] = (plan.id, time)
+    model.told[evaluator] = time
     expect model.has_crew_at(time, plan, evaluator)
     expect not model.has_crew_at(time - 1ms, plan, evaluator)
   } else {
     expect not model.has_crew_at(now + 24h, plan, evaluator)
   }
+}
+
+// How much this crew is to be preferred to another station's, as the ticket has it.
+fn Model.worth(self, crew: [Text], plan: Plan, evaluator: Text, now: Moment) -> List<Int> {
+  roles = List<Int>.filled_by(plan.size(), role => role)
+  (helped, assessed) = (
+    roles.filter(role => @is_helper(crew[role], plan, role)),
+    roles.filter(role => not @is_helper(crew[role], plan, role)),
+  )
+
+  [
+    min(assessed.count(role => @tries_left(crew[role], plan, role) < plan.tries), 1),
+    -helped.count(role => plan.graded[role]),
+    if @last_crew.get(evaluator) == plan.id { 1 } else { 0 },
+    @holdup(plan, now).minutes_left,
+  ]
+}
+
+const reasons_in_order: List<Outlook> = [
+  :waiting,
+  :full,
+  :closed,
+  :short_handed,
+  :needs_other_evaluator,
+  :finished,
+]
+
+// Each station is first asked by name, on a copy of the exam, where `ask` checks its answer.
+fn ask_among(edit state: State, edit model: Model, edit tx: Tx, ids: [Text]) {
+  (evaluator, now) = (copy tx.user_id, tx.now)
+  plans = model.plans.filter(plan => ids.has(plan.id)).sorted_by(plan => plan.id[..])  // as set up
+  var best: (List<Int>, ModelCrew)? = none, answers = List<(Text, Outlook, Moment?)>()
+  for plan in plans {
+    var other_state = copy state, other = copy model
+    ask(edit other_state, edit other, edit tx, plan)
+    if other.out.get(evaluator) is some(crew) {
+      worth = model.worth(crew.members, plan, evaluator, now)
+      if best is none or (best is some((most, _)) and worth > most) { best = (worth, crew) }
+    } else {
+      answers.push((plan.id, model.outlook(plan, evaluator, now), other.told.get(evaluator)))
+    }
+  }
+
+  called = dispatch.call_crew(edit state, edit tx, ids, evaluator, model.disabled)
+  _ = model.told.swap_remove(evaluator)
+  if best is some((_, crew)) {
+    id = error.found(called)
+    saved = error.found(state.crews.get(id))
+    expect (saved.station, saved.trainees) == (crew.plan.id, crew.members)
+    model.out[evaluator] = ModelCrew { ..crew, id }
+    model.last_crew[evaluator] = crew.plan.id
+    model.last_seen[evaluator] = ([crew.plan.id], now)
+    return
+  }
+
+  expect called is none
+  wait = dispatch.put_off(edit state, tx, ids, evaluator)
+  expect wait.stations.map(it => (it.id, it.forecast.outlook, it.forecast.ready_at)) == answers
+  expect wait.overall.outlook == reasons_in_order.first_where(it => answers.any(at => at.1 == it))
+  ready_at = answers.filter_map(answer => answer.2).sorted().first()
+  expect wait.overall.ready_at == ready_at
+  model.last_seen[evaluator] = (plans.map(plan => plan.id), now)
+  if ready_at is some(time) { model.told[evaluator] = time }
 }
 
 fn end_crew(edit state: State, edit model: Model, tx: Tx, edit rng: random.Rng) {
@@ -301,7 +369,7 @@ fn end_crew(edit state: State, edit model: Model, tx: Tx, edit rng: random.Rng) 
     return call_off(edit state, saved_state.fake_tx("chief", tx.now, chief_role), crew.id)
   }
 
-  model.last_seen[tx.user_id] = (crew.plan.id, tx.now)
+  model.last_seen[tx.user_id] = ([crew.plan.id], tx.now)
   if rng.below(16) == 0 { return call_off(edit state, tx, crew.id) }
 
   var sheets = List<Sheet>()
@@ -381,8 +449,9 @@ fn play_day(take model: Model, edit rng: random.Rng) {
     before = copy state
     var tx = saved_state.fake_tx(evaluators[rng.below(3)], now)
 
-    // Unlike the store's changes, two fakes with the same time would begin with the same id.
-    for _ in 0..step { _ = tx.new_id() }
+    // Unlike the store's changes, two fakes with the same time would begin with the same id. A
+    // step may use one for each station that it tries, and one for the crew that it calls.
+    for _ in 0..step * (model.plans.size + 1) { _ = tx.new_id() }
 
     if rng.below(10) == 0 {
       (name, is_present) = (copy model.names[rng.below(model.names.size)], rng.below(4) > 0)
@@ -396,8 +465,12 @@ fn play_day(take model: Model, edit rng: random.Rng) {
     } else if model.out.has(tx.user_id) {
       end_crew(edit state, edit model, tx, edit rng)
     } else if not model.disabled.has(tx.user_id) {
-      plan = copy model.plans[rng.below(model.plans.size)]
-      ask(edit state, edit model, edit tx, plan)
+      plans = List<Plan>.filled_by(1 + rng.below(5), _ => model.plans[rng.below(model.plans.size)])
+      if rng.below(2) == 0 {
+        ask(edit state, edit model, edit tx, plans[0])
+      } else {
+        ask_among(edit state, edit model, edit tx, plans.map(plan => plan.id))
+      }
     }
 
     saved_state.run_rules(before, state, edit tx)
