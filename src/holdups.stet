@@ -1,7 +1,6 @@
 // What the chief sees of each station: how much is left to do there, and what's in the way.
 import json { Json }
-import ./outlook { Outlook }
-import ./queue { Lane }
+import ./outlook
 import ./state { State }
 import ./station { MaxCrews, Station }
 import ./turns { Skill, Turns }
@@ -221,14 +220,7 @@ fn pace(state: State, id: Str, station: Station, staff: [Evaluator], now: Moment
   if station.is_closed() { return :closed }
   if staff.any(evaluator => evaluator.has_crew) { return :running }
 
-  var outlooks = List<Outlook>()
-  for evaluator in staff {
-    lane = Lane { station_id: id, station: copy station, evaluator: evaluator.id }
-    outlooks.push(outlook.forecast(state, lane, now).outlook)
-    if outlooks.has(:ready) { break }  // Forecasts are slow, and none can be better.
-  }
-
-  best = outlooks.min_by(each => Int(each)) else return :no_evaluator
+  best = outlook.best_of(state, id, station, staff.map(it => it.id), now) else return :no_evaluator
   match best {
     :ready | :full => :running
     :waiting => :waiting

@@ -2,6 +2,7 @@
 import ./lineup { Offer }
 import ./queue { Lane }
 import ./state { State }
+import ./station { Station }
 import ./turns { Turns }
 
 // In order, from the most hopeful to the least.
@@ -54,13 +55,43 @@ pub fn forecast(state: State, lane: Lane, now: Moment) -> Forecast {
   Forecast { outlook: :waiting, ready_at: times.get(first) }
 }
 
+// The most hopeful of these evaluators' outlooks at a station, or none if there are no evaluators.
+//
+// Forecasts are slow, and every evaluator may be waiting at every station. So this stops at one who
+// does as well as a newcomer would, which nobody can beat. Few fall short of that, since they'd
+// have to have failed somebody in the newcomer's crew.
+pub fn best_of(
+  state: State,
+  id: Str,
+  station: Station,
+  evaluators: [Text],
+  now: Moment,
+) -> Outlook? {
+  [first, ..] = evaluators else return none
+  lane = Lane { station_id: id, station: copy station, evaluator: first }
+  var best = forecast(state, lane, now).outlook
+  if best is :ready or evaluators.size == 1 { return best }
+
+  best_possible = forecast(state, as_newcomer(lane), now).outlook
+  for evaluator in evaluators[1..] {
+    if best == best_possible { break }
+    outlook = forecast(state, Lane { ..lane, evaluator }, now).outlook
+    if Int(outlook) < Int(best) { best = outlook }
+  }
+
+  best
+}
+
+// A newcomer is an evaluator who has failed nobody. No account has this id.
+fn as_newcomer(lane: Lane) -> Lane { Lane { ..lane, evaluator: "" } }
+
 fn needs_station(turns: Turns, trainee: Str, lane: Lane) -> Bool {
   any role in 0..lane.station.roles.size { turns.needs(trainee, lane.skill(role), lane.station) }
 }
 
-// Whether those who are present would make a crew for an evaluator who has failed nobody.
+// Whether those who are present would make a crew for a newcomer.
 fn would_suit_newcomer(state: State, lane: Lane) -> Bool {
-  newcomer = Lane { ..lane, evaluator: "" }  // No account has this id.
+  newcomer = as_newcomer(lane)
   offers = state.ids_of(is_present: true).map(id => queue.offer(state.turns, id, 0, newcomer))
   queue.best_crew(offers, newcomer) is not none
 }

@@ -1,9 +1,10 @@
 // Runs the built server on real sockets and files, with as many trainees and stations as it allows,
-// each as large as it allows. One station is examined to the end, and then the server is killed.
+// each as large as it allows. One station is examined to the end, and the server is killed. Then as
+// many evaluators as it allows ask for a crew.
 import exec
 import json { Json }
 import web
-import ./support/server { log_in, start }
+import ./support/server { log_in, Login, password, start }
 
 data NewTrainee is Json { name: Text }
 data Step { text: Text }
@@ -19,6 +20,7 @@ data NewStation is Json {
 
 data Saved is Json { id: Text }
 
+data Asked is Json { stations: List<Text>? = none }
 data Seat { role: Text, duty: Text }
 data Crew { id: Text, seats: List<Seat> }
 data NextCrew is Json { crew: Crew?, reason: Text? }
@@ -28,10 +30,11 @@ data Report is Json { checklists: List<Checklist> }
 data Skill { role: Text }
 data Trainee { remaining: List<Skill> }
 data Roster is Json { trainees: List<Trainee> }
-data Holdup { pace: Text }
+data Holdup { pace: Text, evaluators: List<Text> }
 data Holdups is Json { stations: List<Holdup> }
 
 const trainee_count = 300
+const evaluator_count = 199  // and the chief
 const station_count = 30
 const role_count = 6
 const step_count = 40
@@ -70,6 +73,52 @@ fn examine(evaluator: web.Client, station: Str) -> Int {
   }
 }
 
+// Adds an evaluator, who asks for a crew. Returns the reason if there's none.
+fn ask_as_new(chief: web.Client, number: Int, asked: Asked = Asked {}) -> Text? {
+  name = "evaluator{number}"
+  _ = chief.post_json<Saved>("/evaluators", json.encode(Login { name, password }))
+  log_in(name).post_json<NextCrew>("/crews", json.encode(asked)).reason
+}
+
+fn set_limits(chief: web.Client, stations: [Text], max_crews: Int) {
+  body = json.object().put("max_crews", max_crews).finish()
+  for id in stations {
+    _ = chief.request("/stations/{id}/capacity", web.Request {
+      method: "PUT",
+      body: :json(copy body),
+    })
+  }
+}
+
+// Every trainee is called to the first of these stations, and the other evaluators wait at all of
+// them. The chief still has to get the holdups quickly.
+fn crowd(chief: web.Client, unfinished: [Text]) {
+  crew_count = trainee_count / role_count
+  for i in 0..crew_count {
+    asked = if i == 0 { Asked {} } else { Asked { stations: [unfinished[0]] } }
+    if ask_as_new(chief, i, asked) is not none { panic("an evaluator was turned away") }
+  }
+
+  // Most of them ask while the stations are closed, since that's quick to answer.
+  set_limits(chief, unfinished, 0)
+  for i in crew_count + 1..evaluator_count {
+    if ask_as_new(chief, i) != "closed" { panic("a station wasn't closed") }
+  }
+
+  set_limits(chief, unfinished, 20)
+  if ask_as_new(chief, crew_count) != "waiting" { panic("the last evaluator isn't waiting") }
+
+  began = Clock.monotonic()
+  holdups = chief.get_json<Holdups>("/holdups").stations
+  time = Clock.monotonic() - began
+  if time >= 5s { panic("the holdups took {time}") }
+
+  waiting = holdups.filter(it => it.pace == "waiting")
+  if waiting.count(it => it.evaluators.size == evaluator_count - crew_count) != station_count - 2 {
+    panic("the evaluators aren't waiting at every other station")
+  }
+}
+
 fn main() {
   var running = start()
   chief = log_in("chief")
@@ -91,5 +140,6 @@ fn main() {
     panic("the finished station isn't listed last")
   }
 
+  crowd(chief, stations[1..])
   if exec.stop(running, :term, 10s) is not :exited(0) { panic("the server didn't stop cleanly") }
 }
