@@ -9,6 +9,15 @@ import ./state { chief_role, Post, State }
 import ./station { Role, Station }
 import ./turns { Duty, Finish, Skill }
 
+// The station has room, and some crew that could be called there would assess somebody.
+pub spec fn could_serve(state: State, station_id: Str, evaluator: Str, now: Moment) -> Bool {
+  station = state.stations.row(station_id) else return false
+  lane = Lane { station_id, station, evaluator }
+  state.has_room_on_record(station_id, station) and any ids: List<Text> {
+    lane.could_call(ids, state, now) and lane.assessed_count(ids, state) > 0
+  }
+}
+
 // Calls the best crew for the evaluator who is making this change, and returns its id.
 pub fn call_crew(edit state: State, edit tx: Tx, station_id: Str, evaluator_name: Str) -> Text? {
   spec is_busy = any id: Text {

@@ -174,6 +174,24 @@ spec fn State.strands_nobody(self) -> Bool {
   }
 }
 
+// These don't rely on counting crews. Nobody is sent to a closed station, or to one that takes a
+// single crew while another is still on it.
+spec fn State.crowds_no_station(self, before: State) -> Bool {
+  every id: Text, other: Text {
+    if before.crews.row(id) is none
+        and @crews.row(id) is some(crew)
+        and @stations.row(crew.station)?.max_crews is some(limit) {
+      limit > 0
+        and if other != id
+            and @crews.row(other) is some(rival)
+            and rival.is_out()
+            and rival.station == crew.station {
+              limit > 1
+            }
+    }
+  }
+}
+
 // This holds of a new exam, and `rules` has every change prove that it still does.
 spec fn State.is_valid(self) -> Bool {
   @fills_every_seat() and @strands_nobody() and every id: Text { @old_records.row(id) is none }
@@ -308,6 +326,7 @@ pub State is saved_state.Stored {
     // Only the tests that break a rule on purpose skip these, as package.stet makes sure.
     if not tx.skips_proof {
       proved require change.calls_only_the_rested(), change.retests_with_others()
+      proved require after.crowds_no_station(before)
       proved require if before.is_valid() { after.is_valid() }
       proved require if before.is_valid() { turns_match and crews_match }
       proved require if before.is_valid() { end_fairly }
