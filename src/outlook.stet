@@ -5,7 +5,8 @@ import ./state { State }
 import ./station { Station }
 import ./turns { Turns }
 
-// In order, from the most hopeful to the least.
+// In order, from the most hopeful to the least. An answer for several stations gives the first that
+// any of them has.
 pub type Outlook =
   | ready
   | waiting                // for trainees who are resting or in other crews
