@@ -26,8 +26,7 @@
 - A report is final, and can't be corrected or appealed.
 - The best crew is the one that assesses the most trainees. Among those, it takes whoever has waited longest since their rest ended, and then whoever has been graded least. If those at the front can't go together, it takes the ones whose places in that queue add up to the least. An evaluator isn't kept waiting for a fuller crew.
 - Helpers who have passed the whole station are borrowed first, then those with the most passes, and then those who have rested longest.
-- An evaluator who asks at several stations gets one of the crews that asking at each would give. A crew with any retest comes first, then the fewest helpers in graded roles, then the station of their last crew however it ended, then the most `minutes_left` just before the request, and then the station that was set up first.
-- Every crew that's out takes room at its station, even an overdue or a stranded one. Lowering `max_crews` ends no crew.
+- Every crew that's out takes room at its station, even an overdue or a stranded one.
 - Rest is set by the station, and runs from the report. It applies to helpers too, and after a call-off, since the work may have begun.
 - A crew stays out until it's reported or called off, even if it's overdue, its evaluator is disabled or one of its trainees is marked away.
 - A crew is overdue once it has been out for twice its station's `run_minutes` plus five minutes.
