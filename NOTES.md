@@ -1,27 +1,28 @@
 # Notes
 
 ## Open questions
-- **Is `{"stations": null}` a way to ask anywhere?** The ticket gives only `{}` and a list. It gets 400, since some clients write an empty list as null, and its evaluator would be sent to a station that they aren't certified for.
+- **May the chief hand a crew to an evaluator who has failed one of its trainees in the role that they're being assessed in?** The ticket doesn't list that refusal, but SPEC.md says that a retest always goes to a different evaluator. So it gets 409 `needs_other_evaluator`, if none of the ticket's three codes fits.
 
 ## Rules that must always hold
 1. Nobody is called before their required rest has ended, however long their record is.
 2. Nobody is called to two stations at once.
-3. A retest always goes to a different evaluator.
+3. A retest always goes to a different evaluator, even by a hand-over.
 4. A helper's turn or a voided attempt never uses up one of a trainee's tries.
 5. A trainee is assessed only in a role that they still need and have a try left for, and helps in a graded role only after passing it.
 6. An evaluator is never turned away while a crew could be formed for them at a station that they asked at and that has room.
-7. A result comes only from the evaluator who called the crew, and is never changed or lost.
+7. A crew has one evaluator at a time, and only that evaluator can report on it. A result is never changed or lost.
 8. A turn has its crew's evaluator and station and that station's rest. It lasts just as long as the crew is out, and ends with the outcome that its checklist earns.
 9. An evaluator never sees the marks on another evaluator's checklist, unless they're the chief.
 10. No turn is ever lost, and the data grows only in proportion to the crews that have been called, however they end.
 11. A station with an overdue crew is always shown as holding up the day.
 12. No crew is ever called to a station that has no room for it.
 13. Every rule on rest, tries and retests holds however a crew was asked for.
+14. Only the chief hands a crew over, and only while it's out. That uses no try, starts no rest, and changes no result that has been reported.
 
 ## Other rules
 - One data folder holds one class's exam, which may run over several days.
 - An ungraded role may go to any rested trainee. A helper in a graded role has passed it, and neither a failed trainee nor an instructor stands in. So once everyone present is out of tries in a role that none of them passed, the station stays `short_handed`, and its other roles can't be assessed.
-- A retest never goes to anyone who has failed that trainee in that role, so a third try needs a third evaluator. A voided attempt may be repeated with the same evaluator.
+- A retest never goes to anyone who has failed that trainee in that role, so a third try needs a third evaluator. A voided attempt may be repeated with the same evaluator. A failure belongs to the evaluator who reported it, and not to one who had the crew before a hand-over.
 - A trainee whose own misses fail the checklist has used a try, whatever the partner did. The partner isn't penalized by the other's checklist.
 - A report is final, and can't be corrected or appealed.
 - The best crew is the one that assesses the most trainees. Among those, it takes whoever has waited longest since their rest ended, and then whoever has been graded least. If those at the front can't go together, it takes the ones whose places in that queue add up to the least. An evaluator isn't kept waiting for a fuller crew.
@@ -35,7 +36,8 @@
 - No two trainees, stations or roles of one station share a name, whatever its case. Names that differ only in inner spaces or invisible characters count as different. Trainees have no accounts.
 - An evaluator's account is disabled and never removed. The chief sets its first password and can reset it, and so could sign in as that evaluator.
 - A chief can't be disabled, or have their password reset. Starting the server with a new `CHIEF_NAME` adds a second chief, who counts as a different evaluator at a retest.
+- `{"stations": null}` gets 400, and doesn't ask anywhere. So does a capacity body with no `max_crews`.
 - A request that gets an error changes nothing, and isn't an evaluator's latest.
-- An evaluator counts as being at the station where they last got a crew, or, if their latest request got none, at every station that it asked at. That lasts while their crew is out and for 30 minutes after they last asked, reported or called off a crew of their own. If their latest answer had a `ready_at` of its own, they also count until five minutes after that. A disabled evaluator doesn't count.
+- An evaluator counts as being at the station where they last got a crew, or, if their latest request got none, at every station that it asked at. Being handed a crew counts as a request that got it. That lasts while their crew is out and for 30 minutes after they last asked, or themselves reported, called off or handed over a crew of their own. If their latest answer had a `ready_at` of its own, they also count until five minutes after that. A disabled evaluator doesn't count.
 - A station holds up the day if it would finish last, or if it's closed, has no evaluator, is short-handed or needs another evaluator. Only trainees who are present count toward that. It also does while it has a stranded or an overdue crew, even if nobody who needs it is present.
 - `minutes_left` is a best case, in which everyone passes and no other station wants them. It counts no more evaluators than `max_crews`, but at least one. It allows for the rests between crews, helpers' too, but not for a rest that's under way or the time that a crew has already been out. It and the reasons for a wait go by the results that have been reported so far.
