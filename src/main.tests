@@ -5,9 +5,9 @@ import server/request_search
 import server/scenarios { Reply, TestClient, anonymous, kill, power_loss, start, stored_rows, wait }
 import server/two_worlds
 import ./scenes {
-  add_evaluator, add_station, ask_among, butt_fails, butt_passes, call_off, short_ladder, enroll,
-  evaluator, ladder, log_in, outcomes, report, seats, set_up_ladder, tip_is_spoiled, tip_passes,
-  with_server, holdup_lines, staffing, time_at, wait_until,
+  add_evaluator, add_station, ask_among, ask_anywhere, butt_fails, butt_passes, call_off,
+  short_ladder, enroll, evaluator, ladder, log_in, outcomes, report, seats, set_up_ladder,
+  tip_is_spoiled, tip_passes, with_server, holdup_lines, staffing, time_at, wait_until,
 }
 
 test "the chief adds a station, which survives a crash" with scenarios {
@@ -135,12 +135,19 @@ test "the evaluator of a retest can't tell which steps were missed before" with 
       () => report(ruiz, called, [other_misses, tip_passes]),
     )
 
+    // Every answer that Shaw gets is compared, with a crew or without, however he asks.
+    expect ask_anywhere(shaw).text_at("reason") == "waiting"
+
     // The others have their first tries at the butt before Ann has her second.
     for _ in 0..2 {
       wait(10m)
       _ = report(shaw, shaw.post(next, ""), [butt_passes, tip_passes])
     }
 
+    wait(10m)
+    retest = ask_anywhere(shaw)
+    expect seats(retest)[0] == "Ann assessed"
+    _ = call_off(shaw, retest)
     wait(10m)
     expect seats(shaw.post(next, ""))[0] == "Ann assessed"
   })
@@ -715,19 +722,22 @@ test "whatever fails, a retry calls one crew, and its report uses one try" with 
 
 // To the next two tests, an evaluator is a customer and the chief is staff. They find each route by
 // themselves, and start from the requests that are sent here.
-fn set_up_evaluator(name: Str) -> Customer {
+fn set_up_evaluator(name: Str, rest_minutes: Int) -> Customer {
   chief = log_in("chief")
   (person, spare_id) = (evaluator(chief, name), add_evaluator(chief, "{name}-spare"))
   _ = chief.put("/evaluators/{spare_id}/password", `{"password":"a new password"}`)
   _ = chief.put("/evaluators/{spare_id}/access", `{"is_enabled":false}`)
 
-  station = chief.post("/stations", ladder.replace("raise", "{spare_id}")).text_at("id")
+  // Stations and trainees are every evaluator's, so their names have nothing of this one's.
+  number = chief.get("/stations").int_at("stations.size")
+  body = ladder.replace("raise", "{number}").replace(`minutes":10`, `minutes":` + "{rest_minutes}")
+  station = chief.post("/stations", body).text_at("id")
   _ = chief.put("/stations/{station}/capacity", `{"max_crews":2}`)
-  for i in 0..9 { _ = enroll(chief, "Trainee {spare_id} {i}") }
+  for i in 0..9 { _ = enroll(chief, "Trainee {number} {i}") }
   next = "/stations/{station}/crews"
-  _ = report(person, person.post(next, ""), [butt_fails, tip_is_spoiled])
-  _ = person.post("/crews/{person.post(next, "").text_at("crew.id")}/call-off", "")
-  _ = ask_among(person, [station])
+  _ = report(person, ask_among(person, [station]), [butt_fails, tip_is_spoiled])
+  _ = call_off(person, person.post(next, ""))
+  _ = person.post(next, "")
   Customer {
     people: [person],
     staff: [chief],
@@ -742,19 +752,20 @@ fn set_up_evaluator(name: Str) -> Customer {
   }
 }
 
-// Its note that GET /crews shows nothing comes from its own report and call-off, which end the open
-// crew. It still fails if that route lists another evaluator's.
+// With no rest, each request for a crew gets one. With a rest they run out, so both answers are
+// checked.
 test "each route keeps evaluators apart, and out of the chief's business" with scenarios {
   set_time_limit(5m)
-  access_test.run(with_server, set_up_evaluator, [
+  rest_minutes = each(0, 10)
+  access_test.run(with_server, name => set_up_evaluator(name, rest_minutes), [
     :shared_reply("GET /stations"),
     :shared_input("POST /stations/:id/crews", "id"),
-    :shared("POST /crews"),  // It takes and lists stations, which are every evaluator's.
+    :shared_input("POST /crews", ""),  // The items of `stations` have no name.
     :shared_table("roster"),
   ])
 }
 
 test "no sequence of requests breaks a rule" (seed: request_search.Seed) with scenarios {
   set_time_limit(5m)
-  request_search.run(with_server, seed, set_up_evaluator)
+  request_search.run(with_server, seed, name => set_up_evaluator(name, rest_minutes: 10))
 }
