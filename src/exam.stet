@@ -1,5 +1,6 @@
 // The changes that run the exam.
 import error
+import server/members { Member }
 import server/saved_state { Tx }
 import ./crew { Crew, Sheet }
 import ./grading
@@ -177,7 +178,7 @@ pub fn report(edit state: State, tx: Tx, id: Str, sheets: [Sheet]) {
 
   crew = crew_still_out(state, id)
   if crew.evaluator != tx.user_id {
-    fail error.forbidden("only the evaluator who called a crew reports on it", code: "not_yours")
+    fail error.forbidden("only a crew's own evaluator reports on it", code: "not_yours")
   }
 
   station = state.station_of(crew)
@@ -221,6 +222,29 @@ pub fn call_off(edit state: State, tx: Tx, id: Str) {
 
   release(edit state, tx, id, crew, List<Finish>.filled(crew.trainees.size, :called_off))
   state.crews.put(id, Crew { ..crew, status: :called_off })
+}
+
+// Gives a crew that's out to another evaluator, who goes on as if they had called it.
+pub fn hand_over(edit state: State, tx: Tx, id: Str, to: Member) {
+  if tx.role < chief_role { fail error.forbidden() }
+  crew = crew_still_out(state, id)
+  if to.disabled {
+    fail error.conflict("that evaluator is disabled", code: "disabled")
+  }
+
+  if state.has_crew_out(to.id) {
+    fail error.conflict("that evaluator has a crew out", code: "crew_out")
+  }
+
+  if crew.trainees.any(trainee => state.turns.is_retest_of(trainee, id, to.id)) {
+    fail error.conflict(
+      "the crew has a retest of that evaluator's own failure",
+      code: "needs_other_evaluator",
+    )
+  }
+
+  for trainee in crew.trainees { state.turns.hand_over(trainee, id, to.id) }
+  state.crews.put(id, Crew { ..crew, evaluator: to.id, evaluator_name: to.name })
 }
 
 fn crew_still_out(state: State, id: Str) -> Crew {

@@ -148,6 +148,12 @@ fn State.is_seated(self, trainee: Str, crew: Str) -> Bool {
   @turns.rows.get((trainee, crew)) is some(turn) and turn.ending is none
 }
 
+// The crew has another evaluator, and nothing else about it has changed.
+fn is_hand_over(was: Crew, now: Crew) -> Bool {
+  now.evaluator != was.evaluator
+    and now == Crew { ..was, evaluator: now.evaluator, evaluator_name: now.evaluator_name }
+}
+
 // A crew that's out has a trainee in each of its station's roles, whose open turn is that seat.
 spec fn State.fills_every_seat(self) -> Bool {
   every id: Text {
@@ -222,25 +228,37 @@ pub State is saved_state.Stored {
       tx.keeps_rule("a station changes only its limit, and stays once it has had a crew", is_fixed)
     proved require kept_fixed
 
-    own_crews = crews.all_new_values(before.crews, crew => crew.evaluator, id => id == tx.user_id)
+    own_crews = crews.all_changes(before.crews, (_, old_crew, new_crew) => {
+      old_crew is not none or new_crew?.evaluator == tx.user_id
+    })
+
     kept_own = tx.keeps_rule("evaluators call their own crews", own_crews)
     proved require kept_own
 
     is_final = crews.all_changes(before.crews, (_, old_crew, new_crew) => {
       was = old_crew else return true
       now = new_crew else return false
-      was.is_out()
-        and now == Crew { ..was, status: now.status }
+      ends = now == Crew { ..was, status: now.status }
         and (now.status is not :reported(_) or was.evaluator == tx.user_id)
+      was.is_out() and (ends or is_hand_over(was, now))
     })
 
     kept_final = tx.keeps_rule("a crew ends once, and only its evaluator reports on it", is_final)
     proved require kept_final
 
+    chief_hands_over = crews.all_changes(before.crews, (_, old_crew, new_crew) => {
+      (some(was), some(now)) = (old_crew, new_crew) else return true
+      was.evaluator == now.evaluator or tx.role >= chief_role
+    })
+
+    kept_chief = tx.keeps_rule("only the chief hands a crew over", chief_hands_over)
+    proved require kept_chief
+
     keeps_turns = turns.rows.all_changes(before.turns.rows, (_, old_turn, new_turn) => {
       was = old_turn else return true
       now = new_turn else return false
       now == Turn { ..was, ending: was.ending else now.ending }
+        or (was.ending is none and now == Turn { ..was, evaluator: now.evaluator })
     })
 
     keeps_trainees = roster.all_changes(before.roster, (id, _, new_trainee) => {
@@ -248,7 +266,7 @@ pub State is saved_state.Stored {
     })
 
     kept_turns = tx.keeps_rule(
-      "a turn is never lost, and changes only by ending",
+      "a turn is never lost, and changes only by ending or a hand-over",
       keeps_turns and keeps_trainees,
     )
 
@@ -270,6 +288,28 @@ pub State is saved_state.Stored {
     kept_begin =
       tx.keeps_rule("a turn begins as a seat in a crew that's being called", begin_fairly)
     proved require kept_begin
+
+    // Either side can break this rule, so both are looked at.
+    turns_follow = crews.all_changes(before.crews, (id, old_crew, new_crew) => {
+      (some(was), some(now)) = (old_crew, new_crew) else return true
+      was.evaluator == now.evaluator
+        or now.trainees.all(each => turns.rows.get((each, id))?.evaluator == now.evaluator)
+    })
+
+    pass_fairly = turns.rows.all_changes(
+      before.turns.rows,
+      ((trainee, crew), old_turn, new_turn) => {
+        (some(was), some(now)) = (old_turn, new_turn) else return true
+        was.evaluator == now.evaluator or change.hands_over_fairly(trainee, crew, now)
+      },
+    )
+
+    kept_handed = tx.keeps_rule(
+      "a turn is handed over with its crew, and a retest never to whoever failed it",
+      turns_follow and pass_fairly,
+    )
+
+    proved require kept_handed
 
     // Otherwise a report could be saved that none of the rules about turns had looked at.
     begin_out = crews.all_changes(before.crews, (_, old_crew, new_crew) => {
@@ -306,7 +346,7 @@ pub State is saved_state.Stored {
 
     end_fairly = turns.rows.all_changes(before.turns.rows, ((trainee, crew), was, now) => {
       (some(_), some(turn)) = (was, now) else return true
-      change.ends_fairly(trainee, crew, turn)
+      turn.ending is none or change.ends_fairly(trainee, crew, turn)
     })
 
     tx.guard_rule("a turn ends when it's reported, with the outcome that it earned", end_fairly)

@@ -1,5 +1,7 @@
 // These tests break the rules in `State.rules` on purpose. The routes never do, so nothing else
 // would notice if a rule were weakened.
+import error
+import server/members { Member }
 import ./crew { Sheet, Status }
 import ./exam
 import ./grading { Mark }
@@ -46,29 +48,34 @@ test "an evaluator can't add a station" {
     == "only the chief sets up stations"
 }
 
+const final_rule = "a crew ends once, and only its evaluator reports on it"
+
 test "only a crew's evaluator reports on it, and only once" {
   (out, id) = with_crew_out()
-  rule = "a crew ends once, and only its evaluator reports on it"
   expect broken_rule(out, "ruiz", state => report_as_ruiz(edit state, id)) is none
-  expect broken_rule(out, "shaw", state => report_as_ruiz(edit state, id)) == rule
+  expect broken_rule(out, "shaw", state => report_as_ruiz(edit state, id)) == final_rule
 
   var ended = copy out
   report_as_ruiz(edit ended, id)
-  expect broken_rule(ended, "ruiz", state => state.crews.remove(id)) == rule
+  expect broken_rule(ended, "ruiz", state => state.crews.remove(id)) == final_rule
   expect broken_rule(ended, "ruiz", state => {
     _ = state.crews.update(id, crew => crew.status = :called_off)
-  }) == rule
+  }) == final_rule
 }
+
+const turn_rule = "a turn is never lost, and changes only by ending or a hand-over"
+
+const hand_over_rule =
+  "a turn is handed over with its crew, and a retest never to whoever failed it"
 
 test "a trainee's turns can't be wiped" {
   (out, id) = with_crew_out()
   var ended = copy out
   report_as_ruiz(edit ended, id)
-  rule = "a turn is never lost, and changes only by ending"
-  expect broken_rule(ended, "ruiz", state => tamper(edit state.turns, "ann", id, none)) == rule
+  expect broken_rule(ended, "ruiz", state => tamper(edit state.turns, "ann", id, none)) == turn_rule
   expect broken_rule(ended, "ruiz", state => tamper(edit state.turns, "ann", id, anns_turn()))
-    == rule
-  expect broken_rule(ended, "ruiz", state => state.roster.remove("ann")) == rule
+    == turn_rule
+  expect broken_rule(ended, "ruiz", state => state.roster.remove("ann")) == turn_rule
 }
 
 // Ann's turn, as a fair call by Ruiz would save it.
@@ -100,17 +107,17 @@ fn unfair_turns() -> List<Turn> {
 
 test "a turn that's still open can't be changed, dropped or moved to another crew" {
   (out, id) = with_crew_out()
-  rule = "a turn is never lost, and changes only by ending"
   expect broken_rule(out, "ruiz", state => tamper(edit state.turns, "ann", id, anns_turn())) is none
   for turn in unfair_turns() {
-    expect broken_rule(out, "ruiz", state => tamper(edit state.turns, "ann", id, turn)) == rule
+    expect broken_rule(out, "ruiz", state => tamper(edit state.turns, "ann", id, turn))
+      == if turn.evaluator == "ruiz" { turn_rule } else { hand_over_rule }
   }
 
-  expect broken_rule(out, "ruiz", state => tamper(edit state.turns, "ann", id, none)) == rule
+  expect broken_rule(out, "ruiz", state => tamper(edit state.turns, "ann", id, none)) == turn_rule
   expect broken_rule(out, "ruiz", state => {
     tamper(edit state.turns, "ann", id, none)
     tamper(edit state.turns, "ann", "another crew", anns_turn())
-  }) == rule
+  }) == turn_rule
 }
 
 // Ruiz's crew of Ann alone, as a fair call would save it.
@@ -286,6 +293,78 @@ test "a turn can't end with the wrong checklist, number of tries or time" {
   expect broken_by_end(reported([]), :graded(:passed)) == end_rule
   expect broken_by_end(reported([:missed]), :graded(:failed), tries: 1) == end_rule
   expect broken_by_end(:called_off, :called_off, at: Moment.epoch() - 1ms) == end_rule
+}
+
+fn hand_to_shaw(edit state: State, id: Str) {
+  tx = saved_state.fake_tx("chief", Moment.epoch(), chief_role)
+  exam.hand_over(edit state, tx, id, Member { id: "shaw", name: "Shaw", role: 0 })
+}
+
+test "only the chief hands a crew over, and then only its new evaluator reports on it" {
+  (out, id) = with_crew_out()
+  expect broken_rule(out, "chief", state => hand_to_shaw(edit state, id)) is none
+  for by in ["ruiz", "shaw"] {
+    expect broken_rule(out, by, state => hand_to_shaw(edit state, id))
+      == "only the chief hands a crew over"
+  }
+
+  var handed = copy out
+  hand_to_shaw(edit handed, id)
+  for by in ["ruiz", "chief", "shaw"] {
+    broken = broken_rule(handed, by, state => {
+      exam.report(edit state, saved_state.fake_tx("shaw", Moment.epoch()), id, passing())
+    })
+
+    expect broken == if by == "shaw" { none } else { some(final_rule) }
+  }
+}
+
+// Gives Ann's crew and her turn in it to Shaw, with none of a route's checks.
+fn force_on_shaw(edit state: State, id: Str) {
+  _ = state.crews.update(id, crew => crew.evaluator = "shaw")
+  turn = Turn { ..state.turns.turn_in("ann", id), evaluator: "shaw" }
+  tamper(edit state.turns, "ann", id, turn)
+}
+
+test "a hand-over changes nothing else about a crew, and can't move a result" {
+  (out, id) = with_crew_out()
+  for other in [
+    Crew { ..anns_crew(), called_at: Moment.epoch() + 1ms },
+    Crew { ..anns_crew(), trainees: ["bo"] },
+    Crew { ..anns_crew(), status: :called_off },
+    Crew { ..anns_crew(), status: reported([:done]) },
+  ] {
+    expect broken_rule(out, "chief", state => {
+      state.crews.put(id, other)
+      force_on_shaw(edit state, id)
+    }) == final_rule
+  }
+
+  var ended = copy out
+  report_as_ruiz(edit ended, id)
+  expect broken_rule(ended, "chief", state => force_on_shaw(edit state, id)) == final_rule
+  expect broken_rule(ended, "chief", state => {
+    turn = Turn { ..state.turns.turn_in("ann", id), evaluator: "shaw" }
+    tamper(edit state.turns, "ann", id, turn)
+  }) == turn_rule
+
+  expect broken_rule(out, "chief", state => {
+    force_on_shaw(edit state, id)
+    state.turns.finish("ann", id, :called_off, 2, Moment.epoch())
+  }) == turn_rule
+}
+
+test "a crew's turns go with it, and never to an evaluator whose own failure they retest" {
+  (out, id) = with_crew_out()
+  expect broken_rule(out, "chief", state => force_on_shaw(edit state, id)) is none
+  expect broken_rule(out, "chief", state => {
+    _ = state.crews.update(id, crew => crew.evaluator = "shaw")
+  }) == hand_over_rule
+
+  var retest = copy out
+  tamper(edit retest.turns, "ann", "first", anns_failure(by: "shaw"))
+  expect broken_rule(retest, "chief", state => force_on_shaw(edit state, id)) == hand_over_rule
+  expect hand_to_shaw(edit retest, id) fails error.Error { status: 409, .. }
 }
 
 // Ann is away, and has yet to be moved from an earlier release's data. Ruiz has failed her.

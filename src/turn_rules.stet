@@ -1,6 +1,6 @@
-// What a change has to show before it may begin or end a trainee's turn. `State.rules` applies
-// these to every write. They tie each turn to the earlier ones, the crew, the station and the
-// clock.
+// What a change has to show before it may begin, hand over or end a trainee's turn. `State.rules`
+// applies these to every write. They tie each turn to the earlier ones, the crew, the station and
+// the clock.
 //
 // They don't call exam.stet or `duty_in`, since a slip there would then be in the rule too.
 import ./crew { Crew }
@@ -88,6 +88,13 @@ fn has_right_duty(was: Turns, trainee: Str, turn: Turn, role: Role, station: Sta
       and not was.was_failed_by(trainee, turn.evaluator, turn.skill)
     :helper => not has_to_pass
   }
+}
+
+// The turn's new evaluator is its crew's, and isn't being given a retest of their own failure.
+pub fn Change.hands_over_fairly(self, trainee: Str, crew_id: Str, turn: Turn) -> Bool {
+  @after.crews.get(crew_id)?.evaluator == turn.evaluator
+    and (turn.duty is :helper
+      or not @before.turns.was_failed_by(trainee, turn.evaluator, turn.skill))
 }
 
 // The trainee's turn has ended just now, with the outcome that it earned.

@@ -258,6 +258,19 @@ pub fn Turns.call(
   @rows.insert((trainee, crew), Turn { evaluator, skill, duty, called_at: now, rest_minutes })
 }
 
+// Whether their turn in this crew is a retest of one that this evaluator failed.
+pub fn Turns.is_retest_of(self, trainee: Str, crew: Str, evaluator: Str) -> Bool {
+  turn = @turn_in(trainee, crew)
+  turn.duty is :assessed and @was_failed_by(trainee, evaluator, turn.skill)
+}
+
+// Gives their open turn in this crew to another evaluator.
+pub fn Turns.hand_over(edit self, trainee: Str, crew: Str, evaluator: Str) {
+  require @rows.get((trainee, crew)) is some(open) and open.ending is none
+
+  @rows.put((trainee, crew), Turn { ..@turn_in(trainee, crew), evaluator })
+}
+
 // How a turn ends: with a verdict on the trainee's checklist, or with none because they only
 // helped, or because the crew was called off.
 pub type Finish = graded(Verdict) | helped | called_off
