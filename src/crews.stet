@@ -1,7 +1,7 @@
-// The routes that evaluators use.
+// The routes that call, show, hand over and end crews.
 import error
 import json { Json }
-import server/http { Created, Reply, Request, Response, SignedIn }
+import server/http { Created, Reply, Request, Response, SignedIn, Staff }
 import server/verbs { Verbs }
 import ./accounts
 import ./crew { Crew, Sheet, Status }
@@ -22,6 +22,7 @@ pub fn add_routes(edit router: http.Router<Text>) {
   router.read("GET /crews/:id", show)
   router.write("POST /crews/:id/report", report)
   router.write("POST /crews/:id/call-off", call_off)
+  router.write("POST /crews/:id/hand-over", hand_over)
 }
 
 data Named { id: Text, name: Text }
@@ -210,6 +211,15 @@ fn call_off(caller: SignedIn<Text>, request: Request, id: Str) -> Response {
   database.write(request, caller, (state, tx) => {
     check_may_see(state, caller, id)
     exam.call_off(edit state, tx, id)
+    http.json_of(200, view(state, id))
+  })
+}
+
+data HandOver is Json { evaluator: Text }
+
+fn hand_over(chief: Staff<Text>, request: Request, id: Str, sent: HandOver) -> Response {
+  database.write(request, chief, (state, tx) => {
+    exam.hand_over(edit state, tx, id, error.found(tx.members.get(sent.evaluator)))
     http.json_of(200, view(state, id))
   })
 }

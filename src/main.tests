@@ -6,8 +6,9 @@ import server/scenarios { Reply, TestClient, anonymous, kill, power_loss, start,
 import server/two_worlds
 import ./scenes {
   add_evaluator, add_station, ask_among, ask_anywhere, butt_fails, butt_passes, call_off,
-  short_ladder, enroll, evaluator, ladder, log_in, outcomes, report, seats, set_up_ladder,
-  tip_is_spoiled, tip_passes, with_server, holdup_lines, staffing, time_at, wait_until,
+  short_ladder, enroll, evaluator, hand_over, id_of, ladder, log_in, outcomes, report, seats,
+  set_up_ladder, tip_is_spoiled, tip_passes, with_server, holdup_lines, staffing, time_at,
+  wait_until,
 }
 
 test "the chief adds a station, which survives a crash" with scenarios {
@@ -735,9 +736,11 @@ fn set_up_evaluator(name: Str, rest_minutes: Int) -> Customer {
   _ = chief.put("/stations/{station}/capacity", `{"max_crews":2}`)
   for i in 0..9 { _ = enroll(chief, "Trainee {number} {i}") }
   next = "/stations/{station}/crews"
-  _ = report(person, ask_among(person, [station]), [butt_fails, tip_is_spoiled])
-  _ = call_off(person, person.post(next, ""))
-  _ = person.post(next, "")
+  _ = report(person, person.post(next, ""), [butt_fails, tip_is_spoiled])
+  _ = call_off(person, ask_among(person, [station]))
+  called = person.post(next, "")
+  _ = hand_over(chief, called, id_of(chief, "chief"))
+  _ = hand_over(chief, called, called.text_at("crew.evaluator.id"))
   Customer {
     people: [person],
     staff: [chief],
@@ -748,6 +751,7 @@ fn set_up_evaluator(name: Str, rest_minutes: Int) -> Customer {
       "POST /stations",
       "PUT /stations/:id/capacity",
       "DELETE /stations/:id",
+      "POST /crews/:id/hand-over",
     ],
   }
 }

@@ -155,6 +155,27 @@ pub fn call_off(client: TestClient, called: Reply) -> Reply {
   client.post("/crews/{called.text_at("crew.id")}/call-off", "")
 }
 
+// Hands the crew in `called` to the evaluator who has this id.
+pub fn hand_over(client: TestClient, called: Reply, to: Str) -> Reply {
+  body = json.object().put("evaluator", to).finish()
+  client.post("/crews/{called.text_at("crew.id")}/hand-over", body)
+}
+
+// The id of the evaluator who has this name.
+pub fn id_of(chief: TestClient, name: Str) -> Text {
+  listed = chief.get("/evaluators")
+  for i in 0..listed.int_at("evaluators.size") {
+    if listed.text_at("evaluators.{i}.name") == name { return listed.text_at("evaluators.{i}.id") }
+  }
+
+  panic("no evaluator has that name")
+}
+
+// The record of the trainee who has this place on the roster.
+pub fn record_of(chief: TestClient, place: Int) -> Reply {
+  chief.get("/trainees/{chief.get("/trainees").text_at("trainees.{place}.id")}")
+}
+
 pub fn outcomes(reply: Reply) -> List<Text> {
   List<Text>.filled_by(Size(reply.int_at("seats.size")), i => reply.text_at("seats.{i}.outcome"))
 }

@@ -1,12 +1,11 @@
 // test/old_data is a data folder from the last release that kept turns in a trainee's row, as a
 // scene left it. At a station with no rest, Ruiz failed Ann at the butt and called off 100 crews,
 // after which that release refused him. Shaw then called Di, Ed and Flo, who are still out.
-import server/scenarios {
-  TestClient, anonymous, becomes_true, kill, move_clock, start, stored_rows,
-}
+import server/scenarios { anonymous, becomes_true, kill, move_clock, start, stored_rows }
 import ./main
 import ./scenes {
-  ask_among, ask_anywhere, chief_settings, log_in, sent_to, set_limit, outcomes, seats, staffing,
+  ask_among, ask_anywhere, chief_settings, log_in, sent_to, set_limit, outcomes, record_of, seats,
+  staffing,
 }
 
 const old_data: [(Str, [u8])] = embed "../test/old_data/"
@@ -22,10 +21,6 @@ fn with_old_data(files: [(Str, [u8])], scene: fn()) {
     move_clock(1m)
     scene()
   })
-}
-
-fn record_of(chief: TestClient, place: Int) -> scenarios.Reply {
-  chief.get("/trainees/{chief.get("/trainees").text_at("trainees.{place}.id")}")
 }
 
 test "old data keeps its turns, tries, retests and open crews" with scenarios {

@@ -1,0 +1,177 @@
+// Handing a crew to another evaluator.
+import json
+import server/scenarios { Reply, TestClient, kill, start, stored_rows, wait }
+import ./scenes {
+  ask_at, call_off, enroll, evaluator, hand_over, id_of, knots_station, ladder_station, log_in,
+  mark_all, record_of, report, seats, sent_to, set_limit, time_at, wait_until, with_server,
+}
+import ./station { Station }
+
+// The people in the owner's cases, and the ids of their two stations.
+data Cast {
+  chief: TestClient,
+  ruiz: TestClient,
+  shaw: TestClient,
+  tate: TestClient,
+  ladder: Text,
+  knots: Text,
+}
+
+fn set_up(first: Station = ladder_station(), second: Station = knots_station()) -> Cast {
+  chief = log_in("chief")
+  for name in ["Ann", "Bo", "Cy", "Di"] { _ = enroll(chief, name) }
+  ids = [first, second].map(it => chief.post("/stations", json.encode(it)).text_at("id"))
+  (ruiz, shaw, tate) =
+    (evaluator(chief, "ruiz"), evaluator(chief, "shaw"), evaluator(chief, "tate"))
+  Cast { chief, ruiz, shaw, tate, ladder: ids[0], knots: ids[1] }
+}
+
+fn hand_to(chief: TestClient, called: Reply, name: Str) -> Reply {
+  hand_over(chief, called, id_of(chief, name))
+}
+
+fn disable(chief: TestClient, name: Str) {
+  expect chief.put("/evaluators/{id_of(chief, name)}/access", `{"is_enabled":false}`).status()
+    == 200
+}
+
+fn path_of(called: Reply) -> Text { "/crews/{called.text_at("crew.id")}" }
+
+// The reply's status and its error's code, as in "409 crew_out".
+fn refusal(reply: Reply) -> Text { "{reply.status()} {reply.text_at("error")}" }
+
+// This field of Ann, Bo and Cy.
+fn first_three(chief: TestClient, field: Str) -> List<Text> {
+  [0, 1, 2].map(place => record_of(chief, place).text_at(field))
+}
+
+const both_pass: [Str] = [`{"role":"butt","marks":["done"]}`, `{"role":"tip","marks":["done"]}`]
+
+test "a crew that's handed over is the same crew, and is its new evaluator's alone" with scenarios {
+  with_server(() => {
+    Cast { chief, ruiz, shaw, ladder, .. } = set_up(ladder_station(rest_minutes: 10))
+    called = ask_at(ruiz, ladder)
+    expect sent_to(called) == "Ladder: Ann, Bo, Cy"
+    (nine, crew) = (time_at(called, "crew.called_at"), path_of(called))
+    wait_until(nine + 2m)
+    handed = hand_to(chief, called, "shaw")
+    expect handed.status() == 200
+    for field in ["id", "station", "status", "seats"] {
+      expect handed.json_at(field) == called.json_at("crew.{field}")
+    }
+
+    expect handed.text_at("evaluator.name") == "shaw"
+    expect handed.text_at("evaluator.id") == id_of(chief, "shaw")
+    expect (time_at(handed, "called_at"), time_at(handed, "overdue_at")) == (nine, nine + 15m)
+    expect first_three(chief, "activity") == ["in_crew", "in_crew", "in_crew"]
+
+    kill()
+    start([])
+    expect ruiz.get("/crews").json_at("crews") == "[]"
+    for reply in [ruiz.get(crew), report(ruiz, called, both_pass), call_off(ruiz, called)] {
+      expect reply.status() == 404
+    }
+
+    expect shaw.get("/crews").json_at("crews") == "[{handed.body}]"
+    expect refusal(ask_at(shaw, ladder)) == "409 crew_out"
+
+    wait_until(nine + 6m)
+    expect report(shaw, called, both_pass).status() == 200
+    expect every place in 0..3 {
+      nine + 16m <= time_at(record_of(chief, place), "rest_ends") < nine + 16m + 1s
+    }
+
+    expect record_of(chief, 0).int_at("turns.size") == 1
+    expect first_three(chief, "turns.0.evaluator") == ["shaw", "shaw", "shaw"]
+    expect ruiz.get(crew).status() == 404
+  })
+}
+
+test "a hand-over takes no room, and frees none" with scenarios {
+  with_server(() => {
+    Cast { chief, ruiz, shaw, knots, .. } = set_up(second: knots_station(max_crews: 1))
+    called = ask_at(ruiz, knots)
+    expect sent_to(called) == "Knots: Ann"
+    _ = set_limit(chief, knots, "0")
+    expect hand_to(chief, called, "shaw").status() == 200
+
+    _ = set_limit(chief, knots, "1")
+    expect ask_at(ruiz, knots).text_at("reason") == "full"
+    mark_all(shaw, called, "done")
+    expect sent_to(ask_at(ruiz, knots)) == "Knots: Bo"
+  })
+}
+
+test "a hand-over that can't be allowed says why, and changes nothing" with scenarios {
+  with_server(() => {
+    Cast { chief, ruiz, shaw, knots, .. } = set_up()
+    called = ask_at(ruiz, knots)
+    expect sent_to(called) == "Knots: Ann" and sent_to(ask_at(shaw, knots)) == "Knots: Bo"
+    disable(chief, "tate")
+    saved = stored_rows()
+
+    expect hand_over(ruiz, called, id_of(chief, "chief")).status() == 403
+    to_tate = json.object().put("evaluator", id_of(chief, "tate")).finish()
+    expect chief.post("/crews/nothing/hand-over", to_tate).status() == 404
+    for unknown in ["nobody", "", "shaw", "a".repeat(60_000)] {
+      expect hand_over(chief, called, unknown).status() == 404
+    }
+
+    for body in [`{}`, `{"evaluator":null}`] {
+      expect chief.post("{path_of(called)}/hand-over", body).status() == 400
+    }
+
+    names = ["ruiz", "shaw", "tate"]
+    expect names.map(name => refusal(hand_to(chief, called, name)))
+      == ["409 crew_out", "409 crew_out", "409 disabled"]
+    expect stored_rows() == saved
+
+    disable(chief, "shaw")
+    expect refusal(hand_to(chief, called, "shaw")) == "409 disabled"
+
+    mark_all(ruiz, called, "done")
+    expect names.all(name => refusal(hand_to(chief, called, name)) == "409 crew_ended")
+    expect hand_over(chief, called, "nobody").status() == 404
+  })
+}
+
+test "a retest isn't handed to whoever reported the failure, but may be to whoever called that crew"
+    with scenarios {
+  with_server(() => {
+    Cast { chief, ruiz, shaw, tate, ladder, knots } = set_up()
+    first = ask_at(ruiz, knots)
+    _ = hand_to(chief, first, "shaw")
+    mark_all(shaw, first, "missed")
+    for _ in 0..3 { mark_all(shaw, ask_at(shaw, knots), "done") }
+    expect ask_at(shaw, knots).text_at("reason") == "needs_other_evaluator"
+
+    retest = ask_at(tate, knots)
+    expect sent_to(retest) == "Knots: Ann"
+    saved = stored_rows()
+    expect refusal(hand_to(chief, retest, "shaw")) == "409 needs_other_evaluator"
+    expect stored_rows() == saved
+
+    _ = ask_at(shaw, ladder)
+    expect refusal(hand_to(chief, retest, "shaw")) == "409 crew_out"
+    expect hand_to(chief, retest, "ruiz").status() == 200
+    mark_all(ruiz, retest, "missed")
+    expect record_of(chief, 0).text_at("turns.1.outcome") == "out_of_tries"
+  })
+}
+
+test "an evaluator may be handed someone whom they failed in another role" with scenarios {
+  with_server(() => {
+    Cast { chief, ruiz, shaw, ladder, .. } = set_up()
+    mark_all(shaw, ask_at(shaw, ladder), "missed")  // Ann is the butt, and Bo the tip.
+    for pair in ["Di, Cy", "Bo, Ann", "Cy, Di"] {
+      called = ask_at(ruiz, ladder)
+      expect sent_to(called).starts_with("Ladder: {pair}")
+      expect hand_to(chief, called, "shaw").status() == 200
+      mark_all(shaw, called, "done")
+    }
+
+    retests = ask_at(ruiz, ladder)
+    expect sent_to(retests).starts_with("Ladder: Ann, Bo")
+    expect refusal(hand_to(chief, retests, "shaw")) == "409 needs_other_evaluator"
+  })
+}
