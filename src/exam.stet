@@ -245,6 +245,13 @@ pub fn hand_over(edit state: State, tx: Tx, id: Str, to: Member) {
 
   for trainee in crew.trainees { state.turns.hand_over(trainee, id, to.id) }
   state.crews.put(id, Crew { ..crew, evaluator: to.id, evaluator_name: to.name })
+
+  note_if_seen(edit state, tx, crew)
+  state.posts.put(to.id, Post {
+    stations: [crew.station],
+    evaluator_name: to.name,
+    last_seen: tx.now,
+  })
 }
 
 fn crew_still_out(state: State, id: Str) -> Crew {
@@ -293,11 +300,15 @@ fn finish_for(station: Station, role: Role, duty: Duty, sheets: [Sheet]) -> Fini
   :graded(grading.grade(role, sheet.marks))
 }
 
-fn release(edit state: State, tx: Tx, id: Str, crew: Crew, finishes: [Finish]) {
+// The crew is leaving its evaluator, who has been seen just now only if they're the one asking.
+fn note_if_seen(edit state: State, tx: Tx, crew: Crew) {
   if tx.user_id == crew.evaluator {
     _ = state.posts.update(crew.evaluator, post => post.last_seen = tx.now)
   }
+}
 
+fn release(edit state: State, tx: Tx, id: Str, crew: Crew, finishes: [Finish]) {
+  note_if_seen(edit state, tx, crew)
   tries = state.station_of(crew).tries
   for position, finish in finishes {
     invariant position <= crew.trainees.size

@@ -3,7 +3,8 @@ import json
 import server/scenarios { Reply, TestClient, kill, start, stored_rows, wait }
 import ./scenes {
   ask_at, call_off, enroll, evaluator, hand_over, id_of, knots_station, ladder_station, log_in,
-  mark_all, record_of, report, seats, sent_to, set_limit, time_at, wait_until, with_server,
+  mark_all, record_of, report, seats, sent_to, set_limit, staffing, time_at, wait_until,
+  with_server,
 }
 import ./station { Station }
 
@@ -173,5 +174,52 @@ test "an evaluator may be handed someone whom they failed in another role" with 
     retests = ask_at(ruiz, ladder)
     expect sent_to(retests).starts_with("Ladder: Ann, Bo")
     expect refusal(hand_to(chief, retests, "shaw")) == "409 needs_other_evaluator"
+  })
+}
+
+test "a stranded crew runs again under its new evaluator, and no try is used" with scenarios {
+  with_server(() => {
+    Cast { chief, ruiz, shaw, ladder, .. } = set_up()
+    called = ask_at(ruiz, ladder)
+    disable(chief, "ruiz")
+    expect staffing(chief) == ["Knots no_evaluator []", "Ladder stranded_crew []"]
+    _ = hand_to(chief, called, "shaw")
+    expect staffing(chief) == ["Knots no_evaluator []", `Ladder running ["shaw"]`]
+
+    expect call_off(shaw, called).status() == 200
+    ann = record_of(chief, 0)
+    expect [0, 1, 2].map(i => ann.int_at("remaining.{i}.tries_left")) == [2, 2, 2]
+  })
+}
+
+test "an overdue crew stays overdue, and the chief may take it" with scenarios {
+  with_server(() => {
+    Cast { chief, ruiz, shaw, ladder, .. } = set_up()
+    called = ask_at(ruiz, ladder)
+    nine = time_at(called, "crew.called_at")
+    wait_until(nine + 16m)
+    _ = hand_to(chief, called, "shaw")
+    expect staffing(chief)[1] == `Ladder overdue_crew ["ruiz","shaw"]`
+    wait_until(nine + 31m)
+    expect staffing(chief)[1] == `Ladder overdue_crew ["shaw"]`
+
+    expect hand_to(chief, called, "chief").status() == 200
+    expect report(chief, called, both_pass).text_at("evaluator.name") == "chief"
+    expect shaw.get(path_of(called)).status() == 404
+  })
+}
+
+// That's how long they would if they had called it off.
+test "a chief who hands over their own crew is listed for 30 minutes more" with scenarios {
+  with_server(() => {
+    Cast { chief, ladder, .. } = set_up()
+    called = ask_at(chief, ladder)
+    wait(1h)
+    _ = hand_to(chief, called, "shaw")
+    expect refusal(report(chief, called, both_pass)) == "403 not_yours"
+    wait(29m)
+    expect staffing(chief)[1] == `Ladder overdue_crew ["chief","shaw"]`
+    wait(1m)
+    expect staffing(chief)[1] == `Ladder overdue_crew ["shaw"]`
   })
 }

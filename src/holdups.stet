@@ -109,7 +109,7 @@ fn stuck_crew(state: State, id: Str, station: Station, disabled: Set<Text>, now:
 
   out = state.crews.all_with_key(it => it.out_at_station, id).values()
 
-  // Nobody can report on such a crew, so the chief has to call it off.
+  // Nobody can report on such a crew, so the chief has to hand it over or call it off.
   if out.any(crew => disabled.has(crew.evaluator)) { return :stranded_crew }
 
   is_overdue = out.any(crew => crew.overdue_at(station) is some(time) and time <= now)

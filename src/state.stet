@@ -65,7 +65,7 @@ pub CrewIndexes is store.Indexes<Text, Crew> {
   }
 }
 
-// The stations at which an evaluator counts as being, and when they last asked or reported.
+// The stations at which an evaluator counts as being, and when they were last seen there.
 pub data Post {
   stations: List<Text>,
   evaluator_name: Text,
