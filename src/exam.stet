@@ -112,6 +112,7 @@ pub fn call_crew(edit state: State, edit tx: Tx, station_id: Str, evaluator_name
   }
 
   state.crews.insert(id, crew)
+  state.handed_at.remove(tx.user_id)
   id
 }
 
@@ -245,6 +246,8 @@ pub fn hand_over(edit state: State, tx: Tx, id: Str, to: Member) {
 
   for trainee in crew.trainees { state.turns.hand_over(trainee, id, to.id) }
   state.crews.put(id, Crew { ..crew, evaluator: to.id, evaluator_name: to.name })
+  state.handed_at.put(crew.evaluator, crew.station)
+  state.handed_at.put(to.id, crew.station)
 
   note_if_seen(edit state, tx, crew)
   state.posts.put(to.id, Post {

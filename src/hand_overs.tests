@@ -2,9 +2,9 @@
 import json
 import server/scenarios { Reply, TestClient, kill, start, stored_rows, wait }
 import ./scenes {
-  ask_at, call_off, enroll, evaluator, hand_over, id_of, knots_station, ladder_station, log_in,
-  mark_all, record_of, report, seats, sent_to, set_limit, staffing, time_at, wait_until,
-  with_server,
+  ask_anywhere, ask_at, call_off, holdup_lines, enroll, evaluator, hand_over, id_of, knots_station,
+  ladder_station, log_in, mark_all, record_of, report, seats, sent_to, set_limit, staffing, time_at,
+  wait_until, with_server,
 }
 import ./station { Station }
 
@@ -221,5 +221,30 @@ test "a chief who hands over their own crew is listed for 30 minutes more" with 
     expect staffing(chief)[1] == `Ladder overdue_crew ["chief","shaw"]`
     wait(1m)
     expect staffing(chief)[1] == `Ladder overdue_crew ["shaw"]`
+  })
+}
+
+test "it's the last crew of both evaluators, until they get another" with scenarios {
+  asker = each("ruiz", "shaw", "tate")
+  with_server(() => {
+    Cast { chief, ruiz, shaw, ladder, knots, .. } = set_up()
+    called = ask_at(ruiz, knots)
+    at_ladder = ask_at(shaw, ladder)
+    expect sent_to(called) == "Knots: Ann" and sent_to(at_ladder) == "Ladder: Bo, Cy, Di"
+    mark_all(shaw, at_ladder, "done")
+    _ = hand_to(chief, called, "shaw")
+    expect staffing(chief) == [`Knots running ["ruiz","shaw"]`, "Ladder no_evaluator []"]
+
+    mark_all(shaw, called, "done")
+    kill()
+    start([])
+    expect holdup_lines(chief) == ["Ladder! no_evaluator 15", "Knots running 8"]
+    by = log_in(asker)
+    next = ask_anywhere(by)
+    expect next.text_at("crew.station.name") == if asker == "tate" { "Ladder" } else { "Knots" }
+
+    _ = call_off(by, next)
+    _ = call_off(by, ask_at(by, ladder))
+    expect ask_anywhere(by).text_at("crew.station.name") == "Ladder"
   })
 }

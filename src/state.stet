@@ -90,7 +90,8 @@ pub type State {
   pub roster: store.Table<Text, Trainee, store.InMemory, TraineeIndexes> = store.Table(),
   pub turns: Turns = Turns(),
   pub crews: store.Table<Text, Crew, store.InMemory, CrewIndexes> = store.Table(),
-  pub posts: store.Table<Text, Post> = store.Table(),             // by evaluator
+  pub posts: store.Table<Text, Post> = store.Table(),  // by evaluator
+  pub handed_at: store.Table<Text, Text> = store.Table(),  // by evaluator: see `last_station`
   pub old_records: store.Table<Text, OldRecord> = store.Table(),  // empty once the server is up
 }
 
@@ -106,8 +107,10 @@ pub fn State.has_crew_out(self, evaluator: Str) -> Bool {
   @crews.count_by(it => it.out_with_evaluator, evaluator) > 0
 }
 
-// The station of the evaluator's last crew, however that ended. Crews' ids sort by age.
+// The station of the evaluator's last crew, however that ended. If it was handed to them or away
+// from them, `handed_at` has its station. Otherwise it's their newest, and crews' ids sort by age.
 pub fn State.last_station(self, evaluator: Str) -> Text? {
+  if @handed_at.get(evaluator) is some(station) { return station }
   @crews.all_with_key(it => it.evaluator, evaluator).reversed().limit(1).values().first()?.station
 }
 
@@ -212,7 +215,7 @@ pub State is saved_state.Stored {
 
   fn rules(before: State, after: State, edit tx: Tx) {
     // A new table won't compile until it's listed here.
-    State { stations, roster, turns, crews, posts: _, old_records } = after
+    State { stations, roster, turns, crews, posts: _, handed_at: _, old_records } = after
 
     by_chief = stations.all_changes(before.stations, (_, _, _) => tx.role >= chief_role)
     tx.guard_rule("only the chief sets up stations", by_chief)

@@ -1,11 +1,12 @@
 // test/old_data is a data folder from the last release that kept turns in a trainee's row, as a
 // scene left it. At a station with no rest, Ruiz failed Ann at the butt and called off 100 crews,
 // after which that release refused him. Shaw then called Di, Ed and Flo, who are still out.
+import json
 import server/scenarios { anonymous, becomes_true, kill, move_clock, start, stored_rows }
 import ./main
 import ./scenes {
-  ask_among, ask_anywhere, chief_settings, log_in, sent_to, set_limit, outcomes, record_of, seats,
-  staffing,
+  ask_among, ask_anywhere, chief_settings, id_of, log_in, sent_to, set_limit, outcomes, record_of,
+  seats, staffing,
 }
 
 const old_data: [(Str, [u8])] = embed "../test/old_data/"
@@ -13,6 +14,10 @@ const old_data: [(Str, [u8])] = embed "../test/old_data/"
 // This is from the last release that had no limits. At the owner's three stations, Ruiz has passed
 // Ann at Knots.
 const data_before_limits: [(Str, [u8])] = embed "../test/data_before_limits/"
+
+// This is from the last release that had no hand-overs. Tate has passed Ann at Knots, and Ruiz is
+// out there with Bo.
+const data_before_hand_overs: [(Str, [u8])] = embed "../test/data_before_hand_overs/"
 
 // The scene begins a minute after that data was written, and before the server has been started.
 fn with_old_data(files: [(Str, [u8])], scene: fn()) {
@@ -84,5 +89,21 @@ test "data from before there were limits has none, and keeps Ruiz at his station
     expect set_limit(ruiz, hose, "1").status() == 403
     expect ["-1", "21"].all(limit => set_limit(chief, hose, limit).status() == 400)
     expect set_limit(chief, "nowhere", "1").status() == 404
+  })
+}
+
+test "a crew from before there were hand-overs can be handed over" with scenarios {
+  with_old_data(data_before_hand_overs, () => {
+    start([])
+    chief = log_in("chief")
+    crew = "/crews/{log_in("ruiz").get("/crews").text_at("crews.0.id")}"
+    to_shaw = json.object().put("evaluator", id_of(chief, "shaw")).finish()
+    expect chief.post("{crew}/hand-over", to_shaw).status() == 200
+    passes = `{"checklists":[{"role":"tier","marks":["done"]}]}`
+    expect outcomes(log_in("shaw").post("{crew}/report", passes)) == ["passed"]
+
+    expect [0, 1].map(place => record_of(chief, place).text_at("turns.0.evaluator"))
+      == ["tate", "shaw"]
+    expect sent_to(ask_anywhere(log_in("tate"))) == "Knots: Cy"
   })
 }
