@@ -388,6 +388,30 @@ fn end_crew(edit state: State, edit model: Model, tx: Tx, edit rng: random.Rng) 
   report(edit state, tx, crew.id, sheets)
 }
 
+// Why the chief may not hand this crew to that evaluator, as the ticket and the spec have it.
+fn Model.refusal(self, crew: ModelCrew, to: Text) -> Text? {
+  if @disabled.has(to) { return "disabled" }
+  if @out.has(to) { return "crew_out" }
+  may_take = every role, name in crew.members { @may_fill(name, crew.plan, role, to) }
+  if may_take { none } else { "needs_other_evaluator" }
+}
+
+fn try_hand_over(edit state: State, edit model: Model, tx: Tx, from: Text, to: Text) {
+  crew = model.out.get(from) else panic("this evaluator has a crew out")
+  member = Member { id: to, name: to, role: 0, disabled: model.disabled.has(to) }
+  hand_over(edit state, tx, crew.id, member) catch e {
+    expect e.code == model.refusal(crew, to)
+    return
+  }
+
+  expect model.refusal(crew, to) is none
+  _ = model.out.swap_remove(from)
+  model.out[to] = crew
+  model.last_crew[to] = crew.plan.id
+  model.last_seen[to] = ([crew.plan.id], tx.now)
+  _ = model.told.swap_remove(to)
+}
+
 fn change_limit(edit state: State, edit model: Model, edit rng: random.Rng) {
   id = copy model.plans[rng.below(model.plans.size)].id
   limits: [MaxCrews?; 6] = [none, none, 0, 1, 1, 2]
@@ -444,7 +468,7 @@ table activity(is_in_crew: Bool, is_away: Bool, is_resting: Bool) -> Activity {
 
 fn play_day(take model: Model, edit rng: random.Rng) {
   var state = new_state(model), now = Moment.epoch()
-  for step in 0..150 {
+  for step in 0..170 {
     now += 1m * rng.below(if rng.below(20) == 0 { 40 } else { 4 })  // Now and then, there's a lull.
     before = copy state
     var tx = saved_state.fake_tx(evaluators[rng.below(3)], now)
@@ -462,6 +486,10 @@ fn play_day(take model: Model, edit rng: random.Rng) {
     } else if rng.below(15) == 0 {
       tx = saved_state.fake_tx("chief", now, chief_role)
       change_limit(edit state, edit model, edit rng)
+    } else if model.out.has(tx.user_id) and rng.below(4) == 0 {
+      from = copy tx.user_id
+      tx = saved_state.fake_tx("chief", now, chief_role)
+      try_hand_over(edit state, edit model, tx, from, evaluators[rng.below(3)])
     } else if model.out.has(tx.user_id) {
       end_crew(edit state, edit model, tx, edit rng)
     } else if not model.disabled.has(tx.user_id) {

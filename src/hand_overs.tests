@@ -1,10 +1,12 @@
 // Handing a crew to another evaluator.
 import json
+import tasks
 import server/scenarios { Reply, TestClient, kill, start, stored_rows, wait }
+import server/two_worlds
 import ./scenes {
-  ask_anywhere, ask_at, call_off, holdup_lines, enroll, evaluator, hand_over, id_of, knots_station,
-  ladder_station, log_in, mark_all, record_of, report, seats, sent_to, set_limit, staffing, time_at,
-  wait_until, with_server,
+  ask_anywhere, ask_at, butt_fails, call_off, holdup_lines, enroll, evaluator, hand_over, id_of,
+  knots_station, ladder_station, log_in, mark_all, record_of, report, seats, sent_to, set_limit,
+  set_up_ladder, staffing, tip_passes, time_at, wait_until, with_server,
 }
 import ./station { Station }
 
@@ -46,6 +48,7 @@ fn first_three(chief: TestClient, field: Str) -> List<Text> {
   [0, 1, 2].map(place => record_of(chief, place).text_at(field))
 }
 
+const tier_passes = `{"role":"tier","marks":["done"]}`
 const both_pass: [Str] = [`{"role":"butt","marks":["done"]}`, `{"role":"tip","marks":["done"]}`]
 
 test "a crew that's handed over is the same crew, and is its new evaluator's alone" with scenarios {
@@ -246,5 +249,79 @@ test "it's the last crew of both evaluators, until they get another" with scenar
     _ = call_off(by, next)
     _ = call_off(by, ask_at(by, ladder))
     expect ask_anywhere(by).text_at("crew.station.name") == "Ladder"
+  })
+}
+
+test "when a report and a hand-over race, just one of them works" with scenarios {
+  with_server(() => {
+    Cast { chief, ruiz, shaw, knots, .. } = set_up()
+    (called, to) = (ask_at(ruiz, knots), id_of(chief, "shaw"))
+    replies = simulate(only: [], () => tasks.map_index(2, i => {
+      if i == 0 { report(ruiz, called, [tier_passes]) } else { hand_over(chief, called, to) }
+    }))
+
+    ann = record_of(chief, 0)
+    if replies[0].status() == 200 {
+      expect refusal(replies[1]) == "409 crew_ended"
+      expect (ann.text_at("turns.0.evaluator"), ann.text_at("turns.0.outcome"))
+        == ("ruiz", "passed")
+    } else {
+      expect replies.map(reply => reply.status()) == [404, 200]
+      expect (ann.text_at("turns.0.evaluator"), ann.text_at("activity")) == ("shaw", "in_crew")
+      expect shaw.get(path_of(called)).text_at("status") == "out"
+    }
+  })
+}
+
+test "an evaluator who asks just as they're handed a crew ends up with one" with scenarios {
+  with_server(() => {
+    Cast { chief, ruiz, shaw, knots, .. } = set_up()
+    (called, to) = (ask_at(ruiz, knots), id_of(chief, "shaw"))
+    replies = simulate(only: [], () => tasks.map_index(2, i => {
+      if i == 0 { ask_at(shaw, knots) } else { hand_over(chief, called, to) }
+    }))
+
+    expect replies.map(reply => reply.status()) is [201, 409] | [409, 200]
+    expect replies.filter(reply => reply.status() == 409).map(refusal) == ["409 crew_out"]
+    expect shaw.get("/crews").int_at("crews.size") == 1
+  })
+}
+
+// This runs many times, with a crash, a power loss or a bad disk at each write in turn.
+test "whatever fails, a retry hands over the crew and all of its turns" with scenarios {
+  set_time_limit(120s)
+  with_server(() => {
+    Cast { chief, ruiz, shaw, ladder, .. } = set_up()
+    (called, to) = (ask_at(ruiz, ladder), id_of(chief, "shaw"))
+    sender = chief.with_header("idempotency-key", "hand over")
+    _ = simulate(() => hand_over(sender, called, to))
+
+    expect hand_over(sender, called, to).status() == 200
+    expect report(ruiz, called, both_pass).status() == 404
+    expect report(shaw, called, both_pass).status() == 200
+    expect first_three(chief, "turns.0.evaluator") == ["shaw", "shaw", "shaw"]
+  })
+}
+
+// Ann fails in both worlds.
+test "a crew's old evaluator can't tell what its new one marked" with scenarios {
+  set_time_limit(5m)
+  two_worlds.run(with_server, worlds => {
+    chief = log_in("chief")
+    (ruiz, shaw) = (evaluator(chief, "ruiz"), evaluator(chief, "shaw"))
+    called = ruiz.post(set_up_ladder(chief, ["Ann", "Bo", "Cy"]), "")
+    _ = hand_to(chief, called, "shaw")
+    _ = worlds.secretly_either(
+      owner: shaw,
+      outsiders: [ruiz],
+      () => report(shaw, called, [butt_fails, tip_passes]),
+      () => report(shaw, called, [
+        `{"role":"butt","marks":["done","missed","missed"]}`,
+        tip_passes,
+      ]),
+    )
+
+    expect call_off(ruiz, called).status() == 404
+    expect report(ruiz, called, [butt_fails, tip_passes]).status() == 404
   })
 }
