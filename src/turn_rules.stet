@@ -43,10 +43,11 @@ pub spec fn Change.calls_only_the_rested(self) -> Bool {
   }
 }
 
-// An evaluator who has failed someone in a role never assesses them in it again.
+// An evaluator who has failed someone in a role never assesses them in it again, whether they call
+// the crew or are handed it.
 pub spec fn Change.retests_with_others(self) -> Bool {
   every trainee: Text, crew: Text, other: Text {
-    if @new_turn(trainee, crew) is some(turn)
+    if (@new_turn(trainee, crew) else @handed_turn(trainee, crew)) is some(turn)
         and turn.duty is :assessed
         and @after.turns.rows.row((trainee, other)) is some(earlier)
         and earlier.skill == turn.skill
@@ -60,6 +61,13 @@ pub spec fn Change.retests_with_others(self) -> Bool {
 spec fn Change.new_turn(self, trainee: Str, crew: Str) -> Turn? {
   if @moves(trainee) or @before.turns.rows.row((trainee, crew)) is not none { return none }
   @after.turns.rows.row((trainee, crew))
+}
+
+// The trainee's turn in this crew, if this change has given it another evaluator.
+spec fn Change.handed_turn(self, trainee: Str, crew: Str) -> Turn? {
+  was = try @before.turns.rows.row((trainee, crew))
+  turn = try @after.turns.rows.row((trainee, crew))
+  if turn.evaluator == was.evaluator { none } else { turn }
 }
 
 // The trainee's new turn is their seat in a crew that this change has called.

@@ -268,6 +268,12 @@ pub fn Turns.is_retest_of(self, trainee: Str, crew: Str, evaluator: Str) -> Bool
 pub fn Turns.hand_over(edit self, trainee: Str, crew: Str, evaluator: Str) {
   require @rows.get((trainee, crew)) is some(open) and open.ending is none
 
+  claim @rows.row((trainee, crew)) == Turn { ..(old self).turn_in(trainee, crew), evaluator }
+  claim @rows.differs_only_at(old @rows, (trainee, crew))
+  claim every id: Text, skill: Skill {
+    @tries_on_record(id, skill) == (old self).tries_on_record(id, skill)
+  }
+
   @rows.put((trainee, crew), Turn { ..@turn_in(trainee, crew), evaluator })
 }
 
