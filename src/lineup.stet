@@ -48,8 +48,10 @@ pub fn cheapest(offers: [Offer], role_count: Size) -> List<Size>? {
   best[0] = Lineup { cost: [0; 5], seats: List<Size?>.filled(role_count, none) }
   proof starts_well(best, offers, role_count)
   for person in 0..offers.size {
-    // Each entry is a way to fill its roles from the people so far, and no other way beats it.
+    // Each entry is a way to fill its roles from the people so far.
     invariant are_real(best, offers, role_count, person)
+
+    // No other way beats it.
     invariant are_unbeaten(best, offers, role_count, person)
 
     next = with_person(best, offers, role_count, person)
