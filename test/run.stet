@@ -1,6 +1,7 @@
 // Runs the built server on real sockets and files, with as many trainees and stations as it allows,
 // each as large as it allows. One station is examined to the end, and the server is killed. Then as
-// many evaluators as it allows ask for a crew.
+// many evaluators as it allows ask for a crew, and one crew is handed to each of those who got
+// none.
 import exec
 import json { Json }
 import web
@@ -32,6 +33,10 @@ data Trainee { remaining: List<Skill> }
 data Roster is Json { trainees: List<Trainee> }
 data Holdup { pace: Text, evaluators: List<Text> }
 data Holdups is Json { stations: List<Holdup> }
+
+data Crews is Json { crews: List<Crew> }
+data Evaluator { id: Text, name: Text }
+data Evaluators is Json { evaluators: List<Evaluator> }
 
 const trainee_count = 300
 const evaluator_count = 199  // and the chief
@@ -119,6 +124,21 @@ fn crowd(chief: web.Client, unfinished: [Text]) {
   }
 }
 
+// Hands the first evaluator's crew to each of those who are waiting, in turn.
+fn pass_along(chief: web.Client) {
+  first = log_in("evaluator0")
+  crew = copy first.get_json<Crews>("/crews").crews[0].id
+  everyone = chief.get_json<Evaluators>("/evaluators").evaluators
+  for evaluator in everyone.last_items(evaluator_count - trainee_count / role_count) {
+    body = json.object().put("evaluator", evaluator.id).finish()
+    _ = chief.post_json<Saved>("/crews/{crew}/hand-over", body)
+  }
+
+  held = log_in(everyone[everyone.size - 1].name).get_json<Crews>("/crews").crews
+  if held.map(it => it.id) != [crew] { panic("the last evaluator doesn't have the crew") }
+  if not first.get_json<Crews>("/crews").crews.is_empty() { panic("the first one still has it") }
+}
+
 fn main() {
   var running = start()
   chief = log_in("chief")
@@ -141,5 +161,6 @@ fn main() {
   }
 
   crowd(chief, stations[1..])
+  pass_along(chief)
   if exec.stop(running, :term, 10s) is not :exited(0) { panic("the server didn't stop cleanly") }
 }
