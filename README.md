@@ -1,6 +1,6 @@
 # Skills Day Stations
 
-An HTTP service that runs the queue for a fire academy's practical exam. Evaluators ask for their next crew, at one station or wherever they're needed, and it fills the roles from who still needs what. Their checklists become passes, retests or voided attempts. The chief sees what each trainee has left, and which stations are holding up the day.
+An HTTP service that runs the queue for a fire academy's practical exam. Evaluators ask for their next crew, at one station or wherever they're needed, and it fills the roles from who still needs what. Their checklists become passes, retests or voided attempts. The chief sees what each trainee has left and which stations are holding up the day, and can hand a crew to another evaluator.
 
 ## Running it
 
@@ -9,7 +9,7 @@ An HTTP service that runs the queue for a fire academy's practical exam. Evaluat
 
 It listens on `HOST` and `PORT` (127.0.0.1:8080), and keeps its data in the folder `DATA` (data). The chief's account is made at the first start.
 
-Data from a release that had no `max_crews` is upgraded as the server starts, and its stations have no limits. That release won't open it afterward, so copy the folder first if you may need to go back.
+Data from a release that had no `max_crews` is upgraded as the server starts, and its stations have no limits. That release won't open it afterward, so copy the folder first if you may need to go back. Data from a release that had no hand-overs opens as it is, but that release may refuse it once a crew has been handed over.
 
 This logs in, sets up a station and three trainees, calls a crew and reports on it. The chief may evaluate too.
 
@@ -42,7 +42,7 @@ Bodies are JSON, and an error is `{"error": code, "message": text}`. Send an `id
 | `PUT /me/password` | `{old_password, password}` |
 | `GET /stations` | The stations, with their checklists and any `max_crews` |
 | `POST /stations/:id/crews` | 201 with your next `crew`, or 200 with the `reason` that there's none. 409 if your last crew is still out |
-| `POST /crews` | The same, but `{}` asks at every station, and `{stations: [ids]}` at just those. An empty list gets 400, and an unknown station 404 |
+| `POST /crews` | The same, but `{}` asks at every station, and `{stations: [ids]}` at just those. An empty list or a null gets 400, and an unknown station 404 |
 | `GET /crews`, `GET /crews/:id` | The crews that are out, or any one crew. One that's out has an `overdue_at`. Evaluators see only their own |
 | `POST /crews/:id/report` | `{checklists: [{role, marks, partner}]}`, with one for each assessed role. Only the crew's own evaluator may send it |
 | `POST /crews/:id/call-off` | Ends a crew with no results. The chief may do this to any crew |
@@ -53,6 +53,7 @@ Bodies are JSON, and an error is `{"error": code, "message": text}`. Send an `id
 | `PUT /evaluators/:id/password`, `PUT /evaluators/:id/access` | `{password}`, `{is_enabled}` |
 | `POST /stations`, `DELETE /stations/:id` | As above. A role with no `checklist` isn't graded, and `tries` counts the first. `max_crews` is optional |
 | `PUT /stations/:id/capacity` | `{max_crews}` is how many crews it has room for at once. 0 closes it, and `null` lifts the limit. No crew that's out is ended |
+| `POST /crews/:id/hand-over` | `{evaluator}` is the id of whoever takes over a crew that's out. The answer is the crew |
 | `POST /trainees`, `DELETE /trainees/:id` | `{name}` |
 | `PUT /trainees/:id/presence` | `{is_present}` |
 | `GET /trainees`, `GET /trainees/:id` | Each trainee's `activity`, `standing` and `remaining` skills. The second adds their `turns` |
@@ -60,9 +61,11 @@ Bodies are JSON, and an error is `{"error": code, "message": text}`. Send an `id
 
 **Marks.** Each step is `done`, `missed`, or `spoiled` by the role that `partner` names. A checklist passes if every critical step is done, and at most `allowed_misses` others aren't. It fails if the `missed` steps alone would fail it, and otherwise it's voided. A failure's outcome is `retest`, or on the last try `out_of_tries`.
 
-**Reasons.** `waiting` is for trainees who are resting or in other crews, and comes with `ready_at` if rest alone will end it. `needs_other_evaluator` means that retests of your own failures are all that's left, or are what keeps a crew from forming. `short_handed` means that no evaluator could make a crew of those present, as when all who need the station are away, and `finished` that nobody needs it. A station without room gives the first that fits of `finished`, `closed`, `short_handed` or `needs_other_evaluator`, and `full`, with no `ready_at`. A station's `pace` is one of those but `full`, or `running` or `no_evaluator`, and is `finished` once nobody present needs the station. Two others come before all of those. `stranded_crew` is for a crew whose evaluator has been disabled, and that the chief has to call off. Failing that, `overdue_crew` is for one that has reached its `overdue_at`.
+**Reasons.** `waiting` is for trainees who are resting or in other crews, and comes with `ready_at` if rest alone will end it. `needs_other_evaluator` means that retests of your own failures are all that's left, or are what keeps a crew from forming. `short_handed` means that no evaluator could make a crew of those present, as when all who need the station are away, and `finished` that nobody needs it. A station without room gives the first that fits of `finished`, `closed`, `short_handed` or `needs_other_evaluator`, and `full`, with no `ready_at`. A station's `pace` is one of those but `full`, or `running` or `no_evaluator`, and is `finished` once nobody present needs the station. Two others come before all of those. `stranded_crew` is for a crew whose evaluator has been disabled, and that the chief has to hand over or call off. Failing that, `overdue_crew` is for one that has reached its `overdue_at`.
 
 **Asking at several stations.** Of the crews that asking at each would give, you get one with a retest if there is one. Ties go to the fewest helpers in graded roles, then to the station of your last crew, then to the most `minutes_left`, and then to the station that was set up first. If there's no crew, the answer's `stations` has the `id`, `name`, `reason` and any `ready_at` of each, in the order of setup, and you count as being at them all. Its own `reason` is the first of `waiting`, `full`, `closed`, `short_handed`, `needs_other_evaluator` and `finished` that any has, and its own `ready_at` is the earliest.
+
+**Hand-overs.** The crew keeps its id, seats, duties, `called_at` and `overdue_at`, and needs no more room. It and its turns now name the new evaluator, who may be the chief, and who counts as being at that station alone. To the old evaluator it's someone else's crew, and they count as if the chief had called it off. For asking at several stations, it's the last crew of both. An unknown crew or evaluator gets 404. A 409 has the first code that fits of `crew_ended`, `disabled`, `crew_out` for an evaluator who has any crew out, and `needs_other_evaluator` for one who has failed a trainee in the role that this crew assesses them in.
 
 **Holdups.** Of those who still need a station, `trainees_left` are present and `trainees_away` aren't. `crews_left` is the longest line for one role, or the most roles that one trainee has left if that's more. `blocked_retests` are those that none of the station's `evaluators` may take. An evaluator who was given a `ready_at` is listed until at least five minutes after it.
 
@@ -72,13 +75,15 @@ Bodies are JSON, and an error is `{"error": code, "message": text}`. Send an `id
 
 **Proved of every write,** including those of routes that are added later:
 - No turn begins until all of that trainee's earlier turns have ended and their rest is over. So nobody is called early, or to two stations at once.
-- An evaluator who has failed a trainee in a role never assesses them in it again.
+- An evaluator who has failed a trainee in a role never assesses them in it again, even by being handed a crew.
 - A turn begins as a seat in a crew that's being called, for a trainee who is present. It has that crew's evaluator and station, that station's rest, and the time of the request.
 - A trainee is assessed only in a graded role that they haven't passed and have a try left for, and helps in a graded role only after passing it.
 - A trainee is busy for just as long as their crew is out.
 - A turn ends at the time of the report or the call-off, with the outcome that it earned. A checklist is passed, failed or voided just as "Marks" says, and a failure is `out_of_tries` only on the station's last try, and always then.
 - A try is used only by a pass or a failure, and only in the role that was assessed. Helping, a voided attempt and a call-off use none.
-- A turn is never lost, and changes only by ending. A crew is out when it's first saved and ends once, and only its own evaluator reports on it.
+- A turn is never lost. It changes only by ending or by being handed over with its crew, and not at all once it has ended.
+- A crew is out when it's first saved and ends once. It has one evaluator at a time, and only that evaluator reports on it.
+- Only the chief hands a crew over, and only while it's out. Its trainees' turns go with it, and nothing about it or them changes but the evaluator.
 - The upgrade moves each old record whole, with every turn as it was and none added.
 - No crew is called to a station that's closed, or that already has its `max_crews` out.
 - Nothing about a station changes but its `max_crews`, and one that has had a crew is never removed.
@@ -87,6 +92,7 @@ Bodies are JSON, and an error is `{"error": code, "message": text}`. Send an `id
 - An evaluator with no crew out gets one at the station they ask for whenever it has room and a crew there could assess somebody, and no other crew would assess more.
 - One who asks at several stations that all exist gets a crew whenever one of them has room and a crew that could assess somebody. It's never at a station that they didn't ask at.
 - A report is taken, and saved as it came, exactly when the crew is out, it's from the crew's evaluator, and it has one proper checklist for each assessed role. A call-off is taken exactly when the crew is out and it's from that evaluator or the chief.
+- A hand-over is taken exactly when it's from the chief, the crew is out, and the new evaluator is enabled, has no crew out and would get no retest of their own failure. The crew is then that evaluator's. It uses no try, starts no rest and changes no result, and one that's refused changes nothing.
 - A station with an overdue crew is listed in the holdups as holding up the day, with the pace `overdue_crew` or `stranded_crew`.
 - What an evaluator gets from `GET /crews/:id`, even a refusal, doesn't depend on what was reported for someone else's crew. The duties in their own crews do show which roles those trainees have passed.
 
@@ -94,15 +100,16 @@ Bodies are JSON, and an error is `{"error": code, "message": text}`. Send an `id
 - They take the server's clock, its sign-in and its store on trust. They cover calls that end, and don't rule out a panic, which fails that request and saves nothing.
 - That trainees are busy while their crew is out, and that turns end as they should, are proved for data that began as an empty exam and was written under these rules. On any other data they're still checked on every write. Upgraded data counts as other data, since no proof spans two releases, and its old turns are copied without being judged again.
 - The server library can refuse a request before these rules see it, as when the disk or memory is full, or a caller has sent 100,000 idempotency keys in a day.
-- That a route passes on the request's stations, limit, crew and checklists, that `{}` means every station, and that its reply shows what was saved, is only tested.
+- That a route passes on the request's stations, limit, crew, evaluator and checklists, that `{}` means every station, and that its reply shows what was saved, is only tested.
 
 **Checked on every write, and not proved:** no evaluator has two crews out, only the chief sets up stations or changes their limits, names are unique, and the limits on trainees and stations hold.
 
 **Only tested:**
 - Which of several stations an evaluator is sent to, who goes first, which helper is borrowed, the `reason` for no crew and its `ready_at`, each trainee's progress, and the rest of the holdups, including who counts as being at a station. Random days at stations of one to six roles, with changing limits and both ways of asking, are compared with a model that tries every crew, and `minutes_left` with best cases that are played to their end.
+- Which code a refused hand-over gets, where its two evaluators then count as being, and that it's the last crew of both. The random days have hand-overs too.
 - That lowering a limit ends no crew, and that limits and evaluators' whereabouts outlast a restart.
 - The `overdue_at` that's shown, and that a station isn't called overdue too early.
 - That the data grows only in proportion to the crews, and that a trainee's `turns` are listed oldest first. A script calls off 3,000 crews in the built server.
 - That old data opens, and that an upgrade which is cut short carries on at the next start.
-- That no other route shows an evaluator the marks on someone else's checklist.
+- That no other route shows an evaluator the marks on someone else's checklist. That includes the answers to `POST /crews`, with a crew or without, and a crew that they had before a hand-over.
 - Who may use each route, requests that race, and retries after a crash or a disk fault.
