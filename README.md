@@ -73,10 +73,12 @@ Bodies are JSON, and an error is `{"error": code, "message": text}`. Send an `id
 
 ## What's proved, and what isn't
 
+A *turn* is one trainee's part in one crew, whether they're assessed or help.
+
 **Proved of every write,** including those of routes that are added later:
 - No turn begins until all of that trainee's earlier turns have ended and their rest is over. So nobody is called early, or to two stations at once.
-- An evaluator who has failed a trainee in a role never assesses them in it again, even by being handed a crew.
-- A turn begins as a seat in a crew that's being called, for a trainee who is present. It has that crew's evaluator and station, that station's rest, and the time of the request.
+- An evaluator who has reported a trainee's failure in a role never assesses them in it again, even by being handed a crew.
+- A turn begins only when its crew is called, and only for a trainee who is present. It has that crew's evaluator and station, that station's rest, and the time of the request.
 - A trainee is assessed only in a graded role that they haven't passed and have a try left for, and helps in a graded role only after passing it.
 - A trainee is busy for just as long as their crew is out.
 - A turn ends at the time of the report or the call-off, with the outcome that it earned. A checklist is passed, failed or voided just as "Marks" says, and a failure is `out_of_tries` only on the station's last try, and always then.
@@ -84,7 +86,7 @@ Bodies are JSON, and an error is `{"error": code, "message": text}`. Send an `id
 - A turn is never lost. It changes only by ending or by being handed over with its crew, and not at all once it has ended.
 - A crew is out when it's first saved and ends once. It has one evaluator at a time, and only that evaluator reports on it.
 - Only the chief hands a crew over, and only while it's out. Its trainees' turns go with it, and nothing about it or them changes but the evaluator.
-- The upgrade moves each old record whole, with every turn as it was and none added.
+- When old data is upgraded, each trainee keeps every turn as it was, and gains none.
 - No crew is called to a station that's closed, or that already has its `max_crews` out.
 - Nothing about a station changes but its `max_crews`, and one that has had a crew is never removed.
 
@@ -93,16 +95,17 @@ Bodies are JSON, and an error is `{"error": code, "message": text}`. Send an `id
 - One who asks at several stations that all exist gets a crew whenever one of them has room and a crew that could assess somebody. It's never at a station that they didn't ask at.
 - A report is taken, and saved as it came, exactly when the crew is out, it's from the crew's evaluator, and it has one proper checklist for each assessed role. A call-off is taken exactly when the crew is out and it's from that evaluator or the chief.
 - A hand-over is taken exactly when it's from the chief, the crew is out, and the new evaluator is enabled, has no crew out and would get no retest of their own failure. The crew is then that evaluator's. It uses no try, starts no rest and changes no result, and one that's refused changes nothing.
-- A station with an overdue crew is listed in the holdups as holding up the day, with the pace `overdue_crew` or `stranded_crew`.
-- What an evaluator gets from `GET /crews/:id`, even a refusal, doesn't depend on what was reported for someone else's crew. The duties in their own crews do show which roles those trainees have passed.
+- Once a crew has been out for twice its station's `run_minutes` plus five minutes, that station is listed as holding up the day, with the pace `overdue_crew` or `stranded_crew`.
+- `GET /crews/:id` never shows an evaluator, other than the chief, the marks on someone else's checklist, even by the way that it refuses. That it hides the rest of that crew, such as who passed or failed, is only tested. The duties in their own crews do show which roles those trainees have passed.
 
 **Where the proofs stop:**
-- They take the server's clock, its sign-in and its store on trust. They cover calls that end, and don't rule out a panic, which fails that request and saves nothing.
-- That trainees are busy while their crew is out, and that turns end as they should, are proved for data that began as an empty exam and was written under these rules. On any other data they're still checked on every write. Upgraded data counts as other data, since no proof spans two releases, and its old turns are copied without being judged again.
+- They take the server's clock, its sign-in and its store on trust. To them an evaluator is an account, so one person with two accounts could retest their own failure.
+- They don't rule out a request that runs too long or panics. Such a request fails, and saves nothing.
+- Two rules are proved only for an exam that began under this release: that a trainee is busy while their crew is out, and that a turn ends at the right time with the outcome that it earned. On older data, they're checked on every write instead. Turns from an older release are kept as they were, and aren't judged again.
 - The server library can refuse a request before these rules see it, as when the disk or memory is full, or a caller has sent 100,000 idempotency keys in a day.
-- That a route passes on the request's stations, limit, crew, evaluator and checklists, that `{}` means every station, and that its reply shows what was saved, is only tested.
+- The routes around those functions are only tested: that each lets the right callers through, passes on what was sent, and replies with what was saved. So is the rule that `{}` means every station.
 
-**Checked on every write, and not proved:** no evaluator has two crews out, only the chief sets up stations or changes their limits, names are unique, and the limits on trainees and stations hold.
+**Checked on every write, and not proved:** no evaluator has two crews out, only the chief sets up stations or changes their `max_crews`, names are unique, and there are at most 300 trainees and 30 stations.
 
 **Only tested:**
 - Which of several stations an evaluator is sent to, who goes first, which helper is borrowed, the `reason` for no crew and its `ready_at`, each trainee's progress, and the rest of the holdups, including who counts as being at a station. Random days at stations of one to six roles, with changing limits and both ways of asking, are compared with a model that tries every crew, and `minutes_left` with best cases that are played to their end.
