@@ -23,3 +23,28 @@ Each of these was seen, and follows from a rule in NOTES.md or README.md. Those 
 6. **The evaluator who watched a failed attempt may give its retest.** Ruiz calls Ann, the crew is handed to Shaw, and Shaw reports a failure. Ruiz then gets her retest. Should everyone who had the crew be ruled out? The open question in NOTES.md is related: handing that retest to Shaw gets 409 `needs_other_evaluator`, which fits SPEC.md.
 7. **A trainee who is marked away while in a crew is still graded** by that crew's report.
 8. **Trainees can have names that look the same.** `Ann Lee` is accepted again with two spaces in the middle, and again with a zero-width space at the end. A zero-width space alone is a name too.
+
+## 2027-01-09, a second review of the same code (95c8ca9)
+
+**No bug was found.**
+
+### What was tried
+This review looked where the first didn't. All of it was on the built server, except the clock's jumps, the long waits and one whole day with real rests, which used a simulated clock.
+- Four earlier releases were built, and 45 random exams were carried through every chain of them, with crews out and with kills. All 96 upgrades kept the records, crews, stations, tokens and idempotency keys. An old release that's started on the new data does it no harm.
+- Ten evaluators at once, who retried under idempotency keys through 107 kills and SIGTERMs, and 551 writes that the disk refused. None of the 3,952 crews or their reports was lost or doubled, and nobody was in two crews at once.
+- The data folder reached through a link, copied while in use, and replaced while in use. The last makes writes get 503, and nothing that was answered is lost.
+- The clock set forward and back, a rest of a whole day, and a crew that's reported after a month.
+- Misspelled and repeated fields, wrong content types, the largest station under an idempotency key, one key from two callers, and names in other scripts.
+- The 200th and 201st accounts, old tokens after a reset or a disabling, and a `CHIEF_NAME` that's already an evaluator's, which doesn't make them a chief.
+- Whole exams of 24 and 40 trainees, for fairness. Everyone finished, with no wasted crew.
+- The largest exam at two hard moments: with only one trainee left, who is resting, and with everyone on their fifth try (208,800 turns). Asking anywhere took up to 0.4 s, of the second or so that a write is allowed. The holdups took up to 2.4 s, and a start 0.6 s.
+
+### For the owner to decide
+Each of these was seen, and follows from a rule or a gap in NOTES.md or README.md. They're numbered on from the first review's, and those that could hurt most come first.
+
+9. **Correcting the server's clock can cut a rest short.** Ladder's rest is 10, and the clock is an hour slow when Ruiz reports at 9:05. It's then put right, and Ann is called again at once. If the clock was five hours fast instead, she rests until 14:10, even across a restart, and the chief can't release her. README.md says that the clock is taken on trust, but not what that can cost. Will the server run on a machine whose clock may be set during the day?
+10. **The station that will really finish last may not be shown as holding up the day.** Maze runs 5 minutes with a rest of 120, and Knots runs 8. The trainees are Ann and Bo. Ruiz fails Ann at Maze, Shaw gets Bo at Knots, and Tate asks at Maze and is told to come back in two hours. The holdups then give Maze 5 `minutes_left` and don't flag it, but flag Knots, with 16. Should a rest that's under way count?
+11. **A voided attempt can get the same partner again and again.** Hose has one graded role and one that isn't. Only Ann still needs it, and of the three helpers Cy has passed the most. Cy spoiled Ann's attempt ten times running, and was borrowed for each, while Bo and Di stood ready. The chief's only cure is to mark Cy away. Should another helper come first after a void?
+12. **Asking for a crew under idempotency keys grows the data, though no crew is called.** With ten stations, 28,800 such requests, or one a second for eight hours, added 44 MB on disk and about as much in memory. Rule 10 in NOTES.md makes no exception for that. It isn't counted as a bug, since it's what makes a repeat safe, and a key is dropped after a day. Reports still worked after 200,000 keys on a server with 256 MB. Should the rule say so?
+13. **A trainee who leaves for good can't be withdrawn once they've had a turn,** even one that was called off. If they're marked away, a station that everyone else has passed never tells an evaluator `finished`. It says `short_handed`, while the chief sees `finished`.
+14. **`needs_other_evaluator` can send for an evaluator who can't help.** Hose takes two trainees. Ruiz fails Ann, and Bo is marked away. Ruiz and the chief are told `needs_other_evaluator`. Only when Shaw comes and asks does that become `short_handed`.
