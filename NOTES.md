@@ -1,7 +1,7 @@
 # Notes
 
 ## Open questions
-- **May the chief hand a crew to an evaluator who has failed one of its trainees in the role that they're being assessed in?** The ticket doesn't list that refusal, but SPEC.md says that a retest always goes to a different evaluator. So it gets 409 `needs_other_evaluator`, if none of the ticket's three codes fits.
+None.
 
 ## Rules that must always hold
 1. Nobody is called before their required rest has ended, however long their record is.
@@ -21,15 +21,15 @@
 
 ## Other rules
 - One data folder holds one class's exam, which may run over several days.
-- An ungraded role may go to any rested trainee. A helper in a graded role has passed it, and neither a failed trainee nor an instructor stands in. So once everyone present is out of tries in a role that none of them passed, the station stays `short_handed`, and its other roles can't be assessed.
+- An ungraded role may go to any rested trainee. A helper in a graded role has passed it, and neither a failed trainee nor an instructor stands in. So once everyone present is out of tries in a role that none of them passed, the station stays `short_handed`, and its other roles can't be assessed. Nor can the only trainee who may fill one role be assessed in another.
 - A retest never goes to anyone who has failed that trainee in that role, so a third try needs a third evaluator. A voided attempt may be repeated with the same evaluator. A failure belongs to the evaluator who reported it, and not to one who had the crew before a hand-over.
 - A trainee whose own misses fail the checklist has used a try, whatever the partner did. The partner isn't penalized by the other's checklist.
 - A report is final, and can't be corrected or appealed.
 - The best crew is the one that assesses the most trainees. Among those, it takes whoever has waited longest since their rest ended, and then whoever has been graded least. If those at the front can't go together, it takes the ones whose places in that queue add up to the least. An evaluator isn't kept waiting for a fuller crew.
-- Helpers who have passed the whole station are borrowed first, then those with the most passes, and then those who have rested longest.
+- Helpers who have passed the whole station are borrowed first, then those with the most passes, and then those who have rested longest. So a voided attempt may get the same partner again.
 - Every crew that's out takes room at its station, even an overdue or a stranded one.
-- Rest is set by the station, and runs from the report. It applies to helpers too, and after a call-off, since the work may have begun.
-- A crew stays out until it's reported or called off, even if it's overdue, its evaluator is disabled or one of its trainees is marked away.
+- Rest is set by the station, and runs from the report. It applies to helpers too, and after a call-off, since the work may have begun. It goes by the server's clock, so setting that clock shortens or stretches it.
+- A crew stays out until it's reported or called off, even if it's overdue, its evaluator is disabled or one of its trainees is marked away. That trainee is still graded.
 - A crew is overdue once it has been out for twice its station's `run_minutes` plus five minutes.
 - Everyone has to pass every graded role of every station, including one that's added later. A trainee who is out of tries in one role has failed, but is still tested in the others, as long as someone may fill that role.
 - Only a station's `max_crews` can be changed. A station or a trainee can be removed only until their first crew.
@@ -37,6 +37,7 @@
 - An evaluator's account is disabled and never removed. The chief sets its first password and can reset it, and so could sign in as that evaluator.
 - A chief can't be disabled, or have their password reset. Starting the server with a new `CHIEF_NAME` adds a second chief, who counts as a different evaluator at a retest.
 - `{"stations": null}` gets 400, and doesn't ask anywhere. So does a capacity body with no `max_crews`.
+- The answer to a request with an idempotency key is kept for a day, even if it called no crew. Rule 10 doesn't count those.
 - A request that gets an error changes nothing, and isn't an evaluator's latest.
 - An evaluator counts as being at the station where they last got a crew, or, if their latest request got none, at every station that it asked at. Being handed a crew counts as a request that got it. That lasts while their crew is out and for 30 minutes after they last asked, or themselves reported, called off or handed over a crew of their own. If their latest answer had a `ready_at` of its own, they also count until five minutes after that. A disabled evaluator doesn't count.
 - A station holds up the day if it would finish last, or if it's closed, has no evaluator, is short-handed or needs another evaluator. Only trainees who are present count toward that. It also does while it has a stranded or an overdue crew, even if nobody who needs it is present.

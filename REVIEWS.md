@@ -48,3 +48,6 @@ Each of these was seen, and follows from a rule or a gap in NOTES.md or README.m
 12. **Asking for a crew under idempotency keys grows the data, though no crew is called.** With ten stations, 28,800 such requests, or one a second for eight hours, added 44 MB on disk and about as much in memory. Rule 10 in NOTES.md makes no exception for that. It isn't counted as a bug, since it's what makes a repeat safe, and a key is dropped after a day. Reports still worked after 200,000 keys on a server with 256 MB. Should the rule say so?
 13. **A trainee who leaves for good can't be withdrawn once they've had a turn,** even one that was called off. If they're marked away, a station that everyone else has passed never tells an evaluator `finished`. It says `short_handed`, while the chief sees `finished`.
 14. **`needs_other_evaluator` can send for an evaluator who can't help.** Hose takes two trainees. Ruiz fails Ann, and Bo is marked away. Ruiz and the chief are told `needs_other_evaluator`. Only when Shaw comes and asks does that become `short_handed`.
+
+## The owner's answers
+Questions 2, 4, 8, 10, 13 and 14 became the ticket "Five faults", though of 13 it changes only the reason that's given. The others are settled as they stand, and so is the hand-over that question 6 mentions.
