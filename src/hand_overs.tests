@@ -5,8 +5,8 @@ import server/scenarios { Reply, TestClient, kill, start, stored_rows, wait }
 import server/two_worlds
 import ./scenes {
   ask_anywhere, ask_at, butt_fails, call_off, holdup_lines, enroll, evaluator, hand_over, id_of,
-  knots_station, ladder_station, log_in, mark_all, record_of, report, seats, sent_to, set_limit,
-  set_up_ladder, staffing, tip_passes, time_at, wait_until, with_server,
+  knots_station, ladder_station, log_in, mark_all, record_of, refusal, report, seats, sent_to,
+  set_limit, set_up_ladder, staffing, tip_passes, time_at, wait_until, with_server,
 }
 import ./station { Station }
 
@@ -39,9 +39,6 @@ fn disable(chief: TestClient, name: Str) {
 }
 
 fn path_of(called: Reply) -> Text { "/crews/{called.text_at("crew.id")}" }
-
-// The reply's status and its error's code, as in "409 crew_out".
-fn refusal(reply: Reply) -> Text { "{reply.status()} {reply.text_at("error")}" }
 
 // This field of Ann, Bo and Cy.
 fn first_three(chief: TestClient, field: Str) -> List<Text> {

@@ -72,6 +72,11 @@ pub fn hose_station(max_crews: MaxCrews? = none) -> Station {
   Station { name: "Hose", run_minutes: 8, rest_minutes: 0, tries: 2, roles, max_crews }
 }
 
+pub fn drag_station() -> Station {
+  roles: Roles = [graded("rescuer"), Role { name: "victim" }]
+  Station { name: "Drag", run_minutes: 6, rest_minutes: 0, tries: 2, roles }
+}
+
 pub fn short_ladder(name: Str, rest_minutes: Int) -> Text {
   json.encode(Station { ..ladder_station(rest_minutes), name })
 }
@@ -105,6 +110,41 @@ pub fn set_up_day(
   (ruiz, shaw) = (evaluator(chief, "ruiz"), evaluator(chief, "shaw"))
   Day { chief, ruiz, shaw, ladder: ids[0], knots: ids[1], hose: ids[2] }
 }
+
+// The people in the owner's cases that have just two trainees. The rest are ids.
+pub data SmallDay {
+  chief: TestClient,
+  ruiz: TestClient,
+  shaw: TestClient,
+  tate: TestClient,
+  ann: Text,
+  bo: Text,
+  stations: List<Text>,
+}
+
+pub fn set_up_small_day(stations: [Station]) -> SmallDay {
+  chief = log_in("chief")
+  (ann, bo) = (enroll(chief, "Ann"), enroll(chief, "Bo"))
+  (ruiz, shaw, tate) =
+    (evaluator(chief, "ruiz"), evaluator(chief, "shaw"), evaluator(chief, "tate"))
+  SmallDay {
+    chief,
+    ruiz,
+    shaw,
+    tate,
+    ann,
+    bo,
+    stations: stations.map(it => set_up_station(chief, it)),
+  }
+}
+
+// Adds a station, and returns its id.
+pub fn set_up_station(chief: TestClient, station: Station) -> Text {
+  chief.post("/stations", json.encode(station)).text_at("id")
+}
+
+// The reply's status and its error's code, as in "409 crew_out".
+pub fn refusal(reply: Reply) -> Text { "{reply.status()} {reply.text_at("error")}" }
 
 // `max_crews` is JSON.
 pub fn set_limit(client: TestClient, station: Str, max_crews: Str) -> Reply {

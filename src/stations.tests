@@ -1,9 +1,11 @@
-// The room at a station.
+// The room at a station, and removing one.
+import json
 import tasks
 import server/scenarios { kill, start, wait }
 import ./scenes {
   Day, ask_at, holdup_lines, hose_station, mark_all, seats, staffing, knots_station, ladder,
-  set_limit, set_up_day, with_server,
+  set_limit, set_up_day, with_server, SmallDay, ask_among, ask_anywhere, call_off, drag_station,
+  record_of, refusal, report, sent_to, set_up_small_day, set_up_station, time_at, outcomes,
 }
 
 test "a limit is given at setup, changed at any time, and outlasts a restart" with scenarios {
@@ -101,5 +103,74 @@ test "an overdue or a stranded crew still takes room, and is shown before `close
       expect holdup_lines(chief)[0] == "Hose! {pace} 32"
       _ = set_limit(chief, hose, "1")
     }
+  })
+}
+
+test "a station whose only crew was called off can be removed, and its turns are kept"
+    with scenarios {
+  with_server(() => {
+    SmallDay { chief, ruiz, stations, .. } = set_up_small_day([knots_station(run_minutes: 8)])
+    for _ in 0..2 { mark_all(ruiz, ask_at(ruiz, stations[0]), "done") }
+    mistake = Station { ..hose_station(), rest_minutes: 10 }
+    hose = set_up_station(chief, mistake)
+    called = ask_anywhere(ruiz)
+    expect sent_to(called) == "Hose: Ann, Bo"
+    expect refusal(chief.delete("/stations/{hose}")) == "409 in_use"
+
+    wait(1m)
+    ended = call_off(ruiz, called)
+    (nine, rest_ends) = (time_at(called, "crew.called_at"), time_at(ended, "seats.0.rest_ends"))
+    expect nine + 11m <= rest_ends < nine + 11m + 1s
+    expect chief.delete("/stations/{hose}").status() == 204
+
+    start([])
+    for place in 0..2 {
+      record = record_of(chief, place)
+      expect record.text_at("standing") == "passed" and time_at(record, "rest_ends") == rest_ends
+      expect record.int_at("turns.size") == 2 and record.text_at("turns.1.station") == "Hose"
+      expect record.text_at("turns.1.outcome") == "called_off"
+    }
+
+    expect ruiz.get("/crews/{called.text_at("crew.id")}").body == ended.body
+    expect refusal(report(ruiz, called, [])) == "409 crew_ended"
+    expect ruiz.get("/stations").int_at("stations.size") == 1
+    expect holdup_lines(chief) == ["Knots finished 0"]
+    for reply in [
+      ask_at(ruiz, hose),
+      ask_among(ruiz, [hose]),
+      set_limit(chief, hose, "1"),
+      chief.delete("/stations/{hose}"),
+    ] {
+      expect reply.status() == 404
+    }
+
+    expect ask_anywhere(ruiz).text_at("reason") == "finished"
+
+    wait(1m)
+    answer = ask_at(ruiz, set_up_station(chief, mistake))
+    expect answer.text_at("reason") == "waiting" and time_at(answer, "ready_at") == rest_ends
+    expect refusal(chief.delete("/stations/{stations[0]}")) == "409 in_use"
+  })
+}
+
+test "a station whose only report voided the attempt can't be removed" with scenarios {
+  with_server(() => {
+    SmallDay { chief, ruiz, stations, .. } = set_up_small_day([drag_station()])
+    spoiled = `{"role":"rescuer","marks":["spoiled"],"partner":"victim"}`
+    expect outcomes(report(ruiz, ask_at(ruiz, stations[0]), [spoiled])) == ["voided", "helped"]
+    _ = call_off(ruiz, ask_at(ruiz, stations[0]))
+    expect refusal(chief.delete("/stations/{stations[0]}")) == "409 in_use"
+  })
+}
+
+test "a removed station frees its place among the 30" with scenarios {
+  with_server(() => {
+    thirty = List<Station>.filled_by(30, i => Station { ..knots_station(), name: "Knots {i}" })
+    SmallDay { chief, ruiz, stations, .. } = set_up_small_day(thirty)
+    _ = call_off(ruiz, ask_at(ruiz, stations[0]))
+    expect chief.delete("/stations/{stations[0]}").status() == 204
+    expect [hose_station(), drag_station()].map(
+      it => chief.post("/stations", json.encode(it)).status()
+    ) == [201, 409]
   })
 }
