@@ -311,6 +311,27 @@ pub fn hand_over(edit state: State, tx: Tx, id: Str, to: Member) {
   })
 }
 
+// Takes a station out of the exam.
+pub fn remove_station(edit state: State, id: Str) {
+  spec is_in_use = any crew_id: Text {
+    (old state).crews.row(crew_id) is some(crew)
+      and crew.station == id
+      and crew.status is :out | :reported(_)
+  }
+
+  claim succeeds == ((old state).stations.row(id) is not none and not is_in_use)
+  claim if succeeds { state.stations.row(id) is none }
+  claim state.stations.differs_only_at((old state).stations, id)
+
+  // No turn or result is lost, and no rest is shortened.
+  claim identical(state.turns, (old state).turns), identical(state.crews, (old state).crews)
+
+  if not state.stations.has(id) { fail error.not_found() }
+  if state.is_station_used(id) { fail error.conflict("it has had a crew", code: "in_use") }
+
+  state.stations.remove(id)
+}
+
 fn crew_still_out(state: State, id: Str) -> Crew {
   crew = error.found(state.crews.get(id))
   if not crew.is_out() {

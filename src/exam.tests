@@ -18,6 +18,15 @@ data Plan { id: Text, graded: List<Bool>, run_minutes: Int = 5, rest_minutes: In
 
 fn Plan.size(self) -> Size { @graded.size }
 
+fn Plan.station(self) -> Station {
+  roles = List<Role>.filled_by(@size(), role => {
+    Role { name: "{role}", checklist: if @graded[role] { [Step { text: "a" }] } else { [] } }
+  })
+
+  Plan { id, run_minutes, rest_minutes, tries, .. } = self
+  Station { name: id, run_minutes, rest_minutes, tries, roles }
+}
+
 fn random_plan(id: Str, size: Size, edit rng: random.Rng) -> Plan {
   var graded = List<Bool>.filled_by(size, _ => rng.below(3) > 0)
   graded[rng.below(size)] = true
@@ -40,6 +49,7 @@ type Model {
   told: Map<Text, Moment> = Map(),                     // the `ready_at` of their latest answer
   last_crew: Map<Text, Text> = Map(),                  // the station of their last crew
   disabled: Set<Text> = Set(),
+  reported_at: Set<Text> = Set(),       // the stations that have had a report
   limits: Map<Text, MaxCrews> = Map(),  // by station
   away: Set<Text> = Set(),
   rest_ends: Map<Text, Moment> = Map(),
@@ -237,15 +247,7 @@ fn Model.holdups(self, now: Moment) -> List<Holdup> {
 fn new_state(model: Model) -> State {
   var state = State {}
   for name in model.names { state.roster.insert(name, Trainee { name }) }
-  for plan in model.plans {
-    roles = List<Role>.filled_by(plan.size(), role => {
-      Role { name: "{role}", checklist: if plan.graded[role] { [Step { text: "a" }] } else { [] } }
-    })
-
-    Plan { id, run_minutes, rest_minutes, tries, .. } = plan
-    state.stations.insert(id, Station { name: id, run_minutes, rest_minutes, tries, roles })
-  }
-
+  for plan in model.plans { state.stations.insert(plan.id, plan.station()) }
   state
 }
 
@@ -365,7 +367,10 @@ fn ask_among(edit state: State, edit model: Model, edit tx: Tx, ids: [Text]) {
 fn end_crew(edit state: State, edit model: Model, tx: Tx, edit rng: random.Rng) {
   crew = model.out.swap_remove(tx.user_id) else panic("this evaluator has a crew out")
   for name in crew.members { model.rest_ends[name] = tx.now + 1m * crew.plan.rest_minutes }
-  if model.disabled.has(tx.user_id) or rng.below(16) == 0 {
+
+  // A station's first crews are often called off, so that it can still be removed.
+  odds = if model.reported_at.has(crew.plan.id) { 16 } else { 2 }
+  if model.disabled.has(tx.user_id) or rng.below(odds) == 0 {
     return call_off(edit state, saved_state.fake_tx("chief", tx.now, chief_role), crew.id)
   }
 
@@ -386,6 +391,22 @@ fn end_crew(edit state: State, edit model: Model, tx: Tx, edit rng: random.Rng) 
   }
 
   report(edit state, tx, crew.id, sheets)
+  model.reported_at.add(crew.plan.id)
+}
+
+// If the chief may remove this station, another like it is set up in its place.
+fn try_removal(edit state: State, edit model: Model, place: Size) {
+  plan = copy model.plans[place]
+  is_in_use = model.reported_at.has(plan.id) or model.out.any((_, crew) => crew.plan.id == plan.id)
+  remove_station(edit state, plan.id) catch e {
+    expect is_in_use and e.code == "in_use"
+    return
+  }
+
+  expect not is_in_use
+  expect state.crews.all().values().all(crew => state.station_of(crew).name == crew.station)
+  model.plans[place].id += "+"
+  state.stations.insert(model.plans[place].id, model.plans[place].station())
 }
 
 // Why the chief may not hand this crew to that evaluator, as the ticket and the spec have it.
@@ -468,7 +489,7 @@ table activity(is_in_crew: Bool, is_away: Bool, is_resting: Bool) -> Activity {
 
 fn play_day(take model: Model, edit rng: random.Rng) {
   var state = new_state(model), now = Moment.epoch()
-  for step in 0..170 {
+  for step in 0..190 {
     now += 1m * rng.below(if rng.below(20) == 0 { 40 } else { 4 })  // Now and then, there's a lull.
     before = copy state
     var tx = saved_state.fake_tx(evaluators[rng.below(3)], now)
@@ -486,6 +507,9 @@ fn play_day(take model: Model, edit rng: random.Rng) {
     } else if rng.below(15) == 0 {
       tx = saved_state.fake_tx("chief", now, chief_role)
       change_limit(edit state, edit model, edit rng)
+    } else if rng.below(10) == 0 {
+      tx = saved_state.fake_tx("chief", now, chief_role)
+      try_removal(edit state, edit model, Size(rng.below(model.plans.size)))
     } else if model.out.has(tx.user_id) and rng.below(4) == 0 {
       from = copy tx.user_id
       tx = saved_state.fake_tx("chief", now, chief_role)

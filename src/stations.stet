@@ -5,6 +5,7 @@ import json { Json }
 import server/http { Created, Reply, Request, Response, SignedIn, Staff }
 import server/verbs { Verbs }
 import ./accounts
+import ./exam
 import ./holdups { Holdup }
 import ./state { database }
 import ./station { MaxCrews, Station }
@@ -61,10 +62,7 @@ fn set_capacity(chief: Staff<Text>, request: Request, id: Str, sent: Capacity) -
 
 fn remove(chief: Staff<Text>, request: Request, id: Str) -> Response {
   database.write(request, chief, (state, _) => {
-    if not state.stations.has(id) { fail error.not_found() }
-    if state.is_station_used(id) { fail error.conflict("it has had a crew", code: "in_use") }
-
-    state.stations.remove(id)
+    exam.remove_station(edit state, id)
     http.empty(204)
   })
 }
