@@ -18,6 +18,7 @@ None.
 12. No crew is ever called to a station that has no room for it.
 13. Every rule on rest, tries and retests holds however a crew was asked for.
 14. Only the chief hands a crew over, and only while it's out. That uses no try, starts no rest, and changes no result that has been reported.
+15. Removing a station loses no turn or result, and shortens no rest.
 
 ## Other rules
 - One data folder holds one class's exam, which may run over several days.
@@ -31,8 +32,8 @@ None.
 - Rest is set by the station, and runs from the report. It applies to helpers too, and after a call-off, since the work may have begun. It goes by the server's clock, so setting that clock shortens or stretches it.
 - A crew stays out until it's reported or called off, even if it's overdue, its evaluator is disabled or one of its trainees is marked away. That trainee is still graded.
 - A crew is overdue once it has been out for twice its station's `run_minutes` plus five minutes.
-- Everyone has to pass every graded role of every station, including one that's added later. A trainee who is out of tries in one role has failed, but is still tested in the others, as long as someone may fill that role.
-- Only a station's `max_crews` can be changed. A station or a trainee can be removed only until their first crew.
+- Everyone has to pass every graded role of every station, including one that's added later, unless it's removed. A trainee who is out of tries in one role has failed, but is still tested in the others, as long as someone may fill that role.
+- Only a station's `max_crews` can be changed. A trainee can be removed only until their first crew, even if it's called off.
 - No two trainees, stations or roles of one station share a name, whatever its case. Names that differ only in inner spaces or invisible characters count as different. Trainees have no accounts.
 - An evaluator's account is disabled and never removed. The chief sets its first password and can reset it, and so could sign in as that evaluator.
 - A chief can't be disabled, or have their password reset. Starting the server with a new `CHIEF_NAME` adds a second chief, who counts as a different evaluator at a retest.

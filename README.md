@@ -67,6 +67,8 @@ Bodies are JSON, and an error is `{"error": code, "message": text}`. Send an `id
 
 **Hand-overs.** The crew keeps its id, seats, duties, `called_at` and `overdue_at`, and needs no more room. It and its turns now name the new evaluator, who may be the chief, and who counts as being at that station alone. To the old evaluator it's someone else's crew, and they count as if the chief had called it off. For asking at several stations, it's the last crew of both. An unknown crew or evaluator gets 404. A 409 has the first code that fits of `crew_ended`, `disabled`, `crew_out` for an evaluator who has any crew out, and `needs_other_evaluator` for one who has failed a trainee in the role that this crew assesses them in.
 
+**Removing a station** gets 409 `in_use` if one of its crews is out or has been reported, even with a voided attempt. Otherwise it leaves every list and everyone's `remaining`, its id gets 404, and its name and its place among the 30 are free. Its called-off crews and their turns read as before, and their rests go on.
+
 **Holdups.** Of those who still need a station, `trainees_left` are present and `trainees_away` aren't. `crews_left` is the longest line for one role, or the most roles that one trainee has left if that's more. `blocked_retests` are those that none of the station's `evaluators` may take. An evaluator who was given a `ready_at` is listed until at least five minutes after it.
 
 **Limits.** An exam has up to 300 trainees, 200 accounts and 30 stations. A station has up to 6 roles, 40 steps for each, and 5 tries, and its `max_crews` is 0 to 20.
@@ -88,13 +90,14 @@ A *turn* is one trainee's part in one crew, whether they're assessed or help.
 - Only the chief hands a crew over, and only while it's out. Its trainees' turns go with it, and nothing about it or them changes but the evaluator.
 - When old data is upgraded, each trainee keeps every turn as it was, and gains none.
 - No crew is called to a station that's closed, or that already has its `max_crews` out.
-- Nothing about a station changes but its `max_crews`, and one that has had a crew is never removed.
+- Nothing about a station changes but its `max_crews`, and it's never removed while one of its crews is out or once one has been reported. If it's removed after a crew was called off, it's kept as it was for that crew's record.
 
 **Proved of the functions that the routes call:**
 - An evaluator with no crew out gets one at the station they ask for whenever it has room and a crew there could assess somebody, and no other crew would assess more.
 - One who asks at several stations that all exist gets a crew whenever one of them has room and a crew that could assess somebody. It's never at a station that they didn't ask at.
 - A report is taken, and saved as it came, exactly when the crew is out, it's from the crew's evaluator, and it has one proper checklist for each assessed role. A call-off is taken exactly when the crew is out and it's from that evaluator or the chief.
 - A hand-over is taken exactly when it's from the chief, the crew is out, and the new evaluator is enabled, has no crew out and would get no retest of their own failure. The crew is then that evaluator's. It uses no try, starts no rest and changes no result, and one that's refused changes nothing.
+- A station is removed exactly when none of its crews is out or has been reported. That changes no crew and no turn, so it loses no result and shortens no rest.
 - Once a crew has been out for twice its station's `run_minutes` plus five minutes, that station is listed as holding up the day, with the pace `overdue_crew` or `stranded_crew`.
 - `GET /crews/:id` never shows an evaluator, other than the chief, the marks on someone else's checklist, even by the way that it refuses. That it hides the rest of that crew, such as who passed or failed, is only tested. The duties in their own crews do show which roles those trainees have passed.
 
@@ -111,6 +114,7 @@ A *turn* is one trainee's part in one crew, whether they're assessed or help.
 - Which of several stations an evaluator is sent to, who goes first, which helper is borrowed, the `reason` for no crew and its `ready_at`, each trainee's progress, and the rest of the holdups, including who counts as being at a station. Random days at stations of one to six roles, with changing limits and both ways of asking, are compared with a model that tries every crew, and `minutes_left` with best cases that are played to their end.
 - Which code a refused hand-over gets, where its two evaluators then count as being, and that it's the last crew of both. The random days have hand-overs too.
 - That lowering a limit ends no crew, and that limits and evaluators' whereabouts outlast a restart.
+- That a removed station is in no list, and that its crews and turns read as before. The random days have removals too.
 - The `overdue_at` that's shown, and that a station isn't called overdue too early.
 - That the data grows only in proportion to the crews, and that a trainee's `turns` are listed oldest first. A script calls off 3,000 crews in the built server.
 - That old data opens, and that an upgrade which is cut short carries on at the next start.

@@ -311,7 +311,7 @@ pub fn hand_over(edit state: State, tx: Tx, id: Str, to: Member) {
   })
 }
 
-// Takes a station out of the exam.
+// Takes a station out of the exam. Any crews that were called off there still name it.
 pub fn remove_station(edit state: State, id: Str) {
   spec is_in_use = any crew_id: Text {
     (old state).crews.row(crew_id) is some(crew)
@@ -326,9 +326,12 @@ pub fn remove_station(edit state: State, id: Str) {
   // No turn or result is lost, and no rest is shortened.
   claim identical(state.turns, (old state).turns), identical(state.crews, (old state).crews)
 
-  if not state.stations.has(id) { fail error.not_found() }
-  if state.is_station_used(id) { fail error.conflict("it has had a crew", code: "in_use") }
+  station = error.found(state.stations.get(id))
+  if state.is_station_in_use(id) {
+    fail error.conflict("one of its crews is out or has been reported", code: "in_use")
+  }
 
+  if state.has_had_crew_at(id) { state.removed_stations.insert(id, station) }
   state.stations.remove(id)
 }
 

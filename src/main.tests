@@ -663,7 +663,8 @@ test "the chief sees how many trainees and crews a station has left" with scenar
   })
 }
 
-test "a station or a trainee can be removed until they've been in a crew" with scenarios {
+test "a station or a trainee can be removed before their first crew, but not during it"
+    with scenarios {
   with_server(() => {
     chief = log_in("chief")
     ann = "/trainees/{enroll(chief, "Ann")}"

@@ -32,6 +32,7 @@ pub TraineeIndexes is store.Indexes<Text, Trainee> {
 
 pub data CrewIndexes {
   station: store.Index<Text>,
+  using_station: store.Index<Text>,  // those that are out or were reported
   evaluator: store.Index<Text>,
   out_at_station: store.Index<Text>,
   out_with_evaluator: store.Index<Text>,
@@ -46,6 +47,11 @@ pub CrewIndexes is store.Indexes<Text, Crew> {
     }
 
     claim every id: Text {
+      @using_station.has(id)
+        == ((old @using_station).has(id) or (crew.status is not :called_off and id == crew.station))
+    }
+
+    claim every id: Text {
       @out_at_station.has(id)
         == ((old @out_at_station).has(id) or (crew.is_out() and id == crew.station))
     }
@@ -56,6 +62,7 @@ pub CrewIndexes is store.Indexes<Text, Crew> {
     }
 
     @station.add(crew.station)
+    if crew.status is not :called_off { @using_station.add(crew.station) }
     @evaluator.add(crew.evaluator)
     if crew.is_out() {
       @out_at_station.add(crew.station)
@@ -87,6 +94,7 @@ pub PostV1 is store.Row
 
 pub type State {
   pub stations: store.Table<Text, Station, store.InMemory, StationIndexes> = store.Table(),
+  pub removed_stations: store.Table<Text, Station> = store.Table(),  // see `station_of`
   pub roster: store.Table<Text, Trainee, store.InMemory, TraineeIndexes> = store.Table(),
   pub turns: Turns = Turns(),
   pub crews: store.Table<Text, Crew, store.InMemory, CrewIndexes> = store.Table(),
@@ -97,10 +105,18 @@ pub type State {
 
 pub State is store.Tables { old_records as "trainees" }
 
-pub fn State.is_station_used(self, id: Str) -> Bool {
-  claim result == any crew: Text { @crews.row(crew)?.station == id }
+pub fn State.has_had_crew_at(self, station: Str) -> Bool {
+  claim result == any id: Text { @crews.row(id)?.station == station }
 
-  @crews.count_by(it => it.station, id) > 0
+  @crews.count_by(it => it.station, station) > 0
+}
+
+pub fn State.is_station_in_use(self, station: Str) -> Bool {
+  claim result == any id: Text {
+    @crews.row(id) is some(crew) and crew.station == station and crew.status is :out | :reported(_)
+  }
+
+  @crews.count_by(it => it.using_station, station) > 0
 }
 
 pub fn State.has_crew_out(self, evaluator: Str) -> Bool {
@@ -127,7 +143,13 @@ pub fn State.has_room(self, id: Str, station: Station) -> Bool {
   @crews.count_by(it => it.out_at_station, id) < limit
 }
 
+// A crew that was called off may be at a station that has since been removed. Such a station is
+// kept just so that its crews and turns can be read.
 pub fn State.station_of(self, crew: Crew) -> Station {
+  if crew.status is :called_off and @removed_stations.get(crew.station) is some(removed) {
+    return removed
+  }
+
   @stations.get(crew.station) else panic("a crew's station is kept")
 }
 
@@ -215,7 +237,16 @@ pub State is saved_state.Stored {
 
   fn rules(before: State, after: State, edit tx: Tx) {
     // A new table won't compile until it's listed here.
-    State { stations, roster, turns, crews, posts: _, handed_at: _, old_records } = after
+    State {
+      stations,
+      removed_stations,
+      roster,
+      turns,
+      crews,
+      posts: _,
+      handed_at: _,
+      old_records,
+    } = after
 
     by_chief = stations.all_changes(before.stations, (_, _, _) => tx.role >= chief_role)
     tx.guard_rule("only the chief sets up stations", by_chief)
@@ -223,13 +254,32 @@ pub State is saved_state.Stored {
     // Turns refer to a station's roles by position, and were graded by its checklists.
     is_fixed = stations.all_changes(before.stations, (id, old_station, new_station) => {
       was = old_station else return true
-      now = new_station else return not before.is_station_used(id)
+      now = new_station else return not before.is_station_in_use(id)
       now == Station { ..was, max_crews: now.max_crews }
     })
 
     kept_fixed =
-      tx.keeps_rule("a station changes only its limit, and stays once it has had a crew", is_fixed)
+      tx.keeps_rule("a station changes only its limit, and stays while it's in use", is_fixed)
     proved require kept_fixed
+
+    // Either side can break this rule, so both are looked at.
+    keeps_removed = stations.all_changes(before.stations, (id, was, now) => {
+      now is not none or not before.has_had_crew_at(id) or removed_stations.get(id) == was
+    })
+
+    keeps_only_removed = removed_stations.all_changes(before.removed_stations, (id, was, _) => {
+      was is none
+        and before.stations.has(id)
+        and not stations.has(id)
+        and before.has_had_crew_at(id)
+    })
+
+    kept_removed = tx.keeps_rule(
+      "a removed station is kept as it was, just if it has had a crew",
+      keeps_removed and keeps_only_removed,
+    )
+
+    proved require kept_removed
 
     own_crews = crews.all_changes(before.crews, (_, old_crew, new_crew) => {
       old_crew is not none or new_crew?.evaluator == tx.user_id

@@ -403,10 +403,36 @@ test "a second crew can't have the same trainee or the same evaluator" {
   expect not out.crews.has_conflict("second", Crew { ..crew, evaluator: "shaw", trainees: ["bo"] })
 }
 
-test "not even the chief can remove a station that has had a crew, or change more than its limit" {
-  (out, _) = with_crew_out()
-  rule = "a station changes only its limit, and stays once it has had a crew"
-  expect broken_rule(out, "chief", state => state.stations.remove("knots")) == rule
+// Removes Knots with none of a route's checks, and keeps this in its place.
+fn broken_by_removal(before: State, kept: Station?) -> Text? {
+  broken_rule(before, "chief", state => {
+    state.stations.remove("knots")
+    if kept is some(station) { state.removed_stations.insert("knots", station) }
+  })
+}
+
+test "a removed station is kept for its called-off crews, and otherwise leaves nothing" {
+  rule = "a removed station is kept as it was, just if it has had a crew"
+  expect broken_by_removal(with_ann_ready(), none) is none
+  expect broken_by_removal(with_ann_ready(), knots()) == rule
+
+  var state = with_ann_ready()
+  state.crews.insert("crew", Crew { ..anns_crew(), status: :called_off })
+  expect broken_by_removal(state, knots()) is none
+  expect broken_by_removal(state, none) == rule
+  expect broken_by_removal(state, ungraded_first()) == rule
+  expect broken_rule(state, "chief", next => next.removed_stations.insert("knots", knots())) == rule
+
+  exam.remove_station(edit state, "knots")
+  expect broken_rule(state, "chief", next => next.removed_stations.remove("knots")) == rule
+}
+
+test "not even the chief can remove a station that's in use, or change more than its limit" {
+  (out, id) = with_crew_out()
+  var ended = copy out
+  report_as_ruiz(edit ended, id)
+  rule = "a station changes only its limit, and stays while it's in use"
+  for before in [copy out, ended] { expect broken_by_removal(before, knots()) == rule }
   for before in [out, with_ann_ready()] {
     expect broken_rule(before, "chief", state => {
       state.stations.put("knots", Station { ..knots(), tries: 1 })

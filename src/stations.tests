@@ -174,3 +174,19 @@ test "a removed station frees its place among the 30" with scenarios {
     ) == [201, 409]
   })
 }
+
+test "when a removal and a request for a crew race, just one of them works" with scenarios {
+  with_server(() => {
+    SmallDay { chief, ruiz, stations, .. } = set_up_small_day([knots_station()])
+    _ = call_off(ruiz, ask_at(ruiz, stations[0]))
+    statuses = simulate(only: [], () => tasks.map_index(2, i => {
+      (if i == 0 {
+        ask_at(ruiz, stations[0])
+      } else {
+        chief.delete("/stations/{stations[0]}")
+      }).status()
+    }))
+
+    expect statuses is [201, 409] | [404, 204]
+  })
+}
