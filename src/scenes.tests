@@ -2,7 +2,7 @@
 // clock.
 import json
 import time
-import server/scenarios { Reply, TestClient, anonymous, as_user, checkpoint, wait }
+import server/scenarios { Reply, TestClient, anonymous, as_user, checkpoint, start, wait }
 import ./main
 import ./station { MaxCrews, Role, Roles, Station, Step }
 
@@ -22,6 +22,20 @@ pub const ladder = `
 pub fn log_in(name: Str) -> TestClient {
   as_user(name)
     .with_login(anonymous().post("/login", "name={name}&password={name}+password", :form))
+}
+
+// Starts the server again with this `CHIEF_NAME`, and logs in under it.
+pub fn start_with_chief(name: Str) -> TestClient {
+  start(["CHIEF_NAME={name}", "CHIEF_PASSWORD={name} password"])
+  log_in(name)
+}
+
+pub fn set_access(client: TestClient, id: Str, is_enabled: Bool) -> Reply {
+  client.put("/evaluators/{id}/access", json.object().put("is_enabled", is_enabled).finish())
+}
+
+pub fn set_password(client: TestClient, id: Str, password: Str) -> Reply {
+  client.put("/evaluators/{id}/password", json.object().put("password", password).finish())
 }
 
 // Adds an evaluator, and returns their id.
