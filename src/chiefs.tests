@@ -1,9 +1,10 @@
 // What one chief may do to another's account.
 import json
+import random
 import server/scenarios { Reply, TestClient, anonymous, as_user, start }
 import ./scenes {
-  SmallDay, ask_at, hand_over, holdup_lines, id_of, knots_station, log_in, sent_to, set_access,
-  set_password, set_up_small_day, start_with_chief, with_server,
+  SmallDay, add_evaluator, ask_at, hand_over, holdup_lines, id_of, knots_station, log_in, sent_to,
+  set_access, set_password, set_up_small_day, start_with_chief, with_server,
 }
 
 fn try_login(name: Str, password: Str) -> Reply {
@@ -41,6 +42,39 @@ test "a new chief can shut out the old one, and take the account back" with scen
     third = start_with_chief("third")
     for id in [chief_id, boss_id] {
       expect set_access(third, id, is_enabled: false).status() == 200
+    }
+  })
+}
+
+// Ruiz is an evaluator, even if the server is started with his name.
+const names: List<Text> = ["ruiz", "chief", "boss", "aide", "zed"]
+
+test "whatever the starts, a chief can manage each earlier account, and no other" (seed: u64)
+    with scenarios {
+  set_time_limit(120s)
+  with_server(() => {
+    var rng = random.new(seed), added: List<Text> = ["ruiz", "chief"], disabled = Set<Text>()
+    _ = add_evaluator(log_in("chief"), "ruiz")
+    for _ in 0..8 {
+      name = names[rng.below(names.size)]
+      start(["CHIEF_NAME={name}", "CHIEF_PASSWORD={name} password"])
+      _ = added.push_unique(name)
+
+      for place, by in added {
+        if disabled.has(by) {
+          expect try_login(by, "{by} password").status() == 403
+          continue
+        }
+
+        (client, newest) = (log_in(by), log_in(added[added.size - 1]))
+        other_place = rng.below(added.size)
+        (other, may) = (added[other_place], other_place < place)
+        (id, enables) = (id_of(newest, other), rng.below(2) == 0)
+        expect set_password(client, id, "{other} password").status() == if may { 204 } else { 403 }
+        expect set_access(client, id, enables).status() == if may { 200 } else { 403 }
+        if may and enables { _ = disabled.swap_remove(other) }
+        if may and not enables { disabled.add(other) }
+      }
     }
   })
 }
