@@ -19,6 +19,7 @@ None.
 13. Every rule on rest, tries and retests holds however a crew was asked for.
 14. Only the chief hands a crew over, and only while it's out. That uses no try, starts no rest, and changes no result that has been reported.
 15. Removing a station loses no turn or result, and shortens no rest.
+16. A newly added chief can shut out every earlier one, and none of them can shut out the new one.
 
 ## Other rules
 - One data folder holds one class's exam, which may run over several days.
@@ -36,7 +37,7 @@ None.
 - Only a station's `max_crews` can be changed. A trainee can be removed only until their first crew, even if it's called off.
 - No two trainees, stations or roles of one station share a name, whatever its case. Names that differ only in inner spaces or invisible characters count as different. Trainees have no accounts.
 - An evaluator's account is disabled and never removed. The chief sets its first password and can reset it, and so could sign in as that evaluator.
-- A chief can't be disabled, or have their password reset. Starting the server with a new `CHIEF_NAME` adds a second chief, who counts as a different evaluator at a retest.
+- Each chief counts as a different evaluator at a retest. Chiefs who were added by a release that couldn't shut one out are equals, and get 403 for managing each other.
 - `{"stations": null}` gets 400, and doesn't ask anywhere. So does a capacity body with no `max_crews`.
 - The answer to a request with an idempotency key is kept for a day, even if it called no crew. Rule 10 doesn't count those.
 - A request that gets an error changes nothing, and isn't an evaluator's latest.

@@ -9,6 +9,8 @@ An HTTP service that runs the queue for a fire academy's practical exam. Evaluat
 
 It listens on `HOST` and `PORT` (127.0.0.1:8080), and keeps its data in the folder `DATA` (data). The chief's account is made at the first start.
 
+To replace a chief, or take back a stolen account, start the server with a new `CHIEF_NAME`. That adds a chief who may disable, enable and reset the password of any earlier chief, just as for an evaluator. Doing so to oneself or to a later chief gets 403. Until they're disabled, earlier chiefs keep all their other rights. Starting with a name that has been used, even by an evaluator, changes nothing.
+
 Data from a release that had no `max_crews` is upgraded as the server starts, and its stations have no limits. That release won't open it afterward, so copy the folder first if you may need to go back. Data from a release that had no hand-overs opens as it is, but that release may refuse it once a crew has been handed over.
 
 This logs in, sets up a station and three trainees, calls a crew and reports on it. The chief may evaluate too.
@@ -50,7 +52,7 @@ Bodies are JSON, and an error is `{"error": code, "message": text}`. Send an `id
 | For the chief | |
 |-|-|
 | `POST /evaluators`, `GET /evaluators` | `{name, password}` |
-| `PUT /evaluators/:id/password`, `PUT /evaluators/:id/access` | `{password}`, `{is_enabled}` |
+| `PUT /evaluators/:id/password`, `PUT /evaluators/:id/access` | `{password}`, `{is_enabled}`. The id may be an earlier chief's |
 | `POST /stations`, `DELETE /stations/:id` | As above. A role with no `checklist` isn't graded, and `tries` counts the first. `max_crews` is optional |
 | `PUT /stations/:id/capacity` | `{max_crews}` is how many crews it has room for at once. 0 closes it, and `null` lifts the limit. No crew that's out is ended |
 | `POST /crews/:id/hand-over` | `{evaluator}` is the id of whoever takes over a crew that's out. The answer is the crew |
@@ -119,4 +121,5 @@ A *turn* is one trainee's part in one crew, whether they're assessed or help.
 - That the data grows only in proportion to the crews, and that a trainee's `turns` are listed oldest first. A script calls off 3,000 crews in the built server.
 - That old data opens, and that an upgrade which is cut short carries on at the next start.
 - That no other route shows an evaluator the marks on someone else's checklist. That includes the answers to `POST /crews`, with a crew or without, and a crew that they had before a hand-over.
+- That a new chief can shut out every earlier one, and that none of them can shut out the new one. That's tried over random series of starts.
 - Who may use each route, requests that race, and retries after a crash or a disk fault.

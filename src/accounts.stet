@@ -8,7 +8,7 @@ import server/account
 import server/http { Anyone, Created, NoLimit, Reply, Request, Response, SignedIn, Staff }
 import server/members
 import server/verbs { Verbs }
-import ./state { database }
+import ./state { chief_role, database }
 
 const max_accounts = 200
 
@@ -26,6 +26,13 @@ pub fn add_routes(edit router: http.Router<Text>) {
     group.write("POST /evaluators", add)
     group.write("PUT /evaluators/:id/password", reset_password)
   })
+}
+
+// Adds the chief that the settings name, unless that name has been used. Staff may manage just the
+// accounts whose role is below their own, so each new chief's is above every account's so far.
+pub fn add_chief() {
+  role = database.members().list().items.map(member => member.role + 1).max() else chief_role
+  members.add_admin_from_env("CHIEF_NAME", "CHIEF_PASSWORD", database, role)
 }
 
 // server/members limits the rate of logins itself.
@@ -52,7 +59,7 @@ fn view(member: members.Member) -> EvaluatorView {
   EvaluatorView { id: member.id, name: member.name, is_enabled: not member.disabled }
 }
 
-// The chief is listed too, and may evaluate like anyone else.
+// The chiefs are listed too, and may evaluate like anyone else.
 fn list(_: Staff<Text>) -> EvaluatorList {
   EvaluatorList { evaluators: database.members().list().items.map(view) }
 }

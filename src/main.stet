@@ -38,7 +38,7 @@ fn main() {
   http_config.validate(host)
   with saved_state.Store = database.open(saved_state.Options { members: accounts.options }) {
     upgrade.run()
-    members.add_admin_from_env("CHIEF_NAME", "CHIEF_PASSWORD", database, role: chief_role)
+    accounts.add_chief()
     cores.each(config.core_count(port), _ => {
       http.serve(
         host,

@@ -9,6 +9,7 @@ import ./turn_rules { Change }
 import ./turns { Turn, Turns }
 import ./upgrade { OldRecord }
 
+// The first chief's role. A later chief's is higher, so never compare a role with this by `==`.
 pub const chief_role = 1
 
 const max_stations = 30
