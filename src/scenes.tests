@@ -54,6 +54,11 @@ pub fn enroll(chief: TestClient, name: Str) -> Text {
   chief.post("/trainees", json.object().put("name", name).finish()).text_at("id")
 }
 
+pub fn set_presence(chief: TestClient, trainee: Str, is_present: Bool) {
+  body = json.object().put("is_present", is_present).finish()
+  expect chief.put("/trainees/{trainee}/presence", body).status() == 200
+}
+
 // Adds the ladder station and these trainees, and returns the path at which to ask for a crew.
 pub fn set_up_ladder(chief: TestClient, trainees: [Str]) -> Text {
   for name in trainees { _ = enroll(chief, name) }
@@ -89,6 +94,10 @@ pub fn hose_station(max_crews: MaxCrews? = none) -> Station {
 pub fn drag_station() -> Station {
   roles: Roles = [graded("rescuer"), Role { name: "victim" }]
   Station { name: "Drag", run_minutes: 6, rest_minutes: 0, tries: 2, roles }
+}
+
+pub fn maze_station() -> Station {
+  Station { name: "Maze", run_minutes: 5, rest_minutes: 120, tries: 2, roles: [graded("crawler")] }
 }
 
 pub fn short_ladder(name: Str, rest_minutes: Int) -> Text {
