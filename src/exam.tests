@@ -211,6 +211,19 @@ fn Model.holdup(self, plan: Plan, now: Moment) -> Holdup {
   var waves = most_of_one_trainee
   while waves * max(@present().size / plan.size(), 1) < crews_left { waves += 1 }
   runs_and_rests = waves * (plan.run_minutes + plan.rest_minutes) - plan.rest_minutes
+
+  // Each trainee has to finish their rest, and then take their roles one after another.
+  var longest_alone = 0
+  for (name, _) in needs {
+    var minutes = 0
+    while now + 1m * minutes < (@rest_ends.get(name) else now) { minutes += 1 }
+    for i, _ in @roles_left(name, plan) {
+      minutes += plan.run_minutes + if i > 0 { plan.rest_minutes } else { 0 }
+    }
+
+    longest_alone = max(longest_alone, minutes)
+  }
+
   Holdup {
     id: plan.id,
     name: plan.id,
@@ -224,7 +237,7 @@ fn Model.holdup(self, plan: Plan, now: Moment) -> Holdup {
       staff.size > 0 and not staff.any(evaluator => @may_fill(name, plan, role, evaluator))
     }),
     crews_left,
-    minutes_left: max(rounds * plan.run_minutes, runs_and_rests),
+    minutes_left: max(max(rounds * plan.run_minutes, runs_and_rests), longest_alone),
   }
 }
 
@@ -529,6 +542,12 @@ fn play_day(take model: Model, edit rng: random.Rng) {
     expect tx.broken_rule is none
     compare_progress(state, model, now)
     expect holdups.list(state, model.disabled, now) == model.holdups(now)
+
+    // The steps fall on whole minutes, at which no rest needs rounding.
+    if step % 4 == 0 {
+      later = now + 1ms * rng.below(60_000)
+      expect holdups.list(state, model.disabled, later) == model.holdups(later)
+    }
   }
 }
 

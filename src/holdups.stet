@@ -54,6 +54,12 @@ pub fn list(state: State, disabled: Set<Text>, now: Moment) -> List<Holdup> {
     }
   }
 
+  // No station is shown as finishing before someone present who needs it has finished resting.
+  claim every holdup in result {
+    state.stations.row(holdup.id) is some(station)
+      and outlasts_rests(holdup.minutes_left, state, holdup.id, station, now)
+  }
+
   (present, away) = (state.ids_of(is_present: true), state.ids_of(is_present: false))
 
   stations = state.stations.all().to_list()
@@ -81,6 +87,16 @@ spec fn has_overdue_crew(state: State, station_id: Str, station: Station, now: M
       and crew.is_out()
       and crew.station == station_id
       and now - crew.called_at >= 2m * station.run_minutes + 5m
+  }
+}
+
+spec fn outlasts_rests(minutes: Int, state: State, id: Str, station: Station, now: Moment) -> Bool {
+  every trainee: Text, crew: Text {
+    if state.roster.row(trainee)?.is_present == true
+        and state.turns.needs_on_record(trainee, id, station)
+        and state.turns.rows.row((trainee, crew))?.rest_ends() is some(end) {
+      end.micros() - now.micros() < minutes * 1m.micros()
+    }
   }
 }
 

@@ -174,6 +174,15 @@ pub fn Turns.needs(self, trainee: Str, skill: Skill, station: Station) -> Bool {
     and @tries_used(trainee, skill) < station.tries
 }
 
+// The station has a graded role that they haven't passed, and have a try left for.
+pub spec fn Turns.needs_on_record(self, trainee: Str, id: Str, station: Station) -> Bool {
+  any position, role in station.roles {
+    role.checklist.size > 0
+      and not @has_pass_on_record(trainee, Skill { station: id, role: position })
+      and @tries_on_record(trainee, Skill { station: id, role: position }) < station.tries
+  }
+}
+
 // Nobody is kept from a role unless they're out of tries, or this evaluator failed them in it.
 pub spec fn Turns.duty_on_record(
   self,
