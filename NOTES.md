@@ -20,6 +20,7 @@ None.
 14. Only the chief hands a crew over, and only while it's out. That uses no try, starts no rest, and changes no result that has been reported.
 15. Removing a station loses no turn or result, and shortens no rest.
 16. A newly added chief can shut out every earlier one, and none of them can shut out the new one.
+17. No station is shown as finishing before someone present who needs it has finished resting.
 
 ## Other rules
 - One data folder holds one class's exam, which may run over several days.
@@ -43,4 +44,4 @@ None.
 - A request that gets an error changes nothing, and isn't an evaluator's latest.
 - An evaluator counts as being at the station where they last got a crew, or, if their latest request got none, at every station that it asked at. Being handed a crew counts as a request that got it. That lasts while their crew is out and for 30 minutes after they last asked, or themselves reported, called off or handed over a crew of their own. If their latest answer had a `ready_at` of its own, they also count until five minutes after that. A disabled evaluator doesn't count.
 - A station holds up the day if it would finish last, or if it's closed, has no evaluator, is short-handed or needs another evaluator. Only trainees who are present count toward that. It also does while it has a stranded or an overdue crew, even if nobody who needs it is present.
-- `minutes_left` is a best case, in which everyone passes and no other station wants them. It counts no more evaluators than `max_crews`, but at least one. It allows for the rests between crews, helpers' too, but not for a rest that's under way or the time that a crew has already been out. It and the reasons for a wait go by the results that have been reported so far.
+- `minutes_left` is a best case, in which everyone passes and no other station wants them. It counts no more evaluators than `max_crews`, but at least one. It allows for the rests between crews, helpers' too, but not for the time that a crew has already been out. A rest that's under way counts only for someone who needs the station, and one that will follow a crew at another station counts only once it has begun. It and the reasons for a wait go by the results that have been reported so far.

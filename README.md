@@ -71,7 +71,7 @@ Bodies are JSON, and an error is `{"error": code, "message": text}`. Send an `id
 
 **Removing a station** gets 409 `in_use` if one of its crews is out or has been reported, even with a voided attempt. Otherwise it leaves every list and everyone's `remaining`, its id gets 404, and its name and its place among the 30 are free. Its called-off crews and their turns read as before, and their rests go on.
 
-**Holdups.** Of those who still need a station, `trainees_left` are present and `trainees_away` aren't. `crews_left` is the longest line for one role, or the most roles that one trainee has left if that's more. `blocked_retests` are those that none of the station's `evaluators` may take. An evaluator who was given a `ready_at` is listed until at least five minutes after it.
+**Holdups.** Of those who still need a station, `trainees_left` are present and `trainees_away` aren't. `crews_left` is the longest line for one role, or the most roles that one trainee has left if that's more. `minutes_left` is a best case. For each present trainee who needs the station, it's at least what's left of their rest, rounded up to whole minutes, plus one run for each role that they need there, with the station's rest between each two. `blocked_retests` are those that none of the station's `evaluators` may take. An evaluator who was given a `ready_at` is listed until at least five minutes after it.
 
 **Limits.** An exam has up to 300 trainees, 200 accounts and 30 stations. A station has up to 6 roles, 40 steps for each, and 5 tries, and its `max_crews` is 0 to 20.
 
@@ -101,6 +101,7 @@ A *turn* is one trainee's part in one crew, whether they're assessed or help.
 - A hand-over is taken exactly when it's from the chief, the crew is out, and the new evaluator is enabled, has no crew out and would get no retest of their own failure. The crew is then that evaluator's. It uses no try, starts no rest and changes no result, and one that's refused changes nothing.
 - A station is removed exactly when none of its crews is out or has been reported. That changes no crew and no turn, so it loses no result and shortens no rest.
 - Once a crew has been out for twice its station's `run_minutes` plus five minutes, that station is listed as holding up the day, with the pace `overdue_crew` or `stranded_crew`.
+- A station's `minutes_left` in the holdups is longer than what's left of the rest of anyone present who needs it. The exact figure is only tested.
 - `GET /crews/:id` never shows an evaluator, other than the chief, the marks on someone else's checklist, even by the way that it refuses. That it hides the rest of that crew, such as who passed or failed, is only tested. The duties in their own crews do show which roles those trainees have passed.
 
 **Where the proofs stop:**

@@ -119,7 +119,7 @@ test "an evaluator who gets no crew waits at every station that they asked at" w
     start([])
     expect staffing(chief)
       == [`Hose closed ["ruiz"]`, `Knots waiting ["ruiz"]`, `Ladder waiting ["ruiz"]`]
-    expect holdup_lines(chief)[0] == "Hose! closed 24"
+    expect holdup_lines(chief)[0] == "Hose! closed 25"
 
     wait_until(ready_at)
     expect ask_anywhere(ruiz).text_at("crew.station.name") == "Ladder"

@@ -72,8 +72,13 @@ pub fn list(state: State, disabled: Set<Text>, now: Moment) -> List<Holdup> {
         }
     }
 
+    invariant every i in 0..done {
+      outlasts_rests(holdups[i].minutes_left, state, stations[i].0, stations[i].1, now)
+    }
+
     staff = staff_at(state, id, disabled, now)
     var holdup = measure(state, id, station, staff, present, away, now)
+    prove outlasts_rests(holdup.minutes_left, state, id, station, now)
     if stuck_crew(state, id, station, disabled, now) is some(stuck) { holdup.pace = stuck }
     holdups.push(holdup)
   }
@@ -91,10 +96,17 @@ spec fn has_overdue_crew(state: State, station_id: Str, station: Station, now: M
 }
 
 spec fn outlasts_rests(minutes: Int, state: State, id: Str, station: Station, now: Moment) -> Bool {
-  every trainee: Text, crew: Text {
+  every trainee: Text {
     if state.roster.row(trainee)?.is_present == true
-        and state.turns.needs_on_record(trainee, id, station)
-        and state.turns.rows.row((trainee, crew))?.rest_ends() is some(end) {
+        and state.turns.needs_on_record(trainee, id, station) {
+      outlasts_rest(minutes, state.turns, trainee, now)
+    }
+  }
+}
+
+spec fn outlasts_rest(minutes: Int, turns: Turns, trainee: Str, now: Moment) -> Bool {
+  every crew: Text {
+    if turns.rows.row((trainee, crew))?.rest_ends() is some(end) {
       end.micros() - now.micros() < minutes * 1m.micros()
     }
   }
@@ -105,6 +117,12 @@ fn ranked(holdups: [Holdup]) -> List<Holdup> {
     any holdup in result {
       (holdup.id, holdup.pace) == (was.id, was.pace)
         and if was.pace.is_stalled { holdup.is_holding_up }
+    }
+  }
+
+  claim every holdup in result {
+    any was in holdups {
+      (holdup.id, holdup.minutes_left) == (was.id, was.minutes_left)
     }
   }
 
@@ -149,10 +167,23 @@ fn staff_at(state: State, station_id: Str, disabled: Set<Text>, now: Moment) -> 
 }
 
 // The work that's left at a station. `needs` has a row for each trainee, and a column for each
-// role.
-data Backlog { needs: List<List<Bool>>, trainees: Int, crews: Int, most_roles: Int }
+// role. `longest_alone` is the most minutes that any of them would take with the station to
+// themselves.
+data Backlog {
+  needs: List<List<Bool>>,
+  trainees: Int,
+  crews: Int,
+  most_roles: Int,
+  longest_alone: Int,
+}
 
-fn backlog(turns: Turns, id: Str, station: Station, present: [Text]) -> Backlog {
+fn backlog(turns: Turns, id: Str, station: Station, present: [Text], now: Moment) -> Backlog {
+  claim every trainee in present {
+    if turns.needs_on_record(trainee, id, station) {
+      result.crews > 0 and outlasts_rest(result.longest_alone, turns, trainee, now)
+    }
+  }
+
   skills = skills_of(id, station)
   needs = present.map(trainee => skills.map(skill => turns.needs(trainee, skill, station)))
   roles_left = needs.map(row => row.count(is_needed => is_needed))
@@ -161,7 +192,26 @@ fn backlog(turns: Turns, id: Str, station: Station, present: [Text]) -> Backlog 
   longest_line = skills.map(skill => needs.count(row => row[skill.role])).max() else 0
   most_roles = roles_left.max() else 0
   trainees = roles_left.count(count => count > 0)
-  Backlog { needs, trainees, crews: max(longest_line, most_roles), most_roles }
+  alone = List<Int>.filled_by(present.size, place => {
+    if roles_left[place] == 0 { return 0 }
+    rest_minutes_left(turns, present[place], now) + runs_and_rests(station, roles_left[place])
+  })
+
+  crews = max(longest_line, most_roles)
+  Backlog { needs, trainees, crews, most_roles, longest_alone: alone.max() else 0 }
+}
+
+// This rounds up to whole minutes.
+fn rest_minutes_left(turns: Turns, trainee: Str, now: Moment) -> Int {
+  claim result >= 0, outlasts_rest(result + 1, turns, trainee, now)
+
+  end = turns.rest_ends(trainee) else return 0
+  if end <= now { 0 } else { (end - now).micros().ceil_div(1m.micros()) }
+}
+
+// The minutes that this many runs take, with a rest between each two.
+fn runs_and_rests(station: Station, runs: Int) -> Int {
+  runs * station.run_minutes + (runs - 1) * station.rest_minutes
 }
 
 fn skills_of(id: Str, station: Station) -> List<Skill> {
@@ -176,7 +226,7 @@ pub fn minutes_left_at(
   disabled: Set<Text>,
   now: Moment,
 ) -> Int {
-  left = backlog(state.turns, id, station, state.ids_of(is_present: true))
+  left = backlog(state.turns, id, station, state.ids_of(is_present: true), now)
   minutes_left(station, left, staff_at(state, id, disabled, now).size)
 }
 
@@ -190,9 +240,14 @@ fn measure(
   now: Moment,
 ) -> Holdup {
   claim result.id == id
+  claim every trainee in present {
+    if state.turns.needs_on_record(trainee, id, station) {
+      outlasts_rest(result.minutes_left, state.turns, trainee, now)
+    }
+  }
 
   turns = state.turns
-  (skills, left) = (skills_of(id, station), backlog(turns, id, station, present))
+  (skills, left) = (skills_of(id, station), backlog(turns, id, station, present, now))
   var blocked_retests = 0
   for place, trainee in present {
     blocked_retests += skills.count(skill => {
@@ -218,9 +273,11 @@ fn measure(
 }
 
 // A best case, in which everyone passes and no other station wants them. It's set by the crews that
-// each evaluator has to see, or by the rounds that the trainees need, with a rest between each two.
+// each evaluator has to see, by the rounds that the trainees need, or by the one who needs longest.
 // A station is reckoned as if it had at least one evaluator, and enough trainees for one crew.
 fn minutes_left(station: Station, left: Backlog, evaluators: Int) -> Int {
+  claim if left.crews > 0 { result >= left.longest_alone }
+
   (crews, most_roles, present) = (left.crews, left.most_roles, left.needs.size)
   if crews == 0 { return 0 }
 
@@ -228,7 +285,7 @@ fn minutes_left(station: Station, left: Backlog, evaluators: Int) -> Int {
   for_evaluators = crews.ceil_div(max(working, 1)) * station.run_minutes
   crews_at_once = max(present / station.roles.size, 1)
   rounds = max(most_roles, crews.ceil_div(crews_at_once))
-  for_trainees = rounds * station.run_minutes + (rounds - 1) * station.rest_minutes
+  for_trainees = max(runs_and_rests(station, rounds), left.longest_alone)
   max(for_evaluators, for_trainees)
 }
 

@@ -533,7 +533,7 @@ test "an overdue crew holds up the day, and can still be reported" with scenario
     expect outcomes(reported) == ["passed", "passed", "helped"]
     expect not reported.contains("overdue_at") and not chief.get(crew).contains("overdue_at")
     expect nine + 50m <= time_at(reported, "seats.0.rest_ends") < nine + 50m + 1s
-    expect holdup_lines(chief) == ["Ladder! waiting 20"]
+    expect holdup_lines(chief) == ["Ladder! waiting 30"]
   })
 }
 

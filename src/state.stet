@@ -156,6 +156,10 @@ pub fn State.station_of(self, crew: Crew) -> Station {
 
 // The trainees who are present, or else those who are away.
 pub fn State.ids_of(self, is_present: Bool) -> List<Text> {
+  claim every id: Text {
+    if @roster.row(id)?.is_present == is_present { result.has(id) }
+  }
+
   rows = @roster.all().to_list()
   rows.filter(((_, trainee)) => trainee.is_present == is_present).map(((id, _)) => copy id)
 }
