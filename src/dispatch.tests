@@ -1,9 +1,9 @@
 // Asking at several stations. The random days in exam.tests do so too.
 import tasks
-import server/scenarios { Reply, kill, start, wait }
+import server/scenarios { kill, start, wait }
 import ./scenes {
   Day, ask_among, ask_anywhere, ask_at, call_off, holdup_lines, hose_station, knots_station,
-  ladder_station, log_in, mark_all, report, seats, sent_to, set_limit, set_up_day, staffing,
+  ladder_station, log_in, mark_all, reasons, report, seats, sent_to, set_limit, set_up_day, staffing,
   time_at, wait_until, with_server,
 }
 
@@ -85,14 +85,6 @@ test "an evaluator moves on when the next crew would need a helper in a graded r
       called = ask_among(ruiz, [hose, ladder])
       expect sent_to(called) == "Hose: Ann, Bo" and seats(called) == ["Ann helper", "Bo assessed"]
     }
-  })
-}
-
-// The answer's own reason, and then each station's.
-fn reasons(reply: Reply) -> List<Text> {
-  expect reply.status() == 200
-  [reply.text_at("reason")] + List<Text>.filled_by(Size(reply.int_at("stations.size")), i => {
-    "{reply.text_at("stations.{i}.name")} {reply.text_at("stations.{i}.reason")}"
   })
 }
 

@@ -208,6 +208,14 @@ pub fn sent_to(reply: Reply) -> Text {
   "{reply.text_at("crew.station.name")}: {names.join(", ")}"
 }
 
+// The answer's own reason, and then each station's.
+pub fn reasons(reply: Reply) -> List<Text> {
+  expect reply.status() == 200
+  [reply.text_at("reason")] + List<Text>.filled_by(Size(reply.int_at("stations.size")), i => {
+    "{reply.text_at("stations.{i}.name")} {reply.text_at("stations.{i}.reason")}"
+  })
+}
+
 // Reports these checklists for the crew in `called`.
 pub fn report(client: TestClient, called: Reply, checklists: [Str]) -> Reply {
   body = "\{\"checklists\":[{checklists.join(",")}]}"
