@@ -299,9 +299,8 @@ fn ask(edit state: State, edit model: Model, edit tx: Tx, plan: Plan) {
   // A reason has to point to what would help: time, another evaluator, or else more trainees.
   expect gets_crew_later(state, model, plan, evaluator, now)
     == (forecast.outlook is :waiting | :full)
-  if gets_crew_later(state, model, plan, "a newcomer", now) {
-    expect forecast.outlook is :waiting | :full | :needs_other_evaluator
-  }
+  expect gets_crew_later(state, model, plan, "a newcomer", now)
+    == (forecast.outlook is :waiting | :full | :needs_other_evaluator)
 
   if not model.has_room(plan) {
     expect forecast.ready_at is none
@@ -487,6 +486,18 @@ fn compare_progress(state: State, model: Model, now: Moment) {
   }
 }
 
+// Where nobody present needs a station, its evaluators are told just what the chief sees.
+fn compare_reasons(state: State, shown: [Holdup], now: Moment) {
+  for holdup in shown {
+    if holdup.trainees_left > 0 or holdup.pace is :stranded_crew | :overdue_crew { continue }
+    station = error.found(state.stations.get(holdup.id))
+    for evaluator in evaluators {
+      lane = Lane { station_id: holdup.id, station: copy station, evaluator }
+      expect outlook.forecast(state, lane, now).outlook.name == holdup.pace.name
+    }
+  }
+}
+
 table standing(remaining: Int, used_up: Int) -> Standing {
   0 | 0 => :passed
   _ | 0 => :in_progress
@@ -541,7 +552,9 @@ fn play_day(take model: Model, edit rng: random.Rng) {
     saved_state.run_rules(before, state, edit tx)
     expect tx.broken_rule is none
     compare_progress(state, model, now)
-    expect holdups.list(state, model.disabled, now) == model.holdups(now)
+    shown = holdups.list(state, model.disabled, now)
+    expect shown == model.holdups(now)
+    compare_reasons(state, shown, now)
 
     // The steps fall on whole minutes, at which no rest needs rounding.
     if step % 4 == 0 {
