@@ -63,9 +63,9 @@ Bodies are JSON, and an error is `{"error": code, "message": text}`. Send an `id
 
 **Marks.** Each step is `done`, `missed`, or `spoiled` by the role that `partner` names. A checklist passes if every critical step is done, and at most `allowed_misses` others aren't. It fails if the `missed` steps alone would fail it, and otherwise it's voided. A failure's outcome is `retest`, or on the last try `out_of_tries`.
 
-**Reasons.** `waiting` is for trainees who are resting or in other crews, and comes with `ready_at` if rest alone will end it. `needs_other_evaluator` means that retests of your own failures are all that's left, or are what keeps a crew from forming. `short_handed` means that no evaluator could make a crew of those present, as when all who need the station are away, and `finished` that nobody needs it. A station without room gives the first that fits of `finished`, `closed`, `short_handed` or `needs_other_evaluator`, and `full`, with no `ready_at`. A station's `pace` is one of those but `full`, or `running` or `no_evaluator`, and is `finished` once nobody present needs the station. Two others come before all of those. `stranded_crew` is for a crew whose evaluator has been disabled, and that the chief has to hand over or call off. Failing that, `overdue_crew` is for one that has reached its `overdue_at`.
+**Reasons.** `waiting` is for trainees who are resting or in other crews, and comes with `ready_at` if rest alone will end it. `needs_other_evaluator` means that retests of your own failures keep a crew from forming, and that an evaluator who had failed nobody could make one of those present, once they're free and rested. `short_handed` means that no evaluator could. `all_away` means that somebody needs the station and all who do are away, and `finished` that nobody needs it. A station without room gives the first that fits of `finished`, `all_away`, `closed`, `short_handed` or `needs_other_evaluator`, and `full`, with no `ready_at`. A station's `pace` is one of those but `full`, or `running` or `no_evaluator`. Neither `finished` nor `all_away` holds up the day. Two others come before all of those. `stranded_crew` is for a crew whose evaluator has been disabled, and that the chief has to hand over or call off. Failing that, `overdue_crew` is for one that has reached its `overdue_at`.
 
-**Asking at several stations.** Of the crews that asking at each would give, you get one with a retest if there is one. Ties go to the fewest helpers in graded roles, then to the station of your last crew, then to the most `minutes_left`, and then to the station that was set up first. If there's no crew, the answer's `stations` has the `id`, `name`, `reason` and any `ready_at` of each, in the order of setup, and you count as being at them all. Its own `reason` is the first of `waiting`, `full`, `closed`, `short_handed`, `needs_other_evaluator` and `finished` that any has, and its own `ready_at` is the earliest.
+**Asking at several stations.** Of the crews that asking at each would give, you get one with a retest if there is one. Ties go to the fewest helpers in graded roles, then to the station of your last crew, then to the most `minutes_left`, and then to the station that was set up first. If there's no crew, the answer's `stations` has the `id`, `name`, `reason` and any `ready_at` of each, in the order of setup, and you count as being at them all. Its own `reason` is the first of `waiting`, `full`, `closed`, `short_handed`, `needs_other_evaluator`, `all_away` and `finished` that any has, and its own `ready_at` is the earliest.
 
 **Hand-overs.** The crew keeps its id, seats, duties, `called_at` and `overdue_at`, and needs no more room. It and its turns now name the new evaluator, who may be the chief, and who counts as being at that station alone. To the old evaluator it's someone else's crew, and they count as if the chief had called it off. For asking at several stations, it's the last crew of both. An unknown crew or evaluator gets 404. A 409 has the first code that fits of `crew_ended`, `disabled`, `crew_out` for an evaluator who has any crew out, and `needs_other_evaluator` for one who has failed a trainee in the role that this crew assesses them in.
 

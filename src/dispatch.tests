@@ -3,8 +3,8 @@ import tasks
 import server/scenarios { kill, start, wait }
 import ./scenes {
   Day, ask_among, ask_anywhere, ask_at, call_off, holdup_lines, hose_station, knots_station,
-  ladder_station, log_in, mark_all, reasons, report, seats, sent_to, set_limit, set_up_day, staffing,
-  time_at, wait_until, with_server,
+  ladder_station, log_in, mark_all, reasons, report, seats, sent_to, set_limit, set_up_day,
+  staffing, time_at, wait_until, with_server,
 }
 
 test "an evaluator is sent to the station with the most time left" with scenarios {

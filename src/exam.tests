@@ -144,7 +144,7 @@ fn Model.has_room(self, plan: Plan) -> Bool {
 // Whether this evaluator can have a crew, or else the reason that README.md gives.
 fn Model.outlook(self, plan: Plan, evaluator: Text, now: Moment) -> Outlook {
   unlimited = @outlook_with_room(plan, evaluator, now)
-  if @has_room(plan) or unlimited is :finished { return unlimited }
+  if @has_room(plan) or unlimited is :finished | :all_away { return unlimited }
   if @limits.get(plan.id) == 0 { return :closed }
   if unlimited is :short_handed | :needs_other_evaluator { unlimited } else { :full }
 }
@@ -153,13 +153,8 @@ fn Model.outlook_with_room(self, plan: Plan, evaluator: Text, now: Moment) -> Ou
   if @has_crew_at(now, plan, evaluator) { return :ready }
   if not @crews_of(@present(), plan, evaluator).is_empty() { return :waiting }
   if @names.all(name => @roles_left(name, plan).is_empty()) { return :finished }
-  if not @crews_of(@present(), plan, "a newcomer").is_empty() { return :needs_other_evaluator }
-
-  are_own_retests = @present().flat_map(name => {
-    @roles_left(name, plan).map(role => @failures.has(((name, plan.id, role), evaluator)))
-  })
-
-  if are_own_retests.is_empty() or are_own_retests.has(false) {
+  if @present().all(name => @roles_left(name, plan).is_empty()) { return :all_away }
+  if @crews_of(@present(), plan, "a newcomer").is_empty() {
     :short_handed
   } else {
     :needs_other_evaluator
@@ -184,7 +179,8 @@ fn Model.pace(self, plan: Plan, now: Moment) -> Pace {
     return :overdue_crew
   }
 
-  if @present().all(name => @roles_left(name, plan).is_empty()) { return :finished }
+  if @names.all(name => @roles_left(name, plan).is_empty()) { return :finished }
+  if @present().all(name => @roles_left(name, plan).is_empty()) { return :all_away }
   if @limits.get(plan.id) == 0 { return :closed }
   if @out.any((_, crew) => crew.plan.id == plan.id) { return :running }
 
@@ -246,10 +242,10 @@ fn Model.holdups(self, now: Moment) -> List<Holdup> {
   all = @plans.map(plan => @holdup(plan, now)).sorted_by(it => (-it.minutes_left, it.id[..]))
   var stalled = List<Holdup>(), others = List<Holdup>()
   for holdup in all {
-    if holdup.pace is not :finished | :running | :waiting {
+    if holdup.pace is not :finished | :all_away | :running | :waiting {
       stalled.push(Holdup { ..holdup, is_holding_up: true })
     } else {
-      is_last = holdup.pace is not :finished and holdup.minutes_left == all[0].minutes_left
+      is_last = holdup.trainees_left > 0 and holdup.minutes_left == all[0].minutes_left
       others.push(Holdup { ..holdup, is_holding_up: is_last })
     }
   }
@@ -335,6 +331,7 @@ const reasons_in_order: List<Outlook> = [
   :closed,
   :short_handed,
   :needs_other_evaluator,
+  :all_away,
   :finished,
 ]
 

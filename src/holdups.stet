@@ -14,6 +14,7 @@ const grace = 5m
 // A stalled station won't finish until the chief steps in.
 pub table Pace          | is_stalled: Bool {
   finished              | false
+  all_away              | false
   running               | false
   waiting               | false
   stranded_crew         | true
@@ -257,15 +258,17 @@ fn measure(
     })
   }
 
+  trainees_away = away.count(trainee => skills.any(skill => turns.needs(trainee, skill, station)))
+  idle_pace: Pace = if trainees_away > 0 { :all_away } else { :finished }
   Holdup {
     id,
     name: station.name,
     is_holding_up: false,
-    pace: if left.crews == 0 { :finished } else { pace(state, id, station, staff, now) },
+    pace: if left.crews == 0 { idle_pace } else { pace(state, id, station, staff, now) },
     max_crews: station.max_crews,
     evaluators: staff.map(evaluator => evaluator.name),
     trainees_left: left.trainees,
-    trainees_away: away.count(trainee => skills.any(skill => turns.needs(trainee, skill, station))),
+    trainees_away,
     blocked_retests,
     crews_left: left.crews,
     minutes_left: minutes_left(station, left, staff.size),
@@ -300,6 +303,7 @@ fn pace(state: State, id: Str, station: Station, staff: [Evaluator], now: Moment
     :closed => :closed
     :short_handed => :short_handed
     :needs_other_evaluator => :needs_other_evaluator
+    :all_away => :all_away
     :finished => :finished
   }
 }

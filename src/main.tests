@@ -563,7 +563,7 @@ test "an overdue crew holds up the day even if everyone has been marked away" wi
     paths = ["Ann", "Bo", "Cy"].map(name => "/trainees/{enroll(chief, name)}/presence")
     _ = chief.post(set_up_ladder(chief, []), "")
     for path in paths { _ = chief.put(path, `{"is_present":false}`) }
-    expect holdup_lines(chief) == ["Ladder raise finished 0"]
+    expect holdup_lines(chief) == ["Ladder raise all_away 0"]
     wait(15m)
     expect holdup_lines(chief) == ["Ladder raise! overdue_crew 0"]
   })

@@ -13,7 +13,8 @@ pub type Outlook =
   | full                   // There's no room until a crew there ends.
   | closed                 // Its limit is 0.
   | short_handed           // No evaluator could make a crew of those who are present.
-  | needs_other_evaluator  // Retests of this evaluator's are all that's left, or block every crew.
+  | needs_other_evaluator  // One who had failed nobody could make a crew, but this one can't.
+  | all_away               // Somebody needs this station, but nobody who is present.
   | finished               // Nobody needs this station any more.
 
 // `ready_at` is when rest alone will end the wait, unless someone else calls those trainees first.
@@ -24,26 +25,21 @@ data Prospect { offer: Offer, ready_at: Moment? }
 
 pub fn forecast(state: State, lane: Lane, now: Moment) -> Forecast {
   (trainees, turns) = (state.roster.all().to_list(), state.turns)
-  if not trainees.any(((id, _)) => needs_station(turns, id, lane)) {
-    return Forecast { outlook: :finished }
+  if not trainees.any(((id, trainee)) => trainee.is_present and needs_station(turns, id, lane)) {
+    is_needed = state.ids_of(is_present: false).any(id => needs_station(turns, id, lane))
+    return Forecast { outlook: if is_needed { :all_away } else { :finished } }
   }
 
   if lane.station.is_closed() { return Forecast { outlook: :closed } }
 
-  var present = List<Prospect>(), is_needed_here = false
+  var present = List<Prospect>()
   for (id, trainee) in trainees {
     if not trainee.is_present { continue }
-    is_needed_here = is_needed_here or needs_station(turns, id, lane)
     ready_at = if turns.is_busy(id) { none } else { some(turns.rest_ends(id) else now) }
     present.push(Prospect { offer: queue.offer(turns, id, 0, lane), ready_at })
   }
 
-  offers = present.map(prospect => prospect.offer)
-  if is_needed_here and not offers.any(offer => offer.any(queue.is_assessed)) {
-    return Forecast { outlook: :needs_other_evaluator }
-  }
-
-  if queue.best_crew(offers, lane) is none {
+  if queue.best_crew(present.map(prospect => prospect.offer), lane) is none {
     could_help = would_suit_newcomer(state, lane)
     return Forecast { outlook: if could_help { :needs_other_evaluator } else { :short_handed } }
   }

@@ -127,7 +127,7 @@ pub fn best_crew(offers: [Offer], lane: Lane) -> List<Size>? {
   if (any role, place in places { is_assessed(offers[place][role]) }) { places } else { none }
 }
 
-pub fn is_assessed(cost: Cost?) -> Bool { cost is some(parts) and parts[0] == 0 }
+fn is_assessed(cost: Cost?) -> Bool { cost is some(parts) and parts[0] == 0 }
 
 spec fn is_offer_of(offer: [Cost?], turns: Turns, trainee: Str, lane: Lane) -> Bool {
   offer.size == lane.station.roles.size and every role, cost in offer {
