@@ -21,6 +21,7 @@ None.
 15. Removing a station loses no turn or result, and shortens no rest.
 16. A newly added chief can shut out every earlier one, and none of them can shut out the new one.
 17. No station is shown as finishing before someone present who needs it has finished resting.
+18. No trainee, station or role of one station is added under another's name, or under one that can't be read. Names that are already saved go on working.
 
 ## Other rules
 - One data folder holds one class's exam, which may run over several days.
@@ -36,7 +37,8 @@ None.
 - A crew is overdue once it has been out for twice its station's `run_minutes` plus five minutes.
 - Everyone has to pass every graded role of every station, including one that's added later, unless it's removed. A trainee who is out of tries in one role has failed, but is still tested in the others, as long as someone may fill that role.
 - Only a station's `max_crews` can be changed. A trainee can be removed only until their first crew, even if it's called off.
-- No two trainees, stations or roles of one station share a name, whatever its case. Names that differ only in inner spaces or invisible characters count as different. Trainees have no accounts.
+- In a name, marks that set the direction of text count as invisible characters, and not as control characters. The blank braille pattern counts as a space. A report has to spell a role exactly as its station does.
+- Trainees have no accounts.
 - An evaluator's account is disabled and never removed. The chief sets its first password and can reset it, and so could sign in as that evaluator.
 - Each chief counts as a different evaluator at a retest. Chiefs who were added by a release that couldn't shut one out are equals, and get 403 for managing each other.
 - `{"stations": null}` gets 400, and doesn't ask anywhere. So does a capacity body with no `max_crews`.

@@ -73,6 +73,8 @@ Bodies are JSON, and an error is `{"error": code, "message": text}`. Send an `id
 
 **Holdups.** Of those who still need a station, `trainees_left` are present and `trainees_away` aren't. `crews_left` is the longest line for one role, or the most roles that one trainee has left if that's more. `minutes_left` is a best case. For each present trainee who needs the station, it's at least what's left of their rest, rounded up to whole minutes, plus one run for each role that they need there, with the station's rest between each two. `blocked_retests` are those that none of the station's `evaluators` may take. An evaluator who was given a `ready_at` is listed until at least five minutes after it.
 
+**Names** of trainees, of stations and of one station's roles are the same if they differ only in case, in invisible characters, or in the kind and number of spaces. A repeat gets 409 `taken`, or 400 for a role. Look-alike letters of different alphabets, such as a Latin and a Cyrillic A, still differ, and so do accents. A name with nothing visible, or with a line break, a tab or another control character, gets 400. Others are kept as they were sent. Names that an earlier release saved go on working, even if they'd now be refused.
+
 **Limits.** An exam has up to 300 trainees, 200 accounts and 30 stations. A station has up to 6 roles, 40 steps for each, and 5 tries, and its `max_crews` is 0 to 20.
 
 ## What's proved, and what isn't
@@ -111,7 +113,7 @@ A *turn* is one trainee's part in one crew, whether they're assessed or help.
 - The server library can refuse a request before these rules see it, as when the disk or memory is full, or a caller has sent 100,000 idempotency keys in a day.
 - The routes around those functions are only tested: that each lets the right callers through, passes on what was sent, and replies with what was saved. So is the rule that `{}` means every station.
 
-**Checked on every write, and not proved:** no evaluator has two crews out, only the chief sets up stations or changes their `max_crews`, names are unique, and there are at most 300 trainees and 30 stations.
+**Checked on every write, and not proved:** no evaluator has two crews out, only the chief sets up stations or changes their `max_crews`, a new name is readable and isn't taken, and there are at most 300 trainees and 30 stations.
 
 **Only tested:**
 - Which of several stations an evaluator is sent to, who goes first, which helper is borrowed, the `reason` for no crew and its `ready_at`, each trainee's progress, and the rest of the holdups, including who counts as being at a station. Random days at stations of one to six roles, with changing limits and both ways of asking, are compared with a model that tries every crew, and `minutes_left` with best cases that are played to their end.
@@ -120,6 +122,7 @@ A *turn* is one trainee's part in one crew, whether they're assessed or help.
 - That a removed station is in no list, and that its crews and turns read as before. The random days have removals too.
 - The `overdue_at` that's shown, and that a station isn't called overdue too early.
 - That the data grows only in proportion to the crews, and that a trainee's `turns` are listed oldest first. A script calls off 3,000 crews in the built server.
+- Which names count as the same or as unreadable. That's tried on random spellings.
 - That old data opens, and that an upgrade which is cut short carries on at the next start.
 - That no other route shows an evaluator the marks on someone else's checklist. That includes the answers to `POST /crews`, with a crew or without, and a crew that they had before a hand-over.
 - That a new chief can shut out every earlier one, and that none of them can shut out the new one. That's tried over random series of starts.

@@ -4,6 +4,7 @@ import format
 import json { Json }
 import server/http { Created, Reply, Request, Response, Staff }
 import server/verbs { Verbs }
+import ./names
 import ./progress { Progress }
 import ./state { database, State }
 import ./station { Name }
@@ -76,9 +77,10 @@ data NewTrainee is Json { name: Name }
 
 // Crews are called by name, so no two trainees may share one.
 fn add(chief: Staff<Text>, request: Request, sent: NewTrainee) -> Response {
+  names.check_readable("name", sent.name)
   database.write(request, chief, (state, tx) => {
     (id, trainee) = (tx.new_id(), Trainee { name: sent.name })
-    if state.roster.has_conflict(id, trainee) {
+    if state.trainees_named(sent.name) > 0 {
       fail error.conflict("another trainee has that name", code: "taken")
     }
 

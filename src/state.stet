@@ -1,8 +1,8 @@
 // The stored data, and the rules that every change to it has to pass.
-import unicode
 import server/saved_state { Tx }
 import server/store
 import ./crew { Crew }
+import ./names
 import ./station { Station }
 import ./trainee { Trainee }
 import ./turn_rules { Change }
@@ -15,20 +15,17 @@ pub const chief_role = 1
 const max_stations = 30
 const max_trainees = 300
 
+// The indexes of names aren't unique, since an earlier release may have saved a name twice.
 pub data StationIndexes { name: store.Index<Text> }
 
 pub StationIndexes is store.Indexes<Text, Station> {
-  fn add_keys(edit self, _id: Text, station: Station) {
-    @name.add_unique(unicode.name_key(station.name))
-  }
+  fn add_keys(edit self, _id: Text, station: Station) { @name.add(names.key(station.name)) }
 }
 
 pub data TraineeIndexes { name: store.Index<Text> }
 
 pub TraineeIndexes is store.Indexes<Text, Trainee> {
-  fn add_keys(edit self, _id: Text, trainee: Trainee) {
-    @name.add_unique(unicode.name_key(trainee.name))
-  }
+  fn add_keys(edit self, _id: Text, trainee: Trainee) { @name.add(names.key(trainee.name)) }
 }
 
 pub data CrewIndexes {
@@ -105,6 +102,14 @@ pub type State {
 }
 
 pub State is store.Tables { old_records as "trainees" }
+
+pub fn State.stations_named(self, name: Str) -> Int {
+  @stations.count_by(it => it.name, names.key(name))
+}
+
+pub fn State.trainees_named(self, name: Str) -> Int {
+  @roster.count_by(it => it.name, names.key(name))
+}
 
 pub fn State.has_had_crew_at(self, station: Str) -> Bool {
   claim result == any id: Text { @crews.row(id)?.station == station }
@@ -408,6 +413,23 @@ pub State is saved_state.Stored {
     })
 
     tx.guard_rule("a turn ends when it's reported, with the outcome that it earned", end_fairly)
+
+    names_stations = stations.all_changes(before.stations, (_, was, now) => {
+      (none, some(station)) = (was, now) else return true
+      names.is_readable(station.name)
+        and after.stations_named(station.name) == 1
+        and station.role_names().all(name => names.is_readable(name))
+        and names.are_distinct(station.role_names())
+    })
+
+    names_trainees = roster.all_changes(before.roster, (id, was, now) => {
+      trainee = now else return true
+      was?.name == trainee.name
+        or change.moves(id)
+        or (names.is_readable(trainee.name) and after.trainees_named(trainee.name) == 1)
+    })
+
+    tx.guard_rule("a new name is readable, and isn't taken", names_stations and names_trainees)
 
     tx.guard_rule(
       "there are at most 30 stations",

@@ -456,3 +456,31 @@ test "an exam has at most 300 trainees" {
     state.roster.insert("{i}", Trainee { name: "{i}" })
   }
 }
+
+const name_rule = "a new name is readable, and isn't taken"
+
+test "no trainee or station is added under a name that's taken or unreadable" {
+  for (trainee, station) in [("ANN\u{200b}", " knots"), ("\u{200b}", "Rope\nwork")] {
+    expect broken_rule(with_ann_ready(), "chief", state => {
+      state.roster.insert("new", Trainee { name: trainee })
+    }) == name_rule
+
+    expect broken_rule(with_ann_ready(), "chief", state => {
+      state.stations.insert("new", Station { ..knots(), name: station })
+    }) == name_rule
+  }
+
+  for name in ["tier\u{200b}", "\u{200b}"] {
+    station = Station { ..knots(), roles: [Role { name }, knots().roles[0]] }
+    expect broken_rule(State {}, "chief", state => state.stations.insert("new", station))
+      == name_rule
+  }
+}
+
+test "an old record is moved even if its name would now be refused" {
+  for name in ["Ann\u{200b}", "\u{200b}"] {
+    var before = with_ann_ready()
+    before.old_records.insert("twin", OldRecord { name })
+    expect broken_rule(before, "", state => upgrade.move_record(edit state, "twin")) is none
+  }
+}

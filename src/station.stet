@@ -4,6 +4,7 @@ import unicode
 
 pub const max_crew_size = 6
 
+// Any name that may have been saved. A new one also has to pass the rules in names.stet.
 pub type Name = Text
   where it.size <= 100, "is too long", not unicode.trim(it).is_empty(), "can't be blank"
 
@@ -43,5 +44,7 @@ pub data Station {
 }
 
 pub Station is Json
+
+pub fn Station.role_names(self) -> List<Text> { @roles.map(role => copy role.name) }
 
 pub fn Station.is_closed(self) -> Bool { @max_crews == 0 }

@@ -7,6 +7,7 @@ import server/verbs { Verbs }
 import ./accounts
 import ./exam
 import ./holdups { Holdup }
+import ./names
 import ./state { database }
 import ./station { MaxCrews, Station }
 
@@ -37,9 +38,15 @@ fn list(_: SignedIn<Text>, request: Request) -> StationList {
 }
 
 fn add(chief: Staff<Text>, request: Request, station: Station) -> Response {
+  names.check_readable("name", station.name)
+  for i, role in station.roles { names.check_readable("roles[{i}].name", role.name) }
+  if not names.are_distinct(station.role_names()) {
+    fail error.with_field(error.bad_request("must have different names"), "roles")
+  }
+
   database.write(request, chief, (state, tx) => {
     id = tx.new_id()
-    if state.stations.has_conflict(id, station) {
+    if state.stations_named(station.name) > 0 {
       fail error.conflict("another station has that name", code: "taken")
     }
 
