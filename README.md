@@ -11,7 +11,7 @@ It listens on `HOST` and `PORT` (127.0.0.1:8080), and keeps its data in the fold
 
 To replace a chief, or take back a stolen account, start the server with a new `CHIEF_NAME`. That adds a chief who may disable, enable and reset the password of any earlier chief, just as for an evaluator. Doing so to oneself or to a later chief gets 403. Until they're disabled, earlier chiefs keep all their other rights. Starting with a name that has been used, even by an evaluator, changes nothing.
 
-Data from a release that had no `max_crews` is upgraded as the server starts, and its stations have no limits. That release won't open it afterward, so copy the folder first if you may need to go back. Data from a release that had no hand-overs opens as it is, but that release may refuse it once a crew has been handed over.
+Data from a release that had no `max_crews` is upgraded as the server starts, and its stations have no limits. That release won't open it afterward, so copy the folder first if you may need to go back. Data from a release that had no hand-overs opens as it is, but that release may refuse it once a crew has been handed over. In the same way, an earlier release refuses data from which a station with a called-off crew has been removed.
 
 This logs in, sets up a station and three trainees, calls a crew and reports on it. The chief may evaluate too.
 

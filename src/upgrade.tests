@@ -6,7 +6,8 @@ import server/scenarios { anonymous, becomes_true, kill, move_clock, start, stor
 import ./main
 import ./scenes {
   ask_among, ask_anywhere, chief_settings, id_of, log_in, sent_to, set_limit, outcomes, record_of,
-  seats, staffing,
+  seats, staffing, ask_at, refusal, report, set_access, set_password, set_presence,
+  start_with_chief,
 }
 
 const old_data: [(Str, [u8])] = embed "../test/old_data/"
@@ -19,7 +20,13 @@ const data_before_limits: [(Str, [u8])] = embed "../test/data_before_limits/"
 // out there with Bo.
 const data_before_hand_overs: [(Str, [u8])] = embed "../test/data_before_hand_overs/"
 
-// The scene begins a minute after that data was written, and before the server has been started.
+// This is from the last release that allowed such names, and that couldn't shut out a chief. It has
+// the trainees and stations of the test below, a called-off crew of Ruiz's at Knots, and a second
+// chief named deputy. The built server wrote it, so none of its passwords works in a scene.
+const data_with_odd_names: [(Str, [u8])] = embed "../test/data_with_odd_names/"
+
+// The scene begins at least a minute after that data was written, and before the server has been
+// started.
 fn with_old_data(files: [(Str, [u8])], scene: fn()) {
   scenarios.run(main.main, autostart: false, settings: chief_settings, () => {
     for (name, bytes) in files { scenarios.write_file("data/{name}", bytes) }
@@ -105,5 +112,46 @@ test "a crew from before there were hand-overs can be handed over" with scenario
     expect [0, 1].map(place => record_of(chief, place).text_at("turns.0.evaluator"))
       == ["tate", "shaw"]
     expect sent_to(ask_anywhere(log_in("tate"))) == "Knots: Cy"
+  })
+}
+
+test "names that would now be refused go on working" with scenarios {
+  with_old_data(data_with_odd_names, () => {
+    boss = start_with_chief("boss")
+    for place, name in ["Ann Lee", "Ann  Lee", "\u{200b}"] {
+      record = record_of(boss, place)
+      expect record.text_at("name") == name
+      for is_present in [false, true] { set_presence(boss, record.text_at("id"), is_present) }
+    }
+
+    listed = boss.get("/stations")
+    expect ["name", "roles.0.name", "roles.1.name"].map(it => listed.text_at("stations.0.{it}"))
+      == ["Roof\nladder", "tip man", "tip  man"]
+    roof = listed.text_at("stations.0.id")
+    expect set_limit(boss, roof, "1").status() == 200
+    checklists = [`{"role":"tip  man","marks":["missed"]}`, `{"role":"tip man","marks":["done"]}`]
+    expect outcomes(report(boss, ask_at(boss, roof), checklists)) == ["passed", "retest"]
+
+    expect refusal(boss.post("/trainees", `{"name":"ANN LEE"}`)) == "409 taken"
+    expect boss.post("/trainees", `{"name":"Bo"}`).status() == 201
+    expect boss.delete("/stations/{listed.text_at("stations.1.id")}").status() == 204
+    expect record_of(boss, 0).text_at("turns.0.station") == "Knots"
+  })
+}
+
+test "a new chief can shut out those of an earlier release, who stay equals" with scenarios {
+  with_old_data(data_with_odd_names, () => {
+    boss = start_with_chief("boss")
+    for name in ["chief", "deputy"] {
+      expect set_password(boss, id_of(boss, name), "{name} password").status() == 204
+    }
+
+    for (by, other) in [("chief", "deputy"), ("deputy", "chief"), ("deputy", "boss")] {
+      expect set_access(log_in(by), id_of(boss, other), is_enabled: false).status() == 403
+    }
+
+    for name in ["chief", "deputy"] {
+      expect set_access(boss, id_of(boss, name), is_enabled: false).status() == 200
+    }
   })
 }

@@ -1,0 +1,3 @@
+
+1490809524 6324 5 3 6026
+

@@ -1,0 +1,1 @@
+¿×Ä!’Oš_Ú@ÆÕ%^Ø¦Ù14U§)Xyå$ÅVÅK
