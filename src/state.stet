@@ -152,7 +152,9 @@ pub fn State.has_room(self, id: Str, station: Station) -> Bool {
 // A crew that was called off may be at a station that has since been removed. Such a station is
 // kept just so that its crews and turns can be read.
 pub fn State.station_of(self, crew: Crew) -> Station {
-  claim if crew.is_out() { @stations.row(crew.station) is some(live) and identical(live, result) }
+  claim if crew.is_out() {
+    @stations.row(crew.station) is some(live) and identical(live, result)
+  }
 
   if crew.status is :called_off and @removed_stations.get(crew.station) is some(removed) {
     return removed
