@@ -41,6 +41,7 @@ None.
 - Trainees have no accounts.
 - An evaluator's account is disabled and never removed. The chief sets its first password and can reset it, and so could sign in as that evaluator.
 - Each chief counts as a different evaluator at a retest. Chiefs who were added by a release that couldn't shut one out are equals, and get 403 for managing each other.
+- A new chief is added even if there are 200 accounts already, and the `role` in their login's answer is higher than every earlier chief's. Shutting out a chief leaves alone the evaluators' accounts that they added or reset.
 - `{"stations": null}` gets 400, and doesn't ask anywhere. So does a capacity body with no `max_crews`.
 - The answer to a request with an idempotency key is kept for a day, even if it called no crew. Rule 10 doesn't count those.
 - A request that gets an error changes nothing, and isn't an evaluator's latest.
