@@ -9,9 +9,9 @@ An HTTP service that runs the queue for a fire academy's practical exam. Evaluat
 
 It listens on `HOST` and `PORT` (127.0.0.1:8080), and keeps its data in the folder `DATA` (data). The chief's account is made at the first start.
 
-To replace a chief, or take back a stolen account, start the server with a new `CHIEF_NAME`. That adds a chief who may disable, enable and reset the password of any earlier chief, just as for an evaluator. Doing so to oneself or to a later chief gets 403. Until they're disabled, earlier chiefs keep all their other rights. Starting with a name that has been used, even by an evaluator, changes nothing.
+To replace a chief, or take back a stolen account, start the server with a new `CHIEF_NAME`. That adds a chief who may disable, enable and reset the password of any earlier chief, just as for an evaluator. Doing so to oneself or to a later chief gets 403. Until they're disabled, earlier chiefs keep all their other rights. Starting with a name that has been used, even by an evaluator, changes nothing. After a theft, also reset or disable any evaluator's account that the old chief may have added or reset.
 
-Data from a release that had no `max_crews` is upgraded as the server starts, and its stations have no limits. That release won't open it afterward, so copy the folder first if you may need to go back. Data from a release that had no hand-overs opens as it is, but that release may refuse it once a crew has been handed over. In the same way, an earlier release refuses data from which a station with a called-off crew has been removed.
+Data from a release that had no `max_crews` is upgraded as the server starts, and its stations have no limits. That release won't open it afterward, so copy the folder first if you may need to go back. Data from a release that had no hand-overs opens as it is, but that release may refuse it once a crew has been handed over. In the same way, an earlier release refuses data from which a station with a called-off crew has been removed. Chiefs who were added by a release that couldn't shut one out are equals, and get 403 for managing each other.
 
 This logs in, sets up a station and three trainees, calls a crew and reports on it. The chief may evaluate too.
 
@@ -34,6 +34,17 @@ This logs in, sets up a station and three trainees, calls a crew and reports on 
 
 Ann gets a `retest`, Bo's attempt is `voided`, and Cy `helped`. All three then rest for ten minutes.
 
+## What to know before the day
+
+- **A report is final.** A second one gets 409, so a wrong mark on the last try fails a trainee for good.
+- **A trainee who has failed nothing can be left with no way to finish.** Neither an instructor nor a trainee who is out of tries may stand in for a graded role. Suppose that Ann has passed the nozzle and still needs backup, while Bo is out of tries at the nozzle. Only Ann may hold the nozzle, so she can't be assessed as backup. The station stays `short_handed`, and she stays `in_progress`, until someone else is enrolled or comes back. The same happens if everyone present is out of tries in one role.
+- **A trainee who is marked away while in a crew is still graded** by that crew's report.
+- **A voided attempt can get the same partner again and again,** because helpers are chosen without regard to who spoiled it. The only cure is to mark that partner away.
+- **The evaluator who watched a failed attempt may give its retest,** if the crew was handed over before the report. A failure belongs only to the evaluator who reported it.
+- **The chief can give the retest of their own failure under another account.** They set and can reset each evaluator's password, and so could sign in as that evaluator, whom the record would then name. Each chief's account also counts as a different evaluator.
+- **Don't set the server's clock during the day.** Rests go by it, so setting it forward cuts them short. Setting it back stretches them, even across a restart, and the chief can't release a trainee early.
+- **Idempotency keys take up room.** The answer to a request that has one is kept for a day, even if it called no crew. With ten stations, asking once a second for eight hours added 44 MB on disk, and about as much in memory.
+
 ## Routes
 
 Bodies are JSON, and an error is `{"error": code, "message": text}`. Send an `idempotency-key` header to make a write safe to repeat.
@@ -45,8 +56,8 @@ Bodies are JSON, and an error is `{"error": code, "message": text}`. Send an `id
 | `GET /stations` | The stations, with their checklists and any `max_crews` |
 | `POST /stations/:id/crews` | 201 with your next `crew`, or 200 with the `reason` that there's none. 409 if your last crew is still out |
 | `POST /crews` | The same, but `{}` asks at every station, and `{stations: [ids]}` at just those. An empty list or a null gets 400, and an unknown station 404 |
-| `GET /crews`, `GET /crews/:id` | The crews that are out, or any one crew. One that's out has an `overdue_at`. Evaluators see only their own |
-| `POST /crews/:id/report` | `{checklists: [{role, marks, partner}]}`, with one for each assessed role. Only the crew's own evaluator may send it |
+| `GET /crews`, `GET /crews/:id` | The crews that are out, or any one crew. One that's out has an `overdue_at`, which is twice its station's `run_minutes` plus five minutes after it was called. Evaluators see only their own |
+| `POST /crews/:id/report` | `{checklists: [{role, marks, partner}]}`, with one for each assessed role, spelled exactly as its station spells it. Only the crew's own evaluator may send it |
 | `POST /crews/:id/call-off` | Ends a crew with no results. The chief may do this to any crew |
 
 | For the chief | |
@@ -75,7 +86,7 @@ Bodies are JSON, and an error is `{"error": code, "message": text}`. Send an `id
 
 **Names** of trainees, of stations and of one station's roles are the same if they differ only in case, in invisible characters, or in the kind and number of spaces. A repeat gets 409 `taken`, or 400 for a role. Look-alike letters of different alphabets, such as a Latin and a Cyrillic A, still differ, and so do accents. A name with nothing visible, or with a line break, a tab or another control character, gets 400. Others are kept as they were sent. Names that an earlier release saved go on working, even if they'd now be refused.
 
-**Limits.** An exam has up to 300 trainees, 200 accounts and 30 stations. A station has up to 6 roles, 40 steps for each, and 5 tries, and its `max_crews` is 0 to 20.
+**Limits.** Only a station's `max_crews` can be changed. An exam has up to 300 trainees, 200 accounts and 30 stations. A station has up to 6 roles, 40 steps for each, and 5 tries, and its `max_crews` is 0 to 20.
 
 ## What's proved, and what isn't
 
