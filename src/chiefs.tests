@@ -1,10 +1,10 @@
 // What one chief may do to another's account.
 import json
 import random
-import server/scenarios { Reply, TestClient, anonymous, as_user, start }
+import server/scenarios { Reply, anonymous, as_user, start }
 import ./scenes {
-  SmallDay, add_evaluator, ask_at, hand_over, holdup_lines, id_of, knots_station, log_in, sent_to,
-  set_access, set_password, set_up_small_day, start_with_chief, with_server,
+  Day, add_evaluator, ask_at, hand_over, holdup_lines, id_of, knots_station, log_in, sent_to,
+  set_access, set_password, set_up_day, start_with_chief, with_server,
 }
 
 fn try_login(name: Str, password: Str) -> Reply {
@@ -13,8 +13,8 @@ fn try_login(name: Str, password: Str) -> Reply {
 
 test "a new chief can shut out the old one, and take the account back" with scenarios {
   with_server(() => {
-    SmallDay { chief, stations, .. } = set_up_small_day([knots_station()])
-    called = ask_at(chief, stations[0])
+    Day { chief, stations: [knots], .. } = set_up_day([knots_station()], trainees: 2)
+    called = ask_at(chief, knots)
     expect sent_to(called) == "Knots: Ann"
 
     boss = start_with_chief("boss")

@@ -3,13 +3,14 @@ import tasks
 import server/scenarios { kill, start, wait }
 import ./scenes {
   Day, ask_among, ask_anywhere, ask_at, call_off, holdup_lines, hose_station, knots_station,
-  ladder_station, log_in, mark_all, reasons, report, seats, sent_to, set_limit, set_up_day,
-  staffing, time_at, wait_until, with_server,
+  ladder_station, log_in, mark_all, reasons, report, seats, sent_to, set_limit, set_presence,
+  set_up_day, staffing, time_at, wait_until, with_server,
 }
 
 test "an evaluator is sent to the station with the most time left" with scenarios {
   with_server(() => {
-    Day { chief, ruiz, shaw, .. } = set_up_day()
+    Day { chief, ruiz, shaw, .. } =
+      set_up_day([ladder_station(), knots_station(), hose_station()], trainees: 4)
     expect holdup_lines(chief)
       == ["Hose! no_evaluator 32", "Ladder! no_evaluator 20", "Knots! no_evaluator 16"]
     expect sent_to(ask_anywhere(ruiz)) == "Hose: Ann, Bo"
@@ -19,7 +20,8 @@ test "an evaluator is sent to the station with the most time left" with scenario
 
 test "nobody is sent to a station that's full" with scenarios {
   with_server(() => {
-    Day { ruiz, shaw, .. } = set_up_day(third: hose_station(max_crews: 1))
+    Day { ruiz, shaw, .. } =
+      set_up_day([ladder_station(), knots_station(), hose_station(max_crews: 1)], trainees: 4)
     expect sent_to(ask_anywhere(ruiz)) == "Hose: Ann, Bo"
     expect sent_to(ask_anywhere(shaw)) == "Knots: Cy"
   })
@@ -27,15 +29,17 @@ test "nobody is sent to a station that's full" with scenarios {
 
 test "a tie goes to the station that was set up first" with scenarios {
   with_server(() => {
-    day = set_up_day(second: knots_station(run_minutes: 8))
-    expect sent_to(ask_anywhere(day.ruiz)) == "Knots: Ann"
-    expect sent_to(ask_among(day.shaw, [day.hose, day.knots])) == "Knots: Bo"
+    Day { ruiz, shaw, stations: [_, knots, hose], .. } =
+      set_up_day([ladder_station(), knots_station(run_minutes: 8), hose_station()], trainees: 4)
+    expect sent_to(ask_anywhere(ruiz)) == "Knots: Ann"
+    expect sent_to(ask_among(shaw, [hose, knots])) == "Knots: Bo"
   })
 }
 
 test "an evaluator stays where their last crew was, if they still ask there" with scenarios {
   with_server(() => {
-    Day { chief, ruiz, ladder, knots, hose, .. } = set_up_day()
+    Day { chief, ruiz, stations: [ladder, knots, hose], .. } =
+      set_up_day([ladder_station(), knots_station(), hose_station()], trainees: 4)
     mark_all(ruiz, ask_at(ruiz, knots), "done")
     kill()
     start([])
@@ -53,7 +57,8 @@ test "a retest comes first, but only once it's in the crew that a station would 
     with scenarios {
   is_shaw_early = each(true, false)
   with_server(() => {
-    Day { ruiz, shaw, knots, .. } = set_up_day()
+    Day { ruiz, shaw, stations: [_, knots, _], .. } =
+      set_up_day([ladder_station(), knots_station(), hose_station()], trainees: 4)
     mark_all(ruiz, ask_at(ruiz, knots), "missed")
     if is_shaw_early {
       expect sent_to(ask_anywhere(shaw)) == "Hose: Bo, Cy"
@@ -72,7 +77,9 @@ test "an evaluator moves on when the next crew would need a helper in a graded r
     with scenarios {
   is_knots_asked = each(true, false)
   with_server(() => {
-    Day { ruiz, ladder, hose, .. } = set_up_day(away: ["Cy", "Di"])
+    Day { chief, ruiz, stations: [ladder, _, hose], .. } =
+      set_up_day([ladder_station(), knots_station(), hose_station()], trainees: 4)
+    for name in ["Cy", "Di"] { set_presence(chief, name, is_present: false) }
     backup_is_spoiled = `{"role":"backup","marks":["spoiled"],"partner":"nozzle"}`
     _ = report(ruiz, ask_at(ruiz, hose), [`{"role":"nozzle","marks":["done"]}`, backup_is_spoiled])
     swapped = ask_anywhere(ruiz)
@@ -90,11 +97,12 @@ test "an evaluator moves on when the next crew would need a helper in a graded r
 
 test "an evaluator who gets no crew waits at every station that they asked at" with scenarios {
   with_server(() => {
-    day = set_up_day(ladder_station(rest_minutes: 10), third: hose_station(max_crews: 0), away: [
-      "Di",
-    ])
-    Day { chief, ruiz, .. } = day
-    called = ask_at(ruiz, day.ladder)
+    Day { chief, ruiz, stations: [ladder, _, hose], .. } = set_up_day(
+      [ladder_station(rest_minutes: 10), knots_station(), hose_station(max_crews: 0)],
+      trainees: 4,
+    )
+    set_presence(chief, "Di", is_present: false)
+    called = ask_at(ruiz, ladder)
     nine = time_at(called, "crew.called_at")
     wait(5m)
     mark_all(ruiz, called, "done")
@@ -104,8 +112,7 @@ test "an evaluator who gets no crew waits at every station that they asked at" w
     ready_at = time_at(answer, "ready_at")
     expect nine + 15m <= ready_at < nine + 15m + 1s
     expect [0, 1].all(i => time_at(answer, "stations.{i}.ready_at") == ready_at)
-    expect answer.json_at("stations.2")
-      == `{"id":"` + day.hose + `","name":"Hose","reason":"closed"}`
+    expect answer.json_at("stations.2") == `{"id":"` + hose + `","name":"Hose","reason":"closed"}`
 
     kill()
     start([])
@@ -121,7 +128,8 @@ test "an evaluator who gets no crew waits at every station that they asked at" w
 
 test "a closed station that nobody needs is finished, and another can be reopened" with scenarios {
   with_server(() => {
-    Day { chief, ruiz, ladder, knots, hose, .. } = set_up_day()
+    Day { chief, ruiz, stations: [ladder, knots, hose], .. } =
+      set_up_day([ladder_station(), knots_station(), hose_station()], trainees: 4)
     for _ in 0..4 { mark_all(ruiz, ask_at(ruiz, knots), "done") }
     for station in [ladder, knots, hose] { _ = set_limit(chief, station, "0") }
     expect holdup_lines(chief) == ["Hose! closed 32", "Ladder! closed 20", "Knots finished 0"]
@@ -143,11 +151,13 @@ test "an exam with no stations is finished" with scenarios {
 test "evaluators who ask at the same moment never overfill a station, or share a trainee"
     with scenarios {
   with_server(() => {
-    day = set_up_day(second: knots_station(max_crews: 1), third: hose_station(max_crews: 1))
-    askers = [day.ruiz, day.shaw, day.chief]
-    replies = simulate(only: [], () => {
-      tasks.map_index(3, i => ask_among(askers[i], [day.knots, day.hose]))
-    })
+    Day { chief, ruiz, shaw, stations: [_, knots, hose], .. } = set_up_day(
+      [ladder_station(), knots_station(max_crews: 1), hose_station(max_crews: 1)],
+      trainees: 4,
+    )
+    askers = [ruiz, shaw, chief]
+    replies =
+      simulate(only: [], () => { tasks.map_index(3, i => ask_among(askers[i], [knots, hose])) })
 
     expect replies.filter(reply => reply.status() == 201).map(sent_to).sorted()
       == ["Hose: Ann, Bo", "Knots: Cy"]
@@ -159,11 +169,12 @@ test "evaluators who ask at the same moment never overfill a station, or share a
 test "a long wait goes by the answer's `ready_at`, and a refused request doesn't end it"
     with scenarios {
   with_server(() => {
-    day = set_up_day(ladder_station(rest_minutes: 45), third: hose_station(max_crews: 0), away: [
-      "Di",
-    ])
-    Day { chief, ruiz, knots, hose, .. } = day
-    mark_all(ruiz, ask_at(ruiz, day.ladder), "done")
+    Day { chief, ruiz, stations: [ladder, knots, hose], .. } = set_up_day(
+      [ladder_station(rest_minutes: 45), knots_station(), hose_station(max_crews: 0)],
+      trainees: 4,
+    )
+    set_presence(chief, "Di", is_present: false)
+    mark_all(ruiz, ask_at(ruiz, ladder), "done")
     ready_at = time_at(ask_among(ruiz, [hose, knots]), "ready_at")
     expect ask_at(ruiz, "nowhere").status() == 404 and ask_among(ruiz, ["nowhere"]).status() == 404
 
@@ -179,7 +190,8 @@ test "a long wait goes by the answer's `ready_at`, and a refused request doesn't
 test "an evaluator who has been disabled doesn't shorten a station's time left" with scenarios {
   is_shaw_enabled = each(true, false)
   with_server(() => {
-    Day { chief, ruiz, shaw, hose, .. } = set_up_day()
+    Day { chief, ruiz, shaw, stations: [_, _, hose], .. } =
+      set_up_day([ladder_station(), knots_station(), hose_station()], trainees: 4)
     _ = call_off(chief, ask_at(chief, hose))
     called = ask_at(shaw, hose)
     _ = call_off(shaw, called)

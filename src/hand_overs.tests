@@ -4,29 +4,9 @@ import tasks
 import server/scenarios { Reply, TestClient, kill, start, stored_rows, wait }
 import server/two_worlds
 import ./scenes {
-  ask_anywhere, ask_at, butt_fails, call_off, holdup_lines, enroll, evaluator, hand_over, id_of,
-  knots_station, ladder_station, log_in, mark_all, record_of, refusal, report, seats, sent_to,
-  set_limit, set_up_ladder, staffing, tip_passes, time_at, wait_until, with_server,
-}
-import ./station { Station }
-
-// The people in the owner's cases, and the ids of their two stations.
-data Cast {
-  chief: TestClient,
-  ruiz: TestClient,
-  shaw: TestClient,
-  tate: TestClient,
-  ladder: Text,
-  knots: Text,
-}
-
-fn set_up(first: Station = ladder_station(), second: Station = knots_station()) -> Cast {
-  chief = log_in("chief")
-  for name in ["Ann", "Bo", "Cy", "Di"] { _ = enroll(chief, name) }
-  ids = [first, second].map(it => chief.post("/stations", json.encode(it)).text_at("id"))
-  (ruiz, shaw, tate) =
-    (evaluator(chief, "ruiz"), evaluator(chief, "shaw"), evaluator(chief, "tate"))
-  Cast { chief, ruiz, shaw, tate, ladder: ids[0], knots: ids[1] }
+  Day, ask_anywhere, ask_at, butt_fails, call_off, class_of, evaluator, hand_over, holdup_lines,
+  id_of, knots_station, ladder_station, log_in, mark_all, record_of, refusal, report, sent_to,
+  set_limit, set_up_day, set_up_ladder, staffing, time_at, tip_passes, wait_until, with_server,
 }
 
 fn hand_to(chief: TestClient, called: Reply, name: Str) -> Reply {
@@ -42,7 +22,7 @@ fn path_of(called: Reply) -> Text { "/crews/{called.text_at("crew.id")}" }
 
 // This field of Ann, Bo and Cy.
 fn first_three(chief: TestClient, field: Str) -> List<Text> {
-  [0, 1, 2].map(place => record_of(chief, place).text_at(field))
+  class_of(3).map(name => record_of(chief, name).text_at(field))
 }
 
 const tier_passes = `{"role":"tier","marks":["done"]}`
@@ -50,7 +30,8 @@ const both_pass: [Str] = [`{"role":"butt","marks":["done"]}`, `{"role":"tip","ma
 
 test "a crew that's handed over is the same crew, and is its new evaluator's alone" with scenarios {
   with_server(() => {
-    Cast { chief, ruiz, shaw, ladder, .. } = set_up(ladder_station(rest_minutes: 10))
+    Day { chief, ruiz, shaw, stations: [ladder, _], .. } =
+      set_up_day([ladder_station(rest_minutes: 10), knots_station()], trainees: 4)
     called = ask_at(ruiz, ladder)
     expect sent_to(called) == "Ladder: Ann, Bo, Cy"
     (nine, crew) = (time_at(called, "crew.called_at"), path_of(called))
@@ -78,11 +59,11 @@ test "a crew that's handed over is the same crew, and is its new evaluator's alo
 
     wait_until(nine + 6m)
     expect report(shaw, called, both_pass).status() == 200
-    expect every place in 0..3 {
-      nine + 16m <= time_at(record_of(chief, place), "rest_ends") < nine + 16m + 1s
+    expect every name in class_of(3) {
+      nine + 16m <= time_at(record_of(chief, name), "rest_ends") < nine + 16m + 1s
     }
 
-    expect record_of(chief, 0).int_at("turns.size") == 1
+    expect record_of(chief, "Ann").int_at("turns.size") == 1
     expect first_three(chief, "turns.0.evaluator") == ["shaw", "shaw", "shaw"]
     expect ruiz.get(crew).status() == 404
   })
@@ -90,7 +71,8 @@ test "a crew that's handed over is the same crew, and is its new evaluator's alo
 
 test "a hand-over takes no room, and frees none" with scenarios {
   with_server(() => {
-    Cast { chief, ruiz, shaw, knots, .. } = set_up(second: knots_station(max_crews: 1))
+    Day { chief, ruiz, shaw, stations: [_, knots], .. } =
+      set_up_day([ladder_station(), knots_station(max_crews: 1)], trainees: 4)
     called = ask_at(ruiz, knots)
     expect sent_to(called) == "Knots: Ann"
     _ = set_limit(chief, knots, "0")
@@ -105,7 +87,8 @@ test "a hand-over takes no room, and frees none" with scenarios {
 
 test "a hand-over that can't be allowed says why, and changes nothing" with scenarios {
   with_server(() => {
-    Cast { chief, ruiz, shaw, knots, .. } = set_up()
+    Day { chief, ruiz, shaw, stations: [_, knots], .. } =
+      set_up_day([ladder_station(), knots_station()], trainees: 4)
     called = ask_at(ruiz, knots)
     expect sent_to(called) == "Knots: Ann" and sent_to(ask_at(shaw, knots)) == "Knots: Bo"
     disable(chief, "tate")
@@ -139,7 +122,8 @@ test "a hand-over that can't be allowed says why, and changes nothing" with scen
 test "a retest isn't handed to whoever reported the failure, but may be to whoever called that crew"
     with scenarios {
   with_server(() => {
-    Cast { chief, ruiz, shaw, tate, ladder, knots } = set_up()
+    Day { chief, ruiz, shaw, tate, stations: [ladder, knots] } =
+      set_up_day([ladder_station(), knots_station()], trainees: 4)
     first = ask_at(ruiz, knots)
     _ = hand_to(chief, first, "shaw")
     mark_all(shaw, first, "missed")
@@ -156,13 +140,14 @@ test "a retest isn't handed to whoever reported the failure, but may be to whoev
     expect refusal(hand_to(chief, retest, "shaw")) == "409 crew_out"
     expect hand_to(chief, retest, "ruiz").status() == 200
     mark_all(ruiz, retest, "missed")
-    expect record_of(chief, 0).text_at("turns.1.outcome") == "out_of_tries"
+    expect record_of(chief, "Ann").text_at("turns.1.outcome") == "out_of_tries"
   })
 }
 
 test "an evaluator may be handed someone whom they failed in another role" with scenarios {
   with_server(() => {
-    Cast { chief, ruiz, shaw, ladder, .. } = set_up()
+    Day { chief, ruiz, shaw, stations: [ladder, _], .. } =
+      set_up_day([ladder_station(), knots_station()], trainees: 4)
     mark_all(shaw, ask_at(shaw, ladder), "missed")  // Ann is the butt, and Bo the tip.
     for pair in ["Di, Cy", "Bo, Ann", "Cy, Di"] {
       called = ask_at(ruiz, ladder)
@@ -179,7 +164,8 @@ test "an evaluator may be handed someone whom they failed in another role" with 
 
 test "a stranded crew runs again under its new evaluator, and no try is used" with scenarios {
   with_server(() => {
-    Cast { chief, ruiz, shaw, ladder, .. } = set_up()
+    Day { chief, ruiz, shaw, stations: [ladder, _], .. } =
+      set_up_day([ladder_station(), knots_station()], trainees: 4)
     called = ask_at(ruiz, ladder)
     disable(chief, "ruiz")
     expect staffing(chief) == ["Knots no_evaluator []", "Ladder stranded_crew []"]
@@ -187,14 +173,15 @@ test "a stranded crew runs again under its new evaluator, and no try is used" wi
     expect staffing(chief) == ["Knots no_evaluator []", `Ladder running ["shaw"]`]
 
     expect call_off(shaw, called).status() == 200
-    ann = record_of(chief, 0)
+    ann = record_of(chief, "Ann")
     expect [0, 1, 2].map(i => ann.int_at("remaining.{i}.tries_left")) == [2, 2, 2]
   })
 }
 
 test "an overdue crew stays overdue, and the chief may take it" with scenarios {
   with_server(() => {
-    Cast { chief, ruiz, shaw, ladder, .. } = set_up()
+    Day { chief, ruiz, shaw, stations: [ladder, _], .. } =
+      set_up_day([ladder_station(), knots_station()], trainees: 4)
     called = ask_at(ruiz, ladder)
     nine = time_at(called, "crew.called_at")
     wait_until(nine + 16m)
@@ -212,7 +199,8 @@ test "an overdue crew stays overdue, and the chief may take it" with scenarios {
 // That's how long they would if they had called it off.
 test "a chief who hands over their own crew is listed for 30 minutes more" with scenarios {
   with_server(() => {
-    Cast { chief, ladder, .. } = set_up()
+    Day { chief, stations: [ladder, _], .. } =
+      set_up_day([ladder_station(), knots_station()], trainees: 4)
     called = ask_at(chief, ladder)
     wait(1h)
     _ = hand_to(chief, called, "shaw")
@@ -227,7 +215,8 @@ test "a chief who hands over their own crew is listed for 30 minutes more" with 
 test "it's the last crew of both evaluators, until they get another" with scenarios {
   asker = each("ruiz", "shaw", "tate")
   with_server(() => {
-    Cast { chief, ruiz, shaw, ladder, knots, .. } = set_up()
+    Day { chief, ruiz, shaw, stations: [ladder, knots], .. } =
+      set_up_day([ladder_station(), knots_station()], trainees: 4)
     called = ask_at(ruiz, knots)
     at_ladder = ask_at(shaw, ladder)
     expect sent_to(called) == "Knots: Ann" and sent_to(at_ladder) == "Ladder: Bo, Cy, Di"
@@ -251,13 +240,14 @@ test "it's the last crew of both evaluators, until they get another" with scenar
 
 test "when a report and a hand-over race, just one of them works" with scenarios {
   with_server(() => {
-    Cast { chief, ruiz, shaw, knots, .. } = set_up()
+    Day { chief, ruiz, shaw, stations: [_, knots], .. } =
+      set_up_day([ladder_station(), knots_station()], trainees: 4)
     (called, to) = (ask_at(ruiz, knots), id_of(chief, "shaw"))
     replies = simulate(only: [], () => tasks.map_index(2, i => {
       if i == 0 { report(ruiz, called, [tier_passes]) } else { hand_over(chief, called, to) }
     }))
 
-    ann = record_of(chief, 0)
+    ann = record_of(chief, "Ann")
     if replies[0].status() == 200 {
       expect refusal(replies[1]) == "409 crew_ended"
       expect (ann.text_at("turns.0.evaluator"), ann.text_at("turns.0.outcome"))
@@ -272,7 +262,8 @@ test "when a report and a hand-over race, just one of them works" with scenarios
 
 test "an evaluator who asks just as they're handed a crew ends up with one" with scenarios {
   with_server(() => {
-    Cast { chief, ruiz, shaw, knots, .. } = set_up()
+    Day { chief, ruiz, shaw, stations: [_, knots], .. } =
+      set_up_day([ladder_station(), knots_station()], trainees: 4)
     (called, to) = (ask_at(ruiz, knots), id_of(chief, "shaw"))
     replies = simulate(only: [], () => tasks.map_index(2, i => {
       if i == 0 { ask_at(shaw, knots) } else { hand_over(chief, called, to) }
@@ -288,7 +279,8 @@ test "an evaluator who asks just as they're handed a crew ends up with one" with
 test "whatever fails, a retry hands over the crew and all of its turns" with scenarios {
   set_time_limit(120s)
   with_server(() => {
-    Cast { chief, ruiz, shaw, ladder, .. } = set_up()
+    Day { chief, ruiz, shaw, stations: [ladder, _], .. } =
+      set_up_day([ladder_station(), knots_station()], trainees: 4)
     (called, to) = (ask_at(ruiz, ladder), id_of(chief, "shaw"))
     sender = chief.with_header("idempotency-key", "hand over")
     _ = simulate(() => hand_over(sender, called, to))

@@ -5,18 +5,19 @@ import server/request_search
 import server/scenarios { Reply, TestClient, anonymous, kill, power_loss, start, stored_rows, wait }
 import server/two_worlds
 import ./scenes {
-  add_evaluator, add_station, ask_among, ask_anywhere, butt_fails, butt_passes, call_off,
-  short_ladder, enroll, evaluator, hand_over, id_of, ladder, log_in, outcomes, report, seats,
-  set_up_ladder, tip_is_spoiled, tip_passes, with_server, holdup_lines, staffing, time_at,
-  wait_until,
+  add_evaluator, add_station, ask_among, ask_anywhere, butt_fails, butt_passes, call_off, enroll,
+  evaluator, hand_over, holdup_lines, id_of, ladder_json, log_in, outcomes, report, seats,
+  set_up_ladder, short_ladder, staffing, time_at, tip_is_spoiled, tip_passes, wait_until,
+  with_server,
 }
 
 test "the chief adds a station, which survives a crash" with scenarios {
   with_server(() => {
     chief = log_in("chief")
-    expect anonymous().post("/stations", ladder).status() == 401
-    id = chief.post("/stations", ladder).text_at("id")
-    expect chief.post("/stations", ladder.replace("Ladder", "LADDER")).text_at("error") == "taken"
+    expect anonymous().post("/stations", ladder_json).status() == 401
+    id = chief.post("/stations", ladder_json).text_at("id")
+    expect chief.post("/stations", ladder_json.replace("Ladder", "LADDER")).text_at("error")
+      == "taken"
 
     kill()
     start([])
@@ -30,11 +31,11 @@ test "a station that makes no sense is refused" with scenarios {
   with_server(() => {
     chief = log_in("chief")
     for body in [
-      ladder.replace("Ladder raise", " "),
-      ladder.replace(`"tries":2`, `"tries":0`),
-      ladder.replace(`"rest_minutes":10`, `"rest_minutes":-1`),
-      ladder.replace(`"allowed_misses":1`, `"allowed_misses":3`),
-      ladder.replace("spotter", "Tip"),
+      ladder_json.replace("Ladder raise", " "),
+      ladder_json.replace(`"tries":2`, `"tries":0`),
+      ladder_json.replace(`"rest_minutes":10`, `"rest_minutes":-1`),
+      ladder_json.replace(`"allowed_misses":1`, `"allowed_misses":3`),
+      ladder_json.replace("spotter", "Tip"),
       `{"name":"a","run_minutes":5,"rest_minutes":0,"tries":2,"roles":[{"name":"ungraded"}]}`,
     ] {
       expect chief.post("/stations", body).status() == 400
@@ -46,7 +47,7 @@ test "an exam has at most 30 stations" with scenarios {
   with_server(() => {
     chief = log_in("chief")
     for i in 1..=31 {
-      reply = chief.post("/stations", ladder.replace("raise", "{i}"))
+      reply = chief.post("/stations", ladder_json.replace("raise", "{i}"))
       expect reply.status() == if i <= 30 { 201 } else { 409 }
     }
   })
@@ -56,7 +57,7 @@ test "an evaluator can read the stations, but can't set up the exam" with scenar
   with_server(() => {
     ruiz = evaluator(log_in("chief"), "ruiz")
     expect ruiz.get("/stations").status() == 200
-    expect ruiz.post("/stations", ladder).status() == 403
+    expect ruiz.post("/stations", ladder_json).status() == 403
     expect ruiz.post("/evaluators", `{"name":"twin","password":"twin password"}`).status() == 403
   })
 }
@@ -168,8 +169,7 @@ test "evaluators who ask at the same moment never get the same trainee" with sce
     chief = log_in("chief")
     evaluators = [chief, evaluator(chief, "ruiz"), evaluator(chief, "shaw")]
     next = set_up_ladder(chief, ["Ann", "Bo", "Cy", "Di", "Ed", "Flo", "Gus"])
-    hose =
-      "/stations/{chief.post("/stations", ladder.replace("Ladder", "Hose")).text_at("id")}/crews"
+    hose = "/stations/{chief.post("/stations", ladder_json.replace("Ladder", "Hose")).text_at("id")}/crews"
     replies = simulate(only: [], () => {
       tasks.map_index(3, i => evaluators[i].post(if i == 0 { hose } else { next }, ""))
     })
@@ -433,7 +433,8 @@ test "the day is held up by the slowest station, and by any that has no evaluato
     chief = log_in("chief")
     (ruiz, shaw) = (evaluator(chief, "ruiz"), evaluator(chief, "shaw"))
     next = set_up_ladder(chief, ["Ann", "Bo", "Cy", "Di", "Ed", "Flo", "Gus", "Hal", "Ida"])
-    slow = ladder.replace("Ladder raise", "Hose").replace(`"run_minutes":5`, `"run_minutes":20`)
+    slow =
+      ladder_json.replace("Ladder raise", "Hose").replace(`"run_minutes":5`, `"run_minutes":20`)
     hose = "/stations/{chief.post("/stations", slow).text_at("id")}/crews"
     _ = ruiz.post(hose, "")
     expect holdup_lines(chief) == ["Ladder raise! no_evaluator 45", "Hose! running 180"]
@@ -456,8 +457,9 @@ test "the slowest station can be one whose crews keep waiting for rested trainee
   with_server(() => {
     chief = log_in("chief")
     for name in ["Ann", "Bo", "Cy", "Di", "Ed", "Flo"] { _ = enroll(chief, name) }
-    heavy = ladder.replace(`"rest_minutes":10`, `"rest_minutes":60`)
-    slow = ladder.replace("Ladder raise", "Hose").replace(`"run_minutes":5`, `"run_minutes":15`)
+    heavy = ladder_json.replace(`"rest_minutes":10`, `"rest_minutes":60`)
+    slow =
+      ladder_json.replace("Ladder raise", "Hose").replace(`"run_minutes":5`, `"run_minutes":15`)
     for (by, station) in [(evaluator(chief, "ruiz"), heavy), (evaluator(chief, "shaw"), slow)] {
       _ = by.post("/stations/{chief.post("/stations", station).text_at("id")}/crews", "")
     }
@@ -670,7 +672,8 @@ test "a station or a trainee can be removed before their first crew, but not dur
     ann = "/trainees/{enroll(chief, "Ann")}"
     next = set_up_ladder(chief, ["Bo", "Cy"])
     typo = "/trainees/{enroll(chief, "Anm")}"
-    spare = "/stations/{chief.post("/stations", ladder.replace("raise", "rase")).text_at("id")}"
+    spare =
+      "/stations/{chief.post("/stations", ladder_json.replace("raise", "rase")).text_at("id")}"
     _ = chief.post(next, "")
     expect [typo, typo, ann].map(path => chief.delete(path).status()) == [204, 404, 409]
     expect [spare, spare].map(path => chief.delete(path).status()) == [204, 404]
@@ -732,7 +735,8 @@ fn set_up_evaluator(name: Str, rest_minutes: Int) -> Customer {
 
   // Stations and trainees are every evaluator's, so their names have nothing of this one's.
   number = chief.get("/stations").int_at("stations.size")
-  body = ladder.replace("raise", "{number}").replace(`minutes":10`, `minutes":` + "{rest_minutes}")
+  body =
+    ladder_json.replace("raise", "{number}").replace(`minutes":10`, `minutes":` + "{rest_minutes}")
   station = chief.post("/stations", body).text_at("id")
   _ = chief.put("/stations/{station}/capacity", `{"max_crews":2}`)
   for i in 0..9 { _ = enroll(chief, "Trainee {number} {i}") }

@@ -1,23 +1,22 @@
 // The reasons that are given while a trainee is away.
 import server/scenarios
 import ./scenes {
-  SmallDay, ask_anywhere, ask_at, drag_station, holdup_lines, knots_station, mark_all, reasons,
-  seats, sent_to, set_limit, set_presence, set_up_small_day, set_up_station, with_server,
+  Day, ask_anywhere, ask_at, drag_station, holdup_lines, knots_station, mark_all, reasons, seats,
+  sent_to, set_limit, set_presence, set_up_day, set_up_station, with_server,
 }
 
 test "another evaluator is sent for only if they could make a crew" with scenarios {
   with_server(() => {
-    SmallDay { chief, ruiz, shaw, bo, stations, .. } = set_up_small_day([drag_station()])
-    drag = stations[0]
+    Day { chief, ruiz, shaw, stations: [drag], .. } = set_up_day([drag_station()], trainees: 2)
     first = ask_at(ruiz, drag)
     expect seats(first) == ["Ann assessed", "Bo helper"]
     mark_all(ruiz, first, "missed")
-    set_presence(chief, bo, is_present: false)
+    set_presence(chief, "Bo", is_present: false)
     expect ask_at(ruiz, drag).body == `{"reason":"short_handed"}`
     expect holdup_lines(chief) == ["Drag! short_handed 6"]
     expect chief.get("/holdups").int_at("stations.0.blocked_retests") == 1
 
-    set_presence(chief, bo, is_present: true)
+    set_presence(chief, "Bo", is_present: true)
     second = ask_at(ruiz, drag)
     expect seats(second) == ["Bo assessed", "Ann helper"]
     mark_all(ruiz, second, "done")
@@ -30,10 +29,10 @@ test "another evaluator is sent for only if they could make a crew" with scenari
 test "the evaluator and the chief are both told when all who need a station are away"
     with scenarios {
   with_server(() => {
-    SmallDay { chief, ruiz, bo, stations, .. } = set_up_small_day([knots_station(run_minutes: 8)])
-    knots = stations[0]
+    Day { chief, ruiz, stations: [knots], .. } =
+      set_up_day([knots_station(run_minutes: 8)], trainees: 2)
     mark_all(ruiz, ask_at(ruiz, knots), "done")
-    set_presence(chief, bo, is_present: false)
+    set_presence(chief, "Bo", is_present: false)
     for limit in ["null", "0", "null"] {
       _ = set_limit(chief, knots, limit)
       expect ask_at(ruiz, knots).body == `{"reason":"all_away"}`
@@ -45,10 +44,10 @@ test "the evaluator and the chief are both told when all who need a station are 
     _ = set_up_station(chief, drag_station())
     expect reasons(ask_anywhere(ruiz)) == ["short_handed", "Knots all_away", "Drag short_handed"]
 
-    set_presence(chief, bo, is_present: true)
+    set_presence(chief, "Bo", is_present: true)
     mark_all(ruiz, ask_at(ruiz, knots), "done")
     for is_present in [true, false] {
-      set_presence(chief, bo, is_present)
+      set_presence(chief, "Bo", is_present)
       expect ask_at(ruiz, knots).body == `{"reason":"finished"}`
       expect holdup_lines(chief)[1] == "Knots finished 0"
     }

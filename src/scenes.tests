@@ -1,5 +1,6 @@
 // What the tests of the routes share. They run the real server on a simulated network, disk and
 // clock.
+import arrays
 import json
 import time
 import server/scenarios { Reply, TestClient, anonymous, as_user, checkpoint, start, wait }
@@ -11,7 +12,7 @@ pub const chief_settings: List<Text> = ["CHIEF_NAME=chief", "CHIEF_PASSWORD=chie
 pub fn with_server(scene: fn()) { scenarios.run(main.main, settings: chief_settings, scene) }
 
 // Two roles are graded, and the third isn't. The butt may miss one step, unless it's the first.
-pub const ladder = `
+pub const ladder_json = `
   {"name":"Ladder raise","run_minutes":5,"rest_minutes":10,"tries":2,"roles":[
     {"name":"butt","allowed_misses":1,"checklist":[
       {"text":"Checks overhead","is_critical":true},{"text":"Heels"},{"text":"Calls commands"}]},
@@ -54,15 +55,15 @@ pub fn enroll(chief: TestClient, name: Str) -> Text {
   chief.post("/trainees", json.object().put("name", name).finish()).text_at("id")
 }
 
-pub fn set_presence(chief: TestClient, trainee: Str, is_present: Bool) {
+pub fn set_presence(chief: TestClient, name: Str, is_present: Bool) {
   body = json.object().put("is_present", is_present).finish()
-  expect chief.put("/trainees/{trainee}/presence", body).status() == 200
+  expect chief.put("{trainee_path(chief, name)}/presence", body).status() == 200
 }
 
 // Adds the ladder station and these trainees, and returns the path at which to ask for a crew.
 pub fn set_up_ladder(chief: TestClient, trainees: [Str]) -> Text {
   for name in trainees { _ = enroll(chief, name) }
-  add_station(chief, ladder)
+  add_station(chief, ladder_json)
 }
 
 // In the owner's cases, each graded role has one critical step.
@@ -104,62 +105,28 @@ pub fn short_ladder(name: Str, rest_minutes: Int) -> Text {
   json.encode(Station { ..ladder_station(rest_minutes), name })
 }
 
-// The people in the owner's cases, and the ids of their stations.
-pub data Day {
-  chief: TestClient,
-  ruiz: TestClient,
-  shaw: TestClient,
-  ladder: Text,
-  knots: Text,
-  hose: Text,
-}
-
-// The trainees are Ann, Bo, Cy and Di.
-pub fn set_up_day(
-  first: Station = ladder_station(),
-  second: Station = knots_station(),
-  third: Station = hose_station(),
-  away: [Str] = [],
-) -> Day {
-  chief = log_in("chief")
-  for name in ["Ann", "Bo", "Cy", "Di"] {
-    id = enroll(chief, name)
-    if away.has(name) {
-      _ = chief.put("/trainees/{id}/presence", `{"is_present":false}`)
-    }
-  }
-
-  ids = [first, second, third].map(it => chief.post("/stations", json.encode(it)).text_at("id"))
-  (ruiz, shaw) = (evaluator(chief, "ruiz"), evaluator(chief, "shaw"))
-  Day { chief, ruiz, shaw, ladder: ids[0], knots: ids[1], hose: ids[2] }
-}
-
-// The people in the owner's cases that have just two trainees. The rest are ids.
-pub data SmallDay {
+// The chief and three evaluators, who are all logged in, and the ids of the day's stations.
+pub data Day<n> {
   chief: TestClient,
   ruiz: TestClient,
   shaw: TestClient,
   tate: TestClient,
-  ann: Text,
-  bo: Text,
-  stations: List<Text>,
+  stations: [Text; n],
 }
 
-pub fn set_up_small_day(stations: [Station]) -> SmallDay {
+// Sets up these stations in order, and enrolls a class of this many trainees.
+pub fn set_up_day<n>(stations: [Station; n], trainees: Size) -> Day<n> {
   chief = log_in("chief")
-  (ann, bo) = (enroll(chief, "Ann"), enroll(chief, "Bo"))
-  (ruiz, shaw, tate) =
-    (evaluator(chief, "ruiz"), evaluator(chief, "shaw"), evaluator(chief, "tate"))
-  SmallDay {
-    chief,
-    ruiz,
-    shaw,
-    tate,
-    ann,
-    bo,
-    stations: stations.map(it => set_up_station(chief, it)),
-  }
+  for name in class_of(trainees) { _ = enroll(chief, name) }
+  ids = arrays.map(stations, station => set_up_station(chief, station))
+  [ruiz, shaw, tate] = arrays.map(["ruiz", "shaw", "tate"], name => evaluator(chief, name))
+  Day { chief, ruiz, shaw, tate, stations: ids }
 }
+
+const roster: [Str] = ["Ann", "Bo", "Cy", "Di", "Ed", "Flo", "Gus", "Hal", "Ida"]
+
+// The names of this many trainees: Ann, Bo, Cy, Di and so on.
+pub fn class_of(size: Size) -> [Str] { roster[..size] }
 
 // Adds a station, and returns its id.
 pub fn set_up_station(chief: TestClient, station: Station) -> Text {
@@ -232,20 +199,24 @@ pub fn hand_over(client: TestClient, called: Reply, to: Str) -> Reply {
   client.post("/crews/{called.text_at("crew.id")}/hand-over", body)
 }
 
-// The id of the evaluator who has this name.
-pub fn id_of(chief: TestClient, name: Str) -> Text {
-  listed = chief.get("/evaluators")
-  for i in 0..listed.int_at("evaluators.size") {
-    if listed.text_at("evaluators.{i}.name") == name { return listed.text_at("evaluators.{i}.id") }
+// The id of whoever has this name among the "evaluators" or the "trainees".
+fn id_among(chief: TestClient, list: Str, name: Str) -> Text {
+  listed = chief.get("/{list}")
+  for i in 0..listed.int_at("{list}.size") {
+    if listed.text_at("{list}.{i}.name") == name { return listed.text_at("{list}.{i}.id") }
   }
 
-  panic("no evaluator has that name")
+  panic("nobody has that name")
 }
 
-// The record of the trainee who has this place on the roster.
-pub fn record_of(chief: TestClient, place: Int) -> Reply {
-  chief.get("/trainees/{chief.get("/trainees").text_at("trainees.{place}.id")}")
+// The id of the evaluator who has this name.
+pub fn id_of(chief: TestClient, name: Str) -> Text { id_among(chief, "evaluators", name) }
+
+pub fn trainee_path(chief: TestClient, name: Str) -> Text {
+  "/trainees/{id_among(chief, "trainees", name)}"
 }
+
+pub fn record_of(chief: TestClient, name: Str) -> Reply { chief.get(trainee_path(chief, name)) }
 
 pub fn outcomes(reply: Reply) -> List<Text> {
   List<Text>.filled_by(Size(reply.int_at("seats.size")), i => reply.text_at("seats.{i}.outcome"))

@@ -1,16 +1,19 @@
 // The room at a station, and removing one.
+import arrays
 import json
 import tasks
 import server/scenarios { kill, start, wait }
 import ./scenes {
-  Day, ask_at, holdup_lines, hose_station, mark_all, seats, staffing, knots_station, ladder,
-  set_limit, set_up_day, with_server, SmallDay, ask_among, ask_anywhere, call_off, drag_station,
-  record_of, refusal, report, sent_to, set_up_small_day, set_up_station, time_at, outcomes,
+  Day, ask_among, ask_anywhere, ask_at, call_off, class_of, drag_station, holdup_lines,
+  hose_station, knots_station, ladder_json, ladder_station, mark_all, outcomes, record_of, refusal,
+  report, seats, sent_to, set_limit, set_presence, set_up_day, set_up_station, staffing, time_at,
+  with_server,
 }
 
 test "a limit is given at setup, changed at any time, and outlasts a restart" with scenarios {
   with_server(() => {
-    Day { chief, ruiz, knots, .. } = set_up_day(second: knots_station(max_crews: 1))
+    Day { chief, ruiz, stations: [_, knots, _], .. } =
+      set_up_day([ladder_station(), knots_station(max_crews: 1), hose_station()], trainees: 4)
     listed = ruiz.get("/stations")
     expect listed.int_at("stations.1.max_crews") == 1
     expect not listed.json_at("stations.0").contains("max_crews")
@@ -30,12 +33,13 @@ test "a limit is given at setup, changed at any time, and outlasts a restart" wi
 
 test "only the chief sets a limit, which is 0 to 20, and nothing else can be set" with scenarios {
   with_server(() => {
-    Day { chief, ruiz, knots, .. } = set_up_day(second: knots_station(max_crews: 1))
+    Day { chief, ruiz, stations: [_, knots, _], .. } =
+      set_up_day([ladder_station(), knots_station(max_crews: 1), hose_station()], trainees: 4)
     expect set_limit(ruiz, knots, "2").status() == 403
     expect set_limit(chief, "nowhere", "2").status() == 404
     for limit in ["-1", "21", "1.5"] {
       expect set_limit(chief, knots, limit).status() == 400
-      station = ladder.replace(`"tries":2`, `"tries":2,"max_crews":` + limit)
+      station = ladder_json.replace(`"tries":2`, `"tries":2,"max_crews":` + limit)
       expect chief.post("/stations", station).status() == 400
     }
 
@@ -49,7 +53,8 @@ test "only the chief sets a limit, which is 0 to 20, and nothing else can be set
 
 test "every crew that's out takes room, and a lower limit ends none" with scenarios {
   with_server(() => {
-    Day { chief, ruiz, shaw, knots, .. } = set_up_day(second: knots_station(max_crews: 1))
+    Day { chief, ruiz, shaw, stations: [_, knots, _], .. } =
+      set_up_day([ladder_station(), knots_station(max_crews: 1), hose_station()], trainees: 4)
     askers = [ruiz, shaw]
     replies = simulate(only: [], () => tasks.map_index(2, i => ask_at(askers[i], knots)))
     (won, lost) = if replies[0].status() == 201 { (0, 1) } else { (1, 0) }
@@ -78,11 +83,12 @@ test "every crew that's out takes room, and a lower limit ends none" with scenar
 
 test "a station without room gives the first reason that fits" with scenarios {
   with_server(() => {
-    day = set_up_day(second: knots_station(max_crews: 1), away: ["Cy", "Di"])
-    Day { chief, ruiz, shaw, knots, .. } = day
-    expect ask_at(ruiz, day.ladder).body == `{"reason":"short_handed"}`
-    _ = set_limit(chief, day.ladder, "0")
-    expect ask_at(ruiz, day.ladder).body == `{"reason":"closed"}`
+    Day { chief, ruiz, shaw, stations: [ladder, knots, hose], .. } =
+      set_up_day([ladder_station(), knots_station(max_crews: 1), hose_station()], trainees: 4)
+    for name in ["Cy", "Di"] { set_presence(chief, name, is_present: false) }
+    expect ask_at(ruiz, ladder).body == `{"reason":"short_handed"}`
+    _ = set_limit(chief, ladder, "0")
+    expect ask_at(ruiz, ladder).body == `{"reason":"closed"}`
 
     for _ in 0..2 { mark_all(ruiz, ask_at(ruiz, knots), "missed") }
     _ = ask_at(shaw, knots)
@@ -93,7 +99,8 @@ test "a station without room gives the first reason that fits" with scenarios {
 
 test "an overdue or a stranded crew still takes room, and is shown before `closed`" with scenarios {
   with_server(() => {
-    Day { chief, ruiz, shaw, hose, .. } = set_up_day(third: hose_station(max_crews: 1))
+    Day { chief, ruiz, shaw, stations: [_, _, hose], .. } =
+      set_up_day([ladder_station(), knots_station(), hose_station(max_crews: 1)], trainees: 4)
     access = "/evaluators/{ask_at(ruiz, hose).text_at("crew.evaluator.id")}/access"
     wait(21m)
     for (is_enabled, pace) in [(true, "overdue_crew"), (false, "stranded_crew")] {
@@ -109,8 +116,9 @@ test "an overdue or a stranded crew still takes room, and is shown before `close
 test "a station whose only crew was called off can be removed, and its turns are kept"
     with scenarios {
   with_server(() => {
-    SmallDay { chief, ruiz, stations, .. } = set_up_small_day([knots_station(run_minutes: 8)])
-    for _ in 0..2 { mark_all(ruiz, ask_at(ruiz, stations[0]), "done") }
+    Day { chief, ruiz, stations: [knots], .. } =
+      set_up_day([knots_station(run_minutes: 8)], trainees: 2)
+    for _ in 0..2 { mark_all(ruiz, ask_at(ruiz, knots), "done") }
     mistake = Station { ..hose_station(), rest_minutes: 10 }
     hose = set_up_station(chief, mistake)
     called = ask_anywhere(ruiz)
@@ -124,8 +132,8 @@ test "a station whose only crew was called off can be removed, and its turns are
     expect chief.delete("/stations/{hose}").status() == 204
 
     start([])
-    for place in 0..2 {
-      record = record_of(chief, place)
+    for name in class_of(2) {
+      record = record_of(chief, name)
       expect record.text_at("standing") == "passed" and time_at(record, "rest_ends") == rest_ends
       expect record.int_at("turns.size") == 2 and record.text_at("turns.1.station") == "Hose"
       expect record.text_at("turns.1.outcome") == "called_off"
@@ -149,24 +157,24 @@ test "a station whose only crew was called off can be removed, and its turns are
     wait(1m)
     answer = ask_at(ruiz, set_up_station(chief, mistake))
     expect answer.text_at("reason") == "waiting" and time_at(answer, "ready_at") == rest_ends
-    expect refusal(chief.delete("/stations/{stations[0]}")) == "409 in_use"
+    expect refusal(chief.delete("/stations/{knots}")) == "409 in_use"
   })
 }
 
 test "a station whose only report voided the attempt can't be removed" with scenarios {
   with_server(() => {
-    SmallDay { chief, ruiz, stations, .. } = set_up_small_day([drag_station()])
+    Day { chief, ruiz, stations: [drag], .. } = set_up_day([drag_station()], trainees: 2)
     spoiled = `{"role":"rescuer","marks":["spoiled"],"partner":"victim"}`
-    expect outcomes(report(ruiz, ask_at(ruiz, stations[0]), [spoiled])) == ["voided", "helped"]
-    _ = call_off(ruiz, ask_at(ruiz, stations[0]))
-    expect refusal(chief.delete("/stations/{stations[0]}")) == "409 in_use"
+    expect outcomes(report(ruiz, ask_at(ruiz, drag), [spoiled])) == ["voided", "helped"]
+    _ = call_off(ruiz, ask_at(ruiz, drag))
+    expect refusal(chief.delete("/stations/{drag}")) == "409 in_use"
   })
 }
 
 test "a removed station frees its place among the 30" with scenarios {
   with_server(() => {
-    thirty = List<Station>.filled_by(30, i => Station { ..knots_station(), name: "Knots {i}" })
-    SmallDay { chief, ruiz, stations, .. } = set_up_small_day(thirty)
+    thirty: [Station; 30] = arrays.filled_by(i => Station { ..knots_station(), name: "Knots {i}" })
+    Day { chief, ruiz, stations, .. } = set_up_day(thirty, trainees: 2)
     _ = call_off(ruiz, ask_at(ruiz, stations[0]))
     expect chief.delete("/stations/{stations[0]}").status() == 204
     expect [hose_station(), drag_station()].map(
@@ -177,14 +185,10 @@ test "a removed station frees its place among the 30" with scenarios {
 
 test "when a removal and a request for a crew race, just one of them works" with scenarios {
   with_server(() => {
-    SmallDay { chief, ruiz, stations, .. } = set_up_small_day([knots_station()])
-    _ = call_off(ruiz, ask_at(ruiz, stations[0]))
+    Day { chief, ruiz, stations: [knots], .. } = set_up_day([knots_station()], trainees: 2)
+    _ = call_off(ruiz, ask_at(ruiz, knots))
     statuses = simulate(only: [], () => tasks.map_index(2, i => {
-      (if i == 0 {
-        ask_at(ruiz, stations[0])
-      } else {
-        chief.delete("/stations/{stations[0]}")
-      }).status()
+      (if i == 0 { ask_at(ruiz, knots) } else { chief.delete("/stations/{knots}") }).status()
     }))
 
     expect statuses is [201, 409] | [404, 204]

@@ -5,8 +5,8 @@ import json
 import server/scenarios { anonymous, becomes_true, kill, move_clock, start, stored_rows }
 import ./main
 import ./scenes {
-  ask_among, ask_anywhere, chief_settings, id_of, log_in, sent_to, set_limit, outcomes, record_of,
-  seats, staffing, ask_at, refusal, report, set_access, set_password, set_presence,
+  ask_among, ask_anywhere, ask_at, chief_settings, class_of, id_of, log_in, outcomes, record_of,
+  refusal, report, seats, sent_to, set_access, set_limit, set_password, set_presence, staffing,
   start_with_chief,
 }
 
@@ -39,7 +39,7 @@ test "old data keeps its turns, tries, retests and open crews" with scenarios {
   with_old_data(old_data, () => {
     start([])
     (chief, ruiz, shaw) = (log_in("chief"), log_in("ruiz"), log_in("shaw"))
-    ann = record_of(chief, 0)
+    ann = record_of(chief, "Ann")
     expect ann.int_at("turns.size") == 101 and ann.text_at("turns.0.outcome") == "retest"
     expect every i in 1..=100 { ann.text_at("turns.{i}.outcome") == "called_off" }
     expect ann.json_at("remaining.0")
@@ -49,14 +49,14 @@ test "old data keeps its turns, tries, retests and open crews" with scenarios {
     expect called.status() == 201
     expect seats(called) == ["Cy assessed", "Ann assessed", "Bo helper"]
 
-    expect record_of(chief, 3).text_at("activity") == "in_crew"
+    expect record_of(chief, "Di").text_at("activity") == "in_crew"
     passes = `{"checklists":[{"role":"butt","marks":["done"]},{"role":"tip","marks":["done"]}]}`
     reported = shaw.post("/crews/{shaw.get("/crews").text_at("crews.0.id")}/report", passes)
     expect outcomes(reported) == ["passed", "passed", "helped"]
 
     kill()
     start([])
-    expect record_of(chief, 0).int_at("turns.size") == 102
+    expect record_of(chief, "Ann").int_at("turns.size") == 102
   })
 }
 
@@ -69,7 +69,7 @@ test "whatever fails during the upgrade, no turn is lost" with scenarios {
     // A start whose tasks are resumed late may not be listening yet.
     expect becomes_true(10s, () => anonymous().get("/healthz").end is :status(200))
     chief = log_in("chief")
-    expect [0, 1, 2, 3, 4, 5].map(place => record_of(chief, place).int_at("turns.size"))
+    expect class_of(6).map(name => record_of(chief, name).int_at("turns.size"))
       == [101, 101, 101, 1, 1, 1]
     expect stored_rows("trainees").is_empty()
   })
@@ -109,7 +109,7 @@ test "a crew from before there were hand-overs can be handed over" with scenario
     passes = `{"checklists":[{"role":"tier","marks":["done"]}]}`
     expect outcomes(log_in("shaw").post("{crew}/report", passes)) == ["passed"]
 
-    expect [0, 1].map(place => record_of(chief, place).text_at("turns.0.evaluator"))
+    expect class_of(2).map(name => record_of(chief, name).text_at("turns.0.evaluator"))
       == ["tate", "shaw"]
     expect sent_to(ask_anywhere(log_in("tate"))) == "Knots: Cy"
   })
@@ -119,9 +119,9 @@ test "names that would now be refused go on working" with scenarios {
   with_old_data(data_with_odd_names, () => {
     boss = start_with_chief("boss")
     for place, name in ["Ann Lee", "Ann  Lee", "\u{200b}"] {
-      record = record_of(boss, place)
-      expect record.text_at("name") == name
-      for is_present in [false, true] { set_presence(boss, record.text_at("id"), is_present) }
+      expect record_of(boss, name).text_at("id")
+        == boss.get("/trainees").text_at("trainees.{place}.id")
+      for is_present in [false, true] { set_presence(boss, name, is_present) }
     }
 
     listed = boss.get("/stations")
@@ -135,7 +135,7 @@ test "names that would now be refused go on working" with scenarios {
     expect refusal(boss.post("/trainees", `{"name":"ANN LEE"}`)) == "409 taken"
     expect boss.post("/trainees", `{"name":"Bo"}`).status() == 201
     expect boss.delete("/stations/{listed.text_at("stations.1.id")}").status() == 204
-    expect record_of(boss, 0).text_at("turns.0.station") == "Knots"
+    expect record_of(boss, "Ann Lee").text_at("turns.0.station") == "Knots"
   })
 }
 
