@@ -2,9 +2,10 @@
 import json
 import random
 import server/scenarios { Reply, anonymous, as_user, start }
+import ./samples { knots_station }
 import ./scenes {
-  Day, add_evaluator, ask_at, hand_over, holdup_lines, id_of, knots_station, log_in, sent_to,
-  set_access, set_password, set_up_day, start_with_chief, with_server,
+  Day, add_evaluator, ask_at, hand_over, holdup_lines, id_of, log_in, sent_to, set_access,
+  set_password, set_up_day, start_with_chief, with_server,
 }
 
 fn try_login(name: Str, password: Str) -> Reply {

@@ -1,10 +1,10 @@
 // Asking at several stations. The random days in exam.tests do so too.
 import tasks
 import server/scenarios { kill, start, wait }
+import ./samples { hose_station, knots_station, ladder_station }
 import ./scenes {
-  Day, ask_among, ask_anywhere, ask_at, call_off, holdup_lines, hose_station, knots_station,
-  ladder_station, log_in, mark_all, reasons, report, seats, sent_to, set_limit, set_presence,
-  set_up_day, staffing, time_at, wait_until, with_server,
+  Day, ask_among, ask_anywhere, ask_at, call_off, holdup_lines, log_in, mark_all, reasons, report,
+  seats, sent_to, set_limit, set_presence, set_up_day, staffing, time_at, wait_until, with_server,
 }
 
 test "an evaluator is sent to the station with the most time left" with scenarios {

@@ -3,10 +3,11 @@ import json
 import tasks
 import server/scenarios { Reply, TestClient, kill, start, stored_rows, wait }
 import server/two_worlds
+import ./samples { both_pass, butt_fails, knots_station, ladder_station, tip_passes }
 import ./scenes {
-  Day, ask_anywhere, ask_at, butt_fails, call_off, class_of, evaluator, hand_over, holdup_lines,
-  id_of, knots_station, ladder_station, log_in, mark_all, record_of, refusal, report, sent_to,
-  set_limit, set_up_day, set_up_ladder, staffing, time_at, tip_passes, wait_until, with_server,
+  Day, ask_anywhere, ask_at, call_off, class_of, hand_over, holdup_lines, id_of, log_in, mark_all,
+  record_of, refusal, report, sent_to, set_limit, set_up_day, staffing, time_at, wait_until,
+  with_server,
 }
 
 fn hand_to(chief: TestClient, called: Reply, name: Str) -> Reply {
@@ -26,7 +27,6 @@ fn first_three(chief: TestClient, field: Str) -> List<Text> {
 }
 
 const tier_passes = `{"role":"tier","marks":["done"]}`
-const both_pass: [Str] = [`{"role":"butt","marks":["done"]}`, `{"role":"tip","marks":["done"]}`]
 
 test "a crew that's handed over is the same crew, and is its new evaluator's alone" with scenarios {
   with_server(() => {
@@ -296,9 +296,9 @@ test "whatever fails, a retry hands over the crew and all of its turns" with sce
 test "a crew's old evaluator can't tell what its new one marked" with scenarios {
   set_time_limit(5m)
   two_worlds.run(with_server, worlds => {
-    chief = log_in("chief")
-    (ruiz, shaw) = (evaluator(chief, "ruiz"), evaluator(chief, "shaw"))
-    called = ruiz.post(set_up_ladder(chief, ["Ann", "Bo", "Cy"]), "")
+    Day { chief, ruiz, shaw, stations: [ladder], .. } =
+      set_up_day([ladder_station(rest_minutes: 10)], trainees: 3)
+    called = ask_at(ruiz, ladder)
     _ = hand_to(chief, called, "shaw")
     _ = worlds.secretly_either(
       owner: shaw,

@@ -1,8 +1,9 @@
 // A rest that's under way, in the time that a station has left.
 import server/scenarios
+import ./samples { hose_station, knots_station, maze_station }
 import ./scenes {
-  Day, ask_anywhere, ask_at, call_off, holdup_lines, hose_station, knots_station, mark_all,
-  maze_station, sent_to, set_presence, set_up_day, time_at, wait_until, with_server,
+  Day, ask_anywhere, ask_at, call_off, holdup_lines, mark_all, sent_to, set_presence, set_up_day,
+  time_at, wait_until, with_server,
 }
 
 test "a station whose retest is waiting for a long rest holds up the day" with scenarios {

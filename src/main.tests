@@ -1,23 +1,29 @@
+import arrays
+import json
 import random
 import tasks
 import server/access_test { Customer }
 import server/request_search
 import server/scenarios { Reply, TestClient, anonymous, kill, power_loss, start, stored_rows, wait }
 import server/two_worlds
-import ./scenes {
-  add_evaluator, add_station, ask_among, ask_anywhere, butt_fails, butt_passes, call_off, enroll,
-  evaluator, hand_over, holdup_lines, id_of, ladder_json, log_in, outcomes, report, seats,
-  set_up_ladder, short_ladder, staffing, time_at, tip_is_spoiled, tip_passes, wait_until,
-  with_server,
+import ./samples {
+  both_pass, butt_fails, butt_is_spoiled, butt_passes, ladder_station, tip_fails, tip_is_spoiled,
+  tip_passes,
 }
+import ./scenes {
+  Day, add_evaluator, add_station, ask_among, ask_anywhere, ask_at, call_off, class_of, enroll,
+  evaluator, hand_over, holdup_lines, id_of, log_in, outcomes, post_station, record_of, report,
+  seats, set_access, set_limit, set_presence, set_up_day, staffing, time_at, trainee_path,
+  wait_until, with_server,
+}
+import ./station { Station }
 
 test "the chief adds a station, which survives a crash" with scenarios {
   with_server(() => {
     chief = log_in("chief")
-    expect anonymous().post("/stations", ladder_json).status() == 401
-    id = chief.post("/stations", ladder_json).text_at("id")
-    expect chief.post("/stations", ladder_json.replace("Ladder", "LADDER")).text_at("error")
-      == "taken"
+    expect post_station(anonymous(), ladder_station()).status() == 401
+    id = add_station(chief, ladder_station())
+    expect post_station(chief, ladder_station("LADDER")).text_at("error") == "taken"
 
     kill()
     start([])
@@ -27,18 +33,38 @@ test "the chief adds a station, which survives a crash" with scenarios {
   })
 }
 
+// The other scenes encode a `Station`, so they wouldn't notice if a field were renamed or required.
+test "a station's body may leave out the fields that have defaults" with scenarios {
+  with_server(() => {
+    added = log_in("chief").post(
+      "/stations",
+      `
+        {"name":"Ladder","run_minutes":5,"rest_minutes":10,"tries":2,"roles":[
+          {"name":"butt","allowed_misses":1,"checklist":[
+            {"text":"Checks overhead","is_critical":true},{"text":"Heels"},{"text":"Calls commands"}]},
+          {"name":"tip","checklist":[{"text":"Locks the pawls"}]},
+          {"name":"spotter"}]}
+        `,
+    )
+    expect added.status() == 201
+    expect json.decode<Station>(added.body) == ladder_station(rest_minutes: 10)
+  })
+}
+
 test "a station that makes no sense is refused" with scenarios {
   with_server(() => {
     chief = log_in("chief")
-    for body in [
-      ladder_json.replace("Ladder raise", " "),
-      ladder_json.replace(`"tries":2`, `"tries":0`),
-      ladder_json.replace(`"rest_minutes":10`, `"rest_minutes":-1`),
-      ladder_json.replace(`"allowed_misses":1`, `"allowed_misses":3`),
-      ladder_json.replace("spotter", "Tip"),
-      `{"name":"a","run_minutes":5,"rest_minutes":0,"tries":2,"roles":[{"name":"ungraded"}]}`,
-    ] {
-      expect chief.post("/stations", body).status() == 400
+    faults: List<(Text, Text)> = [
+      ("name", `" "`),
+      ("tries", "0"),
+      ("rest_minutes", "-1"),
+      ("roles.0.allowed_misses", "3"),
+      ("roles.2.name", `"Tip"`),
+      ("roles", `[{"name":"ungraded"}]`),
+    ]
+
+    for fault in faults {
+      expect post_station(chief, ladder_station(), [fault]).status() == 400
     }
   })
 }
@@ -47,7 +73,7 @@ test "an exam has at most 30 stations" with scenarios {
   with_server(() => {
     chief = log_in("chief")
     for i in 1..=31 {
-      reply = chief.post("/stations", ladder_json.replace("raise", "{i}"))
+      reply = post_station(chief, ladder_station("Ladder {i}"))
       expect reply.status() == if i <= 30 { 201 } else { 409 }
     }
   })
@@ -57,7 +83,7 @@ test "an evaluator can read the stations, but can't set up the exam" with scenar
   with_server(() => {
     ruiz = evaluator(log_in("chief"), "ruiz")
     expect ruiz.get("/stations").status() == 200
-    expect ruiz.post("/stations", ladder_json).status() == 403
+    expect post_station(ruiz, ladder_station()).status() == 403
     expect ruiz.post("/evaluators", `{"name":"twin","password":"twin password"}`).status() == 403
   })
 }
@@ -105,14 +131,13 @@ test "the chief enrolls a trainee, and marks them away" with scenarios {
 
 test "an evaluator gets one crew at a time, which only they and the chief can see" with scenarios {
   with_server(() => {
-    chief = log_in("chief")
-    (ruiz, shaw) = (evaluator(chief, "ruiz"), evaluator(chief, "shaw"))
-    next = set_up_ladder(chief, ["Ann", "Bo", "Cy", "Di"])
-    called = ruiz.post(next, "")
+    Day { chief, ruiz, shaw, stations: [ladder], .. } =
+      set_up_day([ladder_station(rest_minutes: 10)], trainees: 4)
+    called = ask_at(ruiz, ladder)
     expect called.status() == 201 and seats(called) == ["Ann assessed", "Bo assessed", "Cy helper"]
     expect called.text_at("crew.seats.1.checklist.0.text") == "Locks the pawls"
-    expect ruiz.post(next, "").text_at("error") == "crew_out"
-    expect shaw.post(next, "").text_at("reason") == "waiting"
+    expect ask_at(ruiz, ladder).text_at("error") == "crew_out"
+    expect ask_at(shaw, ladder).text_at("reason") == "waiting"
     expect shaw.post("/stations/nowhere/crews", "").status() == 404
 
     crew = "/crews/{called.text_at("crew.id")}"
@@ -125,10 +150,9 @@ test "an evaluator gets one crew at a time, which only they and the chief can se
 test "the evaluator of a retest can't tell which steps were missed before" with scenarios {
   set_time_limit(5m)
   two_worlds.run(with_server, worlds => {
-    chief = log_in("chief")
-    (ruiz, shaw) = (evaluator(chief, "ruiz"), evaluator(chief, "shaw"))
-    next = set_up_ladder(chief, ["Ann", "Bo", "Cy"])
-    called = ruiz.post(next, "")
+    Day { ruiz, shaw, stations: [ladder], .. } =
+      set_up_day([ladder_station(rest_minutes: 10)], trainees: 3)
+    called = ask_at(ruiz, ladder)
     other_misses = `{"role":"butt","marks":["spoiled","missed","missed"],"partner":"tip"}`
     _ = worlds.secretly_either(
       owner: ruiz,
@@ -143,7 +167,7 @@ test "the evaluator of a retest can't tell which steps were missed before" with 
     // The others have their first tries at the butt before Ann has her second.
     for _ in 0..2 {
       wait(10m)
-      _ = report(shaw, shaw.post(next, ""), [butt_passes, tip_passes])
+      _ = report(shaw, ask_at(shaw, ladder), both_pass)
     }
 
     wait(10m)
@@ -151,27 +175,28 @@ test "the evaluator of a retest can't tell which steps were missed before" with 
     expect seats(retest)[0] == "Ann assessed"
     _ = call_off(shaw, retest)
     wait(10m)
-    expect seats(shaw.post(next, ""))[0] == "Ann assessed"
+    expect seats(ask_at(shaw, ladder))[0] == "Ann assessed"
   })
 }
 
 test "a trainee who is away isn't called" with scenarios {
   with_server(() => {
-    chief = log_in("chief")
-    _ = chief.put("/trainees/{enroll(chief, "Ann")}/presence", `{"is_present":false}`)
-    next = set_up_ladder(chief, ["Bo", "Cy", "Di"])
-    expect seats(chief.post(next, "")) == ["Bo assessed", "Cy assessed", "Di helper"]
+    Day { chief, stations: [ladder], .. } =
+      set_up_day([ladder_station(rest_minutes: 10)], trainees: 4)
+    set_presence(chief, "Ann", is_present: false)
+    expect seats(ask_at(chief, ladder)) == ["Bo assessed", "Cy assessed", "Di helper"]
   })
 }
 
 test "evaluators who ask at the same moment never get the same trainee" with scenarios {
   with_server(() => {
-    chief = log_in("chief")
-    evaluators = [chief, evaluator(chief, "ruiz"), evaluator(chief, "shaw")]
-    next = set_up_ladder(chief, ["Ann", "Bo", "Cy", "Di", "Ed", "Flo", "Gus"])
-    hose = "/stations/{chief.post("/stations", ladder_json.replace("Ladder", "Hose")).text_at("id")}/crews"
+    Day { chief, ruiz, shaw, stations: [ladder, hose], .. } = set_up_day(
+      [ladder_station(rest_minutes: 10), ladder_station("Hose", rest_minutes: 10)],
+      trainees: 7,
+    )
+    evaluators = [chief, ruiz, shaw]
     replies = simulate(only: [], () => {
-      tasks.map_index(3, i => evaluators[i].post(if i == 0 { hose } else { next }, ""))
+      tasks.map_index(3, i => ask_at(evaluators[i], if i == 0 { hose } else { ladder }))
     })
 
     expect replies.map(reply => reply.status()).sorted() == [200, 201, 201]
@@ -182,25 +207,23 @@ test "evaluators who ask at the same moment never get the same trainee" with sce
 
 test "a crew rests, rotates, and has its retest with another evaluator" with scenarios {
   with_server(() => {
-    chief = log_in("chief")
-    (ruiz, shaw) = (evaluator(chief, "ruiz"), evaluator(chief, "shaw"))
-    next = set_up_ladder(chief, ["Ann", "Bo", "Cy"])
-    first = ruiz.post(next, "")
+    Day { ruiz, shaw, stations: [ladder], .. } =
+      set_up_day([ladder_station(rest_minutes: 10)], trainees: 3)
+    first = ask_at(ruiz, ladder)
     wait(5m)
     reported = report(ruiz, first, [butt_fails, tip_is_spoiled])
     expect outcomes(reported) == ["retest", "voided", "helped"]
     expect reported.text_at("seats.1.partner") == "butt"
 
     wait(10m - 5s)
-    expect shaw.post(next, "").text_at("reason") == "waiting"
+    expect ask_at(shaw, ladder).text_at("reason") == "waiting"
     wait(5s)
-    second = ruiz.post(next, "")
+    second = ask_at(ruiz, ladder)
     expect seats(second) == ["Bo assessed", "Cy assessed", "Ann helper"]
-    expect outcomes(report(ruiz, second, [butt_passes, tip_passes]))
-      == ["passed", "passed", "helped"]
+    expect outcomes(report(ruiz, second, both_pass)) == ["passed", "passed", "helped"]
 
     wait(10m)
-    third = shaw.post(next, "")
+    third = ask_at(shaw, ladder)
     expect seats(third) == ["Ann assessed", "Bo assessed", "Cy helper"]
     expect outcomes(report(shaw, third, [tip_passes, butt_fails]))
       == ["out_of_tries", "passed", "helped"]
@@ -209,15 +232,13 @@ test "a crew rests, rotates, and has its retest with another evaluator" with sce
 
 test "a crew, a rest and a failure still count after a power loss" with scenarios {
   with_server(() => {
-    chief = log_in("chief")
-    (ruiz, shaw) = (evaluator(chief, "ruiz"), evaluator(chief, "shaw"))
-    ann = "/trainees/{enroll(chief, "Ann")}"
-    next = set_up_ladder(chief, ["Bo", "Cy"])
-    called = ruiz.post(next, "")
+    Day { chief, ruiz, shaw, stations: [ladder], .. } =
+      set_up_day([ladder_station(rest_minutes: 10)], trainees: 3)
+    called = ask_at(ruiz, ladder)
     power_loss()
     start([])
-    expect shaw.post(next, "").body == `{"reason":"waiting"}`
-    expect ruiz.post(next, "").text_at("error") == "crew_out"
+    expect ask_at(shaw, ladder).body == `{"reason":"waiting"}`
+    expect ask_at(ruiz, ladder).text_at("error") == "crew_out"
 
     reported = report(ruiz, called, [butt_fails, tip_passes])
     expect reported.json_at("seats.0.marks") == `["missed","done","done"]`
@@ -225,16 +246,16 @@ test "a crew, a rest and a failure still count after a power loss" with scenario
     power_loss()
     start([])
     expect ruiz.get("/crews/{called.text_at("crew.id")}").body == reported.body
-    expect shaw.post(next, "").text_at("ready_at") == reported.text_at("seats.0.rest_ends")
+    expect ask_at(shaw, ladder).text_at("ready_at") == reported.text_at("seats.0.rest_ends")
 
     for _ in 0..2 {
       wait(10m)
-      _ = report(ruiz, ruiz.post(next, ""), [butt_passes, tip_passes])
+      _ = report(ruiz, ask_at(ruiz, ladder), both_pass)
     }
 
     wait(10m)
-    expect ruiz.post(next, "").text_at("reason") == "needs_other_evaluator"
-    record = chief.get(ann)
+    expect ask_at(ruiz, ladder).text_at("reason") == "needs_other_evaluator"
+    record = record_of(chief, "Ann")
     expect [0, 1, 2].map(i => {
       ["role", "duty", "outcome"].map(field => record.text_at("turns.{i}.{field}")).join(" ")
     }) == ["butt assessed retest", "tip assessed passed", "spotter helper helped"]
@@ -243,9 +264,9 @@ test "a crew, a rest and a failure still count after a power loss" with scenario
 
 test "a report has to fit the crew, comes from its evaluator, and is final" with scenarios {
   with_server(() => {
-    chief = log_in("chief")
-    (ruiz, shaw) = (evaluator(chief, "ruiz"), evaluator(chief, "shaw"))
-    called = ruiz.post(set_up_ladder(chief, ["Ann", "Bo", "Cy"]), "")
+    Day { chief, ruiz, shaw, stations: [ladder], .. } =
+      set_up_day([ladder_station(rest_minutes: 10)], trainees: 3)
+    called = ask_at(ruiz, ladder)
     for (tip, code) in [
       (butt_passes, "missing_checklist"),
       (`{"role":"tip","marks":[]}`, "wrong_mark_count"),
@@ -262,25 +283,23 @@ test "a report has to fit the crew, comes from its evaluator, and is final" with
         == "extra_checklist"
     }
 
-    expect [shaw, chief, ruiz, ruiz].map(
-      by => report(by, called, [butt_passes, tip_passes]).status()
-    ) == [404, 403, 200, 409]
+    expect [shaw, chief, ruiz, ruiz].map(by => report(by, called, both_pass).status())
+      == [404, 403, 200, 409]
   })
 }
 
 test "a crew that's called off rests, and then tries again" with scenarios {
   with_server(() => {
-    chief = log_in("chief")
-    (ruiz, shaw) = (evaluator(chief, "ruiz"), evaluator(chief, "shaw"))
-    next = set_up_ladder(chief, ["Ann", "Bo", "Cy"])
+    Day { chief, ruiz, shaw, stations: [ladder], .. } =
+      set_up_day([ladder_station(rest_minutes: 10)], trainees: 3)
     for by in [chief, ruiz, ruiz] {
-      called = ruiz.post(next, "")
+      called = ask_at(ruiz, ladder)
       expect seats(called) == ["Ann assessed", "Bo assessed", "Cy helper"]
       path = "/crews/{called.text_at("crew.id")}/call-off"
       expect shaw.post(path, "").status() == 404
       expect outcomes(by.post(path, "")) == ["called_off", "called_off", "called_off"]
-      expect report(ruiz, called, [butt_passes, tip_passes]).text_at("error") == "crew_ended"
-      expect ruiz.post(next, "").text_at("reason") == "waiting"
+      expect report(ruiz, called, both_pass).text_at("error") == "crew_ended"
+      expect ask_at(ruiz, ladder).text_at("reason") == "waiting"
       wait(10m)
     }
   })
@@ -289,13 +308,9 @@ test "a crew that's called off rests, and then tries again" with scenarios {
 test "an evaluator gets a crew however many were called off or spoiled before it" with scenarios {
   set_time_limit(120s)
   with_server(() => {
-    chief = log_in("chief")
-    ruiz = evaluator(chief, "ruiz")
-    for name in ["Ann", "Bo", "Cy"] { _ = enroll(chief, name) }
-    next = add_station(chief, short_ladder("Ladder", rest_minutes: 0))
-    butt_is_spoiled = `{"role":"butt","marks":["spoiled"],"partner":"tip"}`
+    Day { chief, ruiz, stations: [ladder], .. } = set_up_day([ladder_station()], trainees: 3)
     for i in 0..150 {
-      called = ruiz.post(next, "")
+      called = ask_at(ruiz, ladder)
       expect called.status() == 201
       ended = match i {
         0..=49 => call_off(ruiz, called)
@@ -306,7 +321,7 @@ test "an evaluator gets a crew however many were called off or spoiled before it
       expect ended.status() == 200
     }
 
-    expect ruiz.post(next, "").status() == 201
+    expect ask_at(ruiz, ladder).status() == 201
   })
 }
 
@@ -316,29 +331,30 @@ fn end_somehow(chief: TestClient, by: TestClient, called: Reply, edit rng: rando
     return call_off(if rng.below(2) == 0 { chief } else { by }, called)
   }
 
-  var checklists = List<Text>()
-  for i, role in ["butt", "tip"] {
+  var checklists = List<Str>()
+  for i, choices in [
+    [butt_passes, butt_fails, butt_is_spoiled],
+    [tip_passes, tip_fails, tip_is_spoiled],
+  ] {
     if called.text_at("crew.seats.{i}.duty") == "helper" { continue }
-    marks = [`["done"]`, `["missed"]`, `["spoiled"],"partner":"spotter"`][rng.below(3)]
-    checklists.push(`{"role":"` + role + `","marks":` + marks + "}")
+    checklists.push(choices[rng.below(3)])
   }
 
-  report(by, called, checklists.map(checklist => checklist[..]))
+  report(by, called, checklists)
 }
 
 // A change writes the whole of each row that it touches, so no row may grow with a record.
 test "however crews end, the last one writes no more than the first" (seed: u64) with scenarios {
   set_time_limit(120s)
   with_server(() => {
-    chief = log_in("chief")
-    evaluators = [evaluator(chief, "ruiz"), evaluator(chief, "shaw")]
-    for name in ["Ann", "Bo", "Cy"] { _ = enroll(chief, name) }
+    thirty: [Station; 30] = arrays.filled_by(i => ladder_station("Ladder {i}"))
+    Day { chief, ruiz, shaw, stations, .. } = set_up_day(thirty, trainees: 3)
+    evaluators = [ruiz, shaw]
     var rng = random.new(seed), sizes = List<Int>()
-    for i in 0..30 {
-      next = add_station(chief, short_ladder("Ladder {i}", rest_minutes: 0))
+    for ladder in stations {
       by = evaluators[rng.below(2)]
       before = Set.of(stored_rows().map(row => (copy row.key, copy row.value)))
-      expect end_somehow(chief, by, by.post(next, ""), edit rng).status() == 200
+      expect end_somehow(chief, by, ask_at(by, ladder), edit rng).status() == 200
       written = stored_rows().filter(row => not before.has((copy row.key, copy row.value)))
       sizes.push(written.sum(row => row.key.size + row.value.size))
     }
@@ -350,72 +366,75 @@ test "however crews end, the last one writes no more than the first" (seed: u64)
 
 test "an evaluator who gets no crew is told why, and when to come back" with scenarios {
   with_server(() => {
-    chief = log_in("chief")
-    (ruiz, shaw) = (evaluator(chief, "ruiz"), evaluator(chief, "shaw"))
-    next = set_up_ladder(chief, ["Ann", "Bo"])
-    expect ruiz.post(next, "").text_at("reason") == "short_handed"
+    Day { chief, ruiz, shaw, stations: [ladder], .. } =
+      set_up_day([ladder_station(rest_minutes: 10)], trainees: 2)
+    expect ask_at(ruiz, ladder).text_at("reason") == "short_handed"
 
     _ = enroll(chief, "Cy")
-    first = ruiz.post(next, "")
-    expect shaw.post(next, "").body == `{"reason":"waiting"}`
-    rest_ends = report(ruiz, first, [butt_passes, tip_passes]).text_at("seats.0.rest_ends")
-    expect shaw.post(next, "").text_at("ready_at") == rest_ends
+    first = ask_at(ruiz, ladder)
+    expect ask_at(shaw, ladder).body == `{"reason":"waiting"}`
+    rest_ends = report(ruiz, first, both_pass).text_at("seats.0.rest_ends")
+    expect ask_at(shaw, ladder).text_at("ready_at") == rest_ends
 
     for butt in [butt_passes, butt_fails] {
       wait(10m)
-      expect report(ruiz, ruiz.post(next, ""), [butt, tip_passes]).status() == 200
+      expect report(ruiz, ask_at(ruiz, ladder), [butt, tip_passes]).status() == 200
     }
 
-    expect ruiz.post(next, "").text_at("reason") == "needs_other_evaluator"
+    expect ask_at(ruiz, ladder).text_at("reason") == "needs_other_evaluator"
     wait(10m)
-    expect report(shaw, shaw.post(next, ""), [butt_passes]).status() == 200
-    expect ruiz.post(next, "").text_at("reason") == "finished"
+    expect report(shaw, ask_at(shaw, ladder), [butt_passes]).status() == 200
+    expect ask_at(ruiz, ladder).text_at("reason") == "finished"
   })
 }
 
 test "a station that any other evaluator could run isn't called short-handed" with scenarios {
   with_server(() => {
-    chief = log_in("chief")
-    (ruiz, shaw) = (evaluator(chief, "ruiz"), evaluator(chief, "shaw"))
-    next = set_up_ladder(chief, ["Ann", "Bo", "Cy"])
+    Day { chief, ruiz, shaw, stations: [ladder], .. } =
+      set_up_day([ladder_station(rest_minutes: 10)], trainees: 3)
     for _ in 0..3 {
-      expect report(ruiz, ruiz.post(next, ""), [butt_fails, tip_is_spoiled]).status() == 200
+      expect report(ruiz, ask_at(ruiz, ladder), [butt_fails, tip_is_spoiled]).status() == 200
       wait(10m)
     }
 
     // Ruiz could assess any of them at the tip, but none of them may take the butt for Ruiz.
-    expect ruiz.post(next, "").text_at("reason") == "needs_other_evaluator"
+    expect ask_at(ruiz, ladder).text_at("reason") == "needs_other_evaluator"
     expect chief.get("/holdups").text_at("stations.0.pace") == "needs_other_evaluator"
-    expect shaw.post(next, "").status() == 201
+    expect ask_at(shaw, ladder).status() == 201
+  })
+}
+
+test "nobody has passed while there's nothing to pass" with scenarios {
+  with_server(() => {
+    chief = log_in("chief")
+    _ = enroll(chief, "Ann")
+    expect record_of(chief, "Ann").text_at("standing") == "in_progress"
   })
 }
 
 test "the chief sees each trainee's remaining skills, and their turns" with scenarios {
   with_server(() => {
-    chief = log_in("chief")
-    (ruiz, shaw) = (evaluator(chief, "ruiz"), evaluator(chief, "shaw"))
-    ann = "/trainees/{enroll(chief, "Ann")}"
-    expect chief.get(ann).text_at("standing") == "in_progress"  // There's nothing to pass yet.
-
-    next = set_up_ladder(chief, ["Bo", "Cy"])
-    first = ruiz.post(next, "")
+    Day { chief, ruiz, shaw, stations: [ladder], .. } =
+      set_up_day([ladder_station(rest_minutes: 10)], trainees: 3)
+    ann = trainee_path(chief, "Ann")
+    first = ask_at(ruiz, ladder)
     expect chief.get(ann).text_at("activity") == "in_crew"
     _ = report(ruiz, first, [butt_fails, tip_passes])
     listed = chief.get("/trainees")
     expect listed.text_at("trainees.0.activity") == "resting"
     expect listed.json_at("trainees.0.remaining.0")
-      == `{"station":"Ladder raise","role":"butt","tries_left":1,"is_retest":true}`
+      == `{"station":"Ladder","role":"butt","tries_left":1,"is_retest":true}`
     expect [0, 1, 2].map(i => listed.int_at("trainees.{i}.remaining.size")) == [2, 1, 2]
 
     for butt in [butt_passes, butt_fails] {
       wait(10m)
-      expect report(shaw, shaw.post(next, ""), [butt, tip_passes]).status() == 200
+      expect report(shaw, ask_at(shaw, ladder), [butt, tip_passes]).status() == 200
     }
 
     // Ann passes her retest, and Bo fails his.
     for (by, butt) in [(shaw, butt_passes), (ruiz, butt_fails)] {
       wait(10m)
-      expect report(by, by.post(next, ""), [butt]).status() == 200
+      expect report(by, ask_at(by, ladder), [butt]).status() == 200
     }
 
     expect chief.get("/trainees").text_at("trainees.1.standing") == "failed"
@@ -430,94 +449,82 @@ test "the chief sees each trainee's remaining skills, and their turns" with scen
 
 test "the day is held up by the slowest station, and by any that has no evaluator" with scenarios {
   with_server(() => {
-    chief = log_in("chief")
-    (ruiz, shaw) = (evaluator(chief, "ruiz"), evaluator(chief, "shaw"))
-    next = set_up_ladder(chief, ["Ann", "Bo", "Cy", "Di", "Ed", "Flo", "Gus", "Hal", "Ida"])
-    slow =
-      ladder_json.replace("Ladder raise", "Hose").replace(`"run_minutes":5`, `"run_minutes":20`)
-    hose = "/stations/{chief.post("/stations", slow).text_at("id")}/crews"
-    _ = ruiz.post(hose, "")
-    expect holdup_lines(chief) == ["Ladder raise! no_evaluator 45", "Hose! running 180"]
+    slow = ladder_station("Hose", run_minutes: 20, rest_minutes: 10)
+    Day { chief, ruiz, shaw, stations: [ladder, hose], .. } =
+      set_up_day([ladder_station(rest_minutes: 10), slow], trainees: 9)
+    _ = ask_at(ruiz, hose)
+    expect holdup_lines(chief) == ["Ladder! no_evaluator 45", "Hose! running 180"]
 
-    at_ladder = shaw.post(next, "")
-    expect holdup_lines(chief) == ["Hose! running 180", "Ladder raise running 45"]
-    _ = chief.post(hose, "")
-    expect holdup_lines(chief) == ["Hose! running 100", "Ladder raise running 45"]
+    at_ladder = ask_at(shaw, ladder)
+    expect holdup_lines(chief) == ["Hose! running 180", "Ladder running 45"]
+    _ = ask_at(chief, hose)
+    expect holdup_lines(chief) == ["Hose! running 100", "Ladder running 45"]
 
     wait(1h)
-    _ = report(shaw, at_ladder, [butt_passes, tip_passes])
-    expect holdup_lines(chief) == ["Hose! overdue_crew 100", "Ladder raise waiting 40"]
+    _ = report(shaw, at_ladder, both_pass)
+    expect holdup_lines(chief) == ["Hose! overdue_crew 100", "Ladder waiting 40"]
     wait(30m)
-    expect holdup_lines(chief) == ["Hose! overdue_crew 100", "Ladder raise! no_evaluator 40"]
+    expect holdup_lines(chief) == ["Hose! overdue_crew 100", "Ladder! no_evaluator 40"]
   })
 }
 
 // Six trainees make two crews, so the ladder takes three rounds, with an hour's rest between them.
 test "the slowest station can be one whose crews keep waiting for rested trainees" with scenarios {
   with_server(() => {
-    chief = log_in("chief")
-    for name in ["Ann", "Bo", "Cy", "Di", "Ed", "Flo"] { _ = enroll(chief, name) }
-    heavy = ladder_json.replace(`"rest_minutes":10`, `"rest_minutes":60`)
-    slow =
-      ladder_json.replace("Ladder raise", "Hose").replace(`"run_minutes":5`, `"run_minutes":15`)
-    for (by, station) in [(evaluator(chief, "ruiz"), heavy), (evaluator(chief, "shaw"), slow)] {
-      _ = by.post("/stations/{chief.post("/stations", station).text_at("id")}/crews", "")
-    }
-
-    expect holdup_lines(chief) == ["Ladder raise! running 135", "Hose running 90"]
+    slow = ladder_station("Hose", run_minutes: 15, rest_minutes: 10)
+    Day { chief, ruiz, shaw, stations: [ladder, hose], .. } =
+      set_up_day([ladder_station(rest_minutes: 60), slow], trainees: 6)
+    _ = ask_at(ruiz, ladder)
+    _ = ask_at(shaw, hose)
+    expect holdup_lines(chief) == ["Ladder! running 135", "Hose running 90"]
   })
 }
 
 test "the chief sees a station that's stuck on a retest, or short of trainees" with scenarios {
   with_server(() => {
-    chief = log_in("chief")
-    ruiz = evaluator(chief, "ruiz")
-    ann = "/trainees/{enroll(chief, "Ann")}/presence"
-    next = set_up_ladder(chief, ["Bo", "Cy"])
+    Day { chief, ruiz, stations: [ladder], .. } =
+      set_up_day([ladder_station(rest_minutes: 10)], trainees: 3)
     for butt in [butt_passes, butt_passes, butt_fails] {
-      expect report(ruiz, ruiz.post(next, ""), [butt, tip_passes]).status() == 200
+      expect report(ruiz, ask_at(ruiz, ladder), [butt, tip_passes]).status() == 200
       wait(10m)
     }
 
-    expect holdup_lines(chief) == ["Ladder raise! needs_other_evaluator 5"]
+    expect holdup_lines(chief) == ["Ladder! needs_other_evaluator 5"]
     expect chief.get("/holdups").int_at("stations.0.blocked_retests") == 1
 
-    _ = chief.put(ann, `{"is_present":false}`)
-    _ = chief.post(next, "")
-    expect holdup_lines(chief) == ["Ladder raise! short_handed 5"]
+    set_presence(chief, "Ann", is_present: false)
+    _ = ask_at(chief, ladder)
+    expect holdup_lines(chief) == ["Ladder! short_handed 5"]
 
-    _ = chief.put(ann, `{"is_present":true}`)
-    expect report(chief, chief.post(next, ""), [butt_passes]).status() == 200
-    expect holdup_lines(chief) == ["Ladder raise finished 0"]
+    set_presence(chief, "Ann", is_present: true)
+    expect report(chief, ask_at(chief, ladder), [butt_passes]).status() == 200
+    expect holdup_lines(chief) == ["Ladder finished 0"]
   })
 }
 
 test "an evaluator who has been disabled doesn't keep a station running" with scenarios {
   with_server(() => {
-    chief = log_in("chief")
-    access = "/evaluators/{add_evaluator(chief, "ruiz")}/access"
-    called = log_in("ruiz").post(set_up_ladder(chief, ["Ann", "Bo", "Cy"]), "")
-    _ = chief.put(access, `{"is_enabled":false}`)
-    expect holdup_lines(chief) == ["Ladder raise! stranded_crew 35"]
+    Day { chief, ruiz, stations: [ladder], .. } =
+      set_up_day([ladder_station(rest_minutes: 10)], trainees: 3)
+    called = ask_at(ruiz, ladder)
+    _ = set_access(chief, id_of(chief, "ruiz"), is_enabled: false)
+    expect holdup_lines(chief) == ["Ladder! stranded_crew 35"]
 
-    _ = chief.put(access, `{"is_enabled":true}`)
-    expect holdup_lines(chief) == ["Ladder raise! running 35"]
+    _ = set_access(chief, id_of(chief, "ruiz"), is_enabled: true)
+    expect holdup_lines(chief) == ["Ladder! running 35"]
 
-    _ = chief.put(access, `{"is_enabled":false}`)
+    _ = set_access(chief, id_of(chief, "ruiz"), is_enabled: false)
     _ = chief.post("/crews/{called.text_at("crew.id")}/call-off", "")
-    expect holdup_lines(chief) == ["Ladder raise! no_evaluator 35"]
+    expect holdup_lines(chief) == ["Ladder! no_evaluator 35"]
     expect chief.get("/holdups").json_at("stations.0.evaluators") == "[]"
   })
 }
 
-const both_pass: [Str] = [`{"role":"butt","marks":["done"]}`, tip_passes]
-
 test "an overdue crew holds up the day, and can still be reported" with scenarios {
   with_server(() => {
-    chief = log_in("chief")
-    ruiz = evaluator(chief, "ruiz")
-    for name in ["Ann", "Bo", "Cy"] { _ = enroll(chief, name) }
-    called = ruiz.post(add_station(chief, short_ladder("Ladder", rest_minutes: 10)), "")
+    Day { chief, ruiz, stations: [ladder], .. } =
+      set_up_day([ladder_station(rest_minutes: 10)], trainees: 3)
+    called = ask_at(ruiz, ladder)
     (nine, crew) = (time_at(called, "crew.called_at"), "/crews/{called.text_at("crew.id")}")
     expect time_at(called, "crew.overdue_at") == nine + 15m
 
@@ -541,18 +548,15 @@ test "an overdue crew holds up the day, and can still be reported" with scenario
 
 test "one overdue crew stalls a station, and only a stranded crew comes first" with scenarios {
   with_server(() => {
-    chief = log_in("chief")
-    access = "/evaluators/{add_evaluator(chief, "ruiz")}/access"
-    (ruiz, shaw) = (log_in("ruiz"), evaluator(chief, "shaw"))
-    for name in ["Ann", "Bo", "Cy", "Di", "Ed", "Flo"] { _ = enroll(chief, name) }
-    next = add_station(chief, short_ladder("Ladder", rest_minutes: 10))
-    called = ruiz.post(next, "")
+    Day { chief, ruiz, shaw, stations: [ladder], .. } =
+      set_up_day([ladder_station(rest_minutes: 10)], trainees: 6)
+    called = ask_at(ruiz, ladder)
     wait(10m)
-    expect shaw.post(next, "").status() == 201
+    expect ask_at(shaw, ladder).status() == 201
     wait(6m)
     expect holdup_lines(chief) == ["Ladder! overdue_crew 35"]
 
-    _ = chief.put(access, `{"is_enabled":false}`)
+    _ = set_access(chief, id_of(chief, "ruiz"), is_enabled: false)
     expect holdup_lines(chief) == ["Ladder! stranded_crew 35"]
     expect not call_off(chief, called).contains("overdue_at")
     expect holdup_lines(chief) == ["Ladder! running 35"]
@@ -561,33 +565,32 @@ test "one overdue crew stalls a station, and only a stranded crew comes first" w
 
 test "an overdue crew holds up the day even if everyone has been marked away" with scenarios {
   with_server(() => {
-    chief = log_in("chief")
-    paths = ["Ann", "Bo", "Cy"].map(name => "/trainees/{enroll(chief, name)}/presence")
-    _ = chief.post(set_up_ladder(chief, []), "")
-    for path in paths { _ = chief.put(path, `{"is_present":false}`) }
-    expect holdup_lines(chief) == ["Ladder raise all_away 0"]
+    Day { chief, stations: [ladder], .. } =
+      set_up_day([ladder_station(rest_minutes: 10)], trainees: 3)
+    _ = ask_at(chief, ladder)
+    for name in class_of(3) { set_presence(chief, name, is_present: false) }
+    expect holdup_lines(chief) == ["Ladder all_away 0"]
     wait(15m)
-    expect holdup_lines(chief) == ["Ladder raise! overdue_crew 0"]
+    expect holdup_lines(chief) == ["Ladder! overdue_crew 0"]
   })
 }
 
 // Ruiz reports two passes at 9:05 and asks again at 9:06. Returns the `ready_at` that he's given.
-fn ask_during_rest(chief: TestClient, ruiz: TestClient, rest_minutes: Int) -> Moment {
-  for name in ["Ann", "Bo", "Cy"] { _ = enroll(chief, name) }
-  next = add_station(chief, short_ladder("Ladder", rest_minutes))
-  called = ruiz.post(next, "")
+fn ask_during_rest(ruiz: TestClient, ladder: Str) -> Moment {
+  called = ask_at(ruiz, ladder)
   wait(5m)
   rest_ends = time_at(report(ruiz, called, both_pass), "seats.0.rest_ends")
   wait(1m)
-  answer = ruiz.post(next, "")
+  answer = ask_at(ruiz, ladder)
   expect answer.text_at("reason") == "waiting" and time_at(answer, "ready_at") == rest_ends
   rest_ends
 }
 
 test "an evaluator who waits out a long rest stays listed, even after a restart" with scenarios {
   with_server(() => {
-    chief = log_in("chief")
-    ready_at = ask_during_rest(chief, evaluator(chief, "ruiz"), rest_minutes: 45)
+    Day { chief, ruiz, stations: [ladder], .. } =
+      set_up_day([ladder_station(rest_minutes: 45)], trainees: 3)
+    ready_at = ask_during_rest(ruiz, ladder)
     kill()
     start([])
     wait_until(ready_at - 10m)
@@ -601,19 +604,18 @@ test "an evaluator who waits out a long rest stays listed, even after a restart"
 
 test "an evaluator waits only where they last asked, and not once disabled" with scenarios {
   with_server(() => {
-    chief = log_in("chief")
-    access = "/evaluators/{add_evaluator(chief, "ruiz")}/access"
-    ruiz = log_in("ruiz")
-    ready_at = ask_during_rest(chief, ruiz, rest_minutes: 45)
+    Day { chief, ruiz, stations: [ladder], .. } =
+      set_up_day([ladder_station(rest_minutes: 45)], trainees: 3)
+    ready_at = ask_during_rest(ruiz, ladder)
     wait(4m)
-    _ = ruiz.post(add_station(chief, short_ladder("Hose", rest_minutes: 45)), "")
+    _ = ask_at(ruiz, add_station(chief, ladder_station("Hose", rest_minutes: 45)))
     expect staffing(chief) == [`Hose waiting ["ruiz"]`, "Ladder no_evaluator []"]
 
     wait_until(ready_at + 4m)
     unstaffed: List<Text> = ["Hose no_evaluator []", "Ladder no_evaluator []"]
-    _ = chief.put(access, `{"is_enabled":false}`)
+    _ = set_access(chief, id_of(chief, "ruiz"), is_enabled: false)
     expect staffing(chief) == unstaffed
-    _ = chief.put(access, `{"is_enabled":true}`)
+    _ = set_access(chief, id_of(chief, "ruiz"), is_enabled: true)
     expect staffing(chief) == [`Hose running ["ruiz"]`, "Ladder no_evaluator []"]
     wait_until(ready_at + 5m)
     expect staffing(chief) == unstaffed
@@ -622,8 +624,9 @@ test "an evaluator waits only where they last asked, and not once disabled" with
 
 test "a short rest doesn't cut an evaluator's 30 minutes short" with scenarios {
   with_server(() => {
-    chief = log_in("chief")
-    _ = ask_during_rest(chief, evaluator(chief, "ruiz"), rest_minutes: 10)
+    Day { chief, ruiz, stations: [ladder], .. } =
+      set_up_day([ladder_station(rest_minutes: 10)], trainees: 3)
+    _ = ask_during_rest(ruiz, ladder)
     wait(29m)
     expect staffing(chief) == [`Ladder running ["ruiz"]`]
     wait(1m)
@@ -639,28 +642,27 @@ fn counts_left(chief: TestClient) -> List<Int> {
 
 test "the chief sees how many trainees and crews a station has left" with scenarios {
   with_server(() => {
-    chief = log_in("chief")
-    paths = ["Ann", "Bo", "Cy", "Di"].map(name => "/trainees/{enroll(chief, name)}/presence")
-    next = set_up_ladder(chief, [])
+    Day { chief, stations: [ladder], .. } =
+      set_up_day([ladder_station(rest_minutes: 10)], trainees: 4)
     expect counts_left(chief) == [4, 0, 4]
-    _ = chief.put(paths[3], `{"is_present":false}`)
+    set_presence(chief, "Di", is_present: false)
     expect counts_left(chief) == [3, 1, 3]
 
     // A crew that's out still counts. Ann and Bo then pass one role each, and Cy helps.
-    called = chief.post(next, "")
+    called = ask_at(chief, ladder)
     expect counts_left(chief) == [3, 1, 3]
-    _ = report(chief, called, [butt_passes, tip_passes])
+    _ = report(chief, called, both_pass)
     expect counts_left(chief) == [3, 1, 2]
 
     for _ in 0..2 {
       wait(10m)
-      _ = report(chief, chief.post(next, ""), [butt_passes, tip_passes])
+      _ = report(chief, ask_at(chief, ladder), both_pass)
     }
 
     // Ann has finished, so it doesn't count that she's away. Di needs a crew for each role.
-    _ = chief.put(paths[0], `{"is_present":false}`)
+    set_presence(chief, "Ann", is_present: false)
     expect counts_left(chief) == [0, 1, 0]
-    _ = chief.put(paths[3], `{"is_present":true}`)
+    set_presence(chief, "Di", is_present: true)
     expect counts_left(chief) == [1, 0, 2]
   })
 }
@@ -668,24 +670,21 @@ test "the chief sees how many trainees and crews a station has left" with scenar
 test "a station or a trainee can be removed before their first crew, but not during it"
     with scenarios {
   with_server(() => {
-    chief = log_in("chief")
-    ann = "/trainees/{enroll(chief, "Ann")}"
-    next = set_up_ladder(chief, ["Bo", "Cy"])
-    typo = "/trainees/{enroll(chief, "Anm")}"
-    spare =
-      "/stations/{chief.post("/stations", ladder_json.replace("raise", "rase")).text_at("id")}"
-    _ = chief.post(next, "")
+    Day { chief, stations: [ladder, spare], .. } =
+      set_up_day([ladder_station(rest_minutes: 10), ladder_station("Lader")], trainees: 3)
+    (ann, typo) = (trainee_path(chief, "Ann"), "/trainees/{enroll(chief, "Anm")}")
+    _ = ask_at(chief, ladder)
     expect [typo, typo, ann].map(path => chief.delete(path).status()) == [204, 404, 409]
-    expect [spare, spare].map(path => chief.delete(path).status()) == [204, 404]
-    expect chief.delete(next.trim_suffix("/crews")).status() == 409
+    expect [spare, spare, ladder].map(id => chief.delete("/stations/{id}").status())
+      == [204, 404, 409]
   })
 }
 
 test "when a report and a call-off race, just one of them ends the crew" with scenarios {
   with_server(() => {
-    chief = log_in("chief")
-    ruiz = evaluator(chief, "ruiz")
-    called = ruiz.post(set_up_ladder(chief, ["Ann", "Bo", "Cy"]), "")
+    Day { chief, ruiz, stations: [ladder], .. } =
+      set_up_day([ladder_station(rest_minutes: 10)], trainees: 3)
+    called = ask_at(ruiz, ladder)
     statuses = simulate(only: [], () => tasks.map_index(2, i => {
       if i == 0 {
         return report(ruiz, called, [butt_fails, tip_passes]).status()
@@ -704,17 +703,17 @@ test "when a report and a call-off race, just one of them ends the crew" with sc
 test "whatever fails, a retry calls one crew, and its report uses one try" with scenarios {
   set_time_limit(120s)
   with_server(() => {
-    chief = log_in("chief")
-    next = set_up_ladder(chief, ["Ann", "Bo", "Cy", "Di", "Ed", "Flo"])
+    Day { chief, stations: [ladder], .. } =
+      set_up_day([ladder_station(rest_minutes: 10)], trainees: 6)
     asker = chief.with_header("idempotency-key", "ask")
     reporter = chief.with_header("idempotency-key", "report")
     first = simulate(() => {
-      reply = asker.post(next, "")
+      reply = ask_at(asker, ladder)
       if reply.end is :status(201) { _ = report(reporter, reply, [butt_fails, tip_passes]) }
       reply
     })
 
-    called = asker.post(next, "")
+    called = ask_at(asker, ladder)
     if first.end is :status(201) { expect called.body == first.body }
     expect outcomes(report(reporter, called, [butt_fails, tip_passes]))
       == ["retest", "passed", "helped"]
@@ -735,15 +734,12 @@ fn set_up_evaluator(name: Str, rest_minutes: Int) -> Customer {
 
   // Stations and trainees are every evaluator's, so their names have nothing of this one's.
   number = chief.get("/stations").int_at("stations.size")
-  body =
-    ladder_json.replace("raise", "{number}").replace(`minutes":10`, `minutes":` + "{rest_minutes}")
-  station = chief.post("/stations", body).text_at("id")
-  _ = chief.put("/stations/{station}/capacity", `{"max_crews":2}`)
+  ladder = add_station(chief, ladder_station("Ladder {number}", rest_minutes: rest_minutes))
+  _ = set_limit(chief, ladder, "2")
   for i in 0..9 { _ = enroll(chief, "Trainee {number} {i}") }
-  next = "/stations/{station}/crews"
-  _ = report(person, person.post(next, ""), [butt_fails, tip_is_spoiled])
-  _ = call_off(person, ask_among(person, [station]))
-  called = person.post(next, "")
+  _ = report(person, ask_at(person, ladder), [butt_fails, tip_is_spoiled])
+  _ = call_off(person, ask_among(person, [ladder]))
+  called = ask_at(person, ladder)
   _ = hand_over(chief, called, id_of(chief, "chief"))
   _ = hand_over(chief, called, called.text_at("crew.evaluator.id"))
   Customer {

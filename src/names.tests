@@ -1,23 +1,24 @@
 // Which names are the same, and which are refused.
 import json
 import random
-import server/scenarios { TestClient }
-import ./scenes { log_in, with_server }
+import server/scenarios { Reply, TestClient }
+import ./samples { hose_station, knots_station }
+import ./scenes { log_in, post_station, with_server }
+import ./station { Station }
 
-// A station's body, with names that the program's own types may not allow.
-fn station_body(name: Str, roles: [Str] = ["tier"]) -> Text {
-  graded = roles.map(role => `{"name":` + json.quote(role) + `,"checklist":[{"text":"Lifts"}]}`)
-  `{"name":`
-    + json.quote(name)
-    + `,"run_minutes":5,"rest_minutes":0,"tries":2,"roles":[`
-    + graded.join(",")
-    + "]}"
+// Sends a station of this name, with two roles of these names.
+fn post_with_roles(chief: TestClient, name: Str, first: Str, second: Str) -> Reply {
+  overrides: List<(Text, Text)> = [
+    ("roles.0.name", json.quote(first)),
+    ("roles.1.name", json.quote(second)),
+  ]
+  post_station(chief, Station { ..hose_station(), name }, overrides)
 }
 
 // Adds a trainee and a station of this name, and returns the status that both get.
 fn add_both(chief: TestClient, name: Str) -> Int {
   trainee = chief.post("/trainees", json.object().put("name", name).finish())
-  station = chief.post("/stations", station_body(name))
+  station = post_station(chief, knots_station(), [("name", json.quote(name))])
   expect trainee.status() == station.status()
   for reply in [copy trainee, station] {
     if reply.status() == 201 { expect reply.text_at("name") == name }
@@ -42,7 +43,7 @@ test "a name can't be added again with other spaces, or with an invisible charac
     }
 
     expect add_both(chief, "Cy Orr") == 409
-    expect chief.post("/stations", station_body("Ladder", ["tip man", "tip  man"])).status() == 400
+    expect post_with_roles(chief, "Ladder", "tip man", "tip  man").status() == 400
   })
 }
 
@@ -51,7 +52,7 @@ test "a name with nothing visible, or with a control character, is refused" with
     chief = log_in("chief")
     for name in ["\u{200b}", " \u{200b} ", "Di\nFox", "Di\tFox"] {
       expect add_both(chief, name) == 400
-      refused = chief.post("/stations", station_body("Ladder", ["butt", name]))
+      refused = post_with_roles(chief, "Ladder", "butt", name)
       expect refused.status() == 400 and refused.text_at("field") == "roles[1].name"
     }
   })
@@ -160,7 +161,7 @@ test "however they're typed, two roles are allowed just if they look different" 
     for i in 0..30 {
       (first, second) = (random_spelling(edit rng), random_spelling(edit rng))
       differ = first.seen is not none and second.seen is not none and first.seen != second.seen
-      reply = chief.post("/stations", station_body("{i}", [first.typed, second.typed]))
+      reply = post_with_roles(chief, "{i}", first.typed, second.typed)
       expect reply.status() == if differ { 201 } else { 400 }
       if differ { expect reply.text_at("roles.1.name") == second.typed }
     }

@@ -1,8 +1,9 @@
 // The reasons that are given while a trainee is away.
 import server/scenarios
+import ./samples { drag_station, knots_station }
 import ./scenes {
-  Day, ask_anywhere, ask_at, drag_station, holdup_lines, knots_station, mark_all, reasons, seats,
-  sent_to, set_limit, set_presence, set_up_day, set_up_station, with_server,
+  Day, add_station, ask_anywhere, ask_at, holdup_lines, mark_all, reasons, seats, sent_to,
+  set_limit, set_presence, set_up_day, with_server,
 }
 
 test "another evaluator is sent for only if they could make a crew" with scenarios {
@@ -41,7 +42,7 @@ test "the evaluator and the chief are both told when all who need a station are 
       expect chief.get("/holdups").int_at("stations.0.trainees_away") == 1
     }
 
-    _ = set_up_station(chief, drag_station())
+    _ = add_station(chief, drag_station())
     expect reasons(ask_anywhere(ruiz)) == ["short_handed", "Knots all_away", "Drag short_handed"]
 
     set_presence(chief, "Bo", is_present: true)

@@ -1,22 +1,12 @@
 import ./grading { Verdict }
-import ./station { Role, Step }
+import ./samples { graded, ladder_station }
 import ./trainee { Trainee }
 
 const butt = 0
 const tip = 1
 
-// The third role isn't graded.
 fn lane(evaluator: Str, station_id: Str = "ladder") -> Lane {
-  roles = ["butt", "tip"].map(name => Role { name, checklist: [Step { text: "Lifts" }] })
-  station = Station {
-    name: "Ladder raise",
-    run_minutes: 5,
-    rest_minutes: 10,
-    tries: 2,
-    roles: roles + [Role { name: "spotter" }],
-  }
-
-  Lane { station_id, station, evaluator }
+  Lane { station_id, station: ladder_station(rest_minutes: 10), evaluator }
 }
 
 fn state_with(names: [Str]) -> State {
@@ -86,7 +76,7 @@ test "a crew of helpers alone is never called, and a retest waits for another ev
 // Only "a" and "e" can be assessed together, or else "b" and "c", since each needs the other pair's
 // help. A record has a letter for each role that they've passed (P), or that Ruiz has failed (F).
 test "if the first in the queue can only go with the last, the least total of places wins" {
-  roles = ["0", "1", "2", "3"].map(name => Role { name, checklist: [Step { text: "Lifts" }] })
+  roles = ["0", "1", "2", "3"].map(name => graded(name))
   station = Station { name: "Carry", run_minutes: 5, rest_minutes: 0, tries: 2, roles }
   ruiz = Lane { station_id: "carry", station, evaluator: "ruiz" }
   var state = State {}

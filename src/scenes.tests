@@ -5,20 +5,11 @@ import json
 import time
 import server/scenarios { Reply, TestClient, anonymous, as_user, checkpoint, start, wait }
 import ./main
-import ./station { MaxCrews, Role, Roles, Station, Step }
+import ./station { Station }
 
 pub const chief_settings: List<Text> = ["CHIEF_NAME=chief", "CHIEF_PASSWORD=chief password"]
 
 pub fn with_server(scene: fn()) { scenarios.run(main.main, settings: chief_settings, scene) }
-
-// Two roles are graded, and the third isn't. The butt may miss one step, unless it's the first.
-pub const ladder_json = `
-  {"name":"Ladder raise","run_minutes":5,"rest_minutes":10,"tries":2,"roles":[
-    {"name":"butt","allowed_misses":1,"checklist":[
-      {"text":"Checks overhead","is_critical":true},{"text":"Heels"},{"text":"Calls commands"}]},
-    {"name":"tip","checklist":[{"text":"Locks the pawls"}]},
-    {"name":"spotter"}]}
-  `
 
 pub fn log_in(name: Str) -> TestClient {
   as_user(name)
@@ -60,51 +51,6 @@ pub fn set_presence(chief: TestClient, name: Str, is_present: Bool) {
   expect chief.put("{trainee_path(chief, name)}/presence", body).status() == 200
 }
 
-// Adds the ladder station and these trainees, and returns the path at which to ask for a crew.
-pub fn set_up_ladder(chief: TestClient, trainees: [Str]) -> Text {
-  for name in trainees { _ = enroll(chief, name) }
-  add_station(chief, ladder_json)
-}
-
-// In the owner's cases, each graded role has one critical step.
-fn graded(name: Str) -> Role {
-  Role { name, checklist: [Step { text: "Lifts", is_critical: true }] }
-}
-
-pub fn ladder_station(rest_minutes: Int = 0) -> Station {
-  roles: Roles = [graded("butt"), graded("tip"), Role { name: "spotter" }]
-  Station { name: "Ladder", run_minutes: 5, rest_minutes, tries: 2, roles }
-}
-
-pub fn knots_station(run_minutes: Int = 4, max_crews: MaxCrews? = none) -> Station {
-  Station {
-    name: "Knots",
-    run_minutes,
-    rest_minutes: 0,
-    tries: 2,
-    roles: [graded("tier")],
-    max_crews,
-  }
-}
-
-pub fn hose_station(max_crews: MaxCrews? = none) -> Station {
-  roles: Roles = [graded("nozzle"), graded("backup")]
-  Station { name: "Hose", run_minutes: 8, rest_minutes: 0, tries: 2, roles, max_crews }
-}
-
-pub fn drag_station() -> Station {
-  roles: Roles = [graded("rescuer"), Role { name: "victim" }]
-  Station { name: "Drag", run_minutes: 6, rest_minutes: 0, tries: 2, roles }
-}
-
-pub fn maze_station() -> Station {
-  Station { name: "Maze", run_minutes: 5, rest_minutes: 120, tries: 2, roles: [graded("crawler")] }
-}
-
-pub fn short_ladder(name: Str, rest_minutes: Int) -> Text {
-  json.encode(Station { ..ladder_station(rest_minutes), name })
-}
-
 // The chief and three evaluators, who are all logged in, and the ids of the day's stations.
 pub data Day<n> {
   chief: TestClient,
@@ -118,7 +64,7 @@ pub data Day<n> {
 pub fn set_up_day<n>(stations: [Station; n], trainees: Size) -> Day<n> {
   chief = log_in("chief")
   for name in class_of(trainees) { _ = enroll(chief, name) }
-  ids = arrays.map(stations, station => set_up_station(chief, station))
+  ids = arrays.map(stations, station => add_station(chief, station))
   [ruiz, shaw, tate] = arrays.map(["ruiz", "shaw", "tate"], name => evaluator(chief, name))
   Day { chief, ruiz, shaw, tate, stations: ids }
 }
@@ -128,9 +74,20 @@ const roster: [Str] = ["Ann", "Bo", "Cy", "Di", "Ed", "Flo", "Gus", "Hal", "Ida"
 // The names of this many trainees: Ann, Bo, Cy, Di and so on.
 pub fn class_of(size: Size) -> [Str] { roster[..size] }
 
+// Sends a station to be set up. To send what a `Station` can't hold, give `overrides`, each of
+// which is a field's path and its JSON, as in ("roles.0.allowed_misses", "3").
+pub fn post_station(client: TestClient, station: Station, overrides: [(Text, Text)] = []) -> Reply {
+  var body = tree_of(json.encode(station))
+  for (path, value) in overrides { expect body.put_at(path.split('.').list(), tree_of(value)) }
+
+  client.post("/stations", body.json())
+}
+
+fn tree_of(text: Str) -> json.Tree { json.Tree.read_json(text) else panic("that isn't JSON") }
+
 // Adds a station, and returns its id.
-pub fn set_up_station(chief: TestClient, station: Station) -> Text {
-  chief.post("/stations", json.encode(station)).text_at("id")
+pub fn add_station(chief: TestClient, station: Station) -> Text {
+  post_station(chief, station).text_at("id")
 }
 
 // The reply's status and its error's code, as in "409 crew_out".
@@ -145,22 +102,12 @@ pub fn ask_at(client: TestClient, station: Str) -> Reply {
   client.post("/stations/{station}/crews", "")
 }
 
-// Adds a station, and returns the path at which to ask for a crew.
-pub fn add_station(chief: TestClient, station: Str) -> Text {
-  "/stations/{chief.post("/stations", station).text_at("id")}/crews"
-}
-
 // Each seat of the crew in this reply, as in "Ann assessed".
 pub fn seats(reply: Reply) -> List<Text> {
   List<Text>.filled_by(Size(reply.int_at("crew.seats.size")), i => {
     "{reply.text_at("crew.seats.{i}.trainee.name")} {reply.text_at("crew.seats.{i}.duty")}"
   })
 }
-
-pub const butt_passes = `{"role":"butt","marks":["done","missed","done"]}`
-pub const butt_fails = `{"role":"butt","marks":["missed","done","done"]}`
-pub const tip_passes = `{"role":"tip","marks":["done"]}`
-pub const tip_is_spoiled = `{"role":"tip","marks":["spoiled"],"partner":"butt"}`
 
 pub fn ask_anywhere(client: TestClient) -> Reply { client.post("/crews", `{}`) }
 
@@ -222,14 +169,14 @@ pub fn outcomes(reply: Reply) -> List<Text> {
   List<Text>.filled_by(Size(reply.int_at("seats.size")), i => reply.text_at("seats.{i}.outcome"))
 }
 
-// Reports this mark for each assessed role of the crew in `called`.
+// Reports this mark for every step of each assessed role of the crew in `called`.
 pub fn mark_all(client: TestClient, called: Reply, mark: Str) {
   var checklists = List<Text>()
   for i, seat in seats(called) {
+    if not seat.ends_with("assessed") { continue }
+    marks = List<Text>.filled(Size(called.int_at("crew.seats.{i}.checklist.size")), mark)
     role = called.text_at("crew.seats.{i}.role")
-    if seat.ends_with("assessed") {
-      checklists.push(`{"role":"` + role + `","marks":["` + mark + `"]}`)
-    }
+    checklists.push(json.object().put("role", role).put("marks", marks).finish())
   }
 
   expect report(client, called, checklists.map(checklist => checklist[..])).status() == 200

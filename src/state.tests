@@ -5,20 +5,16 @@ import server/members { Member }
 import ./crew { Sheet, Status }
 import ./exam
 import ./grading { Mark }
-import ./station { Role, Step, Tries }
+import ./samples { knots_station }
+import ./station { Role, Tries }
 import ./turns { Ending, Finish, Skill, tamper, Turn }
 import ./upgrade { OldTurn }
-
-fn knots() -> Station {
-  roles = [Role { name: "tier", checklist: [Step { text: "Ties a bowline" }] }]
-  Station { name: "Knots", run_minutes: 5, rest_minutes: 0, tries: 2, roles }
-}
 
 fn passing() -> List<Sheet> { [Sheet { role: "tier", marks: [:done] }] }
 
 fn with_ann_ready() -> State {
   var state = State {}
-  state.stations.insert("knots", knots())
+  state.stations.insert("knots", knots_station())
   state.roster.insert("ann", Trainee { name: "Ann" })
   state
 }
@@ -44,7 +40,7 @@ fn broken_rule<E>(before: State, user: Str, change: fn(edit State) fails E) -> T
 }
 
 test "an evaluator can't add a station" {
-  expect broken_rule(State {}, "ruiz", state => state.stations.insert("knots", knots()))
+  expect broken_rule(State {}, "ruiz", state => state.stations.insert("knots", knots_station()))
     == "only the chief sets up stations"
 }
 
@@ -91,7 +87,7 @@ fn anns_turn() -> Turn {
 
 // With this in place of `knots`, Ann would be called as a helper.
 fn ungraded_first() -> Station {
-  Station { ..knots(), roles: [Role { name: "holder" }, knots().roles[0]] }
+  Station { ..knots_station(), roles: [Role { name: "holder" }, knots_station().roles[0]] }
 }
 
 // Each differs from `anns_turn` in one way.
@@ -199,7 +195,7 @@ test "nobody gets a turn while they're away, or a try that the station doesn't a
   var failed = with_ann_ready()
   tamper(edit failed.turns, "ann", "first", anns_failure(by: "shaw"))
   expect broken_by_call(failed) is none
-  failed.stations.put("knots", Station { ..knots(), tries: 1 })
+  failed.stations.put("knots", Station { ..knots_station(), tries: 1 })
   expect broken_by_call(failed) == begin_rule
 }
 
@@ -228,7 +224,7 @@ test "no crew is called to a station that's closed or full" {
 
   rule = "a crew is called only to a station that has room for it"
   for limit in 0..=2 {
-    state.stations.put("knots", Station { ..knots(), max_crews: limit })
+    state.stations.put("knots", Station { ..knots_station(), max_crews: limit })
     expect broken_by_call(state) == if limit == 2 { none } else { some(rule) }
   }
 }
@@ -414,14 +410,15 @@ fn broken_by_removal(before: State, kept: Station?) -> Text? {
 test "a removed station is kept for its called-off crews, and otherwise leaves nothing" {
   rule = "a removed station is kept as it was, just if it has had a crew"
   expect broken_by_removal(with_ann_ready(), none) is none
-  expect broken_by_removal(with_ann_ready(), knots()) == rule
+  expect broken_by_removal(with_ann_ready(), knots_station()) == rule
 
   var state = with_ann_ready()
   state.crews.insert("crew", Crew { ..anns_crew(), status: :called_off })
-  expect broken_by_removal(state, knots()) is none
+  expect broken_by_removal(state, knots_station()) is none
   expect broken_by_removal(state, none) == rule
   expect broken_by_removal(state, ungraded_first()) == rule
-  expect broken_rule(state, "chief", next => next.removed_stations.insert("knots", knots())) == rule
+  expect broken_rule(state, "chief", next => next.removed_stations.insert("knots", knots_station()))
+    == rule
 
   exam.remove_station(edit state, "knots")
   expect broken_rule(state, "chief", next => next.removed_stations.remove("knots")) == rule
@@ -432,17 +429,17 @@ test "not even the chief can remove a station that's in use, or change more than
   var ended = copy out
   report_as_ruiz(edit ended, id)
   rule = "a station changes only its limit, and stays while it's in use"
-  for before in [copy out, ended] { expect broken_by_removal(before, knots()) == rule }
+  for before in [copy out, ended] { expect broken_by_removal(before, knots_station()) == rule }
   for before in [out, with_ann_ready()] {
     expect broken_rule(before, "chief", state => {
-      state.stations.put("knots", Station { ..knots(), tries: 1 })
+      state.stations.put("knots", Station { ..knots_station(), tries: 1 })
     }) == rule
   }
 }
 
 test "only the chief changes a station's limit, even while a crew is out" {
   (out, _) = with_crew_out()
-  closed = Station { ..knots(), max_crews: 0 }
+  closed = Station { ..knots_station(), max_crews: 0 }
   expect broken_rule(out, "chief", state => state.stations.put("knots", closed)) is none
   expect broken_rule(out, "ruiz", state => state.stations.put("knots", closed))
     == "only the chief sets up stations"
@@ -466,12 +463,12 @@ test "no trainee or station is added under a name that's taken or unreadable" {
     }) == name_rule
 
     expect broken_rule(with_ann_ready(), "chief", state => {
-      state.stations.insert("new", Station { ..knots(), name: station })
+      state.stations.insert("new", Station { ..knots_station(), name: station })
     }) == name_rule
   }
 
   for name in ["tier\u{200b}", "\u{200b}"] {
-    station = Station { ..knots(), roles: [Role { name }, knots().roles[0]] }
+    station = Station { ..knots_station(), roles: [Role { name }, knots_station().roles[0]] }
     expect broken_rule(State {}, "chief", state => state.stations.insert("new", station))
       == name_rule
   }

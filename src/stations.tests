@@ -1,13 +1,12 @@
 // The room at a station, and removing one.
 import arrays
-import json
 import tasks
 import server/scenarios { kill, start, wait }
+import ./samples { drag_station, hose_station, knots_station, ladder_station }
 import ./scenes {
-  Day, ask_among, ask_anywhere, ask_at, call_off, class_of, drag_station, holdup_lines,
-  hose_station, knots_station, ladder_json, ladder_station, mark_all, outcomes, record_of, refusal,
-  report, seats, sent_to, set_limit, set_presence, set_up_day, set_up_station, staffing, time_at,
-  with_server,
+  Day, add_station, ask_among, ask_anywhere, ask_at, call_off, class_of, holdup_lines, mark_all,
+  outcomes, post_station, record_of, refusal, report, seats, sent_to, set_limit, set_presence,
+  set_up_day, staffing, time_at, with_server,
 }
 
 test "a limit is given at setup, changed at any time, and outlasts a restart" with scenarios {
@@ -39,8 +38,7 @@ test "only the chief sets a limit, which is 0 to 20, and nothing else can be set
     expect set_limit(chief, "nowhere", "2").status() == 404
     for limit in ["-1", "21", "1.5"] {
       expect set_limit(chief, knots, limit).status() == 400
-      station = ladder_json.replace(`"tries":2`, `"tries":2,"max_crews":` + limit)
-      expect chief.post("/stations", station).status() == 400
+      expect post_station(chief, drag_station(), [("max_crews", limit)]).status() == 400
     }
 
     for body in [`{}`, `{"max_crews":2,"tries":5}`] {
@@ -120,7 +118,7 @@ test "a station whose only crew was called off can be removed, and its turns are
       set_up_day([knots_station(run_minutes: 8)], trainees: 2)
     for _ in 0..2 { mark_all(ruiz, ask_at(ruiz, knots), "done") }
     mistake = Station { ..hose_station(), rest_minutes: 10 }
-    hose = set_up_station(chief, mistake)
+    hose = add_station(chief, mistake)
     called = ask_anywhere(ruiz)
     expect sent_to(called) == "Hose: Ann, Bo"
     expect refusal(chief.delete("/stations/{hose}")) == "409 in_use"
@@ -155,7 +153,7 @@ test "a station whose only crew was called off can be removed, and its turns are
     expect ask_anywhere(ruiz).text_at("reason") == "finished"
 
     wait(1m)
-    answer = ask_at(ruiz, set_up_station(chief, mistake))
+    answer = ask_at(ruiz, add_station(chief, mistake))
     expect answer.text_at("reason") == "waiting" and time_at(answer, "ready_at") == rest_ends
     expect refusal(chief.delete("/stations/{knots}")) == "409 in_use"
   })
@@ -177,9 +175,8 @@ test "a removed station frees its place among the 30" with scenarios {
     Day { chief, ruiz, stations, .. } = set_up_day(thirty, trainees: 2)
     _ = call_off(ruiz, ask_at(ruiz, stations[0]))
     expect chief.delete("/stations/{stations[0]}").status() == 204
-    expect [hose_station(), drag_station()].map(
-      it => chief.post("/stations", json.encode(it)).status()
-    ) == [201, 409]
+    expect [hose_station(), drag_station()].map(it => post_station(chief, it).status())
+      == [201, 409]
   })
 }
 
