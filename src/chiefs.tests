@@ -1,15 +1,10 @@
 // What one chief may do to another's account.
-import json
 import random
-import server/scenarios { Reply, anonymous, as_user, start }
+import server/scenarios { as_user, start }
 import ./samples { knots_station }
 import ./scenes {
   Day, add_evaluator, ask_at, hand_over, holdup_lines, id_of, log_in, sent_to, set_access,
-  set_password, set_up_day, start_with_chief, with_server,
-}
-
-fn try_login(name: Str, password: Str) -> Reply {
-  anonymous().post("/login", json.object().put("name", name).put("password", password).finish())
+  set_password, set_up_day, settings_for_chief, start_with_chief, try_login, with_server,
 }
 
 test "a new chief can shut out the old one, and take the account back" with scenarios {
@@ -31,7 +26,7 @@ test "a new chief can shut out the old one, and take the account back" with scen
     expect holdup_lines(boss) == ["Knots! stranded_crew 8"]
     expect hand_over(boss, called, id_of(boss, "ruiz")).status() == 200
 
-    start(scenes.chief_settings)
+    start(settings_for_chief("chief"))
     expect try_login("chief", "chief password").status() == 403
     expect set_password(boss, chief_id, "a new password").status() == 204
     expect set_access(boss, chief_id, is_enabled: true).status() == 200
@@ -58,7 +53,7 @@ test "whatever the starts, a chief can manage each earlier account, and no other
     _ = add_evaluator(log_in("chief"), "ruiz")
     for _ in 0..8 {
       name = names[rng.below(names.size)]
-      start(["CHIEF_NAME={name}", "CHIEF_PASSWORD={name} password"])
+      start(settings_for_chief(name))
       _ = added.push_unique(name)
 
       for place, by in added {

@@ -3,8 +3,9 @@ import tasks
 import server/scenarios { kill, start, wait }
 import ./samples { hose_station, knots_station, ladder_station }
 import ./scenes {
-  Day, ask_among, ask_anywhere, ask_at, call_off, holdup_lines, log_in, mark_all, reasons, report,
-  seats, sent_to, set_limit, set_presence, set_up_day, staffing, time_at, wait_until, with_server,
+  Day, ask_among, ask_anywhere, ask_at, call_off, holdup_lines, id_of, log_in, mark_all, reasons,
+  report, seats, sent_to, set_access, set_limit, set_presence, set_up_day, staffing, time_at,
+  wait_until, with_server,
 }
 
 test "an evaluator is sent to the station with the most time left" with scenarios {
@@ -193,10 +194,8 @@ test "an evaluator who has been disabled doesn't shorten a station's time left" 
     Day { chief, ruiz, shaw, stations: [_, _, hose], .. } =
       set_up_day([ladder_station(), knots_station(), hose_station()], trainees: 4)
     _ = call_off(chief, ask_at(chief, hose))
-    called = ask_at(shaw, hose)
-    _ = call_off(shaw, called)
-    access = "/evaluators/{called.text_at("crew.evaluator.id")}/access"
-    _ = chief.put(access, "\{\"is_enabled\":{is_shaw_enabled}}")
+    _ = call_off(shaw, ask_at(shaw, hose))
+    _ = set_access(chief, id_of(chief, "shaw"), is_shaw_enabled)
     expect ask_anywhere(ruiz).text_at("crew.station.name")
       == if is_shaw_enabled { "Ladder" } else { "Hose" }
   })

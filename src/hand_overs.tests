@@ -1,32 +1,19 @@
 // Handing a crew to another evaluator.
 import json
 import tasks
-import server/scenarios { Reply, TestClient, kill, start, stored_rows, wait }
+import server/scenarios { TestClient, kill, start, stored_rows, wait }
 import server/two_worlds
-import ./samples { both_pass, butt_fails, knots_station, ladder_station, tip_passes }
+import ./samples { both_pass, butt_fails, knots_station, ladder_station, tier_passes, tip_passes }
 import ./scenes {
-  Day, ask_anywhere, ask_at, call_off, class_of, hand_over, holdup_lines, id_of, log_in, mark_all,
-  record_of, refusal, report, sent_to, set_limit, set_up_day, staffing, time_at, wait_until,
-  with_server,
+  Day, ask_anywhere, ask_at, call_off, class_of, crew_path, hand_over, holdup_lines, id_of, log_in,
+  mark_all, record_of, refusal, report, sent_to, set_access, set_limit, set_up_day, staffing,
+  time_at, wait_until, with_server,
 }
-
-fn hand_to(chief: TestClient, called: Reply, name: Str) -> Reply {
-  hand_over(chief, called, id_of(chief, name))
-}
-
-fn disable(chief: TestClient, name: Str) {
-  expect chief.put("/evaluators/{id_of(chief, name)}/access", `{"is_enabled":false}`).status()
-    == 200
-}
-
-fn path_of(called: Reply) -> Text { "/crews/{called.text_at("crew.id")}" }
 
 // This field of Ann, Bo and Cy.
 fn first_three(chief: TestClient, field: Str) -> List<Text> {
   class_of(3).map(name => record_of(chief, name).text_at(field))
 }
-
-const tier_passes = `{"role":"tier","marks":["done"]}`
 
 test "a crew that's handed over is the same crew, and is its new evaluator's alone" with scenarios {
   with_server(() => {
@@ -34,9 +21,9 @@ test "a crew that's handed over is the same crew, and is its new evaluator's alo
       set_up_day([ladder_station(rest_minutes: 10), knots_station()], trainees: 4)
     called = ask_at(ruiz, ladder)
     expect sent_to(called) == "Ladder: Ann, Bo, Cy"
-    (nine, crew) = (time_at(called, "crew.called_at"), path_of(called))
+    (nine, crew) = (time_at(called, "crew.called_at"), crew_path(called))
     wait_until(nine + 2m)
-    handed = hand_to(chief, called, "shaw")
+    handed = hand_over(chief, called, id_of(chief, "shaw"))
     expect handed.status() == 200
     for field in ["id", "station", "status", "seats"] {
       expect handed.json_at(field) == called.json_at("crew.{field}")
@@ -76,7 +63,7 @@ test "a hand-over takes no room, and frees none" with scenarios {
     called = ask_at(ruiz, knots)
     expect sent_to(called) == "Knots: Ann"
     _ = set_limit(chief, knots, "0")
-    expect hand_to(chief, called, "shaw").status() == 200
+    expect hand_over(chief, called, id_of(chief, "shaw")).status() == 200
 
     _ = set_limit(chief, knots, "1")
     expect ask_at(ruiz, knots).text_at("reason") == "full"
@@ -91,7 +78,7 @@ test "a hand-over that can't be allowed says why, and changes nothing" with scen
       set_up_day([ladder_station(), knots_station()], trainees: 4)
     called = ask_at(ruiz, knots)
     expect sent_to(called) == "Knots: Ann" and sent_to(ask_at(shaw, knots)) == "Knots: Bo"
-    disable(chief, "tate")
+    expect set_access(chief, id_of(chief, "tate"), is_enabled: false).status() == 200
     saved = stored_rows()
 
     expect hand_over(ruiz, called, id_of(chief, "chief")).status() == 403
@@ -102,19 +89,21 @@ test "a hand-over that can't be allowed says why, and changes nothing" with scen
     }
 
     for body in [`{}`, `{"evaluator":null}`] {
-      expect chief.post("{path_of(called)}/hand-over", body).status() == 400
+      expect chief.post("{crew_path(called)}/hand-over", body).status() == 400
     }
 
     names = ["ruiz", "shaw", "tate"]
-    expect names.map(name => refusal(hand_to(chief, called, name)))
+    expect names.map(name => refusal(hand_over(chief, called, id_of(chief, name))))
       == ["409 crew_out", "409 crew_out", "409 disabled"]
     expect stored_rows() == saved
 
-    disable(chief, "shaw")
-    expect refusal(hand_to(chief, called, "shaw")) == "409 disabled"
+    expect set_access(chief, id_of(chief, "shaw"), is_enabled: false).status() == 200
+    expect refusal(hand_over(chief, called, id_of(chief, "shaw"))) == "409 disabled"
 
     mark_all(ruiz, called, "done")
-    expect names.all(name => refusal(hand_to(chief, called, name)) == "409 crew_ended")
+    expect names.all(
+      name => refusal(hand_over(chief, called, id_of(chief, name))) == "409 crew_ended"
+    )
     expect hand_over(chief, called, "nobody").status() == 404
   })
 }
@@ -125,7 +114,7 @@ test "a retest isn't handed to whoever reported the failure, but may be to whoev
     Day { chief, ruiz, shaw, tate, stations: [ladder, knots] } =
       set_up_day([ladder_station(), knots_station()], trainees: 4)
     first = ask_at(ruiz, knots)
-    _ = hand_to(chief, first, "shaw")
+    _ = hand_over(chief, first, id_of(chief, "shaw"))
     mark_all(shaw, first, "missed")
     for _ in 0..3 { mark_all(shaw, ask_at(shaw, knots), "done") }
     expect ask_at(shaw, knots).text_at("reason") == "needs_other_evaluator"
@@ -133,12 +122,12 @@ test "a retest isn't handed to whoever reported the failure, but may be to whoev
     retest = ask_at(tate, knots)
     expect sent_to(retest) == "Knots: Ann"
     saved = stored_rows()
-    expect refusal(hand_to(chief, retest, "shaw")) == "409 needs_other_evaluator"
+    expect refusal(hand_over(chief, retest, id_of(chief, "shaw"))) == "409 needs_other_evaluator"
     expect stored_rows() == saved
 
     _ = ask_at(shaw, ladder)
-    expect refusal(hand_to(chief, retest, "shaw")) == "409 crew_out"
-    expect hand_to(chief, retest, "ruiz").status() == 200
+    expect refusal(hand_over(chief, retest, id_of(chief, "shaw"))) == "409 crew_out"
+    expect hand_over(chief, retest, id_of(chief, "ruiz")).status() == 200
     mark_all(ruiz, retest, "missed")
     expect record_of(chief, "Ann").text_at("turns.1.outcome") == "out_of_tries"
   })
@@ -152,13 +141,13 @@ test "an evaluator may be handed someone whom they failed in another role" with 
     for pair in ["Di, Cy", "Bo, Ann", "Cy, Di"] {
       called = ask_at(ruiz, ladder)
       expect sent_to(called).starts_with("Ladder: {pair}")
-      expect hand_to(chief, called, "shaw").status() == 200
+      expect hand_over(chief, called, id_of(chief, "shaw")).status() == 200
       mark_all(shaw, called, "done")
     }
 
     retests = ask_at(ruiz, ladder)
     expect sent_to(retests).starts_with("Ladder: Ann, Bo")
-    expect refusal(hand_to(chief, retests, "shaw")) == "409 needs_other_evaluator"
+    expect refusal(hand_over(chief, retests, id_of(chief, "shaw"))) == "409 needs_other_evaluator"
   })
 }
 
@@ -167,9 +156,9 @@ test "a stranded crew runs again under its new evaluator, and no try is used" wi
     Day { chief, ruiz, shaw, stations: [ladder, _], .. } =
       set_up_day([ladder_station(), knots_station()], trainees: 4)
     called = ask_at(ruiz, ladder)
-    disable(chief, "ruiz")
+    expect set_access(chief, id_of(chief, "ruiz"), is_enabled: false).status() == 200
     expect staffing(chief) == ["Knots no_evaluator []", "Ladder stranded_crew []"]
-    _ = hand_to(chief, called, "shaw")
+    _ = hand_over(chief, called, id_of(chief, "shaw"))
     expect staffing(chief) == ["Knots no_evaluator []", `Ladder running ["shaw"]`]
 
     expect call_off(shaw, called).status() == 200
@@ -185,14 +174,14 @@ test "an overdue crew stays overdue, and the chief may take it" with scenarios {
     called = ask_at(ruiz, ladder)
     nine = time_at(called, "crew.called_at")
     wait_until(nine + 16m)
-    _ = hand_to(chief, called, "shaw")
+    _ = hand_over(chief, called, id_of(chief, "shaw"))
     expect staffing(chief)[1] == `Ladder overdue_crew ["ruiz","shaw"]`
     wait_until(nine + 31m)
     expect staffing(chief)[1] == `Ladder overdue_crew ["shaw"]`
 
-    expect hand_to(chief, called, "chief").status() == 200
+    expect hand_over(chief, called, id_of(chief, "chief")).status() == 200
     expect report(chief, called, both_pass).text_at("evaluator.name") == "chief"
-    expect shaw.get(path_of(called)).status() == 404
+    expect shaw.get(crew_path(called)).status() == 404
   })
 }
 
@@ -203,7 +192,7 @@ test "a chief who hands over their own crew is listed for 30 minutes more" with 
       set_up_day([ladder_station(), knots_station()], trainees: 4)
     called = ask_at(chief, ladder)
     wait(1h)
-    _ = hand_to(chief, called, "shaw")
+    _ = hand_over(chief, called, id_of(chief, "shaw"))
     expect refusal(report(chief, called, both_pass)) == "403 not_yours"
     wait(29m)
     expect staffing(chief)[1] == `Ladder overdue_crew ["chief","shaw"]`
@@ -221,7 +210,7 @@ test "it's the last crew of both evaluators, until they get another" with scenar
     at_ladder = ask_at(shaw, ladder)
     expect sent_to(called) == "Knots: Ann" and sent_to(at_ladder) == "Ladder: Bo, Cy, Di"
     mark_all(shaw, at_ladder, "done")
-    _ = hand_to(chief, called, "shaw")
+    _ = hand_over(chief, called, id_of(chief, "shaw"))
     expect staffing(chief) == [`Knots running ["ruiz","shaw"]`, "Ladder no_evaluator []"]
 
     mark_all(shaw, called, "done")
@@ -255,7 +244,7 @@ test "when a report and a hand-over race, just one of them works" with scenarios
     } else {
       expect replies.map(reply => reply.status()) == [404, 200]
       expect (ann.text_at("turns.0.evaluator"), ann.text_at("activity")) == ("shaw", "in_crew")
-      expect shaw.get(path_of(called)).text_at("status") == "out"
+      expect shaw.get(crew_path(called)).text_at("status") == "out"
     }
   })
 }
@@ -299,7 +288,7 @@ test "a crew's old evaluator can't tell what its new one marked" with scenarios 
     Day { chief, ruiz, shaw, stations: [ladder], .. } =
       set_up_day([ladder_station(rest_minutes: 10)], trainees: 3)
     called = ask_at(ruiz, ladder)
-    _ = hand_to(chief, called, "shaw")
+    _ = hand_over(chief, called, id_of(chief, "shaw"))
     _ = worlds.secretly_either(
       owner: shaw,
       outsiders: [ruiz],

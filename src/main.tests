@@ -11,10 +11,10 @@ import ./samples {
   tip_passes,
 }
 import ./scenes {
-  Day, add_evaluator, add_station, ask_among, ask_anywhere, ask_at, call_off, class_of, enroll,
-  evaluator, hand_over, holdup_lines, id_of, log_in, outcomes, post_station, record_of, report,
-  seats, set_access, set_limit, set_presence, set_up_day, staffing, time_at, trainee_path,
-  wait_until, with_server,
+  Day, add_evaluator, add_station, ask_among, ask_anywhere, ask_at, call_off, class_of, crew_path,
+  enroll, hand_over, holdup_lines, id_of, log_in, outcomes, post_station, record_of, report, seats,
+  set_access, set_limit, set_password, set_presence, set_up_day, staffing, time_at, trainee_path,
+  try_login, wait_until, with_server,
 }
 import ./station { Station }
 
@@ -81,7 +81,8 @@ test "an exam has at most 30 stations" with scenarios {
 
 test "an evaluator can read the stations, but can't set up the exam" with scenarios {
   with_server(() => {
-    ruiz = evaluator(log_in("chief"), "ruiz")
+    _ = add_evaluator(log_in("chief"), "ruiz")
+    ruiz = log_in("ruiz")
     expect ruiz.get("/stations").status() == 200
     expect post_station(ruiz, ladder_station()).status() == 403
     expect ruiz.post("/evaluators", `{"name":"twin","password":"twin password"}`).status() == 403
@@ -93,13 +94,13 @@ test "the chief can shut an evaluator out, and let them back in" with scenarios 
     chief = log_in("chief")
     id = add_evaluator(chief, "ruiz")
     ruiz = log_in("ruiz")
-    expect chief.put("/evaluators/{id}/access", `{"is_enabled":false}`).status() == 200
+    expect set_access(chief, id, is_enabled: false).status() == 200
     expect ruiz.get("/stations").status() == 401
     expect chief.get("/evaluators").contains(`"is_enabled":false`)
 
-    expect chief.put("/evaluators/{id}/access", `{"is_enabled":true}`).status() == 200
+    expect set_access(chief, id, is_enabled: true).status() == 200
     expect log_in("ruiz").get("/stations").status() == 200
-    expect chief.put("/evaluators/nobody/access", `{"is_enabled":true}`).status() == 404
+    expect set_access(chief, "nobody", is_enabled: true).status() == 404
   })
 }
 
@@ -109,9 +110,9 @@ test "an evaluator changes their password, and the chief can reset it" with scen
     id = add_evaluator(chief, "ruiz")
     change = `{"old_password":"ruiz password","password":"one of my own"}`
     expect log_in("ruiz").put("/me/password", change).status() == 200
-    expect anonymous().post("/login", "name=ruiz&password=ruiz+password", :form).status() == 401
+    expect try_login("ruiz", "ruiz password").status() == 401
 
-    expect chief.put("/evaluators/{id}/password", `{"password":"ruiz password"}`).status() == 204
+    expect set_password(chief, id, "ruiz password").status() == 204
     expect log_in("ruiz").get("/stations").status() == 200
   })
 }
@@ -119,11 +120,11 @@ test "an evaluator changes their password, and the chief can reset it" with scen
 test "the chief enrolls a trainee, and marks them away" with scenarios {
   with_server(() => {
     chief = log_in("chief")
-    ann = enroll(chief, "Ann")
-    expect chief.post("/trainees", `{"name":" ann"}`).text_at("error") == "taken"
+    _ = enroll(chief, "Ann")
+    expect enroll(chief, " ann").text_at("error") == "taken"
     expect chief.get("/trainees").json_at("trainees.0.is_present") == "true"
 
-    expect chief.put("/trainees/{ann}/presence", `{"is_present":false}`).status() == 200
+    set_presence(chief, "Ann", is_present: false)
     expect chief.get("/trainees").json_at("trainees.0.is_present") == "false"
     expect chief.put("/trainees/nobody/presence", `{"is_present":false}`).status() == 404
   })
@@ -138,9 +139,9 @@ test "an evaluator gets one crew at a time, which only they and the chief can se
     expect called.text_at("crew.seats.1.checklist.0.text") == "Locks the pawls"
     expect ask_at(ruiz, ladder).text_at("error") == "crew_out"
     expect ask_at(shaw, ladder).text_at("reason") == "waiting"
-    expect shaw.post("/stations/nowhere/crews", "").status() == 404
+    expect ask_at(shaw, "nowhere").status() == 404
 
-    crew = "/crews/{called.text_at("crew.id")}"
+    crew = crew_path(called)
     expect [ruiz, chief, shaw].map(client => client.get(crew).status()) == [200, 200, 404]
     expect [ruiz, chief, shaw].map(client => client.get("/crews").int_at("crews.size")) == [1, 1, 0]
   })
@@ -245,7 +246,7 @@ test "a crew, a rest and a failure still count after a power loss" with scenario
     expect reported.text_at("status") == "reported" and reported.text_at("evaluator.name") == "ruiz"
     power_loss()
     start([])
-    expect ruiz.get("/crews/{called.text_at("crew.id")}").body == reported.body
+    expect ruiz.get(crew_path(called)).body == reported.body
     expect ask_at(shaw, ladder).text_at("ready_at") == reported.text_at("seats.0.rest_ends")
 
     for _ in 0..2 {
@@ -295,9 +296,8 @@ test "a crew that's called off rests, and then tries again" with scenarios {
     for by in [chief, ruiz, ruiz] {
       called = ask_at(ruiz, ladder)
       expect seats(called) == ["Ann assessed", "Bo assessed", "Cy helper"]
-      path = "/crews/{called.text_at("crew.id")}/call-off"
-      expect shaw.post(path, "").status() == 404
-      expect outcomes(by.post(path, "")) == ["called_off", "called_off", "called_off"]
+      expect call_off(shaw, called).status() == 404
+      expect outcomes(call_off(by, called)) == ["called_off", "called_off", "called_off"]
       expect report(ruiz, called, both_pass).text_at("error") == "crew_ended"
       expect ask_at(ruiz, ladder).text_at("reason") == "waiting"
       wait(10m)
@@ -514,7 +514,7 @@ test "an evaluator who has been disabled doesn't keep a station running" with sc
     expect holdup_lines(chief) == ["Ladder! running 35"]
 
     _ = set_access(chief, id_of(chief, "ruiz"), is_enabled: false)
-    _ = chief.post("/crews/{called.text_at("crew.id")}/call-off", "")
+    _ = call_off(chief, called)
     expect holdup_lines(chief) == ["Ladder! no_evaluator 35"]
     expect chief.get("/holdups").json_at("stations.0.evaluators") == "[]"
   })
@@ -525,7 +525,7 @@ test "an overdue crew holds up the day, and can still be reported" with scenario
     Day { chief, ruiz, stations: [ladder], .. } =
       set_up_day([ladder_station(rest_minutes: 10)], trainees: 3)
     called = ask_at(ruiz, ladder)
-    (nine, crew) = (time_at(called, "crew.called_at"), "/crews/{called.text_at("crew.id")}")
+    (nine, crew) = (time_at(called, "crew.called_at"), crew_path(called))
     expect time_at(called, "crew.overdue_at") == nine + 15m
 
     wait_until(nine + 15m - 1s)
@@ -672,7 +672,8 @@ test "a station or a trainee can be removed before their first crew, but not dur
   with_server(() => {
     Day { chief, stations: [ladder, spare], .. } =
       set_up_day([ladder_station(rest_minutes: 10), ladder_station("Lader")], trainees: 3)
-    (ann, typo) = (trainee_path(chief, "Ann"), "/trainees/{enroll(chief, "Anm")}")
+    _ = enroll(chief, "Anm")
+    (ann, typo) = (trainee_path(chief, "Ann"), trainee_path(chief, "Anm"))
     _ = ask_at(chief, ladder)
     expect [typo, typo, ann].map(path => chief.delete(path).status()) == [204, 404, 409]
     expect [spare, spare, ladder].map(id => chief.delete("/stations/{id}").status())
@@ -690,7 +691,7 @@ test "when a report and a call-off race, just one of them ends the crew" with sc
         return report(ruiz, called, [butt_fails, tip_passes]).status()
       }
 
-      chief.post("/crews/{called.text_at("crew.id")}/call-off", "").status()
+      call_off(chief, called).status()
     }))
 
     expect statuses.sorted() == [200, 409]
@@ -728,9 +729,10 @@ test "whatever fails, a retry calls one crew, and its report uses one try" with 
 // themselves, and start from the requests that are sent here.
 fn set_up_evaluator(name: Str, rest_minutes: Int) -> Customer {
   chief = log_in("chief")
-  (person, spare_id) = (evaluator(chief, name), add_evaluator(chief, "{name}-spare"))
-  _ = chief.put("/evaluators/{spare_id}/password", `{"password":"a new password"}`)
-  _ = chief.put("/evaluators/{spare_id}/access", `{"is_enabled":false}`)
+  _ = add_evaluator(chief, name)
+  (person, spare_id) = (log_in(name), add_evaluator(chief, "{name}-spare"))
+  _ = set_password(chief, spare_id, "a new password")
+  _ = set_access(chief, spare_id, is_enabled: false)
 
   // Stations and trainees are every evaluator's, so their names have nothing of this one's.
   number = chief.get("/stations").int_at("stations.size")

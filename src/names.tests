@@ -3,7 +3,7 @@ import json
 import random
 import server/scenarios { Reply, TestClient }
 import ./samples { hose_station, knots_station }
-import ./scenes { log_in, post_station, with_server }
+import ./scenes { enroll, log_in, post_station, with_server }
 import ./station { Station }
 
 // Sends a station of this name, with two roles of these names.
@@ -17,7 +17,7 @@ fn post_with_roles(chief: TestClient, name: Str, first: Str, second: Str) -> Rep
 
 // Adds a trainee and a station of this name, and returns the status that both get.
 fn add_both(chief: TestClient, name: Str) -> Int {
-  trainee = chief.post("/trainees", json.object().put("name", name).finish())
+  trainee = enroll(chief, name)
   station = post_station(chief, knots_station(), [("name", json.quote(name))])
   expect trainee.status() == station.status()
   for reply in [copy trainee, station] {

@@ -43,6 +43,8 @@ pub fn knots_station(run_minutes: Int = 4, max_crews: MaxCrews? = none) -> Stati
   }
 }
 
+pub const tier_passes = `{"role":"tier","marks":["done"]}`
+
 pub fn hose_station(max_crews: MaxCrews? = none) -> Station {
   roles: Roles = [graded("nozzle"), graded("backup")]
   Station { name: "Hose", run_minutes: 8, rest_minutes: 0, tries: 2, roles, max_crews }

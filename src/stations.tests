@@ -4,9 +4,9 @@ import tasks
 import server/scenarios { kill, start, wait }
 import ./samples { drag_station, hose_station, knots_station, ladder_station }
 import ./scenes {
-  Day, add_station, ask_among, ask_anywhere, ask_at, call_off, class_of, holdup_lines, mark_all,
-  outcomes, post_station, record_of, refusal, report, seats, sent_to, set_limit, set_presence,
-  set_up_day, staffing, time_at, with_server,
+  Day, add_station, ask_among, ask_anywhere, ask_at, call_off, class_of, crew_path, holdup_lines,
+  id_of, mark_all, outcomes, post_station, record_of, refusal, report, seats, sent_to, set_access,
+  set_limit, set_presence, set_up_day, staffing, time_at, with_server,
 }
 
 test "a limit is given at setup, changed at any time, and outlasts a restart" with scenarios {
@@ -99,10 +99,10 @@ test "an overdue or a stranded crew still takes room, and is shown before `close
   with_server(() => {
     Day { chief, ruiz, shaw, stations: [_, _, hose], .. } =
       set_up_day([ladder_station(), knots_station(), hose_station(max_crews: 1)], trainees: 4)
-    access = "/evaluators/{ask_at(ruiz, hose).text_at("crew.evaluator.id")}/access"
+    expect ask_at(ruiz, hose).status() == 201
     wait(21m)
     for (is_enabled, pace) in [(true, "overdue_crew"), (false, "stranded_crew")] {
-      _ = chief.put(access, "\{\"is_enabled\":{is_enabled}}")
+      _ = set_access(chief, id_of(chief, "ruiz"), is_enabled)
       expect ask_at(shaw, hose).body == `{"reason":"full"}`
       _ = set_limit(chief, hose, "0")
       expect holdup_lines(chief)[0] == "Hose! {pace} 32"
@@ -137,7 +137,7 @@ test "a station whose only crew was called off can be removed, and its turns are
       expect record.text_at("turns.1.outcome") == "called_off"
     }
 
-    expect ruiz.get("/crews/{called.text_at("crew.id")}").body == ended.body
+    expect ruiz.get(crew_path(called)).body == ended.body
     expect refusal(report(ruiz, called, [])) == "409 crew_ended"
     expect ruiz.get("/stations").int_at("stations.size") == 1
     expect holdup_lines(chief) == ["Knots finished 0"]

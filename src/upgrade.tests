@@ -5,9 +5,9 @@ import json
 import server/scenarios { anonymous, becomes_true, kill, move_clock, start, stored_rows }
 import ./main
 import ./scenes {
-  ask_among, ask_anywhere, ask_at, chief_settings, class_of, id_of, log_in, outcomes, record_of,
-  refusal, report, seats, sent_to, set_access, set_limit, set_password, set_presence, staffing,
-  start_with_chief,
+  ask_among, ask_anywhere, ask_at, class_of, enroll, id_of, log_in, outcomes, record_of, refusal,
+  report, seats, sent_to, set_access, set_limit, set_password, set_presence, settings_for_chief,
+  staffing, start_with_chief,
 }
 
 const old_data: [(Str, [u8])] = embed "../test/old_data/"
@@ -28,7 +28,7 @@ const data_with_odd_names: [(Str, [u8])] = embed "../test/data_with_odd_names/"
 // The scene begins at least a minute after that data was written, and before the server has been
 // started.
 fn with_old_data(files: [(Str, [u8])], scene: fn()) {
-  scenarios.run(main.main, autostart: false, settings: chief_settings, () => {
+  scenarios.run(main.main, autostart: false, settings: settings_for_chief("chief"), () => {
     for (name, bytes) in files { scenarios.write_file("data/{name}", bytes) }
     move_clock(1m)
     scene()
@@ -45,7 +45,7 @@ test "old data keeps its turns, tries, retests and open crews" with scenarios {
     expect ann.json_at("remaining.0")
       == `{"station":"Ladder","role":"butt","tries_left":1,"is_retest":true}`
 
-    called = ruiz.post("/stations/{chief.get("/stations").text_at("stations.0.id")}/crews", "")
+    called = ask_at(ruiz, chief.get("/stations").text_at("stations.0.id"))
     expect called.status() == 201
     expect seats(called) == ["Cy assessed", "Ann assessed", "Bo helper"]
 
@@ -90,8 +90,7 @@ test "data from before there were limits has none, and keeps Ruiz at his station
       == ["Hose no_evaluator []", `Knots running ["ruiz"]`, "Ladder no_evaluator []"]
 
     expect sent_to(ask_anywhere(ruiz)) == "Knots: Bo"
-    again = ask_anywhere(ruiz)
-    expect again.status() == 409 and again.text_at("error") == "crew_out"
+    expect refusal(ask_anywhere(ruiz)) == "409 crew_out"
 
     expect set_limit(ruiz, hose, "1").status() == 403
     expect ["-1", "21"].all(limit => set_limit(chief, hose, limit).status() == 400)
@@ -132,8 +131,8 @@ test "names that would now be refused go on working" with scenarios {
     checklists = [`{"role":"tip  man","marks":["missed"]}`, `{"role":"tip man","marks":["done"]}`]
     expect outcomes(report(boss, ask_at(boss, roof), checklists)) == ["passed", "retest"]
 
-    expect refusal(boss.post("/trainees", `{"name":"ANN LEE"}`)) == "409 taken"
-    expect boss.post("/trainees", `{"name":"Bo"}`).status() == 201
+    expect refusal(enroll(boss, "ANN LEE")) == "409 taken"
+    expect enroll(boss, "Bo").status() == 201
     expect boss.delete("/stations/{listed.text_at("stations.1.id")}").status() == 204
     expect record_of(boss, "Ann Lee").text_at("turns.0.station") == "Knots"
   })
