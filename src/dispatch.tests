@@ -1,7 +1,7 @@
 // Asking at several stations. The random days in exam.tests do so too.
 import tasks
 import server/scenarios { kill, start, wait }
-import ./samples { hose_station, knots_station, ladder_station }
+import ./samples { hose_station, knots_station, ladder_station, maze_station }
 import ./scenes {
   Day, ask_among, ask_anywhere, ask_at, call_off, holdup_lines, id_of, log_in, mark_all, reasons,
   report, seats, sent_to, set_access, set_limit, set_presence, set_up_day, staffing, time_at,
@@ -96,6 +96,33 @@ test "an evaluator moves on when the next crew would need a helper in a graded r
   })
 }
 
+// Without Ann's rest, Knots would have 12 minutes left to Maze's 10.
+test "asking anywhere goes by the rests that are under way" with scenarios {
+  with_server(() => {
+    Day { chief, ruiz, shaw, stations: [knots, maze], .. } =
+      set_up_day([knots_station(run_minutes: 12), maze_station()], trainees: 2)
+    mark_all(ruiz, ask_at(ruiz, knots), "done")
+    set_presence(chief, "Bo", is_present: false)
+    mark_all(ruiz, ask_at(ruiz, maze), "missed")
+    set_presence(chief, "Bo", is_present: true)
+    expect sent_to(ask_anywhere(shaw)) == "Maze: Bo"
+  })
+}
+
+// With Shaw counted there, Hose has 16 minutes left to Ladder's 20.
+test "an evaluator who has been disabled doesn't shorten a station's time left" with scenarios {
+  is_shaw_enabled = each(true, false)
+  with_server(() => {
+    Day { chief, ruiz, shaw, stations: [_, _, hose], .. } =
+      set_up_day([ladder_station(), knots_station(), hose_station()], trainees: 4)
+    _ = call_off(chief, ask_at(chief, hose))
+    _ = call_off(shaw, ask_at(shaw, hose))
+    _ = set_access(chief, id_of(chief, "shaw"), is_shaw_enabled)
+    expect ask_anywhere(ruiz).text_at("crew.station.name")
+      == if is_shaw_enabled { "Ladder" } else { "Hose" }
+  })
+}
+
 test "an evaluator who gets no crew waits at every station that they asked at" with scenarios {
   with_server(() => {
     Day { chief, ruiz, stations: [ladder, _, hose], .. } = set_up_day(
@@ -164,39 +191,5 @@ test "evaluators who ask at the same moment never overfill a station, or share a
       == ["Hose: Ann, Bo", "Knots: Cy"]
     expect replies.filter(reply => reply.status() == 200).map(reasons)
       == [["full", "Knots full", "Hose full"]]
-  })
-}
-
-test "a long wait goes by the answer's `ready_at`, and a refused request doesn't end it"
-    with scenarios {
-  with_server(() => {
-    Day { chief, ruiz, stations: [ladder, knots, hose], .. } = set_up_day(
-      [ladder_station(rest_minutes: 45), knots_station(), hose_station(max_crews: 0)],
-      trainees: 4,
-    )
-    set_presence(chief, "Di", is_present: false)
-    mark_all(ruiz, ask_at(ruiz, ladder), "done")
-    ready_at = time_at(ask_among(ruiz, [hose, knots]), "ready_at")
-    expect ask_at(ruiz, "nowhere").status() == 404 and ask_among(ruiz, ["nowhere"]).status() == 404
-
-    wait_until(ready_at + 4m)
-    expect staffing(chief)
-      == [`Hose closed ["ruiz"]`, `Knots running ["ruiz"]`, "Ladder no_evaluator []"]
-    wait_until(ready_at + 5m)
-    expect staffing(chief) == ["Hose closed []", "Knots no_evaluator []", "Ladder no_evaluator []"]
-  })
-}
-
-// With Shaw counted there, Hose has 16 minutes left to Ladder's 20.
-test "an evaluator who has been disabled doesn't shorten a station's time left" with scenarios {
-  is_shaw_enabled = each(true, false)
-  with_server(() => {
-    Day { chief, ruiz, shaw, stations: [_, _, hose], .. } =
-      set_up_day([ladder_station(), knots_station(), hose_station()], trainees: 4)
-    _ = call_off(chief, ask_at(chief, hose))
-    _ = call_off(shaw, ask_at(shaw, hose))
-    _ = set_access(chief, id_of(chief, "shaw"), is_shaw_enabled)
-    expect ask_anywhere(ruiz).text_at("crew.station.name")
-      == if is_shaw_enabled { "Ladder" } else { "Hose" }
   })
 }

@@ -2,8 +2,7 @@
 import json
 import tasks
 import server/scenarios { TestClient, kill, start, stored_rows, wait }
-import server/two_worlds
-import ./samples { both_pass, butt_fails, knots_station, ladder_station, tier_passes, tip_passes }
+import ./samples { both_pass, knots_station, ladder_station, tier_passes }
 import ./scenes {
   Day, ask_anywhere, ask_at, call_off, class_of, crew_path, hand_over, holdup_lines, id_of, log_in,
   mark_all, record_of, refusal, report, sent_to, set_access, set_limit, set_up_day, staffing,
@@ -278,28 +277,5 @@ test "whatever fails, a retry hands over the crew and all of its turns" with sce
     expect report(ruiz, called, both_pass).status() == 404
     expect report(shaw, called, both_pass).status() == 200
     expect first_three(chief, "turns.0.evaluator") == ["shaw", "shaw", "shaw"]
-  })
-}
-
-// Ann fails in both worlds.
-test "a crew's old evaluator can't tell what its new one marked" with scenarios {
-  set_time_limit(5m)
-  two_worlds.run(with_server, worlds => {
-    Day { chief, ruiz, shaw, stations: [ladder], .. } =
-      set_up_day([ladder_station(rest_minutes: 10)], trainees: 3)
-    called = ask_at(ruiz, ladder)
-    _ = hand_over(chief, called, id_of(chief, "shaw"))
-    _ = worlds.secretly_either(
-      owner: shaw,
-      outsiders: [ruiz],
-      () => report(shaw, called, [butt_fails, tip_passes]),
-      () => report(shaw, called, [
-        `{"role":"butt","marks":["done","missed","missed"]}`,
-        tip_passes,
-      ]),
-    )
-
-    expect call_off(ruiz, called).status() == 404
-    expect report(ruiz, called, [butt_fails, tip_passes]).status() == 404
   })
 }

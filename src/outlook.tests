@@ -1,9 +1,52 @@
-// The reasons that are given while a trainee is away.
-import server/scenarios
-import ./samples { drag_station, knots_station }
+// The reason that an evaluator is given when there is no crew for them.
+import server/scenarios { wait }
+import ./samples {
+  both_pass, butt_fails, butt_passes, drag_station, hose_station, knots_station, ladder_station,
+  tip_is_spoiled, tip_passes,
+}
 import ./scenes {
-  Day, add_station, ask_anywhere, ask_at, holdup_lines, mark_all, reasons, seats, sent_to,
-  set_limit, set_presence, set_up_day, with_server,
+  Day, add_station, ask_anywhere, ask_at, enroll, holdup_lines, mark_all, reasons, report, seats,
+  sent_to, set_limit, set_presence, set_up_day, with_server,
+}
+
+test "an evaluator who gets no crew is told why, and when to come back" with scenarios {
+  with_server(() => {
+    Day { chief, ruiz, shaw, stations: [ladder], .. } =
+      set_up_day([ladder_station(rest_minutes: 10)], trainees: 2)
+    expect ask_at(ruiz, ladder).text_at("reason") == "short_handed"
+
+    _ = enroll(chief, "Cy")
+    first = ask_at(ruiz, ladder)
+    expect ask_at(shaw, ladder).body == `{"reason":"waiting"}`
+    rest_ends = report(ruiz, first, both_pass).text_at("seats.0.rest_ends")
+    expect ask_at(shaw, ladder).text_at("ready_at") == rest_ends
+
+    for butt in [butt_passes, butt_fails] {
+      wait(10m)
+      expect report(ruiz, ask_at(ruiz, ladder), [butt, tip_passes]).status() == 200
+    }
+
+    expect ask_at(ruiz, ladder).text_at("reason") == "needs_other_evaluator"
+    wait(10m)
+    expect report(shaw, ask_at(shaw, ladder), [butt_passes]).status() == 200
+    expect ask_at(ruiz, ladder).text_at("reason") == "finished"
+  })
+}
+
+test "a station that any other evaluator could run isn't called short-handed" with scenarios {
+  with_server(() => {
+    Day { chief, ruiz, shaw, stations: [ladder], .. } =
+      set_up_day([ladder_station(rest_minutes: 10)], trainees: 3)
+    for _ in 0..3 {
+      expect report(ruiz, ask_at(ruiz, ladder), [butt_fails, tip_is_spoiled]).status() == 200
+      wait(10m)
+    }
+
+    // Ruiz could assess any of them at the tip, but none of them may take the butt for Ruiz.
+    expect ask_at(ruiz, ladder).text_at("reason") == "needs_other_evaluator"
+    expect chief.get("/holdups").text_at("stations.0.pace") == "needs_other_evaluator"
+    expect ask_at(shaw, ladder).status() == 201
+  })
 }
 
 test "another evaluator is sent for only if they could make a crew" with scenarios {
@@ -52,5 +95,21 @@ test "the evaluator and the chief are both told when all who need a station are 
       expect ask_at(ruiz, knots).body == `{"reason":"finished"}`
       expect holdup_lines(chief)[1] == "Knots finished 0"
     }
+  })
+}
+
+test "a station without room gives the first reason that fits" with scenarios {
+  with_server(() => {
+    Day { chief, ruiz, shaw, stations: [ladder, knots, hose], .. } =
+      set_up_day([ladder_station(), knots_station(max_crews: 1), hose_station()], trainees: 4)
+    for name in ["Cy", "Di"] { set_presence(chief, name, is_present: false) }
+    expect ask_at(ruiz, ladder).body == `{"reason":"short_handed"}`
+    _ = set_limit(chief, ladder, "0")
+    expect ask_at(ruiz, ladder).body == `{"reason":"closed"}`
+
+    for _ in 0..2 { mark_all(ruiz, ask_at(ruiz, knots), "missed") }
+    _ = ask_at(shaw, knots)
+    expect ask_at(ruiz, knots).body == `{"reason":"needs_other_evaluator"}`
+    expect ask_at(chief, knots).body == `{"reason":"full"}`
   })
 }

@@ -1,13 +1,80 @@
-// The room at a station, and removing one.
+// Setting up a station, the room that it has, and removing it.
 import arrays
+import json
 import tasks
-import server/scenarios { kill, start, wait }
+import server/scenarios { anonymous, kill, start, wait }
 import ./samples { drag_station, hose_station, knots_station, ladder_station }
 import ./scenes {
   Day, add_station, ask_among, ask_anywhere, ask_at, call_off, class_of, crew_path, holdup_lines,
-  id_of, mark_all, outcomes, post_station, record_of, refusal, report, seats, sent_to, set_access,
-  set_limit, set_presence, set_up_day, staffing, time_at, with_server,
+  id_of, log_in, mark_all, outcomes, post_station, record_of, refusal, report, seats, sent_to,
+  set_access, set_limit, set_up_day, staffing, time_at, with_server,
 }
+import ./station { Station }
+
+// --- Setting up
+
+test "the chief adds a station, which survives a crash" with scenarios {
+  with_server(() => {
+    chief = log_in("chief")
+    expect post_station(anonymous(), ladder_station()).status() == 401
+    id = add_station(chief, ladder_station())
+    expect post_station(chief, ladder_station("LADDER")).text_at("error") == "taken"
+
+    kill()
+    start([])
+    listed = chief.get("/stations")
+    expect listed.int_at("stations.size") == 1 and listed.text_at("stations.0.id") == id
+    expect listed.text_at("stations.0.roles.1.checklist.0.text") == "Locks the pawls"
+  })
+}
+
+// The other scenes encode a `Station`, so they wouldn't notice if a field were renamed or required.
+test "a station's body may leave out the fields that have defaults" with scenarios {
+  with_server(() => {
+    added = log_in("chief").post(
+      "/stations",
+      `
+        {"name":"Ladder","run_minutes":5,"rest_minutes":10,"tries":2,"roles":[
+          {"name":"butt","allowed_misses":1,"checklist":[
+            {"text":"Checks overhead","is_critical":true},{"text":"Heels"},{"text":"Calls commands"}]},
+          {"name":"tip","checklist":[{"text":"Locks the pawls"}]},
+          {"name":"spotter"}]}
+        `,
+    )
+    expect added.status() == 201
+    expect json.decode<Station>(added.body) == ladder_station(rest_minutes: 10)
+  })
+}
+
+test "a station that makes no sense is refused" with scenarios {
+  with_server(() => {
+    chief = log_in("chief")
+    faults: List<(Text, Text)> = [
+      ("name", `" "`),
+      ("tries", "0"),
+      ("rest_minutes", "-1"),
+      ("roles.0.allowed_misses", "3"),
+      ("roles.2.name", `"Tip"`),
+      ("roles", `[{"name":"ungraded"}]`),
+    ]
+
+    for fault in faults {
+      expect post_station(chief, ladder_station(), [fault]).status() == 400
+    }
+  })
+}
+
+test "an exam has at most 30 stations" with scenarios {
+  with_server(() => {
+    chief = log_in("chief")
+    for i in 1..=31 {
+      reply = post_station(chief, ladder_station("Ladder {i}"))
+      expect reply.status() == if i <= 30 { 201 } else { 409 }
+    }
+  })
+}
+
+// --- Room
 
 test "a limit is given at setup, changed at any time, and outlasts a restart" with scenarios {
   with_server(() => {
@@ -79,22 +146,6 @@ test "every crew that's out takes room, and a lower limit ends none" with scenar
   })
 }
 
-test "a station without room gives the first reason that fits" with scenarios {
-  with_server(() => {
-    Day { chief, ruiz, shaw, stations: [ladder, knots, hose], .. } =
-      set_up_day([ladder_station(), knots_station(max_crews: 1), hose_station()], trainees: 4)
-    for name in ["Cy", "Di"] { set_presence(chief, name, is_present: false) }
-    expect ask_at(ruiz, ladder).body == `{"reason":"short_handed"}`
-    _ = set_limit(chief, ladder, "0")
-    expect ask_at(ruiz, ladder).body == `{"reason":"closed"}`
-
-    for _ in 0..2 { mark_all(ruiz, ask_at(ruiz, knots), "missed") }
-    _ = ask_at(shaw, knots)
-    expect ask_at(ruiz, knots).body == `{"reason":"needs_other_evaluator"}`
-    expect ask_at(chief, knots).body == `{"reason":"full"}`
-  })
-}
-
 test "an overdue or a stranded crew still takes room, and is shown before `closed`" with scenarios {
   with_server(() => {
     Day { chief, ruiz, shaw, stations: [_, _, hose], .. } =
@@ -108,6 +159,18 @@ test "an overdue or a stranded crew still takes room, and is shown before `close
       expect holdup_lines(chief)[0] == "Hose! {pace} 32"
       _ = set_limit(chief, hose, "1")
     }
+  })
+}
+
+// --- Removing
+
+test "a station can be removed before its first crew, but not during it" with scenarios {
+  with_server(() => {
+    Day { chief, stations: [ladder, typo], .. } =
+      set_up_day([ladder_station(), ladder_station("Lader")], trainees: 3)
+    _ = ask_at(chief, ladder)
+    expect [typo, typo, ladder].map(id => chief.delete("/stations/{id}").status())
+      == [204, 404, 409]
   })
 }
 

@@ -1,10 +1,38 @@
-// What one chief may do to another's account.
+// Logging in and out, and what a chief may do to an evaluator's account or to another chief's.
 import random
 import server/scenarios { as_user, start }
 import ./samples { knots_station }
 import ./scenes {
   Day, add_evaluator, ask_at, hand_over, holdup_lines, id_of, log_in, sent_to, set_access,
   set_password, set_up_day, settings_for_chief, start_with_chief, try_login, with_server,
+}
+
+test "the chief can shut an evaluator out, and let them back in" with scenarios {
+  with_server(() => {
+    chief = log_in("chief")
+    id = add_evaluator(chief, "ruiz")
+    ruiz = log_in("ruiz")
+    expect set_access(chief, id, is_enabled: false).status() == 200
+    expect ruiz.get("/stations").status() == 401
+    expect chief.get("/evaluators").contains(`"is_enabled":false`)
+
+    expect set_access(chief, id, is_enabled: true).status() == 200
+    expect log_in("ruiz").get("/stations").status() == 200
+    expect set_access(chief, "nobody", is_enabled: true).status() == 404
+  })
+}
+
+test "an evaluator changes their password, and the chief can reset it" with scenarios {
+  with_server(() => {
+    chief = log_in("chief")
+    id = add_evaluator(chief, "ruiz")
+    change = `{"old_password":"ruiz password","password":"one of my own"}`
+    expect log_in("ruiz").put("/me/password", change).status() == 200
+    expect try_login("ruiz", "ruiz password").status() == 401
+
+    expect set_password(chief, id, "ruiz password").status() == 204
+    expect log_in("ruiz").get("/stations").status() == 200
+  })
 }
 
 test "a new chief can shut out the old one, and take the account back" with scenarios {
