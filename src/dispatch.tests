@@ -4,8 +4,8 @@ import server/scenarios { kill, start, wait }
 import ./samples { hose_station, knots_station, ladder_station, maze_station }
 import ./scenes {
   Day, ask_among, ask_anywhere, ask_at, call_off, holdup_lines, id_of, log_in, mark_all, reasons,
-  report, seats, sent_to, set_access, set_limit, set_presence, set_up_day, staffing, time_at,
-  wait_until, with_server,
+  refusal, report, seats, sent_to, set_access, set_limit, set_presence, set_up_day, staffing,
+  time_at, wait_until, with_server,
 }
 
 test "an evaluator is sent to the station with the most time left" with scenarios {
@@ -167,6 +167,17 @@ test "a closed station that nobody needs is finished, and another can be reopene
 
     expect not set_limit(chief, ladder, "null").contains("max_crews")
     expect ask_anywhere(ruiz).text_at("crew.station.name") == "Ladder"
+  })
+}
+
+test "a bad list or an unknown station is refused before a crew that's out" with scenarios {
+  with_server(() => {
+    Day { ruiz, stations: [knots], .. } = set_up_day([knots_station()], trainees: 2)
+    expect sent_to(ask_at(ruiz, knots)) == "Knots: Ann"
+    expect ask_at(ruiz, "nowhere").status() == 404
+    expect ask_among(ruiz, [knots, "nowhere"]).status() == 404
+    expect ask_among(ruiz, []).status() == 400
+    expect refusal(ask_anywhere(ruiz)) == "409 crew_out"
   })
 }
 

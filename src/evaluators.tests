@@ -1,10 +1,11 @@
 // Logging in and out, and what a chief may do to an evaluator's account or to another chief's.
 import random
 import server/scenarios { as_user, start }
-import ./samples { knots_station }
+import ./samples { knots_station, tier_passes }
 import ./scenes {
-  Day, add_evaluator, ask_at, hand_over, holdup_lines, id_of, log_in, sent_to, set_access,
-  set_password, set_up_day, settings_for_chief, start_with_chief, try_login, with_server,
+  Day, add_evaluator, ask_at, call_off, crew_path, hand_over, holdup_lines, id_of, log_in, mark_all,
+  outcomes, refusal, report, seats, sent_to, set_access, set_password, set_up_day,
+  settings_for_chief, staffing, start_with_chief, try_login, with_server,
 }
 
 test "the chief can shut an evaluator out, and let them back in" with scenarios {
@@ -32,6 +33,19 @@ test "an evaluator changes their password, and the chief can reset it" with scen
 
     expect set_password(chief, id, "ruiz password").status() == 204
     expect log_in("ruiz").get("/stations").status() == 200
+  })
+}
+
+test "logging out ends just that token, and leaves the evaluator's crew out" with scenarios {
+  with_server(() => {
+    Day { chief, ruiz, stations: [knots], .. } = set_up_day([knots_station()], trainees: 2)
+    second_login = log_in("ruiz")
+    called = ask_at(ruiz, knots)
+    expect sent_to(called) == "Knots: Ann"
+    expect ruiz.post("/logout", "").status() == 204
+    expect ruiz.get("/crews").status() == 401
+    expect staffing(chief) == [`Knots running ["ruiz"]`]
+    expect outcomes(report(second_login, called, [tier_passes])) == ["passed"]
   })
 }
 
@@ -67,6 +81,23 @@ test "a new chief can shut out the old one, and take the account back" with scen
     for id in [chief_id, boss_id] {
       expect set_access(third, id, is_enabled: false).status() == 200
     }
+  })
+}
+
+test "a new chief oversees every crew, and counts as another evaluator at a retest" with scenarios {
+  with_server(() => {
+    Day { chief, ruiz, stations: [knots], .. } = set_up_day([knots_station()], trainees: 1)
+    mark_all(chief, ask_at(chief, knots), "missed")
+    expect ask_at(chief, knots).text_at("reason") == "needs_other_evaluator"
+    called = ask_at(ruiz, knots)
+    expect sent_to(called) == "Knots: Ann"
+
+    boss = start_with_chief("boss")
+    expect boss.get(crew_path(called)).body == called.json_at("crew")
+    expect boss.get("/crews").json_at("crews") == "[{called.json_at("crew")}]"
+    expect refusal(report(boss, called, [tier_passes])) == "403 not_yours"
+    expect call_off(boss, called).status() == 200
+    expect seats(ask_at(boss, knots)) == ["Ann assessed"]
   })
 }
 

@@ -5,9 +5,10 @@ import ./samples {
   tip_is_spoiled, tip_passes,
 }
 import ./scenes {
-  Day, add_station, ask_anywhere, ask_at, enroll, holdup_lines, mark_all, reasons, report, seats,
-  sent_to, set_limit, set_presence, set_up_day, with_server,
+  Day, add_station, ask_anywhere, ask_at, class_of, enroll, holdup_lines, mark_all, outcomes,
+  reasons, record_of, report, seats, sent_to, set_limit, set_presence, set_up_day, with_server,
 }
+import ./station { Station }
 
 test "an evaluator who gets no crew is told why, and when to come back" with scenarios {
   with_server(() => {
@@ -46,6 +47,29 @@ test "a station that any other evaluator could run isn't called short-handed" wi
     expect ask_at(ruiz, ladder).text_at("reason") == "needs_other_evaluator"
     expect chief.get("/holdups").text_at("stations.0.pace") == "needs_other_evaluator"
     expect ask_at(shaw, ladder).status() == 201
+  })
+}
+
+test "the only trainee who may fill one role can't be assessed in another" with scenarios {
+  with_server(() => {
+    Day { chief, ruiz, shaw, stations: [hose], .. } =
+      set_up_day([Station { ..hose_station(), tries: 1 }], trainees: 2)
+    mark_all(ruiz, ask_at(ruiz, hose), "done")
+    swapped = ask_at(ruiz, hose)
+    expect sent_to(swapped) == "Hose: Bo, Ann"
+    checklists = [
+      `{"role":"nozzle","marks":["missed"]}`,
+      `{"role":"backup","marks":["spoiled"],"partner":"nozzle"}`,
+    ]
+
+    expect outcomes(report(ruiz, swapped, checklists)) == ["out_of_tries", "voided"]
+    for by in [ruiz, shaw] { expect ask_at(by, hose).text_at("reason") == "short_handed" }
+    expect holdup_lines(chief) == ["Hose! short_handed 8"]
+    expect class_of(2).map(name => record_of(chief, name).text_at("standing"))
+      == ["in_progress", "failed"]
+
+    _ = enroll(chief, "Cy")
+    expect seats(ask_at(ruiz, hose)) == ["Cy assessed", "Ann assessed"]
   })
 }
 

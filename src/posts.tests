@@ -1,9 +1,26 @@
 // Where an evaluator counts as being, and for how long.
 import server/scenarios { TestClient, kill, start, wait }
-import ./samples { both_pass, hose_station, knots_station, ladder_station }
+import ./samples { both_pass, drag_station, hose_station, knots_station, ladder_station }
 import ./scenes {
-  Day, add_station, ask_among, ask_at, id_of, mark_all, report, set_access, set_presence,
+  Day, add_station, ask_among, ask_at, id_of, mark_all, reasons, report, set_access, set_presence,
   set_up_day, staffing, time_at, wait_until, with_server,
+}
+
+test "each request that gets no crew moves the evaluator to just the stations that it names"
+    with scenarios {
+  with_server(() => {
+    Day { chief, ruiz, stations: [knots, drag], .. } =
+      set_up_day([knots_station(max_crews: 0), drag_station()], trainees: 1)
+    expect reasons(ask_among(ruiz, [drag, knots, drag]))
+      == ["closed", "Knots closed", "Drag short_handed"]
+    expect staffing(chief) == [`Drag short_handed ["ruiz"]`, `Knots closed ["ruiz"]`]
+
+    expect ask_at(ruiz, drag).body == `{"reason":"short_handed"}`
+    expect staffing(chief) == [`Drag short_handed ["ruiz"]`, "Knots closed []"]
+
+    expect reasons(ask_among(ruiz, [knots])) == ["closed", "Knots closed"]
+    expect staffing(chief) == ["Drag no_evaluator []", `Knots closed ["ruiz"]`]
+  })
 }
 
 // Ruiz reports two passes at 9:05 and asks again at 9:06. Returns the `ready_at` that he's given.

@@ -4,10 +4,13 @@ import random
 import tasks
 import server/scenarios { Reply, TestClient, stored_rows, wait }
 import ./samples {
-  both_pass, butt_fails, butt_is_spoiled, butt_passes, ladder_station, tip_fails, tip_is_spoiled,
-  tip_passes,
+  both_pass, butt_fails, butt_is_spoiled, butt_passes, knots_station, ladder_station, tip_fails,
+  tip_is_spoiled, tip_passes,
 }
-import ./scenes { Day, ask_at, call_off, outcomes, report, seats, set_up_day, with_server }
+import ./scenes {
+  Day, ask_at, call_off, outcomes, record_of, refusal, report, seats, set_presence, set_up_day,
+  with_server,
+}
 import ./station { Station }
 
 test "a report has to fit the crew, comes from its evaluator, and is final" with scenarios {
@@ -33,6 +36,26 @@ test "a report has to fit the crew, comes from its evaluator, and is final" with
 
     expect [shaw, chief, ruiz, ruiz].map(by => report(by, called, both_pass).status())
       == [404, 403, 200, 409]
+  })
+}
+
+test "a role has to be spelled as its station spells it" with scenarios {
+  with_server(() => {
+    Day { ruiz, stations: [knots], .. } = set_up_day([knots_station()], trainees: 2)
+    expect refusal(report(ruiz, ask_at(ruiz, knots), [`{"role":"Tier","marks":["missed"]}`]))
+      == "400 missing_checklist"
+  })
+}
+
+test "a trainee who is marked away while in a crew is still graded" with scenarios {
+  with_server(() => {
+    Day { chief, ruiz, stations: [knots], .. } = set_up_day([knots_station()], trainees: 2)
+    called = ask_at(ruiz, knots)
+    set_presence(chief, "Ann", is_present: false)
+    expect record_of(chief, "Ann").text_at("activity") == "in_crew"
+    expect outcomes(report(ruiz, called, [`{"role":"tier","marks":["missed"]}`])) == ["retest"]
+    ann = record_of(chief, "Ann")
+    expect ann.text_at("activity") == "away" and ann.int_at("remaining.0.tries_left") == 1
   })
 }
 

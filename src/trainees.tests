@@ -1,9 +1,9 @@
 // Enrolling and removing trainees, and what the chief sees of their progress.
 import server/scenarios { wait }
-import ./samples { butt_fails, butt_passes, ladder_station, tip_passes }
+import ./samples { butt_fails, butt_passes, knots_station, ladder_station, tip_passes }
 import ./scenes {
-  Day, ask_at, enroll, log_in, record_of, report, set_presence, set_up_day, trainee_path,
-  with_server,
+  Day, ask_at, call_off, enroll, log_in, record_of, refusal, report, set_presence, set_up_day,
+  trainee_path, with_server,
 }
 
 test "the chief enrolls a trainee, and marks them away" with scenarios {
@@ -26,6 +26,17 @@ test "a trainee can be removed before their first crew, but not during it" with 
     (ann, typo) = (trainee_path(chief, "Ann"), trainee_path(chief, "Anm"))
     _ = ask_at(chief, ladder)
     expect [typo, typo, ann].map(path => chief.delete(path).status()) == [204, 404, 409]
+  })
+}
+
+test "even a crew that's called off keeps a trainee enrolled, and a removal frees the name"
+    with scenarios {
+  with_server(() => {
+    Day { chief, ruiz, stations: [knots], .. } = set_up_day([knots_station()], trainees: 2)
+    expect call_off(chief, ask_at(ruiz, knots)).status() == 200
+    expect refusal(chief.delete(trainee_path(chief, "Ann"))) == "409 in_use"
+    expect chief.delete(trainee_path(chief, "Bo")).status() == 204
+    expect enroll(chief, "BO").status() == 201
   })
 }
 
