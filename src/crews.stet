@@ -9,7 +9,6 @@ import ./dispatch
 import ./exam
 import ./grading { Mark }
 import ./outlook { Outlook }
-import ./queue { Lane }
 import ./state { chief_role, database, State }
 import ./station { Name, Station, Step }
 import ./trainee { Trainee }

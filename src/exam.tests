@@ -309,7 +309,7 @@ fn ask(edit state: State, edit model: Model, edit tx: Tx, plan: Plan) {
   }
 }
 
-// How much this crew is to be preferred to another station's, as the ticket has it.
+// How much this crew is to be preferred to another station's, as README.md has it.
 fn Model.worth(self, crew: [Text], plan: Plan, evaluator: Text, now: Moment) -> List<Int> {
   roles = List<Int>.filled_by(plan.size(), role => role)
   (helped, assessed) = (
@@ -418,7 +418,7 @@ fn try_removal(edit state: State, edit model: Model, place: Size) {
   state.stations.insert(model.plans[place].id, model.plans[place].station())
 }
 
-// Why the chief may not hand this crew to that evaluator, as the ticket and the spec have it.
+// Why the chief may not hand this crew to that evaluator, as README.md has it.
 fn Model.refusal(self, crew: ModelCrew, to: Text) -> Text? {
   if @disabled.has(to) { return "disabled" }
   if @out.has(to) { return "crew_out" }

@@ -1,6 +1,5 @@
-// test/old_data is a data folder from the last release that kept turns in a trainee's row, as a
-// scene left it. At a station with no rest, Ruiz failed Ann at the butt and called off 100 crews,
-// after which that release refused him. Shaw then called Di, Ed and Flo, who are still out.
+// Data that earlier releases saved. Each folder under test/ is named for what sets its release
+// apart.
 import json
 import server/scenarios { anonymous, becomes_true, kill, move_clock, start, stored_rows }
 import ./main
@@ -10,10 +9,13 @@ import ./scenes {
   staffing, start_with_chief,
 }
 
-const old_data: [(Str, [u8])] = embed "../test/old_data/"
+// This is from the last release that kept turns in a trainee's own row. At a station with no rest,
+// Ruiz failed Ann at the butt and called off 100 crews, after which that release refused him. Shaw
+// then called Di, Ed and Flo, who are still out.
+const data_before_turn_rows: [(Str, [u8])] = embed "../test/data_before_turn_rows/"
 
-// This is from the last release that had no limits. At the owner's three stations, Ruiz has passed
-// Ann at Knots.
+// This is from the last release that had no limits. Its stations are Ladder, Knots and Hose, and
+// Ruiz has passed Ann at Knots.
 const data_before_limits: [(Str, [u8])] = embed "../test/data_before_limits/"
 
 // This is from the last release that had no hand-overs. Tate has passed Ann at Knots, and Ruiz is
@@ -36,7 +38,7 @@ fn with_old_data(files: [(Str, [u8])], scene: fn()) {
 }
 
 test "old data keeps its turns, tries, retests and open crews" with scenarios {
-  with_old_data(old_data, () => {
+  with_old_data(data_before_turn_rows, () => {
     start([])
     (chief, ruiz, shaw) = (log_in("chief"), log_in("ruiz"), log_in("shaw"))
     ann = record_of(chief, "Ann")
@@ -63,7 +65,7 @@ test "old data keeps its turns, tries, retests and open crews" with scenarios {
 // This runs many times, with a crash, a power loss or a bad disk at each write in turn.
 test "whatever fails during the upgrade, no turn is lost" with scenarios {
   set_time_limit(120s)
-  with_old_data(old_data, () => {
+  with_old_data(data_before_turn_rows, () => {
     simulate(() => start([]))
 
     // A start whose tasks are resumed late may not be listening yet.
