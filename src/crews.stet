@@ -109,7 +109,7 @@ fn next_crew(caller: SignedIn<Text>, request: Request, id: Str) -> Response {
       return Created(Called { crew: view(state, crew_id) }).respond()
     }
 
-    forecast = exam.put_off(edit state, tx, id)
+    forecast = exam.put_off(edit state, tx, id, evaluator.name)
     http.json_of(200, NoCrew { reason: forecast.outlook, ready_at: forecast.ready_at })
   })
 }

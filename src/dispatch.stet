@@ -6,8 +6,9 @@ import server/saved_state { Tx }
 import ./exam
 import ./holdups
 import ./outlook { Forecast }
+import ./posts
 import ./queue { Lane }
-import ./state { Post, State }
+import ./state { State }
 
 // Calls a crew at one of the `asked` stations, and returns its id. `disabled` has the ids of the
 // evaluators who can't sign in.
@@ -88,7 +89,7 @@ fn choice_at(
   rank = Rank {
     has_no_retest: not has_retest,
     graded_helpers,
-    is_elsewhere: state.last_station(evaluator) != station_id,
+    is_elsewhere: posts.last_station(state, evaluator) != station_id,
     minus_minutes_left: -holdups.minutes_left_at(state, station_id, lane.station, disabled, now),
   }
 
@@ -108,7 +109,6 @@ pub fn put_off(edit state: State, tx: Tx, asked: [Text], evaluator_name: Str) ->
 
   most_hopeful = stations.map(it => it.forecast.outlook).min_by(each => Int(each)) else :finished
   ready_at = stations.filter_map(it => it.forecast.ready_at).min()
-  post = Post { stations: stations.map(it => it.id), evaluator_name, last_seen: tx.now, ready_at }
-  state.posts.put(tx.user_id, post)
+  posts.note_wait(edit state, tx, evaluator_name, stations.map(it => it.id), ready_at)
   Wait { overall: Forecast { outlook: most_hopeful, ready_at }, stations }
 }

@@ -10,8 +10,9 @@ import server/saved_state { Tx }
 import ./crew { Crew, Sheet }
 import ./grading
 import ./outlook { Forecast }
+import ./posts
 import ./queue { Lane }
-import ./state { chief_role, Post, State }
+import ./state { chief_role, State }
 import ./station { Role, Station }
 import ./turns { Duty, Finish, Skill, Turn }
 
@@ -22,11 +23,4 @@ fn crew_still_out(state: State, id: Str) -> Crew {
   }
 
   crew
-}
-
-// The crew is leaving its evaluator, who has been seen just now only if they're the one asking.
-fn note_if_seen(edit state: State, tx: Tx, crew: Crew) {
-  if tx.user_id == crew.evaluator {
-    _ = state.posts.update(crew.evaluator, post => post.last_seen = tx.now)
-  }
 }

@@ -289,7 +289,7 @@ fn ask(edit state: State, edit model: Model, edit tx: Tx, plan: Plan) {
   }
 
   expect crews.is_empty()
-  forecast = put_off(edit state, tx, plan.id)
+  forecast = put_off(edit state, tx, plan.id, evaluator)
   expect forecast.outlook == model.outlook(plan, evaluator, now)
 
   // A reason has to point to what would help: time, another evaluator, or else more trainees.
@@ -617,8 +617,11 @@ fn play_best_case(plan: Plan, class_size: Size, staff: [Text]) -> (Int, Int) {
     for i, by in staff {
       if state.has_crew_out(by) { continue }
       var tx = saved_state.fake_tx(by, now + 1ms * i)  // so that its ids are its own
-      id = call_crew(edit state, edit tx, plan.id, by) else continue
-      out.push((by, id, minute + plan.run_minutes))
+      if call_crew(edit state, edit tx, plan.id, by) is some(id) {
+        out.push((by, id, minute + plan.run_minutes))
+      } else {
+        _ = put_off(edit state, tx, plan.id, by)
+      }
     }
 
     left = holdups.list(state, Set<Text>(), now)[0].minutes_left

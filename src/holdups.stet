@@ -1,15 +1,10 @@
 // What the chief sees of each station: how much is left to do there, and what's in the way.
 import json { Json }
 import ./outlook
+import ./posts { Evaluator }
 import ./state { State }
 import ./station { MaxCrews, Station }
 import ./turns { Skill, Turns }
-
-// An evaluator with no crew out counts as being at their last stations for this long.
-const presence = 30m
-
-// One who was told when to come back also counts until this long after that.
-const grace = 5m
 
 // A stalled station won't finish until the chief steps in.
 pub table Pace          | is_stalled: Bool {
@@ -77,7 +72,7 @@ pub fn list(state: State, disabled: Set<Text>, now: Moment) -> List<Holdup> {
       outlasts_rests(holdups[i].minutes_left, state, stations[i].0, stations[i].1, now)
     }
 
-    staff = staff_at(state, id, disabled, now)
+    staff = posts.staff_at(state, id, disabled, now)
     var holdup = measure(state, id, station, staff, present, away, now)
     prove outlasts_rests(holdup.minutes_left, state, id, station, now)
     if stuck_crew(state, id, station, disabled, now) is some(stuck) { holdup.pace = stuck }
@@ -151,22 +146,6 @@ fn stuck_crew(state: State, id: Str, station: Station, disabled: Set<Text>, now:
   if is_overdue { :overdue_crew } else { none }
 }
 
-data Evaluator { id: Text, name: Text, has_crew: Bool }
-
-fn staff_at(state: State, station_id: Str, disabled: Set<Text>, now: Moment) -> List<Evaluator> {
-  var staff = List<Evaluator>()
-  for (id, post) in state.posts.all().to_list() {
-    if disabled.has(id) or not post.stations.has(station_id) { continue }
-    has_crew = state.has_crew_out(id)
-    is_expected = post.ready_at is some(time) and now < time + grace
-    if has_crew or is_expected or now < post.last_seen + presence {
-      staff.push(Evaluator { id, name: post.evaluator_name, has_crew })
-    }
-  }
-
-  staff
-}
-
 // The work that's left at a station. `needs` has a row for each trainee, and a column for each
 // role. `longest_alone` is the most minutes that any of them would take with the station to
 // themselves.
@@ -228,7 +207,7 @@ pub fn minutes_left_at(
   now: Moment,
 ) -> Int {
   left = backlog(state.turns, id, station, state.ids_of(is_present: true), now)
-  minutes_left(station, left, staff_at(state, id, disabled, now).size)
+  minutes_left(station, left, posts.staff_at(state, id, disabled, now).size)
 }
 
 fn measure(

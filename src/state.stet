@@ -96,8 +96,8 @@ pub type State {
   pub roster: store.Table<Text, Trainee, store.InMemory, TraineeIndexes> = store.Table(),
   pub turns: Turns = Turns(),
   pub crews: store.Table<Text, Crew, store.InMemory, CrewIndexes> = store.Table(),
-  pub posts: store.Table<Text, Post> = store.Table(),  // by evaluator
-  pub handed_at: store.Table<Text, Text> = store.Table(),  // by evaluator: see `last_station`
+  pub posts: store.Table<Text, Post> = store.Table(),             // by evaluator: see posts.stet
+  pub handed_at: store.Table<Text, Text> = store.Table(),         // by evaluator: see posts.stet
   pub old_records: store.Table<Text, OldRecord> = store.Table(),  // empty once the server is up
 }
 
@@ -127,13 +127,6 @@ pub fn State.is_station_in_use(self, station: Str) -> Bool {
 
 pub fn State.has_crew_out(self, evaluator: Str) -> Bool {
   @crews.count_by(it => it.out_with_evaluator, evaluator) > 0
-}
-
-// The station of the evaluator's last crew, however that ended. If it was handed to them or away
-// from them, `handed_at` has its station. Otherwise it's their newest, and crews' ids sort by age.
-pub fn State.last_station(self, evaluator: Str) -> Text? {
-  if @handed_at.get(evaluator) is some(station) { return station }
-  @crews.all_with_key(it => it.evaluator, evaluator).reversed().limit(1).values().first()?.station
 }
 
 // It has no limit, or fewer crews are out there than that.

@@ -49,9 +49,7 @@ pub fn call_crew(edit state: State, edit tx: Tx, station_id: Str, evaluator_name
   check_has_no_crew(state, tx.user_id)
 
   lane = Lane { station_id, station, evaluator: tx.user_id }
-  chosen = crew_on_offer(state, lane, tx.now)
-  state.posts.put(tx.user_id, Post { stations: [station_id], evaluator_name, last_seen: tx.now })
-  trainees = try chosen
+  trainees = try crew_on_offer(state, lane, tx.now)
   id = tx.new_id()
   for role, trainee_id in trainees {
     invariant every i in 0..role {
@@ -103,7 +101,7 @@ pub fn call_crew(edit state: State, edit tx: Tx, station_id: Str, evaluator_name
   }
 
   state.crews.insert(id, crew)
-  state.handed_at.remove(tx.user_id)
+  posts.note_call(edit state, tx, evaluator_name, station_id)
   id
 }
 
@@ -123,9 +121,9 @@ pub fn crew_on_offer(state: State, lane: Lane, now: Moment) -> List<Text>? {
 }
 
 // Says why `call_crew` has just found no crew for the evaluator, and saves when they're due back.
-pub fn put_off(edit state: State, tx: Tx, station_id: Str) -> Forecast {
+pub fn put_off(edit state: State, tx: Tx, station_id: Str, evaluator_name: Str) -> Forecast {
   station = error.found(state.stations.get(station_id))
   forecast = outlook.forecast(state, Lane { station_id, station, evaluator: tx.user_id }, tx.now)
-  _ = state.posts.update(tx.user_id, post => post.ready_at = forecast.ready_at)
+  posts.note_wait(edit state, tx, evaluator_name, [station_id], forecast.ready_at)
   forecast
 }

@@ -127,7 +127,7 @@ pub fn call_off(edit state: State, tx: Tx, id: Str) {
 
 // Ends each trainee's turn as `finishes` says, which starts their rest.
 fn release(edit state: State, tx: Tx, id: Str, crew: Crew, finishes: [Finish]) {
-  note_if_seen(edit state, tx, crew)
+  posts.note_leaving(edit state, tx, crew)
   tries = state.station_of(crew).tries
   for position, finish in finishes {
     invariant position <= crew.trainees.size

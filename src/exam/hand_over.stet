@@ -64,15 +64,7 @@ pub fn hand_over(edit state: State, tx: Tx, id: Str, to: Member) {
   }
 
   state.crews.put(id, Crew { ..crew, evaluator: to.id, evaluator_name: to.name })
-  state.handed_at.put(crew.evaluator, crew.station)
-  state.handed_at.put(to.id, crew.station)
-
-  note_if_seen(edit state, tx, crew)
-  state.posts.put(to.id, Post {
-    stations: [crew.station],
-    evaluator_name: to.name,
-    last_seen: tx.now,
-  })
+  posts.note_hand_over(edit state, tx, crew, to)
 }
 
 // They have no crew out, and have failed nobody in a role that this crew assesses them in.
