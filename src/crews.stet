@@ -5,7 +5,7 @@ import server/http { Created, Reply, Request, Response, SignedIn, Staff }
 import server/verbs { Verbs }
 import ./accounts
 import ./crew { Crew, Sheet, Status }
-import ./dispatch
+import ./dispatch { Wait }
 import ./exam
 import ./grading { Mark }
 import ./outlook { Outlook }
@@ -100,18 +100,13 @@ fn check_may_see(state: State, caller: SignedIn<Text>, id: Str) {
 }
 
 data Called is Json { crew: CrewView }
-data NoCrew is Json { reason: Outlook, ready_at: Moment? }
+
+// An answer to a request by name leaves out `stations`.
+data NoCrew is Json { reason: Outlook, ready_at: Moment?, stations: List<NoCrewAt>? }
+data NoCrewAt { id: Text, name: Text, reason: Outlook, ready_at: Moment? }
 
 fn next_crew(caller: SignedIn<Text>, request: Request, id: Str) -> Response {
-  database.write(request, caller, (state, tx) => {
-    evaluator = tx.members.get(tx.user_id) else panic("the caller is a member")
-    if exam.call_crew(edit state, edit tx, id, evaluator.name) is some(crew_id) {
-      return Created(Called { crew: view(state, crew_id) }).respond()
-    }
-
-    forecast = exam.put_off(edit state, tx, id, evaluator.name)
-    http.json_of(200, NoCrew { reason: forecast.outlook, ready_at: forecast.ready_at })
-  })
+  ask(caller, request, [id], lists_stations: false)
 }
 
 type StationIds = List<Text> where not it.is_empty(), "can't be empty"
@@ -120,31 +115,43 @@ type StationIds = List<Text> where not it.is_empty(), "can't be empty"
 data Asked { stations: StationIds? }
 Asked is Json { null_is_none = false }
 
-data NoCrewAt { id: Text, name: Text, reason: Outlook, ready_at: Moment? }
-data NoCrewAnywhere is Json { reason: Outlook, ready_at: Moment?, stations: List<NoCrewAt> }
-
 fn next_crew_anywhere(caller: SignedIn<Text>, request: Request, sent: Asked) -> Response {
+  ask(caller, request, sent.stations, lists_stations: true)
+}
+
+// Asks at these stations, or at every station if none are given.
+fn ask(
+  caller: SignedIn<Text>,
+  request: Request,
+  stations: List<Text>?,
+  lists_stations: Bool,
+) -> Response {
   database.write(request, caller, (state, tx) => {
     name = (tx.members.get(tx.user_id) else panic("the caller is a member")).name
-    asked: List<Text> = sent.stations else state.stations.all().keys()
+    asked: List<Text> = stations else state.stations.all().keys()
     disabled = accounts.disabled_ids(tx.members)
-    if dispatch.call_crew(edit state, edit tx, asked, name, disabled) is some(crew_id) {
-      return Created(Called { crew: view(state, crew_id) }).respond()
+    match dispatch.ask(edit state, edit tx, asked, name, disabled) {
+      :called(id) => Created(Called { crew: view(state, id) }).respond()
+      :put_off(wait) => http.json_of(200, no_crew(wait, lists_stations))
     }
-
-    wait = dispatch.put_off(edit state, tx, asked, name)
-    stations = wait.stations.map(it => {
-      NoCrewAt {
-        id: it.id,
-        name: it.name,
-        reason: it.forecast.outlook,
-        ready_at: it.forecast.ready_at,
-      }
-    })
-
-    (reason, ready_at) = (wait.overall.outlook, wait.overall.ready_at)
-    http.json_of(200, NoCrewAnywhere { reason, ready_at, stations })
   })
+}
+
+fn no_crew(wait: Wait, lists_stations: Bool) -> NoCrew {
+  stations = wait.stations.map(it => {
+    NoCrewAt {
+      id: it.id,
+      name: it.name,
+      reason: it.forecast.outlook,
+      ready_at: it.forecast.ready_at,
+    }
+  })
+
+  NoCrew {
+    reason: wait.overall.outlook,
+    ready_at: wait.overall.ready_at,
+    stations: if lists_stations { stations } else { none },
+  }
 }
 
 data CrewList is Json { crews: List<CrewView> }

@@ -1,8 +1,10 @@
-// Sends an evaluator who asks at several stations to the one where they're needed most.
+// Answers an evaluator who asks for a crew. Asking at a station by name is asking with a list of
+// one, so both routes come here.
 //
-// This only chooses the station. The crew is then called just as if they had asked there by name.
+// This only chooses the station, or says why there's no crew. exam.stet calls the crew.
 import error
 import server/saved_state { Tx }
+import ./crew { Crew }
 import ./exam
 import ./holdups
 import ./outlook { Forecast }
@@ -10,26 +12,39 @@ import ./posts
 import ./queue { Lane }
 import ./state { State }
 
-// Calls a crew at one of the `asked` stations, and returns its id. `disabled` has the ids of the
-// evaluators who can't sign in.
-pub fn call_crew(
+pub type Answer = called(Text) | put_off(Wait)
+
+// Why there's no crew: at each station that was asked at, and over them all.
+pub data Wait { overall: Forecast, stations: List<StationForecast> }
+pub data StationForecast { id: Text, name: Text, forecast: Forecast }
+
+// Calls a crew at one of the `asked` stations and gives its id, or else leaves the evaluator
+// waiting at all of them. `disabled` has the ids of the evaluators who can't sign in.
+pub fn ask(
   edit state: State,
   edit tx: Tx,
   asked: [Text],
   evaluator_name: Str,
   disabled: Set<Text>,
-) -> Text? {
+) -> Answer {
   claim fails
     == ((any id in asked { (old state).stations.row(id) is none })
       or (old state).has_crew_out((old tx).user_id))
 
   // Nobody is sent to a station that they didn't ask at.
-  claim if succeeds and result is some(called) {
+  claim if succeeds and result is :called(called) {
     state.crews.row(called) is some(saved) and asked.has(saved.station)
   }
 
+  // The crew assesses somebody, and no other at its station would assess more.
+  claim if succeeds and result is :called(called) {
+    state.crews.row(called) is some(saved)
+      and saved.is_out()
+      and assesses_most(old state, saved, (old tx).user_id, (old tx).now)
+  }
+
   // The evaluator isn't turned away while a station that they asked at has room and a crew.
-  claim if succeeds and result is none {
+  claim if succeeds and result is :put_off(_) {
     every id in asked {
       not exam.could_serve(old state, id, (old tx).user_id, (old tx).now)
     }
@@ -37,11 +52,31 @@ pub fn call_crew(
 
   ids = in_order_of_setup(state, asked)
   exam.check_has_no_crew(state, tx.user_id)
-  choices = ids.filter_map(id => choice_at(state, id, tx.user_id, disabled, tx.now))
 
-  // Of those that tie, this takes the station that was set up first.
-  best = try choices.min_by(choice => choice.rank)
-  exam.call_crew(edit state, edit tx, best.station_id, evaluator_name)
+  // Ranking a station costs more than calling its crew, so that's skipped if there's no choice.
+  chosen = if ids.size == 1 {
+    some(ids[0])
+  } else {
+    best_station(state, ids, tx.user_id, disabled, tx.now)
+  }
+
+  if chosen is some(station_id)
+      and exam.call_crew(edit state, edit tx, station_id, evaluator_name) is some(crew_id) {
+    return :called(crew_id)
+  }
+
+  wait = wait_at(state, ids, tx.user_id, tx.now)
+  posts.note_wait(edit state, tx, evaluator_name, ids, wait.overall.ready_at)
+  :put_off(wait)
+}
+
+spec fn assesses_most(state: State, crew: Crew, evaluator: Str, now: Moment) -> Bool {
+  station = state.stations.row(crew.station) else return false
+  lane = Lane { station_id: crew.station, station, evaluator }
+  count = lane.assessed_count(crew.trainees, state)
+  count > 0 and every rival: List<Text> {
+    if lane.could_call(rival, state, now) { lane.assessed_count(rival, state) <= count }
+  }
 }
 
 // Each station that was asked at, once. Stations' ids sort by age.
@@ -58,6 +93,20 @@ fn in_order_of_setup(state: State, asked: [Text]) -> List<Text> {
 fn lane_at(state: State, station_id: Str, evaluator: Str) -> Lane {
   station = state.stations.get(station_id) else panic("the caller has found this station")
   Lane { station_id, station, evaluator }
+}
+
+// The station where the evaluator is needed most, or none if none of these has room and a crew.
+inline fn best_station(
+  state: State,
+  ids: [Text],
+  evaluator: Str,
+  disabled: Set<Text>,
+  now: Moment,
+) -> Text? {
+  choices = ids.filter_map(id => choice_at(state, id, evaluator, disabled, now))
+
+  // Of those that tie, this takes the station that was set up first.
+  choices.min_by(choice => choice.rank)?.station_id
 }
 
 // The least rank is the best, and each field breaks the ties of the one before.
@@ -96,19 +145,13 @@ fn choice_at(
   Choice { station_id, rank }
 }
 
-pub data StationForecast { id: Text, name: Text, forecast: Forecast }
-pub data Wait { overall: Forecast, stations: List<StationForecast> }
-
-// Says why `call_crew` has just found no crew, and leaves the evaluator at all of those stations.
-pub fn put_off(edit state: State, tx: Tx, asked: [Text], evaluator_name: Str) -> Wait {
-  stations = in_order_of_setup(state, asked).map(id => {
-    lane = lane_at(state, id, tx.user_id)
-    forecast = outlook.forecast(state, lane, tx.now)
-    StationForecast { id, name: lane.station.name, forecast }
+fn wait_at(state: State, ids: [Text], evaluator: Str, now: Moment) -> Wait {
+  stations = ids.map(id => {
+    lane = lane_at(state, id, evaluator)
+    StationForecast { id, name: lane.station.name, forecast: outlook.forecast(state, lane, now) }
   })
 
   most_hopeful = stations.map(it => it.forecast.outlook).min_by(each => Int(each)) else :finished
   ready_at = stations.filter_map(it => it.forecast.ready_at).min()
-  posts.note_wait(edit state, tx, evaluator_name, stations.map(it => it.id), ready_at)
   Wait { overall: Forecast { outlook: most_hopeful, ready_at }, stations }
 }

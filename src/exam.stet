@@ -9,7 +9,6 @@ import server/members { Member }
 import server/saved_state { Tx }
 import ./crew { Crew, Sheet }
 import ./grading
-import ./outlook { Forecast }
 import ./posts
 import ./queue { Lane }
 import ./state { chief_role, State }

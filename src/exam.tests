@@ -278,7 +278,8 @@ fn ask(edit state: State, edit model: Model, edit tx: Tx, plan: Plan) {
   _ = model.told.swap_remove(evaluator)
   callable = if model.has_room(plan) { model.ready(now) } else { [] }
   crews = model.crews_of(callable, plan, evaluator)
-  if call_crew(edit state, edit tx, plan.id, evaluator) is some(id) {
+  answer = dispatch.ask(edit state, edit tx, [plan.id], evaluator, model.disabled)
+  if answer is :called(id) {
     members = error.found(state.crews.get(id)).trainees
     expect crews.has(members)
     line = model.queue(now)
@@ -289,7 +290,8 @@ fn ask(edit state: State, edit model: Model, edit tx: Tx, plan: Plan) {
   }
 
   expect crews.is_empty()
-  forecast = put_off(edit state, tx, plan.id, evaluator)
+  :put_off(wait) = answer else panic("no crew was called")
+  forecast = wait.overall
   expect forecast.outlook == model.outlook(plan, evaluator, now)
 
   // A reason has to point to what would help: time, another evaluator, or else more trainees.
@@ -351,10 +353,10 @@ fn ask_among(edit state: State, edit model: Model, edit tx: Tx, ids: [Text]) {
     }
   }
 
-  called = dispatch.call_crew(edit state, edit tx, ids, evaluator, model.disabled)
+  given = dispatch.ask(edit state, edit tx, ids, evaluator, model.disabled)
   _ = model.told.swap_remove(evaluator)
   if best is some((_, crew)) {
-    id = error.found(called)
+    :called(id) = given else panic("the evaluator was turned away")
     saved = error.found(state.crews.get(id))
     expect (saved.station, saved.trainees) == (crew.plan.id, crew.members)
     model.out[evaluator] = ModelCrew { ..crew, id }
@@ -363,8 +365,7 @@ fn ask_among(edit state: State, edit model: Model, edit tx: Tx, ids: [Text]) {
     return
   }
 
-  expect called is none
-  wait = dispatch.put_off(edit state, tx, ids, evaluator)
+  :put_off(wait) = given else panic("a crew was called that no station had")
   expect wait.stations.map(it => (it.id, it.forecast.outlook, it.forecast.ready_at)) == answers
   expect wait.overall.outlook == reasons_in_order.first_where(it => answers.any(at => at.1 == it))
   ready_at = answers.filter_map(answer => answer.2).sorted().first()
@@ -617,11 +618,8 @@ fn play_best_case(plan: Plan, class_size: Size, staff: [Text]) -> (Int, Int) {
     for i, by in staff {
       if state.has_crew_out(by) { continue }
       var tx = saved_state.fake_tx(by, now + 1ms * i)  // so that its ids are its own
-      if call_crew(edit state, edit tx, plan.id, by) is some(id) {
-        out.push((by, id, minute + plan.run_minutes))
-      } else {
-        _ = put_off(edit state, tx, plan.id, by)
-      }
+      :called(id) = dispatch.ask(edit state, edit tx, [plan.id], by, Set<Text>()) else continue
+      out.push((by, id, minute + plan.run_minutes))
     }
 
     left = holdups.list(state, Set<Text>(), now)[0].minutes_left

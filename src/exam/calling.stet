@@ -119,11 +119,3 @@ pub fn crew_on_offer(state: State, lane: Lane, now: Moment) -> List<Text>? {
     none
   }
 }
-
-// Says why `call_crew` has just found no crew for the evaluator, and saves when they're due back.
-pub fn put_off(edit state: State, tx: Tx, station_id: Str, evaluator_name: Str) -> Forecast {
-  station = error.found(state.stations.get(station_id))
-  forecast = outlook.forecast(state, Lane { station_id, station, evaluator: tx.user_id }, tx.now)
-  posts.note_wait(edit state, tx, evaluator_name, [station_id], forecast.ready_at)
-  forecast
-}
