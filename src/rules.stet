@@ -24,8 +24,9 @@ const max_trainees = 300
 // --- Stations
 
 pub fn check_stations(change: Change, edit tx: Tx) {
-  // The routes let only the chief in, but a proof doesn't know that `tx.role` is their caller's.
-  tx.guard_rule("only the chief sets up stations", only_chief_sets_up_stations(change, tx.role))
+  kept_chief_only =
+    tx.keeps_rule("only the chief sets up stations", only_chief_sets_up_stations(change, tx.role))
+  proved require kept_chief_only
 
   kept_stations_fixed = tx.keeps_rule(
     "a station changes only its limit, and stays while it's in use",
@@ -205,9 +206,9 @@ pub spec fn crowds_no_station(change: Change) -> Bool {
 // --- Handing a crew over
 
 pub fn check_hand_overs(change: Change, edit tx: Tx) {
-  kept_to_the_chief =
+  kept_chief_only =
     tx.keeps_rule("only the chief hands a crew over", only_chief_hands_over(change, tx.role))
-  proved require kept_to_the_chief
+  proved require kept_chief_only
 
   kept_turns_with_crews = tx.keeps_rule(
     "a turn is handed over with its crew, and a retest never to whoever failed it",
@@ -287,7 +288,7 @@ fn turns_end_fairly(change: Change) -> Bool {
 // --- Names and limits
 
 pub fn check_names_and_limits(change: Change, edit tx: Tx) {
-  // Nothing is claimed of `names.key`, which rests on Unicode's tables.
+  // The prover finds no proof of this one. Nothing is claimed of `names.key`, which it rests on.
   tx.guard_rule(
     "a new name is readable, and isn't taken",
     new_stations_are_well_named(change) and new_trainees_are_well_named(change),
