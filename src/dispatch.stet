@@ -5,8 +5,8 @@
 import error
 import server/saved_state { Tx }
 import ./crew { Crew }
+import ./estimate
 import ./exam
-import ./holdups
 import ./outlook { Forecast }
 import ./posts
 import ./queue { Lane }
@@ -139,7 +139,7 @@ fn choice_at(
     has_no_retest: not has_retest,
     graded_helpers,
     is_elsewhere: posts.last_station(state, evaluator) != station_id,
-    minus_minutes_left: -holdups.minutes_left_at(state, station_id, lane.station, disabled, now),
+    minus_minutes_left: -estimate.minutes_left_at(state, station_id, lane.station, disabled, now),
   }
 
   Choice { station_id, rank }

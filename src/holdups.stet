@@ -1,10 +1,11 @@
 // What the chief sees of each station: how much is left to do there, and what's in the way.
 import json { Json }
+import ./estimate { outlasts_rest }
 import ./outlook
 import ./posts { Evaluator }
 import ./state { State }
 import ./station { MaxCrews, Station }
-import ./turns { Skill, Turns }
+import ./turns { Skill }
 
 // A stalled station won't finish until the chief steps in.
 pub table Pace          | is_stalled: Bool {
@@ -100,14 +101,6 @@ spec fn outlasts_rests(minutes: Int, state: State, id: Str, station: Station, no
   }
 }
 
-spec fn outlasts_rest(minutes: Int, turns: Turns, trainee: Str, now: Moment) -> Bool {
-  every crew: Text {
-    if turns.rows.row((trainee, crew))?.rest_ends() is some(end) {
-      end.micros() - now.micros() < minutes * 1m.micros()
-    }
-  }
-}
-
 fn ranked(holdups: [Holdup]) -> List<Holdup> {
   claim every was in holdups {
     any holdup in result {
@@ -146,70 +139,6 @@ fn stuck_crew(state: State, id: Str, station: Station, disabled: Set<Text>, now:
   if is_overdue { :overdue_crew } else { none }
 }
 
-// The work that's left at a station. `needs` has a row for each trainee, and a column for each
-// role. `longest_alone` is the most minutes that any of them would take with the station to
-// themselves.
-data Backlog {
-  needs: List<List<Bool>>,
-  trainees: Int,
-  crews: Int,
-  most_roles: Int,
-  longest_alone: Int,
-}
-
-fn backlog(turns: Turns, id: Str, station: Station, present: [Text], now: Moment) -> Backlog {
-  claim every trainee in present {
-    if turns.needs_on_record(trainee, id, station) {
-      result.crews > 0 and outlasts_rest(result.longest_alone, turns, trainee, now)
-    }
-  }
-
-  skills = skills_of(id, station)
-  needs = present.map(trainee => skills.map(skill => turns.needs(trainee, skill, station)))
-  roles_left = needs.map(row => row.count(is_needed => is_needed))
-
-  // A crew assesses one trainee in each role, and each trainee in one role.
-  longest_line = skills.map(skill => needs.count(row => row[skill.role])).max() else 0
-  most_roles = roles_left.max() else 0
-  trainees = roles_left.count(count => count > 0)
-  alone = List<Int>.filled_by(present.size, place => {
-    if roles_left[place] == 0 { return 0 }
-    rest_minutes_left(turns, present[place], now) + runs_and_rests(station, roles_left[place])
-  })
-
-  crews = max(longest_line, most_roles)
-  Backlog { needs, trainees, crews, most_roles, longest_alone: alone.max() else 0 }
-}
-
-// This rounds up to whole minutes.
-fn rest_minutes_left(turns: Turns, trainee: Str, now: Moment) -> Int {
-  claim result >= 0, outlasts_rest(result + 1, turns, trainee, now)
-
-  end = turns.rest_ends(trainee) else return 0
-  if end <= now { 0 } else { (end - now).micros().ceil_div(1m.micros()) }
-}
-
-// The minutes that this many runs take, with a rest between each two.
-fn runs_and_rests(station: Station, runs: Int) -> Int {
-  runs * station.run_minutes + (runs - 1) * station.rest_minutes
-}
-
-fn skills_of(id: Str, station: Station) -> List<Skill> {
-  List<Skill>.filled_by(station.roles.size, role => Skill { station: id, role })
-}
-
-// The `minutes_left` that `list` would show for this station, without the work of finding its pace.
-pub fn minutes_left_at(
-  state: State,
-  id: Str,
-  station: Station,
-  disabled: Set<Text>,
-  now: Moment,
-) -> Int {
-  left = backlog(state.turns, id, station, state.ids_of(is_present: true), now)
-  minutes_left(station, left, posts.staff_at(state, id, disabled, now).size)
-}
-
 fn measure(
   state: State,
   id: Str,
@@ -227,17 +156,19 @@ fn measure(
   }
 
   turns = state.turns
-  (skills, left) = (skills_of(id, station), backlog(turns, id, station, present, now))
+  left = estimate.backlog(turns, id, station, present, now)
   var blocked_retests = 0
   for place, trainee in present {
-    blocked_retests += skills.count(skill => {
+    blocked_retests += left.needs[place].count(role => {
       not staff.is_empty()
-        and left.needs[place][skill.role]
-        and staff.all(evaluator => turns.was_failed_by(trainee, evaluator.id, skill))
+        and staff.all(evaluator => turns.was_failed_by(trainee, evaluator.id, Skill {
+          station: id,
+          role,
+        }))
     })
   }
 
-  trainees_away = away.count(trainee => skills.any(skill => turns.needs(trainee, skill, station)))
+  trainees_away = away.count(trainee => turns.needs_station(trainee, id, station))
   idle_pace: Pace = if trainees_away > 0 { :all_away } else { :finished }
   Holdup {
     id,
@@ -250,25 +181,8 @@ fn measure(
     trainees_away,
     blocked_retests,
     crews_left: left.crews,
-    minutes_left: minutes_left(station, left, staff.size),
+    minutes_left: estimate.minutes_left(station, left, staff.size),
   }
-}
-
-// A best case, in which everyone passes and no other station wants them. It's set by the crews that
-// each evaluator has to see, by the rounds that the trainees need, or by the one who needs longest.
-// A station is reckoned as if it had at least one evaluator, and enough trainees for one crew.
-fn minutes_left(station: Station, left: Backlog, evaluators: Int) -> Int {
-  claim if left.crews > 0 { result >= left.longest_alone }
-
-  (crews, most_roles, present) = (left.crews, left.most_roles, left.needs.size)
-  if crews == 0 { return 0 }
-
-  working = min(evaluators, station.max_crews else evaluators)
-  for_evaluators = crews.ceil_div(max(working, 1)) * station.run_minutes
-  crews_at_once = max(present / station.roles.size, 1)
-  rounds = max(most_roles, crews.ceil_div(crews_at_once))
-  for_trainees = max(runs_and_rests(station, rounds), left.longest_alone)
-  max(for_evaluators, for_trainees)
 }
 
 fn pace(state: State, id: Str, station: Station, staff: [Evaluator], now: Moment) -> Pace {

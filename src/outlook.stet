@@ -3,7 +3,6 @@ import ./lineup { Offer }
 import ./queue { Lane }
 import ./state { State }
 import ./station { Station }
-import ./turns { Turns }
 
 // In order, from the most hopeful to the least. An answer for several stations gives the first that
 // any of them has.
@@ -25,8 +24,11 @@ data Prospect { offer: Offer, ready_at: Moment? }
 
 pub fn forecast(state: State, lane: Lane, now: Moment) -> Forecast {
   (trainees, turns) = (state.roster.all().to_list(), state.turns)
-  if not trainees.any(((id, trainee)) => trainee.is_present and needs_station(turns, id, lane)) {
-    is_needed = state.ids_of(is_present: false).any(id => needs_station(turns, id, lane))
+  if not trainees.any(
+    ((id, trainee)) => trainee.is_present and turns.needs_station(id, lane.station_id, lane.station)
+  ) {
+    is_needed = state.ids_of(is_present: false)
+      .any(id => turns.needs_station(id, lane.station_id, lane.station))
     return Forecast { outlook: if is_needed { :all_away } else { :finished } }
   }
 
@@ -81,10 +83,6 @@ pub fn best_of(
 
 // A newcomer is an evaluator who has failed nobody. No account has this id.
 fn as_newcomer(lane: Lane) -> Lane { Lane { ..lane, evaluator: "" } }
-
-fn needs_station(turns: Turns, trainee: Str, lane: Lane) -> Bool {
-  any role in 0..lane.station.roles.size { turns.needs(trainee, lane.skill(role), lane.station) }
-}
 
 // Whether those who are present would make a crew for a newcomer.
 fn would_suit_newcomer(state: State, lane: Lane) -> Bool {

@@ -166,12 +166,27 @@ pub fn Turns.was_failed_by(self, trainee: Str, evaluator: Str, skill: Skill) -> 
   attempts.any(turn => turn.evaluator == evaluator and turn.ending?.outcome is not some(:passed))
 }
 
-pub fn Turns.needs(self, trainee: Str, skill: Skill, station: Station) -> Bool {
+fn Turns.needs(self, trainee: Str, skill: Skill, station: Station) -> Bool {
   require skill.role < station.roles.size
 
   station.roles[skill.role].is_graded()
     and not @has_passed(trainee, skill)
     and @tries_used(trainee, skill) < station.tries
+}
+
+// The positions of the roles that they need at this station.
+pub fn Turns.roles_needed(self, trainee: Str, id: Str, station: Station) -> List<Size> {
+  claim result.is_empty() == not @needs_on_record(trainee, id, station)
+
+  roles = List<Size>.filled_by(station.roles.size, role => role)
+  roles.filter(role => @needs(trainee, Skill { station: id, role }, station))
+}
+
+// Whether `roles_needed` would list any. This stops at the first, so it's quicker.
+pub fn Turns.needs_station(self, trainee: Str, id: Str, station: Station) -> Bool {
+  claim result == @needs_on_record(trainee, id, station)
+
+  any role in 0..station.roles.size { @needs(trainee, Skill { station: id, role }, station) }
 }
 
 // The station has a graded role that they haven't passed, and have a try left for.
