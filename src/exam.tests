@@ -4,8 +4,9 @@ import random
 import server/saved_state
 import ./dispatch
 import ./grading { Mark }
-import ./holdups { Holdup, Pace }
+import ./holdups { Holdup }
 import ./outlook { Outlook }
+import ./pace { Pace }
 import ./progress { Activity, Standing }
 import ./station { MaxCrews, Step }
 import ./trainee { Trainee }

@@ -1,25 +1,15 @@
 // What the chief sees of each station: how much is left to do there, and what's in the way.
+//
+// This gathers and ranks. posts.stet finds the staff, estimate.stet the time and pace.stet the
+// pace.
 import json { Json }
-import ./estimate { outlasts_rest }
+import ./estimate { Backlog, outlasts_rest }
 import ./outlook
+import ./pace { has_overdue_crew, Pace }
 import ./posts { Evaluator }
 import ./state { State }
 import ./station { MaxCrews, Station }
-import ./turns { Skill }
-
-// A stalled station won't finish until the chief steps in.
-pub table Pace          | is_stalled: Bool {
-  finished              | false
-  all_away              | false
-  running               | false
-  waiting               | false
-  stranded_crew         | true
-  overdue_crew          | true
-  closed                | true
-  no_evaluator          | true
-  short_handed          | true
-  needs_other_evaluator | true
-}
+import ./turns { Skill, Turns }
 
 // Apart from `trainees_away`, these count only the trainees who are present.
 pub data Holdup {
@@ -58,38 +48,13 @@ pub fn list(state: State, disabled: Set<Text>, now: Moment) -> List<Holdup> {
   }
 
   (present, away) = (state.ids_of(is_present: true), state.ids_of(is_present: false))
-
   stations = state.stations.all().to_list()
-  var holdups = List<Holdup>()
-  for done, (id, station) in stations {
-    invariant holdups.size == done and every i in 0..done {
-      holdups[i].id == stations[i].0
-        and if has_overdue_crew(state, stations[i].0, stations[i].1, now) {
-          holdups[i].pace is :overdue_crew | :stranded_crew
-        }
-    }
-
-    invariant every i in 0..done {
-      outlasts_rests(holdups[i].minutes_left, state, stations[i].0, stations[i].1, now)
-    }
-
-    staff = posts.staff_at(state, id, disabled, now)
-    var holdup = measure(state, id, station, staff, present, away, now)
-    prove outlasts_rests(holdup.minutes_left, state, id, station, now)
-    if stuck_crew(state, id, station, disabled, now) is some(stuck) { holdup.pace = stuck }
-    holdups.push(holdup)
-  }
-
-  ranked(holdups)
-}
-
-spec fn has_overdue_crew(state: State, station_id: Str, station: Station, now: Moment) -> Bool {
-  any id: Text {
-    state.crews.row(id) is some(crew)
-      and crew.is_out()
-      and crew.station == station_id
-      and now - crew.called_at >= 2m * station.run_minutes + 5m
-  }
+  surveys =
+    stations.map(((id, station)) => survey(state, id, station, present, away, disabled, now))
+  longest = surveys.map(it => it.minutes_left).max() else 0
+  surveys
+    .map(it => holdup_of(it, longest))
+    .sorted_by(it => (not it.pace.is_stalled, -it.minutes_left))
 }
 
 spec fn outlasts_rests(minutes: Int, state: State, id: Str, station: Station, now: Moment) -> Bool {
@@ -101,102 +66,90 @@ spec fn outlasts_rests(minutes: Int, state: State, id: Str, station: Station, no
   }
 }
 
-fn ranked(holdups: [Holdup]) -> List<Holdup> {
-  claim every was in holdups {
-    any holdup in result {
-      (holdup.id, holdup.pace) == (was.id, was.pace)
-        and if was.pace.is_stalled { holdup.is_holding_up }
-    }
-  }
-
-  claim every holdup in result {
-    any was in holdups {
-      (holdup.id, holdup.minutes_left) == (was.id, was.minutes_left)
-    }
-  }
-
-  longest = holdups.map(holdup => holdup.minutes_left).max()
-  marked = holdups.map(holdup => {
-    is_last = holdup.minutes_left > 0 and holdup.minutes_left == longest
-    Holdup { ..holdup, is_holding_up: holdup.pace.is_stalled or is_last }
-  })
-
-  marked.sorted_by(holdup => (not holdup.pace.is_stalled, -holdup.minutes_left))
+// All that can be told of one station without looking at the others.
+data Survey {
+  id: Text,
+  name: Text,
+  max_crews: MaxCrews?,
+  staff: List<Evaluator>,
+  pace: Pace,
+  left: Backlog,
+  trainees_away: Int,
+  blocked_retests: Int,
+  minutes_left: Int,
 }
 
-// The station's pace if a crew there is tying up its trainees, whatever else is going on.
-fn stuck_crew(state: State, id: Str, station: Station, disabled: Set<Text>, now: Moment) -> Pace? {
-  claim if has_overdue_crew(state, id, station, now) {
-    result is some(:overdue_crew | :stranded_crew)
-  }
-
-  out = state.crews.all_with_key(it => it.out_at_station, id).values()
-
-  // Nobody can report on such a crew, so the chief has to hand it over or call it off.
-  if out.any(crew => disabled.has(crew.evaluator)) { return :stranded_crew }
-
-  is_overdue = out.any(crew => crew.overdue_at(station) is some(time) and time <= now)
-  if is_overdue { :overdue_crew } else { none }
-}
-
-fn measure(
+fn survey(
   state: State,
   id: Str,
   station: Station,
-  staff: [Evaluator],
   present: [Text],
   away: [Text],
+  disabled: Set<Text>,
   now: Moment,
-) -> Holdup {
+) -> Survey {
   claim result.id == id
+  claim if has_overdue_crew(state, id, station, now) {
+    result.pace is :overdue_crew | :stranded_crew
+  }
+
   claim every trainee in present {
     if state.turns.needs_on_record(trainee, id, station) {
       outlasts_rest(result.minutes_left, state.turns, trainee, now)
     }
   }
 
-  turns = state.turns
-  left = estimate.backlog(turns, id, station, present, now)
-  var blocked_retests = 0
-  for place, trainee in present {
-    blocked_retests += left.needs[place].count(role => {
-      not staff.is_empty()
-        and staff.all(evaluator => turns.was_failed_by(trainee, evaluator.id, Skill {
-          station: id,
-          role,
-        }))
-    })
-  }
-
-  trainees_away = away.count(trainee => turns.needs_station(trainee, id, station))
-  idle_pace: Pace = if trainees_away > 0 { :all_away } else { :finished }
-  Holdup {
+  staff = posts.staff_at(state, id, disabled, now)
+  left = estimate.backlog(state.turns, id, station, present, now)
+  trainees_away = away.count(trainee => state.turns.needs_station(trainee, id, station))
+  standstill = outlook.standstill(left.trainees > 0, trainees_away > 0, station.is_closed())
+  Survey {
     id,
     name: station.name,
-    is_holding_up: false,
-    pace: if left.crews == 0 { idle_pace } else { pace(state, id, station, staff, now) },
     max_crews: station.max_crews,
-    evaluators: staff.map(evaluator => evaluator.name),
-    trainees_left: left.trainees,
+    pace: pace.at(state, id, station, standstill, staff, disabled, now),
     trainees_away,
-    blocked_retests,
-    crews_left: left.crews,
+    blocked_retests: count_blocked_retests(state.turns, id, present, left, staff),
     minutes_left: estimate.minutes_left(station, left, staff.size),
+    staff,
+    left,
   }
 }
 
-fn pace(state: State, id: Str, station: Station, staff: [Evaluator], now: Moment) -> Pace {
-  if station.is_closed() { return :closed }
-  if staff.any(evaluator => evaluator.has_crew) { return :running }
+fn count_blocked_retests(
+  turns: Turns,
+  id: Str,
+  present: [Text],
+  left: Backlog,
+  staff: [Evaluator],
+) -> Int {
+  if staff.is_empty() { return 0 }
 
-  best = outlook.best_of(state, id, station, staff.map(it => it.id), now) else return :no_evaluator
-  match best {
-    :ready | :full => :running
-    :waiting => :waiting
-    :closed => :closed
-    :short_handed => :short_handed
-    :needs_other_evaluator => :needs_other_evaluator
-    :all_away => :all_away
-    :finished => :finished
+  var count = 0
+  for place, trainee in present {
+    for role in left.needs[place] {
+      skill = Skill { station: id, role }
+      if staff.all(evaluator => turns.was_failed_by(trainee, evaluator.id, skill)) { count += 1 }
+    }
+  }
+
+  count
+}
+
+// `longest` is the most minutes that any station has left.
+fn holdup_of(found: Survey, longest: Int) -> Holdup {
+  finishes_last = found.minutes_left > 0 and found.minutes_left == longest
+  Holdup {
+    id: found.id,
+    name: found.name,
+    is_holding_up: found.pace.is_stalled or finishes_last,
+    pace: found.pace,
+    max_crews: found.max_crews,
+    evaluators: found.staff.map(evaluator => evaluator.name),
+    trainees_left: found.left.trainees,
+    trainees_away: found.trainees_away,
+    blocked_retests: found.blocked_retests,
+    crews_left: found.left.crews,
+    minutes_left: found.minutes_left,
   }
 }

@@ -22,17 +22,29 @@ pub data Forecast { outlook: Outlook, ready_at: Moment? = none }
 // `ready_at` is none for someone who is in a crew.
 data Prospect { offer: Offer, ready_at: Moment? }
 
-pub fn forecast(state: State, lane: Lane, now: Moment) -> Forecast {
-  (trainees, turns) = (state.roster.all().to_list(), state.turns)
-  if not trainees.any(
-    ((id, trainee)) => trainee.is_present and turns.needs_station(id, lane.station_id, lane.station)
-  ) {
-    is_needed = state.ids_of(is_present: false)
-      .any(id => turns.needs_station(id, lane.station_id, lane.station))
-    return Forecast { outlook: if is_needed { :all_away } else { :finished } }
-  }
+// Why no evaluator at all can get a crew at a station, if that's plain from who needs it and
+// whether it's open. Both an evaluator's reason and the chief's pace go by this.
+pub table standstill(is_needed_here: Bool, is_needed_away: Bool, is_closed: Bool) -> Outlook? {
+  false | false | _     => :finished
+  false | true  | _     => :all_away
+  true  | _     | true  => :closed
+  true  | _     | false => none
+}
 
-  if lane.station.is_closed() { return Forecast { outlook: :closed } }
+pub fn forecast(state: State, lane: Lane, now: Moment) -> Forecast {
+  Lane { station_id, station, .. } = lane
+  (trainees, turns) = (state.roster.all().to_list(), state.turns)
+  is_needed_here =
+    trainees.any(((id, it)) => it.is_present and turns.needs_station(id, station_id, station))
+
+  // Those who are away matter only if nobody else needs it, and looking them up takes time.
+  is_needed_away = not is_needed_here
+    and trainees.any(
+      ((id, it)) => not it.is_present and turns.needs_station(id, station_id, station)
+    )
+  if standstill(is_needed_here, is_needed_away, station.is_closed()) is some(reason) {
+    return Forecast { outlook: reason }
+  }
 
   var present = List<Prospect>()
   for (id, trainee) in trainees {
@@ -46,7 +58,7 @@ pub fn forecast(state: State, lane: Lane, now: Moment) -> Forecast {
     return Forecast { outlook: if could_help { :needs_other_evaluator } else { :short_handed } }
   }
 
-  if not state.has_room(lane.station_id, lane.station) { return Forecast { outlook: :full } }
+  if not state.has_room(station_id, station) { return Forecast { outlook: :full } }
   if can_form_by(present, lane, now) { return Forecast { outlook: :ready } }
 
   times = present.filter_map(prospect => prospect.ready_at).sorted()
