@@ -1,6 +1,7 @@
 // A crew that an evaluator has called. What each trainee did in it is in their own record.
 import ./grading { Mark }
-import ./station { Name, Station }
+import ./names { Name }
+import ./station { Station }
 
 // The checklist that was reported for one role. `partner` is the role whose mistake spoiled a step.
 pub data Sheet { role: Name, marks: List<Mark>, partner: Name? = none }

@@ -8,9 +8,10 @@ import ./crew { Crew, Sheet, Status }
 import ./dispatch { Wait }
 import ./exam
 import ./grading { Mark }
+import ./names { Name }
 import ./outlook { Outlook }
 import ./state { chief_role, database, State }
-import ./station { Name, Station, Step }
+import ./station { Station, Step }
 import ./trainee { Trainee }
 import ./turns { Duty, Outcome, Turn }
 

@@ -1,9 +1,12 @@
-// The rules for a new name of a trainee, a station or a role.
-//
-// They aren't part of the type `Name`, because names that earlier releases saved may break them,
-// and those have to go on working.
+// The names of trainees, stations and roles.
 import error
 import unicode
+
+// Any name that may have been saved. A new one also has to pass the rules below. They aren't part
+// of this type, because names that earlier releases saved may break them, and have to go on
+// working.
+pub type Name = Text
+  where it.size <= 100, "is too long", not unicode.trim(it).is_empty(), "can't be blank"
 
 // Names are the same if their keys are. A key has just the words that a reader sees, in one case.
 pub fn key(name: Str) -> Text {
@@ -32,6 +35,8 @@ pub fn is_readable(name: Str) -> Bool {
   not key(name).is_empty() and not name.chars.any(is_control)
 }
 
+// For a new station's roles. It's stricter than `has_distinct_names` in station.stet, which says
+// why.
 pub fn are_distinct(all: [Text]) -> Bool { Set.of(all.map(name => key(name))).size == all.size }
 
 // Refuses the request with a 400 that names this field, unless the name is readable.

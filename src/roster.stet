@@ -4,10 +4,9 @@ import format
 import json { Json }
 import server/http { Created, Reply, Request, Response, Staff }
 import server/verbs { Verbs }
-import ./names
+import ./names { Name }
 import ./progress { Progress }
 import ./state { database, State }
-import ./station { Name }
 import ./trainee { Trainee }
 import ./turns { Duty, Outcome, Turn }
 

@@ -1,12 +1,9 @@
 // What is examined: a station, the roles in its crew, and the checklist for each graded role.
 import json { Json }
 import unicode
+import ./names { Name }
 
 pub const max_crew_size = 6
-
-// Any name that may have been saved. A new one also has to pass the rules in names.stet.
-pub type Name = Text
-  where it.size <= 100, "is too long", not unicode.trim(it).is_empty(), "can't be blank"
 
 pub type RunMinutes = Int where 1 <= it <= 1_440
 pub type RestMinutes = Int where 0 <= it <= 1_440
@@ -30,6 +27,10 @@ pub type Roles = List<Role>
     it.any(role => role.is_graded()), "must have a role with a checklist",
     has_distinct_names(it), "must have different names"
 
+// This is the looser test that every release has made, which ignores little but case. Saved
+// stations are read through it, so it can't be tightened. A new station also has to pass
+// `names.are_distinct`, which compares what a reader sees. Both give the same message, since to the
+// chief it's one rule.
 fn has_distinct_names(roles: [Role]) -> Bool {
   Set.of(roles.map(role => unicode.name_key(role.name))).size == roles.size
 }

@@ -1,4 +1,4 @@
 // A trainee on the roster. What they have done is in turns.stet.
-import ./station { Name }
+import ./names { Name }
 
 pub data Trainee { name: Name, is_present: Bool = true }

@@ -1,8 +1,9 @@
 // Earlier releases kept all of a trainee's turns in the trainee's own row. At startup, each such
 // record is moved to the tables that the rest of the program reads.
 import server/rules
+import ./names { Name }
 import ./state { database, State }
-import ./station { Name, RestMinutes }
+import ./station { RestMinutes }
 import ./trainee { Trainee }
 import ./turns { Duty, Ending, Skill, Turn }
 
