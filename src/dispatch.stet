@@ -96,13 +96,21 @@ fn lane_at(state: State, station_id: Str, evaluator: Str) -> Lane {
 }
 
 // The station where the evaluator is needed most, or none if none of these has room and a crew.
-inline fn best_station(
+fn best_station(
   state: State,
   ids: [Text],
   evaluator: Str,
   disabled: Set<Text>,
   now: Moment,
 ) -> Text? {
+  claim if result is some(best) {
+    ids.has(best) and exam.could_serve(state, best, evaluator, now)
+  }
+
+  claim if result is none {
+    every id in ids { not exam.could_serve(state, id, evaluator, now) }
+  }
+
   choices = ids.filter_map(id => choice_at(state, id, evaluator, disabled, now))
 
   // Of those that tie, this takes the station that was set up first.
@@ -128,6 +136,7 @@ fn choice_at(
   lane = lane_at(state, station_id, evaluator)
   var has_retest = false, graded_helpers = 0
   for role, trainee in try exam.crew_on_offer(state, lane, now) {
+    // Only a graded role can be passed or failed, so one that isn't graded counts as neither.
     if state.turns.has_passed(trainee, lane.skill(role)) {
       graded_helpers += 1
     } else if state.turns.tries_used(trainee, lane.skill(role)) > 0 {

@@ -19,6 +19,10 @@ pub type Outlook =
 // `ready_at` is when rest alone will end the wait, unless someone else calls those trainees first.
 pub data Forecast { outlook: Outlook, ready_at: Moment? = none }
 
+// A trainee's place in the queue decides which crew is best, but not whether there is one. A
+// forecast asks only that, so it gives everyone the same place.
+const any_place = 0
+
 // `ready_at` is none for someone who is in a crew.
 data Prospect { offer: Offer, ready_at: Moment? }
 
@@ -50,7 +54,7 @@ pub fn forecast(state: State, lane: Lane, now: Moment) -> Forecast {
   for (id, trainee) in trainees {
     if not trainee.is_present { continue }
     ready_at = if turns.is_busy(id) { none } else { some(turns.rest_ends(id) else now) }
-    present.push(Prospect { offer: queue.offer(turns, id, 0, lane), ready_at })
+    present.push(Prospect { offer: queue.offer(turns, id, any_place, lane), ready_at })
   }
 
   if queue.best_crew(present.map(prospect => prospect.offer), lane) is none {
@@ -99,7 +103,8 @@ fn as_newcomer(lane: Lane) -> Lane { Lane { ..lane, evaluator: "" } }
 // Whether those who are present would make a crew for a newcomer.
 fn would_suit_newcomer(state: State, lane: Lane) -> Bool {
   newcomer = as_newcomer(lane)
-  offers = state.ids_of(is_present: true).map(id => queue.offer(state.turns, id, 0, newcomer))
+  offers =
+    state.ids_of(is_present: true).map(id => queue.offer(state.turns, id, any_place, newcomer))
   queue.best_crew(offers, newcomer) is not none
 }
 

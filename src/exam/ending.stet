@@ -152,6 +152,8 @@ fn release(edit state: State, tx: Tx, id: Str, crew: Crew, finishes: [Finish]) {
         or any i in 0..position { crew.trainees[i] == other }
     }
 
+    // allow(slow-guard): The loop is one lookup of a row by its key, and a crew has at most six. It
+    // can't be proved of data that an earlier release saved, so it stays as a check.
     state.turns.finish(crew.trainees[position], id, finish, tries, tx.now)
   }
 }

@@ -60,6 +60,8 @@ pub fn hand_over(edit state: State, tx: Tx, id: Str, to: Member) {
       state.turns.tries_on_record(other, skill) == (old state).turns.tries_on_record(other, skill)
     }
 
+    // allow(slow-guard): The loop is one lookup of a row by its key, and a crew has at most six. It
+    // can't be proved of data that an earlier release saved, so it stays as a check.
     state.turns.hand_over(trainee, id, to.id)
   }
 
