@@ -130,8 +130,7 @@ fn ask(
   database.write(request, caller, (state, tx) => {
     name = (tx.members.get(tx.user_id) else panic("the caller is a member")).name
     asked: List<Text> = stations else state.stations.all().keys()
-    disabled = accounts.disabled_ids(tx.members)
-    match dispatch.ask(edit state, edit tx, asked, name, disabled) {
+    match dispatch.ask(edit state, edit tx, asked, name, accounts.disabled_ids) {
       :called(id) => Created(Called { crew: view(state, id) }).respond()
       :put_off(wait) => http.json_of(200, no_crew(wait, lists_stations))
     }

@@ -3,6 +3,7 @@
 //
 // This only chooses the station, or says why there's no crew. exam.stet calls the crew.
 import error
+import server/members { Members }
 import server/saved_state { Tx }
 import ./crew { Crew }
 import ./estimate
@@ -19,13 +20,14 @@ pub data Wait { overall: Forecast, stations: List<StationForecast> }
 pub data StationForecast { id: Text, name: Text, forecast: Forecast }
 
 // Calls a crew at one of the `asked` stations and gives its id, or else leaves the evaluator
-// waiting at all of them. `disabled` has the ids of the evaluators who can't sign in.
+// waiting at all of them. `find_disabled` gives the ids of the evaluators who can't sign in. It
+// goes through every account, so it's called only if there are stations to rank.
 pub fn ask(
   edit state: State,
   edit tx: Tx,
   asked: [Text],
   evaluator_name: Str,
-  disabled: Set<Text>,
+  find_disabled: fn(Members) -> Set<Text>,
 ) -> Answer {
   claim fails
     == ((any id in asked { (old state).stations.row(id) is none })
@@ -57,7 +59,7 @@ pub fn ask(
   chosen = if ids.size == 1 {
     some(ids[0])
   } else {
-    best_station(state, ids, tx.user_id, disabled, tx.now)
+    best_station(state, ids, tx.user_id, find_disabled(tx.members), tx.now)
   }
 
   if chosen is some(station_id)

@@ -279,7 +279,7 @@ fn ask(edit state: State, edit model: Model, edit tx: Tx, plan: Plan) {
   _ = model.told.swap_remove(evaluator)
   callable = if model.has_room(plan) { model.ready(now) } else { [] }
   crews = model.crews_of(callable, plan, evaluator)
-  answer = dispatch.ask(edit state, edit tx, [plan.id], evaluator, model.disabled)
+  answer = dispatch.ask(edit state, edit tx, [plan.id], evaluator, _ => copy model.disabled)
   if answer is :called(id) {
     members = error.found(state.crews.get(id)).trainees
     expect crews.has(members)
@@ -354,7 +354,7 @@ fn ask_among(edit state: State, edit model: Model, edit tx: Tx, ids: [Text]) {
     }
   }
 
-  given = dispatch.ask(edit state, edit tx, ids, evaluator, model.disabled)
+  given = dispatch.ask(edit state, edit tx, ids, evaluator, _ => copy model.disabled)
   _ = model.told.swap_remove(evaluator)
   if best is some((_, crew)) {
     :called(id) = given else panic("the evaluator was turned away")
@@ -619,7 +619,7 @@ fn play_best_case(plan: Plan, class_size: Size, staff: [Text]) -> (Int, Int) {
     for i, by in staff {
       if state.has_crew_out(by) { continue }
       var tx = saved_state.fake_tx(by, now + 1ms * i)  // so that its ids are its own
-      :called(id) = dispatch.ask(edit state, edit tx, [plan.id], by, Set<Text>()) else continue
+      :called(id) = dispatch.ask(edit state, edit tx, [plan.id], by, _ => Set<Text>()) else continue
       out.push((by, id, minute + plan.run_minutes))
     }
 

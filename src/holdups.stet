@@ -109,7 +109,7 @@ fn survey(
     max_crews: station.max_crews,
     pace: pace.at(state, id, station, standstill, staff, disabled, now),
     trainees_away,
-    blocked_retests: count_blocked_retests(state.turns, id, present, left, staff),
+    blocked_retests: count_blocked_retests(state.turns, id, station, present, left, staff),
     minutes_left: estimate.minutes_left(station, left, staff.size),
     staff,
     left,
@@ -119,6 +119,7 @@ fn survey(
 fn count_blocked_retests(
   turns: Turns,
   id: Str,
+  station: Station,
   present: [Text],
   left: Backlog,
   staff: [Evaluator],
@@ -126,10 +127,13 @@ fn count_blocked_retests(
   if staff.is_empty() { return 0 }
 
   var count = 0
-  for place, trainee in present {
-    for role in left.needs[place] {
-      skill = Skill { station: id, role }
-      if staff.all(evaluator => turns.was_failed_by(trainee, evaluator.id, skill)) { count += 1 }
+  for role in 0..station.roles.size {
+    skill = Skill { station: id, role }
+    for place, trainee in present {
+      if left.needs[place].has(role)
+          and staff.all(evaluator => turns.was_failed_by(trainee, evaluator.id, skill)) {
+        count += 1
+      }
     }
   }
 

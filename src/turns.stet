@@ -178,8 +178,14 @@ fn Turns.needs(self, trainee: Str, skill: Skill, station: Station) -> Bool {
 pub fn Turns.roles_needed(self, trainee: Str, id: Str, station: Station) -> List<Size> {
   claim result.is_empty() == not @needs_on_record(trainee, id, station)
 
-  roles = List<Size>.filled_by(station.roles.size, role => role)
-  roles.filter(role => @needs(trainee, Skill { station: id, role }, station))
+  // The holdups ask this of every trainee at every station, so it copies the id just once.
+  var roles = List<Size>(), skill = Skill { station: id, role: 0 }
+  for role in 0..station.roles.size {
+    skill.role = role
+    if @needs(trainee, skill, station) { roles.push(role) }
+  }
+
+  roles
 }
 
 // Whether `roles_needed` would list any. This stops at the first, so it's quicker.
