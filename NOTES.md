@@ -25,19 +25,19 @@ They hold however a crew was asked for, and however long a trainee's record is.
 17. No trainee, station or role of one station is added under another's name, or under one that can't be read. That never stops a name that's already saved from working.
 
 ## Other rules
-- One data folder holds one class's exam, which may run over several days.
-- An ungraded role may go to any rested trainee.
+- An exam may run over several days.
+- A role that isn't graded may go to any rested trainee.
 - A retest never goes to anyone who has failed that trainee in that role, so a third try needs a third evaluator. A voided attempt may be repeated with the same evaluator.
-- A trainee whose own misses fail the checklist has used a try, whatever the partner did. The partner isn't penalized by the other's checklist.
+- Being named as the partner who spoiled a step doesn't count against a trainee's own checklist.
 - The best crew is the one that assesses the most trainees. Among those, it takes whoever has waited longest since their rest ended, and then whoever has been graded least. If those at the front can't go together, it takes the ones whose places in that queue add up to the least. An evaluator isn't kept waiting for a fuller crew.
 - Helpers who have passed the whole station are borrowed first, then those with the most passes, and then those who have rested longest.
 - Every crew that's out takes room at its station, even an overdue or a stranded one.
-- Rest is set by the station, and runs from the report. It applies to helpers too, and after a call-off, since the work may have begun.
+- A rest runs from the report. It also follows a call-off, since the work may have begun.
 - A crew stays out until it's reported or called off, even if it's overdue, or its evaluator is disabled or has logged out.
-- Everyone has to pass every graded role of every station, including one that's added later, unless it's removed. A trainee who is out of tries in one role has failed, but is still tested in the others, as long as someone may fill that role.
-- A trainee can be removed only until their first crew, even if it's called off.
+- A station that's added later has to be passed too, even by those who had finished. A trainee who is out of tries in one role has failed, but is still tested in the others, as long as someone may fill that role.
+- A turn in a crew that was called off still keeps a trainee from being removed.
 - In a name, marks that set the direction of text count as invisible characters, and not as control characters. The blank braille pattern counts as a space.
-- Trainees have no accounts. An evaluator's account is disabled and never removed.
+- An evaluator's account is disabled and never removed.
 - A new chief is added even if there are 200 accounts already, and the `role` in their login's answer is higher than every earlier chief's.
 - A capacity body with no `max_crews` gets 400.
 - A request that gets an error changes nothing, and isn't an evaluator's latest.
