@@ -1,7 +1,6 @@
 // What the chief sees of each station: how much is left to do there, and what's in the way.
 //
-// This gathers and ranks. posts.stet finds the staff, estimate.stet the time and pace.stet the
-// pace.
+// This only gathers and ranks. The staff, time and pace are in posts, estimate and pace.stet.
 import json { Json }
 import ./estimate { Backlog, outlasts_rest }
 import ./outlook

@@ -35,8 +35,7 @@ pub fn is_readable(name: Str) -> Bool {
   not key(name).is_empty() and not name.chars.any(is_control)
 }
 
-// For a new station's roles. It's stricter than `has_distinct_names` in station.stet, which says
-// why.
+// For a new station's roles. `has_distinct_names` in station.stet says why there are two tests.
 pub fn are_distinct(all: [Text]) -> Bool { Set.of(all.map(name => key(name))).size == all.size }
 
 // Refuses the request with a 400 that names this field, unless the name is readable.

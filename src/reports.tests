@@ -1,17 +1,15 @@
 // Ending a crew, by a report or a call-off. grading.tests has what each checklist earns.
-import arrays
 import random
 import tasks
 import server/scenarios { Reply, TestClient, stored_rows, wait }
 import ./samples {
-  both_pass, butt_fails, butt_is_spoiled, butt_passes, knots_station, ladder_station, tip_fails,
-  tip_is_spoiled, tip_passes,
+  both_pass, butt_fails, butt_is_spoiled, butt_passes, knots_station, ladder_station, thirty_of,
+  tip_fails, tip_is_spoiled, tip_passes,
 }
 import ./scenes {
   Day, ask_at, call_off, outcomes, record_of, refusal, report, seats, set_presence, set_up_day,
   with_server,
 }
-import ./station { Station }
 
 test "a report has to fit the crew, comes from its evaluator, and is final" with scenarios {
   with_server(() => {
@@ -116,8 +114,7 @@ fn end_somehow(chief: TestClient, by: TestClient, called: Reply, edit rng: rando
 test "however crews end, the last one writes no more than the first" (seed: u64) with scenarios {
   set_time_limit(120s)
   with_server(() => {
-    thirty: [Station; 30] = arrays.filled_by(i => ladder_station("Ladder {i}"))
-    Day { chief, ruiz, shaw, stations, .. } = set_up_day(thirty, trainees: 3)
+    Day { chief, ruiz, shaw, stations, .. } = set_up_day(thirty_of(ladder_station()), trainees: 3)
     evaluators = [ruiz, shaw]
     var rng = random.new(seed), sizes = List<Int>()
     for ladder in stations {

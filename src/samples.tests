@@ -58,3 +58,10 @@ pub fn drag_station() -> Station {
 pub fn maze_station() -> Station {
   Station { name: "Maze", run_minutes: 5, rest_minutes: 120, tries: 2, roles: [graded("crawler")] }
 }
+
+// As many stations as an exam may have, which differ only in their names.
+pub fn thirty_of(station: Station) -> [Station; 30] {
+  var stations: [Station; 30] = [station; 30]
+  for i in 0..30 { stations[i].name = "{station.name} {i}" }
+  stations
+}

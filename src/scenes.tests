@@ -1,6 +1,5 @@
 // What the tests of the routes share. They run the real server on a simulated network, disk and
 // clock.
-import arrays
 import json
 import time
 import server/scenarios { Reply, TestClient, anonymous, as_user, checkpoint, start, wait }
@@ -36,13 +35,10 @@ pub data Day<n> {
 pub fn set_up_day<n>(stations: [Station; n], trainees: Size) -> Day<n> {
   chief = log_in("chief")
   for name in class_of(trainees) { expect enroll(chief, name).status() == 201 }
-  ids = arrays.map(stations, station => add_station(chief, station))
-  [ruiz, shaw, tate] = arrays.map(["ruiz", "shaw", "tate"], name => {
-    _ = add_evaluator(chief, name)
-    log_in(name)
-  })
-
-  Day { chief, ruiz, shaw, tate, stations: ids }
+  var ids: [Text; n] = [""; n]
+  for i, station in stations { ids[i] = add_station(chief, station) }
+  for name in ["ruiz", "shaw", "tate"] { _ = add_evaluator(chief, name) }
+  Day { chief, ruiz: log_in("ruiz"), shaw: log_in("shaw"), tate: log_in("tate"), stations: ids }
 }
 
 const roster: [Str] = ["Ann", "Bo", "Cy", "Di", "Ed", "Flo", "Gus", "Hal", "Ida"]

@@ -1,9 +1,8 @@
 // Setting up a station, the room that it has, and removing it.
-import arrays
 import json
 import tasks
 import server/scenarios { anonymous, kill, start, wait }
-import ./samples { drag_station, hose_station, knots_station, ladder_station }
+import ./samples { drag_station, hose_station, knots_station, ladder_station, thirty_of }
 import ./scenes {
   Day, add_station, ask_among, ask_anywhere, ask_at, call_off, class_of, crew_path, holdup_lines,
   id_of, log_in, mark_all, outcomes, post_station, record_of, refusal, report, seats, sent_to,
@@ -234,8 +233,7 @@ test "a station whose only report voided the attempt can't be removed" with scen
 
 test "a removed station frees its place among the 30" with scenarios {
   with_server(() => {
-    thirty: [Station; 30] = arrays.filled_by(i => Station { ..knots_station(), name: "Knots {i}" })
-    Day { chief, ruiz, stations, .. } = set_up_day(thirty, trainees: 2)
+    Day { chief, ruiz, stations, .. } = set_up_day(thirty_of(knots_station()), trainees: 2)
     _ = call_off(ruiz, ask_at(ruiz, stations[0]))
     expect chief.delete("/stations/{stations[0]}").status() == 204
     expect [hose_station(), drag_station()].map(it => post_station(chief, it).status())
